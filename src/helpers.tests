@@ -1,0 +1,44 @@
+// Slow and obvious versions of things, for the other tests to compare with.
+import random
+import ./platter { Platter, Position, Span }
+import ./shape { Shape, upright }
+
+pub fn at(track: Int, sector: Int) -> Position { Position { track, sector } }
+
+pub fn arc(track: Int, start: Int, width: Int) -> Shape { patch(track, 1, start, width) }
+
+pub fn patch(track: Int, height: Int, start: Int, width: Int) -> Shape {
+  upright(track, height, Span { start, width })
+}
+
+// Lists a shape's sectors, without calling any of its methods.
+pub fn cells(shape: Shape, platter: Platter) -> List<Position> {
+  var found = List<Position>()
+  for row in 0..shape.height {
+    start = (shape.origin + row * shape.slope).floor_div(65_536)
+    for i in 0..shape.width {
+      found.push(at(shape.track + row, (start + i).floor_mod(platter.sectors)))
+    }
+  }
+
+  found
+}
+
+pub fn random_platter(edit rng: random.Rng) -> Platter {
+  Platter { tracks: rng.between(1, 24), sectors: rng.between(1, 24) }
+}
+
+// Most are narrow, and most streaks have a gentle slope.
+pub fn random_shape(edit rng: random.Rng, platter: Platter) -> Shape {
+  track = rng.below(platter.tracks)
+  height = if rng.chance(0.3) { 1 } else { 1 + rng.below(platter.tracks - track) }
+  width = 1 + rng.below(if rng.chance(0.8) { min(platter.sectors, 3) } else { platter.sectors })
+  origin = rng.below(platter.sectors * 65_536)
+  steepest = 32_768 * (if rng.chance(0.8) { min(platter.sectors, 4) } else { platter.sectors })
+  slope = rng.below(2 * steepest) - steepest
+  if height == 1 or slope == 0 or rng.chance(0.4) {
+    return patch(track, height, origin / 65_536, width)
+  }
+
+  Shape { track, height, origin, slope, width }
+}

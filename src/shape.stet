@@ -1,0 +1,71 @@
+// Arcs, patches and streaks. Each covers the same number of sectors on each of a run of tracks, and
+// they differ in how much their records have to say about it.
+import ./platter { Platter, Position, Sector, SectorCount, Span, Track, TrackCount }
+
+// A streak's origin and slope are counted in 65,536ths of a sector.
+pub const fraction_bits = 16
+pub const unit = 1 << fraction_bits
+
+pub type Origin = Int where 0 <= it < 1 << 32
+pub type Slope = Int where -(1 << 31) <= it < 1 << 31
+
+// `bytes` is the size of its record in the packed table.
+pub table Kind | bytes: Size {
+  arc          | 7   // on one track
+  patch        | 10  // the same sectors of several tracks
+  streak       | 16  // moves around by its slope from each track to the next
+}
+
+// On the track `track + row`, it starts at `origin + row * slope`, rounded down to a whole sector.
+pub data Shape {
+  track: Track,
+  height: TrackCount,
+  origin: Origin,
+  slope: Slope,
+  width: SectorCount,
+} where if slope == 0 { origin % unit == 0 } else { height > 1 }
+
+// Makes an arc or a patch.
+pub fn upright(track: Track, height: TrackCount, span: Span) -> Shape {
+  Shape { track, height, origin: span.start * unit, slope: 0, width: span.width }
+}
+
+pub fn Shape.kind(self) -> Kind {
+  if @slope != 0 { :streak } else if @height > 1 { :patch } else { :arc }
+}
+
+pub fn Shape.bytes(self) -> Size { @kind().bytes }
+pub fn Shape.area(self) -> Size { @height * @width }
+
+// The track after its last.
+pub fn Shape.end(self) -> Int { @track + @height }
+
+pub fn Shape.is_on(self, platter: Platter) -> Bool {
+  @end() <= platter.tracks and @origin < platter.sectors * unit and @width <= platter.sectors
+}
+
+// Where its line crosses a track, counting on past the end of the ring and back below 0.
+pub fn Shape.unwrapped_start(self, track: Track) -> Int {
+  (@origin + (track - @track) * @slope) >> fraction_bits
+}
+
+pub fn Shape.start(self, track: Track, platter: Platter) -> Sector {
+  claim result < platter.sectors
+
+  start = @unwrapped_start(track)
+  if 0 <= start < platter.sectors { start } else { start.floor_mod(platter.sectors) }
+}
+
+pub fn Shape.covers(self, position: Position, platter: Platter) -> Bool {
+  claim if position.sector < platter.sectors { result == is_covered(self, position, platter) }
+
+  @track <= position.track < @end()
+    and platter.ahead(@start(position.track, platter), position.sector) < @width
+}
+
+// What a record means, as README.md gives it.
+pub spec fn is_covered(shape: Shape, position: Position, platter: Platter) -> Bool {
+  row = position.track - shape.track
+  start = (shape.origin + row * shape.slope).floor_div(65_536)
+  0 <= row < shape.height and (position.sector - start).floor_mod(platter.sectors) < shape.width
+}
