@@ -18,12 +18,15 @@ pub data Span { start: Sector, width: SectorCount }
 
 // How many sectors forward `to` is from `from`, going around the track if need be.
 pub fn Platter.ahead(self, from: Sector, to: Sector) -> Sector {
+  require from < @sectors
+
   if to >= from { to - from } else { to - from + @sectors }
 }
 
 // Moves an offset by whole turns, until it's at most half a turn forward or back.
 pub fn Platter.shorter_way(self, offset: Int) -> Int {
-  (offset + @sectors / 2).floor_mod(@sectors) - @sectors / 2
+  forward = offset.floor_mod(@sectors)
+  if 2 * forward < @sectors { forward } else { forward - @sectors }
 }
 
 // Returns the shortest span that has all of both.

@@ -1,0 +1,113 @@
+// The packed defect table. Its numbers are little-endian.
+//
+//   header    4 bytes   "PDM1"
+//             3         tracks - 1
+//             2         sectors per track - 1
+//   records   3         first track in the low 22 bits, and then 0 (arc), 1 (patch) or 2 (streak)
+//             2         first sector on that track
+//             2         width - 1                                       an arc ends here
+//             3         height - 1                                      a patch ends here
+//             2         65,536ths of a sector to add to the first
+//             4         slope, in 65,536ths of a sector per track, signed
+//   trailer   4         CRC-32 of everything before it
+
+// No file can crash the decoder.
+must not panic
+
+import crc
+import cursor
+import ./platter { Platter, SectorCount, TrackCount, max_tracks }
+import ./shape { Kind, Shape, unit }
+
+const magic = "PDM1"
+const header_bytes = 9
+const trailer_bytes = 4
+pub const overhead = header_bytes + trailer_bytes
+
+pub data Table { platter: Platter, shapes: List<Shape> }
+
+pub table Damage | message: LogLine {
+  not_a_table    | "this isn't a defect table"
+  bad_checksum   | "the table is damaged: its checksum is wrong"
+  bad_header     | "the table is damaged: its platter has too many tracks"
+  bad_record     | "the table is damaged: it has an impossible record"
+}
+
+pub fn encode(table: Table) -> List<u8> {
+  claim result.size == overhead + table.shapes.sum(shape => shape.bytes())
+
+  var out = copy magic.bytes
+  put_le24(edit out, table.platter.tracks - 1)
+  out.put_le16(u16(table.platter.sectors - 1))
+  for shape in table.shapes { put_record(edit out, shape) }
+  out.put_le32(crc.crc32(0, out))
+  out
+}
+
+fn put_record(edit out: List<u8>, shape: Shape) {
+  claim out.size == old out.size + shape.bytes()
+
+  kind = shape.kind()
+  put_le24(edit out, Int(kind) * max_tracks + shape.track)
+  out.put_le16(u16(shape.origin / unit))
+  out.put_le16(u16(shape.width - 1))
+  if kind is :arc { return }
+  put_le24(edit out, shape.height - 1)
+  if kind is :patch { return }
+  out.put_le16(u16(shape.origin % unit))
+  out.put_le32(u32.wrap(shape.slope))
+}
+
+fn put_le24(edit out: List<u8>, number: Int) {
+  require 0 <= number < 1 << 24
+
+  out.put_le16(u16(number % 65_536))
+  out.push(u8(number / 65_536))
+}
+
+pub fn decode(bytes: [u8]) -> Table fails Damage {
+  claim if succeeds {
+    every shape in result.shapes { shape.is_on(result.platter) }
+  }
+
+  if bytes.size < overhead or not bytes.starts_with(magic) { fail :not_a_table }
+  end = bytes.size - trailer_bytes
+  if bytes.load_le32(end) != crc.crc32(0, bytes[..end]) { fail :bad_checksum }
+
+  last_track = Int(bytes.load_le32(magic.size) % (1 << 24))
+  tracks = TrackCount.of(last_track + 1) else fail :bad_header
+  platter = Platter { tracks, sectors: Int(bytes.load_le16(magic.size + 3)) + 1 }
+
+  var input = cursor.new(bytes[header_bytes..end]), shapes = List<Shape>()
+  while not input.is_at_end() {
+    record = read_record(edit input) catch _ { fail :bad_record }
+    shape = record else fail :bad_record
+    if not shape.is_on(platter) { fail :bad_record }
+    shapes.push(shape)
+  }
+
+  Table { platter, shapes }
+}
+
+// Returns none for a record that `put_record` couldn't have written.
+fn read_record(edit input: cursor.Cursor) -> Shape? {
+  first = Int(input.le24())
+  kind = try Kind.all.get(first / max_tracks)
+  track = first % max_tracks
+  start = Int(input.le16()) * unit
+  width: SectorCount = Int(input.le16()) + 1
+  if kind is :arc {
+    return Shape { track, height: 1, origin: start, slope: 0, width }
+  }
+
+  height = try TrackCount.of(Int(input.le24()) + 1)
+  if height == 1 { return none }
+  if kind is :patch {
+    return Shape { track, height, origin: start, slope: 0, width }
+  }
+
+  origin = start + Int(input.le16())
+  slope = Int(i32.wrap(input.le32()))
+  if slope == 0 { return none }
+  Shape { track, height, origin, slope, width }
+}

@@ -1,0 +1,77 @@
+import random
+import ./helpers { arc, patch, random_platter, random_shape }
+import ./platter { max_sectors }
+
+const sample = Table {
+  platter: Platter { tracks: 70_000, sectors: 500 },
+  shapes: [
+    arc(0x010203, 498, 4),
+    patch(7, 3, 16, 2),
+    Shape { track: 9, height: 300, origin: 0x0005_8000, slope: -0x0001_4000, width: 1 },
+  ],
+}
+
+fn sealed(body: [u8]) -> List<u8> { concat([body, crc.crc32(0, body).le_bytes()]) }
+
+fn with_record(record: [u8]) -> List<u8> { sealed(concat(["PDM1", [9, 0, 0, 9, 0], record])) }
+
+test "the format, worked by hand" {
+  expect encode(sample) == sealed(concat([
+    "PDM1",
+    [0x6f, 0x11, 0x01, 0xf3, 0x01],
+    [0x03, 0x02, 0x01, 0xf2, 0x01, 3, 0],
+    [7, 0, 0x40, 16, 0, 1, 0, 2, 0, 0],
+    [9, 0, 0x80, 5, 0, 0, 0, 0x2b, 0x01, 0, 0, 0x80, 0x00, 0xc0, 0xfe, 0xff],
+  ]))
+}
+
+test "a table reads back as it was written" (seed: u32, count: u8) {
+  var rng = random.new(seed)
+  platter = random_platter(edit rng)
+  table = Table { platter, shapes: List.filled_by(count, _ => random_shape(edit rng, platter)) }
+  expect decode(encode(table)) == table
+}
+
+test "every field holds its largest value" {
+  slope = each(-(1 << 31), (1 << 31) - 1)
+  table = Table {
+    platter: Platter { tracks: max_tracks, sectors: max_sectors },
+    shapes: [
+      arc(max_tracks - 1, max_sectors - 1, max_sectors),
+      patch(0, max_tracks, max_sectors - 1, max_sectors),
+      Shape { track: 0, height: max_tracks, origin: (1 << 32) - 1, slope, width: max_sectors },
+    ],
+  }
+
+  expect decode(encode(table)) == table
+}
+
+test "a table that's cut short or has a flipped bit is refused" {
+  bytes = encode(sample)
+  for size in 0..bytes.size {
+    expect decode(bytes[..size]) fails :not_a_table | :bad_checksum
+  }
+
+  for bit in 32..bytes.size * 8 {
+    var flipped = copy bytes
+    flipped[bit / 8] ^= u8(1) << (bit % 8)
+    expect decode(flipped) fails :bad_checksum
+  }
+
+  expect decode("PDM2, from some later version") fails :not_a_table
+}
+
+test "a good checksum doesn't excuse an impossible table" {
+  expect decode(with_record([9, 0, 0, 9, 0, 9, 0])).shapes == [arc(9, 9, 10)]
+  expect decode(with_record([9, 0, 0, 9, 0, 9])) fails :bad_record  // incomplete
+  expect decode(with_record([10, 0, 0, 0, 0, 0, 0])) fails :bad_record  // past the last track
+  expect decode(with_record([0, 0, 0, 10, 0, 0, 0])) fails :bad_record  // past the last sector
+  expect decode(with_record([0, 0, 0, 0, 0, 10, 0])) fails :bad_record  // wider than a track
+  expect decode(with_record([0, 0, 0xc0, 0, 0, 0, 0])) fails :bad_record  // no such kind
+  expect decode(with_record([0, 0, 0x40, 0, 0, 0, 0, 0, 0, 0])) fails :bad_record  // a flat patch
+  expect decode(with_record([9, 0, 0x40, 0, 0, 0, 0, 1, 0, 0])) fails :bad_record  // too tall
+
+  no_slope: List<u8> = [0, 0, 0x80, 0, 0, 0, 0, 1, 0, 0, 0, 0, 0, 0, 0, 0]
+  expect decode(with_record(no_slope)) fails :bad_record
+  expect decode(sealed(concat(["PDM1", [0, 0, 0x40, 0, 0]]))) fails :bad_header
+}
