@@ -42,3 +42,24 @@ pub fn random_shape(edit rng: random.Rng, platter: Platter) -> Shape {
 
   Shape { track, height, origin, slope, width }
 }
+
+// A few flaws that may cross, with some of their sectors missing, and some scattered spots.
+pub fn random_scan(edit rng: random.Rng, platter: Platter) -> List<Position> {
+  var bad = List<Position>()
+  for _ in 0..rng.below(5) {
+    density = if rng.chance(0.5) { 1.0 } else { 0.7 }
+    for position in cells(random_shape(edit rng, platter), platter) {
+      if rng.chance(density) { bad.push(position) }
+    }
+  }
+
+  for _ in 0..rng.below(12) {
+    bad.push(at(rng.below(platter.tracks), rng.below(platter.sectors)))
+  }
+
+  sorted(Set.of(bad).keys())
+}
+
+pub fn sorted(positions: [Position]) -> List<Position> {
+  positions.sorted_by(position => (position.track, position.sector))
+}
