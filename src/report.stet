@@ -1,0 +1,41 @@
+// The text that the commands print.
+import ./packer { Packing }
+import ./shape { Kind, Shape, unit }
+
+pub fn summary(packing: Packing, bad_count: Int, limit: Int) -> Text {
+  """
+    bad sectors: {bad_count}
+    packed: {census(packing.shapes)}
+    table bytes: {packing.bytes.size} of {limit}
+
+    """
+}
+
+// For example, "2 arcs, 1 patch, 0 streaks".
+fn census(shapes: [Shape]) -> Text {
+  Kind.all
+    .map(kind => {
+      count = shapes.count(shape => shape.kind() == kind)
+      "{count} {if count == 1 { kind.name } else { plural(kind) }}"
+    })
+    .join(", ")
+}
+
+table plural(kind: Kind) -> Str {
+  :arc    => "arcs"
+  :patch  => "patches"
+  :streak => "streaks"
+}
+
+pub fn describe(shape: Shape) -> Text {
+  tracks = "tracks {shape.track}-{shape.end() - 1}"
+  sectors = "start {fraction(shape.origin)} width {shape.width}"
+  match shape.kind() {
+    :arc => "arc track {shape.track} {sectors}"
+    :patch => "patch {tracks} {sectors}"
+    :streak => "streak {tracks} {sectors} slope {fraction(shape.slope)}"
+  }
+}
+
+// The division is exact, and a float prints with enough digits to read back the same.
+fn fraction(units: Int) -> F64 { F64(units) / F64(unit) }
