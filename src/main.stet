@@ -2,6 +2,7 @@
 import cli
 import io
 import system
+import ./lookup { Lookup }
 import ./packed
 import ./packer
 import ./platter { Platter, Position, SectorCount, TrackCount }
@@ -12,6 +13,8 @@ import ./scan
 type Command =
   // pack a scan, which has a line "TRACK SECTOR" for each bad sector
   | pack(scan: cli.FileOrDash, Pack)
+  // say whether the table covers each "TRACK SECTOR" line
+  | lookup(table: cli.File, positions: cli.FileOrDash?)
   | show(table: cli.File)  // list a table's shapes
 
 data Pack {
@@ -42,6 +45,7 @@ fn main() -> u8 {
 fn run(command: Command) {
   match command {
     :pack(scan_file, options) => pack(scan_file.path(), options.out.path(), options)
+    :lookup(table_file, positions) => look_up(table_file.path(), positions?.path())
     :show(table_file) => show(table_file.path())
   }
 }
@@ -62,6 +66,14 @@ fn pack(scan_path: Path?, table_path: Path, options: Pack) {
 
   io.save(table_path, packing.bytes)
   io.write_stdout(report.summary(packing, bad.size, options.limit))
+}
+
+fn look_up(table_path: Path, positions_path: Path?) {
+  lookup = Lookup(read_table(table_path))
+  io.with_stdout(add => each_position(positions_path, lookup.platter, position => {
+    answer = if lookup.covers(position) { "covered" } else { "usable" }
+    add("{position.track} {position.sector} {answer}\n")
+  }))
 }
 
 fn show(table_path: Path) {

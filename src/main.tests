@@ -38,6 +38,17 @@ test "packs a scan, and shows the table" with scenarios {
   })
 }
 
+test "looks up sectors in a table" with scenarios {
+  with_tool(() => {
+    expect run_command("pack scan {pack_options} --limit 27").exit_code == 0
+    expect run_command("lookup table", input: "3 97\n3 98\n3 1\n3 2\n")
+      == CommandResult { stdout: "3 97 usable\n3 98 covered\n3 1 covered\n3 2 usable\n" }
+    expect run_command("lookup table scan").stdout.count("covered") == 6
+    expect run_command("lookup table", input: "3 100\n")
+      == refused("line 1: the track has no such sector")
+  })
+}
+
 test "a flawless platter has an empty table" with scenarios {
   with_tool(() => {
     expect run_command("pack - {pack_options} --limit 13", input: "").exit_code == 0

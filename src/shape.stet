@@ -69,3 +69,17 @@ pub spec fn is_covered(shape: Shape, position: Position, platter: Platter) -> Bo
   start = (shape.origin + row * shape.slope).floor_div(65_536)
   0 <= row < shape.height and (position.sector - start).floor_mod(platter.sectors) < shape.width
 }
+
+// The sectors that it passes over from one track to another, if it's extended as far as those.
+pub fn Shape.sweep(self, first: Track, last: Track, platter: Platter) -> Span {
+  if @slope == 0 {
+    return Span { start: @origin >> fraction_bits, width: @width }
+  }
+
+  width = @width + (@unwrapped_start(last) - @unwrapped_start(first)).abs()
+  if width >= platter.sectors { return Span { start: 0, width: platter.sectors } }
+  Span { start: @start(if @slope > 0 { first } else { last }, platter), width }
+}
+
+// The sectors that it covers on any of its tracks, and those between them.
+pub fn Shape.shadow(self, platter: Platter) -> Span { @sweep(@track, @end() - 1, platter) }
