@@ -34,6 +34,15 @@ pub inline fn Bounds.meets(self, shape: Shape, platter: Platter) -> Bool {
   first <= last and @sectors_from(shape.sweep(first, last, platter), platter) == 0
 }
 
+// The sectors that the shape would gain if it were made longer and wider until it reached the box.
+// It's never less for a smaller box inside this one.
+pub inline fn Bounds.growth_to_reach(self, shape: Shape, platter: Platter) -> Int {
+  if @bottom == 0 { return Int.max_value() }
+  tracks = max(0, max(@top - shape.end(), shape.track - @bottom) + 1)
+  sectors = @sectors_from(shape.sweep(@top, @bottom - 1, platter), platter)
+  (shape.height + tracks) * (shape.width + sectors) - shape.area()
+}
+
 // How much wider the span would have to be to have one of the box's sectors.
 inline fn Bounds.sectors_from(self, span: Span, platter: Platter) -> Int {
   ahead = platter.ahead(span.start, @left)
@@ -54,6 +63,17 @@ pub fn Tree.of(boxes: [Bounds]) -> Tree {
 
 fn leaves_for(count: Size) -> Size { 1 << max(count - 1, 0).bit_width() }
 
+pub fn Tree.set(edit self, slot: Size, box: Bounds) {
+  var node = @first_leaf + slot
+  @nodes[node] = box
+  while node > 1 {
+    node /= 2
+    union = @nodes[2 * node].union(@nodes[2 * node + 1])
+    if union == @nodes[node] { return }
+    @nodes[node] = union
+  }
+}
+
 // Visits each slot whose box the shape meets.
 pub inline fn Tree.each_meeting(self, shape: Shape, platter: Platter, visit: fn(Size)) {
   var node = 1
@@ -71,6 +91,38 @@ pub inline fn Tree.each_meeting(self, shape: Shape, platter: Platter, visit: fn(
     node = (node + 1) >> u64(node + 1).trailing_zeros()
     if node == 1 { return }
   }
+}
+
+pub data Neighbor { slot: Size, distance: Int }
+
+// Returns up to `count` slots, nearest first. A slot's distance is the growth that it takes to
+// reach its box, or `at_least(slot)` if that's more. If that's none, the slot is left out.
+pub fn Tree.nearest(
+  self,
+  shape: Shape,
+  count: Size,
+  platter: Platter,
+  at_least: fn(Size) -> Int?,
+) -> List<Neighbor> {
+  require count > 0
+
+  var found = List<Neighbor>(), cutoff = Int.max_value()
+  var pending: List<(Size, Int)> = [(1, @nodes[1].growth_to_reach(shape, platter))]
+  while pending.pop() is some((node, growth)) {
+    if growth >= cutoff { continue }
+    if node < @first_leaf {
+      left = (2 * node, @nodes[2 * node].growth_to_reach(shape, platter))
+      right = (2 * node + 1, @nodes[2 * node + 1].growth_to_reach(shape, platter))
+      pending.extend(if left.1 <= right.1 { [right, left] } else { [left, right] })
+    } else if at_least(node - @first_leaf) is some(least) and least < cutoff {
+      neighbor = Neighbor { slot: node - @first_leaf, distance: max(growth, least) }
+      found.insert(found.partition_point(each => each.distance <= neighbor.distance), neighbor)
+      found.truncate(count)
+      if found.size == count { cutoff = found[count - 1].distance }
+    }
+  }
+
+  found
 }
 
 // Orders the shapes so that those under each node of a Tree are close together, as in a k-d tree.

@@ -1,0 +1,87 @@
+// The shapes of a table while it's being merged, and what a change to them would cost.
+import ./bounds { Tree }
+import ./hull
+import ./overlap { Part }
+import ./platter { Platter }
+import ./shape { Shape }
+
+// A shape keeps its slot until it's replaced.
+pub type Layout {
+  pub readonly platter: Platter,
+  pub readonly slots: List<Shape?>,
+  pub readonly count: Int,
+  pub readonly bytes: Int,  // of the records
+  tree: Tree,
+}
+
+// `lost` counts sectors that no shape covers yet. Every bad sector is covered, so those are all
+// good.
+pub data Price { lost: Int, saved: Int }
+
+// A shape to add, and the slots of all that are wholly inside it, which it would replace.
+pub data Plan { hull: Shape, price: Price, replaced: List<Size> }
+
+pub fn Layout.new(take shapes: List<Shape>, platter: Platter) -> Layout {
+  bounds.arrange(edit shapes)
+  Layout {
+    platter,
+    slots: shapes.map(shape => some(shape)),
+    count: shapes.size,
+    bytes: shapes.sum(shape => shape.bytes()),
+    tree: Tree.of(shapes.map(shape => bounds.around(shape, platter))),
+  }
+}
+
+pub fn Layout.shapes(self) -> List<Shape> { @slots.filter_map(slot => slot) }
+
+pub fn Layout.shape(self, slot: Size) -> Shape { @slots[slot] else panic("the slot is in use") }
+
+// The slots of the shapes that look cheapest to merge with this one.
+pub fn Layout.nearest(self, slot: Size, count: Size) -> List<Size> {
+  shape = @shape(slot)
+  neighbors = @tree.nearest(shape, count, @platter, other => {
+    if other == slot { none } else { waste(shape, @shape(other), @platter) }
+  })
+
+  neighbors.map(neighbor => neighbor.slot)
+}
+
+// Roughly what merging two shapes would lose, if the taller kept its slope and nothing else were
+// there. Without this, a scratch would look nearer to those that cross it than to its own other
+// half.
+fn waste(a: Shape, b: Shape, platter: Platter) -> Int {
+  (guide, other) = hull.taller_first(a, b)
+  shift = hull.turns_toward(guide, other, platter)
+  last = other.end() - 1
+  at_first = other.unwrapped_start(other.track) + shift - guide.unwrapped_start(other.track)
+  at_last = other.unwrapped_start(last) + shift - guide.unwrapped_start(last)
+  width = max(guide.width, max(at_first, at_last) + other.width) - min(0, min(at_first, at_last))
+  height = max(a.end(), b.end()) - min(a.track, b.track)
+  height * min(width, platter.sectors) - a.area() - b.area()
+}
+
+// `pair` is the slots of the shapes that the hull was made around.
+pub fn Layout.plan(self, hull: Shape, pair: (Size, Size)) -> Plan {
+  var parts = List<Part>()
+  @tree.each_meeting(hull, @platter, slot => {
+    parts.push(Part { shape: @shape(slot), slot, is_inside: slot == pair.0 or slot == pair.1 })
+  })
+
+  lost = hull.area() - overlap.count(hull, edit parts, @platter)
+  parts.retain(part => part.is_inside)
+  saved = parts.sum(part => part.shape.bytes()) - hull.bytes()
+  Plan { hull, price: Price { lost, saved }, replaced: parts.map(part => part.slot) }
+}
+
+// Puts the hull in `slot`, which has to be one of those that it replaces.
+pub fn Layout.apply(edit self, plan: Plan, slot: Size) {
+  for each in plan.replaced {
+    @slots[each] = none
+    @tree.set(each, bounds.nowhere)
+  }
+
+  @slots[slot] = plan.hull
+  @tree.set(slot, bounds.around(plan.hull, @platter))
+  @count -= plan.replaced.size - 1
+  @bytes -= plan.price.saved
+}

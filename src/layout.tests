@@ -1,0 +1,31 @@
+import ./helpers { arc, patch }
+import ./shape { unit }
+
+const wide = Platter { tracks: 1000, sectors: 100 }
+
+fn Layout.slot_of(self, shape: Shape) -> Size { @slots.find(shape) else panic("it's there") }
+
+test "a plan counts what's covered already, and replaces all that's inside" {
+  (first, last, between, crossing) = (arc(0, 98, 1), arc(3, 1, 1), arc(1, 99, 2), arc(2, 0, 50))
+  var layout = Layout([first, last, between, crossing], wide)
+  pair = (layout.slot_of(first), layout.slot_of(last))
+  plan = layout.plan(patch(0, 4, 98, 4), pair)
+  expect plan.price == Price { lost: 16 - 1 - 1 - 2 - 2, saved: 3 * 7 - 10 }
+
+  layout.apply(plan, pair.0)
+  expect layout.shapes().sorted_by(shape => shape.track) == [plan.hull, crossing]
+  expect layout.count == 2 and layout.bytes == 17
+}
+
+test "the nearest shape may be across the start of the track" {
+  layout = Layout([arc(5, 0, 1), arc(5, 9, 1), arc(5, 97, 1), arc(500, 0, 1)], wide)
+  nearest = layout.nearest(layout.slot_of(arc(5, 0, 1)), 2)
+  expect nearest.map(slot => layout.shape(slot)) == [arc(5, 97, 1), arc(5, 9, 1)]
+}
+
+test "a streak is nearer to its other half than to a scratch that crosses it" {
+  upper = Shape { track: 0, height: 100, origin: 0, slope: unit / 4, width: 1 }
+  lower = Shape { ..upper, track: 120, origin: 30 * unit }
+  layout = Layout([upper, lower, arc(50, 0, 40)], wide)
+  expect layout.nearest(layout.slot_of(upper), 1) == [layout.slot_of(lower)]
+}
