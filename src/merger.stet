@@ -1,0 +1,175 @@
+// The greedy merge. Each shape is paired with its nearest neighbors, and each pair's candidates are
+// the hulls around it.
+//
+// A merge changes the price of any candidate that it overlaps. Working those out afresh would be
+// slow, so a candidate only keeps a bid, which is never worse than its true price. The best bid is
+// priced exactly, and it's merged only if it still beats all the other bids.
+import ./bounds { Bounds, Tree }
+import ./hull
+import ./layout { Layout, Plan, Price }
+import ./platter { Platter }
+import ./ranking { Bid, Queue }
+import ./shape { Shape }
+
+pub type PartnerCount = Int where it > 0
+
+// `replaced` is how many shapes it took the place of.
+pub data Merge { shape: Shape, price: Price, replaced: Int }
+
+data Candidate { hull: Shape, partner: Size, bid: Bid }
+
+// `made_by` is the number of the merge that made the slot's shape, or 0 if no merge of this round
+// did.
+data Owner { made_by: Int = 0, candidates: List<Candidate> = [] }
+
+pub type Merger {
+  pub readonly layout: Layout,
+  partners: PartnerCount,
+  merge_count: Int = 0,
+  owners: List<Owner>,  // for each slot
+  reach: Tree,          // around the hulls of each slot's candidates
+  queue: Queue,         // of each slot's best bid
+}
+
+pub fn Merger.new(take shapes: List<Shape>, platter: Platter, partners: PartnerCount) -> Merger {
+  count = shapes.size
+  var merger = Merger {
+    layout: Layout(shapes, platter),
+    partners,
+    owners: List.filled(count, Owner {}),
+    reach: Tree.of(List.filled(count, bounds.nowhere)),
+    queue: Queue(count),
+  }
+
+  for slot in 0..count { merger.pair_up(slot) }
+  merger
+}
+
+// Returns none if nothing would save a byte, which is when just one arc or patch is left, or none.
+pub fn Merger.merge_cheapest(edit self) -> Merge? {
+  (slot, plan) = try @cheapest()
+  @apply(plan, slot)
+
+  // Shapes lose their partners to other merges, so a new round begins whenever half have gone.
+  if 2 * @layout.count <= @owners.size {
+    self = Merger(@layout.shapes(), @layout.platter, @partners)
+  }
+
+  Merge { shape: plan.hull, price: plan.price, replaced: plan.replaced.size }
+}
+
+fn Merger.pair_up(edit self, slot: Size) {
+  platter = @layout.platter
+  shape = @layout.shape(slot)
+
+  // A streak can be merged with itself, since a patch's record is shorter.
+  if shape.kind() is :streak {
+    @propose(hull.upright_around(shape, shape, platter), slot, slot)
+  }
+
+  for partner in @layout.nearest(slot, @partners) {
+    other = @layout.shape(partner)
+    patch = hull.upright_around(shape, other, platter)
+    @propose(patch, slot, partner)
+    if hull.streak_around(shape, other, platter) is some(streak) and streak.width < patch.width {
+      @propose(streak, slot, partner)
+    }
+  }
+
+  var reach = bounds.nowhere
+  for each in @owners[slot].candidates { reach = reach.union(bounds.around(each.hull, platter)) }
+  @reach.set(slot, reach)
+  @requeue(slot)
+}
+
+// No merge makes another save more, so a hull that saves nothing now can be forgotten.
+fn Merger.propose(edit self, hull: Shape, slot: Size, partner: Size) {
+  if bid_for(hull, @layout.plan(hull, (slot, partner)).price) is some(bid) {
+    @owners[slot].candidates.push(Candidate { hull, partner, bid })
+  }
+}
+
+fn bid_for(hull: Shape, price: Price) -> Bid? {
+  if price.saved > 0 {
+    Bid { lost: price.lost, saved: price.saved, area: hull.area() }
+  } else {
+    none
+  }
+}
+
+fn Merger.cheapest(edit self) -> (Size, Plan)? {
+  loop {
+    slot = try @queue.first()
+    index = @owners[slot].best() else panic("a slot in the queue has a candidate")
+    plan = @reprice(slot, index)
+    @requeue(slot)
+    if plan is some(exact) and @queue.first() == slot and @owners[slot].best() == index {
+      return (slot, exact)
+    }
+  }
+}
+
+// Makes a candidate's bid exact, or drops it if it's no longer a candidate.
+fn Merger.reprice(edit self, slot: Size, index: Size) -> Plan? {
+  candidate = @owners[slot].candidates[index]
+  if @has_partner(slot, candidate) {
+    plan = @layout.plan(candidate.hull, (slot, candidate.partner))
+    if bid_for(plan.hull, plan.price) is some(bid) {
+      @owners[slot].candidates[index].bid = bid
+      return plan
+    }
+  }
+
+  _ = @owners[slot].candidates.swap_remove(index)
+  none
+}
+
+// A shape chooses its partners when it's made, so a newer one in a partner's slot has replaced it.
+fn Merger.has_partner(self, slot: Size, candidate: Candidate) -> Bool {
+  @layout.slots[candidate.partner] is not none
+    and @owners[candidate.partner].made_by <= @owners[slot].made_by
+}
+
+fn Merger.apply(edit self, plan: Plan, slot: Size) {
+  for each in plan.replaced {
+    @owners[each] = Owner {}
+    @reach.set(each, bounds.nowhere)
+    @queue.set(each, none)
+  }
+
+  @layout.apply(plan, slot)
+  if plan.price.lost > 0 { @discount(plan.hull, plan.price.lost) }
+  @merge_count += 1
+  @owners[slot].made_by = @merge_count
+  @pair_up(slot)
+}
+
+// A sector can only be lost once, so each candidate that may overlap the new shape bids as if it
+// had all the sectors that were just lost.
+fn Merger.discount(edit self, shape: Shape, lost: Int) {
+  platter = @layout.platter
+  @reach.each_meeting(shape, platter, slot => {
+    edit owner = @owners[slot]
+    for edit candidate in owner.candidates {
+      if bounds.around(shape, platter).meets(candidate.hull, platter) {
+        candidate.bid.lost = max(0, candidate.bid.lost - lost)
+      }
+    }
+
+    @queue.set(slot, owner.best_bid())
+  })
+}
+
+fn Merger.requeue(edit self, slot: Size) { @queue.set(slot, @owners[slot].best_bid()) }
+
+fn Owner.best_bid(self) -> Bid? { @best().map(index => @candidates[index].bid) }
+
+fn Owner.best(self) -> Size? {
+  if @candidates.is_empty() { return none }
+  var best = 0
+  for index, candidate in @candidates {
+    if candidate.bid.beats(@candidates[best].bid) { best = index }
+  }
+
+  best
+}

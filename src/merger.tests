@@ -1,0 +1,115 @@
+import random
+import ./helpers { arc, cells, patch, random_platter, random_scan, random_shape }
+import ./platter { Position }
+import ./recognize
+
+// A table as sets of sectors, which prices a merge by the spec's words.
+type Model { platter: Platter, shapes: List<Shape> }
+
+fn Model.covered(self) -> Set<Position> {
+  Set.of(@shapes.flat_map(shape => cells(shape, @platter)))
+}
+
+fn Model.bytes(self) -> Int {
+  @shapes.sum(shape => if shape.slope != 0 { 16 } else if shape.height > 1 { 10 } else { 7 })
+}
+
+fn Model.with_hull(self, hull: Shape) -> Model {
+  inside = Set.of(cells(hull, @platter))
+  kept = @shapes.filter(shape => not cells(shape, @platter).all(cell => inside.has(cell)))
+  Model { platter: @platter, shapes: kept + [hull] }
+}
+
+fn Model.price(self, hull: Shape) -> Price {
+  after = @with_hull(hull)
+  Price { lost: after.covered().size - @covered().size, saved: @bytes() - after.bytes() }
+}
+
+// Merges until nothing is left to merge, and compares each merge with the hulls that `rivals`
+// lists.
+fn check_merges(take merger: Merger, rivals: fn(Merger) -> List<Shape>) {
+  var model = Model { platter: merger.layout.platter, shapes: merger.layout.shapes() }
+  loop {
+    hulls = Set.of(rivals(merger))
+    merge = merger.merge_cheapest() else break
+    expect hulls.has(merge.shape)
+    expect merge.price == model.price(merge.shape) and merge.price.saved > 0
+    for rival in hulls {
+      price = model.price(rival)
+      if price.saved > 0 {
+        expect merge.price.lost * price.saved <= price.lost * merge.price.saved
+      }
+    }
+
+    after = model.with_hull(merge.shape)
+    expect merge.replaced == model.shapes.size + 1 - after.shapes.size
+    model = after
+    expect Set.of(merger.layout.shapes()) == Set.of(model.shapes)
+    expect merger.layout.bytes == model.bytes()
+  }
+
+  expect model.shapes.size <= 1 and model.bytes() <= 10
+}
+
+// Either what a scan gives, or shapes that overlap from the start.
+fn random_merger(seed: u32, partners: PartnerCount) -> Merger {
+  var rng = random.new(seed)
+  platter = Platter { tracks: rng.between(1, 14), sectors: rng.between(1, 14) }
+  if rng.chance(0.5) {
+    return Merger(recognize.shapes(random_scan(edit rng, platter), platter), platter, partners)
+  }
+
+  Merger(List.filled_by(rng.below(10), _ => random_shape(edit rng, platter)), platter, partners)
+}
+
+test "with enough partners, no pair of shapes has a cheaper merge" (seed: u32) {
+  check_merges(random_merger(seed, 1000), merger => {
+    platter = merger.layout.platter
+    var hulls = List<Shape>()
+    for a in merger.layout.shapes() {
+      for b in merger.layout.shapes() {
+        around = hull.upright_around(a, b, platter)
+        hulls.push(around)
+        if a != b
+            and hull.streak_around(a, b, platter) is some(streak)
+            and streak.width < around.width {
+          hulls.push(streak)
+        }
+      }
+    }
+
+    hulls
+  })
+}
+
+test "with few partners, no candidate is cheaper, whatever its bid was" (seed: u32, few: u8) {
+  check_merges(random_merger(seed, Int(few) % 4 + 1), merger => {
+    var hulls = List<Shape>()
+    for slot, owner in merger.owners {
+      for each in owner.candidates {
+        if merger.has_partner(slot, each) { hulls.push(each.hull) }
+      }
+    }
+
+    hulls
+  })
+}
+
+const wide = Platter { tracks: 1000, sectors: 100 }
+
+test "a greater loss is taken first if it saves enough more" {
+  // The patch would lose 6 sectors and save 4 bytes, and the arc 9 for 7.
+  var merger = Merger([arc(0, 0, 1), arc(7, 0, 1), arc(500, 95, 1), arc(500, 5, 1)], wide, 8)
+  expect merger.merge_cheapest()
+    == Merge { shape: arc(500, 95, 11), price: Price { lost: 9, saved: 7 }, replaced: 2 }
+  expect merger.merge_cheapest()?.shape == patch(0, 8, 0, 1)
+}
+
+test "a sector that one merge gave up isn't lost again by the next" {
+  // Each pair would lose 9 sectors, and the far one would come second if the other two didn't
+  // cross.
+  cross = [arc(10, 0, 3), arc(10, 12, 3), patch(3, 3, 7, 1), arc(15, 7, 1)]
+  var merger = Merger(cross + [patch(500, 4, 0, 1), arc(513, 0, 1)], wide, 8)
+  losses = List.filled_by(3, _ => merger.merge_cheapest()?.price.lost)
+  expect losses == [9, 8, 9]
+}
