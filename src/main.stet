@@ -3,6 +3,7 @@ import cli
 import io
 import system
 import ./lookup { Lookup }
+import ./merger { PartnerCount }
 import ./packed
 import ./packer
 import ./platter { Platter, Position, SectorCount, TrackCount }
@@ -18,10 +19,12 @@ type Command =
   | show(table: cli.File)  // list a table's shapes
 
 data Pack {
-  tracks: TrackCount,    // how many tracks the platter has
-  sectors: SectorCount,  // how many sectors each track has
-  limit: Size,           // the most bytes that the table may take
-  out: cli.File,         // where to save the table
+  tracks: TrackCount,          // how many tracks the platter has
+  sectors: SectorCount,        // how many sectors each track has
+  limit: Size,                 // the most bytes that the table may take
+  out: cli.File,               // where to save the table
+  partners: PartnerCount = 8,  // how many of its nearest neighbors each shape is paired with
+  explain: Bool,               // print each merge
 }
 
 Command is cli.Cli
@@ -60,12 +63,18 @@ fn pack(scan_path: Path?, table_path: Path, options: Pack) {
   each_position(scan_path, platter, position => positions.push(position))
   bad = scan.in_order(positions)
 
-  packing = packer.pack(bad, platter, options.limit) catch e {
+  packing = packer.pack(bad, platter, options.limit, options.partners) catch e {
     fail Refusal { message: "this scan needs a limit of at least {e.needed} bytes" }
   }
 
   io.save(table_path, packing.bytes)
-  io.write_stdout(report.summary(packing, bad.size, options.limit))
+  io.with_stdout(add => {
+    if options.explain {
+      for merge in packing.merges { add("{report.explain(merge)}\n") }
+    }
+
+    add(report.summary(packing, bad.size, options.limit))
+  })
 }
 
 fn look_up(table_path: Path, positions_path: Path?) {

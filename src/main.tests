@@ -20,8 +20,11 @@ test "packs a scan, and shows the table" with scenarios {
     expect run_command("pack scan {pack_options} --limit 27") == CommandResult {
       stdout: """
         bad sectors: 5
+        recognized: 2 arcs, 0 patches, 0 streaks
+        merges: 0
         packed: 2 arcs, 0 patches, 0 streaks
         table bytes: 27 of 27
+        good sectors lost: 0
 
         """,
     }
@@ -32,6 +35,23 @@ test "packs a scan, and shows the table" with scenarios {
         platter tracks 20 sectors 100
         arc track 3 start 98 width 4
         arc track 7 start 50 width 1
+
+        """,
+    }
+  })
+}
+
+test "merges when the table is a byte too large, and explains it" with scenarios {
+  with_tool(() => {
+    expect run_command("pack scan {pack_options} --limit 26 --explain") == CommandResult {
+      stdout: """
+        merged 2 into patch tracks 3-7 start 50 width 52: lost 255, saved 4 bytes
+        bad sectors: 5
+        recognized: 2 arcs, 0 patches, 0 streaks
+        merges: 1
+        packed: 0 arcs, 1 patch, 0 streaks
+        table bytes: 23 of 26
+        good sectors lost: 255
 
         """,
     }

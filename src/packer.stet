@@ -1,19 +1,65 @@
 // Turns a scan into a packed table that fits its limit.
-import ./packed
+import ./lookup { Lookup }
+import ./merger { Merge, Merger, PartnerCount }
+import ./packed { Table }
 import ./platter { Platter, Position }
 import ./recognize
-import ./shape { Shape }
+import ./shape { Kind, Shape }
 
-pub data Packing { bytes: List<u8>, shapes: List<Shape> }
+pub data Packing {
+  recognized: List<Shape>,
+  merges: List<Merge>,
+  shapes: List<Shape>,
+  bytes: List<u8>,
+}
+
+// The number of good sectors that the table covers.
+pub fn Packing.lost(self) -> Int { @merges.sum(merge => merge.price.lost) }
 
 pub data LimitTooSmall { needed: Int }
 
 // `bad` has to be on the platter and in order, with no repeats.
-pub fn pack(bad: [Position], platter: Platter, limit: Int) -> Packing {
+pub fn pack(bad: [Position], platter: Platter, limit: Int, partners: PartnerCount) -> Packing {
   claim if succeeds { result.bytes.size <= limit }
 
-  shapes = recognize.shapes(bad, platter)
-  bytes = packed.encode(packed.Table { platter, shapes })
-  if bytes.size > limit { fail LimitTooSmall { needed: bytes.size } }
-  Packing { bytes, shapes }
+  needed = smallest_table(bad)
+  if limit < needed { fail LimitTooSmall { needed } }
+
+  recognized = recognize.shapes(bad, platter)
+  var (shapes, merges) = merge_to_fit(recognized, platter, limit - packed.overhead, partners)
+  shapes.sort_by(shape => (shape.track, shape.origin))
+  bytes = packed.encode(Table { platter, shapes })
+  if bytes.size > limit { panic("the merged table is over its limit") }
+  if not covers_all(bytes, bad) { panic("the merged table misses a bad sector") }
+  Packing { recognized, merges, shapes, bytes }
+}
+
+// One arc can cover anything on a track, and one patch anything on the platter.
+fn smallest_table(bad: [Position]) -> Int {
+  first = bad.first() else return packed.overhead
+  is_on_one_track = bad.all(position => position.track == first.track)
+  packed.overhead + if is_on_one_track { Kind.arc.bytes } else { Kind.patch.bytes }
+}
+
+fn merge_to_fit(
+  shapes: [Shape],
+  platter: Platter,
+  room: Int,
+  partners: PartnerCount,
+) -> (List<Shape>, List<Merge>) {
+  if shapes.sum(shape => shape.bytes()) <= room { return (copy shapes, []) }
+
+  var merger = Merger(copy shapes, platter, partners), merges = List<Merge>()
+  while merger.layout.bytes > room {
+    merges.push(merger.merge_cheapest() else panic("there's room for the smallest table"))
+  }
+
+  (merger.layout.shapes(), merges)
+}
+
+// Reads the table back as a drive would, since a flaw that it missed would lose someone's data.
+fn covers_all(bytes: [u8], bad: [Position]) -> Bool {
+  table = packed.decode(bytes) catch _ { return false }
+  lookup = Lookup(table)
+  bad.all(position => lookup.covers(position))
 }

@@ -1,12 +1,16 @@
 // The text that the commands print.
+import ./merger { Merge }
 import ./packer { Packing }
 import ./shape { Kind, Shape, unit }
 
 pub fn summary(packing: Packing, bad_count: Int, limit: Int) -> Text {
   """
     bad sectors: {bad_count}
+    recognized: {census(packing.recognized)}
+    merges: {packing.merges.size}
     packed: {census(packing.shapes)}
     table bytes: {packing.bytes.size} of {limit}
+    good sectors lost: {packing.lost()}
 
     """
 }
@@ -25,6 +29,11 @@ table plural(kind: Kind) -> Str {
   :arc    => "arcs"
   :patch  => "patches"
   :streak => "streaks"
+}
+
+pub fn explain(merge: Merge) -> Text {
+  price = "lost {merge.price.lost}, saved {merge.price.saved} bytes"
+  "merged {merge.replaced} into {describe(merge.shape)}: {price}"
 }
 
 pub fn describe(shape: Shape) -> Text {

@@ -1,0 +1,48 @@
+import random
+import ./helpers { arc, at, cells, patch, random_platter, random_scan, sorted }
+
+const wide = Platter { tracks: 1000, sectors: 100 }
+
+test "the table fits, covers every bad sector, and loses what it says" (seed: u32, room: u8) {
+  var rng = random.new(seed)
+  platter = random_platter(edit rng)
+  bad = random_scan(edit rng, platter)
+  limit = 23 + Int(room) % 120
+  packing = pack(bad, platter, limit, rng.between(1, 8))
+  expect packing.bytes.size <= limit
+
+  table = packed.decode(packing.bytes)
+  covered = Set.of(table.shapes.flat_map(shape => cells(shape, platter)))
+  expect covered.has_all(Set.of(bad))
+  expect packing.lost() == covered.size - bad.size
+
+  // It didn't fit before the last merge.
+  if packing.merges.last() is some(last) { expect packing.bytes.size + last.price.saved > limit }
+}
+
+test "the smallest limit for each kind of scan" {
+  expect pack([], wide, 13, 8).shapes == []
+  expect pack([], wide, 12, 8) fails LimitTooSmall { needed: 13 }
+
+  one_track = [at(4, 1), at(4, 40), at(4, 90)]
+  expect pack(one_track, wide, 20, 8).shapes == [arc(4, 90, 51)]
+  expect pack(one_track, wide, 19, 8) fails LimitTooSmall { needed: 20 }
+
+  slanted = [at(4, 99), at(5, 0), at(6, 1)]
+  expect pack(slanted, wide, 29, 8).lost() == 0
+  expect pack(slanted, wide, each(23, 28), 8).shapes == [patch(4, 3, 99, 3)]
+  expect pack(slanted, wide, 22, 8) fails LimitTooSmall { needed: 23 }
+}
+
+test "a broken scratch that spirals around the platter becomes one streak" {
+  scratch = Shape { track: 0, height: 1000, origin: 0, slope: 3 << 16, width: 2 }
+  bad = sorted(cells(scratch, wide).filter(position => position.track % 10 != 5))
+  packing = pack(bad, wide, 29, 8)
+  expect packing.shapes.map(shape => shape.kind()) == [:streak] and packing.lost() == 200
+}
+
+test "the last check refuses a table that misses a sector, or can't be read" {
+  bytes = packed.encode(Table { platter: wide, shapes: [arc(4, 99, 2)] })
+  expect covers_all(bytes, [at(4, 0), at(4, 99)])
+  expect not covers_all(bytes, [at(4, 0), at(4, 1)]) and not covers_all(bytes[1..], [at(4, 0)])
+}
