@@ -60,11 +60,30 @@ fn waste(a: Shape, b: Shape, platter: Platter) -> Int {
   height * min(width, platter.sectors) - a.area() - b.area()
 }
 
+// A quick price, which loses no more than the true one and saves no less.
+pub fn Layout.estimate(self, hull: Shape) -> Price {
+  var covered = 0, bytes = 0
+  @tree.each_meeting(hull, @platter, slot => {
+    shape = @shape(slot)
+    if overlap.may_be_inside(shape, hull, @platter) {
+      covered += shape.area()
+      bytes += shape.bytes()
+    } else {
+      covered += overlap.most_shared(hull, shape, @platter)
+    }
+  })
+
+  Price { lost: max(0, hull.area() - covered), saved: bytes - hull.bytes() }
+}
+
 // `pair` is the slots of the shapes that the hull was made around.
 pub fn Layout.plan(self, hull: Shape, pair: (Size, Size)) -> Plan {
   var parts = List<Part>()
   @tree.each_meeting(hull, @platter, slot => {
-    parts.push(Part { shape: @shape(slot), slot, is_inside: slot == pair.0 or slot == pair.1 })
+    shape = @shape(slot)
+    if overlap.most_shared(hull, shape, @platter) > 0 {
+      parts.push(Part { shape, slot, is_inside: slot == pair.0 or slot == pair.1 })
+    }
   })
 
   lost = hull.area() - overlap.count(hull, edit parts, @platter)

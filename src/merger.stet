@@ -7,6 +7,7 @@
 import ./bounds { Bounds, Tree }
 import ./hull
 import ./layout { Layout, Plan, Price }
+import ./overlap
 import ./platter { Platter }
 import ./ranking { Bid, Queue }
 import ./shape { Shape }
@@ -84,7 +85,7 @@ fn Merger.pair_up(edit self, slot: Size) {
 
 // No merge makes another save more, so a hull that saves nothing now can be forgotten.
 fn Merger.propose(edit self, hull: Shape, slot: Size, partner: Size) {
-  if bid_for(hull, @layout.plan(hull, (slot, partner)).price) is some(bid) {
+  if bid_for(hull, @layout.estimate(hull)) is some(bid) {
     @owners[slot].candidates.push(Candidate { hull, partner, bid })
   }
 }
@@ -145,18 +146,20 @@ fn Merger.apply(edit self, plan: Plan, slot: Size) {
 }
 
 // A sector can only be lost once, so each candidate that may overlap the new shape bids as if it
-// had all the sectors that were just lost.
+// had as many as it could of the sectors that were just lost.
 fn Merger.discount(edit self, shape: Shape, lost: Int) {
   platter = @layout.platter
   @reach.each_meeting(shape, platter, slot => {
     edit owner = @owners[slot]
+    var is_changed = false
     for edit candidate in owner.candidates {
-      if bounds.around(shape, platter).meets(candidate.hull, platter) {
-        candidate.bid.lost = max(0, candidate.bid.lost - lost)
-      }
+      discount =
+        min(overlap.most_shared(shape, candidate.hull, platter), min(lost, candidate.bid.lost))
+      candidate.bid.lost -= discount
+      if discount > 0 { is_changed = true }
     }
 
-    @queue.set(slot, owner.best_bid())
+    if is_changed { @queue.set(slot, owner.best_bid()) }
   })
 }
 

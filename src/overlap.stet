@@ -1,6 +1,6 @@
 // Counts how much of a hull is covered already, by shapes that may overlap one another.
 import ./platter { Platter, Track }
-import ./shape { Shape }
+import ./shape { Shape, fraction_bits, unit }
 
 // `is_inside` says whether all of the shape is in the hull. If it's false to begin with, `count`
 // works it out.
@@ -95,4 +95,57 @@ fn count_rows(
   }
 
   covered * rows
+}
+
+// Returns a quick upper bound on the sectors that two shapes share.
+pub fn most_shared(a: Shape, b: Shape, platter: Platter) -> Int {
+  top = max(a.track, b.track)
+  bottom = min(a.end(), b.end())
+  if top >= bottom { return 0 }
+  lane = Lane.of(b, a, top, bottom, platter)
+  if lane.misses(a, platter) { return 0 }
+
+  // Shapes with different slopes only overlap for so long each time that one passes the other.
+  var rows = bottom - top
+  if a.slope != b.slope {
+    passes = (lane.end - lane.start + a.width) / platter.sectors + 1
+    rows = min(rows, passes * ((a.width + b.width + 2) * unit / (a.slope - b.slope).abs() + 1))
+  }
+
+  rows * min(a.width, b.width)
+}
+
+// A quick test that's true of every shape that's inside the hull, and of few others.
+pub fn may_be_inside(shape: Shape, hull: Shape, platter: Platter) -> Bool {
+  hull.track <= shape.track
+    and shape.end() <= hull.end()
+    and [shape.track, shape.end() - 1].all(track => {
+      offset = platter.ahead(hull.start(track, platter), shape.start(track, platter))
+      hull.width == platter.sectors or offset + shape.width <= hull.width
+    })
+}
+
+// The sectors that a shape stays within for some tracks, counted from the hull's start on each.
+// `start` is on the ring, and `end` counts on past the end of it.
+data Lane { start: Int, end: Int }
+
+inline fn Lane.of(shape: Shape, hull: Shape, top: Track, bottom: Int, platter: Platter) -> Lane {
+  first = offset(shape, hull, top)
+  last = offset(shape, hull, bottom - 1)
+
+  // The two starts are rounded down separately, so they can be a sector further apart than the
+  // lines.
+  start = min(first, last) >> fraction_bits
+  end = (max(first, last) + unit - 1) >> fraction_bits
+  on_ring = platter.on_ring(start)
+  Lane { start: on_ring, end: on_ring + end - start + shape.width }
+}
+
+// How far one shape's line is ahead of the other's, before either is rounded.
+fn offset(shape: Shape, hull: Shape, track: Track) -> Int {
+  shape.line_at(track) - hull.line_at(track)
+}
+
+fn Lane.misses(self, hull: Shape, platter: Platter) -> Bool {
+  @start >= hull.width and @end <= platter.sectors
 }

@@ -32,3 +32,22 @@ test "the count, and which parts are inside, agree with sets of sectors" (seed: 
   expect count(hull, edit parts, platter) == covered.size
   for part in parts { expect part.is_inside == inside.has(part.slot) }
 }
+
+test "the quick tests never rule out too much" (seed: u32) {
+  var rng = random.new(seed)
+  platter = Platter { tracks: rng.between(1, 80), sectors: rng.between(1, 40) }
+  hull = random_shape(edit rng, platter)
+  in_hull = Set.of(cells(hull, platter))
+  for _ in 0..20 {
+    shape = random_shape(edit rng, platter)
+    shared = cells(shape, platter).count(cell => in_hull.has(cell))
+    expect most_shared(hull, shape, platter) >= shared
+    if shared == shape.area() { expect may_be_inside(shape, hull, platter) }
+  }
+}
+
+test "two thin scratches that cross share few sectors, however long they are" {
+  upright = patch(0, 1000, 500, 1)
+  slanted = Shape { track: 0, height: 1000, origin: 0, slope: unit, width: 1 }
+  expect most_shared(upright, slanted, Platter { tracks: 1000, sectors: 2000 }) <= 5
+}

@@ -23,9 +23,18 @@ pub fn Platter.ahead(self, from: Sector, to: Sector) -> Sector {
   if to >= from { to - from } else { to - from + @sectors }
 }
 
+// Brings a sector that's counted past either end of the track back onto it.
+pub inline fn Platter.on_ring(self, sector: Int) -> Sector {
+  claim result == sector.floor_mod(@sectors)
+
+  // Most are within a turn of the ring, and need no division.
+  near = if sector < 0 { sector + @sectors } else { sector }
+  if 0 <= near < @sectors { near } else { sector.floor_mod(@sectors) }
+}
+
 // Moves an offset by whole turns, until it's at most half a turn forward or back.
 pub fn Platter.shorter_way(self, offset: Int) -> Int {
-  forward = offset.floor_mod(@sectors)
+  forward = @on_ring(offset)
   if 2 * forward < @sectors { forward } else { forward - @sectors }
 }
 

@@ -44,16 +44,14 @@ pub fn Shape.is_on(self, platter: Platter) -> Bool {
   @end() <= platter.tracks and @origin < platter.sectors * unit and @width <= platter.sectors
 }
 
-// Where its line crosses a track, counting on past the end of the ring and back below 0.
-pub fn Shape.unwrapped_start(self, track: Track) -> Int {
-  (@origin + (track - @track) * @slope) >> fraction_bits
-}
+// Where its line crosses a track, in the units of its origin.
+pub fn Shape.line_at(self, track: Track) -> Int { @origin + (track - @track) * @slope }
+
+// Its first sector on a track, counting on past the end of the ring and back below 0.
+pub fn Shape.unwrapped_start(self, track: Track) -> Int { @line_at(track) >> fraction_bits }
 
 pub fn Shape.start(self, track: Track, platter: Platter) -> Sector {
-  claim result < platter.sectors
-
-  start = @unwrapped_start(track)
-  if 0 <= start < platter.sectors { start } else { start.floor_mod(platter.sectors) }
+  platter.on_ring(@unwrapped_start(track))
 }
 
 pub fn Shape.covers(self, position: Position, platter: Platter) -> Bool {
