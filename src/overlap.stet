@@ -6,8 +6,9 @@ import ./shape { Shape, fraction_bits, unit }
 // works it out.
 pub data Part { shape: Shape, slot: Size, is_inside: Bool }
 
-// Sectors `start..end` of a track, counted from the hull's start on that track.
-data Piece { start: Int, end: Int }
+// Sectors `start..end`, counted from the hull's start on each track. `start` is on the ring, and
+// `end` may count on past the end of it.
+data Lane { start: Int, end: Int }
 
 // A part that the sweep has reached, and how many of its sectors have been found in the hull.
 data Active { index: Size, shape: Shape, is_inside: Bool, found: Int = 0 }
@@ -18,7 +19,7 @@ data Active { index: Size, shape: Shape, is_inside: Bool, found: Int = 0 }
 // It sweeps down the tracks in bands, in each of which the same parts are present.
 pub fn count(hull: Shape, edit parts: [Part], platter: Platter) -> Int {
   parts.sort_by_int(part => part.shape.track)
-  var active = List<Active>(), pieces = List<Piece>()
+  var active = List<Active>(), lanes = List<Lane>()
   var covered = 0, next = 0, top = hull.track
   loop {
     while parts.get(next) is some(part) and part.shape.track <= top {
@@ -28,7 +29,7 @@ pub fn count(hull: Shape, edit parts: [Part], platter: Platter) -> Int {
 
     var bottom = if parts.get(next) is some(part) { part.shape.track } else { hull.end() }
     for each in active { bottom = min(bottom, each.shape.end()) }
-    covered += count_band(hull, top, bottom, edit active, edit pieces, platter)
+    covered += count_band(hull, top, bottom, edit active, edit lanes, platter)
 
     for each in active {
       if each.found == each.shape.area() { parts[each.index].is_inside = true }
@@ -40,58 +41,100 @@ pub fn count(hull: Shape, edit parts: [Part], platter: Platter) -> Int {
   }
 }
 
+// In a band this short, it's quicker to count each track than to look for a shortcut.
+const short_band = 4
+
+// Slanted shapes are mostly well clear of one another and of the hull's edges, so this halves the
+// band until it finds such stretches, and only counts track by track where they come close.
 fn count_band(
   hull: Shape,
   top: Track,
   bottom: Int,
   edit active: [Active],
-  edit pieces: List<Piece>,
+  edit lanes: List<Lane>,
   platter: Platter,
 ) -> Int {
-  if active.is_empty() { return 0 }
-  if active is [only] and only.is_inside { return only.shape.width * (bottom - top) }
+  rows = bottom - top
   if hull.slope == 0 and active.all(each => each.shape.slope == 0) {
-    return count_rows(hull, top, bottom - top, edit active, edit pieces, platter)
+    return count_rows(hull, top, rows, edit active, edit lanes, platter)
   }
 
   var covered = 0
-  for track in top..bottom {
-    covered += count_rows(hull, track, 1, edit active, edit pieces, platter)
+  if rows <= short_band {
+    for track in top..bottom {
+      covered += count_rows(hull, track, 1, edit active, edit lanes, platter)
+    }
+
+    return covered
   }
 
-  covered
+  // Move the parts that may be in the hull to the front.
+  var near = 0, are_all_inside = true
+  lanes.clear()
+  for index in 0..active.size {
+    lane = Lane.of(active[index].shape, hull, top, bottom, platter)
+    if lane.misses(hull, platter) { continue }
+    if not active[index].is_inside and not lane.is_inside(hull, platter) { are_all_inside = false }
+    lanes.push(lane)
+    active.swap(index, near)
+    near += 1
+  }
+
+  if are_all_inside and are_apart(edit lanes, platter) {
+    for edit each in active[..near] {
+      each.found += each.shape.width * rows
+      covered += each.shape.width * rows
+    }
+
+    return covered
+  }
+
+  middle = top + rows / 2
+  count_band(hull, top, middle, edit active[..near], edit lanes, platter)
+    + count_band(hull, middle, bottom, edit active[..near], edit lanes, platter)
 }
 
-// Counts one track, which stands for `rows` that are alike. `pieces` is scratch space.
+// Whether no two of the lanes can hold the same sector. It may reorder them.
+fn are_apart(edit lanes: [Lane], platter: Platter) -> Bool {
+  if lanes.size < 2 { return true }
+  lanes.sort_by_int(lane => lane.start)
+  for index in 1..lanes.size {
+    if lanes[index - 1].end > lanes[index].start { return false }
+  }
+
+  lanes[lanes.size - 1].end <= lanes[0].start + platter.sectors
+}
+
+// Counts one track, which stands for `rows` that are alike. `lanes` is scratch space.
 fn count_rows(
   hull: Shape,
   track: Track,
   rows: Int,
   edit active: [Active],
-  edit pieces: List<Piece>,
+  edit lanes: List<Lane>,
   platter: Platter,
 ) -> Int {
-  pieces.clear()
+  lanes.clear()
   hull_start = hull.start(track, platter)
   for edit each in active {
     start = platter.ahead(hull_start, each.shape.start(track, platter))
     end = start + each.shape.width
-    for piece in [
-      Piece { start, end: min(end, hull.width) },
-      Piece { start: 0, end: min(end - platter.sectors, hull.width) },
+    for lane in [
+      Lane { start, end: min(end, hull.width) },
+      Lane { start: 0, end: min(end - platter.sectors, hull.width) },
     ] {
-      if piece.start < piece.end {
-        pieces.push(piece)
-        each.found += (piece.end - piece.start) * rows
+      if lane.start < lane.end {
+        lanes.push(lane)
+        each.found += (lane.end - lane.start) * rows
       }
     }
   }
 
-  pieces.sort_by_int(piece => piece.start)
+  lanes.sort_by_int(lane => lane.start)
   var covered = 0, reached = 0
-  for piece in pieces {
-    covered += max(0, piece.end - max(piece.start, reached))
-    reached = max(reached, piece.end)
+  for lane in lanes {
+    covered += max(0, lane.end - max(lane.start, reached))
+    reached = max(reached, lane.end)
   }
 
   covered * rows
@@ -125,10 +168,7 @@ pub fn may_be_inside(shape: Shape, hull: Shape, platter: Platter) -> Bool {
     })
 }
 
-// The sectors that a shape stays within for some tracks, counted from the hull's start on each.
-// `start` is on the ring, and `end` counts on past the end of it.
-data Lane { start: Int, end: Int }
-
+// The sectors that a shape stays within for some tracks.
 inline fn Lane.of(shape: Shape, hull: Shape, top: Track, bottom: Int, platter: Platter) -> Lane {
   first = offset(shape, hull, top)
   last = offset(shape, hull, bottom - 1)
@@ -148,4 +188,8 @@ fn offset(shape: Shape, hull: Shape, track: Track) -> Int {
 
 fn Lane.misses(self, hull: Shape, platter: Platter) -> Bool {
   @start >= hull.width and @end <= platter.sectors
+}
+
+fn Lane.is_inside(self, hull: Shape, platter: Platter) -> Bool {
+  @end <= hull.width or hull.width == platter.sectors
 }
