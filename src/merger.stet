@@ -4,6 +4,7 @@
 // A merge changes the price of any candidate that it overlaps. Working those out afresh would be
 // slow, so a candidate only keeps a bid, which is never worse than its true price. The best bid is
 // priced exactly, and it's merged only if it still beats all the other bids.
+import parallel
 import ./bounds { Bounds, Tree }
 import ./hull
 import ./layout { Layout, Plan, Price }
@@ -33,17 +34,19 @@ pub type Merger {
 }
 
 pub fn Merger.new(take shapes: List<Shape>, platter: Platter, partners: PartnerCount) -> Merger {
-  count = shapes.size
-  var merger = Merger {
-    layout: Layout(shapes, platter),
-    partners,
-    owners: List.filled(count, Owner {}),
-    reach: Tree.of(List.filled(count, bounds.nowhere)),
-    queue: Queue(count),
-  }
+  layout = Layout(shapes, platter)
+  nearest = parallel.filled_by(layout.count, slot => layout.nearest(slot, partners))
 
-  for slot in 0..count { merger.pair_up(slot) }
-  merger
+  // If two shapes choose each other, only the one in the lower slot keeps their candidates.
+  owners = parallel.filled_by(layout.count, slot => {
+    own = nearest[slot].filter(partner => partner > slot or not nearest[partner].has(slot))
+    Owner { candidates: candidates_for(layout, slot, own) }
+  })
+
+  var queue = Queue(owners.size)
+  for slot, owner in owners { queue.set(slot, owner.best_bid()) }
+  reach = Tree.of(owners.map(owner => owner.reach(platter)))
+  Merger { layout, partners, owners, reach, queue }
 }
 
 // Returns none if nothing would save a byte, which is when just one arc or patch is left, or none.
@@ -59,34 +62,32 @@ pub fn Merger.merge_cheapest(edit self) -> Merge? {
   Merge { shape: plan.hull, price: plan.price, replaced: plan.replaced.size }
 }
 
-fn Merger.pair_up(edit self, slot: Size) {
-  platter = @layout.platter
-  shape = @layout.shape(slot)
+fn candidates_for(layout: Layout, slot: Size, partners: [Size]) -> List<Candidate> {
+  shape = layout.shape(slot)
+  var found = List<Candidate>()
 
   // A streak can be merged with itself, since a patch's record is shorter.
   if shape.kind() is :streak {
-    @propose(hull.upright_around(shape, shape, platter), slot, slot)
+    propose(edit found, layout, hull.upright_around(shape, shape, layout.platter), slot)
   }
 
-  for partner in @layout.nearest(slot, @partners) {
-    other = @layout.shape(partner)
-    patch = hull.upright_around(shape, other, platter)
-    @propose(patch, slot, partner)
-    if hull.streak_around(shape, other, platter) is some(streak) and streak.width < patch.width {
-      @propose(streak, slot, partner)
+  for partner in partners {
+    other = layout.shape(partner)
+    patch = hull.upright_around(shape, other, layout.platter)
+    propose(edit found, layout, patch, partner)
+    if hull.streak_around(shape, other, layout.platter) is some(streak)
+        and streak.width < patch.width {
+      propose(edit found, layout, streak, partner)
     }
   }
 
-  var reach = bounds.nowhere
-  for each in @owners[slot].candidates { reach = reach.union(bounds.around(each.hull, platter)) }
-  @reach.set(slot, reach)
-  @requeue(slot)
+  found
 }
 
 // No merge makes another save more, so a hull that saves nothing now can be forgotten.
-fn Merger.propose(edit self, hull: Shape, slot: Size, partner: Size) {
-  if bid_for(hull, @layout.estimate(hull)) is some(bid) {
-    @owners[slot].candidates.push(Candidate { hull, partner, bid })
+fn propose(edit found: List<Candidate>, layout: Layout, hull: Shape, partner: Size) {
+  if bid_for(hull, layout.estimate(hull)) is some(bid) {
+    found.push(Candidate { hull, partner, bid })
   }
 }
 
@@ -141,8 +142,10 @@ fn Merger.apply(edit self, plan: Plan, slot: Size) {
   @layout.apply(plan, slot)
   if plan.price.lost > 0 { @discount(plan.hull, plan.price.lost) }
   @merge_count += 1
-  @owners[slot].made_by = @merge_count
-  @pair_up(slot)
+  candidates = candidates_for(@layout, slot, @layout.nearest(slot, @partners))
+  @owners[slot] = Owner { made_by: @merge_count, candidates }
+  @reach.set(slot, @owners[slot].reach(@layout.platter))
+  @requeue(slot)
 }
 
 // A sector can only be lost once, so each candidate that may overlap the new shape bids as if it
@@ -164,6 +167,12 @@ fn Merger.discount(edit self, shape: Shape, lost: Int) {
 }
 
 fn Merger.requeue(edit self, slot: Size) { @queue.set(slot, @owners[slot].best_bid()) }
+
+fn Owner.reach(self, platter: Platter) -> Bounds {
+  var reach = bounds.nowhere
+  for each in @candidates { reach = reach.union(bounds.around(each.hull, platter)) }
+  reach
+}
 
 fn Owner.best_bid(self) -> Bid? { @best().map(index => @candidates[index].bid) }
 
