@@ -1,7 +1,7 @@
 // The shapes of a table while it's being merged, and what a change to them would cost.
 import ./bounds { Tree }
 import ./hull
-import ./overlap { Part }
+import ./overlap
 import ./platter { Platter }
 import ./shape { Shape }
 
@@ -76,20 +76,20 @@ pub fn Layout.estimate(self, hull: Shape) -> Price {
   Price { lost: max(0, hull.area() - covered), saved: bytes - hull.bytes() }
 }
 
-// `pair` is the slots of the shapes that the hull was made around.
-pub fn Layout.plan(self, hull: Shape, pair: (Size, Size)) -> Plan {
-  var parts = List<Part>()
+pub fn Layout.plan(self, hull: Shape) -> Plan {
+  var near = List<Shape>(), replaced = List<Size>(), bytes = 0
   @tree.each_meeting(hull, @platter, slot => {
     shape = @shape(slot)
-    if overlap.most_shared(hull, shape, @platter) > 0 {
-      parts.push(Part { shape, slot, is_inside: slot == pair.0 or slot == pair.1 })
+    if overlap.most_shared(hull, shape, @platter) == 0 { return }
+    near.push(shape)
+    if overlap.is_inside(shape, hull, @platter) {
+      replaced.push(slot)
+      bytes += shape.bytes()
     }
   })
 
-  lost = hull.area() - overlap.count(hull, edit parts, @platter)
-  parts.retain(part => part.is_inside)
-  saved = parts.sum(part => part.shape.bytes()) - hull.bytes()
-  Plan { hull, price: Price { lost, saved }, replaced: parts.map(part => part.slot) }
+  lost = hull.area() - overlap.count(hull, edit near, @platter)
+  Plan { hull, price: Price { lost, saved: bytes - hull.bytes() }, replaced }
 }
 
 // Puts the hull in `slot`, which has to be one of those that it replaces.

@@ -8,11 +8,10 @@ fn Layout.slot_of(self, shape: Shape) -> Size { @slots.find(shape) else panic("i
 test "a plan counts what's covered already, and replaces all that's inside" {
   (first, last, between, crossing) = (arc(0, 98, 1), arc(3, 1, 1), arc(1, 99, 2), arc(2, 0, 50))
   var layout = Layout([first, last, between, crossing], wide)
-  pair = (layout.slot_of(first), layout.slot_of(last))
-  plan = layout.plan(patch(0, 4, 98, 4), pair)
+  plan = layout.plan(patch(0, 4, 98, 4))
   expect plan.price == Price { lost: 16 - 1 - 1 - 2 - 2, saved: 3 * 7 - 10 }
 
-  layout.apply(plan, pair.0)
+  layout.apply(plan, layout.slot_of(first))
   expect layout.shapes().sorted_by(shape => shape.track) == [plan.hull, crossing]
   expect layout.count == 2 and layout.bytes == 17
 }

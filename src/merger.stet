@@ -115,7 +115,7 @@ fn Merger.cheapest(edit self) -> (Size, Plan)? {
 fn Merger.reprice(edit self, slot: Size, index: Size) -> Plan? {
   candidate = @owners[slot].candidates[index]
   if @has_partner(slot, candidate) {
-    plan = @layout.plan(candidate.hull, (slot, candidate.partner))
+    plan = @layout.plan(candidate.hull)
     if bid_for(plan.hull, plan.price) is some(bid) {
       @owners[slot].candidates[index].bid = bid
       return plan

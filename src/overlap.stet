@@ -1,161 +1,137 @@
 // Counts how much of a hull is covered already, by shapes that may overlap one another.
+//
+// A shape's edges are straight lines, rounded down to whole sectors, and rounding down never swaps
+// two of them. So for as long as no lines cross, the same edges bound the covered sectors on every
+// track, and each can be summed in one go. The work depends on the crossings, and not on the area.
 import ./platter { Platter, Track }
 import ./shape { Shape, fraction_bits, unit }
 
-// `is_inside` says whether all of the shape is in the hull. If it's false to begin with, `count`
-// works it out.
-pub data Part { shape: Shape, slot: Size, is_inside: Bool }
-
-// Sectors `start..end`, counted from the hull's start on each track. `start` is on the ring, and
-// `end` may count on past the end of it.
-data Lane { start: Int, end: Int }
-
-// A part that the sweep has reached, and how many of its sectors have been found in the hull.
-data Active { index: Size, shape: Shape, is_inside: Bool, found: Int = 0 }
-
-// Returns the number of the hull's sectors that are in any of the parts, which it may reorder. Each
-// part has to share a track with the hull.
-//
-// It sweeps down the tracks in bands, in each of which the same parts are present.
-pub fn count(hull: Shape, edit parts: [Part], platter: Platter) -> Int {
-  parts.sort_by_int(part => part.shape.track)
-  var active = List<Active>(), lanes = List<Lane>()
+// Returns the number of the hull's sectors that are in any of the shapes, which it may reorder.
+// Each has to share a track with the hull.
+pub fn count(hull: Shape, edit shapes: [Shape], platter: Platter) -> Int {
+  shapes.sort_by_int(shape => shape.track)
+  var present = List<Shape>(), edges = List<Edge>()
   var covered = 0, next = 0, top = hull.track
-  loop {
-    while parts.get(next) is some(part) and part.shape.track <= top {
-      active.push(Active { index: next, shape: part.shape, is_inside: part.is_inside })
+  while top < hull.end() {
+    present.retain(shape => shape.end() > top)
+    while shapes.get(next) is some(shape) and shape.track <= top {
+      present.push(shape)
       next += 1
     }
 
-    var bottom = if parts.get(next) is some(part) { part.shape.track } else { hull.end() }
-    for each in active { bottom = min(bottom, each.shape.end()) }
-    covered += count_band(hull, top, bottom, edit active, edit lanes, platter)
-
-    for each in active {
-      if each.found == each.shape.area() { parts[each.index].is_inside = true }
+    var bottom = shapes.get(next)?.track else hull.end()
+    for shape in present { bottom = min(bottom, shape.end()) }
+    while top < bottom {
+      stretch = count_stretch(hull, top, bottom - top, present, edit edges, platter)
+      covered += stretch.covered
+      top += stretch.rows
     }
-
-    if bottom == hull.end() { return covered }
-    active.retain(each => each.shape.end() > bottom)
-    top = bottom
   }
+
+  covered
 }
 
-// In a band this short, it's quicker to count each track than to look for a shortcut.
-const short_band = 4
+// `at` is how far its line is ahead of the hull's left edge, in the units of a slope. `step` is 1
+// where a shape begins, and -1 where it ends.
+data Edge { at: Int, slope: Int, step: Int }
 
-// Slanted shapes are mostly well clear of one another and of the hull's edges, so this halves the
-// band until it finds such stretches, and only counts track by track where they come close.
-fn count_band(
+data Stretch { rows: Int, covered: Int }
+
+// Counts from `top` until two edges cross, or for `most_rows`. `edges` is scratch space.
+fn count_stretch(
   hull: Shape,
   top: Track,
-  bottom: Int,
-  edit active: [Active],
-  edit lanes: List<Lane>,
+  most_rows: Int,
+  shapes: [Shape],
+  edit edges: List<Edge>,
   platter: Platter,
-) -> Int {
-  rows = bottom - top
-  if hull.slope == 0 and active.all(each => each.shape.slope == 0) {
-    return count_rows(hull, top, rows, edit active, edit lanes, platter)
-  }
+) -> Stretch {
+  ring = platter.sectors * unit
+  left = Edge { at: 0, slope: hull.slope, step: 0 }
+  right = Edge { ..left, at: hull.width * unit }
+  next_left = Edge { ..left, at: ring }
 
-  var covered = 0
-  if rows <= short_band {
-    for track in top..bottom {
-      covered += count_rows(hull, track, 1, edit active, edit lanes, platter)
+  var rows = most_rows, depth = 0  // how many shapes are over the hull's left edge
+  edges.clear()
+  for shape in shapes {
+    begins = offset(shape, hull, top, platter)
+    var ends = begins + shape.width * unit
+    if ends > ring {
+      ends -= ring
+      depth += 1
     }
 
-    return covered
-  }
-
-  // Move the parts that may be in the hull to the front.
-  var near = 0, are_all_inside = true
-  lanes.clear()
-  for index in 0..active.size {
-    lane = Lane.of(active[index].shape, hull, top, bottom, platter)
-    if lane.misses(hull, platter) { continue }
-    if not active[index].is_inside and not lane.is_inside(hull, platter) { are_all_inside = false }
-    lanes.push(lane)
-    active.swap(index, near)
-    near += 1
-  }
-
-  if are_all_inside and are_apart(edit lanes, platter) {
-    for edit each in active[..near] {
-      each.found += each.shape.width * rows
-      covered += each.shape.width * rows
-    }
-
-    return covered
-  }
-
-  middle = top + rows / 2
-  count_band(hull, top, middle, edit active[..near], edit lanes, platter)
-    + count_band(hull, middle, bottom, edit active[..near], edit lanes, platter)
-}
-
-// Whether no two of the lanes can hold the same sector. It may reorder them.
-fn are_apart(edit lanes: [Lane], platter: Platter) -> Bool {
-  if lanes.size < 2 { return true }
-  lanes.sort_by_int(lane => lane.start)
-  for index in 1..lanes.size {
-    if lanes[index - 1].end > lanes[index].start { return false }
-  }
-
-  lanes[lanes.size - 1].end <= lanes[0].start + platter.sectors
-}
-
-// Counts one track, which stands for `rows` that are alike. `lanes` is scratch space.
-fn count_rows(
-  hull: Shape,
-  track: Track,
-  rows: Int,
-  edit active: [Active],
-  edit lanes: List<Lane>,
-  platter: Platter,
-) -> Int {
-  lanes.clear()
-  hull_start = hull.start(track, platter)
-  for edit each in active {
-    start = platter.ahead(hull_start, each.shape.start(track, platter))
-    end = start + each.shape.width
-    for lane in [
-      Lane { start, end: min(end, hull.width) },
-      Lane { start: 0, end: min(end - platter.sectors, hull.width) },
+    for edge in [
+      Edge { at: begins, slope: shape.slope, step: 1 },
+      Edge { at: ends, slope: shape.slope, step: -1 },
     ] {
-      if lane.start < lane.end {
-        lanes.push(lane)
-        each.found += (lane.end - lane.start) * rows
+      if edge.at < right.at {
+        edges.push(edge)
+      } else {
+        rows = rows_in_order(right, edge, rows_in_order(edge, next_left, rows))
       }
     }
   }
 
-  lanes.sort_by_int(lane => lane.start)
-  var covered = 0, reached = 0
-  for lane in lanes {
-    covered += max(0, lane.end - max(lane.start, reached))
-    reached = max(reached, lane.end)
+  edges.sort_with((a, b) => a.at < b.at or (a.at == b.at and a.slope < b.slope))
+  var previous = left
+  for edge in edges {
+    rows = rows_in_order(previous, edge, rows)
+    previous = edge
   }
 
-  covered * rows
+  rows = rows_in_order(previous, right, rows)
+
+  // Each covered run adds where it ends, and takes away where it begins.
+  fraction = hull.line_at(top).floor_mod(unit)
+  var covered = if depth > 0 { -left.sum(fraction, rows) } else { 0 }
+  for edge in edges {
+    if depth == 0 { covered -= edge.sum(fraction, rows) }
+    depth += edge.step
+    if depth == 0 { covered += edge.sum(fraction, rows) }
+  }
+
+  if depth > 0 { covered += right.sum(fraction, rows) }
+  Stretch { rows, covered }
 }
 
-// Returns a quick upper bound on the sectors that two shapes share.
-pub fn most_shared(a: Shape, b: Shape, platter: Platter) -> Int {
-  top = max(a.track, b.track)
-  bottom = min(a.end(), b.end())
-  if top >= bottom { return 0 }
-  lane = Lane.of(b, a, top, bottom, platter)
-  if lane.misses(a, platter) { return 0 }
+// How far one shape's line is ahead of the other's, going forward around the track.
+inline fn offset(shape: Shape, hull: Shape, track: Track, platter: Platter) -> Int {
+  ahead = shape.line_at(track) - hull.line_at(track)
+  platter.on_ring(ahead >> fraction_bits) * unit + ahead.floor_mod(unit)
+}
 
-  // Shapes with different slopes only overlap for so long each time that one passes the other.
-  var rows = bottom - top
-  if a.slope != b.slope {
-    passes = (lane.end - lane.start + a.width) / platter.sectors + 1
-    rows = min(rows, passes * ((a.width + b.width + 2) * unit / (a.slope - b.slope).abs() + 1))
+// For how many rows, up to `most`, one edge stays at or behind another.
+inline fn rows_in_order(behind: Edge, ahead: Edge, most: Int) -> Int {
+  gap = ahead.at - behind.at
+  closing = behind.slope - ahead.slope
+  if closing * (most - 1) <= gap { most } else { gap / closing + 1 }
+}
+
+// Adds up the edge's sectors over some rows, where the hull's line starts `fraction` into sector 0.
+fn Edge.sum(self, fraction: Int, rows: Int) -> Int { floor_sum(@at + fraction, @slope, rows) }
+
+// The sum of `(start + row * slope) / unit`, each rounded down, for the rows `0..rows`. That counts
+// the lattice points under a line, which Euclid's algorithm does by swapping the axes at each step.
+fn floor_sum(start: Int, slope: Int, rows: Int) -> Int {
+  var total = (start >> fraction_bits) * rows + (slope >> fraction_bits) * (rows * (rows - 1) / 2)
+  var base = start.floor_mod(unit), rise = slope.floor_mod(unit), run = unit, length = rows
+  while length > 1 and rise * length + base >= run {
+    height = rise * length + base
+    (length, base, rise, run) = (height / run, height % run, run, rise)
+    total += rise / run * (length * (length - 1) / 2) + base / run * length
+    (base, rise) = (base % run, rise % run)
   }
 
-  rows * min(a.width, b.width)
+  total
+}
+
+// Whether the hull covers all of the shape.
+pub fn is_inside(shape: Shape, hull: Shape, platter: Platter) -> Bool {
+  if not may_be_inside(shape, hull, platter) { return false }
+  if shape.height <= 2 or (shape.slope == 0 and hull.slope == 0) { return true }
+  var alone = [shape]
+  count(hull, edit alone, platter) == shape.area()
 }
 
 // A quick test that's true of every shape that's inside the hull, and of few others.
@@ -168,28 +144,24 @@ pub fn may_be_inside(shape: Shape, hull: Shape, platter: Platter) -> Bool {
     })
 }
 
-// The sectors that a shape stays within for some tracks.
-inline fn Lane.of(shape: Shape, hull: Shape, top: Track, bottom: Int, platter: Platter) -> Lane {
-  first = offset(shape, hull, top)
-  last = offset(shape, hull, bottom - 1)
+// Returns a quick upper bound on the sectors that two shapes share.
+pub fn most_shared(a: Shape, b: Shape, platter: Platter) -> Int {
+  top = max(a.track, b.track)
+  rows = min(a.end(), b.end()) - top
+  if rows <= 0 { return 0 }
 
-  // The two starts are rounded down separately, so they can be a sector further apart than the
-  // lines.
-  start = min(first, last) >> fraction_bits
-  end = (max(first, last) + unit - 1) >> fraction_bits
-  on_ring = platter.on_ring(start)
-  Lane { start: on_ring, end: on_ring + end - start + shape.width }
-}
+  // Seen from a's left edge, b stays between these lines.
+  drift = (b.slope - a.slope) * (rows - 1)
+  begins = offset(b, a, if drift < 0 { top + rows - 1 } else { top }, platter)
+  ends = begins + drift.abs() + b.width * unit
+  ring = platter.sectors * unit
+  if begins >= a.width * unit and ends <= ring { return 0 }
 
-// How far one shape's line is ahead of the other's, before either is rounded.
-fn offset(shape: Shape, hull: Shape, track: Track) -> Int {
-  shape.line_at(track) - hull.line_at(track)
-}
+  narrower = min(a.width, b.width)
+  if drift == 0 { return rows * narrower }
 
-fn Lane.misses(self, hull: Shape, platter: Platter) -> Bool {
-  @start >= hull.width and @end <= platter.sectors
-}
-
-fn Lane.is_inside(self, hull: Shape, platter: Platter) -> Bool {
-  @end <= hull.width or hull.width == platter.sectors
+  // Shapes with different slopes only overlap for so long each time that one passes the other.
+  passes = (ends - begins + a.width * unit) / ring + 1
+  rows_each = (a.width + b.width) * unit / (b.slope - a.slope).abs() + 1
+  min(rows, passes * rows_each) * narrower
 }
