@@ -23,7 +23,7 @@ data Pack {
   sectors: SectorCount,        // how many sectors each track has
   limit: Size,                 // the most bytes that the table may take
   out: cli.File,               // where to save the table
-  partners: PartnerCount = 8,  // how many of its nearest neighbors each shape is paired with
+  partners: PartnerCount = 6,  // how many of its nearest neighbors each shape is paired with
   explain: Bool,               // print each merge
 }
 
