@@ -127,6 +127,8 @@ pub fn Tree.nearest(
 
 // Orders the shapes so that those under each node of a Tree are close together, as in a k-d tree.
 pub fn arrange(edit shapes: [Shape]) {
+  claim is_permutation(shapes, old shapes)
+
   if shapes.size <= 2 { return }
   if spread(shapes, shape => middle_track(shape)) >= spread(shapes, shape => shape.origin / unit) {
     shapes.sort_by_int(shape => middle_track(shape))

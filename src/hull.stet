@@ -1,10 +1,19 @@
 // The smallest shapes that cover two others. Neither depends on the order of the two.
 import ./outline { Corner, Outline }
-import ./platter { Platter }
-import ./shape { Shape, fraction_bits, unit, upright }
+import ./platter { Platter, Position }
+import ./shape { Shape, fraction_bits, is_covered, unit, upright }
 
 // Returns a patch, or an arc if both are on one track.
 pub fn upright_around(a: Shape, b: Shape, platter: Platter) -> Shape {
+  require a.is_on(platter), b.is_on(platter)
+  claim result.is_on(platter)
+  claim every position: Position {
+    if position.sector < platter.sectors
+        and (is_covered(a, position, platter) or is_covered(b, position, platter)) {
+      is_covered(result, position, platter)
+    }
+  }
+
   track = min(a.track, b.track)
   span = platter.join(a.shadow(platter), b.shadow(platter))
   upright(track, max(a.end(), b.end()) - track, span)

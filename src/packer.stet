@@ -4,7 +4,7 @@ import ./merger { Merge, Merger, PartnerCount }
 import ./packed { Table }
 import ./platter { Platter, Position }
 import ./recognize
-import ./shape { Kind, Shape }
+import ./shape { Kind, Shape, is_covered }
 
 pub data Packing {
   recognized: List<Shape>,
@@ -21,6 +21,10 @@ pub data LimitTooSmall { needed: Int }
 // `bad` has to be on the platter and in order, with no repeats.
 pub fn pack(bad: [Position], platter: Platter, limit: Int, partners: PartnerCount) -> Packing {
   claim if succeeds { result.bytes.size <= limit }
+  claim if succeeds { has_every_flaw(packed.decode(result.bytes), bad, platter) }
+
+  // A limit is only refused if it's too small for a table of one record.
+  claim if limit >= 23 { succeeds }
 
   needed = smallest_table(bad)
   if limit < needed { fail LimitTooSmall { needed } }
@@ -30,7 +34,7 @@ pub fn pack(bad: [Position], platter: Platter, limit: Int, partners: PartnerCoun
   shapes.sort_by(shape => (shape.track, shape.origin))
   bytes = packed.encode(Table { platter, shapes })
   if bytes.size > limit { panic("the merged table is over its limit") }
-  if not covers_all(bytes, bad) { panic("the merged table misses a bad sector") }
+  if not covers_all(bytes, bad, platter) { panic("the merged table misses a bad sector") }
   Packing { recognized, merges, shapes, bytes }
 }
 
@@ -58,8 +62,16 @@ fn merge_to_fit(
 }
 
 // Reads the table back as a drive would, since a flaw that it missed would lose someone's data.
-fn covers_all(bytes: [u8], bad: [Position]) -> Bool {
+fn covers_all(bytes: [u8], bad: [Position], platter: Platter) -> Bool {
+  claim if result { has_every_flaw(packed.decode(bytes), bad, platter) }
+
   table = packed.decode(bytes) catch _ { return false }
   lookup = Lookup(table)
-  bad.all(position => lookup.covers(position))
+  table.platter == platter and bad.all(position => lookup.covers(position))
+}
+
+spec fn has_every_flaw(table: Table, bad: [Position], platter: Platter) -> Bool {
+  table.platter == platter and every position in bad {
+    any shape in table.shapes { is_covered(shape, position, platter) }
+  }
 }

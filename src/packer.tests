@@ -43,6 +43,8 @@ test "a broken scratch that spirals around the platter becomes one streak" {
 
 test "the last check refuses a table that misses a sector, or can't be read" {
   bytes = packed.encode(Table { platter: wide, shapes: [arc(4, 99, 2)] })
-  expect covers_all(bytes, [at(4, 0), at(4, 99)])
-  expect not covers_all(bytes, [at(4, 0), at(4, 1)]) and not covers_all(bytes[1..], [at(4, 0)])
+  expect covers_all(bytes, [at(4, 0), at(4, 99)], wide)
+  expect not covers_all(bytes, [at(4, 0), at(4, 1)], wide)
+  expect not covers_all(bytes[1..], [at(4, 0)], wide)
+  expect not covers_all(bytes, [at(4, 0)], Platter { ..wide, sectors: 101 })
 }

@@ -80,4 +80,8 @@ pub fn Shape.sweep(self, first: Track, last: Track, platter: Platter) -> Span {
 }
 
 // The sectors that it covers on any of its tracks, and those between them.
-pub fn Shape.shadow(self, platter: Platter) -> Span { @sweep(@track, @end() - 1, platter) }
+pub fn Shape.shadow(self, platter: Platter) -> Span {
+  require @is_on(platter)
+
+  @sweep(@track, @end() - 1, platter)
+}
