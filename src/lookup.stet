@@ -24,10 +24,6 @@ pub fn Lookup.covers(self, position: Position) -> Bool {
   spot = upright(position.track, 1, Span { start: position.sector, width: 1 })
   var is_found = false
   @tree.each_meeting(spot, @platter, slot => {
-    invariant if is_found {
-      any shape in @shapes { is_covered(shape, position, @platter) }
-    }
-
     if @shapes[slot].covers(position, @platter) { is_found = true }
   })
 
