@@ -1,0 +1,102 @@
+#!/usr/bin/env python3
+"""Packs large scans with the built program, $PROGRAM, and checks the tables with a decoder of its
+own, which is written from README.md. It starts in an empty folder."""
+import collections
+import math
+import os
+import random
+import struct
+import subprocess
+import zlib
+
+
+def run(*arguments):
+    command = [os.environ["PROGRAM"], *map(str, arguments)]
+    return subprocess.run(command, check=True, capture_output=True, text=True).stdout
+
+
+def write_positions(name, positions):
+    with open(name, "w") as file:
+        file.writelines(f"{track} {sector}\n" for track, sector in positions)
+
+
+def pack(tracks, sectors, limit):
+    """Returns the reported loss, and each shape as (track, height, origin, slope, width)."""
+    summary = run("pack", "scan", "--tracks", tracks, "--sectors", sectors, "--limit", limit, "-o", "table")
+    with open("table", "rb") as file:
+        table = file.read()
+
+    assert len(table) <= limit
+    assert table[:9] == b"PDM1" + (tracks - 1).to_bytes(3, "little") + struct.pack("<H", sectors - 1)
+    assert table[-4:] == struct.pack("<I", zlib.crc32(table[:-4]))
+
+    shapes, at = [], 9
+    while at < len(table) - 4:
+        kind, track = divmod(int.from_bytes(table[at : at + 3], "little"), 1 << 22)
+        start, width = struct.unpack_from("<HH", table, at + 3)
+        height = int.from_bytes(table[at + 7 : at + 10], "little") if kind > 0 else 0
+        fraction, slope = struct.unpack_from("<Hi", table, at + 10) if kind == 2 else (0, 0)
+        shapes.append((track, height + 1, start * 65536 + fraction, slope, width + 1))
+        at += [7, 10, 16][kind]
+
+    return int(summary.split("good sectors lost: ")[1]), shapes
+
+
+def scratched_platter(rng, tracks, sectors):
+    """Circular scratches, ragged streaks and clusters, all with gaps, and some lone spots."""
+    for _ in range(30):
+        track, start = rng.randrange(tracks), rng.randrange(sectors)
+        yield from ((track, start + i) for i in range(rng.randrange(sectors)) if rng.random() < 0.95)
+    for _ in range(20):
+        track, start, slope = rng.randrange(tracks - 3000), rng.randrange(sectors), rng.uniform(-3, 3)
+        for row in range(rng.randrange(1000, 3000)):
+            left = math.floor(start + slope * row)
+            yield from ((track + row, left + i) for i in range(rng.randint(2, 3)) if rng.random() < 0.98)
+    for _ in range(60):
+        track, sector, radius = rng.randrange(200, tracks - 200), rng.randrange(sectors), rng.randint(1, 12)
+        for _ in range(8 * radius * radius):
+            yield round(rng.gauss(track, radius)), round(rng.gauss(sector, radius))
+    for _ in range(300):
+        yield rng.randrange(tracks), rng.randrange(sectors)
+
+
+def check_typical_scan():
+    rng, tracks, sectors = random.Random(1), 400_000, 2000
+    bad = {(track, sector % sectors) for track, sector in scratched_platter(rng, tracks, sectors)}
+    write_positions("scan", bad)
+    lost, shapes = pack(tracks, sectors, 4096)
+
+    # A bit for each sector of each track.
+    covered = collections.defaultdict(int)
+    for track, height, origin, slope, width in shapes:
+        for row in range(height):
+            bits = ((1 << width) - 1) << ((origin + row * slope) // 65536 % sectors)
+            covered[track + row] |= bits % (1 << sectors) | bits >> sectors
+
+    assert all(covered[track] >> sector & 1 for track, sector in bad)
+    assert lost == sum(bin(bits).count("1") for bits in covered.values()) - len(bad)
+    assert lost < tracks * sectors // 1000
+
+    probes = [(track, (sector + rng.randint(-9, 9)) % sectors) for track, sector in bad]
+    write_positions("probes", probes)
+    assert run("lookup", "table", "probes").splitlines() == [
+        f"{track} {sector} {'covered' if covered[track] >> sector & 1 else 'usable'}"
+        for track, sector in probes
+    ]
+
+
+def check_largest_platter():
+    """One scratch spirals across every track, and skips one in each thousand."""
+    tracks, sectors = 1 << 22, 1 << 16
+    skipped = len(range(500, tracks, 1000))
+    write_positions("scan", ((t, -3 * t % sectors) for t in range(tracks) if t % 1000 != 500))
+
+    lost, shapes = pack(tracks, sectors, 29)
+    assert lost == skipped and [shape[:2] for shape in shapes] == [(0, tracks)]
+
+    lost, shapes = pack(tracks, sectors, 23)
+    assert lost == tracks * sectors - (tracks - skipped) and shapes == [(0, tracks, 0, 0, sectors)]
+
+
+check_typical_scan()
+check_largest_platter()
