@@ -113,3 +113,19 @@ test "a sector that one merge gave up isn't lost again by the next" {
   losses = List.filled_by(3, _ => merger.merge_cheapest()?.price.lost)
   expect losses == [9, 8, 9]
 }
+
+// A bid that's too high seldom changes which merge wins, so this looks at the bids themselves.
+test "no bid is ever worse than its candidate's true price" (seed: u32) {
+  var rng = random.new(seed)
+  platter = Platter { tracks: rng.between(10, 60), sectors: rng.between(10, 60) }
+  spots = List.filled_by(25, _ => arc(rng.below(platter.tracks), rng.below(platter.sectors), 1))
+  var merger = Merger(spots + List.filled_by(5, _ => random_shape(edit rng, platter)), platter, 3)
+  while merger.merge_cheapest() is not none {
+    for owner in merger.owners {
+      for candidate in owner.candidates {
+        price = merger.layout.plan(candidate.hull).price
+        expect candidate.bid.lost <= price.lost and candidate.bid.saved >= price.saved
+      }
+    }
+  }
+}
