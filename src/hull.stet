@@ -35,8 +35,7 @@ pub fn streak_around(a: Shape, b: Shape, platter: Platter) -> Shape? {
   width = (band.spread() >> fraction_bits) + 1
   if band.slope == 0 or width >= platter.sectors { return none }
 
-  // Share the slack between the two edges, so that the streak's line is the likeliest to go on
-  // right.
+  // Centering the line gives it the best chance of matching the rest of the scratch.
   slack = width * unit - 1 - band.spread()
   origin = band.left.sector * unit + (track - band.left.track) * band.slope + unit - 1 - slack / 2
   Shape {

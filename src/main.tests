@@ -85,6 +85,8 @@ test "input that can't be used leaves no table" with scenarios {
     expect run_command("pack missing {pack_options} --limit 99")
       == CommandResult { exit_code: 2, stderr: "platter: \"missing\": no such file or folder\n" }
     expect run_command("pack scan --tracks 20 --sectors 65537 --limit 99 -o table").exit_code == 2
+    expect run_command("pack scan {pack_options} --limit 23 --partners {Int.max_value()}").exit_code
+      == 2
     expect read_file_bytes("table") is none
     expect run_command("show scan") == refused("this isn't a defect table")
   })

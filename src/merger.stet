@@ -13,7 +13,7 @@ import ./platter { Platter }
 import ./ranking { Bid, Queue }
 import ./shape { Shape }
 
-pub type PartnerCount = Int where it > 0
+pub type PartnerCount = Size where it > 0
 
 // `replaced` is how many shapes it took the place of.
 pub data Merge { shape: Shape, price: Price, replaced: Int }

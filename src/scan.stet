@@ -15,6 +15,9 @@ pub fn parse_line(line: [u8], platter: Platter) -> Position? fails Problem {
     position.track < platter.tracks and position.sector < platter.sectors
   }
 
+  // In a file whose lines end with a bare CR, a comment would hide all the sectors after it.
+  if line.has('\r') { fail :malformed }
+
   var words = line[..line.find_or_end('#')].words()
   first = try words.next()
   second = words.next() else fail :malformed
