@@ -2,7 +2,12 @@
 
 ## Open questions
 - **Which merges are candidates?** The spec doesn't say. Pricing every pair of shapes is too slow for
-  a large scan, so each shape is paired with its nearest few.
+  a large scan, so each shape is paired with its nearest few, as README.md describes.
+- **Should the last merge be allowed to overshoot?** The best merge per byte may save far more bytes
+  than are still needed, and so lose more sectors than a smaller one would. The spec's rule is
+  followed anyway. On a platter that's bad nearly everywhere, that can leave most of the table empty.
+- **Should shapes be trimmed afterward?** A merge covers the whole of the shapes that it replaces, and
+  never gives a sector back. So a ragged scratch can end up two or three times as wide as it is.
 - **What is the "quick lookup"?** It's taken to be a command that answers from the packed table alone.
   Its index is built when the table is read, so it takes none of the table's bytes.
 - **Does every track have the same number of sectors?** It's taken to. There are no zones.
@@ -12,6 +17,16 @@
 2. The table is never larger than its byte limit.
 3. Each merge is the candidate that loses the fewest good sectors per byte saved.
 4. The reported loss is exactly the number of good sectors that the table covers.
-5. No good sector is given up once the table fits.
+5. No more merges are made once the table fits.
 6. A lookup says that a sector is covered exactly when one of the table's shapes covers it.
-7. A damaged table or scan is refused, and never read as a platter with fewer flaws.
+7. A damaged table, or a scan with a line that can't be understood, is refused and never half read.
+
+## Other rules
+- A scan may be in any order, and a repeated sector counts once. Blank lines, and anything after `#`,
+  are ignored. Lines end with LF or CR LF. `-` names standard input.
+- The limit covers the whole file. It has to be at least 13 bytes for a flawless platter, 20 if the
+  flaws are on one track, and 23 otherwise.
+- Of two merges with the same ratio, the one that makes the smaller shape comes first.
+- The same scan and options always give the same table. Its records are in order of their first tracks.
+- A saved table replaces the old one whole or not at all, and `--out` may not name the scan's file.
+- `lookup` reads lines like a scan's, and answers them in order until it meets one that it can't use.
