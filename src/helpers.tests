@@ -63,3 +63,40 @@ pub fn random_scan(edit rng: random.Rng, platter: Platter) -> List<Position> {
 pub fn sorted(positions: [Position]) -> List<Position> {
   positions.sorted_by(position => (position.track, position.sector))
 }
+
+// A small copy of a real scan: ragged scratches of both kinds, clusters and lone spots.
+pub fn scratched_scan(edit rng: random.Rng, platter: Platter, flaws: Int) -> List<Position> {
+  var bad = List<Position>()
+  for _ in 0..flaws {
+    (tallest, widest, steepest, density) = match rng.below(4) {
+      0 => (4, 90, 0, 0.9)
+      1 => (12, 9, 0, 0.7)
+      else => (90, 4, 98_304, 0.85)
+    }
+
+    height = rng.between(1, min(tallest, platter.tracks))
+    slope = if height == 1 { 0 } else { rng.between(-steepest, steepest) }
+    flaw = Shape {
+      track: rng.between(0, platter.tracks - height),
+      height,
+      origin: rng.below(platter.sectors) * 65_536,
+      slope,
+      width: rng.between(1, min(widest, platter.sectors)),
+    }
+
+    bad.extend(cells(flaw, platter).filter(_ => rng.chance(density)))
+    for _ in 0..3 {
+      bad.push(at(rng.below(platter.tracks), rng.below(platter.sectors)))
+    }
+  }
+
+  sorted(Set.of(bad).keys())
+}
+
+// Of any size up to the largest, with small ones as likely as large.
+pub fn any_platter(edit rng: random.Rng) -> Platter {
+  Platter {
+    tracks: rng.between(1, 1 << rng.between(4, 22)),
+    sectors: rng.between(1, 1 << rng.between(3, 16)),
+  }
+}

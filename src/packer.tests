@@ -1,5 +1,8 @@
 import random
-import ./helpers { arc, at, cells, patch, random_platter, random_scan, sorted }
+import ./helpers {
+  any_platter, arc, at, cells, patch, random_platter, random_scan, scratched_scan, sorted,
+}
+import ./plain/packer as plain
 
 const wide = Platter { tracks: 1000, sectors: 100 }
 
@@ -47,4 +50,19 @@ test "the last check refuses a table that misses a sector, or can't be read" {
   expect not covers_all(bytes, [at(4, 0), at(4, 1)], wide)
   expect not covers_all(bytes[1..], [at(4, 0)], wide)
   expect not covers_all(bytes, [at(4, 0)], Platter { ..wide, sectors: 101 })
+}
+
+test "it makes the same merges and the same table as the plain packer" (seed: u32) {
+  var rng = random.new(seed)
+  is_tiny = rng.chance(0.3)
+  platter = if is_tiny { random_platter(edit rng) } else { any_platter(edit rng) }
+  bad = if is_tiny { random_scan(edit rng, platter) } else { scratched_scan(edit rng, platter, 4) }
+  limit = 23 + rng.below(100)
+  partners = rng.between(1, 9)
+
+  packing = pack(bad, platter, limit, partners)
+  expected = plain.pack(bad, platter, limit - packed.overhead, partners)
+  expect packing.shapes == expected.shapes
+  expect packing.merges.map(m => (m.shape, m.price.lost, m.price.saved, m.replaced))
+    == expected.merges
 }
