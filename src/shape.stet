@@ -54,11 +54,12 @@ pub fn Shape.start(self, track: Track, platter: Platter) -> Sector {
   platter.on_ring(@unwrapped_start(track))
 }
 
-pub fn Shape.covers(self, position: Position, platter: Platter) -> Bool {
+// It has no branches, since a lookup's answers are hard to predict.
+pub inline fn Shape.covers(self, position: Position, platter: Platter) -> Bool {
   claim if position.sector < platter.sectors { result == is_covered(self, position, platter) }
 
-  @track <= position.track < @end()
-    and platter.ahead(@start(position.track, platter), position.sector) < @width
+  ahead = (position.sector - @unwrapped_start(position.track)).floor_mod(platter.sectors)
+  (@track <= position.track) & (position.track < @end()) & (ahead < @width)
 }
 
 // What a record means, as README.md gives it.
