@@ -1,14 +1,16 @@
 // The command line, and all of the program's input and output.
 import cli
+import cores
 import io
 import system
+import ./answers
 import ./lookup { Lookup }
 import ./merger { PartnerCount }
 import ./packed
 import ./packer
 import ./platter { Platter, Position, SectorCount, TrackCount }
 import ./report
-import ./scan
+import ./scan { Progress }
 
 // Covers a platter's bad sectors with a table of arcs, patches and streaks.
 type Command =
@@ -59,10 +61,7 @@ fn pack(scan_path: Path?, table_path: Path, options: Pack) {
   }
 
   platter = Platter { tracks: options.tracks, sectors: options.sectors }
-  var positions = List<Position>()
-  each_position(scan_path, platter, position => positions.push(position))
-  bad = scan.in_order(positions)
-
+  bad = read_scan(scan_path, platter)
   packing = packer.pack(bad, platter, options.limit, options.partners) catch e {
     fail Refusal { message: "this scan needs a limit of at least {e.needed} bytes" }
   }
@@ -77,12 +76,39 @@ fn pack(scan_path: Path?, table_path: Path, options: Pack) {
   })
 }
 
+fn read_scan(path: Path?, platter: Platter) -> List<Position> {
+  ((positions, _), _) = cores.fold_stream(
+    Pieces { input: io.reader_or_stdin(path) },
+    Pieces.next,
+    :in_order,
+    (List<Position>(), 0),
+    piece => {
+      var found = List<Position>()
+      progress = scan.each_position(piece, platter, (position, _, _) => found.push(position))
+      (found, progress)
+    },
+    (edit total, take part) => {
+      total.0.extend(part.0)
+      count_lines(edit total.1, part.1)
+    },
+  )
+
+  scan.in_order(positions)
+}
+
 fn look_up(table_path: Path, positions_path: Path?) {
   lookup = Lookup(read_table(table_path))
-  io.with_stdout(add => each_position(positions_path, lookup.platter, position => {
-    answer = if lookup.covers(position) { "covered" } else { "usable" }
-    add("{position.track} {position.sector} {answer}\n")
-  }))
+  _ = cores.fold_stream(
+    Pieces { input: io.reader_or_stdin(positions_path) },
+    Pieces.next,
+    :in_order,
+    0,
+    piece => answers.to_lines(piece, lookup),
+    (edit lines, take part) => {
+      io.with_stdout(add => add(part.text))
+      count_lines(edit lines, part.progress)
+    },
+  )
 }
 
 fn show(table_path: Path) {
@@ -98,15 +124,35 @@ fn read_table(path: Path) -> packed.Table {
   packed.decode(bytes) catch damage { fail Refusal { message: "{damage.message}" } }
 }
 
-// Reads standard input if there's no path.
-fn each_position<E>(path: Path?, platter: Platter, visit: fn(Position) fails E) {
-  var line_number = 0
-  io.reader_or_stdin(path).each_line(line => {
-    line_number += 1
-    parsed = scan.parse_line(line, platter) catch problem {
-      fail Refusal { message: "line {line_number}: {problem.message}" }
-    }
+fn count_lines(edit lines: Int, progress: Progress) {
+  lines += progress.lines
+  if progress.problem is some(problem) {
+    fail Refusal { message: "line {lines}: {problem.message}" }
+  }
+}
 
-    if parsed is some(position) { visit(position) }
-  })
+// Cuts the input into pieces of whole lines as it arrives, so that each core can take one.
+type Pieces { input: io.Reader, unfinished: List<u8> = [], is_at_start: Bool = true }
+
+const byte_order_mark = [u8(0xef), 0xbb, 0xbf]
+
+fn Pieces.next(edit self) -> List<u8>? {
+  var piece = @unfinished.take()
+  while @input.fill(1) > 0 {
+    chunk = @input.buffered()
+    size = chunk.size
+    newline = chunk.find_last('\n')
+    end = newline.map(at => at + 1) else size
+    piece.extend(chunk[..end])
+    @unfinished.extend(chunk[end..])
+    @input.skip(size)
+    if newline is not none { break }
+  }
+
+  if piece.is_empty() { return none }
+  if replace(edit @is_at_start, false) and piece.starts_with(byte_order_mark) {
+    piece.remove_range(0, byte_order_mark.size)
+  }
+
+  piece
 }

@@ -106,3 +106,14 @@ test "whatever fails, the table is the old one or the new one" with scenarios {
     check_all_or_nothing("pack scan {pack_options} --limit 99", reads: ["show table"])
   })
 }
+
+test "a long input is answered in order, up to a line that can't be used" with scenarios {
+  with_tool(() => {
+    expect run_command("pack scan {pack_options} --limit 27").exit_code == 0
+    lines = "\u{feff}" + "3 97\n3 98\r\n".repeat(3000) + "#".repeat(70_000) + "\n07 50\n7 50\r"
+    expect run_command("lookup table", input: lines) == CommandResult {
+      ..refused("line 6003: expected a track and a sector, such as `1200 37`"),
+      stdout: "3 97 usable\n3 98 covered\n".repeat(3000) + "7 50 covered\n",
+    }
+  })
+}

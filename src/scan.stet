@@ -1,6 +1,7 @@
 // A surface scan: a text file with a line for each bad sector, such as "1200 37".
 must not panic
 
+import masks
 import ./platter { Platter, Position, max_sectors }
 
 pub table Problem | message: LogLine {
@@ -29,6 +30,81 @@ pub fn parse_line(line: [u8], platter: Platter) -> Position? fails Problem {
 }
 
 fn is_number(word: [u8]) -> Bool { word.all(byte => byte.is_digit()) }
+
+// A line that `parse_usual_line` has read. `text_bytes` leaves out its ending, and `bytes` doesn't.
+pub data UsualLine { position: Position, text_bytes: LineBytes, bytes: LineBytes }
+type LineBytes = Int where 1 <= it <= window_bytes
+pub const window_bytes = 16
+
+// Reads the line at `at` if it's a position on the platter that's written the usual way: with one
+// space, no leading zeros and nothing else. The rest, and the last few, are left to `parse_line`.
+pub inline fn parse_usual_line(text: [u8], at: Size, platter: Platter) -> UsualLine? {
+  claim if result is some(line) {
+    line.position.track < platter.tracks and line.position.sector < platter.sectors
+  }
+
+  if at > text.size - window_bytes { return none }
+  window = text[at..at + window_bytes]
+  others = u64(masks.bitmask_x16(k => window[k] -% '0' > 9))
+  space = masks.first_set_bit(others)
+  end = masks.first_set_bit(masks.clear_first_set_bit(others))
+  if not (1 <= space <= 7 and space + 2 <= end <= space + 6) or window[space] != ' ' { return none }
+
+  newline = if window[end] == '\n' { end } else { end + 1 }
+  if newline != end and (window[end] != '\r' or window[newline] != '\n') { return none }
+  if ((window[0] == '0') & (space > 1)) | ((window[space + 1] == '0') & (end > space + 2)) {
+    return none
+  }
+
+  track = decimal(window.load_le64(0), space)
+  sector = decimal(window.load_le64(space + 1), end - space - 1)
+  if track >= platter.tracks or sector >= platter.sectors { return none }
+  UsualLine { position: Position { track, sector }, text_bytes: end, bytes: newline + 1 }
+}
+
+// The value of the digits in a word's first bytes. Each product joins neighboring groups of them.
+inline fn decimal(word: u64, digits: Int) -> u32 {
+  require 1 <= digits <= 8
+
+  ones = (word <<% (64 - 8 * digits)) & 0x0f0f_0f0f_0f0f_0f0f
+  pairs = ((ones *% (10 * 256 + 1)) >> 8) & 0x00ff_00ff_00ff_00ff
+  fours = ((pairs *% (100 * 65_536 + 1)) >> 16) & 0x0000_ffff_0000_ffff
+  u32((fours *% ((10_000 << 32) + 1)) >> 32)
+}
+
+// How many lines were read, and what's wrong with the last of them if the reading stopped there.
+pub data Progress { lines: Int, problem: Problem? = none }
+
+// Reads whole lines until one can't be used. `visit` is also told where its line starts,
+// and the `text_bytes` of a usual line or else 0.
+pub inline fn each_position(
+  text: [u8],
+  platter: Platter,
+  visit: fn(Position, Size, Size),
+) -> Progress {
+  var at: Size = 0, lines = 0
+  while at < text.size {
+    invariant lines <= at
+
+    lines += 1
+    if parse_usual_line(text, at, platter) is some(line) {
+      visit(line.position, at, line.text_bytes)
+      at += line.bytes
+      continue
+    }
+
+    end = at + text[at..].find_or_end('\n')
+    is_cr_lf = at < end < text.size and text[end - 1] == '\r'
+    parsed = parse_line(text[at..end - Int(is_cr_lf)], platter) catch problem {
+      return Progress { lines, problem }
+    }
+
+    if parsed is some(position) { visit(position, at, 0) }
+    at = min(end + 1, text.size)
+  }
+
+  Progress { lines }
+}
 
 // Sorts by track and then by sector, and drops repeats.
 pub fn in_order(take positions: List<Position>) -> List<Position> {
