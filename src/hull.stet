@@ -1,7 +1,7 @@
 // The smallest shapes that cover two others. Neither depends on the order of the two.
 import ./outline { Corner, Outline }
 import ./platter { Platter, Position }
-import ./shape { Shape, fraction_bits, is_covered, unit, upright }
+import ./shape { Shape, Slope, fraction_bits, is_covered, unit, upright }
 
 // Returns a patch, or an arc if both are on one track.
 pub fn upright_around(a: Shape, b: Shape, platter: Platter) -> Shape {
@@ -19,19 +19,38 @@ pub fn upright_around(a: Shape, b: Shape, platter: Platter) -> Shape {
   upright(track, max(a.end(), b.end()) - track, span)
 }
 
+// The outlines of recent shapes, since one that's just been paired is likely to be paired again.
+pub type Outlines { recent: List<Outline> = List.filled(1 << cache_bits, Outline.new()) }
+
+const cache_bits = 5
+
+pub fn Outlines.new() -> Outlines { Outlines {} }
+
+// Returns where the shape's outline is, which is never at `in_use`.
+inline fn Outlines.find(edit self, shape: Shape, in_use: Int) -> Size {
+  hash = Int((u32.wrap(shape.track + shape.origin) *% 0x9e37_79b1) >> (32 - cache_bits))
+  index = if hash == in_use { hash ^ 1 } else { hash }
+  if @recent[index].shape != shape { @recent[index].trace(shape) }
+  index
+}
+
 // Returns the narrowest streak that goes from one to the other by the shorter way around, if it's
 // narrower than a track and has a slope.
-pub fn streak_around(a: Shape, b: Shape, platter: Platter) -> Shape? {
+pub fn Outlines.streak_around(edit self, a: Shape, b: Shape, platter: Platter) -> Shape? {
   track = min(a.track, b.track)
   height = max(a.end(), b.end()) - track
   if height == 1 { return none }
 
   (guide, other) = taller_first(a, b)
-  var outline = Outline {}
-  outline.add(guide, 0)
-  outline.add(other, turns_toward(guide, other, platter))
+  first = @find(guide, -1)
+  second = @find(other, first)
+  pair = Pair {
+    guide: @recent[first],
+    other: @recent[second],
+    shift: turns_toward(guide, other, platter),
+  }
 
-  band = narrowest_band(outline, platter.sectors * unit / 2)
+  band = narrowest_band(pair, platter.sectors * unit / 2)
   width = (band.spread() >> fraction_bits) + 1
   if band.slope == 0 or width >= platter.sectors { return none }
 
@@ -48,7 +67,7 @@ pub fn streak_around(a: Shape, b: Shape, platter: Platter) -> Shape? {
 }
 
 // The taller shape's slope is the better known. The other fields only settle ties.
-pub fn taller_first(a: Shape, b: Shape) -> (Shape, Shape) {
+pub inline fn taller_first(a: Shape, b: Shape) -> (Shape, Shape) {
   if rank(a) >= rank(b) { (a, b) } else { (b, a) }
 }
 
@@ -57,21 +76,30 @@ fn rank(shape: Shape) -> (Int, Int, Int, Int, Int) {
 }
 
 // The whole turns, in sectors, that bring the middle of `other` closest to the guide's line.
-pub fn turns_toward(guide: Shape, other: Shape, platter: Platter) -> Int {
+pub inline fn turns_toward(guide: Shape, other: Shape, platter: Platter) -> Int {
   middle = other.track + other.height / 2
   offset =
     other.unwrapped_start(middle) - guide.unwrapped_start(middle) + (other.width - guide.width) / 2
   platter.shorter_way(offset) - offset
 }
 
-// Two parallel lines that hold an outline, and the corners that they touch.
-data Band { slope: Int, left: Corner, right: Corner }
+// Two outlines, of which the second is moved along its tracks by `shift` sectors.
+data Pair { guide: read Outline, other: read Outline, shift: Int }
 
-fn Band.of(outline: Outline, slope: Int) -> Band {
-  left = outline.left.min_by(corner => corner.sector * unit - corner.track * slope)
-  right = outline.right.max_by(corner => corner.sector * unit - corner.track * slope)
-  (some(l), some(r)) = (left, right) else panic("every shape has corners")
-  Band { slope, left: l, right: r }
+// Two parallel lines that hold a pair, and the corners that they touch.
+data Band { slope: Slope, left: Corner, right: Corner }
+
+// A tie goes to the guide's corner. That can decide between slopes that are equally good.
+inline fn Band.of(pair: Pair, slope: Slope) -> Band {
+  (left, right) = pair.guide.touching(slope)
+  var (other_left, other_right) = pair.other.touching(slope)
+  other_left.sector += pair.shift
+  other_right.sector += pair.shift
+  Band {
+    slope,
+    left: if other_left.place(slope) < left.place(slope) { other_left } else { left },
+    right: if other_right.place(slope) > right.place(slope) { other_right } else { right },
+  }
 }
 
 // The distance between the lines along a track, in the units of a slope.
@@ -79,16 +107,16 @@ fn Band.spread(self) -> Int { @upright_spread() + @gradient() * @slope }
 fn Band.upright_spread(self) -> Int { (@right.sector - @left.sector) * unit }
 
 // How much the spread grows with the slope, while the lines touch the same corners.
-fn Band.gradient(self) -> Int { @left.track - @right.track }
+fn Band.gradient(self) -> Int { Int(@left.track) - @right.track }
 
 // Searches the slopes in `-steepest..steepest`. The spread is a convex function of the slope, with
 // a straight piece for each pair of corners, so the next slope to try is where two known pieces
 // cross.
-fn narrowest_band(outline: Outline, steepest: Int) -> Band {
-  var low = Band.of(outline, -steepest), high = Band.of(outline, steepest - 1)
+fn narrowest_band(pair: Pair, steepest: Int) -> Band {
+  var low = Band.of(pair, -steepest), high = Band.of(pair, steepest - 1)
   while high.slope - low.slope > 1 and low.gradient() < 0 and high.gradient() > 0 {
     crossing = (low.upright_spread() - high.upright_spread()) / (high.gradient() - low.gradient())
-    band = Band.of(outline, crossing.clamp(low.slope + 1, high.slope - 1))
+    band = Band.of(pair, crossing.clamp(low.slope + 1, high.slope - 1))
     if band.gradient() < 0 { low = band } else { high = band }
   }
 

@@ -1,6 +1,12 @@
 import random
-import ./helpers { arc, cells, patch, random_platter, random_shape }
+import ./helpers { any_platter, arc, cells, patch, random_platter, random_shape }
+import ./plain/hull as plain
 import ./platter { max_sectors, max_tracks }
+
+fn streak_around(a: Shape, b: Shape, platter: Platter) -> Shape? {
+  var outlines = Outlines()
+  outlines.streak_around(a, b, platter)
+}
 
 const wide = Platter { tracks: 1000, sectors: 100 }
 
@@ -56,12 +62,25 @@ test "two pieces of one streak are joined with no more width" (seed: u32) {
 }
 
 test "the search finds the slope with the least spread" (seed: u32) {
-  var rng = random.new(seed), outline = Outline {}
-  for _ in 0..2 { outline.add(random_shape(edit rng, wide), 0) }
-  best = narrowest_band(outline, 50 * unit)
+  var rng = random.new(seed), guide = Outline(), other = Outline()
+  guide.trace(random_shape(edit rng, wide))
+  other.trace(random_shape(edit rng, wide))
+  pair = Pair { guide, other, shift: 0 }
+  best = narrowest_band(pair, 50 * unit)
 
   // The spread is convex, so a slope that's no worse than its neighbors is the best of all.
   for slope in [best.slope - 1, best.slope + 1] {
-    if -50 * unit <= slope < 50 * unit { expect best.spread() <= Band.of(outline, slope).spread() }
+    if -50 * unit <= slope < 50 * unit { expect best.spread() <= Band.of(pair, slope).spread() }
+  }
+}
+
+test "each streak is the plain one, whatever outlines are remembered" (seed: u32) {
+  var rng = random.new(seed), outlines = Outlines()
+  platter = if rng.chance(0.5) { random_platter(edit rng) } else { any_platter(edit rng) }
+  shapes = List.filled_by(12, _ => random_shape(edit rng, platter))
+  for a in shapes {
+    for b in shapes {
+      expect outlines.streak_around(a, b, platter) == plain.streak_around(a, b, platter)
+    }
   }
 }

@@ -6,7 +6,7 @@
 // priced exactly, and it's merged only if it still beats all the other bids.
 import parallel
 import ./bounds { Bounds, Tree }
-import ./hull
+import ./hull { Outlines }
 import ./layout { Layout, Plan, Price }
 import ./overlap
 import ./platter { Platter }
@@ -28,6 +28,7 @@ pub type Merger {
   pub readonly layout: Layout,
   partners: PartnerCount,
   merge_count: Int = 0,
+  outlines: Outlines = Outlines(),
   owners: List<Owner>,  // for each slot
   reach: Tree,          // around the hulls of each slot's candidates
   queue: Queue,         // of each slot's best bid
@@ -38,9 +39,14 @@ pub fn Merger.new(take shapes: List<Shape>, platter: Platter, partners: PartnerC
   nearest = parallel.filled_by(layout.count, slot => layout.nearest(slot, partners))
 
   // If two shapes choose each other, only the one in the lower slot keeps their candidates.
-  owners = parallel.filled_by(layout.count, slot => {
-    own = nearest[slot].filter(partner => partner > slot or not nearest[partner].has(slot))
-    Owner { candidates: candidates_for(layout, slot, own) }
+  var owners = List.filled(layout.count, Owner {})
+  owners.parallel_chunks(512, (first, edit part) => {
+    var outlines = Outlines()
+    for index, edit owner in part {
+      slot = first + index
+      own = nearest[slot].filter(partner => partner > slot or not nearest[partner].has(slot))
+      owner.candidates = candidates_for(layout, slot, own, edit outlines)
+    }
   })
 
   var queue = Queue(owners.size)
@@ -62,7 +68,12 @@ pub fn Merger.merge_cheapest(edit self) -> Merge? {
   Merge { shape: plan.hull, price: plan.price, replaced: plan.replaced.size }
 }
 
-fn candidates_for(layout: Layout, slot: Size, partners: [Size]) -> List<Candidate> {
+fn candidates_for(
+  layout: Layout,
+  slot: Size,
+  partners: [Size],
+  edit outlines: Outlines,
+) -> List<Candidate> {
   shape = layout.shape(slot)
   var found = List<Candidate>()
 
@@ -75,7 +86,7 @@ fn candidates_for(layout: Layout, slot: Size, partners: [Size]) -> List<Candidat
     other = layout.shape(partner)
     patch = hull.upright_around(shape, other, layout.platter)
     propose(edit found, layout, patch, partner)
-    if hull.streak_around(shape, other, layout.platter) is some(streak)
+    if outlines.streak_around(shape, other, layout.platter) is some(streak)
         and streak.width < patch.width {
       propose(edit found, layout, streak, partner)
     }
@@ -142,7 +153,7 @@ fn Merger.apply(edit self, plan: Plan, slot: Size) {
   @layout.apply(plan, slot)
   if plan.price.lost > 0 { @discount(plan.hull, plan.price.lost) }
   @merge_count += 1
-  candidates = candidates_for(@layout, slot, @layout.nearest(slot, @partners))
+  candidates = candidates_for(@layout, slot, @layout.nearest(slot, @partners), edit @outlines)
   @owners[slot] = Owner { made_by: @merge_count, candidates }
   @reach.set(slot, @owners[slot].reach(@layout.platter))
   @requeue(slot)

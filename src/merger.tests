@@ -1,5 +1,6 @@
 import random
 import ./helpers { arc, cells, patch, random_platter, random_scan, random_shape }
+import ./plain/hull as plain_hull
 import ./platter { Position }
 import ./recognize
 
@@ -71,7 +72,7 @@ test "with enough partners, no pair of shapes has a cheaper merge" (seed: u32) {
         around = hull.upright_around(a, b, platter)
         hulls.push(around)
         if a != b
-            and hull.streak_around(a, b, platter) is some(streak)
+            and plain_hull.streak_around(a, b, platter) is some(streak)
             and streak.width < around.width {
           hulls.push(streak)
         }

@@ -1,21 +1,64 @@
 // The corners of a shape's convex outline. A streak's edges are staircases, but however long they
 // are, only a few of their steps stick out, and a band that holds those holds the whole streak.
-import ./shape { Shape, unit }
+import ./shape { Shape, Slope, fraction_bits, unit }
 
 // `sector` is unwrapped, so it may be outside the ring.
-pub data Corner { track: Int, sector: Int }
+pub data Corner { track: i32, sector: Int where -(1 << 40) < it < 1 << 40 }
 
-pub data Outline { left: List<Corner> = [], right: List<Corner> = [] }
+// Where a line with this slope through the corner would cross track 0, in the units of a slope.
+pub inline fn Corner.place(self, slope: Slope) -> Int { @sector * unit - @track * slope }
 
-// Adds a shape's corners, moved along their tracks by `shift` sectors.
-pub fn Outline.add(edit self, shape: Shape, shift: Int) {
-  each_corner_track(shape, :left, track => {
-    @left.push(Corner { track, sector: shape.unwrapped_start(track) + shift })
-  })
+// Each side's corners are kept so that the one that sticks out most has the least `Lever.key`.
+pub type Outline {
+  pub readonly shape: Shape? = none,
+  left: List<Lever> = [],
+  right: List<Lever> = [],
+}
 
+// For a slope, `base - arm * slope` is the corner's place along track 0, negated on the right
+// side. Its index is in the low bits, so the first of two that tie is the lesser.
+data Lever { base: Int where -(1 << 61) < it < 1 << 61, arm: i32 }
+
+// A side has two ends, and at most 18 records from each, since every record halves the fraction.
+const index_bits = 6
+
+inline fn Lever.key(self, slope: Slope) -> Int { @base - @arm * slope }
+
+pub fn Outline.new() -> Outline { Outline {} }
+
+// Makes this the outline of another shape, and reuses its memory.
+pub fn Outline.trace(edit self, shape: Shape) {
+  @shape = shape
+  @left.clear()
+  @right.clear()
+  each_corner_track(
+    shape,
+    :left,
+    track => add_lever(edit @left, track, shape.unwrapped_start(track)),
+  )
   each_corner_track(shape, :right, track => {
-    @right.push(Corner { track, sector: shape.unwrapped_start(track) + shape.width - 1 + shift })
+    add_lever(edit @right, -track, 1 - shape.width - shape.unwrapped_start(track))
   })
+}
+
+inline fn add_lever(edit levers: List<Lever>, track: Int, sector: Int) {
+  levers.push(Lever {
+    base: sector * (unit << index_bits) + levers.size,
+    arm: i32(track * (1 << index_bits)),
+  })
+}
+
+// The corners that a line with this slope would touch, coming from the left and from the right.
+pub inline fn Outline.touching(self, slope: Slope) -> (Corner, Corner) {
+  right = least(@right, slope)
+  (least(@left, slope), Corner { track: -right.track, sector: -right.sector })
+}
+
+inline fn least(levers: [Lever], slope: Slope) -> Corner {
+  var key = Int.max_value()
+  for lever in levers { key = min(key, lever.key(slope)) }
+  lever = levers[key & ((1 << index_bits) - 1)]
+  Corner { track: lever.arm >> index_bits, sector: lever.base >> (fraction_bits + index_bits) }
 }
 
 type Side = left | right
@@ -23,7 +66,7 @@ type Side = left | right
 // The right edge sticks out where rounding down took the least off the line, and the left edge
 // where it took the most. So each corner sets a record for that, counting from one end or the
 // other.
-fn each_corner_track(shape: Shape, side: Side, visit: fn(Int)) {
+inline fn each_corner_track(shape: Shape, side: Side, visit: fn(Int)) {
   last = shape.end() - 1
   visit(shape.track)
   if shape.height > 1 { visit(last) }
@@ -45,7 +88,7 @@ data Stride { rows: Int, change: Int }
 // Visits the rows in `1..=last_row` at which the fraction of `origin + row * slope` is the lowest
 // so far. Of records that come at even intervals, which lie on a straight line, it visits just the
 // last. This is Euclid's algorithm, so it takes a number of steps that's logarithmic in `unit`.
-fn each_record_low(origin: Int, slope: Int, last_row: Int, visit: fn(Int)) {
+inline fn each_record_low(origin: Int, slope: Int, last_row: Int, visit: fn(Int)) {
   require slope % unit != 0
 
   var row = 0, fraction = origin.floor_mod(unit)

@@ -1,19 +1,21 @@
 import random
 
+data Corners { left: List<Corner>, right: List<Corner> }
+
 // How far the corners reach to the left and to the right of a line with this slope.
-fn reach(outline: Outline, slope: Int) -> (Int?, Int?) {
+fn reach(outline: Corners, slope: Int) -> (Int?, Int?) {
   left = outline.left.map(corner => corner.sector * unit - corner.track * slope).min()
   right = outline.right.map(corner => corner.sector * unit - corner.track * slope).max()
   (left, right)
 }
 
-fn every_row(shape: Shape) -> Outline {
+fn every_row(shape: Shape) -> Corners {
   left = List.filled_by(shape.height, row => Corner {
-    track: shape.track + row,
+    track: i32(shape.track + row),
     sector: (shape.origin + row * shape.slope).floor_div(65_536),
   })
 
-  Outline { left, right: left.map(c => Corner { ..c, sector: c.sector + shape.width - 1 }) }
+  Corners { left, right: left.map(c => Corner { ..c, sector: c.sector + shape.width - 1 }) }
 }
 
 test "the corners reach as far as the whole streak does, in any direction" (seed: u32) {
@@ -29,16 +31,17 @@ test "the corners reach as far as the whole streak does, in any direction" (seed
   }
 
   var outline = Outline {}
-  outline.add(shape, 0)
+  outline.trace(shape)
   whole = every_row(shape)
   for scale in 0..18 {
     slope = shape.slope + rng.between(-(1 << scale), 1 << scale)
-    expect reach(outline, slope) == reach(whole, slope)
+    (left, right) = outline.touching(slope)
+    expect reach(Corners { left: [left], right: [right] }, slope) == reach(whole, slope)
   }
 }
 
 test "the longest streak has few corners" {
   var outline = Outline {}
-  outline.add(Shape { track: 0, height: 1 << 22, origin: 12_345, slope: 40_503, width: 1 }, 0)
+  outline.trace(Shape { track: 0, height: 1 << 22, origin: 12_345, slope: 40_503, width: 1 })
   expect outline.left.size < 30 and outline.right.size < 30
 }

@@ -1,5 +1,5 @@
 // Describes the bad sectors by shapes, without covering any good ones.
-import ./hull
+import ./hull { Outlines }
 import ./platter { Platter, Position, Span }
 import ./shape { Kind, Shape, unit, upright }
 
@@ -40,7 +40,12 @@ fn add_arcs(edit arcs: List<Shape>, bad: [Position], platter: Platter) {
 }
 
 // Follows flaws from track to track. The arcs are in order of track, and then of start.
-type Tracer { platter: Platter, arcs: List<Shape>, is_taken: List<Bool> }
+type Tracer {
+  platter: Platter,
+  arcs: List<Shape>,
+  is_taken: List<Bool>,
+  outlines: Outlines = Outlines(),
+}
 
 // A shape, and the arcs below its first one that it's made of.
 data Trail { shape: Shape, below: List<Size> = [] }
@@ -76,7 +81,7 @@ fn Tracer.index_from(self, track: Int, sector: Int) -> Size {
   @arcs.partition_point(arc => (arc.track, arc.origin) < (track, sector * unit))
 }
 
-fn Tracer.follow(self, first: Shape, second: Size) -> Trail? {
+fn Tracer.follow(edit self, first: Shape, second: Size) -> Trail? {
   var trail = Trail { shape: try @extend(first, second), below: [second] }
   while @next_step(trail.shape) is some((index, longer)) {
     trail.shape = longer
@@ -87,7 +92,7 @@ fn Tracer.follow(self, first: Shape, second: Size) -> Trail? {
 }
 
 // The slope so far is only an estimate, so the next arc may be a sector to either side of its line.
-fn Tracer.next_step(self, shape: Shape) -> (Size, Shape)? {
+fn Tracer.next_step(edit self, shape: Shape) -> (Size, Shape)? {
   if shape.end() == @platter.tracks { return none }
   for error in [0, -1, 1] {
     start = (shape.unwrapped_start(shape.end()) + error).floor_mod(@platter.sectors)
@@ -102,13 +107,13 @@ fn Tracer.next_step(self, shape: Shape) -> (Size, Shape)? {
 
 // Returns a shape that covers exactly this one and a free arc on the track after it, if there's
 // one.
-fn Tracer.extend(self, shape: Shape, index: Size) -> Shape? {
+fn Tracer.extend(edit self, shape: Shape, index: Size) -> Shape? {
   arc = @arcs[index]
   if @is_taken[index] or arc.width != shape.width { return none }
   if shape.start(arc.track, @platter) * unit == arc.origin {
     return Shape { ..shape, height: shape.height + 1 }
   }
 
-  streak = try hull.streak_around(shape, arc, @platter)
+  streak = try @outlines.streak_around(shape, arc, @platter)
   if streak.width == shape.width { streak } else { none }
 }
