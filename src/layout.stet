@@ -1,7 +1,7 @@
 // The shapes of a table while it's being merged, and what a change to them would cost.
 import ./bounds { Tree }
 import ./hull
-import ./overlap
+import ./overlap { Counter }
 import ./platter { Platter }
 import ./shape { Shape }
 
@@ -12,6 +12,8 @@ pub type Layout {
   pub readonly count: Int,
   pub readonly bytes: Int,  // of the records
   tree: Tree,
+  counter: Counter = Counter(),
+  near: List<Shape> = [],  // scratch space
 }
 
 // `lost` counts sectors that no shape covers yet. Every bad sector is covered, so those are all
@@ -76,19 +78,19 @@ pub fn Layout.estimate(self, hull: Shape) -> Price {
   Price { lost: max(0, hull.area() - covered), saved: bytes - hull.bytes() }
 }
 
-pub fn Layout.plan(self, hull: Shape) -> Plan {
-  var near = List<Shape>(), replaced = List<Size>(), bytes = 0
+pub fn Layout.plan(edit self, hull: Shape) -> Plan {
+  @near.clear()
+  var replaced = List<Size>(), bytes = 0
   @tree.each_meeting(hull, @platter, slot => {
-    shape = @shape(slot)
-    if overlap.most_shared(hull, shape, @platter) == 0 { return }
-    near.push(shape)
-    if overlap.is_inside(shape, hull, @platter) {
+    shape = @slots[slot] else panic("the slot is in use")
+    @near.push(shape)
+    if @counter.is_inside(shape, hull, @platter) {
       replaced.push(slot)
       bytes += shape.bytes()
     }
   })
 
-  lost = hull.area() - overlap.count(hull, edit near, @platter)
+  lost = hull.area() - @counter.count(hull, @near, @platter)
   Plan { hull, price: Price { lost, saved: bytes - hull.bytes() }, replaced }
 }
 

@@ -1,11 +1,23 @@
 import random
-import ./helpers { arc, cells, patch, random_platter, random_shape }
+import ./helpers { any_platter, arc, cells, patch, random_platter, random_shape }
+import ./plain/hull as plain_hull
+import ./plain/overlap as plain
 import ./platter { Position }
+
+fn count(hull: Shape, shapes: [Shape], platter: Platter) -> Int {
+  var counter = Counter()
+  counter.count(hull, shapes, platter)
+}
+
+fn is_inside(shape: Shape, hull: Shape, platter: Platter) -> Bool {
+  var counter = Counter()
+  counter.is_inside(shape, hull, platter)
+}
 
 test "a shape that wraps can enter a hull at both ends" {
   platter = Platter { tracks: 3, sectors: 10 }
-  var shapes = [arc(1, 7, 6)]
-  expect count(patch(0, 3, 1, 8), edit shapes, platter) == 4
+  shapes = [arc(1, 7, 6)]
+  expect count(patch(0, 3, 1, 8), shapes, platter) == 4
   expect not is_inside(shapes[0], patch(0, 3, 1, 8), platter)
 }
 
@@ -29,13 +41,7 @@ test "the count, and which shapes are inside, agree with sets of sectors" (seed:
     if shape.end() > hull.track and shape.track < hull.end() { shapes.push(shape) }
   }
 
-  expect count(hull, edit shapes, platter) == covered.size
-}
-
-test "floor_sum agrees with a loop" (start: u32, slope: i32, rows: u16) {
-  var total = 0
-  for row in 0..Int(rows) { total += (Int(start) + row * slope).floor_div(65_536) }
-  expect floor_sum(start, slope, rows) == total
+  expect count(hull, shapes, platter) == covered.size
 }
 
 test "the tallest, widest and steepest shapes are counted without overflow" {
@@ -64,4 +70,49 @@ test "two thin scratches that cross share few sectors, however long they are" {
   upright = patch(0, 1000, 500, 1)
   slanted = Shape { track: 0, height: 1000, origin: 0, slope: unit, width: 1 }
   expect most_shared(upright, slanted, Platter { tracks: 1000, sectors: 2000 }) <= 5
+}
+
+test "on platters of any size, it agrees with the plain count" (seed: u32) {
+  var rng = random.new(seed), counter = Counter()
+  platter = Platter { ..any_platter(edit rng), tracks: rng.between(1, 1 << rng.between(4, 14)) }
+  shapes = List.filled_by(rng.between(2, 6), _ => random_shape(edit rng, platter))
+  hull =
+    plain_hull.streak_around(shapes[0], shapes[1], platter) else random_shape(edit rng, platter)
+  for shape in shapes {
+    expect counter.is_inside(shape, hull, platter) == plain.is_inside(shape, hull, platter)
+  }
+
+  var near = shapes.filter(shape => shape.end() > hull.track and shape.track < hull.end())
+  expect counter.count(hull, shapes, platter) == plain.count(hull, edit near, platter)
+}
+
+test "a streak that hugs a hull's edge is inside just if no step sticks out" (seed: u32) {
+  var rng = random.new(seed), counter = Counter()
+  platter = Platter { tracks: 3000, sectors: rng.between(4, 9) }
+  for _ in 0..20 {
+    hull = Shape {
+      track: 0,
+      height: rng.between(3, 2 << rng.between(1, 10)),
+      origin: rng.between(unit, 2 * unit),
+      slope: rng.between(3, unit),
+      width: 3,
+    }
+
+    shape = Shape {
+      ..hull,
+      origin: hull.origin + rng.between(-300, 300),
+      slope: hull.slope + rng.between(-2, 2),
+      width: rng.between(2, 3),
+    }
+
+    expect counter.is_inside(shape, hull, platter) == plain.is_inside(shape, hull, platter)
+  }
+}
+
+test "a streak that steps over a hull's one missing sector is inside it" {
+  platter = Platter { tracks: 3, sectors: 10 }
+  hull = Shape { track: 0, height: 3, origin: 0, slope: unit / 4, width: 9 }
+  streak = Shape { track: 0, height: 3, origin: 9 * unit - 1, slope: unit + 1, width: 1 }
+  expect cells(streak, platter).map(cell => cell.sector) == [8, 0, 1]
+  expect is_inside(streak, hull, platter)
 }

@@ -20,7 +20,7 @@ pub data Span { start: Sector, width: SectorCount }
 pub fn Platter.ahead(self, from: Sector, to: Sector) -> Sector {
   require from < @sectors
 
-  if to >= from { to - from } else { to - from + @sectors }
+  to - from + @sectors * Int(to < from)
 }
 
 // Brings a sector that's counted past either end of the track back onto it.
@@ -28,7 +28,7 @@ pub inline fn Platter.on_ring(self, sector: Int) -> Sector {
   claim result == sector.floor_mod(@sectors)
 
   // Most are within a turn of the ring, and need no division.
-  near = if sector < 0 { sector + @sectors } else { sector }
+  near = sector + @sectors * Int(sector < 0)
   if 0 <= near < @sectors { near } else { sector.floor_mod(@sectors) }
 }
 
