@@ -1,57 +1,66 @@
 // The shapes of a table while it's being merged, and what a change to them would cost.
-import ./bounds { Tree }
+import ./bounds
 import ./hull
 import ./overlap { Counter }
 import ./platter { Platter }
-import ./shape { Shape }
+import ./shape { Compact, Shape }
+import ./tree { Search, Tree }
 
-// A shape keeps its slot until it's replaced.
+// A shape keeps its slot until it's replaced. An empty slot's box is `nowhere`.
 pub type Layout {
   pub readonly platter: Platter,
-  pub readonly slots: List<Shape?>,
   pub readonly count: Int,
   pub readonly bytes: Int,  // of the records
-  tree: Tree,
-  counter: Counter = Counter(),
-  near: List<Shape> = [],  // scratch space
+  pub readonly tree: Tree,
+  slots: List<Compact>,
 }
 
 // `lost` counts sectors that no shape covers yet. Every bad sector is covered, so those are all
 // good.
 pub data Price { lost: Int, saved: Int }
 
-// A shape to add, and the slots of all that are wholly inside it, which it would replace.
-pub data Plan { hull: Shape, price: Price, replaced: List<Size> }
-
 pub fn Layout.new(take shapes: List<Shape>, platter: Platter) -> Layout {
   bounds.arrange(edit shapes)
   Layout {
     platter,
-    slots: shapes.map(shape => some(shape)),
+    slots: shapes.map(shape => shape.compact()),
     count: shapes.size,
     bytes: shapes.sum(shape => shape.bytes()),
-    tree: Tree.of(shapes.map(shape => bounds.around(shape, platter))),
+    tree: Tree.of(shapes.size, slot => bounds.around(shapes[slot], platter)),
   }
 }
 
-pub fn Layout.shapes(self) -> List<Shape> { @slots.filter_map(slot => slot) }
+pub inline fn Layout.is_in_use(self, slot: Size) -> Bool { @tree.box(slot).bottom > 0 }
 
-pub fn Layout.shape(self, slot: Size) -> Shape { @slots[slot] else panic("the slot is in use") }
+pub fn Layout.shapes(self) -> List<Shape> {
+  var shapes = List<Shape>()
+  for slot, each in @slots {
+    if @is_in_use(slot) { shapes.push(each.shape()) }
+  }
 
-// The slots of the shapes that look cheapest to merge with this one.
-pub fn Layout.nearest(self, slot: Size, count: Size) -> List<Size> {
+  shapes
+}
+
+// The slot has to be in use.
+pub inline fn Layout.shape(self, slot: Size) -> Shape { @slots[slot].shape() }
+
+// Finds the slots of the shapes that look cheapest to merge with this one.
+pub simd fn Layout.find_nearest(self, slot: Size, count: Size, edit search: Search) {
   shape = @shape(slot)
-  neighbors = @tree.nearest(shape, count, @platter, other => {
-    if other == slot { none } else { waste(shape, @shape(other), @platter) }
-  })
-
-  neighbors.map(neighbor => neighbor.slot)
+  @tree.find_nearest(
+    shape,
+    slot,
+    count,
+    @platter,
+    edit search,
+    other => waste(shape, @shape(other), @platter),
+  )
 }
 
 // Roughly what merging two shapes would lose, if the taller kept its slope and nothing else were
 // there. Without this, a scratch would look nearer to those that cross it than to its own other
 // half.
-fn waste(a: Shape, b: Shape, platter: Platter) -> Int {
+inline fn waste(a: Shape, b: Shape, platter: Platter) -> Int {
   (guide, other) = hull.taller_first(a, b)
   shift = hull.turns_toward(guide, other, platter)
   last = other.end() - 1
@@ -62,10 +71,12 @@ fn waste(a: Shape, b: Shape, platter: Platter) -> Int {
   height * min(width, platter.sectors) - a.area() - b.area()
 }
 
-// A quick price, which loses no more than the true one and saves no less.
-pub fn Layout.estimate(self, hull: Shape) -> Price {
+// A quick price, which loses no more than the true one and saves no less. `near` is scratch space.
+pub fn Layout.estimate(self, hull: Shape, edit near: List<u32>) -> Price {
   var covered = 0, bytes = 0
-  @tree.each_meeting(hull, @platter, slot => {
+  @tree.find_near(hull, @platter, edit near)
+  for slot in near {
+    if not @tree.box(slot).meets(hull, @platter) { continue }
     shape = @shape(slot)
     if overlap.may_be_inside(shape, hull, @platter) {
       covered += shape.area()
@@ -73,36 +84,52 @@ pub fn Layout.estimate(self, hull: Shape) -> Price {
     } else {
       covered += overlap.most_shared(hull, shape, @platter)
     }
-  })
+  }
 
   Price { lost: max(0, hull.area() - covered), saved: bytes - hull.bytes() }
 }
 
-pub fn Layout.plan(edit self, hull: Shape) -> Plan {
+// Works out exact prices. `replaced` has the slots of all that were wholly inside the last hull.
+pub type Pricer {
+  pub readonly replaced: List<u32> = [],
+  near: List<Shape> = [],
+  counter: Counter = Counter(),
+}
+
+pub fn Pricer.new() -> Pricer { Pricer {} }
+
+pub fn Pricer.price(edit self, hull: Shape, layout: Layout) -> Price {
+  layout.tree.find_near(hull, layout.platter, edit @replaced)
   @near.clear()
-  var replaced = List<Size>(), bytes = 0
-  @tree.each_meeting(hull, @platter, slot => {
-    shape = @slots[slot] else panic("the slot is in use")
+  var count = 0, bytes = 0
+  for index in 0..@replaced.size {
+    slot = @replaced[index]
+    shape = layout.shape(slot)
     @near.push(shape)
-    if @counter.is_inside(shape, hull, @platter) {
-      replaced.push(slot)
+    if @counter.is_inside(shape, hull, layout.platter) {
+      @replaced[count] = slot
+      count += 1
       bytes += shape.bytes()
     }
-  })
+  }
 
-  lost = hull.area() - @counter.count(hull, @near, @platter)
-  Plan { hull, price: Price { lost, saved: bytes - hull.bytes() }, replaced }
+  @replaced.truncate(count)
+  Price {
+    lost: hull.area() - @counter.count(hull, @near, layout.platter),
+    saved: bytes - hull.bytes(),
+  }
 }
 
 // Puts the hull in `slot`, which has to be one of those that it replaces.
-pub fn Layout.apply(edit self, plan: Plan, slot: Size) {
-  for each in plan.replaced {
-    @slots[each] = none
-    @tree.set(each, bounds.nowhere)
+pub fn Layout.apply(edit self, hull: Shape, slot: Size, replaced: [u32]) {
+  // The new box goes in first, so that those above it don't shrink and then grow back.
+  @tree.set(slot, bounds.around(hull, @platter))
+  for each in replaced {
+    @bytes -= @shape(each).bytes()
+    if each != slot { @tree.set(each, bounds.nowhere) }
   }
 
-  @slots[slot] = plan.hull
-  @tree.set(slot, bounds.around(plan.hull, @platter))
-  @count -= plan.replaced.size - 1
-  @bytes -= plan.price.saved
+  @slots[slot] = hull.compact()
+  @count -= replaced.size - 1
+  @bytes += hull.bytes()
 }

@@ -3,16 +3,25 @@ import ./shape { unit }
 
 const wide = Platter { tracks: 1000, sectors: 100 }
 
-fn Layout.slot_of(self, shape: Shape) -> Size { @slots.find(shape) else panic("it's there") }
+fn Layout.slot_of(self, shape: Shape) -> Size {
+  @slots.find(shape.compact()) else panic("it's there")
+}
 
-test "a plan counts what's covered already, and replaces all that's inside" {
+fn Layout.nearest(self, slot: Size, count: Size) -> List<Size> {
+  var search = Search()
+  @find_nearest(slot, count, edit search)
+  search.found.map(neighbor => neighbor.slot)
+}
+
+test "a price counts what's covered already, and replaces all that's inside" {
   (first, last, between, crossing) = (arc(0, 98, 1), arc(3, 1, 1), arc(1, 99, 2), arc(2, 0, 50))
   var layout = Layout([first, last, between, crossing], wide)
-  plan = layout.plan(patch(0, 4, 98, 4))
-  expect plan.price == Price { lost: 16 - 1 - 1 - 2 - 2, saved: 3 * 7 - 10 }
+  var pricer = Pricer()
+  around = patch(0, 4, 98, 4)
+  expect pricer.price(around, layout) == Price { lost: 16 - 1 - 1 - 2 - 2, saved: 3 * 7 - 10 }
 
-  layout.apply(plan, layout.slot_of(first))
-  expect layout.shapes().sorted_by(shape => shape.track) == [plan.hull, crossing]
+  layout.apply(around, layout.slot_of(first), pricer.replaced)
+  expect layout.shapes().sorted_by(shape => shape.track) == [around, crossing]
   expect layout.count == 2 and layout.bytes == 17
 }
 

@@ -1,9 +1,10 @@
 // Answers whether a table covers a sector. A grid lists the few shapes that pass through each of
 // its cells, and a tree of boxes answers for any cell that has too many.
-import ./bounds { Tree }
+import ./bounds
 import ./packed { Table }
 import ./platter { Platter, Position, Span }
 import ./shape { Shape, is_covered, upright }
+import ./tree { Tree }
 
 pub type Lookup {
   pub readonly platter: Platter,
@@ -17,7 +18,7 @@ pub fn Lookup.new(table: Table) -> Lookup {
 
   var shapes = copy table.shapes
   bounds.arrange(edit shapes)
-  tree = Tree.of(shapes.map(shape => bounds.around(shape, table.platter)))
+  tree = Tree.of(shapes.size, slot => bounds.around(shapes[slot], table.platter))
   Lookup { platter: table.platter, grid: Grid.of(shapes, table.platter), shapes, tree }
 }
 
@@ -45,12 +46,9 @@ fn Lookup.search_tree(self, position: Position) -> Bool {
   }
 
   spot = upright(position.track, 1, Span { start: position.sector, width: 1 })
-  var is_found = false
-  @tree.each_meeting(spot, @platter, slot => {
-    if @shapes[slot].covers(position, @platter) { is_found = true }
-  })
-
-  is_found
+  var near = List<u32>()
+  @tree.find_near(spot, @platter, edit near)
+  near.any(slot => @shapes[slot].covers(position, @platter))
 }
 
 // Each cell's chain starts at the link with the cell's own number. An empty cell names shape 0,

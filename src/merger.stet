@@ -5,13 +5,14 @@
 // slow, so a candidate only keeps a bid, which is never worse than its true price. The best bid is
 // priced exactly, and it's merged only if it still beats all the other bids.
 import parallel
-import ./bounds { Bounds, Tree }
+import ./bounds { Bounds }
 import ./hull { Outlines }
-import ./layout { Layout, Plan, Price }
+import ./layout { Layout, Price, Pricer }
 import ./overlap
 import ./platter { Platter }
 import ./ranking { Bid, Queue }
 import ./shape { Shape }
+import ./tree { Search, Tree }
 
 pub type PartnerCount = Size where it > 0
 
@@ -29,6 +30,9 @@ pub type Merger {
   partners: PartnerCount,
   merge_count: Int = 0,
   outlines: Outlines = Outlines(),
+  pricer: Pricer = Pricer(),
+  search: Search = Search(),
+  near: List<u32> = [],
   owners: List<Owner>,  // for each slot
   reach: Tree,          // around the hulls of each slot's candidates
   queue: Queue,         // of each slot's best bid
@@ -36,7 +40,10 @@ pub type Merger {
 
 pub fn Merger.new(take shapes: List<Shape>, platter: Platter, partners: PartnerCount) -> Merger {
   layout = Layout(shapes, platter)
-  nearest = parallel.filled_by(layout.count, slot => layout.nearest(slot, partners))
+  nearest = parallel.filled_by(layout.count, slot => {
+    var search = Search()
+    partners_of(layout, slot, partners, edit search)
+  })
 
   // If two shapes choose each other, only the one in the lower slot keeps their candidates.
   var owners = List.filled(layout.count, Owner {})
@@ -51,21 +58,26 @@ pub fn Merger.new(take shapes: List<Shape>, platter: Platter, partners: PartnerC
 
   var queue = Queue(owners.size)
   for slot, owner in owners { queue.set(slot, owner.best_bid()) }
-  reach = Tree.of(owners.map(owner => owner.reach(platter)))
+  reach = Tree.of(owners.size, slot => owners[slot].reach(platter))
   Merger { layout, partners, owners, reach, queue }
 }
 
 // Returns none if nothing would save a byte, which is when just one arc or patch is left, or none.
 pub fn Merger.merge_cheapest(edit self) -> Merge? {
-  (slot, plan) = try @cheapest()
-  @apply(plan, slot)
+  (slot, merge) = try @cheapest()
+  @apply(merge, slot)
 
   // Shapes lose their partners to other merges, so a new round begins whenever half have gone.
   if 2 * @layout.count <= @owners.size {
     self = Merger(@layout.shapes(), @layout.platter, @partners)
   }
 
-  Merge { shape: plan.hull, price: plan.price, replaced: plan.replaced.size }
+  merge
+}
+
+fn partners_of(layout: Layout, slot: Size, count: Size, edit search: Search) -> List<Size> {
+  layout.find_nearest(slot, count, edit search)
+  search.found.map(neighbor => neighbor.slot)
 }
 
 fn candidates_for(
@@ -97,7 +109,8 @@ fn candidates_for(
 
 // No merge makes another save more, so a hull that saves nothing now can be forgotten.
 fn propose(edit found: List<Candidate>, layout: Layout, hull: Shape, partner: Size) {
-  if bid_for(hull, layout.estimate(hull)) is some(bid) {
+  var near = List<u32>()
+  if bid_for(hull, layout.estimate(hull, edit near)) is some(bid) {
     found.push(Candidate { hull, partner, bid })
   }
 }
@@ -110,26 +123,26 @@ fn bid_for(hull: Shape, price: Price) -> Bid? {
   }
 }
 
-fn Merger.cheapest(edit self) -> (Size, Plan)? {
+fn Merger.cheapest(edit self) -> (Size, Merge)? {
   loop {
     slot = try @queue.first()
     index = @owners[slot].best() else panic("a slot in the queue has a candidate")
-    plan = @reprice(slot, index)
+    merge = @reprice(slot, index)
     @requeue(slot)
-    if plan is some(exact) and @queue.first() == slot and @owners[slot].best() == index {
+    if merge is some(exact) and @queue.first() == slot and @owners[slot].best() == index {
       return (slot, exact)
     }
   }
 }
 
 // Makes a candidate's bid exact, or drops it if it's no longer a candidate.
-fn Merger.reprice(edit self, slot: Size, index: Size) -> Plan? {
+fn Merger.reprice(edit self, slot: Size, index: Size) -> Merge? {
   candidate = @owners[slot].candidates[index]
   if @has_partner(slot, candidate) {
-    plan = @layout.plan(candidate.hull)
-    if bid_for(plan.hull, plan.price) is some(bid) {
+    price = @pricer.price(candidate.hull, @layout)
+    if bid_for(candidate.hull, price) is some(bid) {
       @owners[slot].candidates[index].bid = bid
-      return plan
+      return Merge { shape: candidate.hull, price, replaced: @pricer.replaced.size }
     }
   }
 
@@ -139,21 +152,26 @@ fn Merger.reprice(edit self, slot: Size, index: Size) -> Plan? {
 
 // A shape chooses its partners when it's made, so a newer one in a partner's slot has replaced it.
 fn Merger.has_partner(self, slot: Size, candidate: Candidate) -> Bool {
-  @layout.slots[candidate.partner] is not none
+  @layout.is_in_use(candidate.partner)
     and @owners[candidate.partner].made_by <= @owners[slot].made_by
 }
 
-fn Merger.apply(edit self, plan: Plan, slot: Size) {
-  for each in plan.replaced {
+fn Merger.apply(edit self, merge: Merge, slot: Size) {
+  for each in @pricer.replaced {
     @owners[each] = Owner {}
     @reach.set(each, bounds.nowhere)
     @queue.set(each, none)
   }
 
-  @layout.apply(plan, slot)
-  if plan.price.lost > 0 { @discount(plan.hull, plan.price.lost) }
+  @layout.apply(merge.shape, slot, @pricer.replaced)
+  if merge.price.lost > 0 { @discount(merge.shape, merge.price.lost) }
   @merge_count += 1
-  candidates = candidates_for(@layout, slot, @layout.nearest(slot, @partners), edit @outlines)
+  candidates = candidates_for(
+    @layout,
+    slot,
+    partners_of(@layout, slot, @partners, edit @search),
+    edit @outlines,
+  )
   @owners[slot] = Owner { made_by: @merge_count, candidates }
   @reach.set(slot, @owners[slot].reach(@layout.platter))
   @requeue(slot)
@@ -163,7 +181,9 @@ fn Merger.apply(edit self, plan: Plan, slot: Size) {
 // had as many as it could of the sectors that were just lost.
 fn Merger.discount(edit self, shape: Shape, lost: Int) {
   platter = @layout.platter
-  @reach.each_meeting(shape, platter, slot => {
+  @reach.find_near(shape, platter, edit @near)
+  for slot in @near {
+    if not @reach.box(slot).meets(shape, platter) { continue }
     edit owner = @owners[slot]
     var is_changed = false
     for edit candidate in owner.candidates {
@@ -174,7 +194,7 @@ fn Merger.discount(edit self, shape: Shape, lost: Int) {
     }
 
     if is_changed { @queue.set(slot, owner.best_bid()) }
-  })
+  }
 }
 
 fn Merger.requeue(edit self, slot: Size) { @queue.set(slot, @owners[slot].best_bid()) }

@@ -121,10 +121,11 @@ test "no bid is ever worse than its candidate's true price" (seed: u32) {
   platter = Platter { tracks: rng.between(10, 60), sectors: rng.between(10, 60) }
   spots = List.filled_by(25, _ => arc(rng.below(platter.tracks), rng.below(platter.sectors), 1))
   var merger = Merger(spots + List.filled_by(5, _ => random_shape(edit rng, platter)), platter, 3)
+  var pricer = Pricer()
   while merger.merge_cheapest() is not none {
     for owner in merger.owners {
       for candidate in owner.candidates {
-        price = merger.layout.plan(candidate.hull).price
+        price = pricer.price(candidate.hull, merger.layout)
         expect candidate.bid.lost <= price.lost and candidate.bid.saved >= price.saved
       }
     }

@@ -1,6 +1,6 @@
 // Arcs, patches and streaks. Each covers the same number of sectors on each of a run of tracks, and
 // they differ in how much their records have to say about it.
-import ./platter { Platter, Position, Sector, SectorCount, Span, Track, TrackCount }
+import ./platter { Platter, Position, Sector, SectorCount, Span, Track, TrackCount, max_sectors }
 
 // A streak's origin and slope are counted in 65,536ths of a sector.
 pub const fraction_bits = 16
@@ -23,7 +23,7 @@ pub data Shape {
   origin: Origin,
   slope: Slope,
   width: SectorCount,
-} where if slope == 0 { origin % unit == 0 } else { height > 1 }
+} where ((slope == 0) & (origin % unit == 0)) | ((slope != 0) & (height > 1))
 
 // Makes an arc or a patch.
 pub fn upright(track: Track, height: TrackCount, span: Span) -> Shape {
@@ -34,7 +34,14 @@ pub fn Shape.kind(self) -> Kind {
   if @slope != 0 { :streak } else if @height > 1 { :patch } else { :arc }
 }
 
-pub fn Shape.bytes(self) -> Size { @kind().bytes }
+pub inline fn Shape.bytes(self) -> Size {
+  claim result == @kind().bytes
+
+  Kind.arc.bytes
+    + Int(@height > 1) * (Kind.patch.bytes - Kind.arc.bytes)
+    + Int(@slope != 0) * (Kind.streak.bytes - Kind.patch.bytes)
+}
+
 pub fn Shape.area(self) -> Size { @height * @width }
 
 // The track after its last.
@@ -70,19 +77,39 @@ pub spec fn is_covered(shape: Shape, position: Position, platter: Platter) -> Bo
 }
 
 // The sectors that it passes over from one track to another, if it's extended as far as those.
-pub fn Shape.sweep(self, first: Track, last: Track, platter: Platter) -> Span {
-  if @slope == 0 {
-    return Span { start: @origin >> fraction_bits, width: @width }
-  }
-
-  width = @width + (@unwrapped_start(last) - @unwrapped_start(first)).abs()
-  if width >= platter.sectors { return Span { start: 0, width: platter.sectors } }
-  Span { start: @start(if @slope > 0 { first } else { last }, platter), width }
+pub inline fn Shape.sweep(self, first: Track, last: Track, platter: Platter) -> Span {
+  (at_first, at_last) = (@unwrapped_start(first), @unwrapped_start(last))
+  width = @width + max(at_first, at_last) - min(at_first, at_last)
+  if width >= platter.sectors and @slope != 0 { return Span { start: 0, width: platter.sectors } }
+  Span { start: platter.on_ring(min(at_first, at_last)), width }
 }
 
 // The sectors that it covers on any of its tracks, and those between them.
-pub fn Shape.shadow(self, platter: Platter) -> Span {
+pub inline fn Shape.shadow(self, platter: Platter) -> Span {
   require @is_on(platter)
 
   @sweep(@track, @end() - 1, platter)
+}
+
+// A shape in 16 bytes, for lists that hold a great many.
+pub data Compact { sizes: u64, origin: u32, slope: i32 }
+
+const track_bits = 22
+
+pub inline fn Shape.compact(self) -> Compact {
+  sizes = @track + ((@height - 1) << track_bits) + ((@width - 1) << (2 * track_bits))
+  Compact { sizes: u64(sizes), origin: u32(@origin), slope: i32(@slope) }
+}
+
+pub inline fn Compact.track(self) -> Track { Int(@sizes % (1 << track_bits)) }
+
+pub inline fn Compact.height(self) -> TrackCount {
+  Int((@sizes >> track_bits) % (1 << track_bits)) + 1
+}
+
+pub inline fn Compact.end(self) -> Int { @track() + @height() }
+
+pub inline fn Compact.shape(self) -> Shape {
+  width = Int((@sizes >> (2 * track_bits)) % max_sectors) + 1
+  Shape { track: @track(), height: @height(), origin: @origin, slope: @slope, width }
 }

@@ -29,3 +29,5 @@ test "a shape covers its own sectors and no others" (seed: u32) {
     }
   }
 }
+
+test "a compact shape loses nothing" (shape: Shape) { expect shape.compact().shape() == shape }

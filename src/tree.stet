@@ -1,0 +1,388 @@
+// A tree of bounding boxes, which finds the shapes at a place without looking at the rest. Each
+// shape has a numbered slot. The tree's layout is fixed, but a slot's box can change.
+//
+// A node has 16 children, which are tested all at once. The slots are the nodes of level 0, and the
+// parent of node n is node n / 16 of the next level.
+import masks
+import ./bounds { Bounds, nowhere }
+import ./platter { Platter }
+import ./shape { Shape, fraction_bits, unit }
+
+const lane_bits = 4
+const lanes = 1 << lane_bits
+const most_levels = 8
+
+type Level = Int where 0 <= it < most_levels
+
+// The boxes of a node's children.
+data Block { top: [i32; lanes], bottom: [i32; lanes], left: [i32; lanes], right: [i32; lanes] }
+
+const empty_block = Block {
+  top: [nowhere.top; lanes],
+  bottom: [nowhere.bottom; lanes],
+  left: [nowhere.left; lanes],
+  right: [nowhere.right; lanes],
+}
+
+inline fn Block.box(self, node: Size) -> Bounds {
+  k = node % lanes
+  Bounds { top: @top[k], bottom: @bottom[k], left: @left[k], right: @right[k] }
+}
+
+inline fn Block.set(edit self, node: Size, box: Bounds) {
+  k = node % lanes
+  (@top[k], @bottom[k], @left[k], @right[k]) = (box.top, box.bottom, box.left, box.right)
+}
+
+inline fn Block.union(self) -> Bounds {
+  var top = nowhere.top, bottom = nowhere.bottom, left = nowhere.left, right = nowhere.right
+  for k in 0..lanes { top = min(top, @top[k]) }
+  for k in 0..lanes { bottom = max(bottom, @bottom[k]) }
+  for k in 0..lanes { left = min(left, @left[k]) }
+  for k in 0..lanes { right = max(right, @right[k]) }
+  Bounds { top, bottom, left, right }
+}
+
+// A bit for each box that shares a sector with this one.
+inline fn Block.meeting(self, box: Bounds, sectors: i32) -> u64 {
+  (right_before, left_after) = (box.right - sectors, box.left + sectors)
+  masks.bitmask_x16(k => {
+    is_beside = ((@left[k] < box.right) & (box.left < @right[k]))
+      | (@left[k] < right_before)
+      | (left_after < @right[k])
+    (@top[k] < box.bottom) & (box.top < @bottom[k]) & is_beside
+  })
+}
+
+// The children of a node n whose level is above `level` are in `blocks[starts[level] + n]`.
+pub type Tree { blocks: List<Block>, starts: [Int; most_levels], top_level: Level }
+
+// Searches are quick if the boxes are in the order that `bounds.arrange` gives.
+pub inline fn Tree.of(count: Size, box: fn(Size) -> Bounds) -> Tree {
+  var tree = Tree.empty(count)
+  for slot in 0..count { tree.block(0, slot).set(slot, box(slot)) }
+  tree.fill_parents(count)
+  tree
+}
+
+fn Tree.empty(count: Size) -> Tree {
+  var starts = [0; most_levels], blocks = 0, level = 0, last = max(count - 1, 0)
+  loop {
+    last >>= lane_bits
+    starts[level] = blocks
+    blocks += last + 1
+    if last == 0 {
+      return Tree { blocks: List.filled(blocks, empty_block), starts, top_level: level }
+    }
+
+    level += 1
+  }
+}
+
+simd fn Tree.fill_parents(edit self, count: Size) {
+  for level in 0..@top_level {
+    for parent in 0..=((count - 1) >> (lane_bits * (level + 1))) {
+      union = @children(level, parent).union()
+      @block(level + 1, parent).set(parent, union)
+    }
+  }
+}
+
+inline fn Tree.children(self, level: Level, parent: Size) -> edit Block {
+  @blocks[@starts[level] + parent]
+}
+
+// The block that has a node's own box.
+inline fn Tree.block(self, level: Level, node: Size) -> edit Block {
+  @children(level, node >> lane_bits)
+}
+
+pub inline fn Tree.box(self, slot: Size) -> Bounds { @block(0, slot).box(slot) }
+
+pub simd fn Tree.set(edit self, slot: Size, box: Bounds) {
+  var node = slot, changed = box
+  for level in 0..=@top_level {
+    edit block = @block(level, node)
+    if block.box(node) == changed { return }
+
+    // Storing whole rows lets the union load them straight back.
+    lane = i32(node % lanes)
+    for k in 0..lanes {
+      block.top[k] = if i32(k) == lane { changed.top } else { block.top[k] }
+    }
+
+    for k in 0..lanes {
+      block.bottom[k] = if i32(k) == lane { changed.bottom } else { block.bottom[k] }
+    }
+
+    for k in 0..lanes {
+      block.left[k] = if i32(k) == lane { changed.left } else { block.left[k] }
+    }
+
+    for k in 0..lanes {
+      block.right[k] = if i32(k) == lane { changed.right } else { block.right[k] }
+    }
+
+    changed = block.union()
+    node >>= lane_bits
+  }
+}
+
+// Replaces `found` with the slots whose boxes share a sector with this one.
+pub simd fn Tree.find_in_box(self, box: Bounds, platter: Platter, edit found: List<u32>) {
+  @find(box, platter, edit found, (_, _) => true)
+}
+
+// Replaces `found` with the slots whose boxes the shape meets, and maybe some others close by.
+pub simd fn Tree.find_near(self, shape: Shape, platter: Platter, edit found: List<u32>) {
+  box = bounds.around(shape, platter)
+  is_box_tight = box.right - box.left < shape.width + 64
+  @find(box, platter, edit found, (block, k) => is_box_tight or block.box(k).meets(shape, platter))
+}
+
+// `found` has each level's nodes in turn, and all but the last are then removed.
+inline fn Tree.find(
+  self,
+  box: Bounds,
+  platter: Platter,
+  edit found: List<u32>,
+  is_wanted: fn(Block, Size) -> Bool,
+) {
+  found.clear()
+  found.push(0)
+  var done = 0
+  for level in reverse 0..=@top_level {
+    parents = found.size
+    for index in done..parents {
+      parent = Int(found[index])
+      block = @children(level, parent)
+      var hits = block.meeting(box, i32(platter.sectors))
+      while hits != 0 {
+        k = masks.first_set_bit(hits)
+        if is_wanted(block, k) { found.push(u32(parent * lanes + k)) }
+        hits = masks.clear_first_set_bit(hits)
+      }
+    }
+
+    done = parents
+  }
+
+  found.remove_range(0, done)
+}
+
+pub data Neighbor { slot: Size, distance: Int }
+
+// Replaces `search.found` with up to `count` slots, nearest first to the shape in slot `home`. A
+// slot's distance is the growth that it takes to reach its box, or `at_least(slot)` if that's more.
+pub inline fn Tree.find_nearest(
+  self,
+  shape: Shape,
+  home: Size,
+  count: Size,
+  platter: Platter,
+  edit search: Search,
+  at_least: fn(Size) -> Int,
+) {
+  require count > 0
+
+  probe = Probe.of(shape, platter)
+  search.found.clear()
+  var cutoff = Int.max_value(), limit = no_key - 1
+
+  // The search starts beside the shape, and widens by a level at a time.
+  for widest in 0..=@top_level {
+    var level = widest, parent = home >> (lane_bits * (widest + 1))
+    search.gaps[level] =
+      probe.gaps(@children(level, parent), (home >> (lane_bits * widest)) % lanes)
+    loop {
+      key = search.gaps[level].take_least()
+      if key > limit {
+        if level == widest { break }
+        (level, parent) = (level + 1, parent >> lane_bits)
+        continue
+      }
+
+      k = Int(key % lanes)
+      node = parent * lanes + k
+      gaps = search.gaps[level]
+      growth = if gaps.widths[k] > 0 {
+        Int(gaps.heights[k]) * gaps.widths[k] - shape.area()
+      } else {
+        @block(level, node).box(node).growth_to_reach(shape, platter)
+      }
+
+      if growth > cutoff { continue }
+      if level > 0 {
+        (level, parent) = (level - 1, node)
+        search.gaps[level] = probe.gaps(@children(level, parent), -1)
+        continue
+      }
+
+      distance = max(growth, at_least(node))
+      if distance > cutoff { continue }
+      search.add(Neighbor { slot: node, distance })
+      if search.found.size >= count {
+        cutoff = search.found[count - 1].distance
+        limit = F32(cutoff + shape.area()).bits() | (lanes - 1)
+        while search.found[search.found.size - 1].distance > cutoff { search.found.pop() }
+      }
+    }
+  }
+
+  @settle_ties(edit search.found, count, shape, home, platter)
+}
+
+// The result of a search for the nearest slots, and its scratch space.
+pub type Search {
+  pub readonly found: List<Neighbor> = [],
+  gaps: [Gaps; most_levels] = [Gaps {}; most_levels],
+}
+
+pub fn Search.new() -> Search { Search {} }
+
+inline fn Search.add(edit self, neighbor: Neighbor) {
+  var at = @found.size
+  @found.push(neighbor)
+  while at > 0 and @found[at - 1].distance > neighbor.distance {
+    @found[at] = @found[at - 1]
+    at -= 1
+  }
+
+  @found[at] = neighbor
+}
+
+// The size that a shape would have if it grew to reach each of a block's boxes. A width of 0 wasn't
+// worked out. A key is at most the bits of that area as a float, and its lane is in its low bits.
+data Gaps {
+  keys: [u32; lanes] = [0; lanes],
+  heights: [i32; lanes] = [0; lanes],
+  widths: [i32; lanes] = [0; lanes],
+}
+
+const no_key = u32.max_value()
+
+inline fn Gaps.take_least(edit self) -> u32 {
+  var least = no_key, keys = @keys
+  for k in 0..lanes { least = min(least, keys[k]) }
+  for k in 0..lanes {
+    keys[k] = if keys[k] == least { no_key } else { keys[k] }
+  }
+
+  @keys = keys
+  least
+}
+
+// A shape in 32 bits. Its line is `fraction` into sector `start` on its middle track, and within
+// `range` tracks of that it moves by less than a turn, and too little to overflow.
+data Probe {
+  top: i32,
+  height: i32,
+  width: i32,
+  start: i32,
+  fraction: i32,
+  slope: i32,
+  range: i32,
+  sectors: i32,
+}
+
+inline fn Probe.of(shape: Shape, platter: Platter) -> Probe {
+  middle = shape.track + shape.height / 2
+  furthest = min(platter.sectors - 1, 8192) * unit
+  Probe {
+    top: i32(shape.track),
+    height: i32(shape.height),
+    width: i32(shape.width),
+    start: i32(shape.start(middle, platter)),
+    fraction: i32(shape.line_at(middle).floor_mod(unit)),
+    slope: i32(shape.slope),
+    range: if shape.slope == 0 { i32.max_value() } else { i32(furthest / shape.slope.abs()) },
+    sectors: i32(platter.sectors),
+  }
+}
+
+// This is `Bounds.growth_to_reach`, for all the boxes but one. Only the lanes that are empty or out
+// of range can wrap, and their sums aren't used.
+inline fn Probe.gaps(self, block: Block, skipped: Int) -> Gaps {
+  var keys = [u32(0); lanes], heights = [i32(0); lanes], widths = [i32(0); lanes]
+  (middle, end, skipped_lane) = (@top + @height / 2, @top + @height, i32(skipped))
+  for k in 0..lanes {
+    first = block.top[k] -% middle
+    last = block.bottom[k] -% 1 -% middle
+    at_first = (@fraction +% first *% @slope) >> fraction_bits
+    at_last = (@fraction +% last *% @slope) >> fraction_bits
+    swept = @width +% max(at_first, at_last) -% min(at_first, at_last)
+
+    var ahead = block.left[k] -% @start
+    ahead = ahead +% (if ahead < 0 { @sectors } else { 0 }) -% min(at_first, at_last)
+    ahead = ahead +% (if ahead < 0 { @sectors } else { 0 })
+    ahead = ahead -% (if ahead >= @sectors { @sectors } else { 0 })
+    behind = @sectors -% ahead -% (block.right[k] -% block.left[k])
+    width = @width +% max(0, min(ahead -% swept, behind) +% 1)
+
+    widths[k] = if max(0 -% first, last) <= @range { width } else { 0 }
+    heights[k] = @height +% max(0, max(block.top[k] -% end, @top -% block.bottom[k]) +% 1)
+    area = F32(heights[k]) * F32(max(widths[k], @width))
+    key = (area.bits() & ~u32(lanes - 1)) | u32(k)
+    keys[k] = if (block.bottom[k] == 0) | (i32(k) == skipped_lane) { no_key } else { key }
+  }
+
+  Gaps { keys, heights, widths }
+}
+
+// Orders the slots that are equally near, and keeps the first `count`.
+fn Tree.settle_ties(
+  self,
+  edit found: List<Neighbor>,
+  count: Size,
+  shape: Shape,
+  home: Size,
+  platter: Platter,
+) {
+  for index in 1..found.size {
+    neighbor = found[index]
+    var at = min(index, count)
+    while at > 0
+        and found[at - 1].distance == neighbor.distance
+        and @comes_first(neighbor.slot, found[at - 1].slot, shape, home, platter) {
+      found[at] = found[at - 1]
+      at -= 1
+    }
+
+    found[at] = neighbor
+  }
+
+  found.truncate(count)
+}
+
+// Halve the slots until two of them are parted. The one in the nearer half comes first, or else the
+// one in the lower half. That's the order in which a search of a binary tree would meet them.
+inline fn Tree.comes_first(
+  self,
+  a: Size,
+  b: Size,
+  shape: Shape,
+  home: Size,
+  platter: Platter,
+) -> Bool {
+  bits = (a ^ b).bit_width() - 1
+  lower = min(a, b) >> bits
+  to_lower = if home >> bits == lower {
+    0
+  } else {
+    @half(lower, bits).growth_to_reach(shape, platter)
+  }
+
+  is_lower_first = to_lower == 0
+    or (home >> bits != lower + 1
+      and to_lower <= @half(lower + 1, bits).growth_to_reach(shape, platter))
+  (a < b) == is_lower_first
+}
+
+// The box around the slots whose numbers are `prefix` and then any `bits` bits.
+inline fn Tree.half(self, prefix: Size, bits: Size) -> Bounds {
+  first = prefix << (bits % lane_bits)
+  block = @block(bits / lane_bits, first)
+  var box = block.box(first)
+  for node in first + 1..first + (1 << (bits % lane_bits)) { box = box.union(block.box(node)) }
+  box
+}
