@@ -17,6 +17,8 @@ pub inline fn around(shape: Shape, platter: Platter) -> Bounds {
   }
 }
 
+pub fn Bounds.area(self) -> Int { Int(@bottom - @top) * (@right - @left) }
+
 pub fn Bounds.union(self, other: Bounds) -> Bounds {
   Bounds {
     top: min(@top, other.top),

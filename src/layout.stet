@@ -71,24 +71,6 @@ inline fn waste(a: Shape, b: Shape, platter: Platter) -> Int {
   height * min(width, platter.sectors) - a.area() - b.area()
 }
 
-// A quick price, which loses no more than the true one and saves no less. `near` is scratch space.
-pub fn Layout.estimate(self, hull: Shape, edit near: List<u32>) -> Price {
-  var covered = 0, bytes = 0
-  @tree.find_near(hull, @platter, edit near)
-  for slot in near {
-    if not @tree.box(slot).meets(hull, @platter) { continue }
-    shape = @shape(slot)
-    if overlap.may_be_inside(shape, hull, @platter) {
-      covered += shape.area()
-      bytes += shape.bytes()
-    } else {
-      covered += overlap.most_shared(hull, shape, @platter)
-    }
-  }
-
-  Price { lost: max(0, hull.area() - covered), saved: bytes - hull.bytes() }
-}
-
 // Works out exact prices. `replaced` has the slots of all that were wholly inside the last hull.
 pub type Pricer {
   pub readonly replaced: List<u32> = [],

@@ -1,5 +1,6 @@
 import random
 import ./helpers { arc, cells, patch, random_platter, random_scan, random_shape }
+import ./hull
 import ./plain/hull as plain_hull
 import ./platter { Position }
 import ./recognize
@@ -88,7 +89,7 @@ test "with few partners, no candidate is cheaper, whatever its bid was" (seed: u
     var hulls = List<Shape>()
     for slot, owner in merger.owners {
       for each in owner.candidates {
-        if merger.has_partner(slot, each) { hulls.push(each.hull) }
+        if merger.has_partner(slot, each) { hulls.push(each.hull.shape()) }
       }
     }
 
@@ -125,8 +126,8 @@ test "no bid is ever worse than its candidate's true price" (seed: u32) {
   while merger.merge_cheapest() is not none {
     for owner in merger.owners {
       for candidate in owner.candidates {
-        price = pricer.price(candidate.hull, merger.layout)
-        expect candidate.bid.lost <= price.lost and candidate.bid.saved >= price.saved
+        price = pricer.price(candidate.hull.shape(), merger.layout)
+        expect candidate.lost <= price.lost and candidate.saved >= price.saved
       }
     }
   }

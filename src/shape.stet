@@ -107,9 +107,13 @@ pub inline fn Compact.height(self) -> TrackCount {
   Int((@sizes >> track_bits) % (1 << track_bits)) + 1
 }
 
+pub inline fn Compact.width(self) -> SectorCount {
+  Int((@sizes >> (2 * track_bits)) % max_sectors) + 1
+}
+
+pub inline fn Compact.area(self) -> Size { @height() * @width() }
 pub inline fn Compact.end(self) -> Int { @track() + @height() }
 
 pub inline fn Compact.shape(self) -> Shape {
-  width = Int((@sizes >> (2 * track_bits)) % max_sectors) + 1
-  Shape { track: @track(), height: @height(), origin: @origin, slope: @slope, width }
+  Shape { track: @track(), height: @height(), origin: @origin, slope: @slope, width: @width() }
 }

@@ -1,0 +1,146 @@
+// A shape's candidates, which are the hulls around it and each of its partners.
+import ./bounds { Bounds }
+import ./estimate
+import ./hull { Outlines }
+import ./layout { Layout, Price }
+import ./overlap
+import ./platter { Platter }
+import ./ranking { Bid }
+import ./shape { Compact, Shape }
+
+pub data Candidate { hull: Compact, lost: Size, saved: u32, partner: u32 }
+
+pub inline fn Candidate.bid(self) -> Bid { Bid { lost: @lost, saved: @saved, area: @hull.area() } }
+
+// `made_by` is the number of the merge that made the slot's shape, or 0 if no merge of this round
+// did. `best` is the first of the candidates that none beats.
+pub type Owner {
+  pub readonly candidates: List<Candidate>,
+  pub readonly made_by: u32,
+  pub readonly best: u32 = 0,
+}
+
+pub inline fn Owner.new(take candidates: List<Candidate> = [], made_by: u32 = 0) -> Owner {
+  var owner = Owner { candidates, made_by }
+  owner.choose_best()
+  owner
+}
+
+inline fn Owner.choose_best(edit self) {
+  var best = 0
+  for index in 1..@candidates.size {
+    best += (index - best) * Int(@candidates[index].bid().beats(@candidates[best].bid()))
+  }
+
+  @best = u32(best)
+}
+
+pub inline fn Owner.best_bid(self) -> Bid? { @candidates.get(@best)?.bid() }
+
+pub fn Owner.reach(self, platter: Platter) -> Bounds {
+  var reach = bounds.nowhere
+  for each in @candidates {
+    reach = reach.union(bounds.around(each.hull.shape(), platter))
+  }
+
+  reach
+}
+
+pub fn Owner.drop_best(edit self) {
+  _ = @candidates.swap_remove(@best)
+  @choose_best()
+}
+
+pub fn Owner.reprice_best(edit self, price: Price) {
+  edit candidate = @candidates[@best]
+  (candidate.lost, candidate.saved) = (price.lost, u32(price.saved))
+  @choose_best()
+}
+
+// A sector can only be lost once, so each candidate that may overlap a new shape bids as if it had
+// as many as it could of the sectors that were just lost. Returns whether the best bid changed.
+pub inline fn Owner.discount(edit self, shape: Shape, lost: Int, platter: Platter) -> Bool {
+  var is_changed = false
+  for index in 0..@candidates.size {
+    candidate = @candidates[index]
+    if (candidate.lost == 0)
+        | (candidate.hull.end() <= shape.track)
+        | (candidate.hull.track() >= shape.end()) {
+      continue
+    }
+
+    shared = overlap.most_shared(shape, candidate.hull.shape(), platter)
+    if shared == 0 { continue }
+
+    @candidates[index].lost -= min(shared, min(lost, candidate.lost))
+    (bid, best) = (@candidates[index].bid(), @candidates[@best].bid())
+    if bid.beats(best) | ((index <= @best) & (not best.beats(bid))) {
+      @best = u32(index)
+      is_changed = true
+    }
+  }
+
+  is_changed
+}
+
+// Draws up candidates. It only holds scratch space.
+pub type Bidder {
+  outlines: Outlines = Outlines(),
+  hulls: List<Shape> = [],
+  partners: List<u32> = [],  // for each hull
+  near: List<u32> = [],
+  found: List<Candidate> = [],
+}
+
+pub fn Bidder.new() -> Bidder { Bidder {} }
+
+pub fn Bidder.candidates(
+  edit self,
+  layout: Layout,
+  slot: Size,
+  partners: [u32],
+) -> List<Candidate> {
+  @list_hulls(layout, slot, partners)
+  @found.clear()
+  for first in 0..@hulls.size by estimate.lanes {
+    estimate.each_price(
+      @hulls[first..].first_items(estimate.lanes),
+      layout,
+      edit @near,
+      (k, price) => {
+        // No merge makes another save more, so a hull that saves nothing now can be forgotten.
+        if price.saved <= 0 { return }
+        (hull, partner) = (@hulls[first + k].compact(), @partners[first + k])
+        @found.push(Candidate { hull, lost: price.lost, saved: u32(price.saved), partner })
+      },
+    )
+  }
+
+  copy @found
+}
+
+fn Bidder.list_hulls(edit self, layout: Layout, slot: Size, partners: [u32]) {
+  shape = layout.shape(slot)
+  @hulls.clear()
+  @partners.clear()
+
+  // A streak can be merged with itself, since a patch's record is shorter.
+  if shape.kind() is :streak {
+    @propose(hull.upright_around(shape, shape, layout.platter), u32(slot))
+  }
+
+  for partner in partners {
+    other = layout.shape(partner)
+    patch = hull.upright_around(shape, other, layout.platter)
+    @propose(patch, partner)
+    if @outlines.streak_around(shape, other, layout.platter) is some(streak)
+        and streak.width < patch.width {
+      @propose(streak, partner)
+    }
+  }
+}
+
+inline fn Bidder.propose(edit self, around: Shape, partner: u32) {
+  @hulls.push(around)
+  @partners.push(partner)
+}
