@@ -46,6 +46,18 @@ pub fn Owner.reach(self, platter: Platter) -> Bounds {
   reach
 }
 
+// Numbers the partners from `first`, and moves out the candidates of those that aren't in
+// `first..end`.
+pub fn Owner.confine(edit self, first: Size, end: Size, edit left_out: List<Candidate>) {
+  if @candidates.any(each => not (first <= each.partner < end)) {
+    left_out.append(@candidates.filter(each => not (first <= each.partner < end)))
+    @candidates.retain(each => first <= each.partner < end)
+    @choose_best()
+  }
+
+  for edit candidate in @candidates { candidate.partner -= u32(first) }
+}
+
 pub fn Owner.drop_best(edit self) {
   _ = @candidates.swap_remove(@best)
   @choose_best()

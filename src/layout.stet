@@ -21,16 +21,20 @@ pub data Price { lost: Int, saved: Int }
 
 pub fn Layout.new(take shapes: List<Shape>, platter: Platter) -> Layout {
   bounds.arrange(edit shapes)
-  Layout {
-    platter,
-    slots: shapes.map(shape => shape.compact()),
-    count: shapes.size,
-    bytes: shapes.sum(shape => shape.bytes()),
-    tree: Tree.of(shapes.size, slot => bounds.around(shapes[slot], platter)),
-  }
+  Layout.of(shapes.map(shape => shape.compact()), 0, platter)
 }
 
-pub inline fn Layout.is_in_use(self, slot: Size) -> Bool { @tree.box(slot).bottom > 0 }
+fn Layout.of(take slots: List<Compact>, first: Size, platter: Platter) -> Layout {
+  tree = Tree.of(slots.size, first, slot => bounds.around(slots[slot].shape(), platter))
+  Layout { platter, count: slots.size, bytes: slots.sum(each => each.shape().bytes()), tree, slots }
+}
+
+// A copy of some slots, numbered from 0. They all have to be in use.
+pub fn Layout.part(self, first: Size, end: Size) -> Layout {
+  Layout.of(copy @slots[first..end], first, @platter)
+}
+
+inline fn Layout.is_in_use(self, slot: Size) -> Bool { @tree.box(slot).bottom > 0 }
 
 pub fn Layout.shapes(self) -> List<Shape> {
   var shapes = List<Shape>()

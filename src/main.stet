@@ -55,6 +55,9 @@ fn run(command: Command) {
   }
 }
 
+// Huge pages would only waste memory on a scan that's smaller than this.
+const large_scan = 50_000
+
 fn pack(scan_path: Path?, table_path: Path, options: Pack) {
   if scan_path is some(path) and io.is_same_file(path, table_path) {
     fail Refusal { message: "the table would overwrite the scan" }
@@ -62,6 +65,7 @@ fn pack(scan_path: Path?, table_path: Path, options: Pack) {
 
   platter = Platter { tracks: options.tracks, sectors: options.sectors }
   bad = read_scan(scan_path, platter)
+  if bad.size > large_scan { cores.use_huge_pages() }
   packing = packer.pack(bad, platter, options.limit, options.partners) catch e {
     fail Refusal { message: "this scan needs a limit of at least {e.needed} bytes" }
   }

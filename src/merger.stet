@@ -7,16 +7,22 @@
 import ./bidding { Bidder, Candidate, Owner }
 import ./bounds
 import ./layout { Layout, Price, Pricer }
-import ./platter { Platter }
-import ./ranking { Queue }
-import ./shape { Shape }
+import ./ranking { Bid, Queue }
+import ./shape { Compact, Shape }
 import ./tree { Search, Tree }
 
 pub type PartnerCount = Size where it > 0
 
 // `replaced` is how many shapes it took the place of.
-pub data Merge { shape: Shape, price: Price, replaced: Int }
+pub data Merge { hull: Compact, lost: Size, saved: u32, replaced: u32 }
 
+pub fn Merge.bid(self) -> Bid { Bid { lost: @lost, saved: @saved, area: @hull.area() } }
+
+// A merge, with the slot that it fills and that slot's partner. `is_tied` says whether the slot had
+// another hull whose bid was as good.
+pub data Move { merge: Merge, slot: u32, partner: u32, is_tied: Bool }
+
+// It lasts for one round. `pricer` and `search` have the last move's replaced shapes and partners.
 pub type Merger {
   pub readonly layout: Layout,
   partners: PartnerCount,
@@ -24,26 +30,27 @@ pub type Merger {
   owners: List<Owner>,  // for each slot
   reach: Tree,          // around the hulls of each slot's candidates
   queue: Queue,         // of each slot's best bid
-
-  // The rest is scratch space.
   bidder: Bidder = Bidder(),
-  pricer: Pricer = Pricer(),
-  search: Search = Search(),
-  slots: List<u32> = [],
+  pub readonly pricer: Pricer = Pricer(),
+  pub readonly search: Search = Search(),
+  slots: List<u32> = [],  // scratch space
 }
 
-pub fn Merger.new(take shapes: List<Shape>, platter: Platter, partners: PartnerCount) -> Merger {
-  layout = Layout(shapes, platter)
-  owners = pair_all(layout, partners)
-  queue = Queue.of(owners.size, ranking.first_in_turn(owners.size), slot => owners[slot].best_bid())
-  reach = Tree.of(owners.size, slot => owners[slot].reach(platter))
+pub fn Merger.new(
+  take layout: Layout,
+  take owners: List<Owner>,
+  partners: PartnerCount,
+  first_in_turn: Int,
+) -> Merger {
+  queue = Queue.of(owners.size, first_in_turn, slot => owners[slot].best_bid())
+  reach = Tree.of(owners.size, slot => owners[slot].reach(layout.platter))
   Merger { layout, partners, owners, reach, queue }
 }
 
 const slots_per_batch = 128
 
 // Draws up each slot's first candidates.
-fn pair_all(layout: Layout, partners: PartnerCount) -> List<Owner> {
+pub fn pair_all(layout: Layout, partners: PartnerCount) -> List<Owner> {
   each = min(partners, max(layout.count - 1, 0))
   var nearest = List.filled(layout.count * each, u32(0))
   nearest.parallel_chunks(slots_per_batch * max(each, 1), (start, edit part) => {
@@ -73,17 +80,17 @@ fn pair_all(layout: Layout, partners: PartnerCount) -> List<Owner> {
   owners
 }
 
-// Returns none if nothing would save a byte, which is when just one arc or patch is left, or none.
-pub fn Merger.merge_cheapest(edit self) -> Merge? {
+// Returns none if no candidate would save a byte.
+pub fn Merger.merge_cheapest(edit self) -> Move? {
   (slot, merge) = try @cheapest()
-  @apply(merge, slot)
+  owner = @owners[slot]
+  is_tied = owner.candidates.any(each => {
+    not merge.bid().beats(each.bid()) and each.hull != merge.hull and @has_partner(slot, each)
+  })
 
-  // Shapes lose their partners to other merges, so a new round begins whenever half have gone.
-  if 2 * @layout.count <= @owners.size {
-    self = Merger(@layout.shapes(), @layout.platter, @partners)
-  }
-
-  merge
+  move = Move { merge, slot: u32(slot), partner: owner.candidates[owner.best].partner, is_tied }
+  @apply(merge.hull.shape(), merge.lost, slot)
+  move
 }
 
 // Makes the best bid exact, or drops it if it's no longer a candidate's, until it stays the best.
@@ -105,7 +112,11 @@ fn Merger.cheapest(edit self) -> (Size, Merge)? {
     }
 
     if price.saved > 0 and @queue.first() == slot and @owners[slot].best == index {
-      return (slot, Merge { shape: hull, price, replaced: @pricer.replaced.size })
+      replaced = u32(@pricer.replaced.size)
+      return (
+        slot,
+        Merge { hull: candidate.hull, lost: price.lost, saved: u32(price.saved), replaced },
+      )
     }
   }
 }
@@ -115,13 +126,13 @@ inline fn Merger.has_partner(self, slot: Size, candidate: Candidate) -> Bool {
   @owners[candidate.partner].made_by <= @owners[slot].made_by
 }
 
-fn Merger.apply(edit self, merge: Merge, slot: Size) {
+fn Merger.apply(edit self, hull: Shape, lost: Int, slot: Size) {
   @merge_count += 1
 
   // The slots that are emptied count as newer too.
   for each in @pricer.replaced { @owners[each] = Owner([], @merge_count) }
-  @layout.apply(merge.shape, slot, @pricer.replaced)
-  if merge.price.lost > 0 { @discount(merge.shape, merge.price.lost) }
+  @layout.apply(hull, slot, @pricer.replaced)
+  if lost > 0 { @discount(hull, lost) }
 
   @layout.find_nearest(slot, @partners, edit @search)
   @slots.clear()

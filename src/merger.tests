@@ -2,7 +2,7 @@ import random
 import ./helpers { arc, cells, patch, random_platter, random_scan, random_shape }
 import ./hull
 import ./plain/hull as plain_hull
-import ./platter { Position }
+import ./platter { Platter, Position }
 import ./recognize
 
 // A table as sets of sectors, which prices a merge by the spec's words.
@@ -27,23 +27,37 @@ fn Model.price(self, hull: Shape) -> Price {
   Price { lost: after.covered().size - @covered().size, saved: @bytes() - after.bytes() }
 }
 
+fn merger_of(take shapes: List<Shape>, platter: Platter, partners: PartnerCount) -> Merger {
+  layout = Layout(shapes, platter)
+  Merger(layout, pair_all(layout, partners), partners, ranking.first_in_turn(layout.count))
+}
+
+// Makes a merge, and begins a new round if half of the shapes have gone.
+fn Merger.next_merge(edit self) -> Merge? {
+  move = try @merge_cheapest()
+  if 2 * @layout.count <= @owners.size {
+    self = merger_of(@layout.shapes(), @layout.platter, @partners)
+  }
+
+  move.merge
+}
+
 // Merges until nothing is left to merge, and compares each merge with the hulls that `rivals`
 // lists.
 fn check_merges(take merger: Merger, rivals: fn(Merger) -> List<Shape>) {
   var model = Model { platter: merger.layout.platter, shapes: merger.layout.shapes() }
   loop {
     hulls = Set.of(rivals(merger))
-    merge = merger.merge_cheapest() else break
-    expect hulls.has(merge.shape)
-    expect merge.price == model.price(merge.shape) and merge.price.saved > 0
+    merge = merger.next_merge() else break
+    expect hulls.has(merge.hull.shape())
+    expect (Price { lost: merge.lost, saved: merge.saved }) == model.price(merge.hull.shape())
+      and merge.saved > 0
     for rival in hulls {
       price = model.price(rival)
-      if price.saved > 0 {
-        expect merge.price.lost * price.saved <= price.lost * merge.price.saved
-      }
+      if price.saved > 0 { expect merge.lost * price.saved <= price.lost * merge.saved }
     }
 
-    after = model.with_hull(merge.shape)
+    after = model.with_hull(merge.hull.shape())
     expect merge.replaced == model.shapes.size + 1 - after.shapes.size
     model = after
     expect Set.of(merger.layout.shapes()) == Set.of(model.shapes)
@@ -58,10 +72,10 @@ fn random_merger(seed: u32, partners: PartnerCount) -> Merger {
   var rng = random.new(seed)
   platter = Platter { tracks: rng.between(1, 14), sectors: rng.between(1, 14) }
   if rng.chance(0.5) {
-    return Merger(recognize.shapes(random_scan(edit rng, platter), platter), platter, partners)
+    return merger_of(recognize.shapes(random_scan(edit rng, platter), platter), platter, partners)
   }
 
-  Merger(List.filled_by(rng.below(10), _ => random_shape(edit rng, platter)), platter, partners)
+  merger_of(List.filled_by(rng.below(10), _ => random_shape(edit rng, platter)), platter, partners)
 }
 
 test "with enough partners, no pair of shapes has a cheaper merge" (seed: u32) {
@@ -101,18 +115,18 @@ const wide = Platter { tracks: 1000, sectors: 100 }
 
 test "a greater loss is taken first if it saves enough more" {
   // The patch would lose 6 sectors and save 4 bytes, and the arc 9 for 7.
-  var merger = Merger([arc(0, 0, 1), arc(7, 0, 1), arc(500, 95, 1), arc(500, 5, 1)], wide, 8)
-  expect merger.merge_cheapest()
-    == Merge { shape: arc(500, 95, 11), price: Price { lost: 9, saved: 7 }, replaced: 2 }
-  expect merger.merge_cheapest()?.shape == patch(0, 8, 0, 1)
+  var merger = merger_of([arc(0, 0, 1), arc(7, 0, 1), arc(500, 95, 1), arc(500, 5, 1)], wide, 8)
+  expect merger.next_merge()
+    == Merge { hull: arc(500, 95, 11).compact(), lost: 9, saved: 7, replaced: 2 }
+  expect merger.next_merge()?.hull.shape() == patch(0, 8, 0, 1)
 }
 
 test "a sector that one merge gave up isn't lost again by the next" {
   // Each pair would lose 9 sectors, and the far one would come second if the other two didn't
   // cross.
   cross = [arc(10, 0, 3), arc(10, 12, 3), patch(3, 3, 7, 1), arc(15, 7, 1)]
-  var merger = Merger(cross + [patch(500, 4, 0, 1), arc(513, 0, 1)], wide, 8)
-  losses = List.filled_by(3, _ => merger.merge_cheapest()?.price.lost)
+  var merger = merger_of(cross + [patch(500, 4, 0, 1), arc(513, 0, 1)], wide, 8)
+  losses = List.filled_by(3, _ => merger.next_merge()?.lost)
   expect losses == [9, 8, 9]
 }
 
@@ -121,9 +135,10 @@ test "no bid is ever worse than its candidate's true price" (seed: u32) {
   var rng = random.new(seed)
   platter = Platter { tracks: rng.between(10, 60), sectors: rng.between(10, 60) }
   spots = List.filled_by(25, _ => arc(rng.below(platter.tracks), rng.below(platter.sectors), 1))
-  var merger = Merger(spots + List.filled_by(5, _ => random_shape(edit rng, platter)), platter, 3)
+  var merger =
+    merger_of(spots + List.filled_by(5, _ => random_shape(edit rng, platter)), platter, 3)
   var pricer = Pricer()
-  while merger.merge_cheapest() is not none {
+  while merger.next_merge() is not none {
     for owner in merger.owners {
       for candidate in owner.candidates {
         price = pricer.price(candidate.hull.shape(), merger.layout)

@@ -1,9 +1,10 @@
 // Turns a scan into a packed table that fits its limit.
 import ./lookup { Lookup }
-import ./merger { Merge, Merger, PartnerCount }
+import ./merger { Merge, PartnerCount }
 import ./packed { Table }
 import ./platter { Platter, Position }
 import ./recognize
+import ./rounds
 import ./shape { Kind, Shape, is_covered }
 
 pub data Packing {
@@ -14,7 +15,7 @@ pub data Packing {
 }
 
 // The number of good sectors that the table covers.
-pub fn Packing.lost(self) -> Int { @merges.sum(merge => merge.price.lost) }
+pub fn Packing.lost(self) -> Int { @merges.sum(merge => merge.lost) }
 
 pub data LimitTooSmall { needed: Int }
 
@@ -30,12 +31,13 @@ pub fn pack(bad: [Position], platter: Platter, limit: Int, partners: PartnerCoun
   if limit < needed { fail LimitTooSmall { needed } }
 
   recognized = recognize.shapes(bad, platter)
-  var (shapes, merges) = merge_to_fit(recognized, platter, limit - packed.overhead, partners)
+  outcome = rounds.merge_to_fit(recognized, platter, limit - packed.overhead, partners)
+  var shapes = take outcome.shapes
   shapes.sort_by(shape => (shape.track, shape.origin))
   bytes = packed.encode(Table { platter, shapes })
   if bytes.size > limit { panic("the merged table is over its limit") }
   if not covers_all(bytes, bad, platter) { panic("the merged table misses a bad sector") }
-  Packing { recognized, merges, shapes, bytes }
+  Packing { recognized, merges: take outcome.merges, shapes, bytes }
 }
 
 // One arc can cover anything on a track, and one patch anything on the platter.
@@ -43,22 +45,6 @@ fn smallest_table(bad: [Position]) -> Int {
   first = bad.first() else return packed.overhead
   is_on_one_track = bad.all(position => position.track == first.track)
   packed.overhead + if is_on_one_track { Kind.arc.bytes } else { Kind.patch.bytes }
-}
-
-fn merge_to_fit(
-  shapes: [Shape],
-  platter: Platter,
-  room: Int,
-  partners: PartnerCount,
-) -> (List<Shape>, List<Merge>) {
-  if shapes.sum(shape => shape.bytes()) <= room { return (copy shapes, []) }
-
-  var merger = Merger(copy shapes, platter, partners), merges = List<Merge>()
-  while merger.layout.bytes > room {
-    merges.push(merger.merge_cheapest() else panic("there's room for the smallest table"))
-  }
-
-  (merger.layout.shapes(), merges)
 }
 
 // Reads the table back as a drive would, since a flaw that it missed would lose someone's data.

@@ -20,7 +20,7 @@ test "the table fits, covers every bad sector, and loses what it says" (seed: u3
   expect packing.lost() == covered.size - bad.size
 
   // It didn't fit before the last merge.
-  if packing.merges.last() is some(last) { expect packing.bytes.size + last.price.saved > limit }
+  if packing.merges.last() is some(last) { expect packing.bytes.size + last.saved > limit }
 }
 
 test "the smallest limit for each kind of scan" {
@@ -63,6 +63,6 @@ test "it makes the same merges and the same table as the plain packer" (seed: u3
   packing = pack(bad, platter, limit, partners)
   expected = plain.pack(bad, platter, limit - packed.overhead, partners)
   expect packing.shapes == expected.shapes
-  expect packing.merges.map(m => (m.shape, m.price.lost, m.price.saved, m.replaced))
+  expect packing.merges.map(m => (m.hull.shape(), Int(m.lost), Int(m.saved), Int(m.replaced)))
     == expected.merges
 }

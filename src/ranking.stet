@@ -19,6 +19,10 @@ pub inline fn Bid.beats(self, other: Bid) -> Bool {
   (i128(@lost) * other.saved, @area) < (i128(other.lost) * @saved, other.area)
 }
 
+pub fn worse(a: Bid?, b: Bid) -> Bid {
+  if a is some(bid) and b.beats(bid) { bid } else { b }
+}
+
 // A slot's bid. Of two that are equal, the one with the lower `turn` comes first.
 data Entry { lost: Size, area: Size, saved: u32 where it > 0, turn: u32 }
 

@@ -32,8 +32,8 @@ table plural(kind: Kind) -> Str {
 }
 
 pub fn explain(merge: Merge) -> Text {
-  price = "lost {merge.price.lost}, saved {merge.price.saved} bytes"
-  "merged {merge.replaced} into {describe(merge.shape)}: {price}"
+  price = "lost {merge.lost}, saved {merge.saved} bytes"
+  "merged {merge.replaced} into {describe(merge.hull.shape())}: {price}"
 }
 
 pub fn describe(shape: Shape) -> Text {

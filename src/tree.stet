@@ -54,34 +54,50 @@ inline fn Block.meeting(self, box: Bounds, sectors: i32) -> u64 {
   })
 }
 
-// The children of a node n whose level is above `level` are in `blocks[starts[level] + n]`.
-pub type Tree { blocks: List<Block>, starts: [Int; most_levels], top_level: Level }
+// A level's nodes whose parent is n are in `blocks[starts[level] + n]`. A tree can be part of a
+// larger one, whose numbers its nodes keep. So slot 0 is node `first`, and the last is node `last`.
+pub type Tree {
+  blocks: List<Block>,
+  starts: [i32; most_levels],
+  top_level: Level,
+  first: u32,
+  last: u32,
+}
 
 // Searches are quick if the boxes are in the order that `bounds.arrange` gives.
-pub inline fn Tree.of(count: Size, box: fn(Size) -> Bounds) -> Tree {
-  var tree = Tree.empty(count)
-  for slot in 0..count { tree.block(0, slot).set(slot, box(slot)) }
-  tree.fill_parents(count)
+pub inline fn Tree.of(count: Size, first: Size = 0, box: fn(Size) -> Bounds) -> Tree {
+  var tree = Tree.empty(u32(first), u32(first + max(count - 1, 0)))
+  for slot in 0..count { tree.block(0, first + slot).set(first + slot, box(slot)) }
+  tree.fill_parents()
   tree
 }
 
-fn Tree.empty(count: Size) -> Tree {
-  var starts = [0; most_levels], blocks = 0, level = 0, last = max(count - 1, 0)
+// The parent of the node that a leaf is under, on some level.
+inline fn parent_above(leaf: Size, level: Level) -> Size { leaf >> (lane_bits * (level + 1)) }
+
+fn Tree.empty(first: u32, last: u32) -> Tree {
+  var starts = [i32(0); most_levels], blocks = 0, level = 0
   loop {
-    last >>= lane_bits
-    starts[level] = blocks
-    blocks += last + 1
-    if last == 0 {
-      return Tree { blocks: List.filled(blocks, empty_block), starts, top_level: level }
+    starts[level] = i32(blocks - parent_above(first, level))
+    parents = parent_above(last, level) - parent_above(first, level) + 1
+    blocks += parents
+    if parents == 1 {
+      return Tree {
+        blocks: List.filled(blocks, empty_block),
+        starts,
+        top_level: level,
+        first,
+        last,
+      }
     }
 
     level += 1
   }
 }
 
-simd fn Tree.fill_parents(edit self, count: Size) {
+simd fn Tree.fill_parents(edit self) {
   for level in 0..@top_level {
-    for parent in 0..=((count - 1) >> (lane_bits * (level + 1))) {
+    for parent in parent_above(@first, level)..=parent_above(@last, level) {
       union = @children(level, parent).union()
       @block(level + 1, parent).set(parent, union)
     }
@@ -97,10 +113,10 @@ inline fn Tree.block(self, level: Level, node: Size) -> edit Block {
   @children(level, node >> lane_bits)
 }
 
-pub inline fn Tree.box(self, slot: Size) -> Bounds { @block(0, slot).box(slot) }
+pub inline fn Tree.box(self, slot: Size) -> Bounds { @block(0, slot + @first).box(slot + @first) }
 
 pub simd fn Tree.set(edit self, slot: Size, box: Bounds) {
-  var node = slot, changed = box
+  var node = slot + @first, changed = box
   for level in 0..=@top_level {
     edit block = @block(level, node)
     if block.box(node) == changed { return }
@@ -149,17 +165,18 @@ inline fn Tree.find(
   is_wanted: fn(Block, Size) -> Bool,
 ) {
   found.clear()
-  found.push(0)
+  found.push(u32(parent_above(@first, @top_level)))
   var done = 0
   for level in reverse 0..=@top_level {
     parents = found.size
+    first = if level == 0 { Int(@first) } else { 0 }
     for index in done..parents {
       parent = Int(found[index])
       block = @children(level, parent)
       var hits = block.meeting(box, i32(platter.sectors))
       while hits != 0 {
         k = masks.first_set_bit(hits)
-        if is_wanted(block, k) { found.push(u32(parent * lanes + k)) }
+        if is_wanted(block, k) { found.push(u32(parent * lanes + k - first)) }
         hits = masks.clear_first_set_bit(hits)
       }
     }
@@ -186,14 +203,15 @@ pub inline fn Tree.find_nearest(
   require count > 0
 
   probe = Probe.of(shape, platter)
+  leaf = home + @first
   search.found.clear()
   var cutoff = Int.max_value(), limit = no_key - 1
 
   // The search starts beside the shape, and widens by a level at a time.
   for widest in 0..=@top_level {
-    var level = widest, parent = home >> (lane_bits * (widest + 1))
+    var level = widest, parent = parent_above(leaf, widest)
     search.gaps[level] =
-      probe.gaps(@children(level, parent), (home >> (lane_bits * widest)) % lanes)
+      probe.gaps(@children(level, parent), (leaf >> (lane_bits * widest)) % lanes)
     loop {
       key = search.gaps[level].take_least()
       if key > limit {
@@ -218,9 +236,9 @@ pub inline fn Tree.find_nearest(
         continue
       }
 
-      distance = max(growth, at_least(node))
+      distance = max(growth, at_least(node - @first))
       if distance > cutoff { continue }
-      search.add(Neighbor { slot: node, distance })
+      search.add(Neighbor { slot: node - @first, distance })
       if search.found.size >= count {
         cutoff = search.found[count - 1].distance
         limit = F32(cutoff + shape.area()).bits() | (lanes - 1)
@@ -229,12 +247,13 @@ pub inline fn Tree.find_nearest(
     }
   }
 
-  @settle_ties(edit search.found, count, shape, home, platter)
+  search.is_tie_unsure = @settle_ties(edit search.found, count, shape, leaf, platter)
 }
 
 // The result of a search for the nearest slots, and its scratch space.
 pub type Search {
   pub readonly found: List<Neighbor> = [],
+  pub readonly is_tie_unsure: Bool = false,  // whether a larger tree might settle one otherwise
   gaps: [Gaps; most_levels] = [Gaps {}; most_levels],
 }
 
@@ -329,7 +348,8 @@ inline fn Probe.gaps(self, block: Block, skipped: Int) -> Gaps {
   Gaps { keys, heights, widths }
 }
 
-// Orders the slots that are equally near, and keeps the first `count`.
+// Orders the slots that are equally near, and keeps the first `count`. Returns whether that took a
+// box that's only partly in this tree.
 fn Tree.settle_ties(
   self,
   edit found: List<Neighbor>,
@@ -337,13 +357,16 @@ fn Tree.settle_ties(
   shape: Shape,
   home: Size,
   platter: Platter,
-) {
+) -> Bool {
+  var is_unsure = false
   for index in 1..found.size {
     neighbor = found[index]
     var at = min(index, count)
-    while at > 0
-        and found[at - 1].distance == neighbor.distance
-        and @comes_first(neighbor.slot, found[at - 1].slot, shape, home, platter) {
+    while at > 0 and found[at - 1].distance == neighbor.distance {
+      (a, b) = (neighbor.slot + @first, found[at - 1].slot + @first)
+      low_bits = (1 << (a ^ b).bit_width()) - 1
+      if (a & ~low_bits) < @first or (a | low_bits) > @last { is_unsure = true }
+      if not @comes_first(a, b, shape, home, platter) { break }
       found[at] = found[at - 1]
       at -= 1
     }
@@ -352,10 +375,11 @@ fn Tree.settle_ties(
   }
 
   found.truncate(count)
+  is_unsure
 }
 
-// Halve the slots until two of them are parted. The one in the nearer half comes first, or else the
-// one in the lower half. That's the order in which a search of a binary tree would meet them.
+// Halve the leaves until two of them are parted. The one in the nearer half comes first, or else
+// the one in the lower half. That's the order in which a search of a binary tree would meet them.
 inline fn Tree.comes_first(
   self,
   a: Size,
@@ -378,7 +402,7 @@ inline fn Tree.comes_first(
   (a < b) == is_lower_first
 }
 
-// The box around the slots whose numbers are `prefix` and then any `bits` bits.
+// The box around the leaves whose numbers are `prefix` and then any `bits` bits.
 inline fn Tree.half(self, prefix: Size, bits: Size) -> Bounds {
   first = prefix << (bits % lane_bits)
   block = @block(bits / lane_bits, first)

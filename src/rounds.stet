@@ -1,0 +1,63 @@
+// Merges in rounds. Shapes lose their partners to other merges, so all are paired afresh whenever
+// half have gone.
+import ./layout { Layout }
+import ./merger { Merge, Merger, PartnerCount }
+import ./platter { Platter }
+import ./ranking
+import ./referee { Goal }
+import ./shape { Shape }
+import ./zones { Zoning }
+
+pub data Outcome { shapes: List<Shape>, merges: List<Merge> }
+
+// `room` is the number of bytes for records, which has to be enough for one that covers all the
+// shapes. `zoning` only affects the speed.
+pub fn merge_to_fit(
+  take shapes: List<Shape>,
+  platter: Platter,
+  room: Int,
+  partners: PartnerCount,
+  zoning: Zoning = Zoning {},
+) -> Outcome {
+  if shapes.sum(shape => shape.bytes()) <= room { return Outcome { shapes, merges: [] } }
+
+  var layout = Layout(shapes, platter), merges = List<Merge>()
+  while layout.bytes > room {
+    goal = Goal { room, count: layout.count / 2 }
+    left = merge_round(layout, goal, partners, zoning, edit merges)
+    if left.size > goal.count { return Outcome { shapes: left, merges } }
+
+    // Even if they fit now, this orders any records that start in the same place.
+    layout = Layout(left, platter)
+  }
+
+  Outcome { shapes: layout.shapes(), merges }
+}
+
+fn merge_round(
+  take layout: Layout,
+  goal: Goal,
+  partners: PartnerCount,
+  zoning: Zoning,
+  edit merges: List<Merge>,
+) -> List<Shape> {
+  var owners = merger.pair_all(layout, partners)
+  borders = zones.borders(layout, owners, zoning)
+  if borders.size > 2 {
+    if zones.merge(layout, owners, borders, goal, partners) is some((shapes, made)) {
+      merges.extend(made)
+      return shapes
+    }
+
+    owners = merger.pair_all(layout, partners)
+  }
+
+  first_in_turn = ranking.first_in_turn(owners.size)
+  var whole = Merger(layout, owners, partners, first_in_turn)
+  while not goal.is_met(whole.layout) {
+    move = whole.merge_cheapest() else panic("there's room for the smallest table")
+    merges.push(move.merge)
+  }
+
+  whole.layout.shapes()
+}
