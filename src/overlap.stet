@@ -2,26 +2,66 @@
 import ./passes { Frame, Pass, Tally }
 import ./platter { Platter, Track }
 import ./shape { Shape, fraction_bits, unit }
+import ./steep
 
 // It only holds scratch space.
 pub type Counter { passes: List<Pass> = [], tally: Tally = Tally() }
 
 pub fn Counter.new() -> Counter { Counter {} }
 
-// Steep shapes can pass a tall hull millions of times, so it's counted in bands of about this many.
+// Long shapes can pass a tall hull millions of times, so it's counted in bands of about this many.
 const turns_per_band = 4096
+
+// A shape is steep if it comes around to the hull in fewer tracks than this, and more than once.
+const steep_tracks = 128
+
+// How many sectors a shape may move around the track, as seen from the hull.
+inline fn drift_of(shape: Shape, hull: Shape) -> Int {
+  ((shape.slope - hull.slope).abs() * min(shape.height, hull.height)) >> fraction_bits
+}
 
 // Returns the number of the hull's sectors that are in any of the shapes.
 pub fn Counter.count(edit self, hull: Shape, shapes: [Shape], platter: Platter) -> Int {
-  var drift = 0
-  for shape in shapes {
-    drift += ((shape.slope - hull.slope).abs() * min(shape.height, hull.height)) >> fraction_bits
+  if shapes.sum(shape => drift_of(shape, hull)) < platter.sectors {
+    return @count_passes(hull, hull.track, hull.end(), hull.height, shapes, platter)
   }
 
+  var steep_spans = List<(Int, Int)>(), drift = 0
+  for shape in shapes {
+    is_quick = (shape.slope - hull.slope).abs() * steep_tracks > platter.sectors * unit
+    if is_quick and drift_of(shape, hull) > platter.sectors {
+      steep_spans.push((min(shape.track, hull.end()), min(shape.end(), hull.end())))
+    } else {
+      drift += drift_of(shape, hull)
+    }
+  }
+
+  steep_spans.sort()
   band = hull.height.ceil_div(drift / (turns_per_band * platter.sectors) + 1)
-  var covered = 0, top = hull.track
-  while top < hull.end() {
-    frame = frame_of(hull, top, min(band, hull.end() - top))
+  var covered = 0, done = hull.track
+  for (top, end) in steep_spans {
+    if end <= max(top, done) { continue }
+    covered += @count_passes(hull, done, top, band, shapes, platter)
+    covered += steep.count(hull, max(top, done), end, shapes, platter)
+    done = end
+  }
+
+  covered + @count_passes(hull, done, hull.end(), band, shapes, platter)
+}
+
+// Counts on the tracks `first..end`, and `band` of them at a time.
+fn Counter.count_passes(
+  edit self,
+  hull: Shape,
+  first: Int,
+  end: Int,
+  band: Int,
+  shapes: [Shape],
+  platter: Platter,
+) -> Int {
+  var covered = 0, top = first
+  while top < end {
+    frame = frame_of(hull, top, min(band, end - top))
     @passes.clear()
     for shape in shapes {
       add_passes(edit @passes, shape, hull, top, frame.rows, platter)
