@@ -1,6 +1,7 @@
 // Bounding boxes, and an order of shapes that keeps a Tree's boxes small.
+import parallel
 import ./platter { Platter, Span }
-import ./shape { Shape, unit }
+import ./shape { Compact, Shape, unit }
 
 // Tracks `top..bottom` and sectors `left..right`. `right` counts on past the end of the ring.
 pub data Bounds { top: i32, bottom: i32, left: i32, right: i32 }
@@ -53,25 +54,55 @@ inline fn Bounds.sectors_from(self, span: Span, platter: Platter) -> Int {
 fn leaves_for(count: Size) -> Size { 1 << max(count - 1, 0).bit_width() }
 
 // Orders the shapes so that those under each node of a Tree are close together, as in a k-d tree.
-pub fn arrange(edit shapes: [Shape]) {
-  claim is_permutation(shapes, old shapes)
+pub fn arrange(edit shapes: [Compact]) { arrange_sorted(edit shapes, none) }
 
+type Axis = tracks | sectors
+
+const fewest_to_share = 4096
+
+// `sorted_on` is the axis along which they're in order already.
+fn arrange_sorted(edit shapes: [Compact], sorted_on: Axis?) {
   if shapes.size <= 2 { return }
-  if spread(shapes, shape => middle_track(shape)) >= spread(shapes, shape => shape.origin / unit) {
-    shapes.sort_by_int(shape => middle_track(shape))
-  } else {
-    shapes.sort_by_int(shape => shape.origin / unit)
+  axis = longer_axis(shapes, sorted_on)
+  if sorted_on is none {
+    parallel.sort_by_int(edit shapes, shape => place_on(axis, shape))
+  } else if sorted_on != axis {
+    shapes.sort_by_int(shape => place_on(axis, shape))
   }
 
   half = leaves_for(shapes.size) / 2
-  arrange(edit shapes[..half])
-  arrange(edit shapes[half..])
+  if shapes.size >= fewest_to_share {
+    shapes.parallel_chunks(half, (_, edit part) => arrange_sorted(edit part, axis))
+  } else {
+    arrange_sorted(edit shapes[..half], axis)
+    arrange_sorted(edit shapes[half..], axis)
+  }
 }
 
-fn middle_track(shape: Shape) -> Int { shape.track + shape.height / 2 }
+inline fn place_on(axis: Axis, shape: Compact) -> Int {
+  match axis {
+    :tracks => shape.track() + shape.height() / 2
+    :sectors => shape.origin / unit
+  }
+}
 
-fn spread(shapes: [Shape], key: fn(Shape) -> Int) -> Int {
+inline fn longer_axis(shapes: [Compact], sorted_on: Axis?) -> Axis {
+  if spread(shapes, :tracks, sorted_on) >= spread(shapes, :sectors, sorted_on) {
+    :tracks
+  } else {
+    :sectors
+  }
+}
+
+inline fn spread(shapes: [Compact], axis: Axis, sorted_on: Axis?) -> Int {
+  if sorted_on == axis {
+    return place_on(axis, shapes[shapes.size - 1]) - place_on(axis, shapes[0])
+  }
+
   var low = Int.max_value(), high = 0
-  for shape in shapes { (low, high) = (min(low, key(shape)), max(high, key(shape))) }
+  for shape in shapes {
+    (low, high) = (min(low, place_on(axis, shape)), max(high, place_on(axis, shape)))
+  }
+
   high - low
 }

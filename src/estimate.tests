@@ -24,7 +24,7 @@ test "each estimate is the plain one, for hulls that are close together or far a
     Shape { ..shape, slope, origin: (shape.origin - shift).floor_mod(platter.sectors * unit) }
   })
 
-  layout = Layout(copy shapes[8..], platter)
+  layout = Layout(shapes[8..].map(shape => shape.compact()), platter)
   expected = plain.Layout(copy shapes[8..], platter)
   hulls = shapes[..rng.between(1, lanes)]
   each_price(hulls, layout, edit near, (k, price) => {

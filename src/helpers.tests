@@ -1,6 +1,7 @@
 // Slow and obvious versions of things, for the other tests to compare with.
 import random
 import ./platter { Platter, Position, Span }
+import ./runs { Run }
 import ./shape { Shape, upright }
 
 pub fn at(track: Int, sector: Int) -> Position { Position { track, sector } }
@@ -99,4 +100,10 @@ pub fn any_platter(edit rng: random.Rng) -> Platter {
     tracks: rng.between(1, 1 << rng.between(4, 22)),
     sectors: rng.between(1, 1 << rng.between(3, 16)),
   }
+}
+
+pub fn runs_of(positions: [Position]) -> List<Run> {
+  var found = List<Run>()
+  for position in positions { runs.add(edit found, position) }
+  runs.in_order(found)
 }

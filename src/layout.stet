@@ -19,9 +19,9 @@ pub type Layout {
 // good.
 pub data Price { lost: Int, saved: Int }
 
-pub fn Layout.new(take shapes: List<Shape>, platter: Platter) -> Layout {
+pub fn Layout.new(take shapes: List<Compact>, platter: Platter) -> Layout {
   bounds.arrange(edit shapes)
-  Layout.of(shapes.map(shape => shape.compact()), 0, platter)
+  Layout.of(shapes, 0, platter)
 }
 
 fn Layout.of(take slots: List<Compact>, first: Size, platter: Platter) -> Layout {
@@ -36,10 +36,11 @@ pub fn Layout.part(self, first: Size, end: Size) -> Layout {
 
 inline fn Layout.is_in_use(self, slot: Size) -> Bool { @tree.box(slot).bottom > 0 }
 
-pub fn Layout.shapes(self) -> List<Shape> {
-  var shapes = List<Shape>()
+pub fn Layout.shapes(self) -> List<Compact> {
+  var shapes = List<Compact>()
+  shapes.reserve_exact(@count)
   for slot, each in @slots {
-    if @is_in_use(slot) { shapes.push(each.shape()) }
+    if @is_in_use(slot) { shapes.push(each) }
   }
 
   shapes

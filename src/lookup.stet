@@ -3,7 +3,7 @@
 import ./bounds
 import ./packed { Table }
 import ./platter { Platter, Position, Span }
-import ./shape { Shape, is_covered, upright }
+import ./shape { Compact, Shape, is_covered, upright }
 import ./tree { Tree }
 
 pub type Lookup {
@@ -11,15 +11,17 @@ pub type Lookup {
   pub readonly shapes: List<Shape>,
   grid: Grid,
   tree: Tree,
+  in_slots: List<u32>,  // the index of the shape in each of the tree's slots
 }
 
 pub fn Lookup.new(table: Table) -> Lookup {
-  claim result.platter == table.platter and is_permutation(result.shapes, table.shapes)
+  claim result.platter == table.platter and result.shapes == table.shapes
 
-  var shapes = copy table.shapes
-  bounds.arrange(edit shapes)
-  tree = Tree.of(shapes.size, slot => bounds.around(shapes[slot], table.platter))
-  Lookup { platter: table.platter, grid: Grid.of(shapes, table.platter), shapes, tree }
+  Table { platter, shapes } = table
+  grid = Grid.of(shapes, platter)
+  in_slots = grid.crowded_shapes(shapes, platter)
+  tree = Tree.of(in_slots.size, slot => bounds.around(shapes[in_slots[slot]], platter))
+  Lookup { platter, shapes, grid, tree, in_slots }
 }
 
 pub inline fn Lookup.covers(self, position: Position) -> Bool {
@@ -48,7 +50,7 @@ fn Lookup.search_tree(self, position: Position) -> Bool {
   spot = upright(position.track, 1, Span { start: position.sector, width: 1 })
   var near = List<u32>()
   @tree.find_near(spot, @platter, edit near)
-  near.any(slot => @shapes[slot].covers(position, @platter))
+  near.any(slot => @shapes[@in_slots[slot]].covers(position, @platter))
 }
 
 // Each cell's chain starts at the link with the cell's own number. An empty cell names shape 0,
@@ -105,6 +107,20 @@ fn Grid.of(shapes: [Shape], platter: Platter) -> Grid {
 
   grid.links = links
   grid
+}
+
+// The indexes of the shapes in any cell that has too many, in the order that a Tree needs.
+fn Grid.crowded_shapes(self, shapes: [Shape], platter: Platter) -> List<u32> {
+  var indexes = Map<Compact, u32>()
+  for index, shape in shapes {
+    var is_crowded = false
+    @each_cell(shape, platter, cell => { is_crowded |= @links[cell].next == too_many })
+    if is_crowded { indexes[shape.compact()] = u32(index) }
+  }
+
+  var crowded = indexes.keys()
+  bounds.arrange(edit crowded)
+  crowded.map(shape => indexes.get(shape) else panic("it's one of the keys"))
 }
 
 // Visits every cell in which the shape may cover a sector.

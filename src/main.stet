@@ -8,8 +8,9 @@ import ./lookup { Lookup }
 import ./merger { PartnerCount }
 import ./packed
 import ./packer
-import ./platter { Platter, Position, SectorCount, TrackCount }
+import ./platter { Platter, SectorCount, TrackCount }
 import ./report
+import ./runs { Run }
 import ./scan { Progress }
 
 // Covers a platter's bad sectors with a table of arcs, patches and streaks.
@@ -55,7 +56,7 @@ fn run(command: Command) {
   }
 }
 
-// Huge pages would only waste memory on a scan that's smaller than this.
+// Huge pages would only waste memory on a scan with fewer runs than this.
 const large_scan = 50_000
 
 fn pack(scan_path: Path?, table_path: Path, options: Pack) {
@@ -76,19 +77,20 @@ fn pack(scan_path: Path?, table_path: Path, options: Pack) {
       for merge in packing.merges { add("{report.explain(merge)}\n") }
     }
 
-    add(report.summary(packing, bad.size, options.limit))
+    add(report.summary(packing, bad.sum(run => run.width()), options.limit))
   })
 }
 
-fn read_scan(path: Path?, platter: Platter) -> List<Position> {
-  ((positions, _), _) = cores.fold_stream(
+fn read_scan(path: Path?, platter: Platter) -> List<Run> {
+  ((bad, _), _) = cores.fold_stream(
     Pieces { input: io.reader_or_stdin(path) },
     Pieces.next,
     :in_order,
-    (List<Position>(), 0),
+    (List<Run>(), 0),
     piece => {
-      var found = List<Position>()
-      progress = scan.each_position(piece, platter, (position, _, _) => found.push(position))
+      var found = List<Run>()
+      progress =
+        scan.each_position(piece, platter, (position, _, _) => runs.add(edit found, position))
       (found, progress)
     },
     (edit total, take part) => {
@@ -97,7 +99,7 @@ fn read_scan(path: Path?, platter: Platter) -> List<Position> {
     },
   )
 
-  scan.in_order(positions)
+  runs.in_order(bad)
 }
 
 fn look_up(table_path: Path, positions_path: Path?) {

@@ -3,7 +3,7 @@ import ./helpers { arc, cells, patch, random_platter, random_scan, random_shape 
 import ./hull
 import ./plain/hull as plain_hull
 import ./platter { Platter, Position }
-import ./recognize
+import ./plain/recognize
 
 // A table as sets of sectors, which prices a merge by the spec's words.
 type Model { platter: Platter, shapes: List<Shape> }
@@ -28,16 +28,16 @@ fn Model.price(self, hull: Shape) -> Price {
 }
 
 fn merger_of(take shapes: List<Shape>, platter: Platter, partners: PartnerCount) -> Merger {
-  layout = Layout(shapes, platter)
+  layout = Layout(shapes.map(shape => shape.compact()), platter)
   Merger(layout, pair_all(layout, partners), partners, ranking.first_in_turn(layout.count))
 }
+
+fn Merger.shapes(self) -> List<Shape> { @layout.shapes().map(each => each.shape()) }
 
 // Makes a merge, and begins a new round if half of the shapes have gone.
 fn Merger.next_merge(edit self) -> Merge? {
   move = try @merge_cheapest()
-  if 2 * @layout.count <= @owners.size {
-    self = merger_of(@layout.shapes(), @layout.platter, @partners)
-  }
+  if 2 * @layout.count <= @owners.size { self = merger_of(@shapes(), @layout.platter, @partners) }
 
   move.merge
 }
@@ -45,7 +45,7 @@ fn Merger.next_merge(edit self) -> Merge? {
 // Merges until nothing is left to merge, and compares each merge with the hulls that `rivals`
 // lists.
 fn check_merges(take merger: Merger, rivals: fn(Merger) -> List<Shape>) {
-  var model = Model { platter: merger.layout.platter, shapes: merger.layout.shapes() }
+  var model = Model { platter: merger.layout.platter, shapes: merger.shapes() }
   loop {
     hulls = Set.of(rivals(merger))
     merge = merger.next_merge() else break
@@ -60,7 +60,7 @@ fn check_merges(take merger: Merger, rivals: fn(Merger) -> List<Shape>) {
     after = model.with_hull(merge.hull.shape())
     expect merge.replaced == model.shapes.size + 1 - after.shapes.size
     model = after
-    expect Set.of(merger.layout.shapes()) == Set.of(model.shapes)
+    expect Set.of(merger.shapes()) == Set.of(model.shapes)
     expect merger.layout.bytes == model.bytes()
   }
 
@@ -82,8 +82,8 @@ test "with enough partners, no pair of shapes has a cheaper merge" (seed: u32) {
   check_merges(random_merger(seed, 1000), merger => {
     platter = merger.layout.platter
     var hulls = List<Shape>()
-    for a in merger.layout.shapes() {
-      for b in merger.layout.shapes() {
+    for a in merger.shapes() {
+      for b in merger.shapes() {
         around = hull.upright_around(a, b, platter)
         hulls.push(around)
         if a != b

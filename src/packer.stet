@@ -5,10 +5,11 @@ import ./packed { Table }
 import ./platter { Platter, Position }
 import ./recognize
 import ./rounds
+import ./runs { Run }
 import ./shape { Kind, Shape, is_covered }
 
 pub data Packing {
-  recognized: List<Shape>,
+  recognized: List<Kind>,
   merges: List<Merge>,
   shapes: List<Shape>,
   bytes: List<u8>,
@@ -19,8 +20,8 @@ pub fn Packing.lost(self) -> Int { @merges.sum(merge => merge.lost) }
 
 pub data LimitTooSmall { needed: Int }
 
-// `bad` has to be on the platter and in order, with no repeats.
-pub fn pack(bad: [Position], platter: Platter, limit: Int, partners: PartnerCount) -> Packing {
+// `bad` has to be on the platter and as `runs.in_order` leaves it.
+pub fn pack(bad: [Run], platter: Platter, limit: Int, partners: PartnerCount) -> Packing {
   claim if succeeds { result.bytes.size <= limit }
   claim if succeeds { has_every_flaw(packed.decode(result.bytes), bad, platter) }
 
@@ -30,9 +31,10 @@ pub fn pack(bad: [Position], platter: Platter, limit: Int, partners: PartnerCoun
   needed = smallest_table(bad)
   if limit < needed { fail LimitTooSmall { needed } }
 
-  recognized = recognize.shapes(bad, platter)
-  outcome = rounds.merge_to_fit(recognized, platter, limit - packed.overhead, partners)
-  var shapes = take outcome.shapes
+  flaws = recognize.shapes(bad, platter)
+  recognized = flaws.map(each => each.shape().kind())
+  outcome = rounds.merge_to_fit(flaws, platter, limit - packed.overhead, partners)
+  var shapes = outcome.shapes.map(each => each.shape())
   shapes.sort_by(shape => (shape.track, shape.origin))
   bytes = packed.encode(Table { platter, shapes })
   if bytes.size > limit { panic("the merged table is over its limit") }
@@ -41,23 +43,39 @@ pub fn pack(bad: [Position], platter: Platter, limit: Int, partners: PartnerCoun
 }
 
 // One arc can cover anything on a track, and one patch anything on the platter.
-fn smallest_table(bad: [Position]) -> Int {
+fn smallest_table(bad: [Run]) -> Int {
   first = bad.first() else return packed.overhead
-  is_on_one_track = bad.all(position => position.track == first.track)
+  is_on_one_track = bad.all(run => run.track == first.track)
   packed.overhead + if is_on_one_track { Kind.arc.bytes } else { Kind.patch.bytes }
 }
 
 // Reads the table back as a drive would, since a flaw that it missed would lose someone's data.
-fn covers_all(bytes: [u8], bad: [Position], platter: Platter) -> Bool {
+fn covers_all(bytes: [u8], bad: [Run], platter: Platter) -> Bool {
   claim if result { has_every_flaw(packed.decode(bytes), bad, platter) }
 
   table = packed.decode(bytes) catch _ { return false }
   lookup = Lookup(table)
-  table.platter == platter and bad.all(position => lookup.covers(position))
+  table.platter == platter and bad.all(run => covers_run(lookup, run))
 }
 
-spec fn has_every_flaw(table: Table, bad: [Position], platter: Platter) -> Bool {
-  table.platter == platter and every position in bad {
-    any shape in table.shapes { is_covered(shape, position, platter) }
+fn covers_run(lookup: Lookup, run: Run) -> Bool {
+  claim if result { has_run(lookup.shapes, run, lookup.platter) }
+
+  for sector in Int(run.first)..Int(run.last) + 1 {
+    if not lookup.covers(Position { track: run.track, sector }) { return false }
+  }
+
+  true
+}
+
+spec fn has_every_flaw(table: Table, bad: [Run], platter: Platter) -> Bool {
+  table.platter == platter and every run in bad { has_run(table.shapes, run, platter) }
+}
+
+spec fn has_run(shapes: [Shape], run: Run, platter: Platter) -> Bool {
+  every sector in Int(run.first)..Int(run.last) + 1 {
+    any shape in shapes {
+      is_covered(shape, Position { track: run.track, sector }, platter)
+    }
   }
 }

@@ -1,6 +1,6 @@
 import random
 import ./helpers {
-  any_platter, arc, at, cells, patch, random_platter, random_scan, scratched_scan, sorted,
+  any_platter, arc, at, cells, patch, random_platter, random_scan, runs_of, scratched_scan, sorted,
 }
 import ./plain/packer as plain
 
@@ -11,7 +11,7 @@ test "the table fits, covers every bad sector, and loses what it says" (seed: u3
   platter = random_platter(edit rng)
   bad = random_scan(edit rng, platter)
   limit = 23 + Int(room) % 120
-  packing = pack(bad, platter, limit, rng.between(1, 8))
+  packing = pack(runs_of(bad), platter, limit, rng.between(1, 8))
   expect packing.bytes.size <= limit
 
   table = packed.decode(packing.bytes)
@@ -28,28 +28,28 @@ test "the smallest limit for each kind of scan" {
   expect pack([], wide, 12, 8) fails LimitTooSmall { needed: 13 }
 
   one_track = [at(4, 1), at(4, 40), at(4, 90)]
-  expect pack(one_track, wide, 20, 8).shapes == [arc(4, 90, 51)]
-  expect pack(one_track, wide, 19, 8) fails LimitTooSmall { needed: 20 }
+  expect pack(runs_of(one_track), wide, 20, 8).shapes == [arc(4, 90, 51)]
+  expect pack(runs_of(one_track), wide, 19, 8) fails LimitTooSmall { needed: 20 }
 
   slanted = [at(4, 99), at(5, 0), at(6, 1)]
-  expect pack(slanted, wide, 29, 8).lost() == 0
-  expect pack(slanted, wide, each(23, 28), 8).shapes == [patch(4, 3, 99, 3)]
-  expect pack(slanted, wide, 22, 8) fails LimitTooSmall { needed: 23 }
+  expect pack(runs_of(slanted), wide, 29, 8).lost() == 0
+  expect pack(runs_of(slanted), wide, each(23, 28), 8).shapes == [patch(4, 3, 99, 3)]
+  expect pack(runs_of(slanted), wide, 22, 8) fails LimitTooSmall { needed: 23 }
 }
 
 test "a broken scratch that spirals around the platter becomes one streak" {
   scratch = Shape { track: 0, height: 1000, origin: 0, slope: 3 << 16, width: 2 }
   bad = sorted(cells(scratch, wide).filter(position => position.track % 10 != 5))
-  packing = pack(bad, wide, 29, 8)
+  packing = pack(runs_of(bad), wide, 29, 8)
   expect packing.shapes.map(shape => shape.kind()) == [:streak] and packing.lost() == 200
 }
 
 test "the last check refuses a table that misses a sector, or can't be read" {
   bytes = packed.encode(Table { platter: wide, shapes: [arc(4, 99, 2)] })
-  expect covers_all(bytes, [at(4, 0), at(4, 99)], wide)
-  expect not covers_all(bytes, [at(4, 0), at(4, 1)], wide)
-  expect not covers_all(bytes[1..], [at(4, 0)], wide)
-  expect not covers_all(bytes, [at(4, 0)], Platter { ..wide, sectors: 101 })
+  expect covers_all(bytes, runs_of([at(4, 0), at(4, 99)]), wide)
+  expect not covers_all(bytes, runs_of([at(4, 0), at(4, 1)]), wide)
+  expect not covers_all(bytes[1..], runs_of([at(4, 0)]), wide)
+  expect not covers_all(bytes, runs_of([at(4, 0)]), Platter { ..wide, sectors: 101 })
 }
 
 test "it makes the same merges and the same table as the plain packer" (seed: u32) {
@@ -60,7 +60,7 @@ test "it makes the same merges and the same table as the plain packer" (seed: u3
   limit = 23 + rng.below(100)
   partners = rng.between(1, 9)
 
-  packing = pack(bad, platter, limit, partners)
+  packing = pack(runs_of(bad), platter, limit, partners)
   expected = plain.pack(bad, platter, limit - packed.overhead, partners)
   expect packing.shapes == expected.shapes
   expect packing.merges.map(m => (m.hull.shape(), Int(m.lost), Int(m.saved), Int(m.replaced)))

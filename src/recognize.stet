@@ -1,103 +1,126 @@
 // Describes the bad sectors by shapes, without covering any good ones.
+import parallel
 import ./hull { Outlines }
-import ./platter { Platter, Position, Span }
-import ./shape { Kind, Shape, unit, upright }
+import ./platter { Platter, Span }
+import ./runs { Run }
+import ./shape { Compact, Kind, Shape, unit, upright }
 
-// `bad` has to be in order, with no repeats. No two of the shapes overlap.
-pub fn shapes(bad: [Position], platter: Platter) -> List<Shape> {
-  var arcs = List<Shape>()
-  for on_track in bad.chunks_by(position => position.track) {
-    add_arcs(edit arcs, on_track, platter)
+const runs_per_part = 4096
+
+// `bad` has to be as `runs.in_order` leaves it. No two of the shapes overlap.
+pub fn shapes(bad: [Run], platter: Platter) -> List<Compact> {
+  // No shape crosses an empty track, so the parts between those are traced separately.
+  var parts = List<[Run]>(), start = 0
+  while start < bad.size {
+    var end = min(start + runs_per_part, bad.size)
+    while end < bad.size and bad[end].track <= bad[end - 1].track + 1 { end += 1 }
+    parts.push(bad[start..end])
+    start = end
   }
 
-  var tracer = Tracer { platter, is_taken: List.filled(arcs.size, false), arcs }
-  var found = List<Shape>()
+  parallel.map(parts, part => trace_part(part, platter)).flatten()
+}
+
+fn trace_part(bad: [Run], platter: Platter) -> List<Compact> {
+  var tracer = Tracer { platter, arcs: arcs_of(bad, platter) }, found = List<Compact>()
   for first in 0..tracer.arcs.size {
-    if not tracer.is_taken[first] { found.push(tracer.take_flaw(first)) }
+    if not tracer.arcs[first].is_taken { found.push(tracer.take_flaw(first).compact()) }
   }
 
   found
 }
 
-// Adds an arc for each unbroken run of one track's bad sectors, in the order of their starts.
-fn add_arcs(edit arcs: List<Shape>, bad: [Position], platter: Platter) {
-  var runs = List<Span>()
-  for position in bad {
-    if edit runs.last() is some(run) and run.start + run.width == position.sector {
-      run.width += 1
-    } else {
-      runs.push(Span { start: position.sector, width: 1 })
+// `next_track` is the index of the first arc that's on a later track.
+data Arc { track: u32, start: u16, width: u32, next_track: Size = 0, is_taken: Bool = false }
+
+inline fn Arc.shape(self) -> Shape { upright(@track, 1, Span { start: @start, width: @width }) }
+
+// The arcs are in order of track, and then of start.
+fn arcs_of(bad: [Run], platter: Platter) -> List<Arc> {
+  var arcs = List<Arc>(), first = 0
+  while first < bad.size {
+    var end = first + 1
+    while end < bad.size and bad[end].track == bad[first].track { end += 1 }
+
+    // A run that reaches the end of the track goes on into one that starts at sector 0.
+    wraps = bad[first].first == 0 and end - first > 1 and bad[end - 1].last == platter.sectors - 1
+    kept = bad[first + Int(wraps)..end]
+    next_track = arcs.size + kept.size
+    for run in kept {
+      arcs.push(Arc { track: run.track, start: run.first, width: u32(run.width()), next_track })
     }
+
+    if wraps { arcs[next_track - 1].width += u32(bad[first].width()) }
+    first = end
   }
 
-  // A run that reaches the end of the track goes on into one that starts at sector 0.
-  if runs.size > 1 and bad[0].sector == 0 and bad[bad.size - 1].sector == platter.sectors - 1 {
-    first = runs.remove(0)
-    runs[runs.size - 1].width += first.width
-  }
-
-  for run in runs { arcs.push(upright(bad[0].track, 1, run)) }
+  arcs
 }
 
-// Follows flaws from track to track. The arcs are in order of track, and then of start.
+// Follows flaws from track to track. A trail is the arcs below its first that a shape is made of.
 type Tracer {
   platter: Platter,
-  arcs: List<Shape>,
-  is_taken: List<Bool>,
+  arcs: List<Arc>,
   outlines: Outlines = Outlines(),
+  trail: List<Size> = [],
+  best_trail: List<Size> = [],
 }
-
-// A shape, and the arcs below its first one that it's made of.
-data Trail { shape: Shape, below: List<Size> = [] }
 
 // Returns the tallest shape that starts with this arc and takes fewer bytes than its arcs would.
 fn Tracer.take_flaw(edit self, first: Size) -> Shape {
-  var best = Trail { shape: @arcs[first] }
-  for second in @neighbors_below(@arcs[first]) {
-    trail = @follow(@arcs[first], second) else continue
-    is_smaller = trail.shape.bytes() < trail.shape.height * Kind.arc.bytes
-    if is_smaller and trail.shape.height > best.shape.height { best = trail }
+  arc = @arcs[first].shape()
+  (below, end) = @track_below(first) else return arc
+
+  // Try the arcs on the next track that start closest to this one, going forward and going back.
+  ahead = @index_from(below, end, @arcs[first].start)
+  seconds = [
+    if ahead < end { ahead } else { below },
+    if ahead > below { ahead - 1 } else { end - 1 },
+  ]
+  var best = arc
+  @best_trail.clear()
+  for second in seconds.first_items(end - below) {
+    shape = @follow(arc, second) else continue
+    if shape.bytes() < shape.height * Kind.arc.bytes and shape.height > best.height {
+      best = shape
+      swap(edit @trail, edit @best_trail)
+    }
   }
 
-  for index in best.below { @is_taken[index] = true }
-  best.shape
+  for index in @best_trail { @arcs[index].is_taken = true }
+  best
 }
 
-// The arcs on the next track that start closest to this one, going forward and going back.
-fn Tracer.neighbors_below(self, arc: Shape) -> List<Size> {
-  first = @index_from(arc.end(), 0)
-  count = @index_from(arc.end() + 1, 0) - first
-  if count == 0 { return [] }
-  forward = @index_from(arc.end(), arc.origin / unit) - first
-  if count == 1 {
-    [first]
-  } else {
-    [first + forward % count, first + (forward + count - 1) % count]
+// The range of the arcs on the track after this one's, if it has any.
+inline fn Tracer.track_below(self, index: Size) -> (Size, Size)? {
+  below = @arcs[index].next_track
+  next = try @arcs.get(below)
+  if next.track == @arcs[index].track + 1 { (below, next.next_track) } else { none }
+}
+
+// The first arc in a range that starts at or after this sector.
+inline fn Tracer.index_from(self, first: Size, end: Size, sector: Int) -> Int {
+  first + @arcs[first..end].partition_point(arc => arc.start < sector)
+}
+
+// Leaves the shape's arcs in `trail`.
+inline fn Tracer.follow(edit self, first: Shape, second: Size) -> Shape? {
+  var shape = try @extend(first, second), last = second
+  @trail.clear()
+  loop {
+    @trail.push(last)
+    (index, longer) = @next_step(shape, last) else return shape
+    (last, shape) = (index, longer)
   }
-}
-
-// The first arc that starts at or after this place.
-fn Tracer.index_from(self, track: Int, sector: Int) -> Size {
-  @arcs.partition_point(arc => (arc.track, arc.origin) < (track, sector * unit))
-}
-
-fn Tracer.follow(edit self, first: Shape, second: Size) -> Trail? {
-  var trail = Trail { shape: try @extend(first, second), below: [second] }
-  while @next_step(trail.shape) is some((index, longer)) {
-    trail.shape = longer
-    trail.below.push(index)
-  }
-
-  trail
 }
 
 // The slope so far is only an estimate, so the next arc may be a sector to either side of its line.
-fn Tracer.next_step(edit self, shape: Shape) -> (Size, Shape)? {
-  if shape.end() == @platter.tracks { return none }
+fn Tracer.next_step(edit self, shape: Shape, last: Size) -> (Size, Shape)? {
+  (below, end) = try @track_below(last)
   for error in [0, -1, 1] {
-    start = (shape.unwrapped_start(shape.end()) + error).floor_mod(@platter.sectors)
-    index = @index_from(shape.end(), start)
-    if @arcs.get(index) is some(arc) and arc.track == shape.end() and arc.origin == start * unit {
+    start = @platter.on_ring(shape.unwrapped_start(shape.end()) + error)
+    index = @index_from(below, end, start)
+    if index < end and @arcs[index].start == start {
       if @extend(shape, index) is some(longer) { return (index, longer) }
     }
   }
@@ -107,9 +130,9 @@ fn Tracer.next_step(edit self, shape: Shape) -> (Size, Shape)? {
 
 // Returns a shape that covers exactly this one and a free arc on the track after it, if there's
 // one.
-fn Tracer.extend(edit self, shape: Shape, index: Size) -> Shape? {
-  arc = @arcs[index]
-  if @is_taken[index] or arc.width != shape.width { return none }
+inline fn Tracer.extend(edit self, shape: Shape, index: Size) -> Shape? {
+  if @arcs[index].is_taken | (@arcs[index].width != shape.width) { return none }
+  arc = @arcs[index].shape()
   if shape.start(arc.track, @platter) * unit == arc.origin {
     return Shape { ..shape, height: shape.height + 1 }
   }

@@ -9,7 +9,7 @@ import ./bidding { Bidder, Candidate }
 import ./layout { Layout, Pricer }
 import ./merger { Merge, Move, PartnerCount }
 import ./ranking { Bid }
-import ./shape { Shape }
+import ./shape { Compact }
 import ./tree { Search }
 
 // Some of a zone's moves. For each in turn, `slots` has those that it replaced, and then the new
@@ -151,7 +151,7 @@ fn Referee.check_partners(edit self, slot: Size, guessed: [u32]) {
 }
 
 // Returns the shapes that are left and the merges, unless they may be wrong.
-pub fn Referee.verdict(take self) -> (List<Shape>, List<Merge>)? {
+pub fn Referee.verdict(take self) -> (List<Compact>, List<Merge>)? {
   if @is_refuted or not @goal.is_met(@layout) { return none }
   level = try @level
 

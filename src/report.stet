@@ -8,7 +8,7 @@ pub fn summary(packing: Packing, bad_count: Int, limit: Int) -> Text {
     bad sectors: {bad_count}
     recognized: {census(packing.recognized)}
     merges: {packing.merges.size}
-    packed: {census(packing.shapes)}
+    packed: {census(packing.shapes.map(shape => shape.kind()))}
     table bytes: {packing.bytes.size} of {limit}
     good sectors lost: {packing.lost()}
 
@@ -16,10 +16,10 @@ pub fn summary(packing: Packing, bad_count: Int, limit: Int) -> Text {
 }
 
 // For example, "2 arcs, 1 patch, 0 streaks".
-fn census(shapes: [Shape]) -> Text {
+fn census(kinds: [Kind]) -> Text {
   Kind.all
     .map(kind => {
-      count = shapes.count(shape => shape.kind() == kind)
+      count = kinds.count(each => each == kind)
       "{count} {if count == 1 { kind.name } else { plural(kind) }}"
     })
     .join(", ")

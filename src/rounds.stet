@@ -5,21 +5,21 @@ import ./merger { Merge, Merger, PartnerCount }
 import ./platter { Platter }
 import ./ranking
 import ./referee { Goal }
-import ./shape { Shape }
+import ./shape { Compact }
 import ./zones { Zoning }
 
-pub data Outcome { shapes: List<Shape>, merges: List<Merge> }
+pub data Outcome { shapes: List<Compact>, merges: List<Merge> }
 
 // `room` is the number of bytes for records, which has to be enough for one that covers all the
 // shapes. `zoning` only affects the speed.
 pub fn merge_to_fit(
-  take shapes: List<Shape>,
+  take shapes: List<Compact>,
   platter: Platter,
   room: Int,
   partners: PartnerCount,
   zoning: Zoning = Zoning {},
 ) -> Outcome {
-  if shapes.sum(shape => shape.bytes()) <= room { return Outcome { shapes, merges: [] } }
+  if shapes.sum(each => each.shape().bytes()) <= room { return Outcome { shapes, merges: [] } }
 
   var layout = Layout(shapes, platter), merges = List<Merge>()
   while layout.bytes > room {
@@ -40,7 +40,7 @@ fn merge_round(
   partners: PartnerCount,
   zoning: Zoning,
   edit merges: List<Merge>,
-) -> List<Shape> {
+) -> List<Compact> {
   var owners = merger.pair_all(layout, partners)
   borders = zones.borders(layout, owners, zoning)
   if borders.size > 2 {

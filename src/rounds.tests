@@ -21,8 +21,8 @@ test "wherever the zones are cut, the merges are the plain ones" (seed: u32) {
   (room, partners) = (rng.between(10, 200), rng.between(1, 7))
   zoning = Zoning { fewest_shapes: 0, gap_tracks: rng.below(3), most_zones: rng.between(1, 5) }
 
-  outcome = merge_to_fit(shapes, platter, room, partners, zoning)
+  outcome = merge_to_fit(shapes.map(shape => shape.compact()), platter, room, partners, zoning)
   merges = outcome.merges.map(m => (m.hull.shape(), Int(m.lost), Int(m.saved), Int(m.replaced)))
-  expect (plain.Outcome { shapes: outcome.shapes, merges })
+  expect (plain.Outcome { shapes: outcome.shapes.map(each => each.shape()), merges })
     == plain.merge_to_fit(shapes, platter, room, partners)
 }

@@ -2,7 +2,7 @@
 must not panic
 
 import masks
-import ./platter { Platter, Position, max_sectors }
+import ./platter { Platter, Position }
 
 pub table Problem | message: LogLine {
   malformed       | "expected a track and a sector, such as `1200 37`"
@@ -104,11 +104,4 @@ pub inline fn each_position(
   }
 
   Progress { lines }
-}
-
-// Sorts by track and then by sector, and drops repeats.
-pub fn in_order(take positions: List<Position>) -> List<Position> {
-  positions.sort_by_int(position => position.track * max_sectors + position.sector)
-  positions.dedup()
-  positions
 }

@@ -9,5 +9,3 @@ expect parse_line(each("1", "1 2 3", "-1 2", "1 +2", "1,2", "a b", "1 #2"), smal
 expect parse_line(each("100 0", "99999999999999999999999 0"), small) fails :no_such_track
 expect parse_line("# track sector\r1 1", small) fails :malformed
 expect parse_line("0 10", small) fails :no_such_sector
-
-expect in_order([at(2, 0), at(1, 9), at(2, 0), at(1, 3)]) == [at(1, 3), at(1, 9), at(2, 0)]

@@ -7,7 +7,7 @@ import ./merger { Merge, Merger, PartnerCount }
 import ./platter { max_tracks }
 import ./ranking { Bid }
 import ./referee { Entry, Goal, Journal, Referee }
-import ./shape { Shape }
+import ./shape { Compact, Shape }
 
 // A round is only cut up if it has `fewest_shapes`, and only at a gap that a hull would lose too
 // much by crossing: `gap_tracks`, and as many more for each sector a byte that a typical bid loses.
@@ -56,7 +56,7 @@ pub fn merge(
   borders: [Int],
   goal: Goal,
   partners: PartnerCount,
-) -> (List<Shape>, List<Merge>)? {
+) -> (List<Compact>, List<Merge>)? {
   var idle = parallel.map_parts(
     edit owners,
     borders,
