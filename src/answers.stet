@@ -1,6 +1,7 @@
 // The text that the lookup command prints.
 import ./lookup { Lookup }
-import ./scan { Progress, window_bytes }
+import ./reading { Progress }
+import ./scan { window_bytes }
 
 pub data Answers { text: List<u8>, progress: Progress }
 
@@ -11,7 +12,7 @@ const most_line_bytes = window_bytes + " covered\n".size
 // Answers each of the lines, until one can't be used.
 pub simd fn to_lines(lines: [u8], lookup: Lookup) -> Answers {
   var text = List.filled(lines.size * 7 / 4 + most_line_bytes, u8(0)), size: Size = 0
-  progress = scan.each_position(lines, lookup.platter, (position, at, usual_bytes) => {
+  progress = reading.each_position(lines, lookup.platter, (position, at, usual_bytes) => {
     if size + most_line_bytes > text.size { text.grow_by(text.size, 0) }
     edit line = text[size..size + most_line_bytes]
     var end = usual_bytes

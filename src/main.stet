@@ -9,9 +9,9 @@ import ./merger { PartnerCount }
 import ./packed
 import ./packer
 import ./platter { Platter, SectorCount, TrackCount }
+import ./reading { Progress }
 import ./report
 import ./runs { Run }
-import ./scan { Progress }
 
 // Covers a platter's bad sectors with a table of arcs, patches and streaks.
 type Command =
@@ -90,7 +90,7 @@ fn read_scan(path: Path?, platter: Platter) -> List<Run> {
     piece => {
       var found = List<Run>()
       progress =
-        scan.each_position(piece, platter, (position, _, _) => runs.add(edit found, position))
+        reading.each_position(piece, platter, (position, _, _) => runs.add(edit found, position))
       (found, progress)
     },
     (edit total, take part) => {
