@@ -1,4 +1,5 @@
 // Counts how much of a hull is covered already, by shapes that may overlap one another.
+import parallel
 import ./passes { Frame, Pass, Tally }
 import ./platter { Platter, Track }
 import ./shape { Shape, fraction_bits, unit }
@@ -9,8 +10,9 @@ pub type Counter { passes: List<Pass> = [], tally: Tally = Tally() }
 
 pub fn Counter.new() -> Counter { Counter {} }
 
-// Long shapes can pass a tall hull millions of times, so it's counted in bands of about this many.
-const turns_per_band = 4096
+// A tall hull is counted in bands, on all cores. Each has about this many passes, or steep tracks.
+const turns_per_band = 48
+const steep_tracks_per_band = 768
 
 // A shape is steep if it comes around to the hull in fewer tracks than this, and more than once.
 const steep_tracks = 128
@@ -23,7 +25,7 @@ inline fn drift_of(shape: Shape, hull: Shape) -> Int {
 // Returns the number of the hull's sectors that are in any of the shapes.
 pub fn Counter.count(edit self, hull: Shape, shapes: [Shape], platter: Platter) -> Int {
   if shapes.sum(shape => drift_of(shape, hull)) < platter.sectors {
-    return @count_passes(hull, hull.track, hull.end(), hull.height, shapes, platter)
+    return @count_passes(hull, hull.track, hull.end(), shapes, platter)
   }
 
   var steep_spans = List<(Int, Int)>(), drift = 0
@@ -37,41 +39,66 @@ pub fn Counter.count(edit self, hull: Shape, shapes: [Shape], platter: Platter) 
   }
 
   steep_spans.sort()
-  band = hull.height.ceil_div(drift / (turns_per_band * platter.sectors) + 1)
-  var covered = 0, done = hull.track
+  gentle_tracks =
+    hull.height.ceil_div(drift / (max(turns_per_band, shapes.size / 4) * platter.sectors) + 1)
+  var bands = List<Band>(), done = hull.track
   for (top, end) in steep_spans {
     if end <= max(top, done) { continue }
-    covered += @count_passes(hull, done, top, band, shapes, platter)
-    covered += steep.count(hull, max(top, done), end, shapes, platter)
+    Band { top: done, end: top }.cut(gentle_tracks, edit bands)
+    Band { top: max(top, done), end, is_steep: true }.cut(steep_tracks_per_band, edit bands)
     done = end
   }
 
-  covered + @count_passes(hull, done, hull.end(), band, shapes, platter)
+  Band { top: done, end: hull.end() }.cut(gentle_tracks, edit bands)
+  if bands.size == 1 { return @count_band(hull, bands[0], shapes, platter) }
+  counts = parallel.map(bands, band => {
+    var counter = Counter()
+    counter.count_band(hull, band, shapes, platter)
+  })
+
+  counts.sum()
 }
 
-// Counts on the tracks `first..end`, and `band` of them at a time.
-fn Counter.count_passes(
+// The tracks `top..end`, and whether a steep shape is on them.
+data Band { top: Int, end: Int, is_steep: Bool = false }
+
+fn Band.cut(self, tracks: Int, edit bands: List<Band>) {
+  var top = @top
+  while top < @end {
+    bands.push(Band { ..self, top, end: min(top + tracks, @end) })
+    top += tracks
+  }
+}
+
+fn Counter.count_band(
   edit self,
   hull: Shape,
-  first: Int,
-  end: Int,
-  band: Int,
+  band: Band,
   shapes: [Shape],
   platter: Platter,
 ) -> Int {
-  var covered = 0, top = first
-  while top < end {
-    frame = frame_of(hull, top, min(band, end - top))
-    @passes.clear()
-    for shape in shapes {
-      add_passes(edit @passes, shape, hull, top, frame.rows, platter)
-    }
-
-    covered += @tally.covered(frame, edit @passes)
-    top += band
+  if band.is_steep {
+    return steep.count(hull, band.top, band.end, shapes, platter)
   }
 
-  covered
+  @count_passes(hull, band.top, band.end, shapes, platter)
+}
+
+fn Counter.count_passes(
+  edit self,
+  hull: Shape,
+  top: Track,
+  end: Int,
+  shapes: [Shape],
+  platter: Platter,
+) -> Int {
+  frame = frame_of(hull, top, end - top)
+  @passes.clear()
+  for shape in shapes {
+    add_passes(edit @passes, shape, hull, top, frame.rows, platter)
+  }
+
+  @tally.covered(frame, edit @passes)
 }
 
 inline fn frame_of(hull: Shape, top: Track, rows: Int) -> Frame {

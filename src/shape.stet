@@ -93,6 +93,7 @@ pub inline fn Shape.shadow(self, platter: Platter) -> Span {
 
 // A shape in 16 bytes, for lists that hold a great many.
 pub data Compact { sizes: u64, origin: u32, slope: i32 }
+  where if slope == 0 { origin % unit == 0 } else { (sizes >> track_bits) % (1 << track_bits) > 0 }
 
 const track_bits = 22
 
