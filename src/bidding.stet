@@ -27,15 +27,19 @@ pub inline fn Owner.new(take candidates: List<Candidate> = [], made_by: u32 = 0)
 }
 
 inline fn Owner.choose_best(edit self) {
-  var best = 0
+  @best = 0
+  var best = @candidates.first()?.bid() else return
   for index in 1..@candidates.size {
-    best += (index - best) * Int(@candidates[index].bid().beats(@candidates[best].bid()))
+    bid = @candidates[index].bid()
+    if bid.beats(best) { (best, @best) = (bid, u32(index)) }
   }
-
-  @best = u32(best)
 }
 
 pub inline fn Owner.best_bid(self) -> Bid? { @candidates.get(@best)?.bid() }
+
+pub inline fn Owner.prefetch(self) {
+  for index in 0..12 by 2 { @candidates.prefetch(index) }
+}
 
 pub fn Owner.reach(self, platter: Platter) -> Bounds {
   var reach = bounds.nowhere

@@ -49,6 +49,12 @@ pub fn Layout.shapes(self) -> List<Compact> {
 // The slot has to be in use.
 pub inline fn Layout.shape(self, slot: Size) -> Shape { @slots[slot].shape() }
 
+// Starts loading what a search around this slot will read.
+pub inline fn Layout.prefetch(self, slot: Size) {
+  @tree.prefetch(slot)
+  for step in -2..=2 { @slots.prefetch(slot + 4 * step) }
+}
+
 // Finds the slots of the shapes that look cheapest to merge with this one.
 pub simd fn Layout.find_nearest(self, slot: Size, count: Size, edit search: Search) {
   shape = @shape(slot)

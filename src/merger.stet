@@ -97,6 +97,9 @@ pub fn Merger.merge_cheapest(edit self) -> Move? {
 fn Merger.cheapest(edit self) -> (Size, Merge)? {
   loop {
     slot = try @queue.first()
+    @layout.prefetch(slot)
+    @queue.prefetch(slot)
+    @owners[slot].prefetch()
     index = @owners[slot].best
     candidate = @owners[slot].candidates[index]
     hull = candidate.hull.shape()
@@ -128,6 +131,7 @@ inline fn Merger.has_partner(self, slot: Size, candidate: Candidate) -> Bool {
 
 fn Merger.apply(edit self, hull: Shape, lost: Int, slot: Size) {
   @merge_count += 1
+  @reach.prefetch(slot)
 
   // The slots that are emptied count as newer too.
   for each in @pricer.replaced { @owners[each] = Owner([], @merge_count) }
@@ -152,8 +156,8 @@ fn Merger.discount(edit self, shape: Shape, lost: Int) {
   platter = @layout.platter
   @reach.find_near(shape, platter, edit @slots)
   for slot in @slots {
-    candidates = @owners[slot].candidates
-    for index in 0..12 by 2 { candidates.prefetch(index) }
+    @owners[slot].prefetch()
+    @queue.prefetch(slot)
   }
 
   for slot in @slots {

@@ -196,7 +196,8 @@ pub inline fn most_shared(a: Shape, b: Shape, platter: Platter) -> Int {
   if drift == 0 { return rows * narrower }
 
   // Shapes with different slopes only overlap for so long each time that one passes the other.
-  passes = (ends - begins + a.width * unit) / ring + 1
+  swept = ends - begins + a.width * unit
+  passes = if swept < ring { 1 } else { swept / ring + 1 }
   rows_each = (a.width + b.width) * unit / (b.slope - a.slope).abs() + 1
   min(rows, passes * rows_each) * narrower
 }

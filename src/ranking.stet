@@ -69,6 +69,10 @@ pub inline fn Queue.first(self) -> Size? {
   if turn == no_entry.turn { none } else { Int(turn) % late }
 }
 
+pub inline fn Queue.prefetch(self, slot: Size) {
+  for level in 0..6 { @nodes.prefetch(((@nodes.size / 2 + slot) >> level) ^ 1) }
+}
+
 pub fn Queue.set(edit self, slot: Size, bid: Bid?) {
   var node = @nodes.size / 2 + slot, best = @entry(slot, bid)
   edit nodes = @nodes[..]

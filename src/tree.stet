@@ -115,6 +115,15 @@ inline fn Tree.block(self, level: Level, node: Size) -> edit Block {
 
 pub inline fn Tree.box(self, slot: Size) -> Bounds { @block(0, slot + @first).box(slot + @first) }
 
+pub inline fn Tree.prefetch(self, slot: Size) {
+  block = @block(0, slot + @first)
+  block.top.prefetch(0)
+  block.bottom.prefetch(0)
+  block.left.prefetch(0)
+  block.right.prefetch(0)
+  block.right.prefetch(lanes - 1)
+}
+
 pub simd fn Tree.set(edit self, slot: Size, box: Bounds) {
   var node = slot + @first, changed = box
   for level in 0..=@top_level {

@@ -7,13 +7,14 @@ import ./merger { Merge, Merger, PartnerCount }
 import ./platter { max_tracks }
 import ./ranking { Bid }
 import ./referee { Entry, Goal, Journal, Referee }
-import ./shape { Compact, Shape }
+import ./shape { Compact, Kind, Shape }
 
 // A round is only cut up if it has `fewest_shapes`, and only at a gap that a hull would lose too
-// much by crossing: `gap_tracks`, and as many more for each sector a byte that a typical bid loses.
+// much by crossing: `gap_tracks`, and as many more for each sector that a typical bid would lose
+// to save an arc.
 pub data Zoning {
   fewest_shapes: Size = 4096,
-  gap_tracks: Size = 48,
+  gap_tracks: Size = 16,
   most_zones: Size where it > 0 = 64,
 }
 
@@ -22,7 +23,7 @@ pub fn borders(layout: Layout, owners: [Owner], zoning: Zoning) -> List<Int> {
   count = owners.size
   if count < max(zoning.fewest_shapes, 2) { return [0, count] }
   var samples = List.filled_by(255, index => {
-    owners[index * count / 255].best_bid().map(bid => bid.lost / bid.saved) else 0
+    owners[index * count / 255].best_bid().map(bid => Kind.arc.bytes * bid.lost / bid.saved) else 0
   })
 
   samples.sort()
