@@ -54,23 +54,25 @@ nothing covers yet, and saves the records of all the shapes that are wholly insi
 `--partners N` changes the 6. With N as large as the number of shapes, every pair is tried, which
 only suits a few hundred shapes.
 
-The time depends on the number of separate shapes. With a limit of 4,096 bytes, on four cores:
+## Speed
+bench/make_load.py writes a scan of 1.7 million bad sectors, in 442,000 shapes, on 400,000 tracks of
+2,000 sectors, and bench/run.sh times it. On four cores with AVX-512:
 
-| Scan, on 400,000 tracks of 2,000 sectors | Bad sectors | Shapes | Time |
-|-|-:|-:|-:|
-| 50 scratches, 60 clusters and 150 spots | 159,000 | 33,000 | 3 s |
-| lone spots only | 100,000 | 100,000 | 30 s |
-| 300 scratches, 500 clusters and 20,000 spots | 1,450,000 | 312,000 | 60 s, in 410 MB |
+| Limit | Packing | Ten million lookups, with the output discarded |
+|-:|-:|-:|
+| 4,096 | 2.6 s, in 215 MB | 0.1 s, in 9 MB |
+| 32,768 | 2.3 s, in 215 MB | 0.1 s, in 9 MB |
 
-It's much slower when thousands of long shapes cross. A hundred broken scratches tangled across a
-whole platter, or 100,000 spots on the largest one, hadn't finished after eight minutes. A million
-lookups take about a third of a second.
+Packing's time depends on the number of separate shapes, and it's much slower when thousands of long
+shapes cross. It uses the cores best if runs of empty tracks divide the flaws into zones, which are
+merged side by side (src/zones.stet). The table doesn't depend on the number of cores.
 
 ## What's proved
 - No file can crash the table's decoder, and no line the scan's parser. All that they accept is on
-  the platter.
+  the platter. Cutting the input into lines is only tested.
 - The arc or patch around two shapes covers every sector of both, even where they wrap.
-- Two prices are compared by their exact ratios of sectors to bytes.
+- Two of a shape's candidates are compared by their exact ratios of sectors to bytes. The queue that
+  ranks different shapes has its own comparison, which is only tested.
 - A lookup only answers `covered` if one of the table's shapes covers that sector.
 - A limit of 23 bytes or more is never refused as too small.
 
@@ -85,6 +87,9 @@ only tested.
   every step, on small random platters, both for all pairs and for a few partners.
 - **The reported loss is exact,** against that model, and against a separate decoder in test/large.py
   for a large scan.
+- **The merges and the table are those of the untuned packer** in src/plain, ties included, wherever
+  the zones are cut.
+- The quick parser for ordinary lines agrees with the general one.
 - Recognizing shapes loses no good sector, and a merged streak covers what it replaces.
 - A lookup finds every covered sector, and a table reads back as it was written.
 - A table with a flipped bit or a missing end is refused.
