@@ -60,8 +60,8 @@ bench/make_load.py writes a scan of 1.7 million bad sectors, in 442,000 shapes, 
 
 | Limit | Packing | Ten million lookups, with the output discarded |
 |-:|-:|-:|
-| 4,096 | 2.6 s, in 215 MB | 0.1 s, in 9 MB |
-| 32,768 | 2.3 s, in 215 MB | 0.1 s, in 9 MB |
+| 4,096 | 2.6 to 3.5 s, in 215 MB | 0.1 s, in 9 MB |
+| 32,768 | 2.4 to 2.9 s, in 215 MB | 0.1 s, in 9 MB |
 
 Packing's time depends on the number of separate shapes, and it's much slower when thousands of long
 shapes cross. It uses the cores best if runs of empty tracks divide the flaws into zones, which are
