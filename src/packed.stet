@@ -35,17 +35,24 @@ pub table Damage | message: LogLine {
 
 pub fn encode(table: Table) -> List<u8> {
   claim result.size == overhead + table.shapes.sum(shape => shape.bytes())
+  claim is_file_of(result, table)
 
   var out = copy magic.bytes
   put_le24(edit out, table.platter.tracks - 1)
   out.put_le16(u16(table.platter.sectors - 1))
-  for shape in table.shapes { put_record(edit out, shape) }
+  for index, shape in table.shapes {
+    invariant out == header_of(table.platter) + table.shapes[..index].flat_map(record_of)
+
+    put_record(edit out, shape)
+  }
+
   out.put_le32(crc.crc32(0, out))
   out
 }
 
 fn put_record(edit out: List<u8>, shape: Shape) {
   claim out.size == old out.size + shape.bytes()
+  claim out == old out + record_of(shape)
 
   kind = shape.kind()
   put_le24(edit out, Int(kind) * max_tracks + shape.track)
@@ -60,14 +67,17 @@ fn put_record(edit out: List<u8>, shape: Shape) {
 
 fn put_le24(edit out: List<u8>, number: Int) {
   require 0 <= number < 1 << 24
+  claim out == old out + three_bytes(number)
 
   out.put_le16(u16(number % 65_536))
   out.push(u8(number / 65_536))
 }
 
 pub fn decode(bytes: [u8]) -> Table fails Damage {
-  claim if succeeds {
-    every shape in result.shapes { shape.is_on(result.platter) }
+  // Nothing is accepted but the whole of a table's file, and every such file is.
+  claim if succeeds { result.is_possible() and is_file_of(bytes, result) }
+  claim every table: Table {
+    if table.is_possible() and is_file_of(bytes, table) { succeeds and result == table }
   }
 
   if bytes.size < overhead or not bytes.starts_with(magic) { fail :not_a_table }
@@ -80,6 +90,22 @@ pub fn decode(bytes: [u8]) -> Table fails Damage {
 
   var input = cursor.new(bytes[header_bytes..end]), shapes = List<Shape>()
   while not input.is_at_end() {
+    invariant bytes[header_bytes..end] == shapes.flat_map(record_of) + input.rest
+    invariant every table: Table {
+      if table.is_possible() and is_file_of(bytes, table) {
+        table.platter == platter and is_partway(table.shapes, shapes, input.rest)
+      }
+    }
+
+    prove every table: Table {
+      if is_partway(table.shapes, shapes, input.rest) {
+        shapes.size < table.shapes.size
+          and input.rest
+            == record_of(table.shapes[shapes.size])
+              + table.shapes[shapes.size + 1..].flat_map(record_of)
+      }
+    }
+
     record = read_record(edit input) catch _ { fail :bad_record }
     shape = record else fail :bad_record
     if not shape.is_on(platter) { fail :bad_record }
@@ -91,6 +117,13 @@ pub fn decode(bytes: [u8]) -> Table fails Damage {
 
 // Returns none for a record that `put_record` couldn't have written.
 fn read_record(edit input: cursor.Cursor) -> Shape? {
+  claim if succeeds and result is some(shape) { old input.rest == record_of(shape) + input.rest }
+  claim every shape: Shape {
+    if (old input.rest).starts_with(record_of(shape)) {
+      succeeds and result == shape and old input.rest == record_of(shape) + input.rest
+    }
+  }
+
   first = Int(input.le24())
   kind = try Kind.all.get(first / max_tracks)
   track = first % max_tracks
@@ -110,4 +143,64 @@ fn read_record(edit input: cursor.Cursor) -> Shape? {
   slope = Int(i32.wrap(input.le32()))
   if slope == 0 { return none }
   Shape { track, height, origin, slope, width }
+}
+
+// Every table reads back as it was written.
+pub proof fn reads_back(table: Table) {
+  require table.is_possible()
+  claim decode(encode(table)) == table
+}
+
+pub spec fn Table.is_possible(self) -> Bool {
+  every shape in @shapes { shape.is_on(@platter) }
+}
+
+// The format at the top of this file, without its trailer.
+spec fn body_of(table: Table) -> [u8] {
+  header_of(table.platter) + table.shapes.flat_map(record_of)
+}
+
+spec fn header_of(platter: Platter) -> [u8] {
+  magic.bytes + three_bytes(platter.tracks - 1) + two_bytes(platter.sectors - 1)
+}
+
+spec fn record_of(shape: Shape) -> [u8] {
+  opaque
+
+  claim result.size == shape.bytes()
+
+  kind = if shape.slope != 0 { 2 } else if shape.height > 1 { 1 } else { 0 }
+  arc = three_bytes(kind * max_tracks + shape.track)
+    + two_bytes(shape.origin / unit)
+    + two_bytes(shape.width - 1)
+  if kind == 0 { return arc }
+  patch = arc + three_bytes(shape.height - 1)
+  if kind == 1 { return patch }
+  patch
+    + two_bytes(shape.origin)
+    + two_bytes(shape.slope)
+    + two_bytes(shape.slope.floor_div(65_536))
+}
+
+spec fn two_bytes(number: Int) -> [u8] {
+  [u8(number.floor_mod(256)), u8(number.floor_div(256).floor_mod(256))]
+}
+
+spec fn three_bytes(number: Int) -> [u8] {
+  two_bytes(number) + [u8(number.floor_div(65_536).floor_mod(256))]
+}
+
+// Whether these bytes are all of the table's file.
+pub spec fn is_file_of(bytes: [u8], table: Table) -> Bool {
+  end = bytes.size - trailer_bytes
+  end >= header_bytes
+    and bytes[..end] == body_of(table)
+    and bytes.load_le32(end) == crc.crc32_of(0, bytes[..end])
+}
+
+// Whether the first of the shapes have been read, and `rest` is the records of the others.
+spec fn is_partway(all: [Shape], done: [Shape], rest: [u8]) -> Bool {
+  done.size <= all.size
+    and done == all[..done.size]
+    and rest == all[done.size..].flat_map(record_of)
 }
