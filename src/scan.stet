@@ -10,8 +10,34 @@ pub table Problem | message: LogLine {
   no_such_sector  | "the track has no such sector"
 }
 
+// The position that a line names: two decimal numbers, before any comment, that are on the platter.
+pub spec fn position_in(line: [u8], platter: Platter) -> Position? {
+  words = words_of(line)
+  if line.has('\r') or words.size != 2 { return none }
+  if not (every byte in words[0] + words[1] { '0' <= byte <= '9' }) { return none }
+  (track, sector) = (value_of_digits(words[0], 10), value_of_digits(words[1], 10))
+  if track < platter.tracks and sector < platter.sectors {
+    Position { track, sector }
+  } else {
+    none
+  }
+}
+
+pub spec fn is_usable(line: [u8], platter: Platter) -> Bool {
+  position_in(line, platter) is not none or (words_of(line).size == 0 and not line.has('\r'))
+}
+
+spec fn words_of(line: [u8]) -> List<List<u8>> { line[..line.find_or_end('#')].word_list() }
+
+// A position as the usual line has it, and as the lookup command prints it.
+pub spec fn written(position: Position) -> [u8] {
+  decimal(position.track) + " " + decimal(position.sector)
+}
+
 // Returns none if the line has nothing but blanks or a comment.
 pub fn parse_line(line: [u8], platter: Platter) -> Position? fails Problem {
+  claim succeeds == is_usable(line, platter)
+  claim if succeeds { result == position_in(line, platter) }
   claim if succeeds and result is some(position) {
     position.track < platter.tracks and position.sector < platter.sectors
   }
@@ -43,6 +69,14 @@ pub inline fn parse_usual_line(text: [u8], at: Size, platter: Platter) -> UsualL
     line.position.track < platter.tracks and line.position.sector < platter.sectors
   }
 
+  claim if result is some(line) {
+    at + window_bytes <= text.size
+      and text[at..at + line.text_bytes] == written(line.position)
+      and text[at + line.bytes - 1] == '\n'
+      and (line.bytes == line.text_bytes + 1
+        or (line.bytes == line.text_bytes + 2 and text[at + line.text_bytes] == '\r'))
+  }
+
   if at > text.size - window_bytes { return none }
   window = text[at..at + window_bytes]
   others = u64(masks.bitmask_x16(k => window[k] -% '0' > 9))
@@ -56,18 +90,105 @@ pub inline fn parse_usual_line(text: [u8], at: Size, platter: Platter) -> UsualL
     return none
   }
 
-  track = decimal(window.load_le64(0), space)
-  sector = decimal(window.load_le64(space + 1), end - space - 1)
+  prove every k in 0..end { k == space or '0' <= window[k] <= '9' }
+  track = number_at(window, 0, space)
+  sector = number_at(window, space + 1, end - space - 1)
+  proof one_decimal(window[..space])
+  proof one_decimal(window[space + 1..end])
+  prove window[..end] == window[..space] + " " + window[space + 1..end]
   if track >= platter.tracks or sector >= platter.sectors { return none }
   UsualLine { position: Position { track, sector }, text_bytes: end, bytes: newline + 1 }
 }
 
+inline fn number_at(window: [u8], at: Size, digits: Int) -> u32 {
+  require 1 <= digits <= 8, at + 8 <= window.size
+  proved require every byte in window[at..at + digits] { '0' <= byte <= '9' }
+  claim result == value_of_digits(window[at..at + digits], 10)
+
+  proof loaded_word_has_bytes(window, at)
+  spec word = window.load_le64(at)
+  prove every n in 0..=digits {
+    first_digits(word, n) == value_of_digits(window[at..at + n], 10)
+  }
+
+  word_value(window.load_le64(at), digits)
+}
+
+// The number that a word's first bytes spell.
+spec fn first_digits(word: u64, count: Int) -> Int {
+  require 0 <= count <= 8
+
+  if count == 0 {
+    0
+  } else {
+    first_digits(word, count - 1) * 10 + byte_of(word, count - 1) - '0'
+  }
+}
+
 // The value of the digits in a word's first bytes. Each product joins neighboring groups of them.
-inline fn decimal(word: u64, digits: Int) -> u32 {
+inline fn word_value(word: u64, digits: Int) -> u32 {
   require 1 <= digits <= 8
+  proved require every k in 0..digits { '0' <= byte_of(word, k) <= '9' }
+  claim result == first_digits(word, digits)
 
   ones = (word <<% (64 - 8 * digits)) & 0x0f0f_0f0f_0f0f_0f0f
   pairs = ((ones *% (10 * 256 + 1)) >> 8) & 0x00ff_00ff_00ff_00ff
   fours = ((pairs *% (100 * 65_536 + 1)) >> 16) & 0x0000_ffff_0000_ffff
-  u32((fours *% ((10_000 << 32) + 1)) >> 32)
+  eight = u32((fours *% ((10_000 << 32) + 1)) >> 32)
+  prove every k in 0..8 {
+    byte_of(ones, k) == if k < 8 - digits { 0 } else { byte_of(word, k + digits - 8) - '0' }
+  } by {
+    cases digits
+    cases k
+  }
+
+  prove every k in 0..8 { byte_of(ones, k) <= 9 }
+  prove every k in 0..4 {
+    (pairs >> (16 * k)) & 0xffff == 10 * byte_of(ones, 2 * k) + byte_of(ones, 2 * k + 1)
+  } by bits
+
+  prove every k in 0..4 { (pairs >> (16 * k)) & 0xffff <= 99 }
+  prove every k in 0..2 {
+    (fours >> (32 * k)) & 0xffff_ffff
+      == 100 * ((pairs >> (32 * k)) & 0xffff) + ((pairs >> (32 * k + 16)) & 0xffff)
+  } by bits
+
+  prove eight == 10_000 * (fours & 0xffff_ffff) + (fours >> 32) by bits
+  prove eight
+    == 10_000_000 * byte_of(ones, 0)
+      + 1_000_000 * byte_of(ones, 1)
+      + 100_000 * byte_of(ones, 2)
+      + 10_000 * byte_of(ones, 3)
+      + 1000 * byte_of(ones, 4)
+      + 100 * byte_of(ones, 5)
+      + 10 * byte_of(ones, 6)
+      + byte_of(ones, 7)
+  prove eight == first_digits(word, digits) by {
+    cases digits
+    unfold first_digits(word, digits) 9
+  }
+
+  eight
+}
+
+pub proof fn reads_as_written(position: Position, platter: Platter) {
+  require position.track < platter.tracks, position.sector < platter.sectors
+  claim position_in(written(position), platter) == position
+
+  decimal_back(position.track)
+  decimal_back(position.sector)
+  two_words(decimal(position.track), decimal(position.sector))
+}
+
+proof fn two_words(a: [u8], b: [u8]) {
+  require a.size > 0, b.size > 0, every byte in a + b { '0' <= byte <= '9' }
+  claim words_of(a + " " + b) == [a, b]
+
+  spec line = a + " " + b
+  prove line.find_or_end('#') == line.size
+  prove line.word_start(0) == 0
+  prove line.word_end(1) == a.size
+  prove line[a.size..].word_start(0) == 1
+  prove line[a.size..].word_end(2) == b.size + 1
+  prove line[a.size..].word_list() == [b]
 }
