@@ -87,12 +87,7 @@ fn read_scan(path: Path?, platter: Platter) -> List<Run> {
     Pieces.next,
     :in_order,
     (List<Run>(), 0),
-    piece => {
-      var found = List<Run>()
-      progress =
-        reading.each_position(piece, platter, (position, _, _) => runs.add(edit found, position))
-      (found, progress)
-    },
+    piece => reading.to_runs(piece, platter),
     (edit total, take part) => {
       total.0.extend(part.0)
       count_lines(edit total.1, part.1)
