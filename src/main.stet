@@ -82,6 +82,8 @@ fn pack(scan_path: Path?, table_path: Path, options: Pack) {
 }
 
 fn read_scan(path: Path?, platter: Platter) -> List<Run> {
+  claim if succeeds { runs.is_in_order(result) }
+
   ((bad, _), _) = cores.fold_stream(
     Pieces { input: io.reader_or_stdin(path) },
     Pieces.next,

@@ -1,29 +1,32 @@
 // Turns a scan into a packed table that fits its limit.
 import ./lookup { Lookup }
+import ./loss { good_covered, has_run }
 import ./merger { Merge, PartnerCount }
 import ./packed { Table }
 import ./platter { Platter, Position }
 import ./recognize
 import ./rounds
 import ./runs { Run }
-import ./shape { Kind, Shape, is_covered }
+import ./shape { Kind, Shape }
 
 pub data Packing {
   recognized: List<Kind>,
   merges: List<Merge>,
   shapes: List<Shape>,
   bytes: List<u8>,
+  lost: Int,  // the number of good sectors that the table covers
 }
-
-// The number of good sectors that the table covers.
-pub fn Packing.lost(self) -> Int { @merges.sum(merge => merge.lost) }
 
 pub data LimitTooSmall { needed: Int }
 
-// `bad` has to be on the platter and as `runs.in_order` leaves it.
+// `bad` has to be on the platter.
 pub fn pack(bad: [Run], platter: Platter, limit: Int, partners: PartnerCount) -> Packing {
+  proved require runs.is_in_order(bad)
   claim if succeeds { result.bytes.size <= limit }
   claim if succeeds { has_every_flaw(packed.decode(result.bytes), bad, platter) }
+  claim if succeeds {
+    result.lost == good_covered(packed.decode(result.bytes).shapes, bad, platter)
+  }
 
   // A limit is only refused if it's too small for a table of one record.
   claim if limit >= 23 { succeeds }
@@ -36,10 +39,15 @@ pub fn pack(bad: [Run], platter: Platter, limit: Int, partners: PartnerCount) ->
   outcome = rounds.merge_to_fit(flaws, platter, limit - packed.overhead, partners)
   var shapes = outcome.shapes.map(each => each.shape())
   shapes.sort_by(shape => (shape.track, shape.origin))
+  if not shapes.all(shape => shape.is_on(platter)) { panic("a merged shape is off the platter") }
   bytes = packed.encode(Table { platter, shapes })
+  proof packed.reads_back(Table { platter, shapes })
   if bytes.size > limit { panic("the merged table is over its limit") }
   if not covers_all(bytes, bad, platter) { panic("the merged table misses a bad sector") }
-  Packing { recognized, merges: take outcome.merges, shapes, bytes }
+
+  lost = loss.count(shapes, bad, platter)
+  if lost != outcome.merges.sum(merge => merge.lost) { panic("a merge's loss was miscounted") }
+  Packing { recognized, merges: take outcome.merges, shapes, bytes, lost }
 }
 
 // One arc can cover anything on a track, and one patch anything on the platter.
@@ -70,12 +78,4 @@ fn covers_run(lookup: Lookup, run: Run) -> Bool {
 
 spec fn has_every_flaw(table: Table, bad: [Run], platter: Platter) -> Bool {
   table.platter == platter and every run in bad { has_run(table.shapes, run, platter) }
-}
-
-spec fn has_run(shapes: [Shape], run: Run, platter: Platter) -> Bool {
-  every sector in Int(run.first)..Int(run.last) + 1 {
-    any shape in shapes {
-      is_covered(shape, Position { track: run.track, sector }, platter)
-    }
-  }
 }

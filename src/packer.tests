@@ -17,7 +17,7 @@ test "the table fits, covers every bad sector, and loses what it says" (seed: u3
   table = packed.decode(packing.bytes)
   covered = Set.of(table.shapes.flat_map(shape => cells(shape, platter)))
   expect covered.has_all(Set.of(bad))
-  expect packing.lost() == covered.size - bad.size
+  expect packing.lost == covered.size - bad.size
 
   // It didn't fit before the last merge.
   if packing.merges.last() is some(last) { expect packing.bytes.size + last.saved > limit }
@@ -32,7 +32,7 @@ test "the smallest limit for each kind of scan" {
   expect pack(runs_of(one_track), wide, 19, 8) fails LimitTooSmall { needed: 20 }
 
   slanted = [at(4, 99), at(5, 0), at(6, 1)]
-  expect pack(runs_of(slanted), wide, 29, 8).lost() == 0
+  expect pack(runs_of(slanted), wide, 29, 8).lost == 0
   expect pack(runs_of(slanted), wide, each(23, 28), 8).shapes == [patch(4, 3, 99, 3)]
   expect pack(runs_of(slanted), wide, 22, 8) fails LimitTooSmall { needed: 23 }
 }
@@ -41,7 +41,7 @@ test "a broken scratch that spirals around the platter becomes one streak" {
   scratch = Shape { track: 0, height: 1000, origin: 0, slope: 3 << 16, width: 2 }
   bad = sorted(cells(scratch, wide).filter(position => position.track % 10 != 5))
   packing = pack(runs_of(bad), wide, 29, 8)
-  expect packing.shapes.map(shape => shape.kind()) == [:streak] and packing.lost() == 200
+  expect packing.shapes.map(shape => shape.kind()) == [:streak] and packing.lost == 200
 }
 
 test "the last check refuses a table that misses a sector, or can't be read" {

@@ -10,7 +10,7 @@ pub fn summary(packing: Packing, bad_count: Int, limit: Int) -> Text {
     merges: {packing.merges.size}
     packed: {census(packing.shapes.map(shape => shape.kind()))}
     table bytes: {packing.bytes.size} of {limit}
-    good sectors lost: {packing.lost()}
+    good sectors lost: {packing.lost}
 
     """
 }
