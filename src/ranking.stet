@@ -1,8 +1,12 @@
 // The order in which merges are taken, and a queue that keeps them in that order as prices change.
+part proofs/ranking
 
 // `area` is that of the merged shape.
-pub data Bid { lost: Size, saved: Saving, area: Size }
+pub data Bid { lost: Loss, saved: Saving, area: Size }
+pub type Loss = Int where 0 <= it < too_many_sectors
 pub type Saving = Int where it > 0
+
+const too_many_sectors = 1 << 39  // No platter has this many.
 
 // The fewest sectors lost for each byte saved comes first, with no rounding. A tie goes to the
 // smaller shape, so that a long scratch is put together from pairs of pieces, and not one piece at
@@ -10,6 +14,7 @@ pub type Saving = Int where it > 0
 pub inline fn Bid.beats(self, other: Bid) -> Bool {
   claim if @lost * other.saved < other.lost * @saved { result }
   claim if @lost * other.saved > other.lost * @saved { not result }
+  claim if @lost * other.saved == other.lost * @saved { result == (@area < other.area) }
 
   // Nearly all products fit in 64 bits, and those are compared without a branch.
   if max(max(@lost, @saved), max(other.lost, other.saved)) < 1 << 31 {
@@ -24,13 +29,28 @@ pub fn worse(a: Bid?, b: Bid) -> Bid {
 }
 
 // A slot's bid. Of two that are equal, the one with the lower `turn` comes first.
-data Entry { lost: Size, area: Size, saved: u32 where it > 0, turn: u32 }
+data Entry {
+  lost: Int where 0 <= it <= too_many_sectors,
+  area: Size,
+  saved: u32 where it > 0,
+  turn: u32,
+}
 
 // Every bid beats this one, since it loses more sectors than a platter has.
-const no_entry = Entry { lost: 1 << 39, area: 0, saved: 1, turn: u32.max_value() }
+const no_entry = Entry { lost: too_many_sectors, area: 0, saved: 1, turn: u32.max_value() }
 const late = 1 << 31
 
+spec fn Entry.is_before(self, other: Entry) -> Bool {
+  opaque
+
+  (own, others) = (@lost * other.saved, other.lost * @saved)
+  own < others
+    or (own == others and (@area < other.area or (@area == other.area and @turn < other.turn)))
+}
+
 inline fn Entry.beats(self, other: Entry) -> Bool {
+  claim result == @is_before(other)
+
   is_earlier = @area < other.area + Int(@turn < other.turn)
   if max(@saved, other.saved) < 1 << 23 {
     return @lost * Int(other.saved) < other.lost * Int(@saved) + Int(is_earlier)
@@ -46,25 +66,62 @@ pub fn first_in_turn(slots: Size) -> Size { (1 << max(slots - 1, 0).bit_width())
 // A tournament, in which each slot may have a bid. Node n holds the winner of nodes 2n and 2n + 1,
 // and the slots are the second half of the nodes.
 pub type Queue { nodes: List<Entry>, first_in_turn: Int }
+  claim is_laid_out(@nodes)
+  claim every node in 1..@nodes.size / 2 { has_winner(@nodes, node) }
+
+pub spec fn Queue.slots(self) -> Int { @nodes.size / 2 }
+
+pub spec fn Queue.bid(self, slot: Int) -> Bid? {
+  entry = @nodes.get(@slots() + slot) else return none
+  if entry.lost == too_many_sectors {
+    none
+  } else {
+    Bid { lost: entry.lost, saved: entry.saved, area: entry.area }
+  }
+}
 
 pub inline fn Queue.of(slots: Size, first_in_turn: Int, bid: fn(Size) -> Bid?) -> Queue {
-  var queue = Queue { nodes: List.filled(2 * max(slots, 1), no_entry), first_in_turn }
-  for slot in 0..slots { queue.nodes[slots + slot] = queue.entry(slot, bid(slot)) }
-  edit nodes = queue.nodes
+  require slots < late
+  claim result.slots() == max(slots, 1)
+  claim every slot in 0..result.slots() {
+    result.bid(slot) == if slot < slots { bid(slot) } else { none }
+  }
+
+  var nodes = List.filled(2 * max(slots, 1), no_entry)
+  for slot in 0..slots {
+    nodes[slots + slot] = entry_of(slot, bid(slot), first_in_turn)
+  }
+
+  spec leaves = nodes[nodes.size / 2..]
   for node in reverse 1..slots {
+    invariant nodes.size == 2 * max(slots, 1) and nodes[nodes.size / 2..] == leaves
+    invariant every done in node..slots { has_winner(nodes, done) }
+
     nodes[node] = nodes[2 * node + Int(nodes[2 * node + 1].beats(nodes[2 * node]))]
   }
 
-  queue
+  Queue { nodes, first_in_turn }
 }
 
-inline fn Queue.entry(self, slot: Size, bid: Bid?) -> Entry {
+inline fn entry_of(slot: Size, bid: Bid?, first_in_turn: Int) -> Entry {
   Bid { lost, saved, area } = bid else return no_entry
-  Entry { lost, area, saved: u32(saved), turn: u32(slot + late * Int(slot < @first_in_turn)) }
+  Entry { lost, area, saved: u32(saved), turn: u32(slot + late * Int(slot < first_in_turn)) }
 }
 
 // The slot with the best bid.
 pub inline fn Queue.first(self) -> Size? {
+  claim if result is some(slot) { slot < @slots() and @bid(slot) is not none }
+  claim every other in 0..@slots() {
+    if @bid(other) is some(rival) {
+      result is some(slot) and @bid(slot) is some(best) and not rival.beats(best)
+    }
+  }
+
+  proof comes_from_a_slot(@nodes, 1)
+  prove every other in 0..@slots() { not @nodes[@slots() + other].is_before(@nodes[1]) } by {
+    root_is_first(@nodes, @slots() + other)
+  }
+
   turn = @nodes[1].turn
   if turn == no_entry.turn { none } else { Int(turn) % late }
 }
@@ -74,15 +131,23 @@ pub inline fn Queue.prefetch(self, slot: Size) {
 }
 
 pub fn Queue.set(edit self, slot: Size, bid: Bid?) {
-  var node = @nodes.size / 2 + slot, best = @entry(slot, bid)
+  claim @slots() == (old self).slots() and slot < @slots() and @bid(slot) == bid
+  claim every other in 0..@slots() { other == slot or @bid(other) == (old self).bid(other) }
+
+  var node = @nodes.size / 2 + slot, best = entry_of(slot, bid, @first_in_turn)
   edit nodes = @nodes[..]
   nodes[node] = best
+  spec leaves = nodes[nodes.size / 2..]
   while node > 1 {
+    invariant 1 <= node < nodes.size and nodes[node] == best and nodes[nodes.size / 2..] == leaves
+    invariant every each in 1..nodes.size / 2 { each == node / 2 or has_winner(nodes, each) }
+
+    prove node ^ 1 == if node % 2 == 0 { node + 1 } else { node - 1 }
     if nodes[node ^ 1].beats(best) {
       best = nodes[node ^ 1]
 
       // If another slot had won here already, nothing above has changed.
-      if best.turn == nodes[node / 2].turn { return }
+      if best == nodes[node / 2] { return }
     }
 
     node /= 2
