@@ -5,10 +5,10 @@ import ./hull { Outlines }
 import ./layout { Layout, Price }
 import ./overlap
 import ./platter { Platter }
-import ./ranking { Bid }
+import ./ranking { Bid, Loss }
 import ./shape { Compact, Shape }
 
-pub data Candidate { hull: Compact, lost: Size, saved: u32, partner: u32 }
+pub data Candidate { hull: Compact, lost: Loss, saved: u32 where it > 0, partner: u32 }
 
 pub inline fn Candidate.bid(self) -> Bid { Bid { lost: @lost, saved: @saved, area: @hull.area() } }
 
@@ -19,23 +19,53 @@ pub type Owner {
   pub readonly made_by: u32,
   pub readonly best: u32 = 0,
 }
+  claim is_best(@candidates, @best)
 
-pub inline fn Owner.new(take candidates: List<Candidate> = [], made_by: u32 = 0) -> Owner {
-  var owner = Owner { candidates, made_by }
-  owner.choose_best()
-  owner
+spec fn is_best(candidates: [Candidate], best: Int) -> Bool {
+  candidates.size == 0
+    or (0 <= best < candidates.size and is_unbeaten(candidates[best].bid(), candidates))
 }
 
-inline fn Owner.choose_best(edit self) {
-  @best = 0
-  var best = @candidates.first()?.bid() else return
-  for index in 1..@candidates.size {
-    bid = @candidates[index].bid()
-    if bid.beats(best) { (best, @best) = (bid, u32(index)) }
+pub spec fn is_unbeaten(bid: Bid, candidates: [Candidate]) -> Bool {
+  every rival in candidates { not rival.bid().beats(bid) }
+}
+
+pub inline fn Owner.new(take candidates: List<Candidate> = [], made_by: u32 = 0) -> Owner {
+  best = best_of(candidates)
+  Owner { candidates, made_by, best }
+}
+
+inline fn best_of(candidates: [Candidate]) -> u32 {
+  claim is_best(candidates, result)
+
+  var best = candidates.first()?.bid() else return 0
+  var best_index: u32 = 0
+  for index in 1..candidates.size {
+    invariant best_index < index
+      and best == candidates[best_index].bid()
+      and is_unbeaten(best, candidates[..index])
+
+    bid = candidates[index].bid()
+    prove every rival in candidates[..index] { best.beats(bid) or not rival.bid().beats(bid) } by {
+      ranking.ranks_in_line(bid, best, rival.bid())
+    }
+
+    if bid.beats(best) { (best, best_index) = (bid, u32(index)) }
   }
+
+  best_index
 }
 
 pub inline fn Owner.best_bid(self) -> Bid? { @candidates.get(@best)?.bid() }
+
+pub proof fn beaten_by_none(bid: Bid, owner: Owner) {
+  require if owner.best_bid() is some(best) { not best.beats(bid) }
+  claim is_unbeaten(bid, owner.candidates)
+
+  prove every rival in owner.candidates { not rival.bid().beats(bid) } by {
+    ranking.ranks_in_line(bid, owner.candidates[owner.best].bid(), rival.bid())
+  }
+}
 
 pub inline fn Owner.prefetch(self) {
   for index in 0..12 by 2 { @candidates.prefetch(index) }
@@ -56,7 +86,7 @@ pub fn Owner.confine(edit self, first: Size, end: Size, edit left_out: List<Cand
   if @candidates.any(each => not (first <= each.partner < end)) {
     left_out.append(@candidates.filter(each => not (first <= each.partner < end)))
     @candidates.retain(each => first <= each.partner < end)
-    @choose_best()
+    @best = best_of(@candidates)
   }
 
   for edit candidate in @candidates { candidate.partner -= u32(first) }
@@ -64,20 +94,28 @@ pub fn Owner.confine(edit self, first: Size, end: Size, edit left_out: List<Cand
 
 pub fn Owner.drop_best(edit self) {
   _ = @candidates.swap_remove(@best)
-  @choose_best()
+  @best = best_of(@candidates)
 }
 
 pub fn Owner.reprice_best(edit self, price: Price) {
   edit candidate = @candidates[@best]
   (candidate.lost, candidate.saved) = (price.lost, u32(price.saved))
-  @choose_best()
+  @best = best_of(@candidates)
 }
 
 // A sector can only be lost once, so each candidate that may overlap a new shape bids as if it had
 // as many as it could of the sectors that were just lost. Returns whether the best bid changed.
 pub inline fn Owner.discount(edit self, shape: Shape, lost: Int, platter: Platter) -> Bool {
+  require lost >= 0
+  claim result or @best_bid() == (old self).best_bid()
+  claim @candidates.size == old @candidates.size
+
   var is_changed = false
   for index in 0..@candidates.size {
+    invariant @candidates.size == old @candidates.size and is_best(@candidates, @best)
+    invariant is_changed
+      or (@best == old @best and @candidates.get(@best) == (old @candidates).get(@best))
+
     candidate = @candidates[index]
     if (candidate.lost == 0)
         | (candidate.hull.end() <= shape.track)
@@ -88,8 +126,18 @@ pub inline fn Owner.discount(edit self, shape: Shape, lost: Int, platter: Platte
     shared = overlap.most_shared(shape, candidate.hull.shape(), platter)
     if shared == 0 { continue }
 
+    spec before = @candidates
     @candidates[index].lost -= min(shared, min(lost, candidate.lost))
     (bid, best) = (@candidates[index].bid(), @candidates[@best].bid())
+    prove not before[@best].bid().beats(best)
+    prove every rival in before { not rival.bid().beats(best) } by {
+      ranking.ranks_in_line(best, before[@best].bid(), rival.bid())
+    }
+
+    prove every rival in before { best.beats(bid) or not rival.bid().beats(bid) } by {
+      ranking.ranks_in_line(bid, best, rival.bid())
+    }
+
     if bid.beats(best) | ((index <= @best) & (not best.beats(bid))) {
       @best = u32(index)
       is_changed = true

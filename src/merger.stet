@@ -4,12 +4,13 @@
 // A merge changes the price of any candidate that it overlaps. Working those out afresh would be
 // slow, so a candidate only keeps a bid, which is never worse than its true price. The best bid is
 // priced exactly, and it's merged only if it still beats all the other bids.
-import ./bidding { Bidder, Candidate, Owner }
+import ./bidding { Bidder, Candidate, Owner, is_unbeaten }
 import ./bounds
 import ./layout { Layout, Price, Pricer }
 import ./ranking { Bid, Queue }
 import ./shape { Compact, Shape }
 import ./tree { Search, Tree }
+import ./platter { Platter }
 
 pub type PartnerCount = Size where it > 0
 
@@ -34,6 +35,17 @@ pub type Merger {
   pub readonly pricer: Pricer = Pricer(),
   pub readonly search: Search = Search(),
   slots: List<u32> = [],  // scratch space
+}
+  claim @queue.slots() == max(@owners.size, 1)
+  claim every slot in 0..@queue.slots() { is_queued(@queue, @owners, slot) }
+
+spec fn is_queued(queue: Queue, owners: [Owner], slot: Int) -> Bool {
+  queue.bid(slot) == owners.get(slot)?.best_bid()
+}
+
+// Whether no candidate of any slot has a better bid.
+spec fn Merger.is_cheapest(self, bid: Bid) -> Bool {
+  every owner in @owners { is_unbeaten(bid, owner.candidates) }
 }
 
 pub fn Merger.new(
@@ -95,6 +107,17 @@ pub fn Merger.merge_cheapest(edit self) -> Move? {
 
 // Makes the best bid exact, or drops it if it's no longer a candidate's, until it stays the best.
 fn Merger.cheapest(edit self) -> (Size, Merge)? {
+  claim if result is some((slot, merge)) {
+    @is_cheapest(merge.bid())
+      and @owners[slot].candidates.any(
+        each => each.hull == merge.hull and each.bid() == merge.bid()
+      )
+  }
+
+  claim if result is none {
+    every owner in @owners { owner.candidates.is_empty() }
+  }
+
   loop {
     slot = try @queue.first()
     @layout.prefetch(slot)
@@ -111,11 +134,18 @@ fn Merger.cheapest(edit self) -> (Size, Merge)? {
 
     if price != (Price { lost: candidate.lost, saved: candidate.saved }) {
       if price.saved > 0 { @owners[slot].reprice_best(price) } else { @owners[slot].drop_best() }
-      @requeue(slot)
+      @queue.set(slot, @owners[slot].best_bid())
     }
 
     if price.saved > 0 and @queue.first() == slot and @owners[slot].best == index {
       replaced = u32(@pricer.replaced.size)
+      spec bid = Bid { lost: price.lost, saved: price.saved, area: candidate.hull.area() }
+      prove @queue.bid(slot) == bid and @owners[slot].candidates[index].hull == candidate.hull
+      prove every other, owner in @owners { is_unbeaten(bid, owner.candidates) } by {
+        prove is_queued(@queue, @owners, other)
+        bidding.beaten_by_none(bid, owner)
+      }
+
       return (
         slot,
         Merge { hull: candidate.hull, lost: price.lost, saved: u32(price.saved), replaced },
@@ -134,37 +164,71 @@ fn Merger.apply(edit self, hull: Shape, lost: Int, slot: Size) {
   @reach.prefetch(slot)
 
   // The slots that are emptied count as newer too.
-  for each in @pricer.replaced { @owners[each] = Owner([], @merge_count) }
+  for index, each in @pricer.replaced {
+    invariant @owners.size == old @owners.size
+    invariant every other in 0..@owners.size {
+      if @pricer.replaced[..index].any(done => done == other) {
+        @owners[other].best_bid() is none
+      } else {
+        is_queued(@queue, @owners, other)
+      }
+    }
+
+    @owners[each] = Owner([], @merge_count)
+  }
+
   @layout.apply(hull, slot, @pricer.replaced)
-  if lost > 0 { @discount(hull, lost) }
+  if lost > 0 {
+    @reach.find_near(hull, @layout.platter, edit @slots)
+    discount(edit @owners, edit @queue, @reach, @slots, hull, lost, @layout.platter)
+  }
 
   @layout.find_nearest(slot, @partners, edit @search)
   @slots.clear()
   for neighbor in @search.found { @slots.push(u32(neighbor.slot)) }
   @owners[slot] = Owner(@bidder.candidates(@layout, slot, @slots), @merge_count)
   @reach.set(slot, @owners[slot].reach(@layout.platter))
-  for each in @pricer.replaced {
+  for index, each in @pricer.replaced {
+    invariant @queue.slots() == max(@owners.size, 1)
+    invariant every other in 0..@owners.size {
+      other == slot
+        or is_queued(@queue, @owners, other)
+        or @pricer.replaced[index..].any(left => left == other)
+    }
+
     if each == slot { continue }
     @reach.set(each, bounds.nowhere)
     @queue.set(each, none)
   }
 
-  @requeue(slot)
+  @queue.set(slot, @owners[slot].best_bid())
 }
 
-fn Merger.discount(edit self, shape: Shape, lost: Int) {
-  platter = @layout.platter
-  @reach.find_near(shape, platter, edit @slots)
-  for slot in @slots {
-    @owners[slot].prefetch()
-    @queue.prefetch(slot)
+// Lowers the bids of the candidates that a new shape may overlap, whose slots are all in `near`.
+fn discount(
+  edit owners: [Owner],
+  edit queue: Queue,
+  reach: Tree,
+  near: [u32],
+  shape: Shape,
+  lost: Int,
+  platter: Platter,
+) {
+  proved require queue.slots() == max(owners.size, 1)
+  claim queue.slots() == max(owners.size, 1)
+  claim every slot in 0..owners.size {
+    (not is_queued(old queue, old owners, slot) or is_queued(queue, owners, slot))
+      and owners[slot].candidates.size == (old owners)[slot].candidates.size
   }
 
-  for slot in @slots {
-    if @reach.box(slot).meets(shape, platter) and @owners[slot].discount(shape, lost, platter) {
-      @queue.set(slot, @owners[slot].best_bid())
+  for slot in near {
+    owners[slot].prefetch()
+    queue.prefetch(slot)
+  }
+
+  for slot in near {
+    if reach.box(slot).meets(shape, platter) and owners[slot].discount(shape, lost, platter) {
+      queue.set(slot, owners[slot].best_bid())
     }
   }
 }
-
-inline fn Merger.requeue(edit self, slot: Size) { @queue.set(slot, @owners[slot].best_bid()) }
