@@ -1,8 +1,10 @@
 // Counts how much of a hull is covered already, by shapes that may overlap one another.
+part proofs/overlap
+
 import parallel
 import ./passes { Frame, Pass, Tally }
-import ./platter { Platter, Track }
-import ./shape { Shape, fraction_bits, unit }
+import ./platter { Platter, Position, Track }
+import ./shape { Shape, fraction_bits, is_covered, unit }
 import ./steep
 
 // It only holds scratch space.
@@ -172,6 +174,18 @@ fn Counter.has_middle(edit self, hull: Shape, shape: Shape, platter: Platter) ->
 
 // A quick test that's true of every shape that's inside the hull, and of few others.
 pub inline fn may_be_inside(shape: Shape, hull: Shape, platter: Platter) -> Bool {
+  claim if shape.is_on(platter) and hull.is_on(platter) and shape.is_within(hull, platter) {
+    result
+  }
+
+  prove if shape.is_on(platter) and hull.is_on(platter) and shape.is_within(hull, platter) {
+    is_inside_on(shape, hull, shape.track, platter)
+      and is_inside_on(shape, hull, shape.end() - 1, platter)
+  } by {
+    row_is_inside(shape, hull, shape.track, platter)
+    row_is_inside(shape, hull, shape.end() - 1, platter)
+  }
+
   if (shape.track < hull.track) | (shape.end() > hull.end()) { return false }
   last = shape.end() - 1
   at_first = platter.on_ring(shape.unwrapped_start(shape.track) - hull.unwrapped_start(shape.track))

@@ -56,3 +56,8 @@ spec fn is_in(platter: Platter, span: Span, sector: Int) -> Bool {
   span.start <= sector < span.start + span.width
     or sector + platter.sectors < span.start + span.width
 }
+
+// The way from one sector to another doesn't depend on whole turns.
+pub proof fn Platter.turns_cancel(self, to: Int, from: Int) {
+  claim (to.floor_mod(@sectors) - from).floor_mod(@sectors) == (to - from).floor_mod(@sectors)
+}

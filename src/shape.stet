@@ -76,6 +76,15 @@ pub spec fn is_covered(shape: Shape, position: Position, platter: Platter) -> Bo
   0 <= row < shape.height and (position.sector - start).floor_mod(platter.sectors) < shape.width
 }
 
+// Whether the hull covers every sector that it does.
+pub spec fn Shape.is_within(self, hull: Shape, platter: Platter) -> Bool {
+  every position: Position {
+    if position.sector < platter.sectors and is_covered(self, position, platter) {
+      is_covered(hull, position, platter)
+    }
+  }
+}
+
 // The sectors that it passes over from one track to another, if it's extended as far as those.
 pub inline fn Shape.sweep(self, first: Track, last: Track, platter: Platter) -> Span {
   (at_first, at_last) = (@unwrapped_start(first), @unwrapped_start(last))
