@@ -1,7 +1,7 @@
 // Bounding boxes, and an order of shapes that keeps a Tree's boxes small.
 import parallel
-import ./platter { Platter, Span }
-import ./shape { Compact, Shape, unit }
+import ./platter { Platter, Position, Span }
+import ./shape { Compact, Shape, is_covered, unit }
 
 // Tracks `top..bottom` and sectors `left..right`. `right` counts on past the end of the ring.
 pub data Bounds { top: i32, bottom: i32, left: i32, right: i32 }
@@ -9,6 +9,13 @@ pub data Bounds { top: i32, bottom: i32, left: i32, right: i32 }
 pub const nowhere = Bounds { top: i32.max_value(), bottom: 0, left: i32.max_value(), right: 0 }
 
 pub inline fn around(shape: Shape, platter: Platter) -> Bounds {
+  claim 0 <= result.left < platter.sectors and result.bottom > 0
+  claim every position: Position {
+    if position.sector < platter.sectors and is_covered(shape, position, platter) {
+      result.has(position, platter)
+    }
+  }
+
   shadow = shape.shadow(platter)
   Bounds {
     top: i32(shape.track),
@@ -16,6 +23,15 @@ pub inline fn around(shape: Shape, platter: Platter) -> Bounds {
     left: i32(shadow.start),
     right: i32(shadow.start + shadow.width),
   }
+}
+
+pub spec fn Bounds.has(self, position: Position, platter: Platter) -> Bool {
+  @top <= position.track < @bottom
+    and (@left <= position.sector < @right or @left <= position.sector + platter.sectors < @right)
+}
+
+pub spec fn Bounds.encloses(self, other: Bounds) -> Bool {
+  @top <= other.top and other.bottom <= @bottom and @left <= other.left and other.right <= @right
 }
 
 pub fn Bounds.area(self) -> Int { Int(@bottom - @top) * (@right - @left) }
@@ -54,7 +70,11 @@ inline fn Bounds.sectors_from(self, span: Span, platter: Platter) -> Int {
 fn leaves_for(count: Size) -> Size { 1 << max(count - 1, 0).bit_width() }
 
 // Orders the shapes so that those under each node of a Tree are close together, as in a k-d tree.
-pub fn arrange(edit shapes: [Compact]) { arrange_sorted(edit shapes, none) }
+pub fn arrange(edit shapes: [Compact]) {
+  claim is_permutation(shapes, old shapes)
+
+  arrange_sorted(edit shapes, none)
+}
 
 type Axis = tracks | sectors
 
@@ -62,6 +82,8 @@ const fewest_to_share = 4096
 
 // `sorted_on` is the axis along which they're in order already.
 fn arrange_sorted(edit shapes: [Compact], sorted_on: Axis?) {
+  claim is_permutation(shapes, old shapes)
+
   if shapes.size <= 2 { return }
   axis = longer_axis(shapes, sorted_on)
   if sorted_on is none {

@@ -52,7 +52,7 @@ pub fn Platter.join(self, a: Span, b: Span) -> Span {
   if width >= @sectors { Span { start: 0, width: @sectors } } else { Span { start, width } }
 }
 
-spec fn is_in(platter: Platter, span: Span, sector: Int) -> Bool {
+pub spec fn is_in(platter: Platter, span: Span, sector: Int) -> Bool {
   span.start <= sector < span.start + span.width
     or sector + platter.sectors < span.start + span.width
 }

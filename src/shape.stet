@@ -1,6 +1,10 @@
 // Arcs, patches and streaks. Each covers the same number of sectors on each of a run of tracks, and
 // they differ in how much their records have to say about it.
-import ./platter { Platter, Position, Sector, SectorCount, Span, Track, TrackCount, max_sectors }
+part proofs/shape
+
+import ./platter {
+  Platter, Position, Sector, SectorCount, Span, Track, TrackCount, is_in, max_sectors,
+}
 
 // A streak's origin and slope are counted in 65,536ths of a sector.
 pub const fraction_bits = 16
@@ -87,6 +91,17 @@ pub spec fn Shape.is_within(self, hull: Shape, platter: Platter) -> Bool {
 
 // The sectors that it passes over from one track to another, if it's extended as far as those.
 pub inline fn Shape.sweep(self, first: Track, last: Track, platter: Platter) -> Span {
+  claim result.start < platter.sectors and result.width <= max(@width, platter.sectors)
+  claim every position: Position {
+    if first <= position.track <= last
+        and position.sector < platter.sectors
+        and is_covered(self, position, platter) {
+      is_in(platter, result, position.sector)
+    }
+  } by {
+    sweep_has(self, first, last, position, platter)
+  }
+
   (at_first, at_last) = (@unwrapped_start(first), @unwrapped_start(last))
   width = @width + max(at_first, at_last) - min(at_first, at_last)
   if width >= platter.sectors and @slope != 0 { return Span { start: 0, width: platter.sectors } }
@@ -107,6 +122,8 @@ pub data Compact { sizes: u64, origin: u32, slope: i32 }
 const track_bits = 22
 
 pub inline fn Shape.compact(self) -> Compact {
+  claim result.shape() == self
+
   sizes = @track + ((@height - 1) << track_bits) + ((@width - 1) << (2 * track_bits))
   Compact { sizes: u64(sizes), origin: u32(@origin), slope: i32(@slope) }
 }
