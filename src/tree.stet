@@ -3,10 +3,12 @@
 //
 // A node has 16 children, which are tested all at once. The slots are the nodes of level 0, and the
 // parent of node n is node n / 16 of the next level.
+part proofs/tree
+
 import masks
 import ./bounds { Bounds, nowhere }
-import ./platter { Platter }
-import ./shape { Shape, fraction_bits, unit }
+import ./platter { Platter, Position }
+import ./shape { Shape, fraction_bits, is_covered, unit }
 
 const lane_bits = 4
 const lanes = 1 << lane_bits
@@ -30,11 +32,17 @@ inline fn Block.box(self, node: Size) -> Bounds {
 }
 
 inline fn Block.set(edit self, node: Size, box: Bounds) {
+  claim every k in 0..lanes {
+    @box(k) == if k == node % lanes { box } else { (old self).box(k) }
+  }
+
   k = node % lanes
   (@top[k], @bottom[k], @left[k], @right[k]) = (box.top, box.bottom, box.left, box.right)
 }
 
 inline fn Block.union(self) -> Bounds {
+  claim is_around(result, self)
+
   var top = nowhere.top, bottom = nowhere.bottom, left = nowhere.left, right = nowhere.right
   for k in 0..lanes { top = min(top, @top[k]) }
   for k in 0..lanes { bottom = max(bottom, @bottom[k]) }
@@ -45,6 +53,10 @@ inline fn Block.union(self) -> Bounds {
 
 // A bit for each box that shares a sector with this one.
 inline fn Block.meeting(self, box: Bounds, sectors: i32) -> u64 {
+  claim every k in 0..64 {
+    has_bit(result, k) == (k < lanes and touches(@box(k), box, sectors))
+  }
+
   (right_before, left_after) = (box.right - sectors, box.left + sectors)
   masks.bitmask_x16(k => {
     is_beside = ((@left[k] < box.right) & (box.left < @right[k]))
@@ -64,20 +76,64 @@ pub type Tree {
   last: u32,
 }
 
+pub spec fn Tree.slots(self) -> Int { @last - @first + 1 }
+
+// Whether each node's box is around those of its children.
+pub spec fn Tree.is_sound(self) -> Bool {
+  opaque
+
+  @is_laid_out() and @is_nested_below(@top_level)
+}
+
+pub spec fn Tree.leaf(self, slot: Int) -> Bounds { @node_box(0, slot + @first) }
+
 // Searches are quick if the boxes are in the order that `bounds.arrange` gives.
 pub inline fn Tree.of(count: Size, first: Size = 0, box: fn(Size) -> Bounds) -> Tree {
+  claim result.is_sound() and result.slots() == max(count, 1)
+  claim every slot in 0..count { result.leaf(slot) == box(slot) }
+
   var tree = Tree.empty(u32(first), u32(first + max(count - 1, 0)))
-  for slot in 0..count { tree.block(0, first + slot).set(first + slot, box(slot)) }
+  spec empty = tree
+  for slot in 0..count {
+    invariant tree.is_laid_out_as(empty)
+    invariant every done in 0..slot { tree.leaf(done) == box(done) }
+
+    tree.put(0, first + slot, box(slot))
+  }
+
   tree.fill_parents()
   tree
 }
 
 // The parent of the node that a leaf is under, on some level.
-inline fn parent_above(leaf: Size, level: Level) -> Size { leaf >> (lane_bits * (level + 1)) }
+inline fn parent_above(leaf: Size, level: Level) -> Size {
+  claim result == above(leaf, level + 1) by {
+    cases level
+    unfold above(leaf, level + 1) 9
+  }
+
+  leaf >> (lane_bits * (level + 1))
+}
 
 fn Tree.empty(first: u32, last: u32) -> Tree {
+  require first <= last
+  claim result.is_laid_out() and result.first == first and result.last == last
+
   var starts = [i32(0); most_levels], blocks = 0, level = 0
   loop {
+    invariant 0 <= level <= most_levels and blocks >= 0
+    invariant every lower in 0..level {
+      0 <= starts[lower] + above(first, lower + 1)
+        and starts[lower] + above(last, lower + 1) < blocks
+    }
+
+    invariant every upper in 0..level {
+      every lower in 0..upper {
+        starts[lower] + above(last, lower + 1) < starts[upper] + above(first, upper + 1)
+      }
+    }
+
+    proof above_keeps_order(first, last, level + 1)
     starts[level] = i32(blocks - parent_above(first, level))
     parents = parent_above(last, level) - parent_above(first, level) + 1
     blocks += parents
@@ -96,12 +152,30 @@ fn Tree.empty(first: u32, last: u32) -> Tree {
 }
 
 simd fn Tree.fill_parents(edit self) {
+  proved require @is_laid_out()
+  claim @is_laid_out_as(old self) and @is_sound()
+  claim every slot in 0..@slots() { @leaf(slot) == (old self).leaf(slot) }
+
   for level in 0..@top_level {
-    for parent in parent_above(@first, level)..=parent_above(@last, level) {
+    invariant @is_laid_out_as(old self) and @is_nested_below(level)
+    invariant every slot in 0..@slots() { @leaf(slot) == (old self).leaf(slot) }
+
+    for parent in parent_above(@first, level)..parent_above(@last, level) + 1 {
+      invariant @is_laid_out_as(old self) and @is_nested_below(level)
+      invariant every slot in 0..@slots() { @leaf(slot) == (old self).leaf(slot) }
+      invariant every done in above(@first, level + 1)..parent { @is_nested_at(level, done) }
+
       union = @children(level, parent).union()
-      @block(level + 1, parent).set(parent, union)
+      @put(level + 1, parent, union)
     }
   }
+}
+
+inline fn Tree.put(edit self, level: Level, node: Size, box: Bounds) {
+  proved require @is_laid_out() and @is_node(level, node)
+  claim @is_changed_from(old self, level, node) and @node_box(level, node) == box
+
+  @block(level, node).set(node, box)
 }
 
 inline fn Tree.children(self, level: Level, parent: Size) -> edit Block {
@@ -113,7 +187,11 @@ inline fn Tree.block(self, level: Level, node: Size) -> edit Block {
   @children(level, node >> lane_bits)
 }
 
-pub inline fn Tree.box(self, slot: Size) -> Bounds { @block(0, slot + @first).box(slot + @first) }
+pub inline fn Tree.box(self, slot: Size) -> Bounds {
+  claim result == @leaf(slot)
+
+  @block(0, slot + @first).box(slot + @first)
+}
 
 pub inline fn Tree.prefetch(self, slot: Size) {
   block = @block(0, slot + @first)
@@ -153,8 +231,25 @@ pub simd fn Tree.set(edit self, slot: Size, box: Bounds) {
   }
 }
 
+// Whether two boxes overlap, when either may be moved on by a turn.
+pub spec fn touches(a: Bounds, b: Bounds, sectors: Int) -> Bool {
+  a.top < b.bottom
+    and b.top < a.bottom
+    and ((a.left < b.right and b.left < a.right)
+      or a.left + sectors < b.right
+      or b.left + sectors < a.right)
+}
+
+pub spec fn is_among(found: [u32], slot: Int) -> Bool {
+  any each in found { each == slot }
+}
+
 // Replaces `found` with the slots whose boxes share a sector with this one.
 pub simd fn Tree.find_in_box(self, box: Bounds, platter: Platter, edit found: List<u32>) {
+  claim every slot in 0..@slots() {
+    if @is_sound() and touches(@leaf(slot), box, platter.sectors) { is_among(found, slot) }
+  }
+
   @find(box, platter, edit found, (_, _) => true)
 }
 
@@ -173,20 +268,63 @@ inline fn Tree.find(
   edit found: List<u32>,
   is_wanted: fn(Block, Size) -> Bool,
 ) {
+  claim every slot in 0..@slots() {
+    if @is_sought(slot, box, platter, is_wanted) { is_among(found, slot) }
+  }
+
   found.clear()
   found.push(u32(parent_above(@first, @top_level)))
+  prove every slot in 0..@slots() {
+    if @is_sound() { above(slot + @first, @top_level + 1) == found[0] }
+  } by {
+    @has_path(slot, @top_level)
+  }
+
   var done = 0
-  for level in reverse 0..=@top_level {
+  for level in reverse 0..@top_level + 1 {
+    invariant 0 <= done <= found.size
+    invariant every slot in 0..@slots() {
+      if @is_sought(slot, box, platter, is_wanted) { is_among(found[done..], @number(slot, level)) }
+    }
+
     parents = found.size
     first = if level == 0 { Int(@first) } else { 0 }
+    spec queued = found
     for index in done..parents {
+      invariant parents <= found.size and found[..parents] == queued
+      invariant every slot in 0..@slots() {
+        if @is_sought(slot, box, platter, is_wanted)
+            and is_among(queued[done..index], @number(slot, level + 1)) {
+          is_among(found[parents..], @number(slot, level))
+        }
+      }
+
       parent = Int(found[index])
       block = @children(level, parent)
+      spec before = found
       var hits = block.meeting(box, i32(platter.sectors))
       while hits != 0 {
+        invariant before.size <= found.size and found[..before.size] == before and hits < 1 << lanes
+        invariant every k in 0..lanes {
+          if touches(block.box(k), box, platter.sectors) and is_wanted(block, k) {
+            has_bit(hits, k) or is_among(found[parents..], parent * lanes + k - first)
+          }
+        }
+
         k = masks.first_set_bit(hits)
         if is_wanted(block, k) { found.push(u32(parent * lanes + k - first)) }
         hits = masks.clear_first_set_bit(hits)
+      }
+
+      prove every slot in 0..@slots() {
+        if @is_sought(slot, box, platter, is_wanted) and @number(slot, level + 1) == parent {
+          is_among(found[parents..], @number(slot, level))
+        }
+      } by {
+        @has_path(slot, level)
+        spec k = above(slot + @first, level) % lanes
+        prove block.box(k).encloses(@leaf(slot))
+        prove touches(block.box(k), box, platter.sectors) and is_wanted(block, k)
       }
     }
 
