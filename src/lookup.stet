@@ -1,9 +1,12 @@
 // Answers whether a table covers a sector. A grid lists the few shapes that pass through each of
 // its cells, and a tree of boxes answers for any cell that has too many.
-import ./bounds
+part proofs/lookup
+
+import ./bounds { Bounds }
+import ./chains { Chains, no_more, too_many }
 import ./packed { Table }
-import ./platter { Platter, Position, Span }
-import ./shape { Compact, Shape, is_covered, upright }
+import ./platter { Platter, Position, Span, is_in }
+import ./shape { Compact, Shape, is_covered }
 import ./tree { Tree }
 
 pub type Lookup {
@@ -13,8 +16,15 @@ pub type Lookup {
   tree: Tree,
   in_slots: List<u32>,  // the index of the shape in each of the tree's slots
 }
+  claim @grid.lists_all(@shapes, @platter)
+  claim @grid.has_crowded(@in_slots, @shapes, @platter)
+  claim @tree.is_sound() and @tree.slots() >= @in_slots.size
+  claim every slot, index in @in_slots {
+    index < @shapes.size and is_boxed(@shapes[index], @tree.leaf(slot), @platter)
+  }
 
 pub fn Lookup.new(table: Table) -> Lookup {
+  proved require table.is_possible()
   claim result.platter == table.platter and result.shapes == table.shapes
 
   Table { platter, shapes } = table
@@ -26,117 +36,177 @@ pub fn Lookup.new(table: Table) -> Lookup {
 
 pub inline fn Lookup.covers(self, position: Position) -> Bool {
   require position.track < @platter.tracks, position.sector < @platter.sectors
-  claim if result {
-    any shape in @shapes { is_covered(shape, position, @platter) }
-  }
+  claim result == any shape in @shapes { is_covered(shape, position, @platter) }
 
   if @shapes.is_empty() { return false }
-  var link = @grid.links[@grid.cell(position)]
+  cell = @grid.scale.cell(position)
+  links = @grid.chains.links[..]
+  var link = links[cell]
+  spec var at = cell
   loop {
+    invariant 0 <= at < links.size and link == links[at] and (at == cell or link.next != too_many)
+    invariant every index, shape in @shapes {
+      if is_covered(shape, position, @platter) { @grid.chains.leads_to(at, index) }
+    }
+
     // One branch, which is nearly always taken, whatever the answer.
     is_found = @shapes[link.shape].covers(position, @platter)
     if is_found | (link.next == no_more) { return is_found }
     if link.next == too_many { return @search_tree(position) }
-    link = @grid.links[link.next]
+    spec at = link.next
+    link = links[link.next]
   }
 }
 
 fn Lookup.search_tree(self, position: Position) -> Bool {
   require position.sector < @platter.sectors
-  claim if result {
-    any shape in @shapes { is_covered(shape, position, @platter) }
+  claim result == any index in @in_slots { is_covered(@shapes[index], position, @platter) }
+
+  (track, sector) = (i32(position.track), i32(position.sector))
+  spot = Bounds { top: track, bottom: track + 1, left: sector, right: sector + 1 }
+  var near = List<u32>()
+  @tree.find_in_box(spot, @platter, edit near)
+  prove every slot, index in @in_slots {
+    if is_covered(@shapes[index], position, @platter) { tree.is_among(near, slot) }
   }
 
-  spot = upright(position.track, 1, Span { start: position.sector, width: 1 })
-  var near = List<u32>()
-  @tree.find_near(spot, @platter, edit near)
   near.any(slot => @shapes[@in_slots[slot]].covers(position, @platter))
 }
 
-// Each cell's chain starts at the link with the cell's own number. An empty cell names shape 0,
-// since testing a shape that isn't there costs less than a branch that's hard to predict.
-type Grid { track_bits: Shift, sector_bits: Shift, columns: u32, links: List<Link> }
-type Shift = Int where 0 <= it <= 22
-data Link { shape: u32, next: u32 }
+type Grid { scale: Scale, chains: Chains }
 
-const no_more: u32 = 0
-const too_many = u32.max_value()
-const longest_chain = 12
+// A cell has `1 << track_bits` tracks and `1 << sector_bits` sectors.
+data Scale { track_bits: Shift, sector_bits: Shift, columns: u32 }
+type Shift = Int where 0 <= it <= 22
+
 const cells_per_shape = 128
 const most_cells = 1 << 16  // so that the grid stays in the cache
 const column_bits = 5
 
-inline fn Grid.cell(self, position: Position) -> Int {
+inline fn Scale.cell(self, position: Position) -> Int {
   (position.track >> @track_bits) * @columns + (position.sector >> @sector_bits)
 }
 
-// A grid with no links yet, which is coarser if the shapes would fill its cells many times over.
-fn Grid.sized_for(shapes: [Shape], platter: Platter) -> Grid {
+// It's coarser if the shapes would fill the cells many times over.
+fn Scale.of(shapes: [Shape], platter: Platter) -> Scale {
+  claim result.fits(platter)
+
   sector_bits = max(0, (platter.sectors - 1).bit_width() - column_bits)
   columns = ((platter.sectors - 1) >> sector_bits) + 1
   layers = shapes.sum(shape => shape.height) / platter.tracks
   cells = min(most_cells, cells_per_shape * shapes.size) / (layers / 64 + 1)
   track_bits = ((platter.tracks - 1) / max(1, cells / columns)).bit_width()
-  Grid { track_bits, sector_bits, columns: u32(columns), links: [] }
+  Scale { track_bits, sector_bits, columns: u32(columns) }
 }
 
 fn Grid.of(shapes: [Shape], platter: Platter) -> Grid {
-  var grid = Grid.sized_for(shapes, platter)
-  cells = grid.cell(Position { track: platter.tracks - 1, sector: platter.sectors - 1 }) + 1
-  var links = List.filled(cells, Link { shape: 0, next: no_more })
-  var lengths = List.filled(cells, u8(0))
+  proved require every shape in shapes { shape.is_on(platter) }
+  claim result.scale.fits(platter) and result.lists_all(shapes, platter)
+
+  scale = Scale.of(shapes, platter)
+  last = scale.cell(Position { track: platter.tracks - 1, sector: platter.sectors - 1 })
+  var chains = Chains(last + 1), cells = List<Int>()
 
   // The largest shapes are the likeliest to cover a sector, so they go on the chains last.
-  for index in shapes.sorted_indexes((a, b) => a.area() < b.area()) {
-    grid.each_cell(shapes[index], platter, cell => {
-      var next = no_more
-      if lengths[cell] == longest_chain {
-        next = too_many
-      } else {
-        if lengths[cell] > 0 {
-          next = u32(links.size)
-          links.push(links[cell])
-        }
+  order = shapes.sorted_indexes((a, b) => a.area() < b.area())
+  for rank, index in order {
+    invariant every done in order[..rank] { is_listed(chains, scale, done, shapes[done], platter) }
 
-        lengths[cell] += 1
-      }
-
-      links[cell] = Link { shape: u32(index), next }
-    })
+    scale.find_cells(shapes[index], platter, edit cells)
+    chains.add(u32(index), cells)
   }
 
-  grid.links = links
-  grid
+  Grid { scale, chains }
 }
 
 // The indexes of the shapes in any cell that has too many, in the order that a Tree needs.
 fn Grid.crowded_shapes(self, shapes: [Shape], platter: Platter) -> List<u32> {
-  var indexes = Map<Compact, u32>()
+  proved require @scale.fits(platter) and every shape in shapes { shape.is_on(platter) }
+  claim every index in result { index < shapes.size }
+  claim @has_crowded(result, shapes, platter)
+
+  var indexes = Map<Compact, u32>(), cells = List<Int>()
   for index, shape in shapes {
-    var is_crowded = false
-    @each_cell(shape, platter, cell => { is_crowded |= @links[cell].next == too_many })
-    if is_crowded { indexes[shape.compact()] = u32(index) }
+    invariant every key, value in indexes { value < shapes.size and shapes[value] == key.shape() }
+    invariant every done in shapes[..index] {
+      not @is_crowded(done, platter) or indexes.has(done.compact())
+    }
+
+    @scale.find_cells(shape, platter, edit cells)
+    if cells.any(cell => @chains.links[cell].next == too_many) {
+      indexes[shape.compact()] = u32(index)
+    }
   }
 
   var crowded = indexes.keys()
   bounds.arrange(edit crowded)
+  prove every shape in shapes {
+    not @is_crowded(shape, platter) or crowded.has(shape.compact())
+  }
+
   crowded.map(shape => indexes.get(shape) else panic("it's one of the keys"))
 }
 
-// Visits every cell in which the shape may cover a sector.
-fn Grid.each_cell(self, shape: Shape, platter: Platter, visit: fn(Int)) {
-  columns = Int(@columns)
-  for row in (shape.track >> @track_bits)..=((shape.end() - 1) >> @track_bits) {
-    first = max(shape.track, row << @track_bits)
-    span = shape.sweep(first, min(shape.end(), (row + 1) << @track_bits) - 1, platter)
-    last = span.start + span.width - 1
-    left = span.start >> @sector_bits
-    right = if last < platter.sectors {
-      last >> @sector_bits
-    } else {
-      columns + min((last - platter.sectors) >> @sector_bits, left - 1)
+// Replaces `cells` with all those in which the shape may cover a sector.
+fn Scale.find_cells(self, shape: Shape, platter: Platter, edit cells: List<Int>) {
+  proved require @fits(platter) and shape.is_on(platter)
+  claim every position: Position {
+    if has(shape, position, platter) { cells.has(@cell(position)) }
+  }
+
+  cells.clear()
+  for row in (shape.track >> @track_bits)..((shape.end() - 1) >> @track_bits) + 1 {
+    invariant every position: Position {
+      if has(shape, position, platter) and position.track >> @track_bits < row {
+        cells.has(@cell(position))
+      }
     }
 
-    for column in left..=right { visit(row * columns + column % columns) }
+    first = max(shape.track, row << @track_bits)
+    last = min(shape.end(), (row + 1) << @track_bits) - 1
+    prove every position: Position {
+      if has(shape, position, platter) and position.track >> @track_bits == row {
+        first <= position.track <= last
+      }
+    }
+
+    @add_cells(row, shape.sweep(first, last, platter), platter, edit cells)
+  }
+}
+
+// Adds the cells of a row that have any of the span's sectors.
+inline fn Scale.add_cells(self, row: Int, span: Span, platter: Platter, edit cells: List<Int>) {
+  proved require @fits(platter) and span.start < platter.sectors
+  claim every cell in old cells { cells.has(cell) }
+  claim every sector in 0..platter.sectors {
+    if is_in(platter, span, sector) { cells.has(row * @columns + (sector >> @sector_bits)) }
+  }
+
+  columns = Int(@columns)
+  last = span.start + span.width - 1
+  left = span.start >> @sector_bits
+  right = if last < platter.sectors {
+    last >> @sector_bits
+  } else {
+    columns + min((last - platter.sectors) >> @sector_bits, left - 1)
+  }
+
+  for column in left..right + 1 {
+    invariant every cell in old cells { cells.has(cell) }
+    invariant every each in 0..columns {
+      if left <= each < column or left <= each + columns < column {
+        cells.has(row * columns + each)
+      }
+    }
+
+    cells.push(row * columns + column % columns)
+  }
+
+  prove every sector in 0..platter.sectors {
+    if is_in(platter, span, sector) {
+      0 <= sector >> @sector_bits < columns
+        and (left <= sector >> @sector_bits <= right
+          or left <= (sector >> @sector_bits) + columns <= right)
+    }
   }
 }

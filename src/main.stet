@@ -123,6 +123,8 @@ fn show(table_path: Path) {
 }
 
 fn read_table(path: Path) -> packed.Table {
+  claim if succeeds { result.is_possible() }
+
   bytes = io.read(path)
   packed.decode(bytes) catch damage { fail Refusal { message: "{damage.message}" } }
 }
