@@ -2,7 +2,8 @@
 import ./lookup { Lookup }
 import ./platter { Position }
 import ./reading { Progress }
-import ./scan { window_bytes }
+import ./scan { is_usable, position_in, window_bytes, written }
+import ./shape { is_covered }
 
 pub data Answers { text: List<u8>, progress: Progress }
 
@@ -10,11 +11,41 @@ const covered = " covered".bytes.load_le64(0)
 const usable = " usable\n".bytes.load_le64(0)
 const most_line_bytes = window_bytes + " covered\n".size
 
+// The answers to some lines, as far as the first that can't be used.
+spec fn answers_to(lines: [List<u8>], lookup: Lookup) -> [u8] {
+  line = lines.first() else return []
+  if is_usable(line, lookup.platter) {
+    answer_to(line, lookup) + answers_to(lines[1..], lookup)
+  } else {
+    []
+  }
+}
+
+spec fn answer_to(line: [u8], lookup: Lookup) -> [u8] {
+  position = position_in(line, lookup.platter) else return []
+  written(position)
+    + verdict(any shape in lookup.shapes { is_covered(shape, position, lookup.platter) })
+}
+
+spec fn verdict(is_in_table: Bool) -> [u8] {
+  if is_in_table { " covered\n" } else { " usable\n" }
+}
+
 // Answers each of the lines, until one can't be used.
 pub simd fn to_lines(lines: [u8], lookup: Lookup) -> Answers {
+  claim result.text == answers_to(lines.line_list(), lookup)
+  claim (result.progress.problem is none) == reading.is_all_usable(lines, lookup.platter)
+
   var text = List.filled(lines.size * 7 / 4 + most_line_bytes, u8(0)), size: Size = 0
   var at: Size = 0, progress = Progress { lines: 0 }
   while at < lines.size {
+    invariant at <= lines.size and size <= text.size and progress.problem is none
+    invariant reading.is_all_usable(lines[at..], lookup.platter)
+      == reading.is_all_usable(lines, lookup.platter)
+    invariant answers_to(lines.line_list(), lookup)
+      == text[..size] + answers_to(lines[at..].line_list(), lookup)
+
+    spec before = text[..size]
     progress.lines += 1
     line = reading.line_at(lines, at, lookup.platter) catch problem {
       progress.problem = problem
@@ -33,6 +64,7 @@ pub simd fn to_lines(lines: [u8], lookup: Lookup) -> Answers {
       )
     }
 
+    prove text[..size] == before + answer_to(lines[at..].line_list()[0], lookup)
     at = line.next
   }
 
@@ -46,8 +78,13 @@ inline fn put_answer(
   position: Position,
   question: [u8],
   usual_bytes: Size,
-  is_covered: Bool,
+  is_in_table: Bool,
 ) -> Size {
+  proved require usual_bytes == 0
+    or (usual_bytes <= window_bytes <= question.size
+      and question[..usual_bytes] == written(position))
+  claim result <= answer.size and answer[..result] == written(position) + verdict(is_in_table)
+
   var end = usual_bytes
   if end > 0 {
     answer[..window_bytes].copy_from(question[..window_bytes])
@@ -58,7 +95,7 @@ inline fn put_answer(
   }
 
   // The stores are the same for either answer, so that there's no branch to mispredict.
-  answer.store_le64(end, [usable, covered][Int(is_covered)])
+  answer.store_le64(end, [usable, covered][Int(is_in_table)])
   answer[end + 8] = '\n'
-  end + 8 + Int(is_covered)
+  end + 8 + Int(is_in_table)
 }
