@@ -14,6 +14,19 @@ pub type Layout {
   pub readonly tree: Tree,
   slots: List<Compact>,
 }
+  claim @tree.is_sound() and @tree.slots() == max(@slots.size, 1)
+  claim @bytes == range_list(0, @slots.size).sum(slot => bytes_in(@slots, @tree, slot))
+  claim @count == range_list(0, @slots.size).sum(slot => Int(bytes_in(@slots, @tree, slot) > 0))
+
+spec fn bytes_in(slots: [Compact], tree: Tree, slot: Int) -> Int {
+  if slots.get(slot) is some(each) and tree.leaf(slot).bottom > 0 {
+    each.shape().bytes()
+  } else {
+    0
+  }
+}
+
+pub spec fn record_bytes(shapes: [Compact]) -> Int { shapes.sum(each => each.shape().bytes()) }
 
 // `lost` counts sectors that no shape covers yet. Every bad sector is covered, so those are all
 // good.
@@ -26,6 +39,11 @@ pub fn Layout.new(take shapes: List<Compact>, platter: Platter) -> Layout {
 
 fn Layout.of(take slots: List<Compact>, first: Size, platter: Platter) -> Layout {
   tree = Tree.of(slots.size, first, slot => bounds.around(slots[slot].shape(), platter))
+  prove every end in 0..=slots.size {
+    range_list(0, end).sum(slot => bytes_in(slots, tree, slot)) == record_bytes(slots[..end])
+      and range_list(0, end).sum(slot => Int(bytes_in(slots, tree, slot) > 0)) == end
+  }
+
   Layout { platter, count: slots.size, bytes: slots.sum(each => each.shape().bytes()), tree, slots }
 }
 
@@ -37,9 +55,14 @@ pub fn Layout.part(self, first: Size, end: Size) -> Layout {
 inline fn Layout.is_in_use(self, slot: Size) -> Bool { @tree.box(slot).bottom > 0 }
 
 pub fn Layout.shapes(self) -> List<Compact> {
+  claim result.size == @count and record_bytes(result) == @bytes
+
   var shapes = List<Compact>()
   shapes.reserve_exact(@count)
   for slot, each in @slots {
+    invariant record_bytes(shapes) == range_list(0, slot).sum(done => bytes_in(@slots, @tree, done))
+    invariant shapes.size == range_list(0, slot).sum(done => Int(bytes_in(@slots, @tree, done) > 0))
+
     if @is_in_use(slot) { shapes.push(each) }
   }
 
@@ -116,13 +139,37 @@ pub fn Pricer.price(edit self, hull: Shape, layout: Layout) -> Price {
 // Puts the hull in `slot`, which has to be one of those that it replaces.
 pub fn Layout.apply(edit self, hull: Shape, slot: Size, replaced: [u32]) {
   // The new box goes in first, so that those above it don't shrink and then grow back.
-  @tree.set(slot, bounds.around(hull, @platter))
+  @put(slot, hull)
   for each in replaced {
-    @bytes -= @shape(each).bytes()
-    if each != slot { @tree.set(each, bounds.nowhere) }
+    if each != slot { @put(each, none) }
+  }
+}
+
+// The slot has to be in use.
+inline fn Layout.put(edit self, slot: Size, shape: Shape?) {
+  require @is_in_use(slot)
+
+  spec (slots, tree) = (@slots, @tree)
+  @bytes -= @slots[slot].shape().bytes()
+  if shape is some(new) {
+    @tree.set(slot, bounds.around(new, @platter))
+    @slots[slot] = new.compact()
+    @bytes += new.bytes()
+  } else {
+    @tree.set(slot, bounds.nowhere)
+    @count -= 1
   }
 
-  @slots[slot] = hull.compact()
-  @count -= replaced.size - 1
-  @bytes += hull.bytes()
+  proof sum_differs_at(
+    range_list(0, slots.size),
+    slot,
+    each => bytes_in(@slots, @tree, each),
+    each => bytes_in(slots, tree, each),
+  )
+  proof sum_differs_at(
+    range_list(0, slots.size),
+    slot,
+    each => Int(bytes_in(@slots, @tree, each) > 0),
+    each => Int(bytes_in(slots, tree, each) > 0),
+  )
 }

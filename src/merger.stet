@@ -36,7 +36,7 @@ pub type Merger {
   pub readonly search: Search = Search(),
   slots: List<u32> = [],  // scratch space
 }
-  claim @queue.slots() == max(@owners.size, 1)
+  claim @reach.is_sound() and @queue.slots() == max(@owners.size, 1)
   claim every slot in 0..@queue.slots() { is_queued(@queue, @owners, slot) }
 
 spec fn is_queued(queue: Queue, owners: [Owner], slot: Int) -> Bool {
@@ -189,7 +189,7 @@ fn Merger.apply(edit self, hull: Shape, lost: Int, slot: Size) {
   @owners[slot] = Owner(@bidder.candidates(@layout, slot, @slots), @merge_count)
   @reach.set(slot, @owners[slot].reach(@layout.platter))
   for index, each in @pricer.replaced {
-    invariant @queue.slots() == max(@owners.size, 1)
+    invariant @reach.is_sound() and @queue.slots() == max(@owners.size, 1)
     invariant every other in 0..@owners.size {
       other == slot
         or is_queued(@queue, @owners, other)

@@ -42,7 +42,6 @@ pub fn pack(bad: [Run], platter: Platter, limit: Int, partners: PartnerCount) ->
   if not shapes.all(shape => shape.is_on(platter)) { panic("a merged shape is off the platter") }
   bytes = packed.encode(Table { platter, shapes })
   proof packed.reads_back(Table { platter, shapes })
-  if bytes.size > limit { panic("the merged table is over its limit") }
   if not covers_all(bytes, bad, platter) { panic("the merged table misses a bad sector") }
 
   lost = loss.count(shapes, bad, platter)

@@ -6,7 +6,7 @@
 // the cheapest, and if such a slot only wins with a true candidate that its others don't tie with.
 import parallel
 import ./bidding { Bidder, Candidate }
-import ./layout { Layout, Pricer }
+import ./layout { Layout, Pricer, record_bytes }
 import ./merger { Merge, Move, PartnerCount }
 import ./ranking { Bid }
 import ./shape { Compact }
@@ -60,6 +60,10 @@ pub type Referee {
 pub data Goal { room: Int, count: Int }
 
 pub fn Goal.is_met(self, layout: Layout) -> Bool { layout.bytes <= @room or layout.count <= @count }
+
+pub spec fn Goal.is_met_by(self, shapes: [Compact]) -> Bool {
+  record_bytes(shapes) <= @room or shapes.size <= @count
+}
 
 pub fn Referee.new(
   take layout: Layout,
@@ -151,8 +155,10 @@ fn Referee.check_partners(edit self, slot: Size, guessed: [u32]) {
 }
 
 // Returns the shapes that are left and the merges, unless they may be wrong.
-pub fn Referee.verdict(take self) -> (List<Compact>, List<Merge>)? {
-  if @is_refuted or not @goal.is_met(@layout) { return none }
+pub fn Referee.verdict(take self, goal: Goal) -> (List<Compact>, List<Merge>)? {
+  claim if result is some((shapes, _)) { goal.is_met_by(shapes) }
+
+  if @is_refuted or not goal.is_met(@layout) { return none }
   level = try @level
 
   // A candidate never lost less than it does now, or saved more than it did at first.

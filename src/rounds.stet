@@ -1,6 +1,6 @@
 // Merges in rounds. Shapes lose their partners to other merges, so all are paired afresh whenever
 // half have gone.
-import ./layout { Layout }
+import ./layout { Layout, record_bytes }
 import ./merger { Merge, Merger, PartnerCount }
 import ./platter { Platter }
 import ./ranking
@@ -19,6 +19,8 @@ pub fn merge_to_fit(
   partners: PartnerCount,
   zoning: Zoning = Zoning {},
 ) -> Outcome {
+  claim record_bytes(result.shapes) <= room
+
   if shapes.sum(each => each.shape().bytes()) <= room { return Outcome { shapes, merges: [] } }
 
   var layout = Layout(shapes, platter), merges = List<Merge>()
@@ -41,6 +43,8 @@ fn merge_round(
   zoning: Zoning,
   edit merges: List<Merge>,
 ) -> List<Compact> {
+  claim goal.is_met_by(result)
+
   var owners = merger.pair_all(layout, partners)
   borders = zones.borders(layout, owners, zoning)
   if borders.size > 2 {

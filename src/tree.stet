@@ -40,6 +40,30 @@ inline fn Block.set(edit self, node: Size, box: Bounds) {
   (@top[k], @bottom[k], @left[k], @right[k]) = (box.top, box.bottom, box.left, box.right)
 }
 
+// Storing whole rows lets the union load them straight back.
+inline fn Block.set_by_rows(edit self, node: Size, box: Bounds) {
+  claim every k in 0..lanes {
+    @box(k) == if k == node % lanes { box } else { (old self).box(k) }
+  }
+
+  lane = i32(node % lanes)
+  for k in 0..lanes {
+    @top[k] = if i32(k) == lane { box.top } else { @top[k] }
+  }
+
+  for k in 0..lanes {
+    @bottom[k] = if i32(k) == lane { box.bottom } else { @bottom[k] }
+  }
+
+  for k in 0..lanes {
+    @left[k] = if i32(k) == lane { box.left } else { @left[k] }
+  }
+
+  for k in 0..lanes {
+    @right[k] = if i32(k) == lane { box.right } else { @right[k] }
+  }
+}
+
 inline fn Block.union(self) -> Bounds {
   claim is_around(result, self)
 
@@ -203,30 +227,37 @@ pub inline fn Tree.prefetch(self, slot: Size) {
 }
 
 pub simd fn Tree.set(edit self, slot: Size, box: Bounds) {
+  require slot + @first <= @last
+  proved require @is_sound()
+  claim @is_sound() and @slots() == (old self).slots()
+  claim every each in 0..@slots() {
+    @leaf(each) == if each == slot { box } else { (old self).leaf(each) }
+  }
+
   var node = slot + @first, changed = box
-  for level in 0..=@top_level {
+  for level in 0..@top_level + 1 {
+    invariant @is_laid_out_as(old self) and node == above(slot + @first, level)
+    invariant @is_nested_except(level, node)
+      and if level == 0 {
+        changed == box
+      } else {
+        is_around(changed, @block_under(level - 1, node))
+      }
+
+    invariant every each in 0..@slots() {
+      @leaf(each) == if each == slot and level > 0 { box } else { (old self).leaf(each) }
+    }
+
+    proof above_keeps_order(@first, slot + @first, level)
+    proof above_keeps_order(slot + @first, @last, level)
+    spec before = self
     edit block = @block(level, node)
     if block.box(node) == changed { return }
-
-    // Storing whole rows lets the union load them straight back.
-    lane = i32(node % lanes)
-    for k in 0..lanes {
-      block.top[k] = if i32(k) == lane { changed.top } else { block.top[k] }
-    }
-
-    for k in 0..lanes {
-      block.bottom[k] = if i32(k) == lane { changed.bottom } else { block.bottom[k] }
-    }
-
-    for k in 0..lanes {
-      block.left[k] = if i32(k) == lane { changed.left } else { block.left[k] }
-    }
-
-    for k in 0..lanes {
-      block.right[k] = if i32(k) == lane { changed.right } else { block.right[k] }
-    }
-
+    block.set_by_rows(node, changed)
+    spec stored = changed
     changed = block.union()
+    prove @is_changed_from(before, level, node) and @node_box(level, node) == stored
+    proof @moves_up(before, level, node)
     node >>= lane_bits
   }
 }

@@ -58,6 +58,8 @@ pub fn merge(
   goal: Goal,
   partners: PartnerCount,
 ) -> (List<Compact>, List<Merge>)? {
+  claim if result is some((shapes, _)) { goal.is_met_by(shapes) }
+
   var idle = parallel.map_parts(
     edit owners,
     borders,
@@ -82,7 +84,7 @@ pub fn merge(
   )
 
   finished = agenda.referee.take() else panic("every job has finished")
-  finished.verdict()
+  finished.verdict(goal)
 }
 
 // More would have zones that are ahead take cores from the one that's furthest behind.

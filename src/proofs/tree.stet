@@ -85,6 +85,39 @@ spec fn Tree.is_nested_below(self, end: Int) -> Bool {
   }
 }
 
+// Whether every node but this one is around its children.
+spec fn Tree.is_nested_except(self, stale_level: Int, stale: Int) -> Bool {
+  every level in 0..@top_level {
+    every parent in above(@first, level + 1)..above(@last, level + 1) + 1 {
+      (level + 1 == stale_level and parent == stale) or @is_nested_at(level, parent)
+    }
+  }
+}
+
+// Once a stale node is mended, only its parent can be stale.
+proof fn Tree.moves_up(self, before: Tree, level: Int, node: Int) {
+  require @is_changed_from(before, level, node),
+    @is_node(level, node),
+    before.is_nested_except(level, node)
+  require level == 0 or is_around(@node_box(level, node), before.block_under(level - 1, node))
+  claim @is_nested_except(level + 1, node / lanes)
+
+  prove every other in 0..@top_level {
+    every parent in above(@first, other + 1)..above(@last, other + 1) + 1 {
+      (other == level and parent == node / lanes) or @is_nested_at(other, parent)
+    }
+  } by {
+    prove @is_parent(other + 1, parent / lanes)
+    if other != level or parent != node / lanes {
+      prove @block_under(other, parent) == before.block_under(other, parent)
+      if other + 1 != level or parent != node {
+        prove @node_box(other + 1, parent) == before.node_box(other + 1, parent)
+        prove before.is_nested_at(other, parent)
+      }
+    }
+  }
+}
+
 // Every node above a slot is in the tree, and is around that slot's box.
 proof fn Tree.has_path(self, slot: Int, level: Int) {
   require @is_sound(), 0 <= slot < @slots(), 0 <= level <= @top_level
