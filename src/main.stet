@@ -36,6 +36,9 @@ Pack is cli.Cli { limit as "--limit BYTES", out as "-o --out TABLE" }
 // Input that was read, but can't be used.
 data Refusal { message: Text }
 
+// No other code writes a file.
+claim never uses files except [files.read, pack]
+
 fn main() -> u8 {
   command = cli.read<Command>("platter") catch e { return cli.report(e) }
   run(command) catch e {
@@ -59,7 +62,18 @@ fn run(command: Command) {
 // Huge pages would only waste memory on a scan with fewer runs than this.
 const large_scan = 50_000
 
+// Nothing is saved but what the packer made of the whole scan, for the options that were given.
 fn pack(scan_path: Path?, table_path: Path, options: Pack) {
+  claim never uses files except [files.read, io.save]
+  claim before io.save(_, saved, _) {
+    any packer.pack(flaws, surface, limit, _) returned made {
+      saved == made.bytes
+        and limit == options.limit
+        and surface == (Platter { tracks: options.tracks, sectors: options.sectors })
+        and any read_scan(_, read_on) returned found { found == flaws and read_on == surface }
+    }
+  }
+
   if scan_path is some(path) and io.is_same_file(path, table_path) {
     fail Refusal { message: "the table would overwrite the scan" }
   }

@@ -132,6 +132,10 @@ fn Merger.cheapest(edit self) -> (Size, Merge)? {
       Price { lost: 0, saved: 0 }
     }
 
+    if price.saved > 0 and (price.lost < candidate.lost or price.saved > candidate.saved) {
+      panic("a bid was worse than its true price")
+    }
+
     if price != (Price { lost: candidate.lost, saved: candidate.saved }) {
       if price.saved > 0 { @owners[slot].reprice_best(price) } else { @owners[slot].drop_best() }
       @queue.set(slot, @owners[slot].best_bid())

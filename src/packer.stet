@@ -1,4 +1,5 @@
 // Turns a scan into a packed table that fits its limit.
+import ./layout { Price }
 import ./lookup { Lookup }
 import ./loss { good_covered, has_run }
 import ./merger { Merge, PartnerCount }
@@ -28,6 +29,11 @@ pub fn pack(bad: [Run], platter: Platter, limit: Int, partners: PartnerCount) ->
     result.lost == good_covered(packed.decode(result.bytes).shapes, bad, platter)
   }
 
+  // A table that fits is merged no further.
+  claim if succeeds and result.merges.last() is some(last) {
+    result.bytes.size + last.saved > limit
+  }
+
   // A limit is only refused if it's too small for a table of one record.
   claim if limit >= 23 { succeeds }
 
@@ -45,7 +51,12 @@ pub fn pack(bad: [Run], platter: Platter, limit: Int, partners: PartnerCount) ->
   if not covers_all(bytes, bad, platter) { panic("the merged table misses a bad sector") }
 
   lost = loss.count(shapes, bad, platter)
-  if lost != outcome.merges.sum(merge => merge.lost) { panic("a merge's loss was miscounted") }
+  saved = packed.overhead + recognized.sum(kind => kind.bytes) - bytes.size
+  if not adds_up(outcome.merges, Price { lost, saved }) { panic("a merge's price was miscounted") }
+  if outcome.merges.last() is some(last) and bytes.size + last.saved <= limit {
+    panic("the table was merged after it fit")
+  }
+
   Packing { recognized, merges: take outcome.merges, shapes, bytes, lost }
 }
 
@@ -56,9 +67,16 @@ fn smallest_table(bad: [Run]) -> Int {
   packed.overhead + if is_on_one_track { Kind.arc.bytes } else { Kind.patch.bytes }
 }
 
+// Whether the prices that the merges were chosen by come to what the table really lost and saved.
+fn adds_up(merges: [Merge], total: Price) -> Bool {
+  merges.sum(merge => merge.lost) == total.lost
+    and merges.sum(merge => Int(merge.saved)) == total.saved
+}
+
 // Reads the table back as a drive would, since a flaw that it missed would lose someone's data.
 fn covers_all(bytes: [u8], bad: [Run], platter: Platter) -> Bool {
   claim if result { has_every_flaw(packed.decode(bytes), bad, platter) }
+  claim if packed.decode(bytes) returns table { result == has_every_flaw(table, bad, platter) }
 
   table = packed.decode(bytes) catch _ { return false }
   lookup = Lookup(table)
@@ -66,7 +84,7 @@ fn covers_all(bytes: [u8], bad: [Run], platter: Platter) -> Bool {
 }
 
 fn covers_run(lookup: Lookup, run: Run) -> Bool {
-  claim if result { has_run(lookup.shapes, run, lookup.platter) }
+  claim result == has_run(lookup.shapes, run, lookup.platter)
 
   for sector in Int(run.first)..Int(run.last) + 1 {
     if not lookup.covers(Position { track: run.track, sector }) { return false }

@@ -52,6 +52,13 @@ test "the last check refuses a table that misses a sector, or can't be read" {
   expect not covers_all(bytes, runs_of([at(4, 0)]), Platter { ..wide, sectors: 101 })
 }
 
+test "the last check refuses merges whose prices are off by one" {
+  packing = pack(runs_of([at(4, 1), at(4, 40), at(4, 90)]), wide, 20, 8)
+  expect adds_up(packing.merges, Price { lost: 48, saved: 14 })
+  expect not adds_up(packing.merges, Price { lost: each(47, 49), saved: 14 })
+  expect not adds_up(packing.merges, Price { lost: 48, saved: each(13, 15) })
+}
+
 test "it makes the same merges and the same table as the plain packer" (seed: u32) {
   var rng = random.new(seed)
   is_tiny = rng.chance(0.3)
