@@ -4,7 +4,7 @@ part proofs/overlap
 import parallel
 import ./passes { Frame, Pass, Tally }
 import ./platter { Platter, Position, Track }
-import ./shape { Shape, fraction_bits, is_covered, unit }
+import ./shape { Shape, fraction_bits, is_covered, shared, shared_on, unit }
 import ./steep
 
 // It only holds scratch space.
@@ -142,6 +142,8 @@ inline fn add_passes(
 
 // How far one shape's line is ahead of the other's, going forward around the track.
 inline fn offset(shape: Shape, hull: Shape, track: Track, platter: Platter) -> Int {
+  claim result == gap(hull, shape, track).floor_mod(platter.sectors * unit)
+
   ahead = shape.line_at(track) - hull.line_at(track)
   platter.on_ring(ahead >> fraction_bits) * unit + ahead.floor_mod(unit)
 }
@@ -195,8 +197,11 @@ pub inline fn may_be_inside(shape: Shape, hull: Shape, platter: Platter) -> Bool
 
 // Returns a quick upper bound on the sectors that two shapes share.
 pub inline fn most_shared(a: Shape, b: Shape, platter: Platter) -> Int {
+  claim result >= shared(a, b, platter)
+
   top = max(a.track, b.track)
   rows = min(a.end(), b.end()) - top
+  proof shared_by_rows(a, b, platter)
   if rows <= 0 { return 0 }
 
   // Seen from a's left edge, b stays between these lines.
@@ -204,7 +209,10 @@ pub inline fn most_shared(a: Shape, b: Shape, platter: Platter) -> Int {
   begins = offset(b, a, if drift < 0 { top + rows - 1 } else { top }, platter)
   ends = begins + drift.abs() + b.width * unit
   ring = platter.sectors * unit
-  if begins >= a.width * unit and ends <= ring { return 0 }
+  if begins >= a.width * unit and ends <= ring {
+    proof never_close(a, b, top, rows, begins, platter)
+    return 0
+  }
 
   narrower = min(a.width, b.width)
   if drift == 0 { return rows * narrower }
@@ -213,5 +221,7 @@ pub inline fn most_shared(a: Shape, b: Shape, platter: Platter) -> Int {
   swept = ends - begins + a.width * unit
   passes = if swept < ring { 1 } else { swept / ring + 1 }
   rows_each = (a.width + b.width) * unit / (b.slope - a.slope).abs() + 1
+  proof seldom_close(a, b, top, rows, platter)
+  prove close_rows(a, b, top, rows, platter) <= min(rows, passes * rows_each)
   min(rows, passes * rows_each) * narrower
 }

@@ -80,6 +80,23 @@ pub spec fn is_covered(shape: Shape, position: Position, platter: Platter) -> Bo
   0 <= row < shape.height and (position.sector - start).floor_mod(platter.sectors) < shape.width
 }
 
+// The number of sectors that both cover.
+pub spec fn shared(a: Shape, b: Shape, platter: Platter) -> Int {
+  range_list(0, platter.tracks).sum(track => shared_on(a, b, track, platter))
+}
+
+pub spec fn shared_on(a: Shape, b: Shape, track: Int, platter: Platter) -> Int {
+  range_list(0, platter.sectors)
+    .count(sector => a.has(track, sector, platter) and b.has(track, sector, platter))
+}
+
+// `is_covered`, for any two numbers.
+pub spec fn Shape.has(self, track: Int, sector: Int, platter: Platter) -> Bool {
+  0 <= track < platter.tracks
+    and 0 <= sector < platter.sectors
+    and is_covered(self, Position { track, sector }, platter)
+}
+
 // Whether the hull covers every sector that it does.
 pub spec fn Shape.is_within(self, hull: Shape, platter: Platter) -> Bool {
   every position: Position {
