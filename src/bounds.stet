@@ -9,12 +9,7 @@ pub data Bounds { top: i32, bottom: i32, left: i32, right: i32 }
 pub const nowhere = Bounds { top: i32.max_value(), bottom: 0, left: i32.max_value(), right: 0 }
 
 pub inline fn around(shape: Shape, platter: Platter) -> Bounds {
-  claim 0 <= result.left < platter.sectors and result.bottom > 0
-  claim every position: Position {
-    if position.sector < platter.sectors and is_covered(shape, position, platter) {
-      result.has(position, platter)
-    }
-  }
+  claim result.is_box_of(shape, platter)
 
   shadow = shape.shadow(platter)
   Bounds {
@@ -28,6 +23,26 @@ pub inline fn around(shape: Shape, platter: Platter) -> Bounds {
 pub spec fn Bounds.has(self, position: Position, platter: Platter) -> Bool {
   @top <= position.track < @bottom
     and (@left <= position.sector < @right or @left <= position.sector + platter.sectors < @right)
+}
+
+// Whether it has all of the shape, and is no larger than it has to be unless it goes all around.
+pub spec fn Bounds.is_box_of(self, shape: Shape, platter: Platter) -> Bool {
+  (at_first, at_last) = (
+    shape.unwrapped_start(shape.track),
+    (shape.origin + (shape.height - 1) * shape.slope).floor_div(unit),
+  )
+  is_snug = @left == min(at_first, at_last).floor_mod(platter.sectors)
+    and @right - @left == shape.width + (at_last - at_first).abs()
+  shape.is_on(platter)
+    and @top == shape.track
+    and @bottom == shape.end()
+    and 0 <= @left < platter.sectors
+    and (is_snug or @right - @left == platter.sectors)
+    and every position: Position {
+      if position.sector < platter.sectors and is_covered(shape, position, platter) {
+        @has(position, platter)
+      }
+    }
 }
 
 pub spec fn Bounds.encloses(self, other: Bounds) -> Bool {
@@ -47,6 +62,14 @@ pub fn Bounds.union(self, other: Bounds) -> Bounds {
 
 // Whether the shape may cover a sector in the box. It's exact for all but steep streaks.
 pub inline fn Bounds.meets(self, shape: Shape, platter: Platter) -> Bool {
+  claim every position: Position {
+    if position.sector < platter.sectors
+        and @has(position, platter)
+        and is_covered(shape, position, platter) {
+      result
+    }
+  }
+
   first = max(shape.track, @top)
   last = min(shape.end(), @bottom) - 1
   first <= last and @sectors_from(shape.sweep(first, last, platter), platter) == 0

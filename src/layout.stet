@@ -17,6 +17,9 @@ pub type Layout {
   claim @tree.is_sound() and @tree.slots() == max(@slots.size, 1)
   claim @bytes == range_list(0, @slots.size).sum(slot => bytes_in(@slots, @tree, slot))
   claim @count == range_list(0, @slots.size).sum(slot => Int(bytes_in(@slots, @tree, slot) > 0))
+  claim every slot, each in @slots {
+    @tree.leaf(slot).bottom <= 0 or @tree.leaf(slot).is_box_of(each.shape(), @platter)
+  }
 
 spec fn bytes_in(slots: [Compact], tree: Tree, slot: Int) -> Int {
   if slots.get(slot) is some(each) and tree.leaf(slot).bottom > 0 {

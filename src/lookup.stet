@@ -20,7 +20,7 @@ pub type Lookup {
   claim @grid.has_crowded(@in_slots, @shapes, @platter)
   claim @tree.is_sound() and @tree.slots() >= @in_slots.size
   claim every slot, index in @in_slots {
-    index < @shapes.size and is_boxed(@shapes[index], @tree.leaf(slot), @platter)
+    index < @shapes.size and @tree.leaf(slot).is_box_of(@shapes[index], @platter)
   }
 
 pub fn Lookup.new(table: Table) -> Lookup {

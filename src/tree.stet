@@ -277,30 +277,38 @@ pub spec fn is_among(found: [u32], slot: Int) -> Bool {
 
 // Replaces `found` with the slots whose boxes share a sector with this one.
 pub simd fn Tree.find_in_box(self, box: Bounds, platter: Platter, edit found: List<u32>) {
+  claim every slot in found { touches(@leaf(slot), box, platter.sectors) }
   claim every slot in 0..@slots() {
     if @is_sound() and touches(@leaf(slot), box, platter.sectors) { is_among(found, slot) }
   }
 
-  @find(box, platter, edit found, (_, _) => true)
+  @find(box, none, platter, edit found)
 }
 
 // Replaces `found` with the slots whose boxes the shape meets, and maybe some others close by.
 pub simd fn Tree.find_near(self, shape: Shape, platter: Platter, edit found: List<u32>) {
+  claim every slot in 0..@slots() {
+    every position: Position {
+      if @is_sound()
+          and position.sector < platter.sectors
+          and @leaf(slot).has(position, platter)
+          and is_covered(shape, position, platter) {
+        is_among(found, slot)
+      }
+    }
+  }
+
   box = bounds.around(shape, platter)
   is_box_tight = box.right - box.left < shape.width + 64
-  @find(box, platter, edit found, (block, k) => is_box_tight or block.box(k).meets(shape, platter))
+  @find(box, if is_box_tight { none } else { shape }, platter, edit found)
 }
 
+// Given a shape, it skips the boxes that the shape doesn't meet.
 // `found` has each level's nodes in turn, and all but the last are then removed.
-inline fn Tree.find(
-  self,
-  box: Bounds,
-  platter: Platter,
-  edit found: List<u32>,
-  is_wanted: fn(Block, Size) -> Bool,
-) {
+inline fn Tree.find(self, box: Bounds, shape: Shape?, platter: Platter, edit found: List<u32>) {
+  claim every slot in found { touches(@leaf(slot), box, platter.sectors) }
   claim every slot in 0..@slots() {
-    if @is_sought(slot, box, platter, is_wanted) { is_among(found, slot) }
+    if @is_sought(slot, box, shape, platter) { is_among(found, slot) }
   }
 
   found.clear()
@@ -314,8 +322,10 @@ inline fn Tree.find(
   var done = 0
   for level in reverse 0..@top_level + 1 {
     invariant 0 <= done <= found.size
+    invariant level > 0
+      or every slot in found[done..] { touches(@leaf(slot), box, platter.sectors) }
     invariant every slot in 0..@slots() {
-      if @is_sought(slot, box, platter, is_wanted) { is_among(found[done..], @number(slot, level)) }
+      if @is_sought(slot, box, shape, platter) { is_among(found[done..], @number(slot, level)) }
     }
 
     parents = found.size
@@ -323,8 +333,10 @@ inline fn Tree.find(
     spec queued = found
     for index in done..parents {
       invariant parents <= found.size and found[..parents] == queued
+      invariant level > 0
+        or every slot in found[parents..] { touches(@leaf(slot), box, platter.sectors) }
       invariant every slot in 0..@slots() {
-        if @is_sought(slot, box, platter, is_wanted)
+        if @is_sought(slot, box, shape, platter)
             and is_among(queued[done..index], @number(slot, level + 1)) {
           is_among(found[parents..], @number(slot, level))
         }
@@ -336,26 +348,34 @@ inline fn Tree.find(
       var hits = block.meeting(box, i32(platter.sectors))
       while hits != 0 {
         invariant before.size <= found.size and found[..before.size] == before and hits < 1 << lanes
+        invariant level > 0
+          or every slot in found[parents..] { touches(@leaf(slot), box, platter.sectors) }
         invariant every k in 0..lanes {
-          if touches(block.box(k), box, platter.sectors) and is_wanted(block, k) {
+          not has_bit(hits, k) or touches(block.box(k), box, platter.sectors)
+        }
+
+        invariant every k in 0..lanes {
+          if touches(block.box(k), box, platter.sectors)
+              and is_needed(block.box(k), shape, platter) {
             has_bit(hits, k) or is_among(found[parents..], parent * lanes + k - first)
           }
         }
 
         k = masks.first_set_bit(hits)
-        if is_wanted(block, k) { found.push(u32(parent * lanes + k - first)) }
+        if is_wanted(block.box(k), shape, platter) { found.push(u32(parent * lanes + k - first)) }
         hits = masks.clear_first_set_bit(hits)
       }
 
       prove every slot in 0..@slots() {
-        if @is_sought(slot, box, platter, is_wanted) and @number(slot, level + 1) == parent {
+        if @is_sought(slot, box, shape, platter) and @number(slot, level + 1) == parent {
           is_among(found[parents..], @number(slot, level))
         }
       } by {
         @has_path(slot, level)
         spec k = above(slot + @first, level) % lanes
         prove block.box(k).encloses(@leaf(slot))
-        prove touches(block.box(k), box, platter.sectors) and is_wanted(block, k)
+        prove touches(block.box(k), box, platter.sectors)
+          and is_needed(block.box(k), shape, platter)
       }
     }
 
@@ -363,6 +383,12 @@ inline fn Tree.find(
   }
 
   found.remove_range(0, done)
+}
+
+inline fn is_wanted(box: Bounds, shape: Shape?, platter: Platter) -> Bool {
+  claim if is_needed(box, shape, platter) { result }
+
+  box.meets(shape else return true, platter)
 }
 
 pub data Neighbor { slot: Size, distance: Int }

@@ -40,9 +40,3 @@ spec fn Grid.has_crowded(self, indexes: [u32], shapes: [Shape], platter: Platter
     }
   }
 }
-
-spec fn is_boxed(shape: Shape, box: Bounds, platter: Platter) -> Bool {
-  every position: Position {
-    if has(shape, position, platter) { box.has(position, platter) }
-  }
-}

@@ -138,17 +138,18 @@ spec fn Tree.number(self, slot: Int, level: Int) -> Int {
   if level == 0 { slot } else { above(slot + @first, level) }
 }
 
-// Whether a search has to find this slot.
-spec fn Tree.is_sought(
-  self,
-  slot: Int,
-  box: Bounds,
-  platter: Platter,
-  is_wanted: fn(Block, Size) -> Bool,
-) -> Bool {
-  @is_sound() and touches(@leaf(slot), box, platter.sectors) and every block: Block {
-    every k in 0..lanes {
-      not block.box(k).encloses(@leaf(slot)) or is_wanted(block, k)
-    }
+spec fn is_needed(box: Bounds, shape: Shape?, platter: Platter) -> Bool {
+  sought = shape else return true
+  any position: Position {
+    position.sector < platter.sectors
+      and box.has(position, platter)
+      and is_covered(sought, position, platter)
   }
+}
+
+// Whether a search has to find this slot.
+spec fn Tree.is_sought(self, slot: Int, box: Bounds, shape: Shape?, platter: Platter) -> Bool {
+  @is_sound()
+    and touches(@leaf(slot), box, platter.sectors)
+    and is_needed(@leaf(slot), shape, platter)
 }
