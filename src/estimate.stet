@@ -2,11 +2,14 @@
 //
 // They're part of the answer: a bid decides when a candidate whose partner has gone is dropped, and
 // that decides which of two equal candidates comes first. So tighter ones would change the tables.
+part proofs/estimate
+
 import ./bounds { Bounds }
 import ./layout { Layout, Price }
 import ./overlap
-import ./platter { Platter }
-import ./shape { Shape, fraction_bits, unit }
+import ./platter { Platter, Position }
+import ./shape { Shape, fraction_bits, shared, shares_at_most_its_area, unit }
+import ./tree { is_among }
 
 pub const lanes = 16
 
@@ -37,8 +40,15 @@ data Total { covered: Int = 0, bytes: Int = 0 }
 data Totals { covered: [Int; lanes] = [0; lanes], bytes: [Int; lanes] = [0; lanes] }
 
 inline fn total_of(hull: Shape, slot: Size, layout: Layout) -> Total {
+  claim if hull.is_on(layout.platter) {
+    result.covered >= layout.shared_with(hull, slot)
+      and result.bytes >= layout.bytes_within(hull, slot)
+  }
+
+  proof layout.counts_if_met(hull, slot)
   if not layout.tree.box(slot).meets(hull, layout.platter) { return Total {} }
   shape = layout.shape(slot)
+  proof shares_at_most_its_area(hull, shape, layout.platter)
   if overlap.may_be_inside(shape, hull, layout.platter) {
     Total { covered: shape.area(), bytes: shape.bytes() }
   } else {
@@ -47,13 +57,21 @@ inline fn total_of(hull: Shape, slot: Size, layout: Layout) -> Total {
 }
 
 fn add_up_alone(hull: Shape, layout: Layout, edit near: List<u32>) -> Total {
+  require hull.is_on(layout.platter)
+  claim is_enough(result.covered, result.bytes, hull, layout)
+
   var sum = Total {}
   layout.tree.find_near(hull, layout.platter, edit near)
-  for slot in near {
+  proof none_is_counted(hull, layout)
+  for index, slot in near {
+    invariant has_counted(near[..index], sum.covered, sum.bytes, hull, layout)
+
     total = total_of(hull, slot, layout)
+    proof counts_one_more(near, index, hull, layout)
     sum = Total { covered: sum.covered + total.covered, bytes: sum.bytes + total.bytes }
   }
 
+  proof all_are_counted(near, hull, layout)
   sum
 }
 

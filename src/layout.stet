@@ -1,9 +1,11 @@
 // The shapes of a table while it's being merged, and what a change to them would cost.
+part proofs/layout
+
 import ./bounds
 import ./hull
 import ./overlap { Counter }
-import ./platter { Platter }
-import ./shape { Compact, Shape }
+import ./platter { Platter, Position }
+import ./shape { Compact, Shape, shared, shared_on }
 import ./tree { Search, Tree }
 
 // A shape keeps its slot until it's replaced. An empty slot's box is `nowhere`.
@@ -34,6 +36,32 @@ pub spec fn record_bytes(shapes: [Compact]) -> Int { shapes.sum(each => each.sha
 // `lost` counts sectors that no shape covers yet. Every bad sector is covered, so those are all
 // good.
 pub data Price { lost: Int, saved: Int }
+
+pub spec fn Layout.slot_count(self) -> Int { @slots.size }
+
+pub spec fn Layout.shape_in(self, slot: Int) -> Shape? {
+  if @slots.get(slot) is some(each) and @tree.leaf(slot).bottom > 0 { each.shape() } else { none }
+}
+
+// What a merge into this hull would truly lose: its sectors that no shape covers.
+pub spec fn Layout.lost_by(self, hull: Shape) -> Int { @uncovered(hull, @slots.size) }
+
+// And save: the records of the shapes that it wholly covers, less its own.
+pub spec fn Layout.saved_by(self, hull: Shape) -> Int {
+  range_list(0, @slots.size).sum(slot => @bytes_within(hull, slot)) - hull.bytes()
+}
+
+pub spec fn Layout.bytes_within(self, hull: Shape, slot: Int) -> Int {
+  claim result >= 0
+
+  if @shape_in(slot) is some(shape) and shape.is_within(hull, @platter) { shape.bytes() } else { 0 }
+}
+
+pub spec fn Layout.shared_with(self, hull: Shape, slot: Int) -> Int {
+  claim result >= 0
+
+  if @shape_in(slot) is some(shape) { shared(hull, shape, @platter) } else { 0 }
+}
 
 pub fn Layout.new(take shapes: List<Compact>, platter: Platter) -> Layout {
   bounds.arrange(edit shapes)

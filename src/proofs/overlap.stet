@@ -78,23 +78,6 @@ proof fn division_is(top: Int, bottom: Int, quotient: Int) {
   claim top.floor_div(bottom) == quotient and top.floor_mod(bottom) == top - quotient * bottom
 }
 
-proof fn at_most_its_width(a: Shape, track: Int, platter: Platter) {
-  claim range_list(0, platter.sectors).count(sector => a.has(track, sector, platter)) <= a.width
-
-  n = platter.sectors
-  start = (a.origin + (track - a.track) * a.slope).floor_div(unit).floor_mod(n)
-  prove every sector in 0..n {
-    not a.has(track, sector, platter)
-      or start <= sector < start + a.width
-      or sector < start + a.width - n
-  }
-
-  prove every end in 0..=n {
-    range_list(0, end).count(sector => a.has(track, sector, platter))
-      <= max(0, min(end, start + a.width) - start) + max(0, min(end, start + a.width - n))
-  }
-}
-
 proof fn shared_by_row(a: Shape, b: Shape, track: Int, platter: Platter) {
   claim shared_on(a, b, track, platter)
     <= if max(a.track, b.track) <= track < min(a.end(), b.end())
@@ -104,8 +87,8 @@ proof fn shared_by_row(a: Shape, b: Shape, track: Int, platter: Platter) {
           0
         }
 
-  at_most_its_width(a, track, platter)
-  at_most_its_width(b, track, platter)
+  a.has_its_width(track, platter)
+  b.has_its_width(track, platter)
   prove shared_on(a, b, track, platter)
     <= range_list(0, platter.sectors).count(sector => a.has(track, sector, platter))
   prove shared_on(a, b, track, platter)
