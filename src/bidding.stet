@@ -12,6 +12,11 @@ pub data Candidate { hull: Compact, lost: Loss, saved: u32 where it > 0, partner
 
 pub inline fn Candidate.bid(self) -> Bid { Bid { lost: @lost, saved: @saved, area: @hull.area() } }
 
+// Whether its bid is no worse than its true price.
+pub spec fn Candidate.is_hopeful(self, layout: Layout) -> Bool {
+  @lost <= layout.lost_by(@hull.shape()) and @saved >= layout.saved_by(@hull.shape())
+}
+
 // `made_by` is the number of the merge that made the slot's shape, or 0 if no merge of this round
 // did. `best` is the first of the candidates that none beats.
 pub type Owner {
@@ -164,14 +169,20 @@ pub fn Bidder.candidates(
   slot: Size,
   partners: [u32],
 ) -> List<Candidate> {
+  claim every each in result { each.is_hopeful(layout) }
+
   @list_hulls(layout, slot, partners)
   @found.clear()
   for first in 0..@hulls.size by estimate.lanes {
+    invariant every each in @found { each.is_hopeful(layout) }
+
     estimate.each_price(
       @hulls[first..].first_items(estimate.lanes),
       layout,
       edit @near,
       (k, price) => {
+        invariant every each in @found { each.is_hopeful(layout) }
+
         // No merge makes another save more, so a hull that saves nothing now can be forgotten.
         if price.saved <= 0 { return }
         (hull, partner) = (@hulls[first + k].compact(), @partners[first + k])

@@ -2,12 +2,12 @@
 //
 // They're part of the answer: a bid decides when a candidate whose partner has gone is dropped, and
 // that decides which of two equal candidates comes first. So tighter ones would change the tables.
-part proofs/estimate
+part proofs/estimate, proofs/lanes
 
 import ./bounds { Bounds }
 import ./layout { Layout, Price }
 import ./overlap
-import ./platter { Platter, Position }
+import ./platter { Platter, Position, Track }
 import ./shape { Shape, fraction_bits, shared, shares_at_most_its_area, unit }
 import ./tree { is_among }
 
@@ -82,14 +82,24 @@ data Window { middle: Int, radius: Int, platter: Platter }
 // A shape in a window. `line` is where its line would cross track 0, and only has its low bits.
 data Placed { top: i32, bottom: i32, left: i32, right: i32, line: i32, slope: i32, width: i32 }
 
+const widest = 4000      // radius, so that the gap between two lines fits in 32 bits
 const tallest = 1 << 16  // so that an area fits in 32 bits
 
 inline fn Window.place(self, shape: Shape, box: Bounds) -> Placed? {
+  proved require @is_small() and box.is_box_of(shape, @platter)
+  claim if result is some(placed) {
+    placed.stands_for(shape, self)
+      and placed.is_in(placed.box())
+      and -@radius <= placed.left
+      and placed.right <= @radius
+  }
+
   left = @platter.shorter_way(box.left - @middle)
   right = left + box.right - box.left
   if (left < -@radius) | (right > @radius) | (shape.height > tallest) { return none }
   start = left + Int(shape.slope < 0) * (right - left - shape.width)
-  Placed {
+  proof is_placed_at(self, shape, box, left, start)
+  placed = Placed {
     top: box.top,
     bottom: box.bottom,
     left: i32(left),
@@ -98,6 +108,13 @@ inline fn Window.place(self, shape: Shape, box: Bounds) -> Placed? {
     slope: i32(shape.slope),
     width: i32(shape.width),
   }
+
+  prove placed.origin() == start * unit + shape.origin % unit
+  placed
+}
+
+inline fn Placed.box(self) -> Bounds {
+  Bounds { top: @top, bottom: @bottom, left: @left, right: @right }
 }
 
 // A Placed hull in each lane.
@@ -109,6 +126,29 @@ data Hulls {
   width: [i32; lanes] = [0; lanes],
 }
 
+inline fn Hulls.put(edit self, k: Size, hull: Placed) {
+  claim every each in 0..lanes {
+    @lane(each)
+      == if each == k { Placed { ..hull, left: 0, right: 0 } } else { (old self).lane(each) }
+  }
+
+  (@top[k], @bottom[k]) = (hull.top, hull.bottom)
+  (@line[k], @slope[k], @width[k]) = (hull.line, hull.slope, hull.width)
+}
+
+// It has no `left` or `right`.
+inline fn Hulls.lane(self, k: Size) -> Placed {
+  Placed {
+    top: @top[k],
+    bottom: @bottom[k],
+    left: 0,
+    right: 0,
+    line: @line[k],
+    slope: @slope[k],
+    width: @width[k],
+  }
+}
+
 // Searches once for all of the hulls. Returns false if they're too large or too far apart for that.
 simd fn add_up_together(
   hulls: [Shape],
@@ -117,94 +157,253 @@ simd fn add_up_together(
   edit totals: Totals,
 ) -> Bool {
   require 0 < hulls.size <= lanes
+  proved require totals == Totals {}
+  claim if result {
+    every k, hull in hulls { is_enough(totals.covered[k], totals.bytes[k], hull, layout) }
+  }
 
   platter = layout.platter
   window = Window {
     middle: hulls[0].origin >> fraction_bits,
-    radius: min(platter.sectors / 4 - 2, 4000),
+    radius: min(platter.sectors / 4 - 2, widest),
     platter,
   }
 
   var placed = Hulls {}, around = Bounds { ..bounds.nowhere, right: i32.min_value() }, box_areas = 0
   for k, hull in hulls {
+    invariant around.top >= 0 and -window.radius <= around.left and around.right <= window.radius
+    invariant every done in 0..k {
+      placed.lane(done).stands_for(hulls[done], window) and placed.lane(done).is_in(around)
+    }
+
     each = window.place(hull, bounds.around(hull, platter)) else return false
-    (placed.top[k], placed.bottom[k]) = (each.top, each.bottom)
-    (placed.line[k], placed.slope[k], placed.width[k]) = (each.line, each.slope, each.width)
-    box = Bounds { top: each.top, bottom: each.bottom, left: each.left, right: each.right }
-    around = around.union(box)
-    box_areas += box.area()
+    placed.put(k, each)
+    around = around.union(each.box())
+    box_areas += each.box().area()
   }
 
   if around.area() > 4 * box_areas + 1000 { return false }
   left = i32(platter.on_ring(window.middle + around.left))
-  layout.tree.find_in_box(
-    Bounds { ..around, left, right: left + around.right - around.left },
-    platter,
-    edit near,
-  )
-  for slot in near {
-    shape = layout.shape(slot)
-    if window.place(shape, layout.tree.box(slot)) is some(each) {
-      totals.add(placed, each, i32(shape.bytes()))
-      continue
+  box = Bounds { ..around, left, right: left + around.right - around.left }
+  layout.tree.find_in_box(box, platter, edit near)
+  prove every k, hull in hulls {
+    every position: Position {
+      not hull.has(position.track, position.sector, platter) or box.has(position, platter)
+    }
+  } by {
+    if hull.has(position.track, position.sector, platter) {
+      placed.lane(k).is_on_ring(hull, window, around, box, position)
+    }
+  }
+
+  prove every hull in hulls { has_counted([], 0, 0, hull, layout) } by {
+    none_is_counted(hull, layout)
+  }
+
+  for index, slot in near {
+    invariant every k, hull in hulls {
+      has_counted(near[..index], totals.covered[k], totals.bytes[k], hull, layout)
     }
 
-    for k, hull in hulls {
-      total = total_of(hull, slot, layout)
-      totals.covered[k] += total.covered
-      totals.bytes[k] += total.bytes
+    totals.add_slot(slot, hulls, placed, window, layout)
+    prove every k, hull in hulls {
+      has_counted(near[..index + 1], totals.covered[k], totals.bytes[k], hull, layout)
+    } by {
+      counts_one_more(near, index, hull, layout)
     }
+  }
+
+  prove every k, hull in hulls { is_enough(totals.covered[k], totals.bytes[k], hull, layout) } by {
+    prove placed.lane(k).stands_for(hull, window)
+    all_are_counted(near, hull, layout)
   }
 
   true
 }
 
-// This is `total_of` in each lane. A line's low bits are all of it on any track that both are on,
-// and the lanes that have no such track aren't used.
+inline fn Totals.add_slot(
+  edit self,
+  slot: Size,
+  hulls: [Shape],
+  placed: Hulls,
+  window: Window,
+  layout: Layout,
+) {
+  proved require hulls.size <= lanes
+    and window.is_small()
+    and window.platter == layout.platter
+    and layout.tree.leaf(slot).bottom > 0
+  proved require every k, hull in hulls { placed.lane(k).stands_for(hull, window) }
+  claim every k, hull in hulls { @has_added(old self, k, hull, slot, layout) }
+
+  shape = layout.shape(slot)
+  if window.place(shape, layout.tree.box(slot)) is some(each) {
+    @add(placed, each, i32(shape.bytes()))
+    prove every k, hull in hulls { @has_added(old self, k, hull, slot, layout) } by {
+      Pair { hull, shape, placed_hull: placed.lane(k), placed_shape: each, window }.is_counted(
+        @covered[k] - (old @covered)[k],
+        @bytes[k] - (old @bytes)[k],
+        layout,
+        slot,
+      )
+    }
+
+    return
+  }
+
+  for k, hull in hulls {
+    invariant every done in 0..k { @has_added(old self, done, hulls[done], slot, layout) }
+    invariant every later in k..lanes {
+      @covered[later] == (old @covered)[later] and @bytes[later] == (old @bytes)[later]
+    }
+
+    total = total_of(hull, slot, layout)
+    @covered[k] += total.covered
+    @bytes[k] += total.bytes
+  }
+}
+
 inline fn Totals.add(edit self, hulls: Hulls, shape: Placed, shape_bytes: i32) {
+  claim every k in 0..lanes {
+    covers_overlap(
+      @covered[k] - (old @covered)[k],
+      @bytes[k] - (old @bytes)[k],
+      hulls.lane(k),
+      shape,
+      shape_bytes,
+    )
+  }
+
   var covered = [i32(0); lanes], bytes = [i32(0); lanes]
-  height = shape.bottom - shape.top
-  area = height * shape.width
   for k in 0..lanes {
-    first = max(hulls.top[k], shape.top)
-    last = min(hulls.bottom[k], shape.bottom) -% 1
-    rows = last -% first +% 1
-    width = hulls.width[k]
-    hull_first = hulls.line[k] +% first *% hulls.slope[k]
-    hull_last = hulls.line[k] +% last *% hulls.slope[k]
-    shape_first = shape.line +% first *% shape.slope
-    shape_last = shape.line +% last *% shape.slope
+    invariant every done in 0..k {
+      covers_overlap(covered[done], bytes[done], hulls.lane(done), shape, shape_bytes)
+    }
 
-    meets = (rows > 0)
-      & (min(hull_first, hull_last) >> fraction_bits < shape.right)
-      & ((max(hull_first, hull_last) >> fraction_bits) +% width > shape.left)
-
-    ahead_first = (shape_first >> fraction_bits) -% (hull_first >> fraction_bits)
-    ahead_last = (shape_last >> fraction_bits) -% (hull_last >> fraction_bits)
-    may_be_inside = (rows == height)
-      & (min(ahead_first, ahead_last) >= 0)
-      & (max(ahead_first, ahead_last) +% shape.width <= width)
-
-    begins = min(shape_first -% hull_first, shape_last -% hull_last)
-    ends =
-      max(shape_first -% hull_first, shape_last -% hull_last) +% (shape.width <<% fraction_bits)
-    may_share = meets & (begins < width <<% fraction_bits) & (ends > 0)
-    closing = max(shape.slope -% hulls.slope[k], hulls.slope[k] -% shape.slope)
-    rows_passing = quotient_up_to((width +% shape.width) <<% fraction_bits, closing) +% 1
-    shared = if may_share { min(rows, rows_passing) *% min(width, shape.width) } else { 0 }
-
-    covered[k] = if may_be_inside { area } else { shared }
-    bytes[k] = if may_be_inside { shape_bytes } else { 0 }
+    (covered[k], bytes[k]) = total_in_lane(hulls.lane(k), shape, shape_bytes)
   }
 
   for k in 0..lanes { @covered[k] += covered[k] }
   for k in 0..lanes { @bytes[k] += bytes[k] }
 }
 
+// This is `total_of`, without a branch. A line's low bits are all of it on any track that both are
+// on, and the result doesn't depend on them if there's no such track.
+inline fn total_in_lane(hull: Placed, shape: Placed, shape_bytes: i32) -> (i32, i32) {
+  claim covers_overlap(result.0, result.1, hull, shape, shape_bytes)
+
+  height = shape.bottom - shape.top
+  area = height * shape.width
+  first = max(hull.top, shape.top)
+  last = min(hull.bottom, shape.bottom) -% 1
+  rows = last -% first +% 1
+  width = hull.width
+  hull_first = hull.low_bits_at(first)
+  hull_last = hull.low_bits_at(last)
+  shape_first = shape.low_bits_at(first)
+  shape_last = shape.low_bits_at(last)
+
+  spec is_valid = hull.is_flat(widest) and shape.is_flat(widest) and shape.is_in(shape.box())
+  spec is_shared = is_valid and rows > 0
+  prove if is_valid {
+    rows == min(hull.bottom, shape.bottom) - first and last == first + rows - 1
+  }
+
+  prove if is_shared {
+    hull_first == hull.line_at(first)
+      and hull_last == hull.line_at(last)
+      and shape_first == shape.line_at(first)
+      and shape_last == shape.line_at(last)
+      and hull.fits_at(first, widest)
+      and hull.fits_at(last, widest)
+      and shape.fits_at(first, widest)
+      and shape.fits_at(last, widest)
+  } by {
+    hull.fits_between(first, widest)
+    hull.fits_between(last, widest)
+    shape.fits_between(first, widest)
+    shape.fits_between(last, widest)
+  }
+
+  meets = (rows > 0)
+    & (min(hull_first, hull_last) >> fraction_bits < shape.right)
+    & ((max(hull_first, hull_last) >> fraction_bits) +% width > shape.left)
+
+  ahead_first = (shape_first >> fraction_bits) -% (hull_first >> fraction_bits)
+  ahead_last = (shape_last >> fraction_bits) -% (hull_last >> fraction_bits)
+  may_be_inside = (rows == height)
+    & (min(ahead_first, ahead_last) >= 0)
+    & (max(ahead_first, ahead_last) +% shape.width <= width)
+  prove if is_valid and has_ends_inside(hull, shape) { may_be_inside }
+
+  begins = min(shape_first -% hull_first, shape_last -% hull_last)
+  ends = max(shape_first -% hull_first, shape_last -% hull_last) +% (shape.width <<% fraction_bits)
+  may_share = meets & (begins < width <<% fraction_bits) & (ends > 0)
+  prove every track: Int {
+    if is_valid and overlap_on(hull, shape, track) { may_share }
+  } by {
+    hull.is_between(first, track, last)
+    shape.is_between(shape.top, track, shape.bottom - 1)
+    gap_is_between(hull, shape, first, track, last)
+  }
+
+  closing = max(shape.slope -% hull.slope, hull.slope -% shape.slope)
+  window = (width +% shape.width) <<% fraction_bits
+  prove if is_valid {
+    closing == (shape.slope - hull.slope).abs() and window == (width + shape.width) * unit
+  } by {
+    hull.is_gentle(widest)
+    shape.is_gentle(widest)
+  }
+
+  rows_passing = quotient_up_to(window, closing) +% 1
+  rows_shared = min(rows, rows_passing)
+  prove if is_shared { 0 <= passing_rows(hull, shape) <= rows_shared <= tallest }
+  prove if is_shared {
+    0 <= rows_shared * min(width, shape.width) <= tallest * 2 * widest
+  }
+
+  most = rows_shared *% min(width, shape.width)
+  prove if is_shared {
+    most == rows_shared * min(width, shape.width)
+      and most >= passing_rows(hull, shape) * min(width, shape.width)
+  }
+
+  partly = if may_share { most } else { 0 }
+  (if may_be_inside { area } else { partly }, if may_be_inside { shape_bytes } else { 0 })
+}
+
+inline fn Placed.low_bits_at(self, track: i32) -> i32 {
+  claim result == i32.wrap(@line_at(track))
+
+  @line +% track *% @slope
+}
+
 // Divides, or returns at least `tallest - 1` if the answer would be that much. Vectors only divide
 // floats, whose quotient is within 1 of the true one.
 inline fn quotient_up_to(top: i32, bottom: i32) -> i32 {
+  claim if 0 < top < 1 << 30 and bottom >= 0 {
+    (if bottom == 0 { tallest - 1 } else { min(top / bottom, tallest - 1) })
+      <= result
+      <= tallest + 1
+  }
+
   near = i32((F32(top) / F32(bottom)).to_int_clamped(0, tallest))
+  spec ratio = F32(top) / F32(bottom)
+  prove if top > 0 and bottom == 0 { ratio > 70_000.0 }
+  prove if top > 0 and bottom == 0 { near == tallest }
+  prove if top > 0 and bottom > 0 { F64(ratio) >= F64(top) / F64(bottom) * 0.999_999 }
+  spec whole = min(top / max(bottom, 1), tallest)
+  prove if top > 0 and bottom > 0 { whole * bottom <= top }
+  prove if top > 0 and bottom > 0 { F64(top) / F64(bottom) >= F64(whole) - 0.01 }
+  prove if top > 0 and bottom > 0 { F64(ratio) >= F64(whole) - 0.5 }
+  prove if top > 0 and bottom > 0 and whole > 0 { F64(ratio) >= F64(whole - 1) }
+  prove if top > 0 and bottom > 0 and whole > 0 { near >= whole - 1 } by {
+    truncates_no_lower(ratio, whole - 1)
+  }
+
+  prove if top > 0 and bottom > 0 and near <= top / bottom { 0 <= near * bottom <= top }
+  prove if top > 0 and bottom > 0 and near < top / bottom { near * bottom + bottom <= top }
   rest = top -% near *% bottom
   near +% (if rest >= bottom { 1 } else { 0 }) -% (if rest < 0 { 1 } else { 0 })
 }

@@ -75,3 +75,17 @@ proof fn all_are_counted(near: [u32], hull: Shape, layout: Layout) {
   prove bytes_of(near, hull, layout)
     == range_list(0, layout.slot_count()).sum(slot => layout.bytes_within(hull, slot))
 }
+
+// Whether a hull's lane has grown by at least what one slot takes off its true price.
+spec fn Totals.has_added(
+  self,
+  before: Totals,
+  k: Int,
+  hull: Shape,
+  slot: Int,
+  layout: Layout,
+) -> Bool {
+  0 <= k < lanes
+    and @covered[k] >= before.covered[k] + layout.shared_with(hull, slot)
+    and @bytes[k] >= before.bytes[k] + layout.bytes_within(hull, slot)
+}

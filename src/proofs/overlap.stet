@@ -1,13 +1,13 @@
 // Why the quick tests never rule out too much.
 part of overlap
 
-spec fn is_inside_on(shape: Shape, hull: Shape, track: Track, platter: Platter) -> Bool {
+pub spec fn is_inside_on(shape: Shape, hull: Shape, track: Track, platter: Platter) -> Bool {
   ahead = (shape.unwrapped_start(track) - hull.unwrapped_start(track)).floor_mod(platter.sectors)
   hull.track <= track < hull.end()
     and (hull.width == platter.sectors or ahead + shape.width <= hull.width)
 }
 
-proof fn row_is_inside(shape: Shape, hull: Shape, track: Track, platter: Platter) {
+pub proof fn row_is_inside(shape: Shape, hull: Shape, track: Track, platter: Platter) {
   require shape.is_on(platter),
     hull.is_on(platter),
     shape.is_within(hull, platter),
@@ -259,4 +259,19 @@ proof fn seldom_close(a: Shape, b: Shape, top: Int, rows: Int, platter: Platter)
   prove min(window, last.floor_mod(ring)) / step <= window / step
   prove most_hits(start, last, step, window, ring) <= passes * (window / step + 1)
   prove passes <= (step * (rows - 1) + window) / ring + 1
+}
+
+pub proof fn shared_in_one_pass(a: Shape, b: Shape, platter: Platter) {
+  spec rows = min(a.end(), b.end()) - max(a.track, b.track)
+  spec step = (b.slope - a.slope).abs()
+  spec window = (a.width + b.width) * unit
+
+  require rows > 0, step * (rows - 1) + window < platter.sectors * unit
+
+  spec passing = if step == 0 { rows } else { min(rows, window / step + 1) }
+  claim shared(a, b, platter) <= passing * min(a.width, b.width)
+
+  shared_by_rows(a, b, platter)
+  if step > 0 { seldom_close(a, b, max(a.track, b.track), rows, platter) }
+  prove close_rows(a, b, max(a.track, b.track), rows, platter) <= passing
 }
