@@ -1,6 +1,9 @@
 // The corners of a shape's convex outline. A streak's edges are staircases, but however long they
 // are, only a few of their steps stick out, and a band that holds those holds the whole streak.
+part proofs/outline
+
 import ./shape { Shape, Slope, fraction_bits, unit }
+import ./staircase { RecordLows }
 
 // `sector` is unwrapped, so it may be outside the ring.
 pub data Corner { track: i32, sector: Int where -(1 << 40) < it < 1 << 40 }
@@ -8,12 +11,28 @@ pub data Corner { track: i32, sector: Int where -(1 << 40) < it < 1 << 40 }
 // Where a line with this slope through the corner would cross track 0, in the units of a slope.
 pub inline fn Corner.place(self, slope: Slope) -> Int { @sector * unit - @track * slope }
 
+// Whether the shape is wholly between two lines with this slope, whose places are `left` and
+// `right`.
+pub spec fn is_between(shape: Shape, slope: Int, left: Int, right: Int) -> Bool {
+  every track in shape.track..shape.end() {
+    left <= place_of(shape, track, slope) <= right - (shape.width - 1) * unit
+  }
+}
+
+// The place of a shape's first sector on a track.
+pub spec fn place_of(shape: Shape, track: Int, slope: Int) -> Int {
+  (shape.origin + (track - shape.track) * shape.slope).floor_div(unit) * unit - track * slope
+}
+
 // Each side's corners are kept so that the one that sticks out most has the least `Lever.key`.
 pub type Outline {
   pub readonly shape: Shape? = none,
   left: List<Lever> = [],
   right: List<Lever> = [],
 }
+  claim if @shape is some(shape) {
+    is_traced(@left, shape, :left) and is_traced(@right, shape, :right)
+  }
 
 // For a slope, `base - arm * slope` is the corner's place along track 0, negated on the right
 // side. Its index is in the low bits, so the first of two that tie is the lesser.
@@ -21,6 +40,7 @@ data Lever { base: Int where -(1 << 61) < it < 1 << 61, arm: i32 }
 
 // A side has two ends, and at most 18 records from each, since every record halves the fraction.
 const index_bits = 6
+const most_levers = 1 << index_bits
 
 inline fn Lever.key(self, slope: Slope) -> Int { @base - @arm * slope }
 
@@ -28,93 +48,140 @@ pub fn Outline.new() -> Outline { Outline {} }
 
 // Makes this the outline of another shape, and reuses its memory.
 pub fn Outline.trace(edit self, shape: Shape) {
-  @shape = shape
-  @left.clear()
-  @right.clear()
-  each_corner_track(
-    shape,
-    :left,
-    track => add_lever(edit @left, track, shape.unwrapped_start(track)),
-  )
-  each_corner_track(shape, :right, track => {
-    add_lever(edit @right, -track, 1 - shape.width - shape.unwrapped_start(track))
-  })
-}
+  claim @shape == shape
 
-inline fn add_lever(edit levers: List<Lever>, track: Int, sector: Int) {
-  levers.push(Lever {
-    base: sector * (unit << index_bits) + levers.size,
-    arm: i32(track * (1 << index_bits)),
-  })
+  @shape = shape
+  trace_side(edit @left, shape, :left)
+  trace_side(edit @right, shape, :right)
 }
 
 // The corners that a line with this slope would touch, coming from the left and from the right.
 pub inline fn Outline.touching(self, slope: Slope) -> (Corner, Corner) {
+  claim if @shape is some(shape) {
+    is_between(shape, slope, result.0.place(slope), result.1.place(slope))
+  }
+
   right = least(@right, slope)
   (least(@left, slope), Corner { track: -right.track, sector: -right.sector })
 }
 
 inline fn least(levers: [Lever], slope: Slope) -> Corner {
+  claim if is_numbered(levers) {
+    every lever in levers { result.place(slope) <= lever.place(slope) }
+  }
+
   var key = Int.max_value()
-  for lever in levers { key = min(key, lever.key(slope)) }
-  lever = levers[key & ((1 << index_bits) - 1)]
+  spec var best = 0
+  for index, lever in levers {
+    invariant every done in levers[..index] { key <= done.key(slope) }
+    invariant if index == 0 {
+      key == Int.max_value()
+    } else {
+      0 <= best < index and key == levers[best].key(slope)
+    }
+
+    spec best = if lever.key(slope) <= key { index } else { best }
+    key = min(key, lever.key(slope))
+  }
+
+  prove every index, lever in levers {
+    not is_numbered(levers) or lever.key(slope) == lever.place(slope) * most_levers + index
+  } by {
+    if is_numbered(levers) { lever.has_its_key(index, slope) }
+  }
+
+  prove if is_numbered(levers) and levers.size > 0 { key & (most_levers - 1) == best }
+  lever = levers[key & (most_levers - 1)]
   Corner { track: lever.arm >> index_bits, sector: lever.base >> (fraction_bits + index_bits) }
 }
 
 type Side = left | right
+type End = top | bottom
 
 // The right edge sticks out where rounding down took the least off the line, and the left edge
 // where it took the most. So each corner sets a record for that, counting from one end or the
 // other.
-inline fn each_corner_track(shape: Shape, side: Side, visit: fn(Int)) {
-  last = shape.end() - 1
-  visit(shape.track)
-  if shape.height > 1 { visit(last) }
-  if shape.slope % unit == 0 { return }
+inline fn trace_side(edit levers: List<Lever>, shape: Shape, side: Side) {
+  claim is_traced(levers, shape, side)
 
+  levers.clear()
+  add_corner(edit levers, shape, side, shape.track)
+  if shape.height > 1 { add_corner(edit levers, shape, side, shape.end() - 1) }
+  if shape.slope % unit == 0 {
+    prove every slope: Slope {
+      every track in shape.track..shape.end() {
+        reaches(levers, edge(shape, side, track, slope), slope)
+      }
+    } by {
+      is_straight(shape, side, track, slope)
+      prove reaches(levers, edge(shape, side, shape.track, slope), slope)
+        and reaches(levers, edge(shape, side, shape.end() - 1, slope), slope)
+    }
+
+    return
+  }
+
+  add_records(edit levers, shape, side, :top)
+  add_records(edit levers, shape, side, :bottom)
+  prove every slope: Slope {
+    every track in shape.track..shape.end() {
+      reaches(levers, edge(shape, side, track, slope), slope)
+    }
+  } by {
+    prove track == track_of(shape, :top, track - shape.track)
+      and track == track_of(shape, :bottom, shape.end() - 1 - track)
+    cases lean(shape, side, :top, slope) >= 0
+  }
+}
+
+inline fn add_records(edit levers: List<Lever>, shape: Shape, side: Side, from: End) {
+  proved require is_numbered(levers) and has_corner(levers, shape, side, track_of(shape, from, 0))
+  claim is_numbered(levers) and (old levers).is_prefix_of(levers)
+  claim has_rows(levers, shape, side, from, shape.height - 1)
+
+  rows = shape.height - 1
   (origin, slope) = match side {
     :right => (shape.origin, shape.slope)
     :left => (-1 - shape.origin, -shape.slope)
   }
 
-  rows = shape.height - 1
-  each_record_low(origin, slope, rows, row => visit(shape.track + row))
-  each_record_low(origin + rows * slope, -slope, rows, row => visit(last - row))
+  var lows = match from {
+    :top => RecordLows(origin, slope, rows)
+    :bottom => RecordLows(origin + rows * slope, -slope, rows)
+  }
+
+  loop {
+    invariant is_numbered(levers)
+      and (old levers).is_prefix_of(levers)
+      and follows(lows, shape, side, from)
+    invariant has_rows(levers, shape, side, from, lows.row)
+
+    spec (row, before) = (lows.row, levers)
+    if not lows.advance() {
+      proof has_more_rows(before, levers, shape, side, from, lows, row, rows)
+      return
+    }
+
+    add_corner(
+      edit levers,
+      shape,
+      side,
+      if from is :top { shape.track + lows.row } else { shape.track + rows - lows.row },
+    )
+    proof has_more_rows(before, levers, shape, side, from, lows, row, lows.row)
+  }
 }
 
-// A number of rows, and how much the fraction changes over them.
-data Stride { rows: Int, change: Int }
+inline fn add_corner(edit levers: List<Lever>, shape: Shape, side: Side, track: Int) {
+  require levers.size < most_levers
+  proved require is_numbered(levers)
+  claim is_numbered(levers)
+    and (old levers).is_prefix_of(levers)
+    and has_corner(levers, shape, side, track)
 
-// Visits the rows in `1..=last_row` at which the fraction of `origin + row * slope` is the lowest
-// so far. Of records that come at even intervals, which lie on a straight line, it visits just the
-// last. This is Euclid's algorithm, so it takes a number of steps that's logarithmic in `unit`.
-inline fn each_record_low(origin: Int, slope: Int, last_row: Int, visit: fn(Int)) {
-  require slope % unit != 0
-
-  var row = 0, fraction = origin.floor_mod(unit)
-  var rise = Stride { rows: 1, change: slope.floor_mod(unit) }
-  var fall = Stride { rows: 1, change: unit - rise.change }
-  while fall.rows <= last_row - row {
-    if fall.change <= fraction {
-      times = min(fraction / fall.change, (last_row - row) / fall.rows)
-      row += times * fall.rows
-      fraction -= times * fall.change
-      visit(row)
-    } else if fall.change > rise.change {
-      // Stop at the shortest stride that falls little enough.
-      times = (fall.change - max(fraction, rise.change)).ceil_div(rise.change)
-      fall = Stride {
-        rows: fall.rows + times * rise.rows,
-        change: fall.change - times * rise.change,
-      }
-    } else if rise.change > fall.change {
-      times = (rise.change - 1) / fall.change
-      rise = Stride {
-        rows: rise.rows + times * fall.rows,
-        change: rise.change - times * fall.change,
-      }
-    } else {
-      return  // The fractions repeat from here on.
-    }
-  }
+  start = shape.unwrapped_start(track)
+  (arm, sector) = if side is :left { (track, start) } else { (-track, 1 - shape.width - start) }
+  lever = Lever { base: sector * (unit << index_bits) + levers.size, arm: i32(arm * most_levers) }
+  prove every slope: Slope { lever.place(slope) == edge(shape, side, track, slope) }
+  levers.push(lever)
 }
