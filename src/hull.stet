@@ -1,5 +1,7 @@
 // The smallest shapes that cover two others. Neither depends on the order of the two.
-import ./outline { Corner, Outline }
+part proofs/hull
+
+import ./outline { Corner, Outline, is_between, place_of }
 import ./platter { Platter, Position }
 import ./shape { Shape, Slope, fraction_bits, is_covered, unit, upright }
 
@@ -28,6 +30,11 @@ pub fn Outlines.new() -> Outlines { Outlines {} }
 
 // Returns where the shape's outline is, which is never at `in_use`.
 inline fn Outlines.find(edit self, shape: Shape, in_use: Int) -> Size {
+  claim @recent.size == old @recent.size
+    and result < @recent.size
+    and @recent[result].shape == shape
+  claim @recent.get(in_use) == (old @recent).get(in_use)
+
   hash = Int((u32.wrap(shape.track + shape.origin) *% 0x9e37_79b1) >> (32 - cache_bits))
   index = if hash == in_use { hash ^ 1 } else { hash }
   if @recent[index].shape != shape { @recent[index].trace(shape) }
@@ -37,6 +44,14 @@ inline fn Outlines.find(edit self, shape: Shape, in_use: Int) -> Size {
 // Returns the narrowest streak that goes from one to the other by the shorter way around, if it's
 // narrower than a track and has a slope.
 pub fn Outlines.streak_around(edit self, a: Shape, b: Shape, platter: Platter) -> Shape? {
+  claim if result is some(streak) {
+    a.is_within(streak, platter) and b.is_within(streak, platter)
+  }
+
+  claim if result is some(streak) and a.is_on(platter) and b.is_on(platter) {
+    streak.is_on(platter)
+  }
+
   track = min(a.track, b.track)
   height = max(a.end(), b.end()) - track
   if height == 1 { return none }
@@ -57,13 +72,17 @@ pub fn Outlines.streak_around(edit self, a: Shape, b: Shape, platter: Platter) -
   // Centering the line gives it the best chance of matching the rest of the scratch.
   slack = width * unit - 1 - band.spread()
   origin = band.left.sector * unit + (track - band.left.track) * band.slope + unit - 1 - slack / 2
-  Shape {
+  streak = Shape {
     track,
     height,
     origin: origin.floor_mod(platter.sectors * unit),
     slope: band.slope,
     width,
   }
+
+  proof is_in_band(guide, 0, streak, origin, band, platter)
+  proof is_in_band(other, pair.shift, streak, origin, band, platter)
+  streak
 }
 
 // The taller shape's slope is the better known. The other fields only settle ties.
@@ -77,6 +96,8 @@ fn rank(shape: Shape) -> (Int, Int, Int, Int, Int) {
 
 // The whole turns, in sectors, that bring the middle of `other` closest to the guide's line.
 pub inline fn turns_toward(guide: Shape, other: Shape, platter: Platter) -> Int {
+  claim result.floor_mod(platter.sectors) == 0
+
   middle = other.track + other.height / 2
   offset =
     other.unwrapped_start(middle) - guide.unwrapped_start(middle) + (other.width - guide.width) / 2
@@ -91,6 +112,8 @@ data Band { slope: Slope, left: Corner, right: Corner }
 
 // A tie goes to the guide's corner. That can decide between slopes that are equally good.
 inline fn Band.of(pair: Pair, slope: Slope) -> Band {
+  claim result.slope == slope and result.holds(pair)
+
   (left, right) = pair.guide.touching(slope)
   var (other_left, other_right) = pair.other.touching(slope)
   other_left.sector += pair.shift
@@ -113,8 +136,12 @@ fn Band.gradient(self) -> Int { Int(@left.track) - @right.track }
 // a straight piece for each pair of corners, so the next slope to try is where two known pieces
 // cross.
 fn narrowest_band(pair: Pair, steepest: Int) -> Band {
+  claim result.holds(pair)
+
   var low = Band.of(pair, -steepest), high = Band.of(pair, steepest - 1)
   while high.slope - low.slope > 1 and low.gradient() < 0 and high.gradient() > 0 {
+    invariant low.holds(pair) and high.holds(pair)
+
     crossing = (low.upright_spread() - high.upright_spread()) / (high.gradient() - low.gradient())
     band = Band.of(pair, crossing.clamp(low.slope + 1, high.slope - 1))
     if band.gradient() < 0 { low = band } else { high = band }
