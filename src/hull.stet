@@ -45,7 +45,10 @@ inline fn Outlines.find(edit self, shape: Shape, in_use: Int) -> Size {
 // narrower than a track and has a slope.
 pub fn Outlines.streak_around(edit self, a: Shape, b: Shape, platter: Platter) -> Shape? {
   claim if result is some(streak) {
-    a.is_within(streak, platter) and b.is_within(streak, platter)
+    a.is_within(streak, platter)
+      and b.is_within(streak, platter)
+      and streak.track == min(a.track, b.track)
+      and streak.end() == max(a.end(), b.end())
   }
 
   claim if result is some(streak) and a.is_on(platter) and b.is_on(platter) {

@@ -1,11 +1,15 @@
 // A scan's bad sectors, as runs along their tracks.
 import parallel
-import ./platter { Position, max_sectors, max_tracks }
+import ./platter { Platter, Position, max_sectors, max_tracks }
 
 // The sectors `first..=last` of a track. It doesn't wrap.
 pub data Run { track: u32 where it < max_tracks, first: u16, last: u16 } where first <= last
 
 pub fn Run.width(self) -> Int { Int(@last) - @first + 1 }
+
+pub fn Run.is_on(self, platter: Platter) -> Bool {
+  @track < platter.tracks and @last < platter.sectors
+}
 
 pub spec fn Run.has(self, position: Position) -> Bool {
   position.track == @track and @first <= position.sector <= @last
