@@ -1,7 +1,9 @@
 // These tests run the real main on a simulated machine.
+import random
 import server/scenarios {
-  CommandResult, check_all_or_nothing, read_file, read_file_bytes, run_command,
+  CommandResult, check_all_or_nothing, read_file, read_file_bytes, run_command, write_file,
 }
+import ./helpers { at }
 
 // A scratch that wraps on track 3, out of order and with a repeat, and a spot.
 const scan_text = "# track sector\n3 0\n3 98\r\n\n3 99\n3 1\n3 0\n7 50"
@@ -115,5 +117,40 @@ test "a long input is answered in order, up to a line that can't be used" with s
       ..refused("line 6003: expected a track and a sector, such as `1200 37`"),
       stdout: "3 97 usable\n3 98 covered\n".repeat(3000) + "7 50 covered\n",
     }
+  })
+}
+
+// The proofs stop at each end of the fold in `read_scan`, so this follows a scan all the way
+// through.
+test "every line of a scan in many pieces is in the table" (seed: u32) with scenarios {
+  var rng = random.new(seed), text = if rng.chance(0.5) { "\u{feff}" } else { "" }
+  bad = List.filled_by(2500, _ => at(rng.below(60), rng.below(100)))
+  for position in bad {
+    text.add(match rng.below(8) {
+      0 => " 0{position.track}\t{position.sector} # {"x".repeat(rng.below(30))}\n\n"
+      1 => "{position.track} {position.sector}\r\n"
+      else => "{position.track} {position.sector}\n"
+    })
+
+    if rng.chance(0.001) { text.add("#".repeat(20_000) + "\n") }
+  }
+
+  with_tool(() => {
+    options = "--tracks 61 --sectors 100 --limit 99999 --out table"
+    write_file("scan", text + "60 0")
+    summary = run_command("pack scan {options}").stdout
+
+    // With no good sector lost, the count leaves no room for any but these.
+    expect summary.starts_with("bad sectors: {Set.of(bad).size + 1}\n")
+    expect summary.ends_with("good sectors lost: 0\n")
+    lines = bad.map(position => "{position.track} {position.sector}") + ["60 0"]
+    expect run_command("lookup table", input: lines.join("\n")).stdout
+      == lines.map(line => "{line} covered\n").join("")
+
+    table = read_file_bytes("table")
+    write_file("scan", text + "60 100\n" + text)
+    expect run_command("pack scan {options}")
+      == refused("line {text.count("\n") + 1}: the track has no such sector")
+    expect read_file_bytes("table") == table
   })
 }

@@ -74,3 +74,16 @@ pub fn to_runs(text: [u8], platter: Platter) -> (List<Run>, Progress) {
 
   (found, Progress { lines })
 }
+
+// Cutting a text after a line's end changes none of its lines.
+pub proof fn pieces_keep_their_lines(piece: [u8], rest: [u8]) {
+  require piece.size == 0 or rest.size == 0 or piece.last() == '\n'
+  claim (piece + rest).line_list() == piece.line_list() + rest.line_list()
+  decreases piece.size
+
+  if piece.size == 0 or rest.size == 0 { return }
+  end = piece.find_or_end('\n')
+  prove (piece + rest).find_or_end('\n') == end
+  prove (piece + rest)[end + 1..] == piece[end + 1..] + rest
+  pieces_keep_their_lines(piece[end + 1..], rest)
+}
