@@ -60,23 +60,8 @@ pub fn merge(
 ) -> (List<Compact>, List<Merge>)? {
   claim if result is some((shapes, _)) { goal.is_met_by(shapes) }
 
-  var idle = parallel.map_parts(
-    edit owners,
-    borders,
-    (number, edit part) => Zone.of(layout, edit part, number, borders[number], partners),
-  )
-  owners = []
-
-  var referee = Referee(copy layout, borders, goal, partners)
-  for number in 0..idle.size {
-    referee.leave_out(idle[number].left_out.take(), idle[number].confined)
-    if number > 0 {
-      (idle[number].above, idle[number - 1].below) = (idle[number - 1].bottom, idle[number].top)
-    }
-  }
-
   var agenda = parallel.work_through(
-    Agenda { idle, referee },
+    Agenda(layout, owners, borders, goal, partners),
     at_once: jobs_at_once,
     next: (edit agenda) => agenda.next_job(),
     run: (take job) => run(job),
@@ -187,6 +172,31 @@ type Agenda {
 
 type Job = advance(Zone) | replay(Referee, List<Journal>)
 type Done = advanced(Zone, Journal) | replayed(Referee)
+
+fn Agenda.new(
+  layout: Layout,
+  take owners: List<Owner>,
+  borders: [Int],
+  goal: Goal,
+  partners: PartnerCount,
+) -> Agenda {
+  var idle = parallel.map_parts(
+    edit owners,
+    borders,
+    (number, edit part) => Zone.of(layout, edit part, number, borders[number], partners),
+  )
+  owners = []
+
+  var referee = Referee(copy layout, borders, goal, partners)
+  for number in 0..idle.size {
+    referee.leave_out(idle[number].left_out.take(), idle[number].confined)
+    if number > 0 {
+      (idle[number].above, idle[number - 1].below) = (idle[number - 1].bottom, idle[number].top)
+    }
+  }
+
+  Agenda { idle, referee }
+}
 
 fn Agenda.next_job(edit self) -> Job? {
   if @is_over { return none }

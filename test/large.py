@@ -2,6 +2,7 @@
 """Packs large scans with the built program, $PROGRAM, and checks the tables with a decoder of its
 own, which is written from README.md. It starts in an empty folder."""
 import collections
+import filecmp
 import math
 import os
 import random
@@ -10,9 +11,9 @@ import subprocess
 import zlib
 
 
-def run(*arguments):
+def run(*arguments, **options):
     command = [os.environ["PROGRAM"], *map(str, arguments)]
-    return subprocess.run(command, check=True, capture_output=True, text=True).stdout
+    return subprocess.run(command, check=True, capture_output=True, text=True, **options).stdout
 
 
 def write_positions(name, positions):
@@ -85,6 +86,26 @@ def check_typical_scan():
     ]
 
 
+def check_cores_and_order():
+    """The same sectors give the same merges on one core, and from a pipe in any order."""
+    rng, tracks, sectors = random.Random(2), 400_000, 2000
+    bad = [(track, sector % sectors) for track, sector in scratched_platter(rng, tracks, sectors)]
+    write_positions("scan", sorted(set(bad)))
+    options = ["--tracks", tracks, "--sectors", sectors, "--limit", 8192, "--explain", "-o"]
+    expected = run("pack", "scan", *options, "table")
+    assert f"bad sectors: {len(set(bad))}\n" in expected
+
+    rng.shuffle(bad)
+    piped = "".join(f"{track} {sector}\r\n" for track, sector in bad)
+    assert run("pack", "-", *options, "other", input=piped) == expected
+    assert filecmp.cmp("table", "other", shallow=False)
+
+    if hasattr(os, "sched_setaffinity"):
+        one_core = {min(os.sched_getaffinity(0))}
+        assert run("pack", "scan", *options, "other", preexec_fn=lambda: os.sched_setaffinity(0, one_core)) == expected
+        assert filecmp.cmp("table", "other", shallow=False)
+
+
 def check_largest_platter():
     """One scratch spirals across every track, and skips one in each thousand."""
     tracks, sectors = 1 << 22, 1 << 16
@@ -99,4 +120,5 @@ def check_largest_platter():
 
 
 check_typical_scan()
+check_cores_and_order()
 check_largest_platter()
