@@ -1,9 +1,10 @@
 import random
-import ./helpers { arc, cells, patch, random_platter, random_scan, random_shape }
+import ./helpers { any_platter, arc, cells, patch, random_platter, random_scan, random_shape }
 import ./hull
 import ./plain/hull as plain_hull
 import ./platter { Platter, Position }
 import ./plain/recognize
+import ./recount
 
 // A table as sets of sectors, which prices a merge by the spec's words.
 type Model { platter: Platter, shapes: List<Shape> }
@@ -139,6 +140,29 @@ test "no bid is ever worse than its candidate's true price" (seed: u32) {
     merger_of(spots + List.filled_by(5, _ => random_shape(edit rng, platter)), platter, 3)
   var pricer = Pricer()
   while merger.next_merge() is not none {
+    for owner in merger.owners {
+      for candidate in owner.candidates {
+        price = pricer.price(candidate.hull.shape(), merger.layout)
+        expect candidate.lost <= price.lost and candidate.saved >= price.saved
+      }
+    }
+  }
+}
+
+// There are enough slots for the trees to have two levels, so a discount has to search for its
+// bids.
+test "among many long shapes, no bid is too high and each loss is the recount's" (seed: u32) {
+  var rng = random.new(seed), pricer = Pricer()
+  platter = Platter { ..any_platter(edit rng), tracks: rng.between(20, 200) }
+  shapes = List.filled_by(rng.between(17, 40), _ => {
+    shape = random_shape(edit rng, platter)
+    if rng.chance(0.7) { arc(shape.track, shape.origin / 65_536, 1) } else { shape }
+  })
+
+  var merger = merger_of(shapes, platter, 2), covered = recount.covered(merger.shapes(), platter)
+  while merger.next_merge() is some(merge) {
+    covered += merge.lost
+    expect recount.covered(merger.shapes(), platter) == covered
     for owner in merger.owners {
       for candidate in owner.candidates {
         price = pricer.price(candidate.hull.shape(), merger.layout)

@@ -3,6 +3,7 @@ import ./helpers { any_platter, arc, cells, patch, random_platter, random_shape 
 import ./plain/hull as plain_hull
 import ./plain/overlap as plain
 import ./platter { Position }
+import ./recount
 
 fn count(hull: Shape, shapes: [Shape], platter: Platter) -> Int {
   var counter = Counter()
@@ -115,4 +116,40 @@ test "a streak that steps over a hull's one missing sector is inside it" {
   streak = Shape { track: 0, height: 3, origin: 9 * unit - 1, slope: unit + 1, width: 1 }
   expect cells(streak, platter).map(cell => cell.sector) == [8, 0, 1]
   expect is_inside(streak, hull, platter)
+}
+
+// Its slope differs from the hull's by anything from the least step to half a turn.
+fn crossing(edit rng: random.Rng, hull: Shape, platter: Platter) -> Shape {
+  ring = platter.sectors * unit
+  track = if rng.chance(0.5) { hull.track } else { rng.below(platter.tracks - 1) }
+  height = if rng.chance(0.5) {
+    platter.tracks - track
+  } else {
+    rng.between(2, platter.tracks - track)
+  }
+
+  turn = rng.between(-ring / 2, ring / 2) >> rng.below(ring.bit_width())
+  slope = (hull.slope + turn + ring / 2).floor_mod(ring) - ring / 2
+  ahead = if rng.chance(0.7) {
+    rng.between(-2 * unit, (hull.width + 1) * unit)
+  } else {
+    rng.below(ring)
+  }
+
+  origin = (hull.line_at(track) + ahead).floor_mod(ring)
+  width = rng.between(1, max(1, platter.sectors >> rng.below(17)))
+  Shape { track, height, origin: origin - Int(slope == 0) * (origin % unit), slope, width }
+}
+
+test "tall and steep shapes are counted as the proved recount counts them" (seed: u32) {
+  var rng = random.new(seed), counter = Counter()
+  platter = Platter { ..any_platter(edit rng), tracks: rng.between(2, 1 << rng.between(6, 13)) }
+  hull = crossing(edit rng, patch(0, 2, rng.below(platter.sectors), 1), platter)
+  shapes = List.filled_by(rng.between(1, 6), _ => crossing(edit rng, hull, platter))
+  lost = recount.covered(shapes + [hull], platter) - recount.covered(shapes, platter)
+  expect counter.count(hull, shapes, platter) == hull.area() - lost
+  for shape in shapes {
+    expect counter.is_inside(shape, hull, platter)
+      == (recount.covered([shape, hull], platter) == hull.area())
+  }
 }

@@ -106,6 +106,31 @@ def check_cores_and_order():
         assert filecmp.cmp("table", "other", shallow=False)
 
 
+def check_tall_and_steep_scans():
+    """A few dashes from each of some long scratches, at any slope. Every run recounts its loss and
+    checks its coverage, so here a miscounted merge stops the program."""
+    for seed in range(150):
+        rng = random.Random(seed)
+        tracks, sectors = 1 << rng.randint(10, 22), rng.randint(2, 1 << rng.randint(2, 16))
+        bad = set()
+        for _ in range(rng.randint(2, 12)):
+            start, slope = rng.uniform(0, sectors), rng.uniform(-sectors, sectors) / (2 << rng.randrange(20))
+            width = rng.randint(1, 1 << rng.randrange(6))
+            for top in rng.sample(range(tracks - 30), rng.randint(2, 8)):
+                for track in range(top, top + rng.randint(1, 30)):
+                    bad.update((track, (math.floor(start + slope * track) + i) % sectors) for i in range(width))
+
+        write_positions("scan", bad)
+        lost, shapes = pack(tracks, sectors, rng.randint(23, 200))
+        areas = [height * width for _, height, _, _, width in shapes]
+        assert max(areas) <= lost + len(bad) <= sum(areas), seed
+        for track, sector in bad:
+            assert any(
+                0 <= track - top < height and (sector - (origin + (track - top) * slope) // 65536) % sectors < width
+                for top, height, origin, slope, width in shapes
+            ), seed
+
+
 def check_largest_platter():
     """One scratch spirals across every track, and skips one in each thousand."""
     tracks, sectors = 1 << 22, 1 << 16
@@ -121,4 +146,5 @@ def check_largest_platter():
 
 check_typical_scan()
 check_cores_and_order()
+check_tall_and_steep_scans()
 check_largest_platter()
