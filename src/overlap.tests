@@ -153,3 +153,12 @@ test "tall and steep shapes are counted as the proved recount counts them" (seed
       == (recount.covered([shape, hull], platter) == hull.area())
   }
 }
+
+// Counting by rows only keeps 16 bits of a sector, so it has to leave these to the edges.
+test "shapes that are more than 32,768 sectors wide" {
+  platter = Platter { tracks: 9, sectors: 1 << 16 }
+  expect count(patch(0, 9, 60_000, 3), [patch(2, 4, 0, 60_002)], platter) == 8
+
+  hull = Shape { track: 0, height: 9, origin: 0, slope: unit, width: 60_000 }
+  expect is_inside(Shape { ..hull, origin: 59_999 * unit + 5, width: 1 }, hull, platter)
+}
