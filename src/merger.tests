@@ -79,12 +79,14 @@ fn random_merger(seed: u32, partners: PartnerCount) -> Merger {
   merger_of(List.filled_by(rng.below(10), _ => random_shape(edit rng, platter)), platter, partners)
 }
 
-test "with enough partners, no pair of shapes has a cheaper merge" (seed: u32) {
+fn check_against_all_pairs(seed: u32) {
   check_merges(random_merger(seed, 1000), merger => {
     platter = merger.layout.platter
     var hulls = List<Shape>()
     for a in merger.shapes() {
       for b in merger.shapes() {
+        // Only a streak is a candidate by itself.
+        if a == b and a.slope == 0 and merger.shapes().count(each => each == a) == 1 { continue }
         around = hull.upright_around(a, b, platter)
         hulls.push(around)
         if a != b
@@ -97,6 +99,25 @@ test "with enough partners, no pair of shapes has a cheaper merge" (seed: u32) {
 
     hulls
   })
+}
+
+test "with enough partners, no pair of shapes has a cheaper merge" (seed: u32) {
+  check_against_all_pairs(seed)
+}
+
+// A streak ends up inside a patch that was there from the start, but sweeps over its one gap.
+test "so it is when shapes start inside one another" { check_against_all_pairs(4_208_095_273) }
+
+// That's why an arc or a patch would save nothing by itself.
+test "merging a scan never leaves one shape inside another" (seed: u32) {
+  var rng = random.new(seed)
+  platter = Platter { tracks: rng.between(1, 14), sectors: rng.between(1, 14) }
+  flaws = recognize.shapes(random_scan(edit rng, platter), platter)
+  var merger = merger_of(flaws, platter, rng.between(1, 9))
+  while merger.next_merge() is not none {
+    sets = merger.shapes().map(shape => Set.of(cells(shape, platter)))
+    for outer in sets { expect sets.count(inner => outer.has_all(inner)) == 1 }
+  }
 }
 
 test "with few partners, no candidate is cheaper, whatever its bid was" (seed: u32, few: u8) {
