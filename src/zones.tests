@@ -1,6 +1,7 @@
 import random
 import ./helpers { arc }
 import ./platter { Platter }
+import ./tree { Search }
 
 const wide = Platter { tracks: 1000, sectors: 100 }
 
@@ -73,4 +74,27 @@ test "whichever jobs finish first, zones that are accepted have one merger's mer
   verdict = run_in_any_order(Agenda(layout, owners, cuts, aim, partners), edit rng).verdict(aim)
   expect verdict == merge(layout, owners, cuts, aim, partners)
   if verdict is some(outcome) { expect outcome == merge_whole(layout, aim, partners) }
+}
+
+// A wrong partner seldom changes a merge, so this looks at the partners themselves.
+test "partners that a zone doesn't doubt are those of the whole platter" (seed: u32) {
+  var rng = random.new(seed), spots = Set<Compact>(), search = Search()
+  for _ in 0..60 { spots.add(arc(rng.below(60), 2 * rng.below(4), 1).compact()) }
+  var layout = Layout(spots.keys(), wide)
+  partners = rng.between(1, 4)
+  owners = merger.pair_all(layout, partners)
+  cuts = borders(layout, owners, Zoning { fewest_shapes: 0, gap_tracks: 0, most_zones: 4 })
+  var agenda = Agenda(layout, owners, cuts, goal, partners)
+  for edit zone in agenda.idle {
+    zone.moves_per_job = 1
+    loop {
+      journal = zone.advance()
+      Entry { move, doubted } = journal.entries.first() else break
+      layout.apply(move.merge.hull.shape(), move.slot, journal.slots[..move.merge.replaced])
+      if doubted is not none { continue }
+      layout.find_nearest(move.slot, partners, edit search)
+      expect search.found.map(each => each.slot)
+        == zone.merger.search.found.map(each => each.slot + zone.first_slot)
+    }
+  }
 }
