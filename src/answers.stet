@@ -39,13 +39,11 @@ pub simd fn to_lines(lines: [u8], lookup: Lookup) -> Answers {
   var text = List.filled(lines.size * 7 / 4 + most_line_bytes, u8(0)), size: Size = 0
   var at: Size = 0, progress = Progress { lines: 0 }
   while at < lines.size {
-    invariant at <= lines.size and size <= text.size and progress.problem is none
     invariant reading.is_all_usable(lines[at..], lookup.platter)
       == reading.is_all_usable(lines, lookup.platter)
     invariant answers_to(lines.line_list(), lookup)
       == text[..size] + answers_to(lines[at..].line_list(), lookup)
 
-    spec before = text[..size]
     progress.lines += 1
     line = reading.line_at(lines, at, lookup.platter) catch problem {
       progress.problem = problem
@@ -64,7 +62,6 @@ pub simd fn to_lines(lines: [u8], lookup: Lookup) -> Answers {
       )
     }
 
-    prove text[..size] == before + answer_to(lines[at..].line_list()[0], lookup)
     at = line.next
   }
 

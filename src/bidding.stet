@@ -51,10 +51,6 @@ inline fn best_of(candidates: [Candidate]) -> u32 {
       and is_unbeaten(best, candidates[..index])
 
     bid = candidates[index].bid()
-    prove every rival in candidates[..index] { best.beats(bid) or not rival.bid().beats(bid) } by {
-      ranking.ranks_in_line(bid, best, rival.bid())
-    }
-
     if bid.beats(best) { (best, best_index) = (bid, u32(index)) }
   }
 
@@ -66,10 +62,6 @@ pub inline fn Owner.best_bid(self) -> Bid? { @candidates.get(@best)?.bid() }
 pub proof fn beaten_by_none(bid: Bid, owner: Owner) {
   require if owner.best_bid() is some(best) { not best.beats(bid) }
   claim is_unbeaten(bid, owner.candidates)
-
-  prove every rival in owner.candidates { not rival.bid().beats(bid) } by {
-    ranking.ranks_in_line(bid, owner.candidates[owner.best].bid(), rival.bid())
-  }
 }
 
 pub inline fn Owner.prefetch(self) {
@@ -181,8 +173,6 @@ pub fn Bidder.candidates(
       layout,
       edit @near,
       (k, price) => {
-        invariant every each in @found { each.is_hopeful(layout) }
-
         // No merge makes another save more, so a hull that saves nothing now can be forgotten.
         if price.saved <= 0 { return }
         (hull, partner) = (@hulls[first + k].compact(), @partners[first + k])

@@ -54,16 +54,7 @@ pub fn Chains.add(edit self, shape: u32, cells: [Int]) {
     }
   }
 
-  for index, cell in cells {
-    invariant every done in cells[..index] { @lists(done, shape) }
-    invariant every each: Int {
-      every other: Int {
-        if (old self).lists(each, other) { @lists(each, other) }
-      }
-    }
-
-    @push(shape, cell)
-  }
+  for cell in cells { @push(shape, cell) }
 }
 
 inline fn Chains.push(edit self, shape: u32, cell: Size) {

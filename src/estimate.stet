@@ -62,7 +62,6 @@ fn add_up_alone(hull: Shape, layout: Layout, edit near: List<u32>) -> Total {
 
   var sum = Total {}
   layout.tree.find_near(hull, layout.platter, edit near)
-  proof none_is_counted(hull, layout)
   for index, slot in near {
     invariant has_counted(near[..index], sum.covered, sum.bytes, hull, layout)
 
@@ -252,11 +251,6 @@ inline fn Totals.add_slot(
   }
 
   for k, hull in hulls {
-    invariant every done in 0..k { @has_added(old self, done, hulls[done], slot, layout) }
-    invariant every later in k..lanes {
-      @covered[later] == (old @covered)[later] and @bytes[later] == (old @bytes)[later]
-    }
-
     total = total_of(hull, slot, layout)
     @covered[k] += total.covered
     @bytes[k] += total.bytes
@@ -276,10 +270,6 @@ inline fn Totals.add(edit self, hulls: Hulls, shape: Placed, shape_bytes: i32) {
 
   var covered = [i32(0); lanes], bytes = [i32(0); lanes]
   for k in 0..lanes {
-    invariant every done in 0..k {
-      covers_overlap(covered[done], bytes[done], hulls.lane(done), shape, shape_bytes)
-    }
-
     (covered[k], bytes[k]) = total_in_lane(hulls.lane(k), shape, shape_bytes)
   }
 
@@ -305,9 +295,6 @@ inline fn total_in_lane(hull: Placed, shape: Placed, shape_bytes: i32) -> (i32, 
 
   spec is_valid = hull.is_flat(widest) and shape.is_flat(widest) and shape.is_in(shape.box())
   spec is_shared = is_valid and rows > 0
-  prove if is_valid {
-    rows == min(hull.bottom, shape.bottom) - first and last == first + rows - 1
-  }
 
   prove if is_shared {
     hull_first == hull.line_at(first)
@@ -319,10 +306,7 @@ inline fn total_in_lane(hull: Placed, shape: Placed, shape_bytes: i32) -> (i32, 
       and shape.fits_at(first, widest)
       and shape.fits_at(last, widest)
   } by {
-    hull.fits_between(first, widest)
     hull.fits_between(last, widest)
-    shape.fits_between(first, widest)
-    shape.fits_between(last, widest)
   }
 
   meets = (rows > 0)
@@ -353,7 +337,6 @@ inline fn total_in_lane(hull: Placed, shape: Placed, shape_bytes: i32) -> (i32, 
     closing == (shape.slope - hull.slope).abs() and window == (width + shape.width) * unit
   } by {
     hull.is_gentle(widest)
-    shape.is_gentle(widest)
   }
 
   rows_passing = quotient_up_to(window, closing) +% 1
@@ -364,11 +347,6 @@ inline fn total_in_lane(hull: Placed, shape: Placed, shape_bytes: i32) -> (i32, 
   }
 
   most = rows_shared *% min(width, shape.width)
-  prove if is_shared {
-    most == rows_shared * min(width, shape.width)
-      and most >= passing_rows(hull, shape) * min(width, shape.width)
-  }
-
   partly = if may_share { most } else { 0 }
   (if may_be_inside { area } else { partly }, if may_be_inside { shape_bytes } else { 0 })
 }
@@ -391,19 +369,11 @@ inline fn quotient_up_to(top: i32, bottom: i32) -> i32 {
   near = i32((F32(top) / F32(bottom)).to_int_clamped(0, tallest))
   spec ratio = F32(top) / F32(bottom)
   prove if top > 0 and bottom == 0 { ratio > 70_000.0 }
-  prove if top > 0 and bottom == 0 { near == tallest }
-  prove if top > 0 and bottom > 0 { F64(ratio) >= F64(top) / F64(bottom) * 0.999_999 }
-  spec whole = min(top / max(bottom, 1), tallest)
-  prove if top > 0 and bottom > 0 { whole * bottom <= top }
-  prove if top > 0 and bottom > 0 { F64(top) / F64(bottom) >= F64(whole) - 0.01 }
-  prove if top > 0 and bottom > 0 { F64(ratio) >= F64(whole) - 0.5 }
-  prove if top > 0 and bottom > 0 and whole > 0 { F64(ratio) >= F64(whole - 1) }
-  prove if top > 0 and bottom > 0 and whole > 0 { near >= whole - 1 } by {
-    truncates_no_lower(ratio, whole - 1)
-  }
 
-  prove if top > 0 and bottom > 0 and near <= top / bottom { 0 <= near * bottom <= top }
-  prove if top > 0 and bottom > 0 and near < top / bottom { near * bottom + bottom <= top }
+  // Rounding takes off less than 1, which the remainder then makes up.
+  spec whole = min(top / max(bottom, 1), tallest)
+  prove if top > 0 and bottom > 0 and whole > 0 { F64(ratio) >= F64(whole - 1) }
+
   rest = top -% near *% bottom
   near +% (if rest >= bottom { 1 } else { 0 }) -% (if rest < 0 { 1 } else { 0 })
 }

@@ -143,8 +143,6 @@ fn narrowest_band(pair: Pair, steepest: Int) -> Band {
 
   var low = Band.of(pair, -steepest), high = Band.of(pair, steepest - 1)
   while high.slope - low.slope > 1 and low.gradient() < 0 and high.gradient() > 0 {
-    invariant low.holds(pair) and high.holds(pair)
-
     crossing = (low.upright_spread() - high.upright_spread()) / (high.gradient() - low.gradient())
     band = Band.of(pair, crossing.clamp(low.slope + 1, high.slope - 1))
     if band.gradient() < 0 { low = band } else { high = band }

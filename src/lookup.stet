@@ -66,10 +66,6 @@ fn Lookup.search_tree(self, position: Position) -> Bool {
   spot = Bounds { top: track, bottom: track + 1, left: sector, right: sector + 1 }
   var near = List<u32>()
   @tree.find_in_box(spot, @platter, edit near)
-  prove every slot, index in @in_slots {
-    if is_covered(@shapes[index], position, @platter) { tree.is_among(near, slot) }
-  }
-
   near.any(slot => @shapes[@in_slots[slot]].covers(position, @platter))
 }
 
@@ -164,12 +160,6 @@ fn Scale.find_cells(self, shape: Shape, platter: Platter, edit cells: List<Int>)
 
     first = max(shape.track, row << @track_bits)
     last = min(shape.end(), (row + 1) << @track_bits) - 1
-    prove every position: Position {
-      if has(shape, position, platter) and position.track >> @track_bits == row {
-        first <= position.track <= last
-      }
-    }
-
     @add_cells(row, shape.sweep(first, last, platter), platter, edit cells)
   }
 }
@@ -192,7 +182,6 @@ inline fn Scale.add_cells(self, row: Int, span: Span, platter: Platter, edit cel
   }
 
   for column in left..right + 1 {
-    invariant every cell in old cells { cells.has(cell) }
     invariant every each in 0..columns {
       if left <= each < column or left <= each + columns < column {
         cells.has(row * columns + each)

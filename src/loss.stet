@@ -13,10 +13,10 @@ pub fn count(shapes: [Shape], bad: [Run], platter: Platter) -> Int {
   var lost = recount.covered(shapes, platter)
   prove lost == good_covered(shapes, bad[..0], platter) by { without_flaws(shapes, platter) }
   for index, run in bad {
+    // The runs that are yet to come still count as good.
     invariant lost == good_covered(shapes, bad[..index], platter)
 
     proof one_more_flaw(shapes, bad[..index], run, platter)
-    prove bad[..index + 1] == bad[..index] + [run]
     lost -= run.width()
   }
 
@@ -63,8 +63,6 @@ proof fn one_more_flaw(shapes: [Shape], bad: [Run], run: Run, platter: Platter) 
   } by {
     one_more_flaw_on(shapes, bad, run, track, platter)
   }
-
-  prove is_in_any(shapes, run.track, run.first, platter)
 
   sum_differs_at(
     range_list(0, platter.tracks),

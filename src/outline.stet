@@ -86,11 +86,8 @@ inline fn least(levers: [Lever], slope: Slope) -> Corner {
 
   prove every index, lever in levers {
     not is_numbered(levers) or lever.key(slope) == lever.place(slope) * most_levers + index
-  } by {
-    if is_numbered(levers) { lever.has_its_key(index, slope) }
   }
 
-  prove if is_numbered(levers) and levers.size > 0 { key & (most_levers - 1) == best }
   lever = levers[key & (most_levers - 1)]
   Corner { track: lever.arm >> index_bits, sector: lever.base >> (fraction_bits + index_bits) }
 }
@@ -114,8 +111,6 @@ inline fn trace_side(edit levers: List<Lever>, shape: Shape, side: Side) {
       }
     } by {
       is_straight(shape, side, track, slope)
-      prove reaches(levers, edge(shape, side, shape.track, slope), slope)
-        and reaches(levers, edge(shape, side, shape.end() - 1, slope), slope)
     }
 
     return
@@ -130,7 +125,6 @@ inline fn trace_side(edit levers: List<Lever>, shape: Shape, side: Side) {
   } by {
     prove track == track_of(shape, :top, track - shape.track)
       and track == track_of(shape, :bottom, shape.end() - 1 - track)
-    cases lean(shape, side, :top, slope) >= 0
   }
 }
 
@@ -151,9 +145,7 @@ inline fn add_records(edit levers: List<Lever>, shape: Shape, side: Side, from: 
   }
 
   loop {
-    invariant is_numbered(levers)
-      and (old levers).is_prefix_of(levers)
-      and follows(lows, shape, side, from)
+    // No row down to the last record sticks out past the levers.
     invariant has_rows(levers, shape, side, from, lows.row)
 
     spec (row, before) = (lows.row, levers)
@@ -182,6 +174,5 @@ inline fn add_corner(edit levers: List<Lever>, shape: Shape, side: Side, track: 
   start = shape.unwrapped_start(track)
   (arm, sector) = if side is :left { (track, start) } else { (-track, 1 - shape.width - start) }
   lever = Lever { base: sector * (unit << index_bits) + levers.size, arm: i32(arm * most_levers) }
-  prove every slope: Slope { lever.place(slope) == edge(shape, side, track, slope) }
   levers.push(lever)
 }

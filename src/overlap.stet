@@ -185,7 +185,6 @@ pub inline fn may_be_inside(shape: Shape, hull: Shape, platter: Platter) -> Bool
       and is_inside_on(shape, hull, shape.end() - 1, platter)
   } by {
     row_is_inside(shape, hull, shape.track, platter)
-    row_is_inside(shape, hull, shape.end() - 1, platter)
   }
 
   if (shape.track < hull.track) | (shape.end() > hull.end()) { return false }
@@ -222,6 +221,5 @@ pub inline fn most_shared(a: Shape, b: Shape, platter: Platter) -> Int {
   passes = if swept < ring { 1 } else { swept / ring + 1 }
   rows_each = (a.width + b.width) * unit / (b.slope - a.slope).abs() + 1
   proof seldom_close(a, b, top, rows, platter)
-  prove close_rows(a, b, top, rows, platter) <= min(rows, passes * rows_each)
   min(rows, passes * rows_each) * narrower
 }

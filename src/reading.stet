@@ -28,14 +28,11 @@ pub inline fn line_at(text: [u8], at: Size, platter: Platter) -> Line fails Prob
 
   if parse_usual_line(text, at, platter) is some(usual) {
     proof scan.reads_as_written(usual.position, platter)
-    prove text[at..].find_or_end('\n') == usual.bytes - 1
-    prove line == written(usual.position)
     return Line { position: usual.position, usual_bytes: usual.text_bytes, next: at + usual.bytes }
   }
 
   end = at + text[at..].find_or_end('\n')
   is_cr_lf = at < end < text.size and text[end - 1] == '\r'
-  prove line == text[at..end - Int(is_cr_lf)]
   position = parse_line(text[at..end - Int(is_cr_lf)], platter)
   Line { position, usual_bytes: 0, next: min(end + 1, text.size) }
 }
@@ -83,7 +80,5 @@ pub proof fn pieces_keep_their_lines(piece: [u8], rest: [u8]) {
 
   if piece.size == 0 or rest.size == 0 { return }
   end = piece.find_or_end('\n')
-  prove (piece + rest).find_or_end('\n') == end
-  prove (piece + rest)[end + 1..] == piece[end + 1..] + rest
   pieces_keep_their_lines(piece[end + 1..], rest)
 }

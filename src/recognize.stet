@@ -56,7 +56,6 @@ fn trace_part(bad: [Run], platter: Platter) -> List<Compact> {
   var tracer = Tracer { platter, arcs: arcs_of(bad, platter) }, found = List<Compact>()
   spec arcs = tracer.arcs
   for first in 0..tracer.arcs.size {
-    invariant tracer.platter == platter and are_same(tracer.arcs, arcs)
     invariant every position: Position {
       if position.sector < platter.sectors and is_found(found, position, platter) {
         is_on_an_arc(arcs, position, platter)
@@ -100,22 +99,8 @@ fn arcs_of(bad: [Run], platter: Platter) -> List<Arc> {
 
   var arcs = List<Arc>(), first = 0
   while first < bad.size {
-    invariant 0 <= first <= bad.size
-      and are_linked(arcs, platter)
-      and every arc in arcs { not arc.is_taken }
-    invariant every position: Position {
-      if position.sector < platter.sectors {
-        is_on_an_arc(arcs, position, platter) == is_listed(bad[..first], position)
-      }
-    }
-
     var end = first + 1
-    while end < bad.size and bad[end].track == bad[first].track {
-      invariant first < end <= bad.size
-        and every run in bad[first..end] { run.track == bad[first].track }
-
-      end += 1
-    }
+    while end < bad.size and bad[end].track == bad[first].track { end += 1 }
 
     add_track(edit arcs, bad[first..end], platter)
     first = end
@@ -141,30 +126,11 @@ inline fn add_track(edit arcs: List<Arc>, runs: [Run], platter: Platter) {
   wraps = runs[0].first == 0 and runs.size > 1 and runs[runs.size - 1].last == platter.sectors - 1
   kept = runs[Int(wraps)..]
   next_track = arcs.size + kept.size
-  for index, run in kept {
-    invariant arcs == old arcs + kept[..index].map(each => Arc.of(each, next_track))
-
-    arcs.push(Arc.of(run, next_track))
-  }
+  for run in kept { arcs.push(Arc.of(run, next_track)) }
 
   prove every index, run in kept { arcs[old arcs.size + index] == Arc.of(run, next_track) }
-  prove every position: Position {
-    if position.sector < platter.sectors {
-      is_on_an_arc(arcs, position, platter)
-        == (is_on_an_arc(old arcs, position, platter) or is_listed(kept, position))
-    }
-  }
 
-  spec unwrapped = arcs
-  if wraps {
-    arcs[next_track - 1].width += u32(runs[0].width())
-    prove every position: Position {
-      if position.sector < platter.sectors {
-        arcs[next_track - 1].has(position, platter)
-          == (unwrapped[next_track - 1].has(position, platter) or runs[0].has(position))
-      }
-    }
-  }
+  if wraps { arcs[next_track - 1].width += u32(runs[0].width()) }
 }
 
 // Follows flaws from track to track. A trail is the arcs below its first that a shape is made of.
@@ -218,14 +184,7 @@ fn Tracer.take_flaw(edit self, first: Size) -> Shape {
     }
   }
 
-  for index in @best_trail {
-    invariant are_same(@arcs, old @arcs)
-    invariant every each, now in @arcs {
-      not now.is_taken or (old @arcs)[each].is_taken or @best_trail.has(each)
-    }
-
-    @arcs[index].is_taken = true
-  }
+  for index in @best_trail { @arcs[index].is_taken = true }
 
   best
 }
@@ -255,11 +214,6 @@ inline fn Tracer.follow(edit self, first: Shape, second: Size) -> Shape? {
   var shape = try @extend(first, second), last = second
   @trail.clear()
   loop {
-    invariant @arcs == old @arcs
-      and is_last(shape, @arcs, last)
-      and shape.is_on(@platter)
-      and is_made_of(shape, first, @trail + [last], @arcs, @platter)
-
     @trail.push(last)
     (index, longer) = @next_step(shape, last) else return shape
     (last, shape) = (index, longer)
@@ -291,7 +245,6 @@ inline fn Tracer.extend(edit self, shape: Shape, index: Size) -> Shape? {
 
   if @arcs[index].is_taken | (@arcs[index].width != shape.width) { return none }
   arc = @arcs[index].shape()
-  proof @arcs[index].is_its_shape(@platter)
   if shape.start(arc.track, @platter) * unit == arc.origin {
     prove every sector in 0..@platter.sectors {
       (sector - shape.unwrapped_start(arc.track)).floor_mod(@platter.sectors)

@@ -90,12 +90,10 @@ pub inline fn parse_usual_line(text: [u8], at: Size, platter: Platter) -> UsualL
     return none
   }
 
-  prove every k in 0..end { k == space or '0' <= window[k] <= '9' }
   track = number_at(window, 0, space)
   sector = number_at(window, space + 1, end - space - 1)
   proof one_decimal(window[..space])
   proof one_decimal(window[space + 1..end])
-  prove window[..end] == window[..space] + " " + window[space + 1..end]
   if track >= platter.tracks or sector >= platter.sectors { return none }
   UsualLine { position: Position { track, sector }, text_bytes: end, bytes: newline + 1 }
 }
@@ -105,7 +103,6 @@ inline fn number_at(window: [u8], at: Size, digits: Int) -> u32 {
   proved require every byte in window[at..at + digits] { '0' <= byte <= '9' }
   claim result == value_of_digits(window[at..at + digits], 10)
 
-  proof loaded_word_has_bytes(window, at)
   spec word = window.load_le64(at)
   prove every n in 0..=digits {
     first_digits(word, n) == value_of_digits(window[at..at + n], 10)
@@ -137,9 +134,6 @@ inline fn word_value(word: u64, digits: Int) -> u32 {
   eight = u32((fours *% ((10_000 << 32) + 1)) >> 32)
   prove every k in 0..8 {
     byte_of(ones, k) == if k < 8 - digits { 0 } else { byte_of(word, k + digits - 8) - '0' }
-  } by {
-    cases digits
-    cases k
   }
 
   prove every k in 0..8 { byte_of(ones, k) <= 9 }
@@ -153,7 +147,6 @@ inline fn word_value(word: u64, digits: Int) -> u32 {
       == 100 * ((pairs >> (32 * k)) & 0xffff) + ((pairs >> (32 * k + 16)) & 0xffff)
   } by bits
 
-  prove eight == 10_000 * (fours & 0xffff_ffff) + (fours >> 32) by bits
   prove eight
     == 10_000_000 * byte_of(ones, 0)
       + 1_000_000 * byte_of(ones, 1)
@@ -163,10 +156,6 @@ inline fn word_value(word: u64, digits: Int) -> u32 {
       + 100 * byte_of(ones, 5)
       + 10 * byte_of(ones, 6)
       + byte_of(ones, 7)
-  prove eight == first_digits(word, digits) by {
-    cases digits
-    unfold first_digits(word, digits) 9
-  }
 
   eight
 }
@@ -175,8 +164,6 @@ pub proof fn reads_as_written(position: Position, platter: Platter) {
   require position.track < platter.tracks, position.sector < platter.sectors
   claim position_in(written(position), platter) == position
 
-  decimal_back(position.track)
-  decimal_back(position.sector)
   two_words(decimal(position.track), decimal(position.sector))
 }
 
@@ -185,10 +172,5 @@ proof fn two_words(a: [u8], b: [u8]) {
   claim words_of(a + " " + b) == [a, b]
 
   spec line = a + " " + b
-  prove line.find_or_end('#') == line.size
-  prove line.word_start(0) == 0
-  prove line.word_end(1) == a.size
   prove line[a.size..].word_start(0) == 1
-  prove line[a.size..].word_end(2) == b.size + 1
-  prove line[a.size..].word_list() == [b]
 }

@@ -79,20 +79,16 @@ pub inline fn RecordLows.advance(edit self) -> Bool {
     } else if @fall.change > @rise.change {
       // Stop at the shortest stride that falls little enough.
       times = (@fall.change - max(@fraction, @rise.change)).ceil_div(@rise.change)
-      prove times > 0 and (times - 1) * @rise.change < @fall.change - max(@fraction, @rise.change)
       prove every rows in 1..@fall.rows + times * @rise.rows { drop(@slope, rows) > @fraction } by {
         drops_at_least(@rise, @fall, @slope, rows, times)
       }
 
-      proof stays_a_basis(@rise, @fall, @slope, times)
       @fall = Stride {
         rows: @fall.rows + times * @rise.rows,
         change: @fall.change - times * @rise.change,
       }
     } else if @rise.change > @fall.change {
       times = (@rise.change - 1) / @fall.change
-      prove times > 0 and times * @fall.change < @rise.change
-      proof stays_a_basis(@rise, @fall, @slope, times)
       @rise = Stride {
         rows: @rise.rows + times * @fall.rows,
         change: @rise.change - times * @fall.change,

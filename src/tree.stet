@@ -131,10 +131,7 @@ pub inline fn Tree.of(count: Size, first: Size = 0, box: fn(Size) -> Bounds) -> 
 
 // The parent of the node that a leaf is under, on some level.
 inline fn parent_above(leaf: Size, level: Level) -> Size {
-  claim result == above(leaf, level + 1) by {
-    cases level
-    unfold above(leaf, level + 1) 9
-  }
+  claim result == above(leaf, level + 1)
 
   leaf >> (lane_bits * (level + 1))
 }
@@ -157,7 +154,6 @@ fn Tree.empty(first: u32, last: u32) -> Tree {
       }
     }
 
-    proof above_keeps_order(first, last, level + 1)
     starts[level] = i32(blocks - parent_above(first, level))
     parents = parent_above(last, level) - parent_above(first, level) + 1
     blocks += parents
@@ -186,7 +182,6 @@ simd fn Tree.fill_parents(edit self) {
 
     for parent in parent_above(@first, level)..parent_above(@last, level) + 1 {
       invariant @is_laid_out_as(old self) and @is_nested_below(level)
-      invariant every slot in 0..@slots() { @leaf(slot) == (old self).leaf(slot) }
       invariant every done in above(@first, level + 1)..parent { @is_nested_at(level, done) }
 
       union = @children(level, parent).union()
@@ -332,9 +327,6 @@ inline fn Tree.find(self, box: Bounds, shape: Shape?, platter: Platter, edit fou
     first = if level == 0 { Int(@first) } else { 0 }
     spec queued = found
     for index in done..parents {
-      invariant parents <= found.size and found[..parents] == queued
-      invariant level > 0
-        or every slot in found[parents..] { touches(@leaf(slot), box, platter.sectors) }
       invariant every slot in 0..@slots() {
         if @is_sought(slot, box, shape, platter)
             and is_among(queued[done..index], @number(slot, level + 1)) {
@@ -374,8 +366,6 @@ inline fn Tree.find(self, box: Bounds, shape: Shape?, platter: Platter, edit fou
         @has_path(slot, level)
         spec k = above(slot + @first, level) % lanes
         prove block.box(k).encloses(@leaf(slot))
-        prove touches(block.box(k), box, platter.sectors)
-          and is_needed(block.box(k), shape, platter)
       }
     }
 

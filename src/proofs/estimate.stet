@@ -43,12 +43,6 @@ proof fn counts_one_more(near: [u32], index: Int, hull: Shape, layout: Layout) {
   sum_differs_at(
     slots,
     near[index],
-    slot => if is_among(after, slot) { layout.shared_with(hull, slot) } else { 0 },
-    slot => if is_among(before, slot) { layout.shared_with(hull, slot) } else { 0 },
-  )
-  sum_differs_at(
-    slots,
-    near[index],
     slot => if is_among(after, slot) { layout.bytes_within(hull, slot) } else { 0 },
     slot => if is_among(before, slot) { layout.bytes_within(hull, slot) } else { 0 },
   )
@@ -69,11 +63,6 @@ proof fn all_are_counted(near: [u32], hull: Shape, layout: Layout) {
   } by {
     layout.counts_if_met(hull, slot)
   }
-
-  prove covered_by(near, hull, layout)
-    == range_list(0, layout.slot_count()).sum(slot => layout.shared_with(hull, slot))
-  prove bytes_of(near, hull, layout)
-    == range_list(0, layout.slot_count()).sum(slot => layout.bytes_within(hull, slot))
 }
 
 // Whether a hull's lane has grown by at least what one slot takes off its true price.

@@ -38,15 +38,11 @@ proof fn is_in_band(
     track = position.track
     own = (shape.origin + (track - shape.track) * shape.slope).floor_div(unit)
     start = (origin + (track - streak.track) * band.slope).floor_div(unit)
-    prove place_of(shape, track, band.slope) == own * unit - track * band.slope
+
+    // On each track, the streak starts no later than the shape and ends no sooner.
     prove start <= own + shift <= start + streak.width - shape.width
     turns = origin.floor_div(platter.sectors * unit)
-    prove (streak.origin + (track - streak.track) * streak.slope).floor_div(unit)
-      == start - turns * platter.sectors
     ahead = (position.sector - own).floor_mod(platter.sectors) + own + shift - start
-    laps =
-      (position.sector - own).floor_div(platter.sectors) - shift.floor_div(platter.sectors) + turns
-    prove position.sector - (start - turns * platter.sectors) == laps * platter.sectors + ahead
     prove (position.sector - (start - turns * platter.sectors)).floor_mod(platter.sectors) == ahead
   }
 }

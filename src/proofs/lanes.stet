@@ -59,24 +59,16 @@ proof fn is_placed_at(window: Window, shape: Shape, box: Bounds, left: Int, star
   (at_first, at_last) =
     (shape.origin / unit, (shape.origin + (shape.height - 1) * shape.slope).floor_div(unit))
   prove if shape.slope < 0 { at_last <= at_first } else { at_first <= at_last }
-  prove last - start == at_last - at_first
-  prove box.left == min(at_first, at_last).floor_mod(window.platter.sectors)
 }
 
 proof fn Placed.is_between(self, first: Int, track: Int, last: Int) {
   require first <= track <= last
   claim min(@start(first), @start(last)) <= @start(track) <= max(@start(first), @start(last))
-
-  prove min(@line_at(first), @line_at(last))
-    <= @line_at(track)
-    <= max(@line_at(first), @line_at(last))
 }
 
 proof fn Placed.fits_between(self, track: Int, radius: Int) {
   require @is_flat(radius), @top <= track < @bottom
   claim @fits_at(track, radius)
-
-  @is_between(@top, track, @bottom - 1)
 }
 
 proof fn gap_is_between(a: Placed, b: Placed, first: Int, track: Int, last: Int) {
@@ -85,9 +77,6 @@ proof fn gap_is_between(a: Placed, b: Placed, first: Int, track: Int, last: Int)
   spec (at_first, at_last) =
     (b.line_at(first) - a.line_at(first), b.line_at(last) - a.line_at(last))
   claim min(at_first, at_last) <= b.line_at(track) - a.line_at(track) <= max(at_first, at_last)
-
-  prove b.line_at(track) - a.line_at(track) == at_first + (track - first) * (b.slope - a.slope)
-  prove at_last == at_first + (last - first) * (b.slope - a.slope)
 }
 
 proof fn Placed.is_gentle(self, radius: Int) {
@@ -143,18 +132,11 @@ spec fn covers_overlap(
     and (is_enough_if_met or not any track: Int { overlap_on(hull, shape, track) })
 }
 
-proof fn truncates_no_lower(number: F32, whole: Int) {
-  require 0 <= whole <= tallest
-  claim if F64(number) >= F64(whole) { number.to_int_clamped(0, tallest) >= whole }
-}
-
 proof fn Placed.stays_with(self, shape: Shape, window: Window, track: Int) {
   require @stands_for(shape, window)
 
   spec start = (shape.origin + (track - shape.track) * shape.slope).floor_div(unit)
   claim (@start(track) + window.middle - start).floor_mod(window.platter.sectors) == 0
-
-  prove @start(track) - start == @origin().floor_div(unit) - shape.origin / unit
 }
 
 // Where a covered sector is in the window.
@@ -171,7 +153,6 @@ proof fn Placed.has_spot(self, shape: Shape, window: Window, track: Int, sector:
   claim (spot + window.middle - sector).floor_mod(window.platter.sectors) == 0
 
   @stays_with(shape, window, track)
-  @fits_between(track, window.radius)
 }
 
 proof fn same_if_close(a: Int, b: Int, other: Int, sectors: Int) {
@@ -296,7 +277,4 @@ proof fn Placed.is_on_ring(
 
   @has_spot(hull, window, position.track, position.sector)
   @is_between(@top, position.track, @bottom - 1)
-  sectors = window.platter.sectors
-  ahead = @spot(hull, window, position.track, position.sector) - flat.left
-  prove (moved.left + ahead).floor_mod(sectors) == position.sector
 }

@@ -12,11 +12,6 @@ spec fn is_numbered(levers: [Lever]) -> Bool {
   }
 }
 
-proof fn Lever.has_its_key(self, index: Int, slope: Int) {
-  require @base.floor_mod(unit * most_levers) == index, Int(@arm).floor_mod(most_levers) == 0
-  claim @base - @arm * slope == @place(slope) * most_levers + index
-}
-
 // The place of one side of a shape on a track. It's negated on the right, as a lever's is.
 spec fn edge(shape: Shape, side: Side, track: Int, slope: Int) -> Int {
   if side is :left {
@@ -46,11 +41,6 @@ proof fn is_straight(shape: Shape, side: Side, track: Int, slope: Int) {
     >= min(edge(shape, side, shape.track, slope), edge(shape, side, shape.end() - 1, slope))
 
   (row, last, whole) = (track - shape.track, shape.height - 1, shape.slope / unit)
-  prove row * shape.slope == (row * whole) * unit and last * shape.slope == (last * whole) * unit
-  prove place_of(shape, track, slope)
-    == place_of(shape, shape.track, slope) + row * (shape.slope - slope)
-  prove place_of(shape, shape.end() - 1, slope)
-    == place_of(shape, shape.track, slope) + last * (shape.slope - slope)
   prove min(0, last * (shape.slope - slope))
     <= row * (shape.slope - slope)
     <= max(0, last * (shape.slope - slope))
@@ -132,14 +122,10 @@ proof fn has_more_rows(
   } by {
     leaning = lean(shape, side, from, slope)
     if leaning >= 0 {
-      prove reaches(before, edge(shape, side, track_of(shape, from, min(row, done)), slope), slope)
       if row > done {
-        prove lows.depth(row, leaning)
-          >= min(lows.depth(done, leaning), lows.depth(lows.row, leaning))
         edge_is_depth(lows, shape, side, from, row, slope)
         edge_is_depth(lows, shape, side, from, done, slope)
         edge_is_depth(lows, shape, side, from, lows.row, slope)
-        prove reaches(levers, edge(shape, side, track_of(shape, from, lows.row), slope), slope)
       }
     }
   }

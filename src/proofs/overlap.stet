@@ -19,7 +19,6 @@ pub proof fn row_is_inside(shape: Shape, hull: Shape, track: Track, platter: Pla
   first = Position { track, sector: own.floor_mod(n) }
   platter.turns_cancel(own, own)
   platter.turns_cancel(own, other)
-  prove is_covered(shape, first, platter)
   prove is_covered(hull, first, platter)
   ahead = (own - other).floor_mod(n)
   if hull.width < n and ahead + shape.width > hull.width {
@@ -28,7 +27,6 @@ pub proof fn row_is_inside(shape: Shape, hull: Shape, track: Track, platter: Pla
     platter.turns_cancel(other + hull.width, other)
     prove (other + hull.width - own).floor_mod(n) == hull.width - ahead
     prove is_covered(shape, past, platter)
-    prove not is_covered(hull, past, platter)
   }
 }
 
@@ -65,12 +63,6 @@ proof fn overlap_is_close(a: Shape, b: Shape, track: Int, sector: Int, platter: 
     (in_a.floor_mod(n) - in_b.floor_mod(n)) * unit + b_line.floor_mod(unit) - a_line.floor_mod(unit)
   turns = in_a.floor_div(n) - in_b.floor_div(n)
   prove gap(a, b, track) == turns * (n * unit) + near
-  prove -b.width * unit < near < a.width * unit and -n * unit < near < n * unit
-  if near >= 0 {
-    division_is(gap(a, b, track), n * unit, turns)
-  } else {
-    division_is(gap(a, b, track), n * unit, turns - 1)
-  }
 }
 
 proof fn division_is(top: Int, bottom: Int, quotient: Int) {
@@ -89,10 +81,6 @@ proof fn shared_by_row(a: Shape, b: Shape, track: Int, platter: Platter) {
 
   a.has_its_width(track, platter)
   b.has_its_width(track, platter)
-  prove shared_on(a, b, track, platter)
-    <= range_list(0, platter.sectors).count(sector => a.has(track, sector, platter))
-  prove shared_on(a, b, track, platter)
-    <= range_list(0, platter.sectors).count(sector => b.has(track, sector, platter))
   prove every sector in 0..platter.sectors {
     if a.has(track, sector, platter) and b.has(track, sector, platter) {
       is_close(a, b, track, platter)
@@ -108,10 +96,6 @@ proof fn shared_by_rows(a: Shape, b: Shape, platter: Platter) {
   claim shared(a, b, platter) <= close_rows(a, b, top, rows, platter) * min(a.width, b.width)
 
   shared_above(a, b, platter.tracks, platter)
-  prove every more in min(rows, platter.tracks - top)..=rows {
-    close_rows(a, b, top, min(rows, platter.tracks - top), platter)
-      <= close_rows(a, b, top, more, platter)
-  }
 }
 
 proof fn shared_above(a: Shape, b: Shape, end: Int, platter: Platter) {
@@ -141,10 +125,8 @@ proof fn never_close(a: Shape, b: Shape, top: Int, rows: Int, begins: Int, platt
   claim close_rows(a, b, top, rows, platter) == 0
 
   prove every track in top..top + rows { not is_close(a, b, track, platter) } by {
-    prove gap(a, b, track) == gap(a, b, top) + (track - top) * (b.slope - a.slope)
     prove min(drift, 0) <= (track - top) * (b.slope - a.slope) <= max(drift, 0)
     prove leftmost == gap(a, b, top) + min(drift, 0)
-    division_is(gap(a, b, track), ring, leftmost.floor_div(ring))
   }
 
   prove every some_rows in 0..=rows { close_rows(a, b, top, some_rows, platter) == 0 }
@@ -176,40 +158,7 @@ proof fn few_hits(start: Int, step: Int, rows: Int, window: Int, ring: Int) {
     <= most_hits(start, start + (rows - 1) * step, step, window, ring)
   decreases rows
 
-  if rows > 1 {
-    few_hits(start, step, rows - 1, window, ring)
-    one_more_hit(start, start + (rows - 2) * step, step, window, ring)
-  } else {
-    first_hit(start, step, window, ring)
-  }
-}
-
-proof fn first_hit(start: Int, step: Int, window: Int, ring: Int) {
-  require ring > 0, step > 0, window > 0
-  claim Int(start.floor_mod(ring) < window) <= most_hits(start, start, step, window, ring)
-
-  if start.floor_mod(ring) < window {
-    prove (start - window).floor_div(ring) < start.floor_div(ring)
-  } else {
-    division_is(start - window, ring, start.floor_div(ring))
-  }
-}
-
-proof fn one_more_hit(start: Int, at: Int, step: Int, window: Int, ring: Int) {
-  require ring > 0, step > 0, window > 0
-  claim most_hits(start, at, step, window, ring) + Int((at + step).floor_mod(ring) < window)
-    <= most_hits(start, at + step, step, window, ring)
-
-  (before, after) = (at.floor_mod(ring), (at + step).floor_mod(ring))
-  prove min(window, before) / step <= window / step
-  if before + step < ring {
-    division_is(at + step, ring, at.floor_div(ring))
-    prove after / step == before / step + 1
-  } else {
-    prove (at + step).floor_div(ring) >= at.floor_div(ring) + 1
-    prove ((at + step).floor_div(ring) - at.floor_div(ring)) * (window / step + 1)
-      >= window / step + 1
-  }
+  if rows > 1 { few_hits(start, step, rows - 1, window, ring) }
 }
 
 proof fn close_is_a_hit(a: Shape, b: Shape, track: Int, platter: Platter) {
@@ -223,7 +172,6 @@ proof fn close_is_a_hit(a: Shape, b: Shape, track: Int, platter: Platter) {
   if (a.width + b.width) * unit < ring {
     nearest = if ahead < a.width * unit { turns } else { turns + 1 }
     division_is(gap(a, b, track) + b.width * unit, ring, nearest)
-    division_is(a.width * unit - gap(a, b, track), ring, -nearest)
   }
 }
 
@@ -246,7 +194,6 @@ proof fn seldom_close(a: Shape, b: Shape, top: Int, rows: Int, platter: Platter)
     if is_close(a, b, top + row, platter) { (start + row * step).floor_mod(ring) < window }
   } by {
     close_is_a_hit(a, b, top + row, platter)
-    prove gap(a, b, top + row) == gap(a, b, top) + row * (b.slope - a.slope)
   }
 
   prove every some_rows in 0..=rows {
@@ -257,7 +204,6 @@ proof fn seldom_close(a: Shape, b: Shape, top: Int, rows: Int, platter: Platter)
   last = start + (rows - 1) * step
   passes = last.floor_div(ring) - (start - window).floor_div(ring)
   prove min(window, last.floor_mod(ring)) / step <= window / step
-  prove most_hits(start, last, step, window, ring) <= passes * (window / step + 1)
   prove passes <= (step * (rows - 1) + window) / ring + 1
 }
 
@@ -273,5 +219,4 @@ pub proof fn shared_in_one_pass(a: Shape, b: Shape, platter: Platter) {
 
   shared_by_rows(a, b, platter)
   if step > 0 { seldom_close(a, b, max(a.track, b.track), rows, platter) }
-  prove close_rows(a, b, max(a.track, b.track), rows, platter) <= passing
 }

@@ -4,20 +4,6 @@ part of ranking
 // If b doesn't beat a, and c doesn't beat b, then c doesn't beat a.
 pub proof fn ranks_in_line(a: Bid, b: Bid, c: Bid) {
   claim if not b.beats(a) and not c.beats(b) { not c.beats(a) }
-
-  ratios_in_line(a.lost, a.saved, b.lost, b.saved, c.lost, c.saved)
-}
-
-proof fn ratios_in_line(a: Int, a_saved: Int, b: Int, b_saved: Int, c: Int, c_saved: Int) {
-  require a_saved > 0, b_saved > 0, c_saved > 0
-  claim if a * b_saved <= b * a_saved and b * c_saved <= c * b_saved {
-    a * c_saved <= c * a_saved
-      and (a * c_saved == c * a_saved)
-        == (a * b_saved == b * a_saved and b * c_saved == c * b_saved)
-  }
-
-  prove (c * a_saved - a * c_saved) * b_saved
-    == (b * a_saved - a * b_saved) * c_saved + (c * b_saved - b * c_saved) * a_saved
 }
 
 spec fn is_laid_out(nodes: [Entry]) -> Bool {
@@ -49,8 +35,6 @@ proof fn one_is_first(a: Entry, b: Entry) {
 
 proof fn entries_in_line(a: Entry, b: Entry, c: Entry) {
   claim if not b.is_before(a) and not c.is_before(b) { not c.is_before(a) }
-
-  ratios_in_line(a.lost, a.saved, b.lost, b.saved, c.lost, c.saved)
 }
 
 // Nothing in a tournament comes before its root.
@@ -62,7 +46,6 @@ proof fn root_is_first(nodes: [Entry], node: Int) {
 
   if node > 1 {
     root_is_first(nodes, node / 2)
-    prove has_winner(nodes, node / 2)
     entries_in_line(nodes[1], nodes[node / 2], nodes[node])
   }
 }
@@ -75,7 +58,6 @@ proof fn comes_from_a_slot(nodes: [Entry], node: Int) {
   decreases nodes.size - node
 
   if node < nodes.size / 2 {
-    prove has_winner(nodes, node)
     comes_from_a_slot(nodes, 2 * node)
     comes_from_a_slot(nodes, 2 * node + 1)
   }

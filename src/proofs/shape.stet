@@ -12,10 +12,6 @@ proof fn sweep_has(shape: Shape, first: Track, last: Track, position: Position, 
     < shape.width + high - low
 
   start = shape.unwrapped_start(position.track)
-  prove min(shape.line_at(first), shape.line_at(last))
-    <= shape.line_at(position.track)
-    <= max(shape.line_at(first), shape.line_at(last))
-  prove low <= start <= high
   ahead = (position.sector - start).floor_mod(platter.sectors)
   prove (position.sector - low.floor_mod(platter.sectors)).floor_mod(platter.sectors)
     == (ahead + start - low).floor_mod(platter.sectors)
@@ -47,8 +43,6 @@ pub proof fn shares_at_most_its_area(a: Shape, b: Shape, platter: Platter) {
     shared_on(a, b, track, platter) <= if b.track <= track < b.end() { b.width } else { 0 }
   } by {
     b.has_its_width(track, platter)
-    prove shared_on(a, b, track, platter)
-      <= range_list(0, platter.sectors).count(sector => b.has(track, sector, platter))
   }
 
   prove every end in 0..=platter.tracks {

@@ -24,25 +24,6 @@ spec fn is_basis(rise: Stride, fall: Stride, slope: Int) -> Bool {
     and rise.rows * fall.change + fall.rows * rise.change == unit
 }
 
-proof fn stays_a_basis(rise: Stride, fall: Stride, slope: Int, times: Int) {
-  require is_basis(rise, fall, slope)
-  claim ((fall.rows + times * rise.rows) * slope + fall.change - times * rise.change).floor_mod(
-    unit
-  ) == 0
-  claim ((rise.rows + times * fall.rows) * slope - rise.change + times * fall.change).floor_mod(
-    unit
-  ) == 0
-
-  (p, q) = (
-    (rise.rows * slope - rise.change).floor_div(unit),
-    (fall.rows * slope + fall.change).floor_div(unit),
-  )
-  prove (fall.rows + times * rise.rows) * slope + fall.change - times * rise.change
-    == (q + times * p) * unit
-  prove (rise.rows + times * fall.rows) * slope - rise.change + times * fall.change
-    == (p + times * q) * unit
-}
-
 // How many rises and falls make up a drop.
 spec fn rises_in(fall: Stride, slope: Int, rows: Int) -> Int {
   (rows * fall.change - drop(slope, rows) * fall.rows).floor_div(unit)
@@ -59,19 +40,10 @@ proof fn is_made_up(rise: Stride, fall: Stride, slope: Int, rows: Int) {
   claim rows == rises * rise.rows + falls * fall.rows and falls > 0
   claim drop(slope, rows) == falls * fall.change - rises * rise.change
 
-  (p, q) = (
-    (rise.rows * slope - rise.change).floor_div(unit),
-    (fall.rows * slope + fall.change).floor_div(unit),
-  )
   (down, turns) = (drop(slope, rows), (rows * slope).floor_div(unit) + 1)
   prove down == turns * unit - rows * slope
-  prove rise.change == rise.rows * slope - p * unit and fall.change == q * unit - fall.rows * slope
-  prove rows * fall.change - down * fall.rows == (rows * q - turns * fall.rows) * unit
-  prove rows * rise.change + down * rise.rows == (turns * rise.rows - rows * p) * unit
   prove rises * unit == rows * fall.change - down * fall.rows
     and falls * unit == rows * rise.change + down * rise.rows
-  prove (rises * rise.rows + falls * fall.rows) * unit
-    == rows * (rise.rows * fall.change + fall.rows * rise.change)
   prove (falls * fall.change - rises * rise.change) * unit
     == down * (rise.rows * fall.change + fall.rows * rise.change)
 }
@@ -81,10 +53,6 @@ proof fn drops_at_least(rise: Stride, fall: Stride, slope: Int, rows: Int, times
   claim drop(slope, rows) >= fall.change - (times - 1) * rise.change
 
   is_made_up(rise, fall, slope, rows)
-  (rises, falls) = (rises_in(fall, slope, rows), falls_in(rise, slope, rows))
-  prove falls * fall.rows >= fall.rows and falls * fall.change >= fall.change
-  prove rises < times
-  prove rises * rise.change <= (times - 1) * rise.change
 }
 
 proof fn drops_by_whole_strides(rise: Stride, fall: Stride, slope: Int, rows: Int) {
@@ -92,8 +60,6 @@ proof fn drops_by_whole_strides(rise: Stride, fall: Stride, slope: Int, rows: In
   claim drop(slope, rows) >= fall.change
 
   is_made_up(rise, fall, slope, rows)
-  prove drop(slope, rows)
-    == (falls_in(rise, slope, rows) - rises_in(fall, slope, rows)) * fall.change
 }
 
 proof fn is_no_lower(origin: Int, slope: Int, row: Int, rows: Int, lean: Int) {
@@ -101,9 +67,6 @@ proof fn is_no_lower(origin: Int, slope: Int, row: Int, rows: Int, lean: Int) {
     lean >= 0,
     rows == 0 or drop(slope, rows) > (origin + row * slope).floor_mod(unit)
   claim depth_of(origin, slope, row + rows, lean) >= depth_of(origin, slope, row, lean)
-
-  prove origin + (row + rows) * slope == origin + row * slope + rows * slope
-  prove (origin + (row + rows) * slope).floor_mod(unit) >= (origin + row * slope).floor_mod(unit)
 }
 
 proof fn falls_evenly(origin: Int, slope: Int, row: Int, fall: Stride, times: Int) {
@@ -114,10 +77,6 @@ proof fn falls_evenly(origin: Int, slope: Int, row: Int, fall: Stride, times: In
 
   claim (origin + (row + times * fall.rows) * slope).floor_mod(unit)
     == fraction - times * fall.change
-
-  q = (fall.rows * slope + fall.change).floor_div(unit)
-  prove origin + (row + times * fall.rows) * slope
-    == origin + row * slope - times * fall.change + (times * q) * unit
 }
 
 proof fn is_above_the_ends(
@@ -142,14 +101,8 @@ proof fn is_above_the_ends(
 
   (whole, rest) = ((passed - row) / fall.rows, (passed - row) % fall.rows)
   prove 0 <= whole <= times and passed == row + whole * fall.rows + rest
-  prove 0 <= whole * fall.change <= times * fall.change
   falls_evenly(origin, slope, row, fall, whole)
-  falls_evenly(origin, slope, row, fall, times)
   is_no_lower(origin, slope, row + whole * fall.rows, rest, lean)
   each = fall.rows * lean - fall.change
-  prove depth_of(origin, slope, row + whole * fall.rows, lean)
-    == depth_of(origin, slope, row, lean) + whole * each
-  prove depth_of(origin, slope, row + times * fall.rows, lean)
-    == depth_of(origin, slope, row, lean) + times * each
   prove whole * each >= min(0, times * each)
 }

@@ -107,13 +107,8 @@ proof fn Tree.moves_up(self, before: Tree, level: Int, node: Int) {
       (other == level and parent == node / lanes) or @is_nested_at(other, parent)
     }
   } by {
-    prove @is_parent(other + 1, parent / lanes)
     if other != level or parent != node / lanes {
       prove @block_under(other, parent) == before.block_under(other, parent)
-      if other + 1 != level or parent != node {
-        prove @node_box(other + 1, parent) == before.node_box(other + 1, parent)
-        prove before.is_nested_at(other, parent)
-      }
     }
   }
 }
@@ -125,12 +120,7 @@ proof fn Tree.has_path(self, slot: Int, level: Int) {
   claim @node_box(level, above(slot + @first, level)).encloses(@leaf(slot))
   decreases level
 
-  above_keeps_order(@first, slot + @first, level + 1)
-  above_keeps_order(slot + @first, @last, level + 1)
-  if level > 0 {
-    @has_path(slot, level - 1)
-    prove @is_nested_at(level - 1, above(slot + @first, level))
-  }
+  if level > 0 { @has_path(slot, level - 1) }
 }
 
 // What a search calls the node that a slot is under.
