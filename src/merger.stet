@@ -7,7 +7,7 @@
 import ./bidding { Bidder, Candidate, Owner, is_unbeaten }
 import ./bounds
 import ./layout { Layout, Price, Pricer }
-import ./ranking { Bid, Queue }
+import ./ranking { Bid, Loss, Queue }
 import ./shape { Compact, Shape }
 import ./tree { Search, Tree }
 import ./platter { Platter }
@@ -15,7 +15,7 @@ import ./platter { Platter }
 pub type PartnerCount = Size where it > 0
 
 // `replaced` is how many shapes it took the place of.
-pub data Merge { hull: Compact, lost: Size, saved: u32, replaced: u32 }
+pub data Merge { hull: Compact, lost: Loss, saved: u32 where it > 0, replaced: u32 }
 
 pub fn Merge.bid(self) -> Bid { Bid { lost: @lost, saved: @saved, area: @hull.area() } }
 
