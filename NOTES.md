@@ -27,6 +27,7 @@
 - The limit covers the whole file. It has to be at least 13 bytes for a flawless platter, 20 if the
   flaws are on one track, and 23 otherwise.
 - Of two merges with the same ratio, the one that makes the smaller shape comes first.
+- If `pack` finds a mistake in its own work, it exits with 101 and leaves any old table as it was.
 - The same scan and options always give the same table. Its records are in order of their first tracks.
 - A saved table replaces the old one whole or not at all, and `--out` may not name the scan's file.
 - `lookup` reads lines like a scan's, and answers them in order until it meets one that it can't use.

@@ -48,8 +48,9 @@ On its track number `row`, counted from 0, a shape covers `width` sectors from
 ## Merging
 Each shape is paired with its 6 nearest neighbors when it's made, and all are paired afresh whenever
 half have gone. A pair's candidates are the smallest arc or patch around both, and the narrowest
-streak if that's narrower. A lone streak can also become a patch. A candidate loses the sectors that
-nothing covers yet, and saves the records of all the shapes that are wholly inside it, less its own.
+streak if that's narrower. A patch takes every sector that a streak sweeps past. A lone streak can
+also become a patch. A candidate loses the sectors that nothing covers yet, and saves the records of
+all the shapes that are wholly inside it, less its own.
 
 `--partners N` changes the 6. With N as large as the number of shapes, every pair is tried, which
 only suits a few hundred shapes.
@@ -68,28 +69,52 @@ shapes cross. It uses the cores best if runs of empty tracks divide the flaws in
 merged side by side (src/zones.stet). The table doesn't depend on the number of cores.
 
 ## What's proved
-- No file can crash the table's decoder, and no line the scan's parser. All that they accept is on
-  the platter. Cutting the input into lines is only tested.
-- The arc or patch around two shapes covers every sector of both, even where they wrap.
-- Two of a shape's candidates are compared by their exact ratios of sectors to bytes. The queue that
-  ranks different shapes has its own comparison, which is only tested.
-- A lookup only answers `covered` if one of the table's shapes covers that sector.
-- A limit of 23 bytes or more is never refused as too small.
+The proofs are about runs that finish. Only the decoder and the line parsers are proved never to
+crash, which `stet release` checks. The longer proofs are in src/proofs.
+
+**Reading a scan**
+- A line is accepted just if it's blank, a comment or a position on the platter, and the position
+  that's read is the one that's written. That goes for both the quick parser and the general one.
+- Cutting the input into pieces drops and repeats no byte and splits no line, if the file doesn't
+  change meanwhile. A piece's runs have exactly the sectors that its lines name, and so they do once
+  they're sorted and joined.
+- The few lines of src/main.stet that hand the pieces to the cores and collect their results are only
+  tested, for a scan and for a lookup.
+
+**Packing**
+- **The table is within its limit,** and a limit of 23 bytes or more is never refused.
+- **The loss is exactly the number of good sectors that the table's bytes cover.** It's counted afresh
+  from the finished table. Printing it, and the rest of the summary, is only tested.
+- The recognized shapes cover every bad sector and no good one, even where a scratch wraps.
+- The arc, patch or streak around two shapes covers every sector of both.
+- **No candidate has a better bid than the merge that's made,** by the exact ratio of sectors lost to
+  bytes saved, and a candidate's first bid is never worse than its true price. Where a round is cut
+  into zones, that's within one zone. The rest of choosing the cheapest merge is checked or tested,
+  as below.
+- The only file that's written is the table that the packer returned.
+
+**Tables and lookups**
+- A table reads back as it was written, and the decoder accepts no bytes but exactly those of a
+  table whose shapes are on its platter.
+- **A lookup answers `covered` just if one of the table's shapes covers that sector,** down to the text
+  of its answers, which stop at the first line that can't be used.
 
 ## What's checked on every run
-Before a table is saved, its bytes are decoded again, and the program stops unless **every bad sector
-is covered** and **the table is within its limit**. It's proved that the packer returns no table that
-breaks either rule. That it always gets past this check, and that the scan reaches it whole, are
-only tested.
+The program stops without saving if any of these is false. That they never are is only tested.
+- **Every bad sector is covered** by the table's bytes, when they're decoded again. The check is proved
+  right, and it's proved that no table is saved without it.
+- The merges' prices add up to the sectors that the table really lost, and the bytes that it saved.
+  Two errors that canceled out would pass.
+- The table didn't fit before its last merge.
+- Whenever a bid is priced exactly, it was no worse than that price.
 
 ## What's only tested
-- **Each merge is the cheapest candidate.** A model made of sets of sectors prices every rival at
-  every step, on small random platters, both for all pairs and for a few partners.
-- **The reported loss is exact,** against that model, and against a separate decoder in test/large.py
-  for a large scan.
+- **A merge's exact price, and which shapes it replaces.** They're compared with sets of sectors on
+  small platters, and with the proved count for tall and steep shapes.
+- **Each merge is the cheapest candidate.** That also needs the right partners and candidates, and
+  bids that are lowered enough when another merge overlaps them. A model made of sets of sectors
+  prices every rival at every step, on small random platters.
 - **The merges and the table are those of the untuned packer** in src/plain, ties included, wherever
-  the zones are cut.
-- The quick parser for ordinary lines agrees with the general one.
-- Recognizing shapes loses no good sector, and a merged streak covers what it replaces.
-- A lookup finds every covered sector, and a table reads back as it was written.
-- A table with a flipped bit or a missing end is refused.
+  the zones are cut. They're the same whichever zone's job finishes first, and on one core.
+- A table with a flipped bit or a missing end is refused, and a table is saved whole or not at all.
+- test/large.py checks large scans' tables, losses and lookups with a decoder of its own.
