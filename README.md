@@ -73,11 +73,11 @@ The proofs are about runs that finish. Only the decoder and the line parsers are
 crash, which `stet release` checks. The longer proofs are in src/proofs.
 
 **Reading a scan**
-- A line is accepted just if it's blank, a comment or a position on the platter, and the position
-  that's read is the one that's written. That goes for both the quick parser and the general one.
-- Cutting the input into pieces drops and repeats no byte and splits no line, if the file doesn't
-  change meanwhile. A piece's runs have exactly the sectors that its lines name, and so they do once
-  they're sorted and joined.
+- A line is accepted just if it's blank, a comment or a position on the platter, with no stray CR. The
+  position that's read is the one that's written, by both the quick parser and the general one.
+- Cutting the input into pieces drops nothing but a byte-order mark, repeats nothing and splits no
+  line, if the file doesn't change meanwhile. A piece's runs have exactly the sectors that its lines
+  name, and sorting and joining runs changes none of their sectors.
 - The few lines of src/main.stet that hand the pieces to the cores and collect their results are only
   tested, for a scan and for a lookup.
 
