@@ -62,6 +62,8 @@ fn run(command: Command) {
 // Huge pages would only waste memory on a scan with fewer runs than this.
 const large_scan = 50_000
 
+const standard_input: Path = "/dev/stdin"
+
 // Nothing is saved but what the packer made of the whole scan, for the options that were given.
 fn pack(scan_path: Path?, table_path: Path, options: Pack) {
   claim never uses files except [files.read, io.save]
@@ -72,6 +74,11 @@ fn pack(scan_path: Path?, table_path: Path, options: Pack) {
         and surface == (Platter { tracks: options.tracks, sectors: options.sectors })
         and any read_scan(_, read_on) returned found { found == flaws and read_on == surface }
     }
+  }
+
+  // The scan is never overwritten, wherever it's read from.
+  claim before io.save(path, _, _) {
+    path == table_path and io.is_same_file(scan_path else standard_input, path) returned false
   }
 
   if scan_path is some(path) and io.is_same_file(path, table_path) {

@@ -16,4 +16,27 @@ refused() {
   [ "$code: $(cat error)" = "1: platter: $1" ] || { echo "$2: exited with $code"; exit 1; }
 }
 
-refused 'the table would overwrite the scan' 'pack - --out scan < scan'
+cp original scan
+ln -s scan soft
+ln scan hard
+for name in scan ./scan soft hard; do
+  for command in \
+    "pack scan --out $name" \
+    "pack - --out $name < scan" \
+    "pack - --out $name <> scan" \
+    "pack /dev/stdin --out $name < scan" \
+    "{ read -r header; pack - --out $name; } < scan"
+  do
+    refused 'the table would overwrite the scan' "$command"
+  done
+done
+
+# Any other table is saved, whether or not it's there already.
+pack scan --out expected > summary
+for command in 'pack - --out table < scan' 'cat scan | pack - --out table'; do
+  rm -f table
+  for run in new old; do
+    eval "$command" > summary
+    cmp expected table
+  done
+done
