@@ -81,7 +81,7 @@ fn pack(scan_path: Path?, table_path: Path, options: Pack) {
     path == table_path and io.is_same_file(scan_path else standard_input, path) returned false
   }
 
-  if scan_path is some(path) and io.is_same_file(path, table_path) {
+  if io.is_same_file(scan_path else standard_input, table_path) {
     fail Refusal { message: "the table would overwrite the scan" }
   }
 
