@@ -40,3 +40,5 @@ for command in 'pack - --out table < scan' 'cat scan | pack - --out table'; do
     cmp expected table
   done
 done
+
+refused 'the summary would be printed into the table' 'pack scan --out /dev/stdout > table'
