@@ -41,4 +41,20 @@ for command in 'pack - --out table < scan' 'cat scan | pack - --out table'; do
   done
 done
 
-refused 'the summary would be printed into the table' 'pack scan --out /dev/stdout > table'
+# A table shares its file or its pipe with nothing else.
+ln -s /dev/stdout output
+for name in /dev/stdout /dev/fd/1 output; do
+  for command in \
+    "pack scan --out $name > table" \
+    "pack scan --out $name >> table" \
+    "piped=\$(pack scan --out $name)"
+  do
+    refused 'the summary would be printed into the table' "$command"
+  done
+done
+
+refused 'the summary would be printed into the table' 'pack scan --out table > table'
+
+# So it can have a pipe of its own, and both can be thrown away.
+pack scan --out /dev/fd/3 3>&1 > summary | cmp expected -
+pack scan --out /dev/null > /dev/null
