@@ -63,6 +63,7 @@ fn run(command: Command) {
 const large_scan = 50_000
 
 const standard_input: Path = "/dev/stdin"
+const standard_output: Path = "/dev/stdout"
 
 // Nothing is saved but what the packer made of the whole scan, for the options that were given.
 fn pack(scan_path: Path?, table_path: Path, options: Pack) {
@@ -85,6 +86,10 @@ fn pack(scan_path: Path?, table_path: Path, options: Pack) {
     fail Refusal { message: "the table would overwrite the scan" }
   }
 
+  if is_printed_into(table_path) {
+    fail Refusal { message: "the summary would be printed into the table" }
+  }
+
   platter = Platter { tracks: options.tracks, sectors: options.sectors }
   bad = read_scan(scan_path, platter)
   if bad.size > large_scan { cores.use_huge_pages() }
@@ -100,6 +105,11 @@ fn pack(scan_path: Path?, table_path: Path, options: Pack) {
 
     add(report.summary(packing, bad.sum(run => run.width()), options.limit))
   })
+}
+
+// A device such as /dev/null or a terminal doesn't keep what's printed.
+fn is_printed_into(path: Path) -> Bool {
+  io.is_same_file(path, standard_output) and io.stat(path)?.kind != :char_device
 }
 
 fn read_scan(path: Path?, platter: Platter) -> List<Run> {

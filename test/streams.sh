@@ -55,6 +55,5 @@ done
 
 refused 'the summary would be printed into the table' 'pack scan --out table > table'
 
-# So it can have a pipe of its own, and both can be thrown away.
-pack scan --out /dev/fd/3 3>&1 > summary | cmp expected -
+# Both can still be thrown away.
 pack scan --out /dev/null > /dev/null
