@@ -44,6 +44,13 @@ test "a broken scratch that spirals around the platter becomes one streak" {
   expect packing.shapes.map(shape => shape.kind()) == [:streak] and packing.lost == 200
 }
 
+test "a scratch that moves by nearly half a turn on each track is one streak" {
+  platter = Platter { tracks: 1000, sectors: 2001 }
+  scratch = Shape { track: 0, height: 1000, origin: 50_000, slope: 65_562_000, width: 3 }
+  packing = pack(runs_of(sorted(cells(scratch, platter))), platter, 29, 6)
+  expect (packing.recognized.size, packing.lost) == (1, 0)
+}
+
 test "the last check refuses a table that misses a sector, or can't be read" {
   bytes = packed.encode(Table { platter: wide, shapes: [arc(4, 99, 2)] })
   expect covers_all(bytes, runs_of([at(4, 0), at(4, 99)]), wide)
