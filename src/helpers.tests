@@ -44,6 +44,14 @@ pub fn random_shape(edit rng: random.Rng, platter: Platter) -> Shape {
   Shape { track, height, origin, slope, width }
 }
 
+// A slope of at least `gentlest` either way. Half of them are within a sector of half a turn, where
+// one step of a scratch may look like a move forward and the next like a move back.
+pub fn random_slope(edit rng: random.Rng, gentlest: Int, platter: Platter) -> Int {
+  half_turn = platter.sectors * 32_768
+  least = if rng.chance(0.5) { gentlest } else { max(gentlest, half_turn - 65_536) }
+  if rng.chance(0.5) { rng.between(least, half_turn - 1) } else { -rng.between(least, half_turn) }
+}
+
 // A few flaws that may cross, with some of their sectors missing, and some scattered spots.
 pub fn random_scan(edit rng: random.Rng, platter: Platter) -> List<Position> {
   var bad = List<Position>()

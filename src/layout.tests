@@ -42,3 +42,10 @@ test "a streak is nearer to its other half than to a scratch that crosses it" {
   layout = layout_of([upper, lower, arc(50, 0, 40)], wide)
   expect layout.nearest(layout.slot_of(upper), 1) == [layout.slot_of(lower)]
 }
+
+test "so it is if one half goes forward by nearly half a turn, and the other back" {
+  upper = Shape { track: 0, height: 100, origin: 0, slope: 50 * unit - 1, width: 1 }
+  lower = Shape { ..upper, track: 120, slope: 1 - 50 * unit }
+  layout = layout_of([upper, lower, arc(50, 0, 40)], wide)
+  expect layout.nearest(layout.slot_of(upper), 1) == [layout.slot_of(lower)]
+}

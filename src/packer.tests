@@ -1,6 +1,7 @@
 import random
 import ./helpers {
-  any_platter, arc, at, cells, patch, random_platter, random_scan, runs_of, scratched_scan, sorted,
+  any_platter, arc, at, cells, patch, random_platter, random_scan, random_slope, runs_of,
+  scratched_scan, sorted,
 }
 import ./plain/packer as plain
 
@@ -49,6 +50,22 @@ test "a scratch that moves by nearly half a turn on each track is one streak" {
   scratch = Shape { track: 0, height: 1000, origin: 50_000, slope: 65_562_000, width: 3 }
   packing = pack(runs_of(sorted(cells(scratch, platter))), platter, 29, 6)
   expect (packing.recognized.size, packing.lost) == (1, 0)
+}
+
+test "a straight scratch that skips a track loses only that, at any slope" (seed: u32) {
+  var rng = random.new(seed)
+  platter = Platter { tracks: 100, sectors: each(90, 2001, 65_535, 65_536) }
+  scratch = Shape {
+    track: 0,
+    height: rng.between(7, 100),
+    origin: rng.below(platter.sectors << 16),
+    slope: random_slope(edit rng, 2 << 16, platter),
+    width: rng.between(1, 5),
+  }
+
+  skipped = rng.between(3, scratch.height - 4)
+  bad = sorted(cells(scratch, platter).filter(position => position.track != skipped))
+  expect pack(runs_of(bad), platter, 29, 6).lost == scratch.width
 }
 
 test "the last check refuses a table that misses a sector, or can't be read" {

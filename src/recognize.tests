@@ -1,6 +1,7 @@
 import random
 import ./helpers {
-  any_platter, arc, at, cells, patch, random_platter, random_scan, runs_of, scratched_scan, sorted,
+  any_platter, arc, at, cells, patch, random_platter, random_scan, random_slope, runs_of,
+  scratched_scan, sorted,
 }
 import ./plain/recognize as plain
 import ./platter { Position }
@@ -28,12 +29,12 @@ test "a solid block is one patch, even if it wraps" {
 
 test "a straight scratch is one streak, at any slope" (seed: u32) {
   var rng = random.new(seed)
-  platter = Platter { tracks: 400, sectors: 90 }
+  platter = Platter { tracks: 400, sectors: each(6, 7, 90, 2001, 65_535, 65_536) }
   scratch = Shape {
     track: rng.below(100),
     height: rng.between(3, 300),
-    origin: rng.below(90 * unit),
-    slope: rng.between(unit / 2, 44 * unit) * (if rng.chance(0.5) { 1 } else { -1 }),
+    origin: rng.below(platter.sectors * unit),
+    slope: random_slope(edit rng, unit / 2, platter),
     width: rng.between(1, 5),
   }
 
