@@ -1,9 +1,9 @@
 // The smallest shapes that cover two others. Neither depends on the order of the two.
 part proofs/hull
 
-import ./outline { Corner, Outline, is_between, place_of }
+import ./outline { Corner, Outline, Tilt, is_between, place_of }
 import ./platter { Platter, Position }
-import ./shape { Shape, Slope, fraction_bits, is_covered, unit, upright }
+import ./shape { Shape, fraction_bits, is_covered, unit, upright }
 
 // Returns a patch, or an arc if both are on one track.
 pub fn upright_around(a: Shape, b: Shape, platter: Platter) -> Shape {
@@ -65,26 +65,23 @@ pub fn Outlines.streak_around(edit self, a: Shape, b: Shape, platter: Platter) -
   pair = Pair {
     guide: @recent[first],
     other: @recent[second],
-    shift: turns_toward(guide, other, platter),
+    turns: turns_toward(guide, other, platter),
   }
 
-  band = narrowest_band(pair, platter.sectors * unit / 2)
+  // The best slope may be past half a turn, and then it's the same as a gentler one the other way.
+  ring = platter.sectors * unit
+  band = narrowest_band(pair, ring)
+  slope = band.slope - ring * (Int(band.slope >= ring / 2) - Int(band.slope < -ring / 2))
   width = (band.spread() >> fraction_bits) + 1
-  if band.slope == 0 or width >= platter.sectors { return none }
+  if slope == 0 or width >= platter.sectors { return none }
 
   // Centering the line gives it the best chance of matching the rest of the scratch.
   slack = width * unit - 1 - band.spread()
   origin = band.left.sector * unit + (track - band.left.track) * band.slope + unit - 1 - slack / 2
-  streak = Shape {
-    track,
-    height,
-    origin: origin.floor_mod(platter.sectors * unit),
-    slope: band.slope,
-    width,
-  }
+  streak = Shape { track, height, origin: origin.floor_mod(ring), slope, width }
 
-  proof is_in_band(guide, 0, streak, origin, band, platter)
-  proof is_in_band(other, pair.shift, streak, origin, band, platter)
+  proof is_in_band(guide, Turns {}, streak, origin, band, platter)
+  proof is_in_band(other, pair.turns, streak, origin, band, platter)
   streak
 }
 
@@ -97,30 +94,39 @@ fn rank(shape: Shape) -> (Int, Int, Int, Int, Int) {
   (shape.height, shape.track, shape.origin, shape.slope, shape.width)
 }
 
-// The whole turns, in sectors, that bring the middle of `other` closest to the guide's line.
-pub inline fn turns_toward(guide: Shape, other: Shape, platter: Platter) -> Int {
-  claim result.floor_mod(platter.sectors) == 0
+// Whole turns to add to a shape's unwrapped sectors, which leave it where it is on the platter.
+// They come to `shift` sectors on track 0, and `twist` more on each track after that.
+pub data Turns { shift: Int = 0, twist: Int = 0 }
+
+pub inline fn Turns.at(self, track: Int) -> Int { @shift + track * @twist }
+
+// The turns that bring the middle of `other` closest to the guide's line, and its slope closest to
+// the guide's.
+pub inline fn turns_toward(guide: Shape, other: Shape, platter: Platter) -> Turns {
+  claim result.are_whole(platter)
 
   middle = other.track + other.height / 2
   offset =
     other.unwrapped_start(middle) - guide.unwrapped_start(middle) + (other.width - guide.width) / 2
-  platter.shorter_way(offset) - offset
+  (steeper, half_turn) = (other.slope - guide.slope, platter.sectors * unit / 2)
+  twist = platter.sectors * (Int(steeper < -half_turn) - Int(steeper > half_turn))
+  Turns { shift: platter.shorter_way(offset) - offset - middle * twist, twist }
 }
 
-// Two outlines, of which the second is moved along its tracks by `shift` sectors.
-data Pair { guide: read Outline, other: read Outline, shift: Int }
+// Two outlines, of which the second is moved along its tracks by `turns`.
+data Pair { guide: read Outline, other: read Outline, turns: Turns }
 
 // Two parallel lines that hold a pair, and the corners that they touch.
-data Band { slope: Slope, left: Corner, right: Corner }
+data Band { slope: Tilt, left: Corner, right: Corner }
 
 // A tie goes to the guide's corner. That can decide between slopes that are equally good.
-inline fn Band.of(pair: Pair, slope: Slope) -> Band {
+inline fn Band.of(pair: Pair, slope: Tilt) -> Band {
   claim result.slope == slope and result.holds(pair)
 
   (left, right) = pair.guide.touching(slope)
-  var (other_left, other_right) = pair.other.touching(slope)
-  other_left.sector += pair.shift
-  other_right.sector += pair.shift
+  var (other_left, other_right) = pair.other.touching(slope - pair.turns.twist * unit)
+  other_left.sector += pair.turns.at(other_left.track)
+  other_right.sector += pair.turns.at(other_right.track)
   Band {
     slope,
     left: if other_left.place(slope) < left.place(slope) { other_left } else { left },

@@ -65,7 +65,7 @@ test "the search finds the slope with the least spread" (seed: u32) {
   var rng = random.new(seed), guide = Outline(), other = Outline()
   guide.trace(random_shape(edit rng, wide))
   other.trace(random_shape(edit rng, wide))
-  pair = Pair { guide, other, shift: 0 }
+  pair = Pair { guide, other, turns: Turns {} }
   best = narrowest_band(pair, 50 * unit)
 
   // The spread is convex, so a slope that's no worse than its neighbors is the best of all.

@@ -127,10 +127,11 @@ pub simd fn Layout.find_nearest(self, slot: Size, count: Size, edit search: Sear
 // half.
 inline fn waste(a: Shape, b: Shape, platter: Platter) -> Int {
   (guide, other) = hull.taller_first(a, b)
-  shift = hull.turns_toward(guide, other, platter)
+  turns = hull.turns_toward(guide, other, platter)
   last = other.end() - 1
-  at_first = other.unwrapped_start(other.track) + shift - guide.unwrapped_start(other.track)
-  at_last = other.unwrapped_start(last) + shift - guide.unwrapped_start(last)
+  at_first =
+    other.unwrapped_start(other.track) + turns.at(other.track) - guide.unwrapped_start(other.track)
+  at_last = other.unwrapped_start(last) + turns.at(last) - guide.unwrapped_start(last)
   width = max(guide.width, max(at_first, at_last) + other.width) - min(0, min(at_first, at_last))
   height = max(a.end(), b.end()) - min(a.track, b.track)
   height * min(width, platter.sectors) - a.area() - b.area()

@@ -2,14 +2,20 @@
 // are, only a few of their steps stick out, and a band that holds those holds the whole streak.
 part proofs/outline
 
-import ./shape { Shape, Slope, fraction_bits, unit }
+import ./shape { Shape, fraction_bits, unit }
 import ./staircase { RecordLows }
 
+// The slope of a line that's laid against an outline. It may be as much as two turns either way.
+pub type Tilt = Int where -(1 << 33) <= it <= 1 << 33
+
 // `sector` is unwrapped, so it may be outside the ring.
-pub data Corner { track: i32, sector: Int where -(1 << 40) < it < 1 << 40 }
+pub data Corner {
+  track: i32 where -(1 << 22) <= it <= 1 << 22,
+  sector: Int where -(1 << 40) < it < 1 << 40,
+}
 
 // Where a line with this slope through the corner would cross track 0, in the units of a slope.
-pub inline fn Corner.place(self, slope: Slope) -> Int { @sector * unit - @track * slope }
+pub inline fn Corner.place(self, slope: Tilt) -> Int { @sector * unit - @track * slope }
 
 // Whether the shape is wholly between two lines with this slope, whose places are `left` and
 // `right`.
@@ -36,13 +42,13 @@ pub type Outline {
 
 // For a slope, `base - arm * slope` is the corner's place along track 0, negated on the right
 // side. Its index is in the low bits, so the first of two that tie is the lesser.
-data Lever { base: Int where -(1 << 61) < it < 1 << 61, arm: i32 }
+data Lever { base: Int where -(1 << 61) < it < 1 << 61, arm: i32 where -(1 << 28) < it < 1 << 28 }
 
 // A side has two ends, and at most 18 records from each, since every record halves the fraction.
 const index_bits = 6
 const most_levers = 1 << index_bits
 
-inline fn Lever.key(self, slope: Slope) -> Int { @base - @arm * slope }
+inline fn Lever.key(self, slope: Tilt) -> Int { @base - @arm * slope }
 
 pub fn Outline.new() -> Outline { Outline {} }
 
@@ -56,7 +62,7 @@ pub fn Outline.trace(edit self, shape: Shape) {
 }
 
 // The corners that a line with this slope would touch, coming from the left and from the right.
-pub inline fn Outline.touching(self, slope: Slope) -> (Corner, Corner) {
+pub inline fn Outline.touching(self, slope: Tilt) -> (Corner, Corner) {
   claim if @shape is some(shape) {
     is_between(shape, slope, result.0.place(slope), result.1.place(slope))
   }
@@ -65,7 +71,7 @@ pub inline fn Outline.touching(self, slope: Slope) -> (Corner, Corner) {
   (least(@left, slope), Corner { track: -right.track, sector: -right.sector })
 }
 
-inline fn least(levers: [Lever], slope: Slope) -> Corner {
+inline fn least(levers: [Lever], slope: Tilt) -> Corner {
   claim if is_numbered(levers) {
     every lever in levers { result.place(slope) <= lever.place(slope) }
   }
@@ -105,7 +111,7 @@ inline fn trace_side(edit levers: List<Lever>, shape: Shape, side: Side) {
   add_corner(edit levers, shape, side, shape.track)
   if shape.height > 1 { add_corner(edit levers, shape, side, shape.end() - 1) }
   if shape.slope % unit == 0 {
-    prove every slope: Slope {
+    prove every slope: Tilt {
       every track in shape.track..shape.end() {
         reaches(levers, edge(shape, side, track, slope), slope)
       }
@@ -118,7 +124,7 @@ inline fn trace_side(edit levers: List<Lever>, shape: Shape, side: Side) {
 
   add_records(edit levers, shape, side, :top)
   add_records(edit levers, shape, side, :bottom)
-  prove every slope: Slope {
+  prove every slope: Tilt {
     every track in shape.track..shape.end() {
       reaches(levers, edge(shape, side, track, slope), slope)
     }

@@ -21,23 +21,20 @@ pub fn streak_around(a: Shape, b: Shape, platter: Platter) -> Shape? {
 
   (guide, other) = taller_first(a, b)
   var outline = Outline {}
-  outline.add(guide, 0)
-  outline.add(other, turns_toward(guide, other, platter))
+  turns = turns_toward(guide, other, platter)
+  outline.add(guide, _ => 0)
+  outline.add(other, each => turns.at(each))
 
-  band = narrowest_band(outline, platter.sectors * unit / 2)
+  ring = platter.sectors * unit
+  band = narrowest_band(outline, ring)
+  slope = (band.slope + ring / 2).floor_mod(ring) - ring / 2
   width = (band.spread() >> fraction_bits) + 1
-  if band.slope == 0 or width >= platter.sectors { return none }
+  if slope == 0 or width >= platter.sectors { return none }
 
   // Centering the line gives it the best chance of matching the rest of the scratch.
   slack = width * unit - 1 - band.spread()
   origin = band.left.sector * unit + (track - band.left.track) * band.slope + unit - 1 - slack / 2
-  Shape {
-    track,
-    height,
-    origin: origin.floor_mod(platter.sectors * unit),
-    slope: band.slope,
-    width,
-  }
+  Shape { track, height, origin: origin.floor_mod(ring), slope, width }
 }
 
 // The taller shape's slope is the better known. The other fields only settle ties.
@@ -49,12 +46,21 @@ fn rank(shape: Shape) -> (Int, Int, Int, Int, Int) {
   (shape.height, shape.track, shape.origin, shape.slope, shape.width)
 }
 
-// The whole turns, in sectors, that bring the middle of `other` closest to the guide's line.
-pub fn turns_toward(guide: Shape, other: Shape, platter: Platter) -> Int {
+// Whole turns, in sectors: `shift` on the track `middle`, and `twist` more on each one after it.
+pub data Turns { middle: Int, shift: Int, twist: Int }
+
+pub fn Turns.at(self, track: Int) -> Int { @shift + (track - @middle) * @twist }
+
+// The turns that bring the middle of `other` closest to the guide's line, and its slope closest to
+// the guide's.
+pub fn turns_toward(guide: Shape, other: Shape, platter: Platter) -> Turns {
   middle = other.track + other.height / 2
   offset =
     other.unwrapped_start(middle) - guide.unwrapped_start(middle) + (other.width - guide.width) / 2
-  platter.shorter_way(offset) - offset
+  twist = [0, -platter.sectors, platter.sectors].min_by(
+    each => (other.slope + each * unit - guide.slope).abs()
+  ) else panic("there are three")
+  Turns { middle, shift: platter.shorter_way(offset) - offset, twist }
 }
 
 // Two parallel lines that hold an outline, and the corners that they touch.

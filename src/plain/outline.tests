@@ -7,14 +7,17 @@ pub data Corner { track: Int, sector: Int }
 
 pub data Outline { left: List<Corner> = [], right: List<Corner> = [] }
 
-// Adds a shape's corners, moved along their tracks by `shift` sectors.
-pub fn Outline.add(edit self, shape: Shape, shift: Int) {
+// Adds a shape's corners, each moved along its track by `shift(track)` sectors.
+pub fn Outline.add(edit self, shape: Shape, shift: fn(Int) -> Int) {
   each_corner_track(shape, :left, track => {
-    @left.push(Corner { track, sector: shape.unwrapped_start(track) + shift })
+    @left.push(Corner { track, sector: shape.unwrapped_start(track) + shift(track) })
   })
 
   each_corner_track(shape, :right, track => {
-    @right.push(Corner { track, sector: shape.unwrapped_start(track) + shape.width - 1 + shift })
+    @right.push(Corner {
+      track,
+      sector: shape.unwrapped_start(track) + shape.width - 1 + shift(track),
+    })
   })
 }
 

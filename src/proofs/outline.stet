@@ -26,7 +26,7 @@ spec fn reaches(levers: [Lever], place: Int, slope: Int) -> Bool {
 }
 
 spec fn has_corner(levers: [Lever], shape: Shape, side: Side, track: Int) -> Bool {
-  every slope: Slope { reaches(levers, edge(shape, side, track, slope), slope) }
+  every slope: Tilt { reaches(levers, edge(shape, side, track, slope), slope) }
 }
 
 spec fn is_traced(levers: [Lever], shape: Shape, side: Side) -> Bool {
@@ -57,7 +57,7 @@ spec fn lean(shape: Shape, side: Side, from: End, slope: Int) -> Int {
 
 // Whether the levers reach as far as the rows `0..=last`, for each line that those lean away from.
 spec fn has_rows(levers: [Lever], shape: Shape, side: Side, from: End, last: Int) -> Bool {
-  every slope: Slope {
+  every slope: Tilt {
     every row in 0..last + 1 {
       lean(shape, side, from, slope) < 0
         or reaches(levers, edge(shape, side, track_of(shape, from, row), slope), slope)
@@ -114,7 +114,7 @@ proof fn has_more_rows(
 
   claim has_rows(levers, shape, side, from, last)
 
-  prove every slope: Slope {
+  prove every slope: Tilt {
     every row in 0..last + 1 {
       lean(shape, side, from, slope) < 0
         or reaches(levers, edge(shape, side, track_of(shape, from, row), slope), slope)
