@@ -68,12 +68,16 @@ const standard_output: Path = "/dev/stdout"
 // Nothing is saved but what the packer made of the whole scan, for the options that were given.
 fn pack(scan_path: Path?, table_path: Path, options: Pack) {
   claim never uses files except [files.read, io.save]
+  claim if succeeds { io.save returned _ }
   claim before io.save(_, saved, _) {
-    any packer.pack(flaws, surface, limit, _) returned made {
+    any packer.pack(flaws, surface, limit, partners) returned made {
       saved == made.bytes
         and limit == options.limit
+        and partners == options.partners
         and surface == (Platter { tracks: options.tracks, sectors: options.sectors })
-        and any read_scan(_, read_on) returned found { found == flaws and read_on == surface }
+        and any read_scan(from, read_on) returned found {
+          from == scan_path and read_on == surface and found == flaws
+        }
     }
   }
 
@@ -155,6 +159,9 @@ fn show(table_path: Path) {
 
 fn read_table(path: Path) -> packed.Table {
   claim if succeeds { result.is_possible() }
+  claim if succeeds {
+    any io.read(from, _) returned contents { from == path and packed.is_file_of(contents, result) }
+  }
 
   bytes = io.read(path)
   packed.decode(bytes) catch damage { fail Refusal { message: "{damage.message}" } }
