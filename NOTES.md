@@ -5,9 +5,20 @@
   a large scan, so each shape is paired with its nearest few, as README.md describes.
 - **Should the last merge be allowed to overshoot?** The best merge per byte may save far more bytes
   than are still needed, and so lose more sectors than a smaller one would. The spec's rule is
-  followed anyway. On a platter that's bad nearly everywhere, that can leave most of the table empty.
+  followed anyway, and that can leave most of the table empty. 200 random spots on 4,000 tracks of
+  2,000 sectors lose about a fifth of the platter at a limit of 512, but 99% with `--partners 200`,
+  since a patch over nearly everything is then a candidate. The alternative is to count only the
+  bytes that are still needed as saved.
 - **Should shapes be trimmed afterward?** A merge covers the whole of the shapes that it replaces, and
-  never gives a sector back. So a ragged scratch can end up two or three times as wide as it is.
+  never gives a sector back. So a ragged scratch that was 3 sectors wide and 5,000 tracks long became
+  a single streak 16 to 89 wide. The alternative is to fit each merge to the bad sectors under it.
+- **Is a minute or two acceptable for a scan of scattered spots?** README.md gives the times. A quicker
+  packer would probably have to try fewer steep streaks, which changes the tables.
+- **Should a scan that was cut short be refused?** Nothing marks a scan's end, and its last line needn't
+  have an ending. So a scan that's cut inside `3 99` is packed as if it ended with `3 9`. Requiring the
+  ending would catch most cuts, and a count of lines would catch them all.
+- **Should `--out` only replace a file that's a table?** It replaces any but the scan's, and can't tell
+  where a pipe's bytes came from. So `cat scan | platter pack - --out scan …` overwrites the scan.
 - **What is the "quick lookup"?** It's taken to be a command that answers from the packed table alone.
   Its index is built when the table is read, so it takes none of the table's bytes.
 - **Does every track have the same number of sectors?** It's taken to. There are no zones.
@@ -29,5 +40,7 @@
 - Of two merges with the same ratio, the one that makes the smaller shape comes first.
 - If `pack` finds a mistake in its own work, it exits with 101 and leaves any old table as it was.
 - The same scan and options always give the same table. Its records are in order of their first tracks.
-- A saved table replaces the old one whole or not at all, and `--out` may not name the scan's file.
+- A saved table replaces the old one whole or not at all.
+- `--out` may not name the scan's file, even if that's read with `<`. Nor may it name the file or pipe
+  that the summary is printed to.
 - `lookup` reads lines like a scan's, and answers them in order until it meets one that it can't use.

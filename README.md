@@ -48,12 +48,13 @@ On its track number `row`, counted from 0, a shape covers `width` sectors from
 ## Merging
 Each shape is paired with its 6 nearest neighbors when it's made, and all are paired afresh whenever
 half have gone. A pair's candidates are the smallest arc or patch around both, and the narrowest
-streak if that's narrower. A patch takes every sector that a streak sweeps past. A lone streak can
-also become a patch. A candidate loses the sectors that nothing covers yet, and saves the records of
-all the shapes that are wholly inside it, less its own.
+streak if that's narrower. That streak makes as many turns between the two as the taller one's line
+would, though another number might give a narrower one. A patch takes every sector that a streak
+sweeps past. A lone streak can also become a patch. A candidate loses the sectors that nothing covers
+yet, and saves the records of all the shapes that are wholly inside it, less its own.
 
 `--partners N` changes the 6. With N as large as the number of shapes, every pair is tried, which
-only suits a few hundred shapes.
+only suits a few hundred shapes. More partners can lose more sectors in the end, as NOTES.md explains.
 
 ## Speed
 bench/make_load.py writes a scan of 1.7 million bad sectors, in 442,000 shapes, on 400,000 tracks of
@@ -65,8 +66,11 @@ bench/make_load.py writes a scan of 1.7 million bad sectors, in 442,000 shapes, 
 | 32,768 | 2.4 to 2.9 s, in 215 MB | 0.1 s, in 9 MB |
 
 Packing's time depends on the number of separate shapes, and it's much slower when thousands of long
-shapes cross. It uses the cores best if runs of empty tracks divide the flaws into zones, which are
-merged side by side (src/zones.stet). The table doesn't depend on the number of cores.
+shapes cross. Scattered spots are merged into just such shapes. At a limit of 4,096, it takes about
+100 s to pack 200,000 random spots on 5,000 tracks of 2,000 sectors, or 80,000 on the largest platter.
+
+It uses the cores best if runs of empty tracks divide the flaws into zones, which are merged side by
+side (src/zones.stet). The table doesn't depend on the number of cores.
 
 ## What's proved
 The proofs are about runs that finish. Only the decoder and the line parsers are proved never to
@@ -91,7 +95,8 @@ crash, which `stet release` checks. The longer proofs are in src/proofs.
   bytes saved, and a candidate's first bid is never worse than its true price. Where a round is cut
   into zones, that's within one zone. The rest of choosing the cheapest merge is checked or tested,
   as below.
-- The only file that's written is the table that the packer returned.
+- The only file that's written is the table that the packer returned, where `--out` names. It's saved
+  whenever `pack` succeeds, and only once the system has said that it isn't the scan's file.
 
 **Tables and lookups**
 - A table reads back as it was written, and the decoder accepts no bytes but exactly those of a
@@ -116,5 +121,7 @@ The program stops without saving if any of these is false. That they never are i
   prices every rival at every step, on small random platters.
 - **The merges and the table are those of the untuned packer** in src/plain, ties included, wherever
   the zones are cut. They're the same whichever zone's job finishes first, and on one core.
+- A lone, straight scratch is recognized as one streak, however steep it is.
+- The summary is never printed into the table.
 - A table with a flipped bit or a missing end is refused, and a table is saved whole or not at all.
 - test/large.py checks large scans' tables, losses and lookups with a decoder of its own.
