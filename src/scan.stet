@@ -170,7 +170,4 @@ pub proof fn reads_as_written(position: Position, platter: Platter) {
 proof fn two_words(a: [u8], b: [u8]) {
   require a.size > 0, b.size > 0, every byte in a + b { '0' <= byte <= '9' }
   claim words_of(a + " " + b) == [a, b]
-
-  spec line = a + " " + b
-  prove line[a.size..].word_start(0) == 1
 }

@@ -58,9 +58,6 @@ pub inline fn RecordLows.advance(edit self) -> Bool {
 
     if @fall.change <= @fraction {
       times = min(@fraction / @fall.change, (@last_row - @row) / @fall.rows)
-      prove times * @fall.change <= @fraction
-        and times * @fall.rows <= @last_row - @row
-        and times > 0
       proof falls_evenly(@origin, @slope, @row, @fall, times)
       prove every lean: Size {
         every passed in @row..@row + times * @fall.rows + 1 {

@@ -177,6 +177,7 @@ simd fn Tree.fill_parents(edit self) {
   claim every slot in 0..@slots() { @leaf(slot) == (old self).leaf(slot) }
 
   for level in 0..@top_level {
+    // The boxes are filled in from the leaves up.
     invariant @is_laid_out_as(old self) and @is_nested_below(level)
     invariant every slot in 0..@slots() { @leaf(slot) == (old self).leaf(slot) }
 
@@ -310,8 +311,6 @@ inline fn Tree.find(self, box: Bounds, shape: Shape?, platter: Platter, edit fou
   found.push(u32(parent_above(@first, @top_level)))
   prove every slot in 0..@slots() {
     if @is_sound() { above(slot + @first, @top_level + 1) == found[0] }
-  } by {
-    @has_path(slot, @top_level)
   }
 
   var done = 0

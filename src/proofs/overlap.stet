@@ -126,7 +126,6 @@ proof fn never_close(a: Shape, b: Shape, top: Int, rows: Int, begins: Int, platt
 
   prove every track in top..top + rows { not is_close(a, b, track, platter) } by {
     prove min(drift, 0) <= (track - top) * (b.slope - a.slope) <= max(drift, 0)
-    prove leftmost == gap(a, b, top) + min(drift, 0)
   }
 
   prove every some_rows in 0..=rows { close_rows(a, b, top, some_rows, platter) == 0 }

@@ -33,6 +33,7 @@ proof fn one_is_first(a: Entry, b: Entry) {
   claim not (a.is_before(b) and b.is_before(a))
 }
 
+// The order is transitive, which is what lets a winner stand for all that it has beaten.
 proof fn entries_in_line(a: Entry, b: Entry, c: Entry) {
   claim if not b.is_before(a) and not c.is_before(b) { not c.is_before(a) }
 }

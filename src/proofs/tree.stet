@@ -106,10 +106,6 @@ proof fn Tree.moves_up(self, before: Tree, level: Int, node: Int) {
     every parent in above(@first, other + 1)..above(@last, other + 1) + 1 {
       (other == level and parent == node / lanes) or @is_nested_at(other, parent)
     }
-  } by {
-    if other != level or parent != node / lanes {
-      prove @block_under(other, parent) == before.block_under(other, parent)
-    }
   }
 }
 
