@@ -154,3 +154,28 @@ test "every line of a scan in many pieces is in the table" (seed: u32) with scen
     expect read_file_bytes("table") == table
   })
 }
+
+fn cut_short(line: Int) -> CommandResult {
+  refused("line {line}: the scan was cut short, since its last line has no ending")
+}
+
+const small_pack = "--tracks 50 --sectors 100 --limit 40"
+
+test "a scan that was cut short leaves the old table" with scenarios {
+  with_tool(() => {
+    command = "pack - {small_pack} --out table"
+    expect run_command(command, input: "3 98\n3 9") == cut_short(2)
+    expect run_command(command, input: "3 100\n3 9")
+      == refused("line 1: the track has no such sector")
+    expect read_file_bytes("table") is none
+
+    expect run_command(command, input: "3 98\r\n3 99\r\n").exit_code == 0
+    for last in ["# second pa", "  ", "3", "3 100", "3 99\r", "\r", "\u{feff}"] {
+      expect run_command(command, input: "7 1\n{last}") == cut_short(2)
+    }
+
+    // A lookup's last line needs no ending.
+    expect run_command("lookup table", input: "3 99\n7 1")
+      == CommandResult { stdout: "3 99 covered\n7 1 usable\n" }
+  })
+}
