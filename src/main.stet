@@ -119,6 +119,13 @@ fn is_printed_into(path: Path) -> Bool {
 fn read_scan(path: Path?, platter: Platter) -> List<Run> {
   claim if succeeds { runs.is_in_order(result) }
 
+  // A scan is never accepted if any of it stops partway through a line.
+  claim if succeeds {
+    every Pieces.next(_) returned next {
+      if next is some(piece) { reading.is_whole(piece) }
+    }
+  }
+
   ((bad, _), _) = cores.fold_stream(
     Pieces { input: io.reader_or_stdin(path) },
     Pieces.next,

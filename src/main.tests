@@ -179,3 +179,34 @@ test "a scan that was cut short leaves the old table" with scenarios {
       == CommandResult { stdout: "3 99 covered\n7 1 usable\n" }
   })
 }
+
+test "wherever a scan is cut, it's refused unless that's between lines" (seed: u32) with scenarios {
+  var rng = random.new(seed), text = ""
+  for _ in 0..rng.below(if rng.chance(0.3) { 3000 } else { 6 }) {
+    position = "3 {rng.below(100)}"
+    lines = [position, position, " {position}\t# é", "", "  ", "#".repeat(rng.below(90))]
+    text.add(lines[rng.below(lines.size)] + if rng.chance(0.3) { "\r\n" } else { "\n" })
+  }
+
+  mark = if rng.chance(0.3) { "\u{feff}" } else { "" }
+  whole = concat([mark, text])
+  with_tool(() => {
+    for _ in 0..4 {
+      kept = whole[..rng.below(whole.size + 1)]
+      write_file("scan", kept)
+      write_file("table", "PDM1")
+      result = if rng.chance(0.5) {
+        run_command("pack scan {small_pack} --out table")
+      } else {
+        run_command("pack - {small_pack} --out table", input: kept)
+      }
+
+      if kept.is_empty() or kept == mark.bytes or kept.ends_with("\n") {
+        expect result.exit_code == 0 and read_file_bytes("table") != "PDM1".bytes
+      } else {
+        expect result == cut_short(kept.count(byte => byte == '\n') + 1)
+        expect read_file("table") == "PDM1"
+      }
+    }
+  })
+}

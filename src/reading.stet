@@ -46,9 +46,12 @@ pub spec fn is_all_usable(text: [u8], platter: Platter) -> Bool {
   every line in text.line_list() { is_usable(line, platter) }
 }
 
+// Whether the text doesn't stop partway through a line.
+pub spec fn is_whole(text: [u8]) -> Bool { text.size == 0 or text.last() == '\n' }
+
 // Reads whole lines until one can't be used.
 pub fn to_runs(text: [u8], platter: Platter) -> (List<Run>, Progress) {
-  claim (result.1.problem is none) == is_all_usable(text, platter)
+  claim (result.1.problem is none) == (is_whole(text) and is_all_usable(text, platter))
   claim if result.1.problem is none {
     every position: Position {
       is_listed(result.0, position) == names(text, position, platter)
