@@ -14,9 +14,6 @@
   a single streak 16 to 89 wide. The alternative is to fit each merge to the bad sectors under it.
 - **Is a minute or two acceptable for a scan of scattered spots?** README.md gives the times. A quicker
   packer would probably have to try fewer steep streaks, which changes the tables.
-- **Should a scan that was cut short be refused?** Nothing marks a scan's end, and its last line needn't
-  have an ending. So a scan that's cut inside `3 99` is packed as if it ended with `3 9`. Requiring the
-  ending would catch most cuts, and a count of lines would catch them all.
 - **Should `--out` only replace a file that's a table?** It replaces any but the scan's, and can't tell
   where a pipe's bytes came from. So `cat scan | platter pack - --out scan …` overwrites the scan.
 - **What is the "quick lookup"?** It's taken to be a command that answers from the packed table alone.
@@ -31,10 +28,13 @@
 5. No more merges are made once the table fits.
 6. A lookup says that a sector is covered exactly when one of the table's shapes covers it.
 7. A damaged table, or a scan with a line that can't be understood, is refused and never half read.
+8. No table is saved from a scan whose last line has no ending, from a file or a pipe, of any size.
 
 ## Other rules
 - A scan may be in any order, and a repeated sector counts once. Blank lines, and anything after `#`,
   are ignored. Lines end with LF or CR LF. `-` names standard input.
+- A scan whose last line has no ending is reported as cut short, whatever that line holds, unless an
+  earlier line can't be used. A scan with no bytes, or only a byte-order mark, is a flawless platter.
 - The limit covers the whole file. It has to be at least 13 bytes for a flawless platter, 20 if the
   flaws are on one track, and 23 otherwise.
 - Of two merges with the same ratio, the one that makes the smaller shape comes first.
@@ -44,3 +44,4 @@
 - `--out` may not name the scan's file, even if that's read with `<`. Nor may it name the file or pipe
   that the summary is printed to.
 - `lookup` reads lines like a scan's, and answers them in order until it meets one that it can't use.
+  Its last line needs no ending.

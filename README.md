@@ -29,6 +29,10 @@ wraps past the start of track 3, a slanted one, and a spot:
     3 1 usable
     14 28 covered
 
+A scan has to end with a line ending, even after a comment, or `pack` refuses it as cut short. **A cut
+just after a line ending, or before the first byte, can't be seen,** and what's left is packed as if
+it were the whole scan.
+
 It exits with 1 for a scan, table or limit that it can't use, and with 2 for a wrong option or a file
 that it can't read or write.
 
@@ -82,8 +86,10 @@ crash, which `stet release` checks. The longer proofs are in src/proofs.
 - Cutting the input into pieces drops nothing but a byte-order mark, repeats nothing and splits no
   line, if the file doesn't change meanwhile. A piece's runs have exactly the sectors that its lines
   name, and sorting and joining runs changes none of their sectors.
-- The few lines of src/main.stet that hand the pieces to the cores and collect their results are only
-  tested, for a scan and for a lookup.
+- **A scan is refused if any of its pieces stops partway through a line,** and a piece of whole, usable
+  lines never is. The message and its line number are only tested.
+- The rest of handing the pieces to the cores and collecting their results, which is a few lines of
+  src/main.stet, is only tested, for a scan and for a lookup.
 
 **Packing**
 - **The table is within its limit,** and a limit of 23 bytes or more is never refused.

@@ -6,7 +6,7 @@ import server/scenarios {
 import ./helpers { at }
 
 // A scratch that wraps on track 3, out of order and with a repeat, and a spot.
-const scan_text = "# track sector\n3 0\n3 98\r\n\n3 99\n3 1\n3 0\n7 50"
+const scan_text = "# track sector\n3 0\n3 98\r\n\n3 99\n3 1\n3 0\n7 50\n"
 const pack_options = "--tracks 20 --sectors 100 --out table"
 
 fn with_tool(scene: fn()) {
@@ -73,7 +73,19 @@ test "looks up sectors in a table" with scenarios {
 
 test "a flawless platter has an empty table" with scenarios {
   with_tool(() => {
-    expect run_command("pack - {pack_options} --limit 13", input: "").exit_code == 0
+    expect run_command("pack - {pack_options} --limit 13", input: each("", "\u{feff}"))
+      == CommandResult {
+        stdout: """
+          bad sectors: 0
+          recognized: 0 arcs, 0 patches, 0 streaks
+          merges: 0
+          packed: 0 arcs, 0 patches, 0 streaks
+          table bytes: 13 of 13
+          good sectors lost: 0
+
+          """,
+      }
+
     expect run_command("show table") == CommandResult { stdout: "platter tracks 20 sectors 100\n" }
   })
 }
@@ -137,7 +149,7 @@ test "every line of a scan in many pieces is in the table" (seed: u32) with scen
 
   with_tool(() => {
     options = "--tracks 61 --sectors 100 --limit 99999 --out table"
-    write_file("scan", text + "60 0")
+    write_file("scan", text + "60 0\n")
     summary = run_command("pack scan {options}").stdout
 
     // With no good sector lost, the count leaves no room for any but these.

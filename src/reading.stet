@@ -49,7 +49,7 @@ pub spec fn is_all_usable(text: [u8], platter: Platter) -> Bool {
 // Whether the text doesn't stop partway through a line.
 pub spec fn is_whole(text: [u8]) -> Bool { text.size == 0 or text.last() == '\n' }
 
-// Reads whole lines until one can't be used.
+// Reads a scan's lines until one can't be used. One with no ending can't, whatever it holds.
 pub fn to_runs(text: [u8], platter: Platter) -> (List<Run>, Progress) {
   claim (result.1.problem is none) == (is_whole(text) and is_all_usable(text, platter))
   claim if result.1.problem is none {
@@ -58,8 +58,9 @@ pub fn to_runs(text: [u8], platter: Platter) -> (List<Run>, Progress) {
     }
   }
 
+  end = text.find_last('\n').map(newline => newline + 1) else 0
   var found = List<Run>(), at: Size = 0, lines = 0
-  while at < text.size {
+  while at < end {
     invariant at <= text.size and is_all_usable(text[at..], platter) == is_all_usable(text, platter)
     invariant every position: Position {
       names(text, position, platter)
@@ -70,6 +71,10 @@ pub fn to_runs(text: [u8], platter: Platter) -> (List<Run>, Progress) {
     line = line_at(text, at, platter) catch problem { return (found, Progress { lines, problem }) }
     if line.position is some(position) { runs.add(edit found, position) }
     at = line.next
+  }
+
+  if end < text.size {
+    return (found, Progress { lines: lines + 1, problem: :cut_short })
   }
 
   (found, Progress { lines })

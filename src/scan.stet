@@ -8,6 +8,7 @@ pub table Problem | message: LogLine {
   malformed       | "expected a track and a sector, such as `1200 37`"
   no_such_track   | "the platter has no such track"
   no_such_sector  | "the track has no such sector"
+  cut_short       | "the scan was cut short, since its last line has no ending"
 }
 
 // The position that a line names: two decimal numbers, before any comment, that are on the platter.

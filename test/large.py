@@ -144,7 +144,26 @@ def check_largest_platter():
     assert lost == tracks * sectors - (tracks - skipped) and shapes == [(0, tracks, 0, 0, sectors)]
 
 
+def check_cut_scan():
+    """A long scan that stops inside a line is refused from a file or a pipe, even if it stops at
+    the end of one of the reader's chunks."""
+    scan = "".join(f"{track:07} {track % 1000:03}\r\n" for track in range(1 << 22)).encode()
+    options = ["--tracks", str(1 << 22), "--sectors", "1000", "--limit", "99", "-o", "unsaved"]
+    for size in [1 << 12, 1 << 16, 1 << 25, len(scan) - 3, len(scan) - 1]:
+        cut = scan[:size]
+        with open("scan", "wb") as file:
+            file.write(cut)
+
+        line = cut.count(b"\n") + 1
+        message = f"platter: line {line}: the scan was cut short, since its last line has no ending\n"
+        for name, piped in ("scan", b""), ("-", cut):
+            done = subprocess.run([os.environ["PROGRAM"], "pack", name, *options], input=piped, capture_output=True)
+            assert (done.returncode, done.stdout, done.stderr.decode()) == (1, b"", message), (size, name)
+            assert not os.path.exists("unsaved")
+
+
 check_typical_scan()
 check_cores_and_order()
 check_tall_and_steep_scans()
 check_largest_platter()
+check_cut_scan()
