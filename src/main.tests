@@ -222,3 +222,44 @@ test "wherever a scan is cut, it's refused unless that's between lines" (seed: u
     }
   })
 }
+
+fn not_replaced() -> CommandResult {
+  refused("the table would overwrite a file that isn't a table")
+}
+
+test "an empty file or a damaged table is replaced, but not a scan" with scenarios {
+  with_tool(() => {
+    spots = "3 98\n3 99\n20 5\n"
+    write_file("scan", spots)
+    write_file("other", "3 98\r\n3 99\r\n")
+    expect run_command("pack - {small_pack} --out scan", input: spots) == not_replaced()
+    expect run_command("pack other {small_pack} --out scan") == not_replaced()
+    expect read_file("scan") == spots
+
+    write_file("empty", "")
+    expect run_command("pack scan {small_pack} --out empty") == CommandResult {
+      stdout: """
+        bad sectors: 3
+        recognized: 2 arcs, 0 patches, 0 streaks
+        merges: 0
+        packed: 2 arcs, 0 patches, 0 streaks
+        table bytes: 27 of 40
+        good sectors lost: 0
+
+        """,
+    }
+
+    write_file("table", "PDM1 and then damage")
+    expect run_command("pack other {small_pack} --out table") == CommandResult {
+      stdout: """
+        bad sectors: 2
+        recognized: 1 arc, 0 patches, 0 streaks
+        merges: 0
+        packed: 1 arc, 0 patches, 0 streaks
+        table bytes: 20 of 40
+        good sectors lost: 0
+
+        """,
+    }
+  })
+}
