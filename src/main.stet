@@ -86,6 +86,19 @@ fn pack(scan_path: Path?, table_path: Path, options: Pack) {
     path == table_path and io.is_same_file(scan_path else standard_input, path) returned false
   }
 
+  // Nor is any ordinary file, unless it's empty or begins as a table does once the packing is done.
+  claim before io.save(path, _, _) {
+    after packer.pack(_, _, _, _) returned _ {
+      last io.stat(named) returned found
+        and named == path
+        and (found?.kind != :file
+          or (last io.File.read_at(file, 0, start) returned size
+            and file.name == path.display()
+            and start.size == 4
+            and (size == 0 or start[..size] == "PDM1".bytes)))
+    }
+  }
+
   if io.is_same_file(scan_path else standard_input, table_path) {
     fail Refusal { message: "the table would overwrite the scan" }
   }

@@ -1,7 +1,9 @@
 // These tests run the real main on a simulated machine.
+import file_details
 import random
 import server/scenarios {
-  CommandResult, check_all_or_nothing, read_file, read_file_bytes, run_command, write_file,
+  CommandResult, check_all_or_nothing, main_host, read_file, read_file_bytes, run_command,
+  start_command, write_file,
 }
 import ./helpers { at }
 
@@ -261,5 +263,60 @@ test "an empty file or a damaged table is replaced, but not a scan" with scenari
 
         """,
     }
+  })
+}
+
+test "a file is replaced just if it's empty or begins as a table does" (rest: List<u8>)
+    with scenarios {
+  with_tool(() => {
+    for start in ["", "P", "PDM", "PDM1", "PDM2", "pdm1", "\nPDM1"] {
+      for contents in [concat([start]), concat([start, rest])] {
+        write_file("table", contents)
+        result = run_command("pack scan {pack_options} --limit 27")
+        if contents.is_empty() or contents.starts_with("PDM1") {
+          expect result.exit_code == 0 and run_command("show table").exit_code == 0
+        } else {
+          expect result == not_replaced() and read_file_bytes("table") == contents
+        }
+      }
+    }
+  })
+}
+
+test "a file that isn't a table is refused before the scan is read" with scenarios {
+  with_tool(() => {
+    write_file("table", "notes")
+    expect run_command("pack missing {pack_options} --limit 27") == not_replaced()
+    expect start_command("pack - {pack_options} --limit 27").wait_for_exit(1s) == 1
+  })
+}
+
+// As in `scanner | tee scan | platter pack - --out scan`.
+test "a file that's filled while the scan is read is kept" with scenarios {
+  with_tool(() => {
+    if each(false, true) { write_file("table", "") }
+    packing = start_command("pack - {pack_options} --limit 27")
+    packing.type_text(scan_text)
+    expect packing.wait_for_exit(1s) is none
+
+    write_file("table", scan_text)
+    packing.close_input()
+    expect packing.wait_for_exit(1s) == 1
+    expect packing.stdout() == "" and packing.stderr() == not_replaced().stderr
+    expect read_file("table") == scan_text
+  })
+}
+
+test "a file that can be written but not read is kept" with scenarios {
+  with_tool(() => {
+    contents = each("notes", "PDM1")
+    write_file("table", contents)
+    main_host().edit_disk(disk => with Fs, Disk, FileInfo, FileControl = edit disk {
+      file_details.chmod("table", 0o200)
+    })
+
+    expect run_command("pack scan {pack_options} --limit 27")
+      == CommandResult { exit_code: 2, stderr: "platter: \"table\": access is denied\n" }
+    expect read_file("table") == contents
   })
 }

@@ -31,7 +31,14 @@ for name in scan ./scan soft hard; do
   done
 done
 
-# Any other table is saved, whether or not it's there already.
+# A pipe doesn't say where its bytes came from, but the scan isn't a table.
+for name in scan ./scan soft hard; do
+  for command in "cat scan | pack - --out $name" "pack original --out $name"; do
+    refused "the table would overwrite a file that isn't a table" "$command"
+  done
+done
+
+# A table is saved, whether or not it's there already.
 pack scan --out expected > summary
 for command in 'pack - --out table < scan' 'cat scan | pack - --out table'; do
   rm -f table
@@ -39,6 +46,13 @@ for command in 'pack - --out table < scan' 'cat scan | pack - --out table'; do
     eval "$command" > summary
     cmp expected table
   done
+done
+
+# A link to a table, or to nothing yet, is followed.
+ln -s linked link
+for run in new old; do
+  pack scan --out link > summary
+  cmp expected linked
 done
 
 # A table shares its file or its pipe with nothing else.
@@ -54,6 +68,7 @@ for name in /dev/stdout /dev/fd/1 output; do
 done
 
 refused 'the summary would be printed into the table' 'pack scan --out table > table'
+refused 'the summary would be printed into the table' 'pack original --out scan >> scan'
 
 # Both can still be thrown away.
 pack scan --out /dev/null > /dev/null
