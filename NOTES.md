@@ -14,8 +14,6 @@
   a single streak 16 to 89 wide. The alternative is to fit each merge to the bad sectors under it.
 - **Is a minute or two acceptable for a scan of scattered spots?** README.md gives the times. A quicker
   packer would probably have to try fewer steep streaks, which changes the tables.
-- **Should `--out` only replace a file that's a table?** It replaces any but the scan's, and can't tell
-  where a pipe's bytes came from. So `cat scan | platter pack - --out scan …` overwrites the scan.
 - **What is the "quick lookup"?** It's taken to be a command that answers from the packed table alone.
   Its index is built when the table is read, so it takes none of the table's bytes.
 - **Does every track have the same number of sectors?** It's taken to. There are no zones.
@@ -29,6 +27,7 @@
 6. A lookup says that a sector is covered exactly when one of the table's shapes covers it.
 7. A damaged table, or a scan with a line that can't be understood, is refused and never half read.
 8. No table is saved from a scan whose last line has no ending, from a file or a pipe, of any size.
+9. `pack` never replaces a file unless it's empty or begins as a table does.
 
 ## Other rules
 - A scan may be in any order, and a repeated sector counts once. Blank lines, and anything after `#`,
@@ -42,6 +41,8 @@
 - The same scan and options always give the same table. Its records are in order of their first tracks.
 - A saved table replaces the old one whole or not at all.
 - `--out` may not name the scan's file, even if that's read with `<`. Nor may it name the file or pipe
-  that the summary is printed to.
+  that the summary is printed to. Those two refusals come before that of a file that isn't a table.
+- If `--out` leads to an ordinary file that can't be read, even an empty one, it's kept and the exit
+  is 2. Links are followed. A device, such as /dev/null, isn't read.
 - `lookup` reads lines like a scan's, and answers them in order until it meets one that it can't use.
   Its last line needs no ending.

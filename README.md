@@ -33,8 +33,12 @@ A scan has to end with a line ending, even after a comment, or `pack` refuses it
 just after a line ending, or before the first byte, can't be seen,** and what's left is packed as if
 it were the whole scan.
 
-It exits with 1 for a scan, table or limit that it can't use, and with 2 for a wrong option or a file
-that it can't read or write.
+`pack` only replaces an ordinary file if it's empty or begins with a table's four bytes, `PDM1`. It
+looks before it reads the scan, and again just before it saves. What another program writes there
+during the save itself can still be lost.
+
+It exits with 1 for a scan, table, limit or `--out` that it can't use, and with 2 for a wrong option or
+a file that it can't read or write.
 
 ## The table
 A table has a 9-byte header, its records, and a CRC-32. src/packed.stet gives each field. It can
@@ -103,6 +107,9 @@ crash, which `stet release` checks. The longer proofs are in src/proofs.
   as below.
 - The only file that's written is the table that the packer returned, where `--out` names. It's saved
   whenever `pack` succeeds, and only once the system has said that it isn't the scan's file.
+- **No table is saved over an ordinary file unless that was empty or began with `PDM1`** when it was read
+  after the packing. That such a file is replaced, and any other refused before the scan is read, is
+  only tested.
 
 **Tables and lookups**
 - A table reads back as it was written, and the decoder accepts no bytes but exactly those of a

@@ -107,6 +107,8 @@ fn pack(scan_path: Path?, table_path: Path, options: Pack) {
     fail Refusal { message: "the summary would be printed into the table" }
   }
 
+  check_replaceable(table_path)
+
   platter = Platter { tracks: options.tracks, sectors: options.sectors }
   bad = read_scan(scan_path, platter)
   if bad.size > large_scan { cores.use_huge_pages() }
@@ -114,6 +116,8 @@ fn pack(scan_path: Path?, table_path: Path, options: Pack) {
     fail Refusal { message: "this scan needs a limit of at least {e.needed} bytes" }
   }
 
+  // The file may have been made or filled since, as by a `tee` that the scan came through.
+  check_replaceable(table_path)
   io.save(table_path, packing.bytes)
   io.with_stdout(add => {
     if options.explain {
@@ -127,6 +131,16 @@ fn pack(scan_path: Path?, table_path: Path, options: Pack) {
 // A device such as /dev/null or a terminal doesn't keep what's printed.
 fn is_printed_into(path: Path) -> Bool {
   io.is_same_file(path, standard_output) and io.stat(path)?.kind != :char_device
+}
+
+// Refuses an ordinary file, unless it's empty or begins as a table does.
+fn check_replaceable(path: Path) {
+  if io.stat(path)?.kind != :file { return }
+  var start = [u8(0); packed.magic.size]
+  size = io.open(path).read_at(0, edit start)
+  if size > 0 and start[..size] != packed.magic.bytes {
+    fail Refusal { message: "the table would overwrite a file that isn't a table" }
+  }
 }
 
 fn read_scan(path: Path?, platter: Platter) -> List<Run> {

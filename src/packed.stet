@@ -19,7 +19,7 @@ import cursor
 import ./platter { Platter, SectorCount, TrackCount, max_tracks }
 import ./shape { Kind, Shape, unit }
 
-const magic = "PDM1"
+pub const magic = "PDM1"
 const header_bytes = 9
 const trailer_bytes = 4
 pub const overhead = header_bytes + trailer_bytes
