@@ -320,3 +320,9 @@ test "a file that can be written but not read is kept" with scenarios {
     expect read_file("table") == contents
   })
 }
+
+test "the help says that a shape needs at least one partner" with scenarios {
+  with_tool(() => {
+    expect run_command("pack --help").stdout.contains("paired with (at least 1) (6 by default)\n")
+  })
+}
