@@ -326,3 +326,24 @@ test "the help says that a shape needs at least one partner" with scenarios {
     expect run_command("pack --help").stdout.contains("paired with (at least 1) (6 by default)\n")
   })
 }
+
+// The help has a bound for each `where` that an option's type is built from.
+test "each bound in the help is the least that its option takes" with scenarios {
+  with_tool(() => {
+    var bounded = Set<Text>()
+    for line in run_command("pack --help").stdout.lines() {
+      option = line.words().first() else continue
+      for remark in line.split('(') {
+        // A bound is "(at least 1)" or "(1 to 9)".
+        (lower, _) = remark.trim_prefix("at least ").cut_text(" to ")
+        least = lower.cut(')').0.to_int() else continue
+        command = "pack - {pack_options} --limit 13 {option}"
+        expect run_command("{command} {least}").exit_code != 2
+        expect run_command("{command} {least - 1}").exit_code == 2
+        bounded.add(option)
+      }
+    }
+
+    expect bounded.keys() == ["--tracks", "--sectors", "--limit", "--partners"]
+  })
+}
