@@ -12,7 +12,8 @@ import ./shape { Compact, Shape }
 import ./tree { Search, Tree }
 import ./platter { Platter }
 
-pub type PartnerCount = Size where it > 0
+// Not a `Size`, whose 0 would show in the help.
+pub type PartnerCount = Int where 1 <= it <= 1 << 56
 
 // `replaced` is how many shapes it took the place of.
 pub data Merge { hull: Compact, lost: Loss, saved: u32 where it > 0, replaced: u32 }
