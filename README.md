@@ -62,7 +62,10 @@ sweeps past. A lone streak can also become a patch. A candidate loses the sector
 yet, and saves the records of all the shapes that are wholly inside it, less its own.
 
 `--partners N` changes the 6. With N as large as the number of shapes, every pair is tried, which
-only suits a few hundred shapes. More partners can lose more sectors in the end, as NOTES.md explains.
+only suits a few hundred shapes. More partners can lose more sectors in the end, since the best merge
+per byte may save far more bytes than are still needed. 200 random spots on 4,000 tracks of 2,000
+sectors lose about a fifth of the platter at a limit of 512, but 99% with `--partners 200`, which makes
+a patch over nearly everything a candidate.
 
 ## Speed
 bench/make_load.py writes a scan of 1.7 million bad sectors, in 442,000 shapes, on 400,000 tracks of
@@ -76,6 +79,10 @@ bench/make_load.py writes a scan of 1.7 million bad sectors, in 442,000 shapes, 
 Packing's time depends on the number of separate shapes, and it's much slower when thousands of long
 shapes cross. Scattered spots are merged into just such shapes. At a limit of 4,096, it takes about
 100 s to pack 200,000 random spots on 5,000 tracks of 2,000 sectors, or 80,000 on the largest platter.
+
+**A few dozen scratches can take minutes too.** On 400,000 tracks of 2,000 sectors, at a limit of 4,096,
+ten straight scratches took 4 s, and thirty hadn't finished after 150 s. Each was one sector wide and
+crossed every track, with a slope between -1.5 and 1.5.
 
 It uses the cores best if runs of empty tracks divide the flaws into zones, which are merged side by
 side (src/zones.stet). The table doesn't depend on the number of cores.
