@@ -14,6 +14,14 @@ None.
 7. A damaged table, or a scan with a line that can't be understood, is refused and never half read.
 8. No table is saved from a scan whose last line has no ending, from a file or a pipe, of any size.
 9. `pack` never replaces a file unless it's empty or begins as a table does.
+10. A refitted table never loses more good sectors than the table that it came from. If it loses as many,
+    it takes no more bytes. The sectors regained are exactly the difference between the two losses.
+11. No record of a refitted table has slack: dropping it, or taking off its first or last track or one
+    sector from either side of its width, would uncover a bad sector.
+12. No cut remains in a refitted table that keeps every bad sector covered, fits the limit and lowers
+    the loss. A cut leaves out one run of a record's middle tracks, or of the middle of its width.
+13. `--refit` changes no merge and no refusal, and without it nothing is refitted. Nothing that it does
+    counts as a merge, so rules 3 and 5 don't apply to it.
 
 ## Other rules
 - A scan may be in any order, and a repeated sector counts once. Blank lines, and anything after `#`,
@@ -24,7 +32,11 @@ None.
   flaws are on one track, and 23 otherwise.
 - Every track has the same number of sectors.
 - The spec's quick lookup is the `lookup` command, which answers from the packed table alone.
-- A merge covers the whole of the shapes that it replaces, and never gives a sector back.
+- A merge covers the whole of the shapes that it replaces, and never gives a sector back. Only
+  `--refit` does.
+- Where there isn't room for every improvement, `--refit` favors those that give back the most per byte.
+- With `--refit`, `recognized:`, `merges:` and `--explain` describe the merges, and the rest of the summary
+  describes the saved table. `good sectors regained:` follows `merges:`, even when it's 0.
 - Of two merges with the same ratio, the one that makes the smaller shape comes first. Ties aren't to
   change for speed.
 - If `pack` finds a mistake in its own work, it exits with 101 and leaves any old table as it was.
