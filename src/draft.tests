@@ -1,0 +1,28 @@
+import random
+import ./helpers { cells, random_platter, random_shape }
+
+test "after any changes, it counts what shapes would add as sets of sectors do" (seed: u32) {
+  var rng = random.new(seed), counter = Counter()
+  platter = random_platter(edit rng)
+  var shapes = List.filled_by(rng.between(1, 20), _ => random_shape(edit rng, platter))
+  var draft = Draft(Layout(shapes.map(shape => shape.compact()), platter))
+  for _ in 0..8 {
+    var ids = draft.ids()
+    if ids.is_empty() { return }
+    rng.shuffle(edit ids)
+    taken_out = ids.first_items(rng.between(1, 2))
+    for id in taken_out {
+      _ = shapes.remove(shapes.find(draft.shape(id)) else panic("a record came from nowhere"))
+    }
+
+    new = List.filled_by(rng.below(3), _ => random_shape(edit rng, platter))
+    kept = Set.of(shapes.flat_map(shape => cells(shape, platter)))
+    added = Set.of(new.flat_map(shape => cells(shape, platter))).difference(kept)
+    expect draft.added_by(new, taken_out, edit counter) == added.size
+
+    expect draft.replace(taken_out, new).map(id => draft.shape(id)) == new
+    shapes.extend(new)
+    expect draft.ids().size == shapes.size and not taken_out.any(id => draft.has(id))
+    expect draft.bytes == shapes.sum(shape => shape.bytes())
+  }
+}
