@@ -1,0 +1,76 @@
+// Refits a merged table to the bad sectors, to give good ones back.
+import parallel
+import ./changes { Change, Stage, Worth }
+import ./draft { Draft, Id }
+import ./duty { Flaws }
+import ./layout { Layout }
+import ./platter { Platter }
+import ./runs { Run }
+import ./shape { Shape }
+
+pub data Refitted { shapes: List<Shape>, regained: Int }
+
+// The shapes have to cover `bad`, which has to be in order.
+pub fn improve(shapes: [Shape], bad: [Run], platter: Platter) -> Refitted {
+  flaws = Flaws(bad, platter)
+  draft = Draft(Layout(shapes.map(shape => shape.compact()), platter))
+  var settler = Settler { draft, plans: List.filled(shapes.size, none) }
+  for stage in Stage.all {
+    while settler.sweep(stage, flaws) {}
+  }
+
+  Refitted { shapes: settler.draft.shapes(), regained: settler.regained }
+}
+
+// `plans` has each record's changes, or none if they have to be worked out again.
+type Settler { draft: Draft, plans: List<List<Change>?>, regained: Int = 0 }
+
+data Offer { id: Id, worth: Worth }
+
+fn Offer.beats(self, other: Offer) -> Bool {
+  @worth.beats(other.worth) or (@id < other.id and not other.worth.beats(@worth))
+}
+
+// Makes changes, best first and up to this stage. Returns false if no record had one.
+fn Settler.sweep(edit self, stage: Stage, flaws: Flaws) -> Bool {
+  stale = @draft.ids().filter(id => @plans[id] is none)
+  fresh = parallel.map(stale, id => changes.for_record(id, @draft, flaws))
+  for index, plan in take fresh { @plans[stale[index]] = plan }
+
+  var offers = Heap<Offer>()
+  for id in @draft.ids() { @offer(id, stage, flaws, edit offers) }
+  if offers.is_empty() { return false }
+
+  while offers.pop(Offer.beats) is some(offer) {
+    change = @best_change(offer.id, stage, flaws) else continue
+    if offer.worth.beats(change.worth) {
+      @offer(offer.id, stage, flaws, edit offers)
+    } else {
+      for id in @make(offer.id, change) { @offer(id, stage, flaws, edit offers) }
+    }
+  }
+
+  true
+}
+
+fn Settler.offer(edit self, id: Id, stage: Stage, flaws: Flaws, edit offers: Heap<Offer>) {
+  change = @best_change(id, stage, flaws) else return
+  offers.push(Offer { id, worth: change.worth }, Offer.beats)
+}
+
+fn Settler.best_change(edit self, id: Id, stage: Stage, flaws: Flaws) -> Change? {
+  if @plans[id] is none { @plans[id] = changes.for_record(id, @draft, flaws) }
+  plan = @plans[id] else panic("it was just worked out")
+  plan.first_where(change => Int(change.worth.stage()) <= Int(stage))
+}
+
+// Returns the ids of the new records.
+fn Settler.make(edit self, id: Id, change: Change) -> List<Id> {
+  for shape in change.parts + [@draft.shape(id)] {
+    for other in @draft.near(shape) { @plans[other] = none }
+  }
+
+  @regained += change.worth.regained
+  @plans.grow_by(change.parts.size, none)
+  @draft.replace([id], change.parts)
+}
