@@ -27,6 +27,7 @@ data Pack {
   limit: Size,                 // the most bytes that the table may take
   out: cli.File,               // where to save the table
   partners: PartnerCount = 6,  // how many of its nearest neighbors each shape is paired with
+  refit: Bool,                 // refit the merged table to the bad sectors, to give good ones back
   explain: Bool,               // print each merge
 }
 
@@ -71,7 +72,17 @@ fn pack(scan_path: Path?, table_path: Path, options: Pack) {
   claim if succeeds { io.save returned _ }
   claim before io.save(_, saved, _) {
     any packer.pack(flaws, surface, limit, partners) returned made {
-      saved == made.bytes
+      (if options.refit {
+        any packer.refitted(merged, refitted_to, refitted_on, within_limit) returned better {
+          saved == better.bytes
+            and merged == made
+            and refitted_to == flaws
+            and refitted_on == surface
+            and within_limit == limit
+        }
+      } else {
+        saved == made.bytes
+      })
         and limit == options.limit
         and partners == options.partners
         and surface == (Platter { tracks: options.tracks, sectors: options.sectors })
@@ -99,6 +110,11 @@ fn pack(scan_path: Path?, table_path: Path, options: Pack) {
     }
   }
 
+  // That look comes after any refitting too.
+  claim before packer.refitted(_, _, _, _) {
+    after packer.pack(_, _, _, _) returned _ { io.stat never called }
+  }
+
   if io.is_same_file(scan_path else standard_input, table_path) {
     fail Refusal { message: "the table would overwrite the scan" }
   }
@@ -112,8 +128,12 @@ fn pack(scan_path: Path?, table_path: Path, options: Pack) {
   platter = Platter { tracks: options.tracks, sectors: options.sectors }
   bad = read_scan(scan_path, platter)
   if bad.size > large_scan { cores.use_huge_pages() }
-  packing = packer.pack(bad, platter, options.limit, options.partners) catch e {
+  var packing = packer.pack(bad, platter, options.limit, options.partners) catch e {
     fail Refusal { message: "this scan needs a limit of at least {e.needed} bytes" }
+  }
+
+  if options.refit {
+    packing = packer.refitted(packing, bad, platter, options.limit)
   }
 
   // The file may have been made or filled since, as by a `tee` that the scan came through.

@@ -347,3 +347,71 @@ test "each bound in the help is the least that its option takes" with scenarios 
     expect bounded.keys() == ["--tracks", "--sectors", "--limit", "--partners"]
   })
 }
+
+fn refit(scan: Str, options: Str) -> CommandResult {
+  run_command("pack - --tracks 50 --sectors 100 --out table --refit --limit {options}", input: scan)
+}
+
+test "refitting leaves the merges as they were, and narrows their patch" with scenarios {
+  with_tool(() => {
+    expect refit("11 99\n11 0\n12 0\n12 1\n13 1\n", "28 --explain") == CommandResult {
+      stdout: """
+        merged 3 into streak tracks 11-13 start 99.5 width 2 slope 0.75: lost 1, saved 5 bytes
+        merged 1 into patch tracks 11-13 start 99 width 4: lost 6, saved 6 bytes
+        bad sectors: 5
+        recognized: 3 arcs, 0 patches, 0 streaks
+        merges: 2
+        good sectors regained: 3
+        packed: 0 arcs, 1 patch, 0 streaks
+        table bytes: 23 of 28
+        good sectors lost: 4
+
+        """,
+    }
+
+    expect run_command("lookup table", input: "11 99\n13 1\n13 99\n12 2\n")
+      == CommandResult { stdout: "11 99 covered\n13 1 covered\n13 99 covered\n12 2 usable\n" }
+  })
+}
+
+test "a refit that gives nothing back says so" with scenarios {
+  with_tool(() => {
+    expect refit("10 4\n12 0\n12 4\n", "26") == CommandResult {
+      stdout: """
+        bad sectors: 3
+        recognized: 3 arcs, 0 patches, 0 streaks
+        merges: 2
+        good sectors regained: 0
+        packed: 0 arcs, 1 patch, 0 streaks
+        table bytes: 23 of 26
+        good sectors lost: 12
+
+        """,
+    }
+
+    expect refit("", "13") == CommandResult {
+      stdout: """
+        bad sectors: 0
+        recognized: 0 arcs, 0 patches, 0 streaks
+        merges: 0
+        good sectors regained: 0
+        packed: 0 arcs, 0 patches, 0 streaks
+        table bytes: 13 of 13
+        good sectors lost: 0
+
+        """,
+    }
+  })
+}
+
+test "refitting changes no refusal" with scenarios {
+  with_tool(() => {
+    expect refit("10 4\n12 0\n12 4\n", "22")
+      == refused("this scan needs a limit of at least 23 bytes")
+    expect refit("10 4\n12", "99") == cut_short(2)
+    expect read_file_bytes("table") is none
+
+    write_file("table", "notes")
+    expect refit("10 4\n", "99") == not_replaced() and read_file("table") == "notes"
+  })
+}

@@ -6,6 +6,7 @@ import ./merger { Merge, PartnerCount }
 import ./packed { Table }
 import ./platter { Platter, Position }
 import ./recognize
+import ./refit
 import ./rounds
 import ./runs { Run }
 import ./shape { Kind, Shape }
@@ -15,7 +16,8 @@ pub data Packing {
   merges: List<Merge>,
   shapes: List<Shape>,
   bytes: List<u8>,
-  lost: Int,  // the number of good sectors that the table covers
+  lost: Int,              // the number of good sectors that the table covers
+  regained: Int? = none,  // how many more it covered before, if it's been refitted
 }
 
 pub data LimitTooSmall { needed: Int }
@@ -43,14 +45,7 @@ pub fn pack(bad: [Run], platter: Platter, limit: Int, partners: PartnerCount) ->
   flaws = recognize.shapes(bad, platter)
   recognized = flaws.map(each => each.shape().kind())
   outcome = rounds.merge_to_fit(flaws, platter, limit - packed.overhead, partners)
-  var shapes = outcome.shapes.map(each => each.shape())
-  shapes.sort_by(shape => (shape.track, shape.origin))
-  if not shapes.all(shape => shape.is_on(platter)) { panic("a merged shape is off the platter") }
-  bytes = packed.encode(Table { platter, shapes })
-  proof packed.reads_back(Table { platter, shapes })
-  if not covers_all(bytes, bad, platter) { panic("the merged table misses a bad sector") }
-
-  lost = loss.count(shapes, bad, platter)
+  Checked { shapes, bytes, lost } = check(outcome.shapes.map(each => each.shape()), bad, platter)
   saved = packed.overhead + recognized.sum(kind => kind.bytes) - bytes.size
   if not adds_up(outcome.merges, Price { lost, saved }) { panic("a merge's price was miscounted") }
   if outcome.merges.last() is some(last) and bytes.size + last.saved <= limit {
@@ -58,6 +53,48 @@ pub fn pack(bad: [Run], platter: Platter, limit: Int, partners: PartnerCount) ->
   }
 
   Packing { recognized, merges: take outcome.merges, shapes, bytes, lost }
+}
+
+// `merged` is what `pack` returned for the same scan and limit.
+pub fn refitted(take merged: Packing, bad: [Run], platter: Platter, limit: Int) -> Packing {
+  proved require runs.is_in_order(bad)
+  claim result.bytes.size <= limit
+  claim has_every_flaw(packed.decode(result.bytes), bad, platter)
+  claim result.lost == good_covered(packed.decode(result.bytes).shapes, bad, platter)
+  claim result.regained is some(regained) and regained == (old merged).lost - result.lost
+  claim result.recognized == (old merged).recognized and result.merges == (old merged).merges
+
+  // It's never worse.
+  claim result.lost <= (old merged).lost
+  claim if result.lost == (old merged).lost { result.bytes.size <= (old merged).bytes.size }
+
+  outcome = refit.improve(merged.shapes, bad, platter)
+  Checked { shapes, bytes, lost } = check(outcome.shapes, bad, platter)
+  regained = merged.lost - lost
+  if bytes.size > limit { panic("the refitted table is over its limit") }
+  if regained != outcome.regained { panic("what a refit gave back was miscounted") }
+  if (lost, bytes.size) > (merged.lost, merged.bytes.size) { panic("the refitted table is worse") }
+
+  Packing { ..merged, shapes, bytes, lost, regained }
+}
+
+data Checked { shapes: List<Shape>, bytes: List<u8>, lost: Int }
+
+// Puts the records in order and encodes them, and then checks their cover and counts their loss.
+fn check(take shapes: List<Shape>, bad: [Run], platter: Platter) -> Checked {
+  proved require runs.is_in_order(bad)
+  claim result.bytes.size == packed.overhead + (old shapes).sum(shape => shape.bytes())
+  claim has_every_flaw(packed.decode(result.bytes), bad, platter)
+  claim result.lost == good_covered(packed.decode(result.bytes).shapes, bad, platter)
+
+  shapes.sort_by(shape => (shape.track, shape.origin))
+  if not shapes.all(shape => shape.is_on(platter)) { panic("a shape is off the platter") }
+  bytes = packed.encode(Table { platter, shapes })
+  proof packed.reads_back(Table { platter, shapes })
+  if not covers_all(bytes, bad, platter) { panic("the table misses a bad sector") }
+
+  lost = loss.count(shapes, bad, platter)
+  Checked { shapes, bytes, lost }
 }
 
 // One arc can cover anything on a track, and one patch anything on the platter.

@@ -4,10 +4,11 @@ import ./packer { Packing }
 import ./shape { Kind, Shape, unit }
 
 pub fn summary(packing: Packing, bad_count: Int, limit: Int) -> Text {
+  regained = packing.regained.map(count => "\ngood sectors regained: {count}") else ""
   """
     bad sectors: {bad_count}
     recognized: {census(packing.recognized)}
-    merges: {packing.merges.size}
+    merges: {packing.merges.size}{regained}
     packed: {census(packing.shapes.map(shape => shape.kind()))}
     table bytes: {packing.bytes.size} of {limit}
     good sectors lost: {packing.lost}
