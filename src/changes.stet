@@ -1,6 +1,6 @@
 // The ways to improve one record, and the order in which they're taken.
 import ./draft { Draft, Id }
-import ./duty { Flaws }
+import ./duty { Flaws, Piece }
 import ./fit { Block }
 import ./overlap { Counter }
 import ./shape { Shape }
@@ -13,34 +13,91 @@ pub data Worth { regained: Int, spent: Int }
 
 // A change that only tidies gives nothing back. Those come last, since they leave more duty to the
 // records nearby, which may be about to shrink.
-pub type Stage = free | tidying
+pub type Stage = free | paid | tidying
 
 pub fn Worth.stage(self) -> Stage {
-  if @regained > 0 or @spent < 0 { :free } else { :tidying }
+  if @spent > 0 { :paid } else if @regained > 0 or @spent < 0 { :free } else { :tidying }
 }
 
 pub fn Worth.beats(self, other: Worth) -> Bool {
   if @stage() != other.stage() { return Int(@stage()) < Int(other.stage()) }
+  if @stage() is :paid { return @regained * other.spent > other.regained * @spent }
   (@regained, -@spent) > (other.regained, -other.spent)
 }
 
-// Returns changes that each lower the table's loss, or else its bytes, or else its records' areas,
-// so they can't go on forever. There's always one if the record has slack.
+fn Worth.is_as_good_as(self, other: Worth) -> Bool {
+  @regained >= other.regained and @spent <= other.spent
+}
+
+// Returns a record's changes, best first. If it has slack, one of them spends nothing. If a cut
+// would lower the loss, one of them lowers it as much for no more bytes.
 pub fn for_record(id: Id, draft: Draft, flaws: Flaws) -> List<Change> {
-  shape = draft.shape(id)
   duty = draft.duty(id, [id], flaws)
-  var counter = Counter(), changes = List<Change>()
-  parts: List<Shape> = if duty.is_empty() {
-    []
-  } else {
-    [Block.around(duty).in_shape(shape, draft.platter)]
+  var planner = Planner { id, shape: draft.shape(id), draft }
+  if duty.is_empty() {
+    planner.consider([])
+    return planner.changes
   }
 
-  if parts.sum(part => part.area()) < shape.area() {
-    changes.push(Change { parts, worth: worth_of([id], parts, draft, edit counter) })
+  whole = Block.around(duty)
+  planner.consider_blocks([whole])
+  for (end, top) in gaps(duty, piece => (piece.track, piece.track + 1)) {
+    planner.consider_blocks([Block { ..whole, end }, Block { ..whole, top }])
   }
 
-  changes
+  var by_column = duty
+  by_column.sort_by_int(piece => piece.from)
+  for (to, from) in gaps(by_column, piece => (piece.from, piece.to)) {
+    planner.consider_blocks([Block { ..whole, to }, Block { ..whole, from }])
+  }
+
+  planner.changes.sort_with((a, b) => a.worth.beats(b.worth))
+  planner.changes
+}
+
+// The longest ranges between those of the pieces, which have to be in order of their starts.
+fn gaps(pieces: [Piece], range: fn(Piece) -> (Int, Int)) -> List<(Int, Int)> {
+  var found = List<(Int, Int)>(), reached = range(pieces[0]).1
+  for piece in pieces {
+    (start, end) = range(piece)
+    if start > reached { found.push((reached, start)) }
+    reached = max(reached, end)
+  }
+
+  found
+}
+
+// It keeps only the changes that no other is as good as.
+type Planner {
+  id: Id,
+  shape: Shape,
+  draft: read Draft,
+  changes: List<Change> = [],
+  counter: Counter = Counter(),
+}
+
+fn Planner.consider_blocks(edit self, blocks: [Block]) {
+  @consider(blocks.map(block => block.in_shape(@shape, @draft.platter)))
+}
+
+// Every change lowers the records' total area, or else their bytes, so they can't go on forever.
+// None raises the loss, or spends a byte without lowering it.
+fn Planner.consider(edit self, parts: [Shape]) {
+  // Parts that are inside the record can't give back more than this.
+  hoped = Worth {
+    regained: @shape.area() - parts.sum(part => part.area()),
+    spent: parts.sum(part => part.bytes()) - @shape.bytes(),
+  }
+
+  if (hoped.regained, -hoped.spent) <= (0, 0) or @has_as_good(hoped) { return }
+  worth = worth_of([@id], parts, @draft, edit @counter)
+  if (worth.regained, -worth.spent) < (0, 0) or @has_as_good(worth) { return }
+  @changes.retain(change => not worth.is_as_good_as(change.worth))
+  @changes.push(Change { parts: copy parts, worth })
+}
+
+fn Planner.has_as_good(self, worth: Worth) -> Bool {
+  @changes.any(change => change.worth.is_as_good_as(worth))
 }
 
 // What it's worth to replace some records with the shapes, if every bad sector stays covered.

@@ -374,6 +374,32 @@ test "refitting leaves the merges as they were, and narrows their patch" with sc
   })
 }
 
+test "refitting cuts a patch in two, past the start of a track" with scenarios {
+  with_tool(() => {
+    expect refit("10 96\n10 97\n12 4\n12 96\n", "28") == CommandResult {
+      stdout: """
+        bad sectors: 4
+        recognized: 3 arcs, 0 patches, 0 streaks
+        merges: 2
+        good sectors regained: 16
+        packed: 2 arcs, 0 patches, 0 streaks
+        table bytes: 27 of 28
+        good sectors lost: 7
+
+        """,
+    }
+
+    expect run_command("show table") == CommandResult {
+      stdout: """
+        platter tracks 50 sectors 100
+        arc track 10 start 96 width 2
+        arc track 12 start 96 width 9
+
+        """,
+    }
+  })
+}
+
 test "a refit that gives nothing back says so" with scenarios {
   with_tool(() => {
     expect refit("10 4\n12 0\n12 4\n", "26") == CommandResult {

@@ -68,7 +68,7 @@ pub fn refitted(take merged: Packing, bad: [Run], platter: Platter, limit: Int) 
   claim result.lost <= (old merged).lost
   claim if result.lost == (old merged).lost { result.bytes.size <= (old merged).bytes.size }
 
-  outcome = refit.improve(merged.shapes, bad, platter)
+  outcome = refit.improve(merged.shapes, bad, platter, limit - packed.overhead)
   Checked { shapes, bytes, lost } = check(outcome.shapes, bad, platter)
   regained = merged.lost - lost
   if bytes.size > limit { panic("the refitted table is over its limit") }

@@ -10,11 +10,11 @@ import ./shape { Shape }
 
 pub data Refitted { shapes: List<Shape>, regained: Int }
 
-// The shapes have to cover `bad`, which has to be in order.
-pub fn improve(shapes: [Shape], bad: [Run], platter: Platter) -> Refitted {
+// The shapes have to cover `bad`, which has to be in order, and fit in `room` bytes.
+pub fn improve(shapes: [Shape], bad: [Run], platter: Platter, room: Int) -> Refitted {
   flaws = Flaws(bad, platter)
   draft = Draft(Layout(shapes.map(shape => shape.compact()), platter))
-  var settler = Settler { draft, plans: List.filled(shapes.size, none) }
+  var settler = Settler { draft, room, plans: List.filled(shapes.size, none) }
   for stage in Stage.all {
     while settler.sweep(stage, flaws) {}
   }
@@ -23,7 +23,7 @@ pub fn improve(shapes: [Shape], bad: [Run], platter: Platter) -> Refitted {
 }
 
 // `plans` has each record's changes, or none if they have to be worked out again.
-type Settler { draft: Draft, plans: List<List<Change>?>, regained: Int = 0 }
+type Settler { draft: Draft, room: Int, plans: List<List<Change>?>, regained: Int = 0 }
 
 data Offer { id: Id, worth: Worth }
 
@@ -61,7 +61,9 @@ fn Settler.offer(edit self, id: Id, stage: Stage, flaws: Flaws, edit offers: Hea
 fn Settler.best_change(edit self, id: Id, stage: Stage, flaws: Flaws) -> Change? {
   if @plans[id] is none { @plans[id] = changes.for_record(id, @draft, flaws) }
   plan = @plans[id] else panic("it was just worked out")
-  plan.first_where(change => Int(change.worth.stage()) <= Int(stage))
+  plan.first_where(change => {
+    Int(change.worth.stage()) <= Int(stage) and @draft.bytes + change.worth.spent <= @room
+  })
 }
 
 // Returns the ids of the new records.
