@@ -1,6 +1,7 @@
 // The ways to improve one record, and the order in which they're taken.
 import ./draft { Draft, Id }
 import ./duty { Flaws, Piece }
+import ./edges { Edges }
 import ./fit { Block }
 import ./overlap { Counter }
 import ./shape { Shape }
@@ -41,6 +42,9 @@ pub fn for_record(id: Id, draft: Draft, flaws: Flaws) -> List<Change> {
 
   whole = Block.around(duty)
   planner.consider_blocks([whole])
+  rows = edges.rows_of(duty, planner.shape)
+  for strip in Edges.of(rows).strips() { planner.consider([strip.shape(draft.platter)]) }
+
   for (end, top) in gaps(duty, piece => (piece.track, piece.track + 1)) {
     planner.consider_blocks([Block { ..whole, end }, Block { ..whole, top }])
   }
@@ -49,6 +53,9 @@ pub fn for_record(id: Id, draft: Draft, flaws: Flaws) -> List<Change> {
   by_column.sort_by_int(piece => piece.from)
   for (to, from) in gaps(by_column, piece => (piece.from, piece.to)) {
     planner.consider_blocks([Block { ..whole, to }, Block { ..whole, from }])
+
+    // It may be narrower the other way around the track.
+    planner.consider_blocks([Block { ..whole, from, to: to + draft.platter.sectors }])
   }
 
   planner.changes.sort_with((a, b) => a.worth.beats(b.worth))
@@ -77,7 +84,7 @@ type Planner {
 }
 
 fn Planner.consider_blocks(edit self, blocks: [Block]) {
-  @consider(blocks.map(block => block.in_shape(@shape, @draft.platter)))
+  @consider(blocks.map(block => block.strip(@shape).shape(@draft.platter)))
 }
 
 // Every change lowers the records' total area, or else their bytes, so they can't go on forever.

@@ -1,4 +1,4 @@
-// The smallest shapes around some of a record's duty.
+// Parts of records, and the cheapest kind of record for each.
 import ./duty { Piece }
 import ./platter { Platter, Span }
 import ./shape { Shape, unit, upright }
@@ -25,23 +25,27 @@ pub fn Block.union(self, other: Block) -> Block {
   }
 }
 
-// Returns the cheapest kind of record that covers just this part of the shape.
-pub fn Block.in_shape(self, shape: Shape, platter: Platter) -> Shape {
-  along(@top, @end, shape.line_at(@top) + @from * unit, shape.slope, @to - @from, platter)
+pub fn Block.strip(self, shape: Shape) -> Strip {
+  origin = shape.line_at(@top) + @from * unit
+  Strip { top: @top, end: @end, origin, slope: shape.slope, width: @to - @from }
 }
 
-// The same for a streak on the tracks `top..end`, whose origin and slope may be out by whole turns.
-fn along(top: Int, end: Int, origin: Int, slope: Int, width: Int, platter: Platter) -> Shape {
-  height = end - top
-  if width >= platter.sectors {
-    return upright(top, height, Span { start: 0, width: platter.sectors })
+// Like a streak on the tracks `top..end`, but its origin and slope may be out by whole turns, and
+// it may be wider than a track.
+pub data Strip { top: Int, end: Int, origin: Int, slope: Int, width: Int }
+
+// Returns the cheapest kind of record that covers just the same sectors.
+pub fn Strip.shape(self, platter: Platter) -> Shape {
+  height = @end - @top
+  if @width >= platter.sectors {
+    return upright(@top, height, Span { start: 0, width: platter.sectors })
   }
 
   ring = platter.sectors * unit
-  (start, step) = (origin.floor_mod(ring), (slope + ring / 2).floor_mod(ring) - ring / 2)
-  if (start + (height - 1) * step).floor_div(unit) == start / unit {
-    return upright(top, height, Span { start: start / unit, width })
+  (origin, slope) = (@origin.floor_mod(ring), (@slope + ring / 2).floor_mod(ring) - ring / 2)
+  if (origin + (height - 1) * slope).floor_div(unit) == origin / unit {
+    return upright(@top, height, Span { start: origin / unit, width: @width })
   }
 
-  Shape { track: top, height, origin: start, slope: step, width }
+  Shape { track: @top, height, origin, slope, width: @width }
 }

@@ -400,6 +400,28 @@ test "refitting cuts a patch in two, past the start of a track" with scenarios {
   })
 }
 
+test "two scratches that cross are refitted with no loss" with scenarios {
+  var scan = ""
+  for track in 0..12 {
+    scan.add("{track} {(95 + track) % 100}\n{track} {(104 - track) % 100}\n")
+  }
+
+  with_tool(() => {
+    expect refit(scan, "45") == CommandResult {
+      stdout: """
+        bad sectors: 24
+        recognized: 0 arcs, 1 patch, 4 streaks
+        merges: 3
+        good sectors regained: 10
+        packed: 0 arcs, 0 patches, 2 streaks
+        table bytes: 45 of 45
+        good sectors lost: 0
+
+        """,
+    }
+  })
+}
+
 test "a refit that gives nothing back says so" with scenarios {
   with_tool(() => {
     expect refit("10 4\n12 0\n12 4\n", "26") == CommandResult {

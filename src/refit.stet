@@ -4,6 +4,7 @@ import ./changes { Change, Stage, Worth }
 import ./draft { Draft, Id }
 import ./duty { Flaws }
 import ./layout { Layout }
+import ./overlap { Counter }
 import ./platter { Platter }
 import ./runs { Run }
 import ./shape { Shape }
@@ -37,13 +38,19 @@ fn Settler.sweep(edit self, stage: Stage, flaws: Flaws) -> Bool {
   fresh = parallel.map(stale, id => changes.for_record(id, @draft, flaws))
   for index, plan in take fresh { @plans[stale[index]] = plan }
 
-  var offers = Heap<Offer>()
+  var offers = Heap<Offer>(), counter = Counter()
   for id in @draft.ids() { @offer(id, stage, flaws, edit offers) }
   if offers.is_empty() { return false }
 
   while offers.pop(Offer.beats) is some(offer) {
     change = @best_change(offer.id, stage, flaws) else continue
-    if offer.worth.beats(change.worth) {
+
+    // A part that's outside its record may be on sectors that another has given up since.
+    if changes.worth_of([offer.id], change.parts, @draft, edit counter) != change.worth {
+      @plans[offer.id] = none
+    }
+
+    if @plans[offer.id] is none or offer.worth.beats(change.worth) {
       @offer(offer.id, stage, flaws, edit offers)
     } else {
       for id in @make(offer.id, change) { @offer(id, stage, flaws, edit offers) }

@@ -113,3 +113,20 @@ test "a cut can save bytes, if it leaves two arcs of a streak" {
   ends = [arc(5, 99, 1), arc(7, 1, 1)]
   expect refitted_with(0, [streak], ends) == ends
 }
+
+test "a streak whose slope is a little off is given the scratch's" {
+  scratch = Shape { track: 0, height: 1000, origin: 90 << 16, slope: 45_000, width: 2 }
+  loose = Shape { ..scratch, slope: 44_500, width: 11 }
+  expect covered_by(refitted_with(0, [loose], [scratch]), wide) == covered_by([scratch], wide)
+}
+
+test "a patch becomes a streak if there are six bytes to spare" {
+  scratch = Shape { track: 0, height: 30, origin: 90 << 16, slope: 1 << 16, width: 1 }
+  around = patch(0, 30, 90, 30)
+  expect refitted_with(5, [around], [scratch]) == [around]
+  expect covered_by(refitted_with(6, [around], [scratch]), wide) == covered_by([scratch], wide)
+}
+
+test "an arc goes the shorter way around its track" {
+  expect refitted_with(0, [arc(3, 0, 100)], [arc(3, 98, 4)]) == [arc(3, 98, 4)]
+}
