@@ -5,6 +5,7 @@ import ./edges { Edges }
 import ./fit { Block }
 import ./overlap { Counter }
 import ./shape { Shape }
+import ./splits { Splits }
 
 // Replaces a record with `parts`, which cover its duty.
 pub data Change { parts: List<Shape>, worth: Worth }
@@ -45,12 +46,16 @@ pub fn for_record(id: Id, draft: Draft, flaws: Flaws) -> List<Change> {
   rows = edges.rows_of(duty, planner.shape)
   for strip in Edges.of(rows).strips() { planner.consider([strip.shape(draft.platter)]) }
 
+  var by_column = copy duty, splits = Splits(draft.platter)
+  by_column.sort_by_int(piece => piece.from)
+  splits.try_tracks(rows)
+  splits.try_columns(by_column, planner.shape)
+  for parts in splits.best() { planner.consider(parts) }
+
   for (end, top) in gaps(duty, piece => (piece.track, piece.track + 1)) {
     planner.consider_blocks([Block { ..whole, end }, Block { ..whole, top }])
   }
 
-  var by_column = duty
-  by_column.sort_by_int(piece => piece.from)
   for (to, from) in gaps(by_column, piece => (piece.from, piece.to)) {
     planner.consider_blocks([Block { ..whole, to }, Block { ..whole, from }])
 

@@ -1,7 +1,7 @@
 // Parts of records, and the cheapest kind of record for each.
 import ./duty { Piece }
 import ./platter { Platter, Span }
-import ./shape { Shape, unit, upright }
+import ./shape { Kind, Shape, unit, upright }
 
 // The tracks `top..end` and the columns `from..to` of a record.
 pub data Block { top: Int, end: Int, from: Int, to: Int }
@@ -33,6 +33,14 @@ pub fn Block.strip(self, shape: Shape) -> Strip {
 // Like a streak on the tracks `top..end`, but its origin and slope may be out by whole turns, and
 // it may be wider than a track.
 pub data Strip { top: Int, end: Int, origin: Int, slope: Int, width: Int }
+
+pub fn Strip.area(self, platter: Platter) -> Int { (@end - @top) * min(@width, platter.sectors) }
+
+// Its record takes no more than this.
+pub fn Strip.bytes(self) -> Size {
+  kind: Kind = if @end - @top == 1 { :arc } else if @slope == 0 { :patch } else { :streak }
+  kind.bytes
+}
 
 // Returns the cheapest kind of record that covers just the same sectors.
 pub fn Strip.shape(self, platter: Platter) -> Shape {

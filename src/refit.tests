@@ -130,3 +130,10 @@ test "a patch becomes a streak if there are six bytes to spare" {
 test "an arc goes the shorter way around its track" {
   expect refitted_with(0, [arc(3, 0, 100)], [arc(3, 98, 4)]) == [arc(3, 98, 4)]
 }
+
+test "a scratch that bends is split there" {
+  down = Shape { track: 0, height: 40, origin: 90 << 16, slope: 1 << 16, width: 2 }
+  back = Shape { track: 40, height: 60, origin: 30 << 16, slope: -40_000, width: 2 }
+  found = refitted_with(22, [patch(0, 100, 90, 42)], [down, back])
+  expect covered_by(found, wide) == covered_by([down, back], wide)
+}
