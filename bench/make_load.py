@@ -52,4 +52,5 @@ def main(folder, seed="1"):
     )
 
 
-main(*sys.argv[1:])
+if __name__ == "__main__":
+    main(*sys.argv[1:])

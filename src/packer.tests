@@ -97,3 +97,19 @@ test "it makes the same merges and the same table as the plain packer" (seed: u3
   expect packing.merges.map(m => (m.hull.shape(), Int(m.lost), Int(m.saved), Int(m.replaced)))
     == expected.merges
 }
+
+test "a refit keeps the merges, and its table and counts are true" (seed: u32) {
+  var rng = random.new(seed)
+  platter = random_platter(edit rng)
+  bad = random_scan(edit rng, platter)
+  limit = 23 + rng.below(120)
+  merged = pack(runs_of(bad), platter, limit, rng.between(1, 8))
+  better = refitted(merged, runs_of(bad), platter, limit)
+  expect (better.recognized, better.merges) == (merged.recognized, merged.merges)
+
+  shapes = packed.decode(better.bytes).shapes
+  expect shapes == better.shapes and shapes.is_sorted_by(shape => shape.track)
+  covered = Set.of(shapes.flat_map(shape => cells(shape, platter)))
+  expect covered.has_all(Set.of(bad)) and better.lost == covered.size - bad.size
+  expect better.regained == merged.lost - better.lost
+}

@@ -6,41 +6,9 @@ import filecmp
 import math
 import os
 import random
-import struct
 import subprocess
-import zlib
 
-
-def run(*arguments, **options):
-    command = [os.environ["PROGRAM"], *map(str, arguments)]
-    return subprocess.run(command, check=True, capture_output=True, text=True, **options).stdout
-
-
-def write_positions(name, positions):
-    with open(name, "w") as file:
-        file.writelines(f"{track} {sector}\n" for track, sector in positions)
-
-
-def pack(tracks, sectors, limit):
-    """Returns the reported loss, and each shape as (track, height, origin, slope, width)."""
-    summary = run("pack", "scan", "--tracks", tracks, "--sectors", sectors, "--limit", limit, "-o", "table")
-    with open("table", "rb") as file:
-        table = file.read()
-
-    assert len(table) <= limit
-    assert table[:9] == b"PDM1" + (tracks - 1).to_bytes(3, "little") + struct.pack("<H", sectors - 1)
-    assert table[-4:] == struct.pack("<I", zlib.crc32(table[:-4]))
-
-    shapes, at = [], 9
-    while at < len(table) - 4:
-        kind, track = divmod(int.from_bytes(table[at : at + 3], "little"), 1 << 22)
-        start, width = struct.unpack_from("<HH", table, at + 3)
-        height = int.from_bytes(table[at + 7 : at + 10], "little") if kind > 0 else 0
-        fraction, slope = struct.unpack_from("<Hi", table, at + 10) if kind == 2 else (0, 0)
-        shapes.append((track, height + 1, start * 65536 + fraction, slope, width + 1))
-        at += [7, 10, 16][kind]
-
-    return int(summary.split("good sectors lost: ")[1]), shapes
+from tables import pack, run, write_positions
 
 
 def scratched_platter(rng, tracks, sectors):
@@ -86,12 +54,12 @@ def check_typical_scan():
     ]
 
 
-def check_cores_and_order():
+def check_cores_and_order(*refit):
     """The same sectors give the same merges on one core, and from a pipe in any order."""
     rng, tracks, sectors = random.Random(2), 400_000, 2000
     bad = [(track, sector % sectors) for track, sector in scratched_platter(rng, tracks, sectors)]
     write_positions("scan", sorted(set(bad)))
-    options = ["--tracks", tracks, "--sectors", sectors, "--limit", 8192, "--explain", "-o"]
+    options = ["--tracks", tracks, "--sectors", sectors, "--limit", 8192, *refit, "--explain", "-o"]
     expected = run("pack", "scan", *options, "table")
     assert f"bad sectors: {len(set(bad))}\n" in expected
 
@@ -106,7 +74,7 @@ def check_cores_and_order():
         assert filecmp.cmp("table", "other", shallow=False)
 
 
-def check_tall_and_steep_scans():
+def check_tall_and_steep_scans(*refit):
     """A few dashes from each of some long scratches, at any slope. Every run recounts its loss and
     checks its coverage, so here a miscounted merge stops the program."""
     for seed in range(150):
@@ -121,7 +89,7 @@ def check_tall_and_steep_scans():
                     bad.update((track, (math.floor(start + slope * track) + i) % sectors) for i in range(width))
 
         write_positions("scan", bad)
-        lost, shapes = pack(tracks, sectors, rng.randint(23, 200))
+        lost, shapes = pack(tracks, sectors, rng.randint(23, 200), *refit)
         areas = [height * width for _, height, _, _, width in shapes]
         assert max(areas) <= lost + len(bad) <= sum(areas), seed
         for track, sector in bad:
@@ -139,6 +107,8 @@ def check_largest_platter():
 
     lost, shapes = pack(tracks, sectors, 29)
     assert lost == skipped and [shape[:2] for shape in shapes] == [(0, tracks)]
+
+    assert pack(tracks, sectors, 29, "--refit") == (lost, shapes)
 
     lost, shapes = pack(tracks, sectors, 23)
     assert lost == tracks * sectors - (tracks - skipped) and shapes == [(0, tracks, 0, 0, sectors)]
@@ -164,6 +134,8 @@ def check_cut_scan():
 
 check_typical_scan()
 check_cores_and_order()
+check_cores_and_order("--refit")
 check_tall_and_steep_scans()
+check_tall_and_steep_scans("--refit")
 check_largest_platter()
 check_cut_scan()

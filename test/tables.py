@@ -1,0 +1,37 @@
+"""Runs the built program, $PROGRAM, and reads its tables with a decoder written from README.md."""
+import os
+import struct
+import subprocess
+import zlib
+
+
+def run(*arguments, **options):
+    command = [os.environ["PROGRAM"], *map(str, arguments)]
+    return subprocess.run(command, check=True, capture_output=True, text=True, **options).stdout
+
+
+def write_positions(name, positions):
+    with open(name, "w") as file:
+        file.writelines(f"{track} {sector}\n" for track, sector in positions)
+
+
+def pack(tracks, sectors, limit, *options):
+    """Returns the reported loss, and each shape as (track, height, origin, slope, width)."""
+    summary = run("pack", "scan", "--tracks", tracks, "--sectors", sectors, "--limit", limit, "-o", "table", *options)
+    with open("table", "rb") as file:
+        table = file.read()
+
+    assert len(table) <= limit
+    assert table[:9] == b"PDM1" + (tracks - 1).to_bytes(3, "little") + struct.pack("<H", sectors - 1)
+    assert table[-4:] == struct.pack("<I", zlib.crc32(table[:-4]))
+
+    shapes, at = [], 9
+    while at < len(table) - 4:
+        kind, track = divmod(int.from_bytes(table[at : at + 3], "little"), 1 << 22)
+        start, width = struct.unpack_from("<HH", table, at + 3)
+        height = int.from_bytes(table[at + 7 : at + 10], "little") if kind > 0 else 0
+        fraction, slope = struct.unpack_from("<Hi", table, at + 10) if kind == 2 else (0, 0)
+        shapes.append((track, height + 1, start * 65536 + fraction, slope, width + 1))
+        at += [7, 10, 16][kind]
+
+    return int(summary.split("good sectors lost: ")[1]), shapes
