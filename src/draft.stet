@@ -18,6 +18,7 @@ pub type Draft {
   tree: Tree,
   in_slots: List<List<Id>>,
 }
+  claim @tree.is_sound()
 
 data Record { shape: Shape, slot: Size }
 
