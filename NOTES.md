@@ -35,6 +35,7 @@ None.
 - A merge covers the whole of the shapes that it replaces, and never gives a sector back. Only
   `--refit` does.
 - Where there isn't room for every improvement, `--refit` favors those that give back the most per byte.
+  It never joins two records, or gives up a good sector in one place to free bytes for another.
 - With `--refit`, `recognized:`, `merges:` and `--explain` describe the merges, and the rest of the summary
   describes the saved table. `good sectors regained:` follows `merges:`, even when it's 0.
 - Of two merges with the same ratio, the one that makes the smaller shape comes first. Ties aren't to

@@ -2,7 +2,8 @@
 
 Packs a surface scan's bad sectors into a defect table of limited size. It recognizes circular
 scratches (arcs), blocks (patches) and slanted scratches (streaks), and then merges them greedily
-until the table fits, each time losing the fewest good sectors per byte saved.
+until the table fits, each time losing the fewest good sectors per byte saved. With `--refit`, it then
+refits the table to the bad sectors, to give good ones back.
 
     stet build -o tmp/platter
 
@@ -67,6 +68,36 @@ per byte may save far more bytes than are still needed. 200 random spots on 4,00
 sectors lose about a fifth of the platter at a limit of 512, but 99% with `--partners 200`, which makes
 a patch over nearly everything a candidate.
 
+## Refitting
+A merge covers the whole of the shapes that it replaces, so slack piles up. `pack --refit` makes the same
+merges, and then fits each record to the bad sectors that no other record covers. A record may be dropped,
+trimmed, moved, given another slope or kind, or split in two. Records are never joined, though one is
+dropped once others cover its bad sectors. Changes that cost no bytes come first, and then those that give
+back the most per byte. The result isn't the best possible table, but:
+
+1. **It's never worse.** It loses no more good sectors, and if it loses as many, it takes no more bytes.
+2. **No record has slack.** Dropping one would uncover a bad sector. So would taking off its first track,
+   its last track, or a sector from either side of its width.
+3. **Spare bytes are spent.** Leaving out a run of a record's middle tracks, or of the middle of its width,
+   would uncover a bad sector, go over the limit or give nothing back.
+
+The summary gains the line `good sectors regained: N`, after `merges:`. The lines above it and those of
+`--explain` are as without the option, and the lines below it describe the table that's saved.
+
+These were measured on four cores, in one sitting, on a slower day than the figures under Speed. The bench
+load is described there. The ten scratches cross on 100,000 tracks of 2,000 sectors, as in test/refit.py.
+
+| Scan | Limit | Lost | Lost with `--refit` | Packing | With `--refit` |
+|-|-:|-:|-:|-:|-:|
+| The bench load | 32,768 | 2,070,864 | 558,832 | 3.8 to 4.2 s | 4.5 to 4.9 s |
+| The bench load | 4,096 | 521,198,092 | 489,180,140 | 4.2 to 4.7 s | 5.5 to 6.2 s |
+| Ten scratches | 4,096 | 537,968 | 0 | 0.4 s | 0.8 s |
+
+It gives back little where the limit is far too small for a record for each flaw, as 4,096 is for the bench
+load. It's slowest on very long scratches whose slopes a record can't hold exactly, since it splits them a
+piece at a time. Ten of those across 400,000 tracks took 21 s with `--refit` at a limit of 4,096, and 5 s
+without. The bench load needs no more memory, but one streak across the largest platter needs 470 MB.
+
 ## Speed
 bench/make_load.py writes a scan of 1.7 million bad sectors, in 442,000 shapes, on 400,000 tracks of
 2,000 sectors, and bench/run.sh times it. On four cores with AVX-512:
@@ -103,20 +134,23 @@ crash, which `stet release` checks. The longer proofs are in src/proofs.
   src/main.stet, is only tested, for a scan and for a lookup.
 
 **Packing**
-- **The table is within its limit,** and a limit of 23 bytes or more is never refused.
+- **The table is within its limit,** and a limit of 23 bytes or more is never refused. A refitted
+  table's size is checked, as below.
 - **The loss is exactly the number of good sectors that the table's bytes cover.** It's counted afresh
-  from the finished table. Printing it, and the rest of the summary, is only tested.
+  from the finished table, refitted or not. **The sectors regained are exactly the merged table's loss
+  less the refitted table's.** Printing them, and the rest of the summary, is only tested.
 - The recognized shapes cover every bad sector and no good one, even where a scratch wraps.
 - The arc, patch or streak around two shapes covers every sector of both.
 - **No candidate has a better bid than the merge that's made,** by the exact ratio of sectors lost to
   bytes saved, and a candidate's first bid is never worse than its true price. Where a round is cut
   into zones, that's within one zone. The rest of choosing the cheapest merge is checked or tested,
   as below.
-- The only file that's written is the table that the packer returned, where `--out` names. It's saved
-  whenever `pack` succeeds, and only once the system has said that it isn't the scan's file.
+- The only file that's written is the table that the packer returned, where `--out` names. It's
+  refitted just if `--refit` is given. It's saved whenever `pack` succeeds, and only once the system has
+  said that it isn't the scan's file.
 - **No table is saved over an ordinary file unless that was empty or began with `PDM1`** when it was read
-  after the packing. That such a file is replaced, and any other refused before the scan is read, is
-  only tested.
+  after the packing and any refitting. That such a file is replaced, and any other refused before the
+  scan is read, is only tested.
 
 **Tables and lookups**
 - A table reads back as it was written, and the decoder accepts no bytes but exactly those of a
@@ -128,8 +162,10 @@ crash, which `stet release` checks. The longer proofs are in src/proofs.
 The program stops without saving if any of these is false. That they never are is only tested.
 - **Every bad sector is covered** by the table's bytes, when they're decoded again. The check is proved
   right, and it's proved that no table is saved without it.
-- The merges' prices add up to the sectors that the table really lost, and the bytes that it saved.
-  Two errors that canceled out would pass.
+- **A refitted table is within its limit, and never worse than the merged one,** by the exact counts. It's
+  proved that none is saved without these checks.
+- The merges' prices add up to the sectors that the merged table really lost, and the bytes that it saved.
+  So do a refit's changes, to the sectors regained. Two errors that canceled out would pass.
 - The table didn't fit before its last merge.
 - Whenever a bid is priced exactly, it was no worse than that price.
 
@@ -139,8 +175,12 @@ The program stops without saving if any of these is false. That they never are i
 - **Each merge is the cheapest candidate.** That also needs the right partners and candidates, and
   bids that are lowered enough when another merge overlaps them. A model made of sets of sectors
   prices every rival at every step, on small random platters.
-- **The merges and the table are those of the untuned packer** in src/plain, ties included, wherever
+- **The merges and the merged table are those of the untuned packer** in src/plain, ties included, wherever
   the zones are cut. They're the same whichever zone's job finishes first, and on one core.
+- **A refitted table has no slack, and no cut left that's worth making.** That's compared with sets of
+  sectors on small platters, and test/refit.py checks it on the bench load and the ten scratches.
+  Examples test that the best change per byte comes first. The table is the same for a scan in any
+  order, and on one core.
 - A lone, straight scratch is recognized as one streak, however steep it is.
 - The summary is never printed into the table.
 - A table with a flipped bit or a missing end is refused, and a table is saved whole or not at all.
