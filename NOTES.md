@@ -1,11 +1,14 @@
 # Notes
 
 ## Open questions
-None.
+- **What should `--page` do when padding would take the table over its limit?** The ticket doesn't say,
+  and it can only happen if the limit isn't a multiple of the page. Rule 2 holds, so the table is packed
+  into the whole pages that the limit has room for: `--limit 100 --page 32` packs into 96 bytes. That can
+  take more merges, and lose more good sectors. The alternative is to refuse such a run.
 
 ## Rules that must always hold
 1. Every bad sector is covered by the table, even in a scratch that wraps past the start of a track.
-2. The table is never larger than its byte limit.
+2. The table, with any padding, is never larger than its byte limit. That's what it means to fit.
 3. Each merge is the candidate that loses the fewest good sectors per byte saved. That includes the last,
    and counts all the bytes that it saves, even if fewer were needed.
 4. The reported loss is exactly the number of good sectors that the table covers.
@@ -22,6 +25,9 @@ None.
     the loss. A cut leaves out one run of a record's middle tracks, or of the middle of its width.
 13. `--refit` changes no merge and no refusal, and without it nothing is refitted. Nothing that it does
     counts as a merge, so rules 3 and 5 don't apply to it.
+14. A table that's saved with `--page` is a whole number of pages long, with less than a page of padding.
+15. `show` and `lookup` answer for a padded table just as for the same records without padding, however
+    long the padding is. A table with anything but 0xFF in its padding is damaged.
 
 ## Other rules
 - A scan may be in any order, and a repeated sector counts once. Blank lines, and anything after `#`,
@@ -29,7 +35,12 @@ None.
 - A scan whose last line has no ending is reported as cut short, whatever that line holds, unless an
   earlier line can't be used. A scan with no bytes, or only a byte-order mark, is a flawless platter.
 - The limit covers the whole file. It has to be at least 13 bytes for a flawless platter, 20 if the
-  flaws are on one track, and 23 otherwise.
+  flaws are on one track, and 23 otherwise. With `--page`, that's rounded up to whole pages, and a
+  refusal gives the rounded number.
+- With `--page`, `table bytes:` counts the padding, and gives the limit as it was asked for.
+  `padding bytes:` follows it, even when it's 0. A merge's saved bytes are those of its records alone.
+- Padding starts where the last record ends. A record may begin or end with 0xFF, so bytes that make a
+  possible record are always read as one. Other damage to padding is reported as an impossible record.
 - Every track has the same number of sectors.
 - The spec's quick lookup is the `lookup` command, which answers from the packed table alone.
 - A merge covers the whole of the shapes that it replaces, and never gives a sector back. Only
