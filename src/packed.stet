@@ -9,6 +9,7 @@
 //             3         height - 1                                      a patch ends here
 //             2         65,536ths of a sector to add to the first
 //             4         slope, in 65,536ths of a sector per track, signed
+//   padding   any       0xFF, which no record has as its third byte
 //   trailer   4         CRC-32 of everything before it
 
 // No file can crash the decoder.
@@ -23,6 +24,7 @@ pub const magic = "PDM1"
 const header_bytes = 9
 const trailer_bytes = 4
 pub const overhead = header_bytes + trailer_bytes
+const erased: u8 = 0xff
 
 pub data Table { platter: Platter, shapes: List<Shape> }
 
@@ -33,8 +35,8 @@ pub table Damage | message: LogLine {
   bad_record     | "the table is damaged: it has an impossible record"
 }
 
-pub fn encode(table: Table) -> List<u8> {
-  claim result.size == overhead + table.shapes.sum(shape => shape.bytes())
+pub fn encode(table: Table, padding: Size = 0) -> List<u8> {
+  claim result.size == overhead + table.shapes.sum(shape => shape.bytes()) + padding
   claim is_file_of(result, table)
 
   var out = copy magic.bytes
@@ -46,6 +48,7 @@ pub fn encode(table: Table) -> List<u8> {
     put_record(edit out, shape)
   }
 
+  out.grow_by(padding, erased)
   out.put_le32(crc.crc32(0, out))
   out
 }
@@ -89,7 +92,7 @@ pub fn decode(bytes: [u8]) -> Table fails Damage {
   platter = Platter { tracks, sectors: Int(bytes.load_le16(magic.size + 3)) + 1 }
 
   var input = cursor.new(bytes[header_bytes..end]), shapes = List<Shape>()
-  while not input.is_at_end() {
+  while input.rest.any(byte => byte != erased) {
     invariant bytes[header_bytes..end] == shapes.flat_map(record_of) + input.rest
     invariant every table: Table {
       if table.is_possible() and is_file_of(bytes, table) {
@@ -100,7 +103,7 @@ pub fn decode(bytes: [u8]) -> Table fails Damage {
     prove every table: Table {
       if is_partway(table.shapes, shapes, input.rest) {
         shapes.size < table.shapes.size
-          and input.rest
+          and table.shapes[shapes.size..].flat_map(record_of)
             == record_of(table.shapes[shapes.size])
               + table.shapes[shapes.size + 1..].flat_map(record_of)
       }
@@ -145,17 +148,17 @@ fn read_record(edit input: cursor.Cursor) -> Shape? {
   Shape { track, height, origin, slope, width }
 }
 
-// Every table reads back as it was written.
-pub proof fn reads_back(table: Table) {
+// Every table reads back as it was written, however long its padding is.
+pub proof fn reads_back(table: Table, padding: Size) {
   require table.is_possible()
-  claim decode(encode(table)) == table
+  claim decode(encode(table, padding)) == table
 }
 
 pub spec fn Table.is_possible(self) -> Bool {
   every shape in @shapes { shape.is_on(@platter) }
 }
 
-// The format at the top of this file, without its trailer.
+// The format at the top of this file, without its padding or its trailer.
 spec fn body_of(table: Table) -> [u8] {
   header_of(table.platter) + table.shapes.flat_map(record_of)
 }
@@ -190,17 +193,24 @@ spec fn three_bytes(number: Int) -> [u8] {
   two_bytes(number) + [u8(number.floor_div(65_536).floor_mod(256))]
 }
 
-// Whether these bytes are all of the table's file.
+// Whether the bytes are these contents, and then nothing but padding.
+spec fn is_padded(bytes: [u8], contents: [u8]) -> Bool {
+  contents.size <= bytes.size
+    and bytes[..contents.size] == contents
+    and every at in contents.size..bytes.size { bytes[at] == 0xff }
+}
+
+// Whether these bytes are all of the table's file, with any amount of padding.
 pub spec fn is_file_of(bytes: [u8], table: Table) -> Bool {
   end = bytes.size - trailer_bytes
   end >= header_bytes
-    and bytes[..end] == body_of(table)
+    and is_padded(bytes[..end], body_of(table))
     and bytes.load_le32(end) == crc.crc32_of(0, bytes[..end])
 }
 
-// Whether the first of the shapes have been read, and `rest` is the records of the others.
+// Whether the first of the shapes have been read, and `rest` is the others' records and padding.
 spec fn is_partway(all: [Shape], done: [Shape], rest: [u8]) -> Bool {
   done.size <= all.size
     and done == all[..done.size]
-    and rest == all[done.size..].flat_map(record_of)
+    and is_padded(rest, all[done.size..].flat_map(record_of))
 }

@@ -30,6 +30,7 @@ test "a table reads back as it was written" (seed: u32, count: u8) {
   platter = random_platter(edit rng)
   table = Table { platter, shapes: List.filled_by(count, _ => random_shape(edit rng, platter)) }
   expect decode(encode(table)) == table
+  expect decode(encode(table, rng.between(1, 40))) == table
 }
 
 test "every field holds its largest value" {
@@ -43,11 +44,11 @@ test "every field holds its largest value" {
     ],
   }
 
-  expect decode(encode(table)) == table
+  expect decode(encode(table, each(0..4))) == table
 }
 
 test "a table that's cut short or has a flipped bit is refused" {
-  bytes = encode(sample)
+  bytes = encode(sample, each(0, 21))
   for size in 0..bytes.size {
     expect decode(bytes[..size]) fails :not_a_table | :bad_checksum
   }
@@ -74,4 +75,44 @@ test "a good checksum doesn't excuse an impossible table" {
   no_slope: List<u8> = [0, 0, 0x80, 0, 0, 0, 0, 1, 0, 0, 0, 0, 0, 0, 0, 0]
   expect decode(with_record(no_slope)) fails :bad_record
   expect decode(sealed(concat(["PDM1", [0, 0, 0x40, 0, 0]]))) fails :bad_header
+}
+
+fn filler(size: Size) -> List<u8> { List.filled(size, u8(0xff)) }
+
+test "padding of any length goes between the last record and the checksum" {
+  table = each(sample, Table { ..sample, shapes: [] })
+  padding = each(1, 2, 3, 6, 7, 16, 65_535, 200_000)
+  bare = encode(table)
+  padded = sealed(concat([bare[..bare.size - 4], filler(padding)]))
+  expect encode(table, padding) == padded
+  expect decode(padded) == table
+}
+
+test "a record that begins or ends with 0xFF isn't padding" {
+  last = each(arc(0xff, 0, 1), arc(0xffff, 0xffff, max_sectors), Shape {
+    track: 0x3e_ffff,
+    height: 2,
+    origin: 0xffff_ffff,
+    slope: -1,
+    width: max_sectors,
+  })
+
+  table = Table { platter: Platter { tracks: max_tracks, sectors: max_sectors }, shapes: [last] }
+  expect decode(encode(table, each(0..9))) == table
+}
+
+test "a good checksum doesn't excuse anything but 0xFF in the padding" {
+  record: List<u8> = [9, 0, 0, 9, 0, 9, 0]
+  before = each(List<u8>(), record)
+  for size in 1..20 {
+    for at in 0..size {
+      var padding = filler(size)
+      for stray in [u8(0), 0x3f, 0x7f, 0xfe] {
+        padding[at] = stray
+        expect decode(with_record(concat([before, padding]))) fails :bad_record
+      }
+    }
+
+    expect decode(with_record(concat([before, filler(size), record]))) fails :bad_record
+  }
 }

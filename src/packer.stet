@@ -90,7 +90,7 @@ fn check(take shapes: List<Shape>, bad: [Run], platter: Platter) -> Checked {
   shapes.sort_by(shape => (shape.track, shape.origin))
   if not shapes.all(shape => shape.is_on(platter)) { panic("a shape is off the platter") }
   bytes = packed.encode(Table { platter, shapes })
-  proof packed.reads_back(Table { platter, shapes })
+  proof packed.reads_back(Table { platter, shapes }, 0)
   if not covers_all(bytes, bad, platter) { panic("the table misses a bad sector") }
 
   lost = loss.count(shapes, bad, platter)
