@@ -7,7 +7,7 @@ import ./answers
 import ./lookup { Lookup }
 import ./merger { PartnerCount }
 import ./packed
-import ./packer
+import ./packer { PageSize }
 import ./platter { Platter, SectorCount, TrackCount }
 import ./reading { Progress }
 import ./report
@@ -26,13 +26,17 @@ data Pack {
   sectors: SectorCount,        // how many sectors each track has
   limit: Size,                 // the most bytes that the table may take
   out: cli.File,               // where to save the table
+  page: PageSize?,             // pad the table to whole flash pages of this size, within the limit
   partners: PartnerCount = 6,  // how many of its nearest neighbors each shape is paired with
   refit: Bool,                 // refit the merged table to the bad sectors, to give good ones back
   explain: Bool,               // print each merge
 }
 
 Command is cli.Cli
-Pack is cli.Cli { limit as "--limit BYTES", out as "-o --out TABLE" }
+
+Pack is cli.Cli {
+  limit as "--limit BYTES", out as "-o --out TABLE", page as "--page BYTES"
+}
 
 // Input that was read, but can't be used.
 data Refusal { message: Text }
@@ -71,25 +75,34 @@ fn pack(scan_path: Path?, table_path: Path, options: Pack) {
   claim never uses files except [files.read, io.save]
   claim if succeeds { io.save returned _ }
   claim before io.save(_, saved, _) {
-    any packer.pack(flaws, surface, limit, partners) returned made {
+    any packer.pack(flaws, surface, limit, partners, page) returned made {
       (if options.refit {
-        any packer.refitted(merged, refitted_to, refitted_on, within_limit) returned better {
+        any packer.refitted(
+          merged, refitted_to, refitted_on, within_limit, paged_by,
+        ) returned better {
           saved == better.bytes
             and merged == made
             and refitted_to == flaws
             and refitted_on == surface
             and within_limit == limit
+            and paged_by == page
         }
       } else {
         saved == made.bytes
       })
         and limit == options.limit
         and partners == options.partners
+        and page == (options.page else 1)
         and surface == (Platter { tracks: options.tracks, sectors: options.sectors })
         and any read_scan(from, read_on) returned found {
           from == scan_path and read_on == surface and found == flaws
         }
     }
+  }
+
+  // The drive has room for the file, padding and all, and the flash writer takes it.
+  claim before io.save(_, saved, _) {
+    saved.size <= options.limit and (if options.page is some(page) { saved.size % page == 0 })
   }
 
   // The scan is never overwritten, wherever it's read from.
@@ -99,7 +112,7 @@ fn pack(scan_path: Path?, table_path: Path, options: Pack) {
 
   // Nor is any ordinary file, unless it's empty or begins as a table does once the packing is done.
   claim before io.save(path, _, _) {
-    after packer.pack(_, _, _, _) returned _ {
+    after packer.pack(_, _, _, _, _) returned _ {
       last io.stat(named) returned found
         and named == path
         and (found?.kind != :file
@@ -111,8 +124,8 @@ fn pack(scan_path: Path?, table_path: Path, options: Pack) {
   }
 
   // That look comes after any refitting too.
-  claim before packer.refitted(_, _, _, _) {
-    after packer.pack(_, _, _, _) returned _ { io.stat never called }
+  claim before packer.refitted(_, _, _, _, _) {
+    after packer.pack(_, _, _, _, _) returned _ { io.stat never called }
   }
 
   if io.is_same_file(scan_path else standard_input, table_path) {
@@ -128,12 +141,13 @@ fn pack(scan_path: Path?, table_path: Path, options: Pack) {
   platter = Platter { tracks: options.tracks, sectors: options.sectors }
   bad = read_scan(scan_path, platter)
   if bad.size > large_scan { cores.use_huge_pages() }
-  var packing = packer.pack(bad, platter, options.limit, options.partners) catch e {
+  page = options.page else 1
+  var packing = packer.pack(bad, platter, options.limit, options.partners, page) catch e {
     fail Refusal { message: "this scan needs a limit of at least {e.needed} bytes" }
   }
 
   if options.refit {
-    packing = packer.refitted(packing, bad, platter, options.limit)
+    packing = packer.refitted(packing, bad, platter, options.limit, page)
   }
 
   // The file may have been made or filled since, as by a `tee` that the scan came through.
@@ -144,7 +158,8 @@ fn pack(scan_path: Path?, table_path: Path, options: Pack) {
       for merge in packing.merges { add("{report.explain(merge)}\n") }
     }
 
-    add(report.summary(packing, bad.sum(run => run.width()), options.limit))
+    bad_count = bad.sum(run => run.width())
+    add(report.summary(packing, bad_count, options.limit, is_paged: options.page is not none))
   })
 }
 

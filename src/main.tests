@@ -344,7 +344,7 @@ test "each bound in the help is the least that its option takes" with scenarios 
       }
     }
 
-    expect bounded.keys() == ["--tracks", "--sectors", "--limit", "--partners"]
+    expect bounded.keys() == ["--tracks", "--sectors", "--limit", "--page", "--partners"]
   })
 }
 
@@ -461,5 +461,174 @@ test "refitting changes no refusal" with scenarios {
 
     write_file("table", "notes")
     expect refit("10 4\n", "99") == not_replaced() and read_file("table") == "notes"
+  })
+}
+
+// An arc that wraps, a streak and a spot, which take 43 bytes as they are.
+const three_flaws = "3 98\n3 99\n3 0\n10 20\n11 22\n12 24\n13 26\n16 32\n"
+
+fn pack_with(scan: Str, options: Str) -> CommandResult {
+  run_command("pack - --tracks 50 --sectors 100 --out table {options}", input: scan)
+}
+
+test "pads a table to whole pages, and looks up sectors in it" with scenarios {
+  with_tool(() => {
+    expect pack_with(three_flaws, "--limit 128 --page 32") == CommandResult {
+      stdout: """
+        bad sectors: 8
+        recognized: 2 arcs, 0 patches, 1 streak
+        merges: 0
+        packed: 2 arcs, 0 patches, 1 streak
+        table bytes: 64 of 128
+        padding bytes: 21
+        good sectors lost: 0
+
+        """,
+    }
+
+    expect read_file_bytes("table")?.size == 64
+    expect run_command("lookup table", input: "3 0\n3 1\n14 28\n16 32\n49 99\n") == CommandResult {
+      stdout: "3 0 covered\n3 1 usable\n14 28 usable\n16 32 covered\n49 99 usable\n",
+    }
+  })
+}
+
+test "padding doesn't count in what a merge saved" with scenarios {
+  with_tool(() => {
+    expect pack_with(three_flaws, "--limit 40 --page 8 --explain") == CommandResult {
+      stdout: """
+        merged 2 into streak tracks 10-16 start 20.5 width 1 slope 2: lost 2, saved 7 bytes
+        bad sectors: 8
+        recognized: 2 arcs, 0 patches, 1 streak
+        merges: 1
+        packed: 1 arc, 0 patches, 1 streak
+        table bytes: 40 of 40
+        padding bytes: 4
+        good sectors lost: 2
+
+        """,
+    }
+  })
+}
+
+test "a table that's already whole pages gets no padding, and says so" with scenarios {
+  with_tool(() => {
+    expect pack_with("3 98\n3 99\n3 0\n", "--limit 100 --page {each(1, 10, 20)}") == CommandResult {
+      stdout: """
+        bad sectors: 3
+        recognized: 1 arc, 0 patches, 0 streaks
+        merges: 0
+        packed: 1 arc, 0 patches, 0 streaks
+        table bytes: 20 of 100
+        padding bytes: 0
+        good sectors lost: 0
+
+        """,
+    }
+  })
+}
+
+test "a flawless platter's table is padded" with scenarios {
+  with_tool(() => {
+    expect pack_with("", "--limit 528 --page 264") == CommandResult {
+      stdout: """
+        bad sectors: 0
+        recognized: 0 arcs, 0 patches, 0 streaks
+        merges: 0
+        packed: 0 arcs, 0 patches, 0 streaks
+        table bytes: 264 of 528
+        padding bytes: 251
+        good sectors lost: 0
+
+        """,
+    }
+
+    expect run_command("show table") == CommandResult { stdout: "platter tracks 50 sectors 100\n" }
+  })
+}
+
+test "a refitted table is padded, and shown without its padding" with scenarios {
+  with_tool(() => {
+    expect refit("10 96\n10 97\n12 4\n12 96\n", "28 --page 4") == CommandResult {
+      stdout: """
+        bad sectors: 4
+        recognized: 3 arcs, 0 patches, 0 streaks
+        merges: 2
+        good sectors regained: 16
+        packed: 2 arcs, 0 patches, 0 streaks
+        table bytes: 28 of 28
+        padding bytes: 1
+        good sectors lost: 7
+
+        """,
+    }
+
+    expect run_command("show table") == CommandResult {
+      stdout: """
+        platter tracks 50 sectors 100
+        arc track 10 start 96 width 2
+        arc track 12 start 96 width 9
+
+        """,
+    }
+  })
+}
+
+test "a page is a whole number from 1 to 65,536" with scenarios {
+  with_tool(() => {
+    for page in ["0", "-1", "65537", "2.5", "4k", "0x10", "99999999999999999999"] {
+      result = pack_with("3 98\n", "--limit 128 --page {page}")
+      expect (result.exit_code, result.stdout) == (2, "") and result.stderr.contains("page")
+    }
+
+    expect read_file_bytes("table") is none
+    expect pack_with("3 98\n", "--limit 65536 --page 65536").exit_code == 0
+    expect read_file_bytes("table")?.size == 65_536
+  })
+}
+
+test "merges go on until the table fits with its padding" with scenarios {
+  with_tool(() => {
+    expect pack_with(three_flaws, "--limit 47 --page 8") == CommandResult {
+      stdout: """
+        bad sectors: 8
+        recognized: 2 arcs, 0 patches, 1 streak
+        merges: 1
+        packed: 1 arc, 0 patches, 1 streak
+        table bytes: 40 of 47
+        padding bytes: 4
+        good sectors lost: 2
+
+        """,
+    }
+  })
+}
+
+test "a refit makes no cut whose padding would pass the limit" with scenarios {
+  with_tool(() => {
+    expect refit("10 96\n10 97\n12 4\n12 96\n", "28 --page 8") == CommandResult {
+      stdout: """
+        bad sectors: 4
+        recognized: 3 arcs, 0 patches, 0 streaks
+        merges: 2
+        good sectors regained: 0
+        packed: 0 arcs, 1 patch, 0 streaks
+        table bytes: 24 of 28
+        padding bytes: 1
+        good sectors lost: 23
+
+        """,
+    }
+  })
+}
+
+test "a limit with too few whole pages is refused, and the old table is kept" with scenarios {
+  with_tool(() => {
+    write_file("table", "PDM1")
+    expect pack_with("", "--limit 263 --page 264")
+      == refused("this scan needs a limit of at least 264 bytes")
+    expect pack_with(three_flaws, "--limit 29 --page 10{each("", " --refit")}")
+      == refused("this scan needs a limit of at least 30 bytes")
+    expect read_file("table") == "PDM1"
   })
 }

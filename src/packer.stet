@@ -11,11 +11,15 @@ import ./rounds
 import ./runs { Run }
 import ./shape { Kind, Shape }
 
+// The bytes in a page of flash. A page of 1 needs no padding.
+pub type PageSize = Int where 1 <= it <= 65_536
+
 pub data Packing {
   recognized: List<Kind>,
   merges: List<Merge>,
   shapes: List<Shape>,
   bytes: List<u8>,
+  padding: Size,          // how many of those bytes only fill the last page
   lost: Int,              // the number of good sectors that the table covers
   regained: Int? = none,  // how many more it covered before, if it's been refitted
 }
@@ -23,9 +27,15 @@ pub data Packing {
 pub data LimitTooSmall { needed: Int }
 
 // `bad` has to be on the platter.
-pub fn pack(bad: [Run], platter: Platter, limit: Int, partners: PartnerCount) -> Packing {
+pub fn pack(
+  bad: [Run],
+  platter: Platter,
+  limit: Int,
+  partners: PartnerCount,
+  page: PageSize = 1,
+) -> Packing {
   proved require runs.is_in_order(bad)
-  claim if succeeds { result.bytes.size <= limit }
+  claim if succeeds { result.bytes.size <= limit and result.fills_pages(page) }
   claim if succeeds { has_every_flaw(packed.decode(result.bytes), bad, platter) }
   claim if succeeds {
     result.lost == good_covered(packed.decode(result.bytes).shapes, bad, platter)
@@ -33,32 +43,41 @@ pub fn pack(bad: [Run], platter: Platter, limit: Int, partners: PartnerCount) ->
 
   // A table that fits is merged no further.
   claim if succeeds and result.merges.last() is some(last) {
-    result.bytes.size + last.saved > limit
+    in_whole_pages(result.bytes.size - result.padding + last.saved, page) > limit
   }
 
   // A limit is only refused if it's too small for a table of one record.
-  claim if limit >= 23 { succeeds }
+  claim if limit >= in_whole_pages(23, page) { succeeds }
 
-  needed = smallest_table(bad)
+  needed = smallest_table(bad).round_up(page)
   if limit < needed { fail LimitTooSmall { needed } }
 
   flaws = recognize.shapes(bad, platter)
   recognized = flaws.map(each => each.shape().kind())
-  outcome = rounds.merge_to_fit(flaws, platter, limit - packed.overhead, partners)
-  Checked { shapes, bytes, lost } = check(outcome.shapes.map(each => each.shape()), bad, platter)
-  saved = packed.overhead + recognized.sum(kind => kind.bytes) - bytes.size
+  room = room_for_records(limit, page)
+  outcome = rounds.merge_to_fit(flaws, platter, room, partners)
+  Checked { shapes, bytes, padding, lost } =
+    check(outcome.shapes.map(each => each.shape()), bad, platter, page)
+  used = bytes.size - padding - packed.overhead
+  saved = recognized.sum(kind => kind.bytes) - used
   if not adds_up(outcome.merges, Price { lost, saved }) { panic("a merge's price was miscounted") }
-  if outcome.merges.last() is some(last) and bytes.size + last.saved <= limit {
+  if outcome.merges.last() is some(last) and used + last.saved <= room {
     panic("the table was merged after it fit")
   }
 
-  Packing { recognized, merges: take outcome.merges, shapes, bytes, lost }
+  Packing { recognized, merges: take outcome.merges, shapes, bytes, padding, lost }
 }
 
-// `merged` is what `pack` returned for the same scan and limit.
-pub fn refitted(take merged: Packing, bad: [Run], platter: Platter, limit: Int) -> Packing {
+// `merged` is what `pack` returned for the same scan, limit and page.
+pub fn refitted(
+  take merged: Packing,
+  bad: [Run],
+  platter: Platter,
+  limit: Int,
+  page: PageSize = 1,
+) -> Packing {
   proved require runs.is_in_order(bad)
-  claim result.bytes.size <= limit
+  claim result.bytes.size <= limit and result.fills_pages(page)
   claim has_every_flaw(packed.decode(result.bytes), bad, platter)
   claim result.lost == good_covered(packed.decode(result.bytes).shapes, bad, platter)
   claim result.regained is some(regained) and regained == (old merged).lost - result.lost
@@ -68,33 +87,41 @@ pub fn refitted(take merged: Packing, bad: [Run], platter: Platter, limit: Int) 
   claim result.lost <= (old merged).lost
   claim if result.lost == (old merged).lost { result.bytes.size <= (old merged).bytes.size }
 
-  outcome = refit.improve(merged.shapes, bad, platter, limit - packed.overhead)
-  Checked { shapes, bytes, lost } = check(outcome.shapes, bad, platter)
+  outcome = refit.improve(merged.shapes, bad, platter, room_for_records(limit, page))
+  Checked { shapes, bytes, padding, lost } = check(outcome.shapes, bad, platter, page)
   regained = merged.lost - lost
   if bytes.size > limit { panic("the refitted table is over its limit") }
   if regained != outcome.regained { panic("what a refit gave back was miscounted") }
   if (lost, bytes.size) > (merged.lost, merged.bytes.size) { panic("the refitted table is worse") }
 
-  Packing { ..merged, shapes, bytes, lost, regained }
+  Packing { ..merged, shapes, bytes, padding, lost, regained }
 }
 
-data Checked { shapes: List<Shape>, bytes: List<u8>, lost: Int }
+// Padding counts against the limit, so a part of a page at the end of that is no use.
+fn room_for_records(limit: Int, page: PageSize) -> Int { limit - limit % page - packed.overhead }
+
+data Checked { shapes: List<Shape>, bytes: List<u8>, padding: Size, lost: Int }
 
 // Puts the records in order and encodes them, and then checks their cover and counts their loss.
-fn check(take shapes: List<Shape>, bad: [Run], platter: Platter) -> Checked {
+fn check(take shapes: List<Shape>, bad: [Run], platter: Platter, page: PageSize) -> Checked {
   proved require runs.is_in_order(bad)
-  claim result.bytes.size == packed.overhead + (old shapes).sum(shape => shape.bytes())
+  claim result.bytes.size
+    == packed.overhead + (old shapes).sum(shape => shape.bytes()) + result.padding
+  claim result.bytes.size % page == 0 and result.padding < page
+  claim result.shapes.sum(shape => shape.bytes()) == (old shapes).sum(shape => shape.bytes())
   claim has_every_flaw(packed.decode(result.bytes), bad, platter)
   claim result.lost == good_covered(packed.decode(result.bytes).shapes, bad, platter)
 
   shapes.sort_by(shape => (shape.track, shape.origin))
   if not shapes.all(shape => shape.is_on(platter)) { panic("a shape is off the platter") }
-  bytes = packed.encode(Table { platter, shapes })
-  proof packed.reads_back(Table { platter, shapes }, 0)
+  unpadded = packed.overhead + shapes.sum(shape => shape.bytes())
+  padding = unpadded.round_up(page) - unpadded
+  bytes = packed.encode(Table { platter, shapes }, padding)
+  proof packed.reads_back(Table { platter, shapes }, padding)
   if not covers_all(bytes, bad, platter) { panic("the table misses a bad sector") }
 
   lost = loss.count(shapes, bad, platter)
-  Checked { shapes, bytes, lost }
+  Checked { shapes, bytes, padding, lost }
 }
 
 // One arc can cover anything on a track, and one patch anything on the platter.
@@ -133,3 +160,12 @@ fn covers_run(lookup: Lookup, run: Run) -> Bool {
 spec fn has_every_flaw(table: Table, bad: [Run], platter: Platter) -> Bool {
   table.platter == platter and every run in bad { has_run(table.shapes, run, platter) }
 }
+
+// Whether it's a whole number of pages, with no more padding than that takes, and counts it truly.
+spec fn Packing.fills_pages(self, page: PageSize) -> Bool {
+  @bytes.size % page == 0
+    and @padding < page
+    and @bytes.size == packed.overhead + @shapes.sum(shape => shape.bytes()) + @padding
+}
+
+spec fn in_whole_pages(size: Int, page: PageSize) -> Int { size.ceil_div(page) * page }

@@ -3,14 +3,15 @@ import ./merger { Merge }
 import ./packer { Packing }
 import ./shape { Kind, Shape, unit }
 
-pub fn summary(packing: Packing, bad_count: Int, limit: Int) -> Text {
+pub fn summary(packing: Packing, bad_count: Int, limit: Int, is_paged: Bool) -> Text {
   regained = packing.regained.map(count => "\ngood sectors regained: {count}") else ""
+  padding = if is_paged { "\npadding bytes: {packing.padding}" } else { "" }
   """
     bad sectors: {bad_count}
     recognized: {census(packing.recognized)}
     merges: {packing.merges.size}{regained}
     packed: {census(packing.shapes.map(shape => shape.kind()))}
-    table bytes: {packing.bytes.size} of {limit}
+    table bytes: {packing.bytes.size} of {limit}{padding}
     good sectors lost: {packing.lost}
 
     """
