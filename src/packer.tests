@@ -1,3 +1,4 @@
+import crc
 import random
 import ./helpers {
   any_platter, arc, at, cells, patch, random_platter, random_scan, random_slope, runs_of,
@@ -112,4 +113,71 @@ test "a refit keeps the merges, and its table and counts are true" (seed: u32) {
   covered = Set.of(shapes.flat_map(shape => cells(shape, platter)))
   expect covered.has_all(Set.of(bad)) and better.lost == covered.size - bad.size
   expect better.regained == merged.lost - better.lost
+}
+
+test "a padded table has the plain packer's records for the whole pages in its limit" (seed: u32) {
+  var rng = random.new(seed)
+  platter = random_platter(edit rng)
+  bad = random_scan(edit rng, platter)
+  page = rng.between(1, 40)
+  usable = page * rng.between(23.ceil_div(page), 140 / page)
+  limit = usable + rng.below(page)
+  partners = rng.between(1, 8)
+
+  packing = pack(runs_of(bad), platter, limit, partners, page)
+  expected = plain.pack(bad, platter, usable - 13, partners)
+  expect packing.merges.size == expected.merges.size
+
+  bare = packed.encode(Table { platter, shapes: expected.shapes })
+  var body = copy bare[..bare.size - 4]
+  while (body.size + 4) % page != 0 { body.push(0xff) }
+  expect packing.bytes == concat([body, crc.crc32(0, body).le_bytes()])
+  expect packing.padding == packing.bytes.size - bare.size
+}
+
+test "a page changes no merge or record, unless the padding wouldn't fit" (seed: u32) {
+  var rng = random.new(seed)
+  platter = random_platter(edit rng)
+  bad = runs_of(random_scan(edit rng, platter))
+  page = rng.between(1, 40)
+  limit = 23.round_up(page) + rng.below(100)
+
+  bare = pack(bad, platter, limit, 6)
+  padded = pack(bad, platter, limit, 6, page)
+  if bare.bytes.size.round_up(page) <= limit {
+    expect (padded.merges, padded.shapes, padded.lost) == (bare.merges, bare.shapes, bare.lost)
+  } else {
+    expect padded.merges.size > bare.merges.size and padded.bytes.size <= limit
+    expect padded.merges[..bare.merges.size] == bare.merges[..]
+  }
+}
+
+test "a padded table is refitted to the whole pages in its limit" (seed: u32) {
+  var rng = random.new(seed)
+  platter = random_platter(edit rng)
+  bad = runs_of(random_scan(edit rng, platter))
+  page = rng.between(1, 40)
+  usable = page * rng.between(23.ceil_div(page), 140 / page)
+  limit = usable + rng.below(page)
+
+  bare = refitted(pack(bad, platter, usable, 6), bad, platter, usable)
+  padded = refitted(pack(bad, platter, limit, 6, page), bad, platter, limit, page)
+  expect packed.decode(padded.bytes) == packed.decode(bare.bytes)
+  expect (padded.lost, padded.regained) == (bare.lost, bare.regained)
+  expect padded.bytes.size == bare.bytes.size.round_up(page)
+  expect padded.padding == padded.bytes.size - bare.bytes.size
+}
+
+test "the limit that a refusal asks for is the least that works, with any page" {
+  page = each(1, 2, 7, 13, 20, 22, 23, 264, 65_536)
+  (bad, smallest) = each(
+    (List<Run>(), 13),
+    (runs_of([at(4, 1), at(4, 40)]), 20),
+    (runs_of([at(4, 1), at(9, 40)]), 23),
+  )
+
+  least = smallest.ceil_div(page) * page
+  expect pack(bad, wide, least, 8, page).bytes.size == least
+  expect pack(bad, wide, each(0, least - 1), 8, page) fails LimitTooSmall { needed }
+    and needed == least
 }

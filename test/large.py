@@ -109,9 +109,24 @@ def check_largest_platter():
     assert lost == skipped and [shape[:2] for shape in shapes] == [(0, tracks)]
 
     assert pack(tracks, sectors, 29, "--refit") == (lost, shapes)
+    assert pack(tracks, sectors, 31, "--page", 30) == (lost, shapes)
 
     lost, shapes = pack(tracks, sectors, 23)
     assert lost == tracks * sectors - (tracks - skipped) and shapes == [(0, tracks, 0, 0, sectors)]
+
+
+def check_pages(*refit):
+    """A padded table is shown and looked up as the unpadded one that fits the same whole pages."""
+    rng, tracks, sectors = random.Random(4), 400_000, 2000
+    bad = {(track, sector % sectors) for track, sector in scratched_platter(rng, tracks, sectors)}
+    write_positions("scan", bad)
+    write_positions("probes", ((track, (sector + rng.randint(-9, 9)) % sectors) for track, sector in bad))
+
+    def answers(limit, *options):
+        return pack(tracks, sectors, limit, *refit, *options), run("show", "table"), run("lookup", "table", "probes")
+
+    for limit, page, usable in (4096, 264, 3960), (8192, 4096, 8192), (100_000, 65_536, 65_536):
+        assert answers(limit, "--page", page) == answers(usable), page
 
 
 def check_cut_scan():
@@ -138,4 +153,6 @@ check_cores_and_order("--refit")
 check_tall_and_steep_scans()
 check_tall_and_steep_scans("--refit")
 check_largest_platter()
+check_pages()
+check_pages("--refit")
 check_cut_scan()
