@@ -115,6 +115,13 @@ pub fn decode(bytes: [u8]) -> Table fails Damage {
     shapes.push(shape)
   }
 
+  // A record that was still to be read would have kept the loop going.
+  prove every table: Table {
+    if is_partway(table.shapes, shapes, input.rest) and shapes.size < table.shapes.size {
+      input.rest[2] == record_of(table.shapes[shapes.size])[2]
+    }
+  }
+
   Table { platter, shapes }
 }
 
@@ -171,6 +178,7 @@ spec fn record_of(shape: Shape) -> [u8] {
   opaque
 
   claim result.size == shape.bytes()
+  claim result[2] != 0xff  // So no record can be taken for padding.
 
   kind = if shape.slope != 0 { 2 } else if shape.height > 1 { 1 } else { 0 }
   arc = three_bytes(kind * max_tracks + shape.track)

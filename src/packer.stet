@@ -36,6 +36,7 @@ pub fn pack(
 ) -> Packing {
   proved require runs.is_in_order(bad)
   claim if succeeds { result.bytes.size <= limit and result.fills_pages(page) }
+  claim if succeeds { packed.decode(result.bytes).shapes == result.shapes }
   claim if succeeds { has_every_flaw(packed.decode(result.bytes), bad, platter) }
   claim if succeeds {
     result.lost == good_covered(packed.decode(result.bytes).shapes, bad, platter)
@@ -78,6 +79,7 @@ pub fn refitted(
 ) -> Packing {
   proved require runs.is_in_order(bad)
   claim result.bytes.size <= limit and result.fills_pages(page)
+  claim packed.decode(result.bytes).shapes == result.shapes
   claim has_every_flaw(packed.decode(result.bytes), bad, platter)
   claim result.lost == good_covered(packed.decode(result.bytes).shapes, bad, platter)
   claim result.regained is some(regained) and regained == (old merged).lost - result.lost
@@ -108,6 +110,7 @@ fn check(take shapes: List<Shape>, bad: [Run], platter: Platter, page: PageSize)
   claim result.bytes.size
     == packed.overhead + (old shapes).sum(shape => shape.bytes()) + result.padding
   claim result.bytes.size % page == 0 and result.padding < page
+  claim packed.decode(result.bytes).shapes == result.shapes
   claim result.shapes.sum(shape => shape.bytes()) == (old shapes).sum(shape => shape.bytes())
   claim has_every_flaw(packed.decode(result.bytes), bad, platter)
   claim result.lost == good_covered(packed.decode(result.bytes).shapes, bad, platter)
