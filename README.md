@@ -3,7 +3,8 @@
 Packs a surface scan's bad sectors into a defect table of limited size. It recognizes circular
 scratches (arcs), blocks (patches) and slanted scratches (streaks), and then merges them greedily
 until the table fits, each time losing the fewest good sectors per byte saved. With `--refit`, it then
-refits the table to the bad sectors, to give good ones back.
+refits the table to the bad sectors, to give good ones back. With `--page`, it pads the table to whole
+flash pages.
 
     stet build -o tmp/platter
 
@@ -42,8 +43,8 @@ It exits with 1 for a scan, table, limit or `--out` that it can't use, and with 
 a file that it can't read or write.
 
 ## The table
-A table has a 9-byte header, its records, and a CRC-32. src/packed.stet gives each field. It can
-describe up to 4,194,304 tracks of 65,536 sectors.
+A table has a 9-byte header, its records, any padding, and a CRC-32. src/packed.stet gives each field.
+It can describe up to 4,194,304 tracks of 65,536 sectors.
 
 | Record | Bytes | Holds |
 |-|-:|-|
@@ -53,6 +54,26 @@ describe up to 4,194,304 tracks of 65,536 sectors.
 
 On its track number `row`, counted from 0, a shape covers `width` sectors from
 `floor(start + row * slope)`, wrapping around the track.
+
+## Padding
+`pack --page BYTES` pads the table to a whole number of pages, each of 1 to 65,536 bytes. The padding is
+bytes of 0xFF, between the last record and the checksum. No record's third byte is 0xFF, so a reader can
+tell where the records end. `show` and `lookup` need no option, and refuse a table with anything else in
+its padding.
+
+**Padding counts against the limit.** If the limit isn't a multiple of the page, the table is merged and
+refitted into the whole pages that it has room for, which can lose more good sectors. If those can't hold
+the smallest table, `pack` exits with 1 and names the limit that would do. Here the scan above has 40 bytes
+to fit into, since its 43 would be padded to 48:
+
+    $ tmp/platter pack tmp/scan --tracks 50 --sectors 100 --limit 47 --page 8 --out tmp/table
+    bad sectors: 8
+    recognized: 2 arcs, 0 patches, 1 streak
+    merges: 1
+    packed: 1 arc, 0 patches, 1 streak
+    table bytes: 40 of 47
+    padding bytes: 4
+    good sectors lost: 2
 
 ## Merging
 Each shape is paired with its 6 nearest neighbors when it's made, and all are paired afresh whenever
@@ -134,8 +155,10 @@ crash, which `stet release` checks. The longer proofs are in src/proofs.
   src/main.stet, is only tested, for a scan and for a lookup.
 
 **Packing**
-- **The table is within its limit,** and a limit of 23 bytes or more is never refused. A refitted
-  table's size is checked, as below.
+- **The table is within its limit, padding and all,** and a limit of 23 bytes or more is never refused.
+  With `--page`, that's 23 rounded up to whole pages. A refitted table's size is checked, as below.
+- **A table that's saved with `--page` is a whole number of pages long,** refitted or not. It has less
+  than a page of padding, which is counted exactly, and without the option it has none.
 - **The loss is exactly the number of good sectors that the table's bytes cover.** It's counted afresh
   from the finished table, refitted or not. **The sectors regained are exactly the merged table's loss
   less the refitted table's.** Printing them, and the rest of the summary, is only tested.
@@ -153,8 +176,9 @@ crash, which `stet release` checks. The longer proofs are in src/proofs.
   scan is read, is only tested.
 
 **Tables and lookups**
-- A table reads back as it was written, and the decoder accepts no bytes but exactly those of a
-  table whose shapes are on its platter.
+- A table reads back as it was written, **with the same platter and records however long its padding is.**
+  The decoder accepts no bytes but exactly those of a table whose shapes are on its platter, with
+  nothing but 0xFF between its last record and its checksum.
 - **A lookup answers `covered` just if one of the table's shapes covers that sector,** down to the text
   of its answers, which stop at the first line that can't be used.
 
@@ -166,7 +190,7 @@ The program stops without saving if any of these is false. That they never are i
   proved that none is saved without these checks.
 - The merges' prices add up to the sectors that the merged table really lost, and the bytes that it saved.
   So do a refit's changes, to the sectors regained. Two errors that canceled out would pass.
-- The table didn't fit before its last merge.
+- The table, with its padding, didn't fit before its last merge.
 - Whenever a bid is priced exactly, it was no worse than that price.
 
 ## What's only tested
@@ -181,6 +205,8 @@ The program stops without saving if any of these is false. That they never are i
   sectors on small platters, and test/refit.py checks it on the bench load and the ten scratches.
   Examples test that the best change per byte comes first. The table is the same for a scan in any
   order, and on one core.
+- With `--page`, the records are those of an unpadded table whose limit is the whole pages that fit, and
+  the limit that a refusal names is the least that works.
 - A lone, straight scratch is recognized as one streak, however steep it is.
 - The summary is never printed into the table.
 - A table with a flipped bit or a missing end is refused, and a table is saved whole or not at all.

@@ -120,6 +120,8 @@ fn check(take shapes: List<Shape>, bad: [Run], platter: Platter, page: PageSize)
   unpadded = packed.overhead + shapes.sum(shape => shape.bytes())
   padding = unpadded.round_up(page) - unpadded
   bytes = packed.encode(Table { platter, shapes }, padding)
+
+  // So what's counted of the shapes is true of the bytes, whatever their padding.
   proof packed.reads_back(Table { platter, shapes }, padding)
   if not covers_all(bytes, bad, platter) { panic("the table misses a bad sector") }
 
