@@ -59,7 +59,8 @@ On its track number `row`, counted from 0, a shape covers `width` sectors from
 `pack --page BYTES` pads the table to a whole number of pages, each of 1 to 65,536 bytes. The padding is
 bytes of 0xFF, between the last record and the checksum. No record's third byte is 0xFF, so a reader can
 tell where the records end. `show` and `lookup` need no option, and refuse a table with anything else in
-its padding.
+its padding. Bytes just after the last record that make a possible record are one more record, and not
+padding, so only the checksum shows damage of that kind.
 
 **Padding counts against the limit.** If the limit isn't a multiple of the page, the table is merged and
 refitted into the whole pages that it has room for, which can lose more good sectors. If those can't hold
