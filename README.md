@@ -141,47 +141,50 @@ It uses the cores best if runs of empty tracks divide the flaws into zones, whic
 side (src/zones.stet). The table doesn't depend on the number of cores.
 
 ## What's proved
-The proofs are about runs that finish. Only the decoder and the line parsers are proved never to
-crash, which `stet release` checks. The longer proofs are in src/proofs.
+The proofs are about runs that finish. Only the code that decodes a table or parses a line is proved never
+to crash, which `stet release` checks. The longer proofs are in src/proofs.
+
+Two jobs are only tested, for every rule below:
+- **Putting the input back together.** A scan or a list of lookups is cut into pieces, and each core reads
+  some. The cutting and the reading are proved. Collecting the results, all of them and in order, isn't.
+- **Printing.** That includes the summary, the list that `show` gives, and messages and their line numbers.
 
 **Reading a scan**
 - A line is accepted just if it's blank, a comment or a position on the platter, with no stray CR. The
-  position that's read is the one that's written, by both the quick parser and the general one.
+  position that's read is the one that's written.
 - Cutting the input into pieces drops nothing but a byte-order mark, repeats nothing and splits no
-  line, if the file doesn't change meanwhile. A piece's runs have exactly the sectors that its lines
-  name, and sorting and joining runs changes none of their sectors.
-- **A scan is refused if any of its pieces stops partway through a line,** and a piece of whole, usable
-  lines never is. The message and its line number are only tested.
-- The rest of handing the pieces to the cores and collecting their results, which is a few lines of
-  src/main.stet, is only tested, for a scan and for a lookup.
+  line, if the file doesn't change meanwhile.
+- The bad sectors that are read from a piece are exactly those that its lines name. Sorting them adds
+  none and drops none.
+- **A scan that stops partway through a line is refused.** A piece of whole, usable lines never is.
 
 **Packing**
-- **The table is within its limit, padding and all,** and a limit of 23 bytes or more is never refused.
-  With `--page`, that's 23 rounded up to whole pages. A refitted table's size is checked, as below.
+- **The table is within its limit, padding and all.** For a refitted table, that's checked on every run.
+- A limit of 23 bytes or more is never refused. With `--page`, that's 23 rounded up to whole pages.
 - **A table that's saved with `--page` is a whole number of pages long,** refitted or not. It has less
   than a page of padding, which is counted exactly, and without the option it has none.
-- **The loss is exactly the number of good sectors that the table's bytes cover.** It's counted afresh
-  from the finished table, refitted or not. **The sectors regained are exactly the merged table's loss
-  less the refitted table's.** Printing them, and the rest of the summary, is only tested.
+- **The loss is exactly the number of good sectors that the saved table covers,** refitted or not.
+  **The sectors regained are exactly the merged table's loss less the refitted table's.**
 - The recognized shapes cover every bad sector and no good one, even where a scratch wraps.
 - The arc, patch or streak around two shapes covers every sector of both.
-- **No candidate has a better bid than the merge that's made,** by the exact ratio of sectors lost to
-  bytes saved, and a candidate's first bid is never worse than its true price. Where a round is cut
-  into zones, that's within one zone. The rest of choosing the cheapest merge is checked or tested,
-  as below.
-- The only file that's written is the table that the packer returned, where `--out` names. It's
-  refitted just if `--refit` is given. It's saved whenever `pack` succeeds, and only once the system has
-  said that it isn't the scan's file.
-- **No table is saved over an ordinary file unless that was empty or began with `PDM1`** when it was read
-  after the packing and any refitting. That such a file is replaced, and any other refused before the
-  scan is read, is only tested.
+- Each merge should lose the fewest good sectors per byte saved, but **only part of that rule is proved.**
+  Each candidate has a *bid*, which is a quick estimate of that ratio. It's proved that a new bid is never
+  above the true ratio, and that the lowest bid is chosen, with no rounding. Where zones are merged side by
+  side, that's the lowest in its zone. The rest is checked or tested, as below.
+
+**Saving**
+- `pack` writes no file but the table, where `--out` names, and it has saved that whenever it succeeds.
+  The table is refitted just if `--refit` is given.
+- The table is never saved over the file that the scan is read from.
+- **No table is saved over an ordinary file unless that was empty or began with `PDM1`** just before the
+  save. That such a file is replaced, and any other refused before the scan is read, is only tested.
 
 **Tables and lookups**
 - A table reads back as it was written, **with the same platter and records however long its padding is.**
-  The decoder accepts no bytes but exactly those of a table whose shapes are on its platter, with
-  nothing but 0xFF between its last record and its checksum.
-- **A lookup answers `covered` just if one of the table's shapes covers that sector,** down to the text
-  of its answers, which stop at the first line that can't be used.
+- A file is accepted just if it has a table's header, records that are on its platter, nothing but 0xFF
+  after those, and the right checksum. Stray bytes that make one more record pass, as Padding explains.
+- **A lookup answers `covered` just if one of the table's shapes covers that sector,** and otherwise
+  `usable`. A piece's lines are answered in order, up to the first that can't be used.
 
 ## What's checked on every run
 The program stops without saving if any of these is false. That they never are is only tested.
@@ -208,7 +211,8 @@ The program stops without saving if any of these is false. That they never are i
   order, and on one core.
 - With `--page`, the records are those of an unpadded table whose limit is the whole pages that fit, and
   the limit that a refusal names is the least that works.
-- A lone, straight scratch is recognized as one streak, however steep it is.
+- A lone, straight scratch is recognized as one streak, however steep it is, if one record can hold it
+  exactly. A long one may take several, since slopes are rounded: one of 0.3337 takes 55 over 100,000 tracks.
 - The summary is never printed into the table.
 - A table with a flipped bit or a missing end is refused, and a table is saved whole or not at all.
 - test/large.py checks large scans' tables, losses and lookups with a decoder of its own.
