@@ -1,6 +1,7 @@
 // These tests run the real main on a simulated machine.
 import file_details
 import random
+import sim
 import server/scenarios {
   CommandResult, check_all_or_nothing, main_host, read_file, read_file_bytes, run_command,
   start_command, write_file,
@@ -304,6 +305,38 @@ test "a file that's filled while the scan is read is kept" with scenarios {
     expect packing.wait_for_exit(1s) == 1
     expect packing.stdout() == "" and packing.stderr() == not_replaced().stderr
     expect read_file("table") == scan_text
+  })
+}
+
+fn changed() -> CommandResult { refused("the scan changed while it was being packed") }
+
+// Packs the file "scan", and calls `meddle` just before one of the program's file operations.
+// Returns none if it ended before that.
+fn pack_meanwhile(options: Str, operation: Int, meddle: concurrent fn()) -> CommandResult? {
+  (result, meddled) = sim.pause_at_file_operation(
+    operation,
+    1m,
+    () => run_command("pack scan {pack_options} {options}"),
+    _ => meddle(),
+  )
+
+  meddled.map(_ => result)
+}
+
+test "a scan that's overwritten while it's read isn't packed as half of each" with scenarios {
+  with_tool(() => {
+    var refusals = 0
+    for operation in 1..100 {
+      write_file("scan", "3 10\n".repeat(5000))
+      result = pack_meanwhile("--limit 99", operation, () => {
+        write_file("scan", "7 50\n".repeat(5000))
+      }) else break
+
+      refusals += Int(result == changed())
+      expect result == changed() or result.stdout.starts_with("bad sectors: 1\n")
+    }
+
+    expect refusals > 0
   })
 }
 
