@@ -340,6 +340,78 @@ test "a scan that's overwritten while it's read isn't packed as half of each" wi
   })
 }
 
+table Meddling     | is_change: Bool {
+  appended         | true
+  overwritten      | true
+  shortened        | true
+  emptied          | true
+  backdated        | true  // It keeps its bytes, and gets an earlier time.
+  grown_on_the_sly | true  // It keeps its time.
+  moved_and_grown  | true
+  renamed          | false
+  renamed_over     | false
+  removed          | false
+  made_read_only   | false
+}
+
+fn meddle(how: Meddling) {
+  main_host().run_function(() => {
+    file = io.open_to_write("scan")
+    io.Stat { size, modified, .. } = file.stat()
+    match how {
+      :appended | :grown_on_the_sly => file.add("9 9\n")
+      :overwritten => file.write_at(size - 5, "9 99\n")
+      :shortened => file.resize(size - 5)
+      :emptied => file.resize(0)
+      :backdated => file_details.set_times("scan", system.FileTime.from_seconds(9), modified)
+      :moved_and_grown | :renamed => io.rename("scan", "moved")
+      :renamed_over => io.save("scan", "9 9\n")
+      :removed => io.remove("scan")
+      :made_read_only => file_details.chmod("scan", 0o400)
+    }
+
+    if how is :grown_on_the_sly { file_details.set_times("scan", modified, modified) }
+    if how is :moved_and_grown { file.add("9 9\n") }
+  })
+}
+
+// What a run printed, and the table that it left.
+type Ending = (CommandResult, List<u8>?)
+
+test "whenever a scan is meddled with, it's packed as it was at one time or refused"
+    with scenarios {
+  how = each(Meddling.all)
+  options = "--limit 99{each("", " --refit --explain")}"
+  with_tool(() => {
+    var endings = List<Ending>()
+    for operation in 1..100 {
+      reset_files()
+      result = pack_meanwhile(options, operation, () => meddle(how)) else break
+      endings.push((result, read_file_bytes("table")))
+    }
+
+    reset_files()
+    as_it_was = (run_command("pack scan {pack_options} {options}"), read_file_bytes("table"))
+    reset_files()
+    meddle(how)
+    as_it_is = (run_command("pack scan {pack_options} {options}"), read_file_bytes("table"))
+
+    // It comes before the scan is opened, while it's packed, or during the save.
+    var expected: List<Ending> = [as_it_is, as_it_was]
+    if how.is_change { expected.insert(1, (changed(), copy "PDM1".bytes)) }
+    endings.dedup()
+    expected.dedup()
+    expect endings == expected
+  })
+}
+
+// The scan takes several reads.
+fn reset_files() {
+  scenarios.remove_file("scan")
+  write_file("scan", "3 10\n".repeat(5000) + "7 50\n")
+  write_file("table", "PDM1")
+}
+
 test "a file that can be written but not read is kept" with scenarios {
   with_tool(() => {
     contents = each("notes", "PDM1")
