@@ -1,10 +1,10 @@
 # Notes
 
 ## Open questions
-- **What should `--page` do when padding would take the table over its limit?** The ticket doesn't say,
-  and it can only happen if the limit isn't a multiple of the page. Rule 2 holds, so the table is packed
-  into the whole pages that the limit has room for: `--limit 100 --page 32` packs into 96 bytes. That can
-  take more merges, and lose more good sectors. The alternative is to refuse such a run.
+- **Which message should a scan get if it's shortened before it has all been read?** The read fails, and
+  `pack` used to exit with 2 and `it's busy`. The ticket puts today's refusals first, but also wants any
+  change of size reported as one. It's now reported as changed, with exit 1, just as when it's shortened a
+  moment later. Nothing is saved either way.
 
 ## Rules that must always hold
 1. Every bad sector is covered by the table, even in a scratch that wraps past the start of a track.
@@ -28,6 +28,8 @@
 14. A table that's saved with `--page` is a whole number of pages long, with less than a page of padding.
 15. `show` and `lookup` answer for a padded table just as for the same records without padding, however
     long the padding is. A table with anything but 0xFF in its padding is damaged.
+16. No table is saved from an ordinary file, named or read with `<`, whose size or modification time
+    changed between the start of reading and just before the save.
 
 ## Other rules
 - A scan may be in any order, and a repeated sector counts once. Blank lines, and anything after `#`,
@@ -37,6 +39,8 @@
 - The limit covers the whole file. It has to be at least 13 bytes for a flawless platter, 20 if the
   flaws are on one track, and 23 otherwise. With `--page`, that's rounded up to whole pages, and a
   refusal gives the rounded number.
+- With `--page`, the table is packed into the whole pages that are within the limit, so
+  `--limit 100 --page 32` packs into 96 bytes. That can take more merges, and lose more good sectors.
 - With `--page`, `table bytes:` counts the padding, and gives the limit as it was asked for.
   `padding bytes:` follows it, even when it's 0. A merge's saved bytes are those of its records alone.
 - Padding starts where the last record ends. A record may begin or end with 0xFF, so bytes that make a
@@ -58,5 +62,7 @@
   that the summary is printed to. Those two refusals come before that of a file that isn't a table.
 - If `--out` leads to an ordinary file that can't be read, even an empty one, it's kept and the exit
   is 2. Links are followed. A device, such as /dev/null, isn't read.
+- A scan that changed is the last thing to be refused, so a line that can't be used, a limit that's too
+  small or an `--out` that can't be replaced is reported in its place.
 - `lookup` reads lines like a scan's, and answers them in order until it meets one that it can't use.
   Its last line needs no ending.

@@ -35,6 +35,15 @@ A scan has to end with a line ending, even after a comment, or `pack` refuses it
 just after a line ending, or before the first byte, can't be seen,** and what's left is packed as if
 it were the whole scan.
 
+If the scan is an ordinary file, named or read with `<`, `pack` looks at its size and modification time
+before it reads it, and again just before it saves. If either has changed, it saves nothing and exits with
+1. A scan that's only renamed, renamed over or removed is packed as it was read. **These changes can't be seen:**
+- One that leaves the size and the time as they were. That's so if the time is put back, as `cp -p` may do,
+  or the write is through a memory mapping, or comes within a tick of the disk's clock after the one before.
+  A tick is a few milliseconds, or 2 s on FAT. A network disk may also be late to report a change.
+- One that comes before the first look or after the second, as when a scanner pauses for the whole run.
+- Any change to a file that reaches `pack` through a pipe.
+
 `pack` only replaces an ordinary file if it's empty or begins with a table's four bytes, `PDM1`. It
 looks before it reads the scan, and again just before it saves. What another program writes there
 during the save itself can still be lost.
@@ -175,6 +184,9 @@ Two jobs are only tested, for every rule below:
 **Saving**
 - `pack` writes no file but the table, where `--out` names, and it has saved that whenever it succeeds.
   The table is refitted just if `--refit` is given.
+- **No table is saved unless the scan's size and time were just the same at its last look as at its first.**
+  The last follows the packing and the look at `--out`. That the first precedes the reading, and that a look
+  gives the size and time of the right file, however it's named or redirected, is only tested.
 - The table is never saved over the file that the scan is read from.
 - **No table is saved over an ordinary file unless that was empty or began with `PDM1`** just before the
   save. That such a file is replaced, and any other refused before the scan is read, is only tested.

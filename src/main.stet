@@ -1,6 +1,7 @@
 // The command line, and all of the program's input and output.
 import cli
 import cores
+import file_details
 import io
 import system
 import ./answers
@@ -94,8 +95,12 @@ fn pack(scan_path: Path?, table_path: Path, options: Pack) {
         and partners == options.partners
         and page == (options.page else 1)
         and surface == (Platter { tracks: options.tracks, sectors: options.sectors })
-        and any read_scan(from, read_on) returned found {
-          from == scan_path and read_on == surface and found == flaws
+        and any read_scan(source, read_on) returned found {
+          read_on == surface
+            and found == flaws
+            and any Scan.open(from) returned opened {
+              from == scan_path and identical(opened, source)
+            }
         }
     }
   }
@@ -128,6 +133,17 @@ fn pack(scan_path: Path?, table_path: Path, options: Pack) {
     after packer.pack(_, _, _, _, _) returned _ { io.stat never called }
   }
 
+  // Last of all, the scan that was read is seen to be as it was when it was opened.
+  claim before io.save(_, _, _) {
+    every read_scan(source, _) returned _ {
+      after check_replaceable(_) returned _ {
+        last version_of(file) returned now
+          and identical(file, source.file)
+          and now == source.at_start
+      }
+    }
+  }
+
   if io.is_same_file(scan_path else standard_input, table_path) {
     fail Refusal { message: "the table would overwrite the scan" }
   }
@@ -139,7 +155,13 @@ fn pack(scan_path: Path?, table_path: Path, options: Pack) {
   check_replaceable(table_path)
 
   platter = Platter { tracks: options.tracks, sectors: options.sectors }
-  bad = read_scan(scan_path, platter)
+  scan = Scan.open(scan_path)
+  bad = read_scan(scan, platter) catch io.Error(e) {
+    // A file that gets shorter can't be read to its end.
+    if e.reason is :busy { scan.check_unchanged() }
+    fail e
+  }
+
   if bad.size > large_scan { cores.use_huge_pages() }
   page = options.page else 1
   var packing = packer.pack(bad, platter, options.limit, options.partners, page) catch e {
@@ -152,6 +174,7 @@ fn pack(scan_path: Path?, table_path: Path, options: Pack) {
 
   // The file may have been made or filled since, as by a `tee` that the scan came through.
   check_replaceable(table_path)
+  scan.check_unchanged()
   io.save(table_path, packing.bytes)
   io.with_stdout(add => {
     if options.explain {
@@ -178,7 +201,48 @@ fn check_replaceable(path: Path) {
   }
 }
 
-fn read_scan(path: Path?, platter: Platter) -> List<Run> {
+// It keeps its file open, so that it doesn't matter what becomes of the name. Standard input only
+// has a `file` if it's all of one, and read-only.
+type Scan { file: io.File?, at_start: Version? }
+
+// What can be seen of a change to an ordinary file.
+data Version { size: Int, modified: system.FileTime }
+
+fn Scan.open(path: Path?) -> Scan {
+  claim if succeeds {
+    last version_of(file) returned first
+      and identical(file, result.file)
+      and first == result.at_start
+  }
+
+  claim if succeeds and path is some(named) { result.file?.name == named.display() }
+
+  file: io.File? = if path is some(named) { io.open(named) } else { io.open_stdin() }
+  at_start = version_of(file)
+  Scan { file, at_start }
+}
+
+fn Scan.reader(self) -> io.Reader {
+  if @file is some(file) { file.reader() } else { io.stdin() }
+}
+
+fn Scan.check_unchanged(self) {
+  if version_of(@file) != @at_start {
+    fail Refusal { message: "the scan changed while it was being packed" }
+  }
+}
+
+// Returns none for a pipe or a device.
+fn version_of(file: io.File?) -> Version? {
+  found = match file {
+    some(open) => file_details.metadata_of(open)
+    none => try file_details.metadata(standard_input, follow: true)
+  }
+
+  if found.kind is :file { Version { size: found.size, modified: found.modified } } else { none }
+}
+
+fn read_scan(scan: Scan, platter: Platter) -> List<Run> {
   claim if succeeds { runs.is_in_order(result) }
 
   // A scan is never accepted if any of it stops partway through a line.
@@ -189,7 +253,7 @@ fn read_scan(path: Path?, platter: Platter) -> List<Run> {
   }
 
   ((bad, _), _) = cores.fold_stream(
-    Pieces { input: io.reader_or_stdin(path) },
+    Pieces { input: scan.reader() },
     Pieces.next,
     :in_order,
     (List<Run>(), 0),

@@ -399,6 +399,15 @@ test "whenever a scan is meddled with, it's packed as it was at one time or refu
     // It comes before the scan is opened, while it's packed, or during the save.
     var expected: List<Ending> = [as_it_is, as_it_was]
     if how.is_change { expected.insert(1, (changed(), copy "PDM1".bytes)) }
+
+    // A file that's open already can still move and grow before any of it is read.
+    if how is :moved_and_grown {
+      expected.insert(
+        1,
+        (run_command("pack moved {pack_options} {options}"), read_file_bytes("table")),
+      )
+    }
+
     endings.dedup()
     expected.dedup()
     expect endings == expected

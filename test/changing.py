@@ -26,7 +26,7 @@ def pack(command, meddle):
     """Returns the exit code, both outputs and the table. The spots take a while to merge, and the
     comment is longer than all else that the program reads."""
     rng = random.Random(1)
-    write_positions("scan", ((rng.randrange(1000), rng.randrange(2000)) for _ in range(5000)))
+    write_positions("scan", ((rng.randrange(1000), rng.randrange(2000)) for _ in range(3000)))
     scan.write_text("# a header\n" + scan.read_text() + "#" * 1_000_000 + "\n")
     os.utime(scan, (9, 9))
     table.write_text("PDM1")
