@@ -1,4 +1,5 @@
 // These tests run the real main on a simulated machine.
+import crc
 import file_details
 import random
 import sim
@@ -744,5 +745,24 @@ test "a limit with too few whole pages is refused, and the old table is kept" wi
     expect pack_with(three_flaws, "--limit 29 --page 10{each("", " --refit")}")
       == refused("this scan needs a limit of at least 30 bytes")
     expect read_file("table") == "PDM1"
+  })
+}
+
+fn disordered() -> CommandResult {
+  refused("the table is damaged: its records are out of order")
+}
+
+test "padding of zeros isn't read as records, even with a mended checksum" with scenarios {
+  with_tool(() => {
+    expect pack_with(three_flaws, "--limit 128 --page 32").exit_code == 0
+    table = read_file_bytes("table") else panic("it was just saved")
+    zeroed = concat([table[..39], List.filled(21, u8(0))])
+    write_file("table", concat([zeroed, crc.crc32(0, zeroed).le_bytes()]))
+    expect run_command("show table") == disordered()
+    expect run_command("lookup table", input: "3 98\n0 0\n") == disordered()
+
+    // It can still be replaced.
+    expect pack_with(three_flaws, "--limit 47 --page 8").exit_code == 0
+    expect run_command("show table").exit_code == 0
   })
 }
