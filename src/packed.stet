@@ -78,9 +78,11 @@ fn put_le24(edit out: List<u8>, number: Int) {
 
 pub fn decode(bytes: [u8]) -> Table fails Damage {
   // Nothing is accepted but the whole of a table's file, and every such file is.
-  claim if succeeds { result.is_possible() and is_file_of(bytes, result) }
+  claim if succeeds { result.is_possible() and result.is_in_order() and is_file_of(bytes, result) }
   claim every table: Table {
-    if table.is_possible() and is_file_of(bytes, table) { succeeds and result == table }
+    if table.is_possible() and table.is_in_order() and is_file_of(bytes, table) {
+      succeeds and result == table
+    }
   }
 
   if bytes.size < overhead or not bytes.starts_with(magic) { fail :not_a_table }
@@ -157,12 +159,19 @@ fn read_record(edit input: cursor.Cursor) -> Shape? {
 
 // Every table reads back as it was written, however long its padding is.
 pub proof fn reads_back(table: Table, padding: Size) {
-  require table.is_possible()
+  require table.is_possible() and table.is_in_order()
   claim decode(encode(table, padding)) == table
 }
 
 pub spec fn Table.is_possible(self) -> Bool {
   every shape in @shapes { shape.is_on(@platter) }
+}
+
+// Records with the same first track may come in any order.
+pub spec fn Table.is_in_order(self) -> Bool {
+  every later in 0..@shapes.size {
+    every earlier in 0..later { @shapes[earlier].track <= @shapes[later].track }
+  }
 }
 
 // The format at the top of this file, without its padding or its trailer.
