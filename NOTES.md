@@ -30,6 +30,8 @@
     long the padding is. A table with anything but 0xFF in its padding is damaged.
 16. No table is saved from an ordinary file, named or read with `<`, whose size or modification time
     changed between the start of reading and just before the save.
+17. A table is damaged if a record's first track is below that of the one before it. Every table that
+    `pack` has ever saved still reads as it did.
 
 ## Other rules
 - A scan may be in any order, and a repeated sector counts once. Blank lines, and anything after `#`,
@@ -45,6 +47,7 @@
   `padding bytes:` follows it, even when it's 0. A merge's saved bytes are those of its records alone.
 - Padding starts where the last record ends. A record may begin or end with 0xFF, so bytes that make a
   possible record are always read as one. Other damage to padding is reported as an impossible record.
+- Records with the same first track may come in any order. Any other damage is reported before the order.
 - Every track has the same number of sectors.
 - The spec's quick lookup is the `lookup` command, which answers from the packed table alone.
 - A merge covers the whole of the shapes that it replaces, and never gives a sector back. Only

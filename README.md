@@ -53,7 +53,8 @@ a file that it can't read or write.
 
 ## The table
 A table has a 9-byte header, its records, any padding, and a CRC-32. src/packed.stet gives each field.
-It can describe up to 4,194,304 tracks of 65,536 sectors.
+It can describe up to 4,194,304 tracks of 65,536 sectors. The records are in order of their first tracks,
+and `show` and `lookup` refuse a table as damaged if they aren't. Those with the same one may come in any order.
 
 | Record | Bytes | Holds |
 |-|-:|-|
@@ -68,8 +69,9 @@ On its track number `row`, counted from 0, a shape covers `width` sectors from
 `pack --page BYTES` pads the table to a whole number of pages, each of 1 to 65,536 bytes. The padding is
 bytes of 0xFF, between the last record and the checksum. No record's third byte is 0xFF, so a reader can
 tell where the records end. `show` and `lookup` need no option, and refuse a table with anything else in
-its padding. Bytes just after the last record that make a possible record are one more record, and not
-padding, so only the checksum shows damage of that kind.
+its padding. Bytes just after the last record that make possible records are more records, and not padding.
+**If those are in order, they pass,** and only the checksum shows the damage. So padding of zeros is refused
+after a record that starts past track 0, but otherwise each seven of them are read as an arc on track 0.
 
 **Padding counts against the limit.** If the limit isn't a multiple of the page, the table is merged and
 refitted into the whole pages that it has room for, which can lose more good sectors. If those can't hold
@@ -192,9 +194,10 @@ Two jobs are only tested, for every rule below:
   save. That such a file is replaced, and any other refused before the scan is read, is only tested.
 
 **Tables and lookups**
-- A table reads back as it was written, **with the same platter and records however long its padding is.**
-- A file is accepted just if it has a table's header, records that are on its platter, nothing but 0xFF
-  after those, and the right checksum. Stray bytes that make one more record pass, as Padding explains.
+- A table that `pack` saves reads back as it was written, **with the same platter and records however long its padding is.**
+- A file is accepted just if it has a table's header, records that are on its platter and in order,
+  nothing but 0xFF after those, and the right checksum. Stray bytes that make more such records pass, as
+  Padding explains. That other damage is reported before the order is only tested.
 - **A lookup answers `covered` just if one of the table's shapes covers that sector,** and otherwise
   `usable`. A piece's lines are answered in order, up to the first that can't be used.
 

@@ -11,6 +11,8 @@
 //             4         slope, in 65,536ths of a sector per track, signed
 //   padding   any       0xFF, which no record has as its third byte
 //   trailer   4         CRC-32 of everything before it
+//
+// The records are in order of their first tracks.
 
 // No file can crash the decoder.
 must not panic
@@ -33,6 +35,7 @@ pub table Damage | message: LogLine {
   bad_checksum   | "the table is damaged: its checksum is wrong"
   bad_header     | "the table is damaged: its platter has too many tracks"
   bad_record     | "the table is damaged: it has an impossible record"
+  out_of_order   | "the table is damaged: its records are out of order"
 }
 
 pub fn encode(table: Table, padding: Size = 0) -> List<u8> {
@@ -78,10 +81,13 @@ fn put_le24(edit out: List<u8>, number: Int) {
 
 pub fn decode(bytes: [u8]) -> Table fails Damage {
   // Nothing is accepted but the whole of a table's file, and every such file is.
-  claim if succeeds { result.is_possible() and result.is_in_order() and is_file_of(bytes, result) }
+  claim if succeeds {
+    result.is_possible() and result.is_in_order() and is_file_of(bytes, result)
+  }
+
   claim every table: Table {
-    if table.is_possible() and table.is_in_order() and is_file_of(bytes, table) {
-      succeeds and result == table
+    if table.is_possible() and is_file_of(bytes, table) {
+      if table.is_in_order() { succeeds and result == table } else { fails :out_of_order }
     }
   }
 
@@ -124,6 +130,7 @@ pub fn decode(bytes: [u8]) -> Table fails Damage {
     }
   }
 
+  if not shapes.is_sorted_by(shape => shape.track) { fail :out_of_order }
   Table { platter, shapes }
 }
 

@@ -5,9 +5,9 @@ import ./platter { max_sectors }
 const sample = Table {
   platter: Platter { tracks: 70_000, sectors: 500 },
   shapes: [
-    arc(0x010203, 498, 4),
     patch(7, 3, 16, 2),
     Shape { track: 9, height: 300, origin: 0x0005_8000, slope: -0x0001_4000, width: 1 },
+    arc(0x010203, 498, 4),
   ],
 }
 
@@ -19,18 +19,22 @@ test "the format, worked by hand" {
   expect encode(sample) == sealed(concat([
     "PDM1",
     [0x6f, 0x11, 0x01, 0xf3, 0x01],
-    [0x03, 0x02, 0x01, 0xf2, 0x01, 3, 0],
     [7, 0, 0x40, 16, 0, 1, 0, 2, 0, 0],
     [9, 0, 0x80, 5, 0, 0, 0, 0x2b, 0x01, 0, 0, 0x80, 0x00, 0xc0, 0xfe, 0xff],
+    [0x03, 0x02, 0x01, 0xf2, 0x01, 3, 0],
   ]))
 }
 
 test "a table reads back as it was written" (seed: u32, count: u8) {
   var rng = random.new(seed)
   platter = random_platter(edit rng)
-  table = Table { platter, shapes: List.filled_by(count, _ => random_shape(edit rng, platter)) }
+  shapes = List.filled_by(count, _ => random_shape(edit rng, platter))
+  table = Table { platter, shapes: shapes.sorted_by(shape => shape.track) }
   expect decode(encode(table)) == table
   expect decode(encode(table, rng.between(1, 40))) == table
+  if shapes != table.shapes {
+    expect decode(encode(Table { platter, shapes }, rng.below(40))) fails :out_of_order
+  }
 }
 
 test "every field holds its largest value" {
@@ -38,9 +42,9 @@ test "every field holds its largest value" {
   table = Table {
     platter: Platter { tracks: max_tracks, sectors: max_sectors },
     shapes: [
-      arc(max_tracks - 1, max_sectors - 1, max_sectors),
       patch(0, max_tracks, max_sectors - 1, max_sectors),
       Shape { track: 0, height: max_tracks, origin: (1 << 32) - 1, slope, width: max_sectors },
+      arc(max_tracks - 1, max_sectors - 1, max_sectors),
     ],
   }
 
@@ -115,4 +119,35 @@ test "a good checksum doesn't excuse anything but 0xFF in the padding" {
 
     expect decode(with_record(concat([before, filler(size), record]))) fails :bad_record
   }
+}
+
+fn encoded(tracks: TrackCount, shapes: [Shape]) -> List<u8> {
+  encode(Table { platter: Platter { tracks, sectors: 100 }, shapes: copy shapes })
+}
+
+test "only the first tracks have to be in order" {
+  shapes: List<Shape> = [patch(7, 20, 60, 2), arc(7, 5, 3), arc(8, 1, 1)]
+  expect decode(encoded(60, shapes)).shapes == shapes
+  expect decode(encoded(50, [
+    arc(2, 5, 1),
+    arc(10, 5, 1),
+    patch(9, 20, 40, 2),
+    arc(30, 1, 1),
+  ])) fails :out_of_order
+}
+
+test "zeros that make a record in order are read as one" {
+  bare = encoded(51, [arc(0, 40, 2)])
+  expect decode(sealed(concat([bare[..bare.size - 4], List.filled(7, u8(0))]))).shapes
+    == [arc(0, 40, 2), arc(0, 0, 1)]
+}
+
+test "other damage is reported before the order" {
+  disordered: List<Shape> = [arc(16, 32, 1), arc(3, 98, 3)]
+  expect decode(encoded(94, disordered + [arc(20, 120, 1)])) fails :bad_record
+
+  var bytes = encoded(56, disordered)
+  expect decode(sealed(concat([bytes[..bytes.size - 4], [0xff, 0]]))) fails :bad_record
+  bytes[bytes.size - 1] ^= 1
+  expect decode(bytes) fails :bad_checksum
 }
