@@ -3,7 +3,9 @@
 scripts run meanwhile. It starts in an empty folder."""
 import hashlib
 import math
+import os
 import pathlib
+import random
 import resource
 
 from tables import run, write_positions
@@ -16,12 +18,14 @@ def used():
     return usage.ru_utime + usage.ru_stime
 
 
-def pack_within(seconds, tracks, sectors, limit, *options):
+def pack_within(seconds, tracks, sectors, limit, *options, on_one_core=False):
     """Returns the processor time that it took, and what it printed."""
 
     def confine():
         resource.setrlimit(resource.RLIMIT_CORE, (0, 0))
         resource.setrlimit(resource.RLIMIT_CPU, (math.ceil(seconds),) * 2)
+        if on_one_core and hasattr(os, "sched_setaffinity"):
+            os.sched_setaffinity(0, {max(os.sched_getaffinity(0))})
 
     before = used()
     arguments = ["--tracks", tracks, "--sectors", sectors, "--limit", limit, "--out", "table", *options]
@@ -42,5 +46,22 @@ def check_two_crossing_scratches():
     write_scratches(2_000_000, 100, [0, 1])
     assert digest(pack_within(20 * CORES, 2_000_000, 100, 4096, "--explain")[1]) == "232cdabcf28cb19f"
 
+    write_scratches(2_000_000, 63, [0, 1])
+    pack_within(20 * CORES, 2_000_000, 63, 4096)
+
+
+def check_growth():
+    """Crossing scratches take about as long for each track, however many there are. Sixteen times
+    the tracks may take 64 times as long, where the square would be 256. It's timed on one core, so
+    that waiting for the others doesn't count."""
+    rng = random.Random(1)
+    drawn = [(rng.randint(40, 160), [0, rng.choice([-1, 1, 1.5, 3])]) for _ in range(4)]
+    for sectors, slopes in [(100, [0, 1]), (63, [0, 1]), (63, [1, 2]), *drawn]:
+        write_scratches(62_500, sectors, slopes)
+        short, _ = pack_within(60, 62_500, sectors, 4096, on_one_core=True)
+        write_scratches(1_000_000, sectors, slopes)
+        pack_within(64 * short + 2, 1_000_000, sectors, 4096, on_one_core=True)
+
 
 check_two_crossing_scratches()
+check_growth()
