@@ -58,6 +58,8 @@
   describes the saved table. `good sectors regained:` follows `merges:`, even when it's 0.
 - Of two merges with the same ratio, the one that makes the smaller shape comes first. Ties aren't to
   change for speed.
+- Two crossing scratches take time about in step with their length, and 20 s at most for 2,000,000 tracks
+  of 63 or 100 sectors, on four cores.
 - If `pack` finds a mistake in its own work, it exits with 101 and leaves any old table as it was.
 - The same scan and options always give the same table. Its records are in order of their first tracks.
 - A saved table replaces the old one whole or not at all.

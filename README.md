@@ -144,6 +144,9 @@ Packing's time depends on the number of separate shapes, and it's much slower wh
 shapes cross. Scattered spots are merged into just such shapes. At a limit of 4,096, it takes about
 100 s to pack 200,000 random spots on 5,000 tracks of 2,000 sectors, or 80,000 on the largest platter.
 
+Two long scratches that cross again and again take time about in step with their length. A radial one and one
+of slope 1, on 2,000,000 tracks, take 4 s with 100 sectors a track, and 6 s with 63.
+
 **A few dozen scratches can take minutes too.** On 400,000 tracks of 2,000 sectors, at a limit of 4,096,
 ten straight scratches took 4 s, and thirty hadn't finished after 150 s. Each was one sector wide and
 crossed every track, with a slope between -1.5 and 1.5.
@@ -214,7 +217,8 @@ The program stops without saving if any of these is false. That they never are i
 
 ## What's only tested
 - **A merge's exact price, and which shapes it replaces.** They're compared with sets of sectors on
-  small platters, and with the proved count for tall and steep shapes.
+  small platters, and with the proved count for tall and steep shapes. A price that's kept from one merge to
+  the next (src/ledger.stet) is compared with a fresh one.
 - **Each merge is the cheapest candidate.** That also needs the right partners and candidates, and
   bids that are lowered enough when another merge overlaps them. A model made of sets of sectors
   prices every rival at every step, on small random platters.
@@ -230,4 +234,5 @@ The program stops without saving if any of these is false. That they never are i
   exactly. A long one may take several, since slopes are rounded: one of 0.3337 takes 55 over 100,000 tracks.
 - The summary is never printed into the table.
 - A table with a flipped bit or a missing end is refused, and a table is saved whole or not at all.
+- test/scratches.py checks the time that a few long scratches take, and how it grows with their length.
 - test/large.py checks large scans' tables, losses and lookups with a decoder of its own.

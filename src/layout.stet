@@ -137,10 +137,11 @@ inline fn waste(a: Shape, b: Shape, platter: Platter) -> Int {
   height * min(width, platter.sectors) - a.area() - b.area()
 }
 
-// Works out exact prices. `replaced` has the slots of all that were wholly inside the last hull.
+// Works out exact prices. `replaced` has the slots of all that were wholly inside the last hull,
+// and `near` has every shape that overlapped it, and maybe some others.
 pub type Pricer {
   pub readonly replaced: List<u32> = [],
-  near: List<Shape> = [],
+  pub readonly near: List<Shape> = [],
   counter: Counter = Counter(),
 }
 

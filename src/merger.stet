@@ -7,6 +7,7 @@
 import ./bidding { Bidder, Candidate, Owner, is_unbeaten }
 import ./bounds
 import ./layout { Layout, Price, Pricer }
+import ./ledger { Ledger }
 import ./ranking { Bid, Loss, Queue }
 import ./shape { Compact, Shape }
 import ./tree { Search, Tree }
@@ -33,6 +34,7 @@ pub type Merger {
   reach: Tree,          // around the hulls of each slot's candidates
   queue: Queue,         // of each slot's best bid
   bidder: Bidder = Bidder(),
+  ledger: Ledger = Ledger(),
   pub readonly pricer: Pricer = Pricer(),
   pub readonly search: Search = Search(),
   slots: List<u32> = [],  // scratch space
@@ -127,21 +129,26 @@ fn Merger.cheapest(edit self) -> (Size, Merge)? {
     index = @owners[slot].best
     candidate = @owners[slot].candidates[index]
     hull = candidate.hull.shape()
-    price = if @has_partner(slot, candidate) {
-      @pricer.price(hull, @layout)
+    offered = Price { lost: candidate.lost, saved: candidate.saved }
+    known: Price? = if @has_partner(slot, candidate) {
+      @ledger.price(candidate.hull, @layout.platter)
     } else {
       Price { lost: 0, saved: 0 }
     }
 
+    // A known price can correct a bid, but only a fresh one finds the shapes that a merge replaces.
+    correction = if known == offered { none } else { known }
+    price = correction else @pricer.price(hull, @layout)
     if price.saved > 0 and (price.lost < candidate.lost or price.saved > candidate.saved) {
       panic("a bid was worse than its true price")
     }
 
-    if price != (Price { lost: candidate.lost, saved: candidate.saved }) {
+    if price != offered {
       if price.saved > 0 { @owners[slot].reprice_best(price) } else { @owners[slot].drop_best() }
       @queue.set(slot, @owners[slot].best_bid())
     }
 
+    if correction is not none { continue }
     if price.saved > 0 and @queue.first() == slot and @owners[slot].best == index {
       replaced = u32(@pricer.replaced.size)
       spec bid = Bid { lost: price.lost, saved: price.saved, area: candidate.hull.area() }
@@ -156,6 +163,8 @@ fn Merger.cheapest(edit self) -> (Size, Merge)? {
         Merge { hull: candidate.hull, lost: price.lost, saved: u32(price.saved), replaced },
       )
     }
+
+    @ledger.note_price(candidate.hull, price, @pricer.near.size)
   }
 }
 
@@ -183,6 +192,7 @@ fn Merger.apply(edit self, hull: Shape, lost: Int, slot: Size) {
   }
 
   @layout.apply(hull, slot, @pricer.replaced)
+  @ledger.note_merge(hull, @pricer.near, @layout)
   if lost > 0 {
     @reach.find_near(hull, @layout.platter, edit @slots)
     discount(edit @owners, edit @queue, @reach, @slots, hull, lost, @layout.platter)

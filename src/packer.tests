@@ -89,9 +89,18 @@ test "it makes the same merges and the same table as the plain packer" (seed: u3
   is_tiny = rng.chance(0.3)
   platter = if is_tiny { random_platter(edit rng) } else { any_platter(edit rng) }
   bad = if is_tiny { random_scan(edit rng, platter) } else { scratched_scan(edit rng, platter, 4) }
-  limit = 23 + rng.below(100)
-  partners = rng.between(1, 9)
+  check_against_plain(bad, platter, 23 + rng.below(100), rng.between(1, 9))
+}
 
+// A hull around the radial one is over hundreds of shapes, so its price is kept in the ledger.
+test "so it does for two scratches that cross again and again" {
+  (sectors, slope) = each((100, 1), (57, 56), (16, 1))
+  platter = Platter { tracks: 300 * sectors, sectors }
+  bad = List.filled_by(2 * platter.tracks, i => at(i / 2, i % 2 * (i / 2) * slope % sectors))
+  check_against_plain(sorted(Set.of(bad).keys()), platter, 300, 6)
+}
+
+fn check_against_plain(bad: [Position], platter: Platter, limit: Int, partners: PartnerCount) {
   packing = pack(runs_of(bad), platter, limit, partners)
   expected = plain.pack(bad, platter, limit - packed.overhead, partners)
   expect packing.shapes == expected.shapes
