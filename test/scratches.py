@@ -63,5 +63,22 @@ def check_growth():
         pack_within(64 * short + 2, 1_000_000, sectors, 4096, on_one_core=True)
 
 
+def write_ragged(rng, tracks, places):
+    write_positions("scan", ((t, sector) for t in range(tracks) for sector in places if rng.random() < 0.9))
+
+
+def lost(printed):
+    return int(printed.split("good sectors lost: ")[1])
+
+
+def check_refitted_scratches():
+    write_scratches(800_000, 2000, [0, 250])
+    assert lost(pack_within(10 * CORES, 800_000, 2000, 4096, "--refit")[1]) == 0
+
+    write_ragged(random.Random(1), 160_000, [0, 500, 1000, 1500])
+    assert lost(pack_within(35 * CORES, 160_000, 2000, 512, "--refit")[1]) <= 64_075
+
+
 check_two_crossing_scratches()
 check_growth()
+check_refitted_scratches()
