@@ -79,6 +79,26 @@ def check_refitted_scratches():
     assert lost(pack_within(35 * CORES, 160_000, 2000, 512, "--refit")[1]) <= 64_075
 
 
+def check_refit_keeps_up():
+    """Refitting a few long scratches takes no more than a few times as long as packing them does,
+    whether their records' gaps come from crossings or from missing sectors."""
+
+    def check(tracks, sectors, limit):
+        packing, _ = pack_within(60, tracks, sectors, limit, on_one_core=True)
+        pack_within(5 * packing + 2, tracks, sectors, limit, "--refit", on_one_core=True)
+
+    rng = random.Random(2)
+    for _ in range(4):
+        step, turn = rng.randint(20, 500), rng.randint(4, 16)
+        write_scratches(300_000, step * turn, [0, rng.choice([-step, step])])
+        check(300_000, step * turn, rng.choice([512, 4096, 65_536]))
+
+        count = rng.randint(2, 4)
+        write_ragged(rng, 30_000, range(0, count * step, step))
+        check(30_000, count * step, rng.choice([128, 512]))
+
+
 check_two_crossing_scratches()
 check_growth()
 check_refitted_scratches()
+check_refit_keeps_up()
