@@ -42,7 +42,8 @@ pub fn for_record(id: Id, draft: Draft, flaws: Flaws) -> List<Change> {
   }
 
   whole = Block.around(duty)
-  planner.consider_blocks([whole])
+  trimmed = planner.shapes_of([whole])
+  planner.consider(trimmed)
   rows = edges.rows_of(duty, planner.shape)
   for strip in Edges.of(rows).strips() { planner.consider([strip.shape(draft.platter)]) }
 
@@ -52,15 +53,18 @@ pub fn for_record(id: Id, draft: Draft, flaws: Flaws) -> List<Change> {
   splits.try_columns(by_column, planner.shape)
   for parts in splits.best() { planner.consider(parts) }
 
+  by_trimming = worth_of([id], trimmed, draft, edit planner.counter).regained
   for (end, top) in gaps(duty, piece => (piece.track, piece.track + 1)) {
-    planner.consider_blocks([Block { ..whole, end }, Block { ..whole, top }])
+    gap = Block { ..whole, top: end, end: top }
+    planner.consider_cut([Block { ..whole, end }, Block { ..whole, top }], gap, by_trimming)
   }
 
   for (to, from) in gaps(by_column, piece => (piece.from, piece.to)) {
-    planner.consider_blocks([Block { ..whole, to }, Block { ..whole, from }])
+    gap = Block { ..whole, from: to, to: from }
+    planner.consider_cut([Block { ..whole, to }, Block { ..whole, from }], gap, by_trimming)
 
     // It may be narrower the other way around the track.
-    planner.consider_blocks([Block { ..whole, from, to: to + draft.platter.sectors }])
+    planner.consider(planner.shapes_of([Block { ..whole, from, to: to + draft.platter.sectors }]))
   }
 
   planner.changes.sort_with((a, b) => a.worth.beats(b.worth))
@@ -88,21 +92,40 @@ type Planner {
   counter: Counter = Counter(),
 }
 
-fn Planner.consider_blocks(edit self, blocks: [Block]) {
-  @consider(blocks.map(block => block.strip(@shape).shape(@draft.platter)))
+fn Planner.shapes_of(self, blocks: [Block]) -> List<Shape> {
+  blocks.map(block => block.strip(@shape).shape(@draft.platter))
+}
+
+fn Planner.consider(edit self, parts: [Shape]) {
+  if @is_promising(parts) { @keep(parts, worth_of([@id], parts, @draft, edit @counter)) }
+}
+
+// A cut gives back what trimming the record would, and what no other record covers of the gap. A
+// long record may have a gap every few tracks, so it would be too slow to count the parts for each.
+fn Planner.consider_cut(edit self, blocks: [Block], gap: Block, by_trimming: Int) {
+  parts = @shapes_of(blocks)
+  if not @is_promising(parts) { return }
+  regained = by_trimming + @draft.added_by(@shapes_of([gap]), [@id], edit @counter)
+  @keep(parts, Worth { regained, spent: @spent_on(parts) })
+}
+
+fn Planner.spent_on(self, parts: [Shape]) -> Int {
+  parts.sum(part => part.bytes()) - @shape.bytes()
 }
 
 // Every change lowers the records' total area, or else their bytes, so they can't go on forever.
-// None raises the loss, or spends a byte without lowering it.
-fn Planner.consider(edit self, parts: [Shape]) {
+fn Planner.is_promising(self, parts: [Shape]) -> Bool {
   // Parts that are inside the record can't give back more than this.
   hoped = Worth {
     regained: @shape.area() - parts.sum(part => part.area()),
-    spent: parts.sum(part => part.bytes()) - @shape.bytes(),
+    spent: @spent_on(parts),
   }
 
-  if (hoped.regained, -hoped.spent) <= (0, 0) or @has_as_good(hoped) { return }
-  worth = worth_of([@id], parts, @draft, edit @counter)
+  (hoped.regained, -hoped.spent) > (0, 0) and not @has_as_good(hoped)
+}
+
+// No change raises the loss, or spends a byte without lowering it.
+fn Planner.keep(edit self, parts: [Shape], worth: Worth) {
   if (worth.regained, -worth.spent) < (0, 0) or @has_as_good(worth) { return }
   @changes.retain(change => not worth.is_as_good_as(change.worth))
   @changes.push(Change { parts: copy parts, worth })
