@@ -100,6 +100,11 @@ test "so it does for two scratches that cross again and again" {
   check_against_plain(sorted(Set.of(bad).keys()), platter, 300, 6)
 }
 
+test "so it does if a hull whose price was kept goes on to be merged" {
+  bad = List.filled_by(2390, t => [3 * t / 2, 9 * t, t + 3].map(line => at(t, line % 10))).flatten()
+  check_against_plain(sorted(Set.of(bad).keys()), Platter { tracks: 2390, sectors: 10 }, 128, 6)
+}
+
 fn check_against_plain(bad: [Position], platter: Platter, limit: Int, partners: PartnerCount) {
   packing = pack(runs_of(bad), platter, limit, partners)
   expected = plain.pack(bad, platter, limit - packed.overhead, partners)
