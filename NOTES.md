@@ -60,6 +60,8 @@
   change for speed.
 - Two crossing scratches take time about in step with their length, and 20 s at most for 2,000,000 tracks
   of 63 or 100 sectors, on four cores.
+- `--refit` adds little time for the gaps in a few long scratches. On four cores, two that cross on 800,000
+  tracks take 10 s at most, and four ragged ones on 160,000 tracks take 35 s.
 - If `pack` finds a mistake in its own work, it exits with 101 and leaves any old table as it was.
 - The same scan and options always give the same table. Its records are in order of their first tracks.
 - A saved table replaces the old one whole or not at all.

@@ -101,6 +101,23 @@ per byte may save far more bytes than are still needed. 200 random spots on 4,00
 sectors lose about a fifth of the platter at a limit of 512, but 99% with `--partners 200`, which makes
 a patch over nearly everything a candidate.
 
+**Evenly spaced scratches can lose most of a platter,** for the same reason, even though a good table would
+fit. One patch over them all can be the best merge per byte. These ten dotted scratches are on 1,000 tracks
+of 2,000 sectors, where ten patches would take 113 bytes and lose 909 sectors:
+
+    python3 -c 'for t in range(1000): [print(t, 200 * k) for k in range(10) if (7 * t + 3 * k) % 11]' > scan
+
+**`--refit` doesn't always help, but a larger limit does.** It mends those ten, but not thirty scratches of
+slope 0.7, 40 sectors apart on 10,000 tracks, with a tenth of their sectors missing. `pack` gives no warning,
+so look at `good sectors lost:`, above all if the table is far smaller than its limit.
+
+| Scan | Limit | Table bytes | Lost | Lost with `--refit` |
+|-|-:|-:|-:|-:|
+| The ten, of 2,000,000 sectors | 128 | 23 | 1,791,909 | 905 |
+| The ten | 512 | 503 | 885 | 884 |
+| The thirty, of 20,000,000 sectors | 512 | 23 | 19,730,098 | 17,367,655 |
+| The thirty | 4,096 | 4,093 | 851,319 | 29,503 |
+
 ## Refitting
 A merge covers the whole of the shapes that it replaces, so slack piles up. `pack --refit` makes the same
 merges, and then fits each record to the bad sectors that no other record covers. A record may be dropped,
@@ -130,6 +147,10 @@ It gives back little where the limit is far too small for a record for each flaw
 load. It's slowest on very long scratches whose slopes a record can't hold exactly, since it splits them a
 piece at a time. Ten of those across 400,000 tracks took 21 s with `--refit` at a limit of 4,096, and 5 s
 without. The bench load needs no more memory, but one streak across the largest platter needs 470 MB.
+
+Gaps in a long record add little. Two scratches that cross every eighth track of 800,000 take under 2 s with
+`--refit`. Four radial ones with a tenth of their sectors missing, on 160,000 tracks, take about 15 s at a limit
+of 512, of which 13 s is packing.
 
 ## Speed
 bench/make_load.py writes a scan of 1.7 million bad sectors, in 442,000 shapes, on 400,000 tracks of

@@ -73,4 +73,12 @@ def check_refitted_loads():
     check_refit(spots, 1000, 2000, 4096)
 
 
+def check_evenly_spaced_scratches():
+    """README.md warns of these losses."""
+    bad = {(t, 200 * k) for t in range(1000) for k in range(10) if (7 * t + 3 * k) % 11}
+    assert check_refit(bad, 1000, 2000, 128) == 905
+    assert [pack(1000, 2000, limit)[0] for limit in (128, 512)] == [1_791_909, 885]
+
+
 check_refitted_loads()
+check_evenly_spaced_scratches()
