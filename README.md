@@ -256,4 +256,5 @@ The program stops without saving if any of these is false. That they never are i
 - The summary is never printed into the table.
 - A table with a flipped bit or a missing end is refused, and a table is saved whole or not at all.
 - test/scratches.py checks the time that a few long scratches take, and how it grows with their length.
+  test/refit_scratches.py checks the time that `--refit` adds.
 - test/large.py checks large scans' tables, losses and lookups with a decoder of its own.

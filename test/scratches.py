@@ -1,40 +1,10 @@
 #!/usr/bin/env python3
-"""Times the built program, $PROGRAM, on a few long scratches. It counts processor time, since other
-scripts run meanwhile. It starts in an empty folder."""
+"""Times the packing of a few long scratches. It starts in an empty folder."""
 import hashlib
-import math
-import os
 import pathlib
 import random
-import resource
 
-from tables import run, write_positions
-
-CORES = 4  # The owner's times are for this many.
-
-
-def used():
-    usage = resource.getrusage(resource.RUSAGE_CHILDREN)
-    return usage.ru_utime + usage.ru_stime
-
-
-def pack_within(seconds, tracks, sectors, limit, *options, on_one_core=False):
-    """Returns the processor time that it took, and what it printed."""
-
-    def confine():
-        resource.setrlimit(resource.RLIMIT_CORE, (0, 0))
-        resource.setrlimit(resource.RLIMIT_CPU, (math.ceil(seconds),) * 2)
-        if on_one_core and hasattr(os, "sched_setaffinity"):
-            os.sched_setaffinity(0, {max(os.sched_getaffinity(0))})
-
-    before = used()
-    arguments = ["--tracks", tracks, "--sectors", sectors, "--limit", limit, "--out", "table", *options]
-    printed = run("pack", "scan", *arguments, preexec_fn=confine)
-    return used() - before, printed
-
-
-def write_scratches(tracks, sectors, slopes):
-    write_positions("scan", ((t, math.floor(t * slope) % sectors) for t in range(tracks) for slope in slopes))
+from timing import CORES, pack_within, write_scratches
 
 
 def digest(printed):
@@ -63,42 +33,5 @@ def check_growth():
         pack_within(64 * short + 2, 1_000_000, sectors, 4096, on_one_core=True)
 
 
-def write_ragged(rng, tracks, places):
-    write_positions("scan", ((t, sector) for t in range(tracks) for sector in places if rng.random() < 0.9))
-
-
-def lost(printed):
-    return int(printed.split("good sectors lost: ")[1])
-
-
-def check_refitted_scratches():
-    write_scratches(800_000, 2000, [0, 250])
-    assert lost(pack_within(10 * CORES, 800_000, 2000, 4096, "--refit")[1]) == 0
-
-    write_ragged(random.Random(1), 160_000, [0, 500, 1000, 1500])
-    assert lost(pack_within(35 * CORES, 160_000, 2000, 512, "--refit")[1]) <= 64_075
-
-
-def check_refit_keeps_up():
-    """Refitting a few long scratches takes no more than a few times as long as packing them does,
-    whether their records' gaps come from crossings or from missing sectors."""
-
-    def check(tracks, sectors, limit):
-        packing, _ = pack_within(60, tracks, sectors, limit, on_one_core=True)
-        pack_within(5 * packing + 2, tracks, sectors, limit, "--refit", on_one_core=True)
-
-    rng = random.Random(2)
-    for _ in range(4):
-        step, turn = rng.randint(20, 500), rng.randint(4, 16)
-        write_scratches(300_000, step * turn, [0, rng.choice([-step, step])])
-        check(300_000, step * turn, rng.choice([512, 4096, 65_536]))
-
-        count = rng.randint(2, 4)
-        write_ragged(rng, 30_000, range(0, count * step, step))
-        check(30_000, count * step, rng.choice([128, 512]))
-
-
 check_two_crossing_scratches()
 check_growth()
-check_refitted_scratches()
-check_refit_keeps_up()
