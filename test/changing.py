@@ -4,6 +4,7 @@ machine can't redirect standard input from a file. It starts in an empty folder.
 import os
 import pathlib
 import random
+import signal
 import subprocess
 import sys
 import time
@@ -35,7 +36,12 @@ def pack(command, meddle):
     while bytes_read(process) < 500_000 and process.poll() is None:
         time.sleep(0.001)
 
-    subprocess.run(meddle, shell=True, check=True)
+    process.send_signal(signal.SIGSTOP)
+    try:
+        subprocess.run(meddle, shell=True, check=True)
+    finally:
+        process.send_signal(signal.SIGCONT)
+
     output, errors = process.communicate()
     return process.returncode, output, errors, table.read_bytes()
 
