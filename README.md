@@ -71,7 +71,7 @@ bytes of 0xFF, between the last record and the checksum. No record's third byte 
 tell where the records end. `show` and `lookup` need no option, and refuse a table with anything else in
 its padding. Bytes just after the last record that make possible records are more records, and not padding.
 **If those are in order, they pass,** and only the checksum shows the damage. So padding of zeros is refused
-after a record that starts past track 0, but otherwise each seven of them are read as an arc on track 0.
+after a record that starts past track 0, but may otherwise be read as arcs on track 0.
 
 **Padding counts against the limit.** If the limit isn't a multiple of the page, the table is merged and
 refitted into the whole pages that it has room for, which can lose more good sectors. If those can't hold
