@@ -12,12 +12,11 @@ def digest(printed):
 
 
 def check_two_crossing_scratches():
-    """The digest is of the merges and the table that pricing every hull afresh gives."""
-    write_scratches(2_000_000, 100, [0, 1])
-    assert digest(pack_within(20 * CORES, 2_000_000, 100, 4096, "--explain")[1]) == "232cdabcf28cb19f"
-
-    write_scratches(2_000_000, 63, [0, 1])
-    pack_within(20 * CORES, 2_000_000, 63, 4096)
+    """Each digest is of the merges and the table that pricing every hull afresh gives."""
+    for sectors, expected in (100, "232cdabcf28cb19f"), (63, "6e793c604c8d19d3"):
+        write_scratches(2_000_000, sectors, [0, 1])
+        _, printed = pack_within(20 * CORES, 2_000_000, sectors, 4096, "--explain")
+        assert digest(printed) == expected, sectors
 
 
 def check_growth():
