@@ -1,7 +1,6 @@
 // The command line, and all of the program's input and output.
 import cli
 import cores
-import file_details
 import io
 import system
 import ./answers
@@ -12,8 +11,10 @@ import ./packer { PageSize }
 import ./pieces { Pieces }
 import ./platter { Platter, SectorCount, TrackCount }
 import ./reading { Progress }
+import ./refusal { Refusal }
 import ./report
 import ./runs { Run }
+import ./scan_file { ScanFile, standard_input }
 
 // Covers a platter's bad sectors with a table of arcs, patches and streaks.
 type Command =
@@ -40,9 +41,6 @@ Pack is cli.Cli {
   limit as "--limit BYTES", out as "-o --out TABLE", page as "--page BYTES"
 }
 
-// Input that was read, but can't be used.
-data Refusal { message: Text }
-
 // No other code writes a file.
 claim never uses files except [files.read, pack]
 
@@ -60,7 +58,7 @@ fn main() -> u8 {
 
 fn run(command: Command) {
   match command {
-    :pack(scan_file, options) => pack(scan_file.path(), options.out.path(), options)
+    :pack(scan, options) => pack(scan.path(), options.out.path(), options)
     :lookup(table_file, positions) => look_up(table_file.path(), positions?.path())
     :show(table_file) => show(table_file.path())
   }
@@ -69,7 +67,6 @@ fn run(command: Command) {
 // Huge pages would only waste memory on a scan with fewer runs than this.
 const large_scan = 50_000
 
-const standard_input: Path = "/dev/stdin"
 const standard_output: Path = "/dev/stdout"
 
 // Nothing is saved but what the packer made of the whole scan, for the options that were given.
@@ -99,7 +96,7 @@ fn pack(scan_path: Path?, table_path: Path, options: Pack) {
         and any read_scan(source, read_on) returned found {
           read_on == surface
             and found == flaws
-            and any Scan.open(from) returned opened {
+            and any ScanFile.open(from) returned opened {
               from == scan_path and identical(opened, source)
             }
         }
@@ -137,11 +134,7 @@ fn pack(scan_path: Path?, table_path: Path, options: Pack) {
   // Last of all, the scan that was read is seen to be as it was when it was opened.
   claim before io.save(_, _, _) {
     every read_scan(source, _) returned _ {
-      after check_replaceable(_) returned _ {
-        last version_of(file) returned now
-          and identical(file, source.file)
-          and now == source.at_start
-      }
+      after check_replaceable(_) returned _ { source.was_seen_unchanged() }
     }
   }
 
@@ -156,7 +149,7 @@ fn pack(scan_path: Path?, table_path: Path, options: Pack) {
   check_replaceable(table_path)
 
   platter = Platter { tracks: options.tracks, sectors: options.sectors }
-  scan = Scan.open(scan_path)
+  scan = ScanFile.open(scan_path)
   bad = read_scan(scan, platter) catch io.Error(e) {
     // A file that gets shorter can't be read to its end.
     if e.reason is :busy { scan.check_unchanged() }
@@ -202,48 +195,7 @@ fn check_replaceable(path: Path) {
   }
 }
 
-// It keeps its file open, so that it doesn't matter what becomes of the name. Standard input only
-// has a `file` if it's all of one, and read-only.
-type Scan { file: io.File?, at_start: Version? }
-
-// What can be seen of a change to an ordinary file.
-data Version { size: Int, modified: system.FileTime }
-
-fn Scan.open(path: Path?) -> Scan {
-  claim if succeeds {
-    last version_of(file) returned first
-      and identical(file, result.file)
-      and first == result.at_start
-  }
-
-  claim if succeeds and path is some(named) { result.file?.name == named.display() }
-
-  file: io.File? = if path is some(named) { io.open(named) } else { io.open_stdin() }
-  at_start = version_of(file)
-  Scan { file, at_start }
-}
-
-fn Scan.reader(self) -> io.Reader {
-  if @file is some(file) { file.reader() } else { io.stdin() }
-}
-
-fn Scan.check_unchanged(self) {
-  if version_of(@file) != @at_start {
-    fail Refusal { message: "the scan changed while it was being packed" }
-  }
-}
-
-// Returns none for a pipe or a device.
-fn version_of(file: io.File?) -> Version? {
-  found = match file {
-    some(open) => file_details.metadata_of(open)
-    none => try file_details.metadata(standard_input, follow: true)
-  }
-
-  if found.kind is :file { Version { size: found.size, modified: found.modified } } else { none }
-}
-
-fn read_scan(scan: Scan, platter: Platter) -> List<Run> {
+fn read_scan(scan: ScanFile, platter: Platter) -> List<Run> {
   claim if succeeds { runs.is_in_order(result) }
 
   // A scan is never accepted if any of it stops partway through a line.
