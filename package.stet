@@ -5,4 +5,4 @@ limits src/main.stet
   may read args, /dev/stdin, /dev/stdout
   may edit $--out
   only src/main may use files except files.read
-  only src/main, src/pieces, src/scan_file may use files.read
+  only src/main, src/out_file, src/pieces, src/scan_file may use files.read

@@ -6,6 +6,7 @@ import system
 import ./answers
 import ./lookup { Lookup }
 import ./merger { PartnerCount }
+import ./out_file
 import ./packed
 import ./packer { PageSize }
 import ./pieces { Pieces }
@@ -67,8 +68,6 @@ fn run(command: Command) {
 // Huge pages would only waste memory on a scan with fewer runs than this.
 const large_scan = 50_000
 
-const standard_output: Path = "/dev/stdout"
-
 // Nothing is saved but what the packer made of the whole scan, for the options that were given.
 fn pack(scan_path: Path?, table_path: Path, options: Pack) {
   claim never uses files except [files.read, io.save]
@@ -115,15 +114,7 @@ fn pack(scan_path: Path?, table_path: Path, options: Pack) {
 
   // Nor is any ordinary file, unless it's empty or begins as a table does once the packing is done.
   claim before io.save(path, _, _) {
-    after packer.pack(_, _, _, _, _) returned _ {
-      last io.stat(named) returned found
-        and named == path
-        and (found?.kind != :file
-          or (last io.File.read_at(file, 0, start) returned size
-            and file.name == path.display()
-            and start.size == 4
-            and (size == 0 or start[..size] == "PDM1".bytes)))
-    }
+    after packer.pack(_, _, _, _, _) returned _ { out_file.was_seen_replaceable(path) }
   }
 
   // That look comes after any refitting too.
@@ -134,19 +125,12 @@ fn pack(scan_path: Path?, table_path: Path, options: Pack) {
   // Last of all, the scan that was read is seen to be as it was when it was opened.
   claim before io.save(_, _, _) {
     every read_scan(source, _) returned _ {
-      after check_replaceable(_) returned _ { source.was_seen_unchanged() }
+      after out_file.check_replaceable(_) returned _ { source.was_seen_unchanged() }
     }
   }
 
-  if io.is_same_file(scan_path else standard_input, table_path) {
-    fail Refusal { message: "the table would overwrite the scan" }
-  }
-
-  if is_printed_into(table_path) {
-    fail Refusal { message: "the summary would be printed into the table" }
-  }
-
-  check_replaceable(table_path)
+  out_file.check_not_in_use(table_path, scan_path)
+  out_file.check_replaceable(table_path)
 
   platter = Platter { tracks: options.tracks, sectors: options.sectors }
   scan = ScanFile.open(scan_path)
@@ -167,7 +151,7 @@ fn pack(scan_path: Path?, table_path: Path, options: Pack) {
   }
 
   // The file may have been made or filled since, as by a `tee` that the scan came through.
-  check_replaceable(table_path)
+  out_file.check_replaceable(table_path)
   scan.check_unchanged()
   io.save(table_path, packing.bytes)
   io.with_stdout(add => {
@@ -178,21 +162,6 @@ fn pack(scan_path: Path?, table_path: Path, options: Pack) {
     bad_count = bad.sum(run => run.width())
     add(report.summary(packing, bad_count, options.limit, is_paged: options.page is not none))
   })
-}
-
-// A device such as /dev/null or a terminal doesn't keep what's printed.
-fn is_printed_into(path: Path) -> Bool {
-  io.is_same_file(path, standard_output) and io.stat(path)?.kind != :char_device
-}
-
-// Refuses an ordinary file, unless it's empty or begins as a table does.
-fn check_replaceable(path: Path) {
-  if io.stat(path)?.kind != :file { return }
-  var start = [u8(0); packed.magic.size]
-  size = io.open(path).read_at(0, edit start)
-  if size > 0 and start[..size] != packed.magic.bytes {
-    fail Refusal { message: "the table would overwrite a file that isn't a table" }
-  }
 }
 
 fn read_scan(scan: ScanFile, platter: Platter) -> List<Run> {
