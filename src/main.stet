@@ -8,7 +8,7 @@ import ./lookup { Lookup }
 import ./merger { PartnerCount }
 import ./out_file
 import ./packed
-import ./packer { PageSize }
+import ./packer { Packing, PageSize, Request }
 import ./pieces { Pieces }
 import ./platter { Platter, SectorCount, TrackCount }
 import ./reading { Progress }
@@ -65,101 +65,118 @@ fn run(command: Command) {
   }
 }
 
-// Huge pages would only waste memory on a scan with fewer runs than this.
-const large_scan = 50_000
-
-// Nothing is saved but what the packer made of the whole scan, for the options that were given.
 fn pack(scan_path: Path?, table_path: Path, options: Pack) {
   claim never uses files except [files.read, io.save]
   claim if succeeds { io.save returned _ }
-  claim before io.save(_, saved, _) {
-    any packer.pack(flaws, surface, limit, partners, page) returned made {
-      (if options.refit {
-        any packer.refitted(
-          merged, refitted_to, refitted_on, within_limit, paged_by,
-        ) returned better {
-          saved == better.bytes
-            and merged == made
-            and refitted_to == flaws
-            and refitted_on == surface
-            and within_limit == limit
-            and paged_by == page
-        }
-      } else {
-        saved == made.bytes
-      })
-        and limit == options.limit
-        and partners == options.partners
-        and page == (options.page else 1)
-        and surface == (Platter { tracks: options.tracks, sectors: options.sectors })
-        and any read_scan(source, read_on) returned found {
-          read_on == surface
-            and found == flaws
-            and any ScanFile.open(from) returned opened {
-              from == scan_path and identical(opened, source)
-            }
-        }
-    }
-  }
+  claim before io.save(_, saved, _) { is_table_of(saved, scan_path, options) }
+  claim before io.save(_, saved, _) { suits_drive(saved, options) }
+  claim before io.save(path, _, _) { path == table_path and is_safe_to_replace(path, scan_path) }
+  claim before io.save(_, _, _) { was_scan_unchanged_at_last() }
 
-  // The drive has room for the file, padding and all, and the flash writer takes it.
-  claim before io.save(_, saved, _) {
-    saved.size <= options.limit and (if options.page is some(page) { saved.size % page == 0 })
-  }
-
-  // The scan is never overwritten, wherever it's read from.
-  claim before io.save(path, _, _) {
-    path == table_path and io.is_same_file(scan_path else standard_input, path) returned false
-  }
-
-  // Nor is any ordinary file, unless it's empty or begins as a table does once the packing is done.
-  claim before io.save(path, _, _) {
-    after packer.pack(_, _, _, _, _) returned _ { out_file.was_seen_replaceable(path) }
-  }
-
-  // That look comes after any refitting too.
-  claim before packer.refitted(_, _, _, _, _) {
-    after packer.pack(_, _, _, _, _) returned _ { io.stat never called }
-  }
-
-  // Last of all, the scan that was read is seen to be as it was when it was opened.
-  claim before io.save(_, _, _) {
-    every read_scan(source, _) returned _ {
-      after out_file.check_replaceable(_) returned _ { source.was_seen_unchanged() }
-    }
+  // The last look at `--out` comes after any refitting too.
+  claim before packer.refitted(_, _) {
+    after packer.pack(_) returned _ { io.stat never called }
   }
 
   out_file.check_not_in_use(table_path, scan_path)
   out_file.check_replaceable(table_path)
 
-  platter = Platter { tracks: options.tracks, sectors: options.sectors }
   scan = ScanFile.open(scan_path)
+  request = read_request(scan, options)
+  packing = make_table(request, options.refit)
+
+  // The file may have been made or filled since, as by a `tee` that the scan came through.
+  out_file.check_replaceable(table_path)
+  scan.check_unchanged()
+  io.save(table_path, packing.bytes)
+  print_report(packing, request, options)
+}
+
+// Whether the bytes are what the packer made of the whole scan, for the options that were given.
+spec fn is_table_of(saved: [u8], scan_path: Path?, options: Pack) -> Bool {
+  any packer.pack(request) returned made {
+    request.platter == (Platter { tracks: options.tracks, sectors: options.sectors })
+      and request.limit == options.limit
+      and request.partners == options.partners
+      and request.page == (options.page else 1)
+      and has_whole_scan(request, scan_path)
+      and if options.refit { is_refit_of(saved, made, request) } else { saved == made.bytes }
+  }
+}
+
+spec fn has_whole_scan(request: Request, scan_path: Path?) -> Bool {
+  any read_scan(scan, platter) returned bad {
+    bad == request.bad
+      and platter == request.platter
+      and any ScanFile.open(path) returned opened { path == scan_path and identical(opened, scan) }
+  }
+}
+
+spec fn is_refit_of(saved: [u8], made: Packing, request: Request) -> Bool {
+  any packer.refitted(merged, asked) returned better {
+    merged == made and asked == request and saved == better.bytes
+  }
+}
+
+// Whether the drive has room for the file, padding and all, and the flash writer takes it.
+spec fn suits_drive(saved: [u8], options: Pack) -> Bool {
+  saved.size <= options.limit and (if options.page is some(page) { saved.size % page == 0 })
+}
+
+// The scan is never overwritten, wherever it's read from. Nor is any ordinary file, unless it's
+// empty or begins as a table does once the packing is done.
+spec fn is_safe_to_replace(path: Path, scan_path: Path?) -> Bool {
+  io.is_same_file(scan_path else standard_input, path) returned false
+    and after packer.pack(_) returned _ { out_file.was_seen_replaceable(path) }
+}
+
+// Whether, after every look at `--out`, the scan that was read was seen to be as it was at first.
+spec fn was_scan_unchanged_at_last() -> Bool {
+  every read_scan(scan, _) returned _ {
+    after out_file.check_replaceable(_) returned _ { scan.was_seen_unchanged() }
+  }
+}
+
+fn read_request(scan: ScanFile, options: Pack) -> Request {
+  claim if succeeds { runs.is_in_order(result.bad) }
+
+  platter = Platter { tracks: options.tracks, sectors: options.sectors }
   bad = read_scan(scan, platter) catch io.Error(e) {
     // A file that gets shorter can't be read to its end.
     if e.reason is :busy { scan.check_unchanged() }
     fail e
   }
 
-  if bad.size > large_scan { cores.use_huge_pages() }
-  page = options.page else 1
-  var packing = packer.pack(bad, platter, options.limit, options.partners, page) catch e {
+  Request {
+    bad,
+    platter,
+    limit: options.limit,
+    partners: options.partners,
+    page: options.page else 1,
+  }
+}
+
+// Huge pages would only waste memory on a scan with fewer runs than this.
+const large_scan = 50_000
+
+fn make_table(request: Request, should_refit: Bool) -> Packing {
+  proved require runs.is_in_order(request.bad)
+
+  if request.bad.size > large_scan { cores.use_huge_pages() }
+  merged = packer.pack(request) catch e {
     fail Refusal { message: "this scan needs a limit of at least {e.needed} bytes" }
   }
 
-  if options.refit {
-    packing = packer.refitted(packing, bad, platter, options.limit, page)
-  }
+  if should_refit { packer.refitted(merged, request) } else { merged }
+}
 
-  // The file may have been made or filled since, as by a `tee` that the scan came through.
-  out_file.check_replaceable(table_path)
-  scan.check_unchanged()
-  io.save(table_path, packing.bytes)
+fn print_report(packing: Packing, request: Request, options: Pack) {
   io.with_stdout(add => {
     if options.explain {
       for merge in packing.merges { add("{report.explain(merge)}\n") }
     }
 
-    bad_count = bad.sum(run => run.width())
+    bad_count = request.bad.sum(run => run.width())
     add(report.summary(packing, bad_count, options.limit, is_paged: options.page is not none))
   })
 }

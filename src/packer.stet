@@ -14,6 +14,15 @@ import ./shape { Kind, Shape }
 // The bytes in a page of flash. A page of 1 needs no padding.
 pub type PageSize = Int where 1 <= it <= 65_536
 
+// A scan's bad sectors, which have to be on the platter, and what their table has to fit.
+pub data Request {
+  bad: List<Run>,
+  platter: Platter,
+  limit: Int,
+  partners: PartnerCount,
+  page: PageSize = 1,
+}
+
 pub data Packing {
   recognized: List<Kind>,
   merges: List<Merge>,
@@ -26,39 +35,38 @@ pub data Packing {
 
 pub data LimitTooSmall { needed: Int }
 
-// `bad` has to be on the platter.
-pub fn pack(
-  bad: [Run],
-  platter: Platter,
-  limit: Int,
-  partners: PartnerCount,
-  page: PageSize = 1,
-) -> Packing {
-  proved require runs.is_in_order(bad)
-  claim if succeeds { result.bytes.size <= limit and result.fills_pages(page) }
-  claim if succeeds { packed.decode(result.bytes).shapes == result.shapes }
-  claim if succeeds { has_every_flaw(packed.decode(result.bytes), bad, platter) }
+pub fn pack(request: Request) -> Packing {
+  proved require runs.is_in_order(request.bad)
   claim if succeeds {
-    result.lost == good_covered(packed.decode(result.bytes).shapes, bad, platter)
+    result.bytes.size <= request.limit and result.fills_pages(request.page)
+  }
+
+  claim if succeeds { packed.decode(result.bytes).shapes == result.shapes }
+  claim if succeeds {
+    has_every_flaw(packed.decode(result.bytes), request.bad, request.platter)
+  }
+
+  claim if succeeds {
+    result.lost == good_covered(packed.decode(result.bytes).shapes, request.bad, request.platter)
   }
 
   // A table that fits is merged no further.
   claim if succeeds and result.merges.last() is some(last) {
-    in_whole_pages(result.bytes.size - result.padding + last.saved, page) > limit
+    in_whole_pages(result.bytes.size - result.padding + last.saved, request.page) > request.limit
   }
 
   // A limit is only refused if it's too small for a table of one record.
-  claim if limit >= in_whole_pages(23, page) { succeeds }
+  claim if request.limit >= in_whole_pages(23, request.page) { succeeds }
 
-  needed = smallest_table(bad).round_up(page)
-  if limit < needed { fail LimitTooSmall { needed } }
+  needed = smallest_table(request.bad).round_up(request.page)
+  if request.limit < needed { fail LimitTooSmall { needed } }
 
-  flaws = recognize.shapes(bad, platter)
+  flaws = recognize.shapes(request.bad, request.platter)
   recognized = flaws.map(each => each.shape().kind())
-  room = room_for_records(limit, page)
-  outcome = rounds.merge_to_fit(flaws, platter, room, partners)
+  room = request.room_for_records()
+  outcome = rounds.merge_to_fit(flaws, request.platter, room, request.partners)
   Checked { shapes, bytes, padding, lost } =
-    check(outcome.shapes.map(each => each.shape()), bad, platter, page)
+    check(outcome.shapes.map(each => each.shape()), request)
   used = bytes.size - padding - packed.overhead
   saved = recognized.sum(kind => kind.bytes) - used
   if not adds_up(outcome.merges, Price { lost, saved }) { panic("a merge's price was miscounted") }
@@ -69,19 +77,14 @@ pub fn pack(
   Packing { recognized, merges: take outcome.merges, shapes, bytes, padding, lost }
 }
 
-// `merged` is what `pack` returned for the same scan, limit and page.
-pub fn refitted(
-  take merged: Packing,
-  bad: [Run],
-  platter: Platter,
-  limit: Int,
-  page: PageSize = 1,
-) -> Packing {
-  proved require runs.is_in_order(bad)
-  claim result.bytes.size <= limit and result.fills_pages(page)
+// `merged` is what `pack` returned for the same request.
+pub fn refitted(take merged: Packing, request: Request) -> Packing {
+  proved require runs.is_in_order(request.bad)
+  claim result.bytes.size <= request.limit and result.fills_pages(request.page)
   claim packed.decode(result.bytes).shapes == result.shapes
-  claim has_every_flaw(packed.decode(result.bytes), bad, platter)
-  claim result.lost == good_covered(packed.decode(result.bytes).shapes, bad, platter)
+  claim has_every_flaw(packed.decode(result.bytes), request.bad, request.platter)
+  claim result.lost
+    == good_covered(packed.decode(result.bytes).shapes, request.bad, request.platter)
   claim result.regained is some(regained) and regained == (old merged).lost - result.lost
   claim result.recognized == (old merged).recognized and result.merges == (old merged).merges
 
@@ -89,10 +92,10 @@ pub fn refitted(
   claim result.lost <= (old merged).lost
   claim if result.lost == (old merged).lost { result.bytes.size <= (old merged).bytes.size }
 
-  outcome = refit.improve(merged.shapes, bad, platter, room_for_records(limit, page))
-  Checked { shapes, bytes, padding, lost } = check(outcome.shapes, bad, platter, page)
+  outcome = refit.improve(merged.shapes, request.bad, request.platter, request.room_for_records())
+  Checked { shapes, bytes, padding, lost } = check(outcome.shapes, request)
   regained = merged.lost - lost
-  if bytes.size > limit { panic("the refitted table is over its limit") }
+  if bytes.size > request.limit { panic("the refitted table is over its limit") }
   if regained != outcome.regained { panic("what a refit gave back was miscounted") }
   if (lost, bytes.size) > (merged.lost, merged.bytes.size) { panic("the refitted table is worse") }
 
@@ -100,21 +103,23 @@ pub fn refitted(
 }
 
 // Padding counts against the limit, so a part of a page at the end of that is no use.
-fn room_for_records(limit: Int, page: PageSize) -> Int { limit - limit % page - packed.overhead }
+fn Request.room_for_records(self) -> Int { @limit - @limit % @page - packed.overhead }
 
 data Checked { shapes: List<Shape>, bytes: List<u8>, padding: Size, lost: Int }
 
 // Puts the records in order and encodes them, and then checks their cover and counts their loss.
-fn check(take shapes: List<Shape>, bad: [Run], platter: Platter, page: PageSize) -> Checked {
-  proved require runs.is_in_order(bad)
+fn check(take shapes: List<Shape>, request: Request) -> Checked {
+  proved require runs.is_in_order(request.bad)
   claim result.bytes.size
     == packed.overhead + (old shapes).sum(shape => shape.bytes()) + result.padding
-  claim result.bytes.size % page == 0 and result.padding < page
+  claim result.bytes.size % request.page == 0 and result.padding < request.page
   claim packed.decode(result.bytes).shapes == result.shapes
   claim result.shapes.sum(shape => shape.bytes()) == (old shapes).sum(shape => shape.bytes())
-  claim has_every_flaw(packed.decode(result.bytes), bad, platter)
-  claim result.lost == good_covered(packed.decode(result.bytes).shapes, bad, platter)
+  claim has_every_flaw(packed.decode(result.bytes), request.bad, request.platter)
+  claim result.lost
+    == good_covered(packed.decode(result.bytes).shapes, request.bad, request.platter)
 
+  Request { bad, platter, page, .. } = request
   shapes.sort_by(shape => (shape.track, shape.origin))
   if not shapes.all(shape => shape.is_on(platter)) { panic("a shape is off the platter") }
   unpadded = packed.overhead + shapes.sum(shape => shape.bytes())

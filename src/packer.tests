@@ -8,12 +8,22 @@ import ./plain/packer as plain
 
 const wide = Platter { tracks: 1000, sectors: 100 }
 
+fn request_for(
+  bad: [Position],
+  platter: Platter,
+  limit: Int,
+  partners: PartnerCount,
+  page: PageSize = 1,
+) -> Request {
+  Request { bad: runs_of(bad), platter, limit, partners, page }
+}
+
 test "the table fits, covers every bad sector, and loses what it says" (seed: u32, room: u8) {
   var rng = random.new(seed)
   platter = random_platter(edit rng)
   bad = random_scan(edit rng, platter)
   limit = 23 + Int(room) % 120
-  packing = pack(runs_of(bad), platter, limit, rng.between(1, 8))
+  packing = pack(request_for(bad, platter, limit, rng.between(1, 8)))
   expect packing.bytes.size <= limit
 
   table = packed.decode(packing.bytes)
@@ -26,30 +36,30 @@ test "the table fits, covers every bad sector, and loses what it says" (seed: u3
 }
 
 test "the smallest limit for each kind of scan" {
-  expect pack([], wide, 13, 8).shapes == []
-  expect pack([], wide, 12, 8) fails LimitTooSmall { needed: 13 }
+  expect pack(request_for([], wide, 13, 8)).shapes == []
+  expect pack(request_for([], wide, 12, 8)) fails LimitTooSmall { needed: 13 }
 
   one_track = [at(4, 1), at(4, 40), at(4, 90)]
-  expect pack(runs_of(one_track), wide, 20, 8).shapes == [arc(4, 90, 51)]
-  expect pack(runs_of(one_track), wide, 19, 8) fails LimitTooSmall { needed: 20 }
+  expect pack(request_for(one_track, wide, 20, 8)).shapes == [arc(4, 90, 51)]
+  expect pack(request_for(one_track, wide, 19, 8)) fails LimitTooSmall { needed: 20 }
 
   slanted = [at(4, 99), at(5, 0), at(6, 1)]
-  expect pack(runs_of(slanted), wide, 29, 8).lost == 0
-  expect pack(runs_of(slanted), wide, each(23, 28), 8).shapes == [patch(4, 3, 99, 3)]
-  expect pack(runs_of(slanted), wide, 22, 8) fails LimitTooSmall { needed: 23 }
+  expect pack(request_for(slanted, wide, 29, 8)).lost == 0
+  expect pack(request_for(slanted, wide, each(23, 28), 8)).shapes == [patch(4, 3, 99, 3)]
+  expect pack(request_for(slanted, wide, 22, 8)) fails LimitTooSmall { needed: 23 }
 }
 
 test "a broken scratch that spirals around the platter becomes one streak" {
   scratch = Shape { track: 0, height: 1000, origin: 0, slope: 3 << 16, width: 2 }
   bad = sorted(cells(scratch, wide).filter(position => position.track % 10 != 5))
-  packing = pack(runs_of(bad), wide, 29, 8)
+  packing = pack(request_for(bad, wide, 29, 8))
   expect packing.shapes.map(shape => shape.kind()) == [:streak] and packing.lost == 200
 }
 
 test "a scratch that moves by nearly half a turn on each track is one streak" {
   platter = Platter { tracks: 1000, sectors: 2001 }
   scratch = Shape { track: 0, height: 1000, origin: 50_000, slope: 65_562_000, width: 3 }
-  packing = pack(runs_of(sorted(cells(scratch, platter))), platter, 29, 6)
+  packing = pack(request_for(sorted(cells(scratch, platter)), platter, 29, 6))
   expect (packing.recognized.size, packing.lost) == (1, 0)
 }
 
@@ -66,7 +76,7 @@ test "a straight scratch that skips a track loses only that, at any slope" (seed
 
   skipped = rng.between(3, scratch.height - 4)
   bad = sorted(cells(scratch, platter).filter(position => position.track != skipped))
-  expect pack(runs_of(bad), platter, 29, 6).lost == scratch.width
+  expect pack(request_for(bad, platter, 29, 6)).lost == scratch.width
 }
 
 test "the last check refuses a table that misses a sector, or can't be read" {
@@ -78,7 +88,7 @@ test "the last check refuses a table that misses a sector, or can't be read" {
 }
 
 test "the last check refuses merges whose prices are off by one" {
-  packing = pack(runs_of([at(4, 1), at(4, 40), at(4, 90)]), wide, 20, 8)
+  packing = pack(request_for([at(4, 1), at(4, 40), at(4, 90)], wide, 20, 8))
   expect adds_up(packing.merges, Price { lost: 48, saved: 14 })
   expect not adds_up(packing.merges, Price { lost: each(47, 49), saved: 14 })
   expect not adds_up(packing.merges, Price { lost: 48, saved: each(13, 15) })
@@ -106,7 +116,7 @@ test "so it does if a hull whose price was kept goes on to be merged" {
 }
 
 fn check_against_plain(bad: [Position], platter: Platter, limit: Int, partners: PartnerCount) {
-  packing = pack(runs_of(bad), platter, limit, partners)
+  packing = pack(request_for(bad, platter, limit, partners))
   expected = plain.pack(bad, platter, limit - packed.overhead, partners)
   expect packing.shapes == expected.shapes
   expect packing.merges.map(m => (m.hull.shape(), Int(m.lost), Int(m.saved), Int(m.replaced)))
@@ -118,8 +128,9 @@ test "a refit keeps the merges, and its table and counts are true" (seed: u32) {
   platter = random_platter(edit rng)
   bad = random_scan(edit rng, platter)
   limit = 23 + rng.below(120)
-  merged = pack(runs_of(bad), platter, limit, rng.between(1, 8))
-  better = refitted(merged, runs_of(bad), platter, limit)
+  request = request_for(bad, platter, limit, rng.between(1, 8))
+  merged = pack(request)
+  better = refitted(merged, request)
   expect (better.recognized, better.merges) == (merged.recognized, merged.merges)
 
   shapes = packed.decode(better.bytes).shapes
@@ -138,7 +149,7 @@ test "a padded table has the plain packer's records for the whole pages in its l
   limit = usable + rng.below(page)
   partners = rng.between(1, 8)
 
-  packing = pack(runs_of(bad), platter, limit, partners, page)
+  packing = pack(request_for(bad, platter, limit, partners, page))
   expected = plain.pack(bad, platter, usable - 13, partners)
   expect packing.merges.size == expected.merges.size
 
@@ -152,12 +163,12 @@ test "a padded table has the plain packer's records for the whole pages in its l
 test "a page changes no merge or record, unless the padding wouldn't fit" (seed: u32) {
   var rng = random.new(seed)
   platter = random_platter(edit rng)
-  bad = runs_of(random_scan(edit rng, platter))
+  bad = random_scan(edit rng, platter)
   page = rng.between(1, 40)
   limit = 23.round_up(page) + rng.below(100)
 
-  bare = pack(bad, platter, limit, 6)
-  padded = pack(bad, platter, limit, 6, page)
+  bare = pack(request_for(bad, platter, limit, 6))
+  padded = pack(request_for(bad, platter, limit, 6, page))
   if bare.bytes.size.round_up(page) <= limit {
     expect (padded.merges, padded.shapes, padded.lost) == (bare.merges, bare.shapes, bare.lost)
   } else {
@@ -169,13 +180,14 @@ test "a page changes no merge or record, unless the padding wouldn't fit" (seed:
 test "a padded table is refitted to the whole pages in its limit" (seed: u32) {
   var rng = random.new(seed)
   platter = random_platter(edit rng)
-  bad = runs_of(random_scan(edit rng, platter))
+  bad = random_scan(edit rng, platter)
   page = rng.between(1, 40)
   usable = page * rng.between(23.ceil_div(page), 140 / page)
   limit = usable + rng.below(page)
 
-  bare = refitted(pack(bad, platter, usable, 6), bad, platter, usable)
-  padded = refitted(pack(bad, platter, limit, 6, page), bad, platter, limit, page)
+  (unpaged, paged) =
+    (request_for(bad, platter, usable, 6), request_for(bad, platter, limit, 6, page))
+  (bare, padded) = (refitted(pack(unpaged), unpaged), refitted(pack(paged), paged))
   expect packed.decode(padded.bytes) == packed.decode(bare.bytes)
   expect (padded.lost, padded.regained) == (bare.lost, bare.regained)
   expect padded.bytes.size == bare.bytes.size.round_up(page)
@@ -184,14 +196,10 @@ test "a padded table is refitted to the whole pages in its limit" (seed: u32) {
 
 test "the limit that a refusal asks for is the least that works, with any page" {
   page = each(1, 2, 7, 13, 20, 22, 23, 264, 65_536)
-  (bad, smallest) = each(
-    (List<Run>(), 13),
-    (runs_of([at(4, 1), at(4, 40)]), 20),
-    (runs_of([at(4, 1), at(9, 40)]), 23),
-  )
-
+  (one_track, two_tracks) = ([at(4, 1), at(4, 40)], [at(4, 1), at(9, 40)])
+  (bad, smallest) = each((one_track[..0], 13), (one_track[..], 20), (two_tracks[..], 23))
   least = smallest.ceil_div(page) * page
-  expect pack(bad, wide, least, 8, page).bytes.size == least
-  expect pack(bad, wide, each(0, least - 1), 8, page) fails LimitTooSmall { needed }
+  expect pack(request_for(bad, wide, least, 8, page)).bytes.size == least
+  expect pack(request_for(bad, wide, each(0, least - 1), 8, page)) fails LimitTooSmall { needed }
     and needed == least
 }

@@ -73,7 +73,8 @@ test "a packer's table keeps the rules when it's refitted" (seed: u32) {
   platter = random_platter(edit rng)
   bad = random_scan(edit rng, platter)
   room = 10 + rng.below(120)
-  merged = packer.pack(runs_of(bad), platter, 13 + room, rng.between(1, 8))
+  partners = rng.between(1, 8)
+  merged = packer.pack(packer.Request { bad: runs_of(bad), platter, limit: 13 + room, partners })
   check_rules(merged.shapes, bad, platter, room)
 }
 
