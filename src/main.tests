@@ -11,10 +11,24 @@ import ./helpers { at }
 
 // A scratch that wraps on track 3, out of order and with a repeat, and a spot.
 const scan_text = "# track sector\n3 0\n3 98\r\n\n3 99\n3 1\n3 0\n7 50\n"
-const pack_options = "--tracks 20 --sectors 100 --out table"
 
 fn with_tool(scene: fn()) {
   scenarios.run(main, autostart: false, files: [("scan", scan_text)], scene)
+}
+
+const usual = Platter { tracks: 50, sectors: 100 }
+
+fn pack_command(arguments: Str, out: Str = "table", platter: Platter = usual) -> Text {
+  "pack --tracks {platter.tracks} --sectors {platter.sectors} --out {out} {arguments}"
+}
+
+fn run_pack(
+  arguments: Str,
+  input: [u8] = [],
+  out: Str = "table",
+  platter: Platter = usual,
+) -> CommandResult {
+  run_command(pack_command(arguments, out, platter), input)
 }
 
 fn refused(message: Str) -> CommandResult {
@@ -23,7 +37,7 @@ fn refused(message: Str) -> CommandResult {
 
 test "packs a scan, and shows the table" with scenarios {
   with_tool(() => {
-    expect run_command("pack scan {pack_options} --limit 27") == CommandResult {
+    expect run_pack("scan --limit 27") == CommandResult {
       stdout: """
         bad sectors: 5
         recognized: 2 arcs, 0 patches, 0 streaks
@@ -38,7 +52,7 @@ test "packs a scan, and shows the table" with scenarios {
     expect read_file_bytes("table")?.size == 27
     expect run_command("show table") == CommandResult {
       stdout: """
-        platter tracks 20 sectors 100
+        platter tracks 50 sectors 100
         arc track 3 start 98 width 4
         arc track 7 start 50 width 1
 
@@ -49,7 +63,7 @@ test "packs a scan, and shows the table" with scenarios {
 
 test "merges when the table is a byte too large, and explains it" with scenarios {
   with_tool(() => {
-    expect run_command("pack scan {pack_options} --limit 26 --explain") == CommandResult {
+    expect run_pack("scan --limit 26 --explain") == CommandResult {
       stdout: """
         merged 2 into patch tracks 3-7 start 50 width 52: lost 255, saved 4 bytes
         bad sectors: 5
@@ -66,7 +80,7 @@ test "merges when the table is a byte too large, and explains it" with scenarios
 
 test "looks up sectors in a table" with scenarios {
   with_tool(() => {
-    expect run_command("pack scan {pack_options} --limit 27").exit_code == 0
+    expect run_pack("scan --limit 27").exit_code == 0
     expect run_command("lookup table", input: "3 97\n3 98\n3 1\n3 2\n")
       == CommandResult { stdout: "3 97 usable\n3 98 covered\n3 1 covered\n3 2 usable\n" }
     expect run_command("lookup table scan").stdout.count("covered") == 6
@@ -77,34 +91,32 @@ test "looks up sectors in a table" with scenarios {
 
 test "a flawless platter has an empty table" with scenarios {
   with_tool(() => {
-    expect run_command("pack - {pack_options} --limit 13", input: each("", "\u{feff}"))
-      == CommandResult {
-        stdout: """
-          bad sectors: 0
-          recognized: 0 arcs, 0 patches, 0 streaks
-          merges: 0
-          packed: 0 arcs, 0 patches, 0 streaks
-          table bytes: 13 of 13
-          good sectors lost: 0
+    expect run_pack("- --limit 13", input: each("", "\u{feff}")) == CommandResult {
+      stdout: """
+        bad sectors: 0
+        recognized: 0 arcs, 0 patches, 0 streaks
+        merges: 0
+        packed: 0 arcs, 0 patches, 0 streaks
+        table bytes: 13 of 13
+        good sectors lost: 0
 
-          """,
-      }
+        """,
+    }
 
-    expect run_command("show table") == CommandResult { stdout: "platter tracks 20 sectors 100\n" }
+    expect run_command("show table") == CommandResult { stdout: "platter tracks 50 sectors 100\n" }
   })
 }
 
 test "input that can't be used leaves no table" with scenarios {
   with_tool(() => {
-    expect run_command("pack - {pack_options} --limit 99", input: "1 1\n\n20 1\n")
+    expect run_pack("- --limit 99", input: "1 1\n\n50 1\n")
       == refused("line 3: the platter has no such track")
-    expect run_command("pack - {pack_options} --limit 19", input: "1 1\n")
+    expect run_pack("- --limit 19", input: "1 1\n")
       == refused("this scan needs a limit of at least 20 bytes")
-    expect run_command("pack missing {pack_options} --limit 99")
+    expect run_pack("missing --limit 99")
       == CommandResult { exit_code: 2, stderr: "platter: \"missing\": no such file or folder\n" }
-    expect run_command("pack scan --tracks 20 --sectors 65537 --limit 99 -o table").exit_code == 2
-    expect run_command("pack scan {pack_options} --limit 23 --partners {Int.max_value()}").exit_code
-      == 2
+    expect run_command("pack scan --tracks 50 --sectors 65537 --limit 99 -o table").exit_code == 2
+    expect run_pack("scan --limit 23 --partners {Int.max_value()}").exit_code == 2
     expect read_file_bytes("table") is none
     expect run_command("show scan") == refused("this isn't a defect table")
   })
@@ -112,7 +124,7 @@ test "input that can't be used leaves no table" with scenarios {
 
 test "the scan is never overwritten" with scenarios {
   with_tool(() => {
-    expect run_command("pack scan --tracks 20 --sectors 100 --limit 99 --out ./scan")
+    expect run_pack("scan --limit 99", out: "./scan")
       == refused("the table would overwrite the scan")
     expect read_file("scan") == scan_text
   })
@@ -120,14 +132,14 @@ test "the scan is never overwritten" with scenarios {
 
 test "whatever fails, the table is the old one or the new one" with scenarios {
   with_tool(() => {
-    expect run_command("pack - {pack_options} --limit 99", input: "1 1\n").exit_code == 0
-    check_all_or_nothing("pack scan {pack_options} --limit 99", reads: ["show table"])
+    expect run_pack("- --limit 99", input: "1 1\n").exit_code == 0
+    check_all_or_nothing(pack_command("scan --limit 99"), reads: ["show table"])
   })
 }
 
 test "a long input is answered in order, up to a line that can't be used" with scenarios {
   with_tool(() => {
-    expect run_command("pack scan {pack_options} --limit 27").exit_code == 0
+    expect run_pack("scan --limit 27").exit_code == 0
     lines = "\u{feff}" + "3 97\n3 98\r\n".repeat(3000) + "#".repeat(70_000) + "\n07 50\n7 50\r"
     expect run_command("lookup table", input: lines) == CommandResult {
       ..refused("line 6003: expected a track and a sector, such as `1200 37`"),
@@ -152,9 +164,9 @@ test "every line of a scan in many pieces is in the table" (seed: u32) with scen
   }
 
   with_tool(() => {
-    options = "--tracks 61 --sectors 100 --limit 99999 --out table"
+    platter = Platter { tracks: 61, sectors: 100 }
     write_file("scan", text + "60 0\n")
-    summary = run_command("pack scan {options}").stdout
+    summary = run_pack("scan --limit 99999", platter: platter).stdout
 
     // With no good sector lost, the count leaves no room for any but these.
     expect summary.starts_with("bad sectors: {Set.of(bad).size + 1}\n")
@@ -165,7 +177,7 @@ test "every line of a scan in many pieces is in the table" (seed: u32) with scen
 
     table = read_file_bytes("table")
     write_file("scan", text + "60 100\n" + text)
-    expect run_command("pack scan {options}")
+    expect run_pack("scan --limit 99999", platter: platter)
       == refused("line {text.count("\n") + 1}: the track has no such sector")
     expect read_file_bytes("table") == table
   })
@@ -175,19 +187,16 @@ fn cut_short(line: Int) -> CommandResult {
   refused("line {line}: the scan was cut short, since its last line has no ending")
 }
 
-const small_pack = "--tracks 50 --sectors 100 --limit 40"
-
 test "a scan that was cut short leaves the old table" with scenarios {
   with_tool(() => {
-    command = "pack - {small_pack} --out table"
-    expect run_command(command, input: "3 98\n3 9") == cut_short(2)
-    expect run_command(command, input: "3 100\n3 9")
+    expect run_pack("- --limit 40", input: "3 98\n3 9") == cut_short(2)
+    expect run_pack("- --limit 40", input: "3 100\n3 9")
       == refused("line 1: the track has no such sector")
     expect read_file_bytes("table") is none
 
-    expect run_command(command, input: "3 98\r\n3 99\r\n").exit_code == 0
+    expect run_pack("- --limit 40", input: "3 98\r\n3 99\r\n").exit_code == 0
     for last in ["# second pa", "  ", "3", "3 100", "3 99\r", "\r", "\u{feff}"] {
-      expect run_command(command, input: "7 1\n{last}") == cut_short(2)
+      expect run_pack("- --limit 40", input: "7 1\n{last}") == cut_short(2)
     }
 
     // A lookup's last line needs no ending.
@@ -212,9 +221,9 @@ test "wherever a scan is cut, it's refused unless that's between lines" (seed: u
       write_file("scan", kept)
       write_file("table", "PDM1")
       result = if rng.chance(0.5) {
-        run_command("pack scan {small_pack} --out table")
+        run_pack("scan --limit 40")
       } else {
-        run_command("pack - {small_pack} --out table", input: kept)
+        run_pack("- --limit 40", input: kept)
       }
 
       if kept.is_empty() or kept == mark.bytes or kept.ends_with("\n") {
@@ -236,12 +245,12 @@ test "an empty file or a damaged table is replaced, but not a scan" with scenari
     spots = "3 98\n3 99\n20 5\n"
     write_file("scan", spots)
     write_file("other", "3 98\r\n3 99\r\n")
-    expect run_command("pack - {small_pack} --out scan", input: spots) == not_replaced()
-    expect run_command("pack other {small_pack} --out scan") == not_replaced()
+    expect run_pack("- --limit 40", input: spots, out: "scan") == not_replaced()
+    expect run_pack("other --limit 40", out: "scan") == not_replaced()
     expect read_file("scan") == spots
 
     write_file("empty", "")
-    expect run_command("pack scan {small_pack} --out empty") == CommandResult {
+    expect run_pack("scan --limit 40", out: "empty") == CommandResult {
       stdout: """
         bad sectors: 3
         recognized: 2 arcs, 0 patches, 0 streaks
@@ -254,7 +263,7 @@ test "an empty file or a damaged table is replaced, but not a scan" with scenari
     }
 
     write_file("table", "PDM1 and then damage")
-    expect run_command("pack other {small_pack} --out table") == CommandResult {
+    expect run_pack("other --limit 40") == CommandResult {
       stdout: """
         bad sectors: 2
         recognized: 1 arc, 0 patches, 0 streaks
@@ -274,7 +283,7 @@ test "a file is replaced just if it's empty or begins as a table does" (rest: Li
     for start in ["", "P", "PDM", "PDM1", "PDM2", "pdm1", "\nPDM1"] {
       for contents in [concat([start]), concat([start, rest])] {
         write_file("table", contents)
-        result = run_command("pack scan {pack_options} --limit 27")
+        result = run_pack("scan --limit 27")
         if contents.is_empty() or contents.starts_with("PDM1") {
           expect result.exit_code == 0 and run_command("show table").exit_code == 0
         } else {
@@ -288,8 +297,8 @@ test "a file is replaced just if it's empty or begins as a table does" (rest: Li
 test "a file that isn't a table is refused before the scan is read" with scenarios {
   with_tool(() => {
     write_file("table", "notes")
-    expect run_command("pack missing {pack_options} --limit 27") == not_replaced()
-    expect start_command("pack - {pack_options} --limit 27").wait_for_exit(1s) == 1
+    expect run_pack("missing --limit 27") == not_replaced()
+    expect start_command(pack_command("- --limit 27")).wait_for_exit(1s) == 1
   })
 }
 
@@ -297,7 +306,7 @@ test "a file that isn't a table is refused before the scan is read" with scenari
 test "a file that's filled while the scan is read is kept" with scenarios {
   with_tool(() => {
     if each(false, true) { write_file("table", "") }
-    packing = start_command("pack - {pack_options} --limit 27")
+    packing = start_command(pack_command("- --limit 27"))
     packing.type_text(scan_text)
     expect packing.wait_for_exit(1s) is none
 
@@ -314,12 +323,8 @@ fn changed() -> CommandResult { refused("the scan changed while it was being pac
 // Packs the file "scan", and calls `meddle` just before one of the program's file operations.
 // Returns none if it ended before that.
 fn pack_meanwhile(options: Str, operation: Int, meddle: concurrent fn()) -> CommandResult? {
-  (result, meddled) = sim.pause_at_file_operation(
-    operation,
-    1m,
-    () => run_command("pack scan {pack_options} {options}"),
-    _ => meddle(),
-  )
+  (result, meddled) =
+    sim.pause_at_file_operation(operation, 1m, () => run_pack("scan {options}"), _ => meddle())
 
   meddled.map(_ => result)
 }
@@ -392,10 +397,10 @@ test "whenever a scan is meddled with, it's packed as it was at one time or refu
     }
 
     reset_files()
-    as_it_was = (run_command("pack scan {pack_options} {options}"), read_file_bytes("table"))
+    as_it_was = (run_pack("scan {options}"), read_file_bytes("table"))
     reset_files()
     meddle(how)
-    as_it_is = (run_command("pack scan {pack_options} {options}"), read_file_bytes("table"))
+    as_it_is = (run_pack("scan {options}"), read_file_bytes("table"))
 
     // It comes before the scan is opened, while it's packed, or during the save.
     var expected: List<Ending> = [as_it_is, as_it_was]
@@ -403,10 +408,7 @@ test "whenever a scan is meddled with, it's packed as it was at one time or refu
 
     // A file that's open already can still move and grow before any of it is read.
     if how is :moved_and_grown {
-      expected.insert(
-        1,
-        (run_command("pack moved {pack_options} {options}"), read_file_bytes("table")),
-      )
+      expected.insert(1, (run_pack("moved {options}"), read_file_bytes("table")))
     }
 
     endings.dedup()
@@ -430,7 +432,7 @@ test "a file that can be written but not read is kept" with scenarios {
       file_details.chmod("table", 0o200)
     })
 
-    expect run_command("pack scan {pack_options} --limit 27")
+    expect run_pack("scan --limit 27")
       == CommandResult { exit_code: 2, stderr: "platter: \"table\": access is denied\n" }
     expect read_file("table") == contents
   })
@@ -452,9 +454,8 @@ test "each bound in the help is the least that its option takes" with scenarios 
         // A bound is "(at least 1)" or "(1 to 9)".
         (lower, _) = remark.trim_prefix("at least ").cut_text(" to ")
         least = lower.cut(')').0.to_int() else continue
-        command = "pack - {pack_options} --limit 13 {option}"
-        expect run_command("{command} {least}").exit_code != 2
-        expect run_command("{command} {least - 1}").exit_code == 2
+        expect run_pack("- --limit 13 {option} {least}").exit_code != 2
+        expect run_pack("- --limit 13 {option} {least - 1}").exit_code == 2
         bounded.add(option)
       }
     }
@@ -463,26 +464,23 @@ test "each bound in the help is the least that its option takes" with scenarios 
   })
 }
 
-fn refit(scan: Str, options: Str) -> CommandResult {
-  run_command("pack - --tracks 50 --sectors 100 --out table --refit --limit {options}", input: scan)
-}
-
 test "refitting leaves the merges as they were, and narrows their patch" with scenarios {
   with_tool(() => {
-    expect refit("11 99\n11 0\n12 0\n12 1\n13 1\n", "28 --explain") == CommandResult {
-      stdout: """
-        merged 3 into streak tracks 11-13 start 99.5 width 2 slope 0.75: lost 1, saved 5 bytes
-        merged 1 into patch tracks 11-13 start 99 width 4: lost 6, saved 6 bytes
-        bad sectors: 5
-        recognized: 3 arcs, 0 patches, 0 streaks
-        merges: 2
-        good sectors regained: 3
-        packed: 0 arcs, 1 patch, 0 streaks
-        table bytes: 23 of 28
-        good sectors lost: 4
+    expect run_pack("- --limit 28 --explain --refit", input: "11 99\n11 0\n12 0\n12 1\n13 1\n")
+      == CommandResult {
+        stdout: """
+          merged 3 into streak tracks 11-13 start 99.5 width 2 slope 0.75: lost 1, saved 5 bytes
+          merged 1 into patch tracks 11-13 start 99 width 4: lost 6, saved 6 bytes
+          bad sectors: 5
+          recognized: 3 arcs, 0 patches, 0 streaks
+          merges: 2
+          good sectors regained: 3
+          packed: 0 arcs, 1 patch, 0 streaks
+          table bytes: 23 of 28
+          good sectors lost: 4
 
-        """,
-    }
+          """,
+      }
 
     expect run_command("lookup table", input: "11 99\n13 1\n13 99\n12 2\n")
       == CommandResult { stdout: "11 99 covered\n13 1 covered\n13 99 covered\n12 2 usable\n" }
@@ -491,7 +489,7 @@ test "refitting leaves the merges as they were, and narrows their patch" with sc
 
 test "refitting cuts a patch in two, past the start of a track" with scenarios {
   with_tool(() => {
-    expect refit("10 96\n10 97\n12 4\n12 96\n", "28") == CommandResult {
+    expect run_pack("- --limit 28 --refit", input: "10 96\n10 97\n12 4\n12 96\n") == CommandResult {
       stdout: """
         bad sectors: 4
         recognized: 3 arcs, 0 patches, 0 streaks
@@ -522,7 +520,7 @@ test "two scratches that cross are refitted with no loss" with scenarios {
   }
 
   with_tool(() => {
-    expect refit(scan, "45") == CommandResult {
+    expect run_pack("- --limit 45 --refit", input: scan) == CommandResult {
       stdout: """
         bad sectors: 24
         recognized: 0 arcs, 1 patch, 4 streaks
@@ -539,7 +537,7 @@ test "two scratches that cross are refitted with no loss" with scenarios {
 
 test "a refit that gives nothing back says so" with scenarios {
   with_tool(() => {
-    expect refit("10 4\n12 0\n12 4\n", "26") == CommandResult {
+    expect run_pack("- --limit 26 --refit", input: "10 4\n12 0\n12 4\n") == CommandResult {
       stdout: """
         bad sectors: 3
         recognized: 3 arcs, 0 patches, 0 streaks
@@ -552,7 +550,7 @@ test "a refit that gives nothing back says so" with scenarios {
         """,
     }
 
-    expect refit("", "13") == CommandResult {
+    expect run_pack("- --limit 13 --refit", input: "") == CommandResult {
       stdout: """
         bad sectors: 0
         recognized: 0 arcs, 0 patches, 0 streaks
@@ -569,26 +567,23 @@ test "a refit that gives nothing back says so" with scenarios {
 
 test "refitting changes no refusal" with scenarios {
   with_tool(() => {
-    expect refit("10 4\n12 0\n12 4\n", "22")
+    expect run_pack("- --limit 22 --refit", input: "10 4\n12 0\n12 4\n")
       == refused("this scan needs a limit of at least 23 bytes")
-    expect refit("10 4\n12", "99") == cut_short(2)
+    expect run_pack("- --limit 99 --refit", input: "10 4\n12") == cut_short(2)
     expect read_file_bytes("table") is none
 
     write_file("table", "notes")
-    expect refit("10 4\n", "99") == not_replaced() and read_file("table") == "notes"
+    expect run_pack("- --limit 99 --refit", input: "10 4\n") == not_replaced()
+      and read_file("table") == "notes"
   })
 }
 
 // An arc that wraps, a streak and a spot, which take 43 bytes as they are.
 const three_flaws = "3 98\n3 99\n3 0\n10 20\n11 22\n12 24\n13 26\n16 32\n"
 
-fn pack_with(scan: Str, options: Str) -> CommandResult {
-  run_command("pack - --tracks 50 --sectors 100 --out table {options}", input: scan)
-}
-
 test "pads a table to whole pages, and looks up sectors in it" with scenarios {
   with_tool(() => {
-    expect pack_with(three_flaws, "--limit 128 --page 32") == CommandResult {
+    expect run_pack("- --limit 128 --page 32", input: three_flaws) == CommandResult {
       stdout: """
         bad sectors: 8
         recognized: 2 arcs, 0 patches, 1 streak
@@ -610,7 +605,7 @@ test "pads a table to whole pages, and looks up sectors in it" with scenarios {
 
 test "padding doesn't count in what a merge saved" with scenarios {
   with_tool(() => {
-    expect pack_with(three_flaws, "--limit 40 --page 8 --explain") == CommandResult {
+    expect run_pack("- --limit 40 --page 8 --explain", input: three_flaws) == CommandResult {
       stdout: """
         merged 2 into streak tracks 10-16 start 20.5 width 1 slope 2: lost 2, saved 7 bytes
         bad sectors: 8
@@ -628,24 +623,25 @@ test "padding doesn't count in what a merge saved" with scenarios {
 
 test "a table that's already whole pages gets no padding, and says so" with scenarios {
   with_tool(() => {
-    expect pack_with("3 98\n3 99\n3 0\n", "--limit 100 --page {each(1, 10, 20)}") == CommandResult {
-      stdout: """
-        bad sectors: 3
-        recognized: 1 arc, 0 patches, 0 streaks
-        merges: 0
-        packed: 1 arc, 0 patches, 0 streaks
-        table bytes: 20 of 100
-        padding bytes: 0
-        good sectors lost: 0
+    expect run_pack("- --limit 100 --page {each(1, 10, 20)}", input: "3 98\n3 99\n3 0\n")
+      == CommandResult {
+        stdout: """
+          bad sectors: 3
+          recognized: 1 arc, 0 patches, 0 streaks
+          merges: 0
+          packed: 1 arc, 0 patches, 0 streaks
+          table bytes: 20 of 100
+          padding bytes: 0
+          good sectors lost: 0
 
-        """,
-    }
+          """,
+      }
   })
 }
 
 test "a flawless platter's table is padded" with scenarios {
   with_tool(() => {
-    expect pack_with("", "--limit 528 --page 264") == CommandResult {
+    expect run_pack("- --limit 528 --page 264", input: "") == CommandResult {
       stdout: """
         bad sectors: 0
         recognized: 0 arcs, 0 patches, 0 streaks
@@ -664,19 +660,20 @@ test "a flawless platter's table is padded" with scenarios {
 
 test "a refitted table is padded, and shown without its padding" with scenarios {
   with_tool(() => {
-    expect refit("10 96\n10 97\n12 4\n12 96\n", "28 --page 4") == CommandResult {
-      stdout: """
-        bad sectors: 4
-        recognized: 3 arcs, 0 patches, 0 streaks
-        merges: 2
-        good sectors regained: 16
-        packed: 2 arcs, 0 patches, 0 streaks
-        table bytes: 28 of 28
-        padding bytes: 1
-        good sectors lost: 7
+    expect run_pack("- --limit 28 --page 4 --refit", input: "10 96\n10 97\n12 4\n12 96\n")
+      == CommandResult {
+        stdout: """
+          bad sectors: 4
+          recognized: 3 arcs, 0 patches, 0 streaks
+          merges: 2
+          good sectors regained: 16
+          packed: 2 arcs, 0 patches, 0 streaks
+          table bytes: 28 of 28
+          padding bytes: 1
+          good sectors lost: 7
 
-        """,
-    }
+          """,
+      }
 
     expect run_command("show table") == CommandResult {
       stdout: """
@@ -692,19 +689,19 @@ test "a refitted table is padded, and shown without its padding" with scenarios 
 test "a page is a whole number from 1 to 65,536" with scenarios {
   with_tool(() => {
     for page in ["0", "-1", "65537", "2.5", "4k", "0x10", "99999999999999999999"] {
-      result = pack_with("3 98\n", "--limit 128 --page {page}")
+      result = run_pack("- --limit 128 --page {page}", input: "3 98\n")
       expect (result.exit_code, result.stdout) == (2, "") and result.stderr.contains("page")
     }
 
     expect read_file_bytes("table") is none
-    expect pack_with("3 98\n", "--limit 65536 --page 65536").exit_code == 0
+    expect run_pack("- --limit 65536 --page 65536", input: "3 98\n").exit_code == 0
     expect read_file_bytes("table")?.size == 65_536
   })
 }
 
 test "merges go on until the table fits with its padding" with scenarios {
   with_tool(() => {
-    expect pack_with(three_flaws, "--limit 47 --page 8") == CommandResult {
+    expect run_pack("- --limit 47 --page 8", input: three_flaws) == CommandResult {
       stdout: """
         bad sectors: 8
         recognized: 2 arcs, 0 patches, 1 streak
@@ -721,28 +718,29 @@ test "merges go on until the table fits with its padding" with scenarios {
 
 test "a refit makes no cut whose padding would pass the limit" with scenarios {
   with_tool(() => {
-    expect refit("10 96\n10 97\n12 4\n12 96\n", "28 --page 8") == CommandResult {
-      stdout: """
-        bad sectors: 4
-        recognized: 3 arcs, 0 patches, 0 streaks
-        merges: 2
-        good sectors regained: 0
-        packed: 0 arcs, 1 patch, 0 streaks
-        table bytes: 24 of 28
-        padding bytes: 1
-        good sectors lost: 23
+    expect run_pack("- --limit 28 --page 8 --refit", input: "10 96\n10 97\n12 4\n12 96\n")
+      == CommandResult {
+        stdout: """
+          bad sectors: 4
+          recognized: 3 arcs, 0 patches, 0 streaks
+          merges: 2
+          good sectors regained: 0
+          packed: 0 arcs, 1 patch, 0 streaks
+          table bytes: 24 of 28
+          padding bytes: 1
+          good sectors lost: 23
 
-        """,
-    }
+          """,
+      }
   })
 }
 
 test "a limit with too few whole pages is refused, and the old table is kept" with scenarios {
   with_tool(() => {
     write_file("table", "PDM1")
-    expect pack_with("", "--limit 263 --page 264")
+    expect run_pack("- --limit 263 --page 264", input: "")
       == refused("this scan needs a limit of at least 264 bytes")
-    expect pack_with(three_flaws, "--limit 29 --page 10{each("", " --refit")}")
+    expect run_pack("- --limit 29 --page 10{each("", " --refit")}", input: three_flaws)
       == refused("this scan needs a limit of at least 30 bytes")
     expect read_file("table") == "PDM1"
   })
@@ -754,7 +752,7 @@ fn disordered() -> CommandResult {
 
 test "padding of zeros isn't read as records, even with a mended checksum" with scenarios {
   with_tool(() => {
-    expect pack_with(three_flaws, "--limit 128 --page 32").exit_code == 0
+    expect run_pack("- --limit 128 --page 32", input: three_flaws).exit_code == 0
     table = read_file_bytes("table") else panic("it was just saved")
     zeroed = concat([table[..39], List.filled(21, u8(0))])
     write_file("table", concat([zeroed, crc.crc32(0, zeroed).le_bytes()]))
@@ -762,7 +760,7 @@ test "padding of zeros isn't read as records, even with a mended checksum" with 
     expect run_command("lookup table", input: "3 98\n0 0\n") == disordered()
 
     // It can still be replaced.
-    expect pack_with(three_flaws, "--limit 47 --page 8").exit_code == 0
+    expect run_pack("- --limit 47 --page 8", input: three_flaws).exit_code == 0
     expect run_command("show table").exit_code == 0
   })
 }
