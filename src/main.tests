@@ -1,28 +1,28 @@
 // These tests run the real main on a simulated machine.
 import crc
-import file_details
-import random
 import sim
 import server/scenarios {
   CommandResult, check_all_or_nothing, main_host, read_file, read_file_bytes, run_command,
   start_command, write_file,
 }
-import ./helpers { at }
 
 // A scratch that wraps on track 3, out of order and with a repeat, and a spot.
-const scan_text = "# track sector\n3 0\n3 98\r\n\n3 99\n3 1\n3 0\n7 50\n"
+pub const scan_text = "# track sector\n3 0\n3 98\r\n\n3 99\n3 1\n3 0\n7 50\n"
 
-fn with_tool(scene: fn()) {
+// An arc that wraps, a streak and a spot, which take 43 bytes as they are.
+pub const three_flaws = "3 98\n3 99\n3 0\n10 20\n11 22\n12 24\n13 26\n16 32\n"
+
+pub fn with_tool(scene: fn()) {
   scenarios.run(main, autostart: false, files: [("scan", scan_text)], scene)
 }
 
 const usual = Platter { tracks: 50, sectors: 100 }
 
-fn pack_command(arguments: Str, out: Str = "table", platter: Platter = usual) -> Text {
+pub fn pack_command(arguments: Str, out: Str = "table", platter: Platter = usual) -> Text {
   "pack --tracks {platter.tracks} --sectors {platter.sectors} --out {out} {arguments}"
 }
 
-fn run_pack(
+pub fn run_pack(
   arguments: Str,
   input: [u8] = [],
   out: Str = "table",
@@ -31,8 +31,16 @@ fn run_pack(
   run_command(pack_command(arguments, out, platter), input)
 }
 
-fn refused(message: Str) -> CommandResult {
+pub fn refused(message: Str) -> CommandResult {
   CommandResult { exit_code: 1, stderr: "platter: {message}\n" }
+}
+
+pub fn cut_short(line: Int) -> CommandResult {
+  refused("line {line}: the scan was cut short, since its last line has no ending")
+}
+
+pub fn not_replaced() -> CommandResult {
+  refused("the table would overwrite a file that isn't a table")
 }
 
 test "packs a scan, and shows the table" with scenarios {
@@ -122,21 +130,6 @@ test "input that can't be used leaves no table" with scenarios {
   })
 }
 
-test "the scan is never overwritten" with scenarios {
-  with_tool(() => {
-    expect run_pack("scan --limit 99", out: "./scan")
-      == refused("the table would overwrite the scan")
-    expect read_file("scan") == scan_text
-  })
-}
-
-test "whatever fails, the table is the old one or the new one" with scenarios {
-  with_tool(() => {
-    expect run_pack("- --limit 99", input: "1 1\n").exit_code == 0
-    check_all_or_nothing(pack_command("scan --limit 99"), reads: ["show table"])
-  })
-}
-
 test "a long input is answered in order, up to a line that can't be used" with scenarios {
   with_tool(() => {
     expect run_pack("scan --limit 27").exit_code == 0
@@ -145,296 +138,6 @@ test "a long input is answered in order, up to a line that can't be used" with s
       ..refused("line 6003: expected a track and a sector, such as `1200 37`"),
       stdout: "3 97 usable\n3 98 covered\n".repeat(3000) + "7 50 covered\n",
     }
-  })
-}
-
-// The proofs stop at each end of the fold in `read_scan`, so this follows a scan all the way
-// through.
-test "every line of a scan in many pieces is in the table" (seed: u32) with scenarios {
-  var rng = random.new(seed), text = if rng.chance(0.5) { "\u{feff}" } else { "" }
-  bad = List.filled_by(2500, _ => at(rng.below(60), rng.below(100)))
-  for position in bad {
-    text.add(match rng.below(8) {
-      0 => " 0{position.track}\t{position.sector} # {"x".repeat(rng.below(30))}\n\n"
-      1 => "{position.track} {position.sector}\r\n"
-      else => "{position.track} {position.sector}\n"
-    })
-
-    if rng.chance(0.001) { text.add("#".repeat(20_000) + "\n") }
-  }
-
-  with_tool(() => {
-    platter = Platter { tracks: 61, sectors: 100 }
-    write_file("scan", text + "60 0\n")
-    summary = run_pack("scan --limit 99999", platter: platter).stdout
-
-    // With no good sector lost, the count leaves no room for any but these.
-    expect summary.starts_with("bad sectors: {Set.of(bad).size + 1}\n")
-    expect summary.ends_with("good sectors lost: 0\n")
-    lines = bad.map(position => "{position.track} {position.sector}") + ["60 0"]
-    expect run_command("lookup table", input: lines.join("\n")).stdout
-      == lines.map(line => "{line} covered\n").join("")
-
-    table = read_file_bytes("table")
-    write_file("scan", text + "60 100\n" + text)
-    expect run_pack("scan --limit 99999", platter: platter)
-      == refused("line {text.count("\n") + 1}: the track has no such sector")
-    expect read_file_bytes("table") == table
-  })
-}
-
-fn cut_short(line: Int) -> CommandResult {
-  refused("line {line}: the scan was cut short, since its last line has no ending")
-}
-
-test "a scan that was cut short leaves the old table" with scenarios {
-  with_tool(() => {
-    expect run_pack("- --limit 40", input: "3 98\n3 9") == cut_short(2)
-    expect run_pack("- --limit 40", input: "3 100\n3 9")
-      == refused("line 1: the track has no such sector")
-    expect read_file_bytes("table") is none
-
-    expect run_pack("- --limit 40", input: "3 98\r\n3 99\r\n").exit_code == 0
-    for last in ["# second pa", "  ", "3", "3 100", "3 99\r", "\r", "\u{feff}"] {
-      expect run_pack("- --limit 40", input: "7 1\n{last}") == cut_short(2)
-    }
-
-    // A lookup's last line needs no ending.
-    expect run_command("lookup table", input: "3 99\n7 1")
-      == CommandResult { stdout: "3 99 covered\n7 1 usable\n" }
-  })
-}
-
-test "wherever a scan is cut, it's refused unless that's between lines" (seed: u32) with scenarios {
-  var rng = random.new(seed), text = ""
-  for _ in 0..rng.below(if rng.chance(0.3) { 3000 } else { 6 }) {
-    position = "3 {rng.below(100)}"
-    lines = [position, position, " {position}\t# é", "", "  ", "#".repeat(rng.below(90))]
-    text.add(lines[rng.below(lines.size)] + if rng.chance(0.3) { "\r\n" } else { "\n" })
-  }
-
-  mark = if rng.chance(0.3) { "\u{feff}" } else { "" }
-  whole = concat([mark, text])
-  with_tool(() => {
-    for _ in 0..4 {
-      kept = whole[..rng.below(whole.size + 1)]
-      write_file("scan", kept)
-      write_file("table", "PDM1")
-      result = if rng.chance(0.5) {
-        run_pack("scan --limit 40")
-      } else {
-        run_pack("- --limit 40", input: kept)
-      }
-
-      if kept.is_empty() or kept == mark.bytes or kept.ends_with("\n") {
-        expect result.exit_code == 0 and read_file_bytes("table") != "PDM1".bytes
-      } else {
-        expect result == cut_short(kept.count(byte => byte == '\n') + 1)
-        expect read_file("table") == "PDM1"
-      }
-    }
-  })
-}
-
-fn not_replaced() -> CommandResult {
-  refused("the table would overwrite a file that isn't a table")
-}
-
-test "an empty file or a damaged table is replaced, but not a scan" with scenarios {
-  with_tool(() => {
-    spots = "3 98\n3 99\n20 5\n"
-    write_file("scan", spots)
-    write_file("other", "3 98\r\n3 99\r\n")
-    expect run_pack("- --limit 40", input: spots, out: "scan") == not_replaced()
-    expect run_pack("other --limit 40", out: "scan") == not_replaced()
-    expect read_file("scan") == spots
-
-    write_file("empty", "")
-    expect run_pack("scan --limit 40", out: "empty") == CommandResult {
-      stdout: """
-        bad sectors: 3
-        recognized: 2 arcs, 0 patches, 0 streaks
-        merges: 0
-        packed: 2 arcs, 0 patches, 0 streaks
-        table bytes: 27 of 40
-        good sectors lost: 0
-
-        """,
-    }
-
-    write_file("table", "PDM1 and then damage")
-    expect run_pack("other --limit 40") == CommandResult {
-      stdout: """
-        bad sectors: 2
-        recognized: 1 arc, 0 patches, 0 streaks
-        merges: 0
-        packed: 1 arc, 0 patches, 0 streaks
-        table bytes: 20 of 40
-        good sectors lost: 0
-
-        """,
-    }
-  })
-}
-
-test "a file is replaced just if it's empty or begins as a table does" (rest: List<u8>)
-    with scenarios {
-  with_tool(() => {
-    for start in ["", "P", "PDM", "PDM1", "PDM2", "pdm1", "\nPDM1"] {
-      for contents in [concat([start]), concat([start, rest])] {
-        write_file("table", contents)
-        result = run_pack("scan --limit 27")
-        if contents.is_empty() or contents.starts_with("PDM1") {
-          expect result.exit_code == 0 and run_command("show table").exit_code == 0
-        } else {
-          expect result == not_replaced() and read_file_bytes("table") == contents
-        }
-      }
-    }
-  })
-}
-
-test "a file that isn't a table is refused before the scan is read" with scenarios {
-  with_tool(() => {
-    write_file("table", "notes")
-    expect run_pack("missing --limit 27") == not_replaced()
-    expect start_command(pack_command("- --limit 27")).wait_for_exit(1s) == 1
-  })
-}
-
-// As in `scanner | tee scan | platter pack - --out scan`.
-test "a file that's filled while the scan is read is kept" with scenarios {
-  with_tool(() => {
-    if each(false, true) { write_file("table", "") }
-    packing = start_command(pack_command("- --limit 27"))
-    packing.type_text(scan_text)
-    expect packing.wait_for_exit(1s) is none
-
-    write_file("table", scan_text)
-    packing.close_input()
-    expect packing.wait_for_exit(1s) == 1
-    expect packing.stdout() == "" and packing.stderr() == not_replaced().stderr
-    expect read_file("table") == scan_text
-  })
-}
-
-fn changed() -> CommandResult { refused("the scan changed while it was being packed") }
-
-// Packs the file "scan", and calls `meddle` just before one of the program's file operations.
-// Returns none if it ended before that.
-fn pack_meanwhile(options: Str, operation: Int, meddle: concurrent fn()) -> CommandResult? {
-  (result, meddled) =
-    sim.pause_at_file_operation(operation, 1m, () => run_pack("scan {options}"), _ => meddle())
-
-  meddled.map(_ => result)
-}
-
-test "a scan that's overwritten while it's read isn't packed as half of each" with scenarios {
-  with_tool(() => {
-    var refusals = 0
-    for operation in 1..100 {
-      write_file("scan", "3 10\n".repeat(5000))
-      result = pack_meanwhile("--limit 99", operation, () => {
-        write_file("scan", "7 50\n".repeat(5000))
-      }) else break
-
-      refusals += Int(result == changed())
-      expect result == changed() or result.stdout.starts_with("bad sectors: 1\n")
-    }
-
-    expect refusals > 0
-  })
-}
-
-table Meddling     | is_change: Bool {
-  appended         | true
-  overwritten      | true
-  shortened        | true
-  emptied          | true
-  backdated        | true  // It keeps its bytes, and gets an earlier time.
-  grown_on_the_sly | true  // It keeps its time.
-  moved_and_grown  | true
-  renamed          | false
-  renamed_over     | false
-  removed          | false
-  made_read_only   | false
-}
-
-fn meddle(how: Meddling) {
-  main_host().run_function(() => {
-    file = io.open_to_write("scan")
-    io.Stat { size, modified, .. } = file.stat()
-    match how {
-      :appended | :grown_on_the_sly => file.add("9 9\n")
-      :overwritten => file.write_at(size - 5, "9 99\n")
-      :shortened => file.resize(size - 5)
-      :emptied => file.resize(0)
-      :backdated => file_details.set_times("scan", system.FileTime.from_seconds(9), modified)
-      :moved_and_grown | :renamed => io.rename("scan", "moved")
-      :renamed_over => io.save("scan", "9 9\n")
-      :removed => io.remove("scan")
-      :made_read_only => file_details.chmod("scan", 0o400)
-    }
-
-    if how is :grown_on_the_sly { file_details.set_times("scan", modified, modified) }
-    if how is :moved_and_grown { file.add("9 9\n") }
-  })
-}
-
-// What a run printed, and the table that it left.
-type Ending = (CommandResult, List<u8>?)
-
-test "whenever a scan is meddled with, it's packed as it was at one time or refused"
-    with scenarios {
-  how = each(Meddling.all)
-  options = "--limit 99{each("", " --refit --explain")}"
-  with_tool(() => {
-    var endings = List<Ending>()
-    for operation in 1..100 {
-      reset_files()
-      result = pack_meanwhile(options, operation, () => meddle(how)) else break
-      endings.push((result, read_file_bytes("table")))
-    }
-
-    reset_files()
-    as_it_was = (run_pack("scan {options}"), read_file_bytes("table"))
-    reset_files()
-    meddle(how)
-    as_it_is = (run_pack("scan {options}"), read_file_bytes("table"))
-
-    // It comes before the scan is opened, while it's packed, or during the save.
-    var expected: List<Ending> = [as_it_is, as_it_was]
-    if how.is_change { expected.insert(1, (changed(), copy "PDM1".bytes)) }
-
-    // A file that's open already can still move and grow before any of it is read.
-    if how is :moved_and_grown {
-      expected.insert(1, (run_pack("moved {options}"), read_file_bytes("table")))
-    }
-
-    endings.dedup()
-    expected.dedup()
-    expect endings == expected
-  })
-}
-
-// The scan takes several reads.
-fn reset_files() {
-  scenarios.remove_file("scan")
-  write_file("scan", "3 10\n".repeat(5000) + "7 50\n")
-  write_file("table", "PDM1")
-}
-
-test "a file that can be written but not read is kept" with scenarios {
-  with_tool(() => {
-    contents = each("notes", "PDM1")
-    write_file("table", contents)
-    main_host().edit_disk(disk => with Fs, Disk, FileInfo, FileControl = edit disk {
-      file_details.chmod("table", 0o200)
-    })
-
-    expect run_pack("scan --limit 27")
-      == CommandResult { exit_code: 2, stderr: "platter: \"table\": access is denied\n" }
-    expect read_file("table") == contents
   })
 }
 
@@ -577,9 +280,6 @@ test "refitting changes no refusal" with scenarios {
       and read_file("table") == "notes"
   })
 }
-
-// An arc that wraps, a streak and a spot, which take 43 bytes as they are.
-const three_flaws = "3 98\n3 99\n3 0\n10 20\n11 22\n12 24\n13 26\n16 32\n"
 
 test "pads a table to whole pages, and looks up sectors in it" with scenarios {
   with_tool(() => {
