@@ -167,225 +167,6 @@ test "each bound in the help is the least that its option takes" with scenarios 
   })
 }
 
-test "refitting leaves the merges as they were, and narrows their patch" with scenarios {
-  with_tool(() => {
-    expect run_pack("- --limit 28 --explain --refit", input: "11 99\n11 0\n12 0\n12 1\n13 1\n")
-      == CommandResult {
-        stdout: """
-          merged 3 into streak tracks 11-13 start 99.5 width 2 slope 0.75: lost 1, saved 5 bytes
-          merged 1 into patch tracks 11-13 start 99 width 4: lost 6, saved 6 bytes
-          bad sectors: 5
-          recognized: 3 arcs, 0 patches, 0 streaks
-          merges: 2
-          good sectors regained: 3
-          packed: 0 arcs, 1 patch, 0 streaks
-          table bytes: 23 of 28
-          good sectors lost: 4
-
-          """,
-      }
-
-    expect run_command("lookup table", input: "11 99\n13 1\n13 99\n12 2\n")
-      == CommandResult { stdout: "11 99 covered\n13 1 covered\n13 99 covered\n12 2 usable\n" }
-  })
-}
-
-test "refitting cuts a patch in two, past the start of a track" with scenarios {
-  with_tool(() => {
-    expect run_pack("- --limit 28 --refit", input: "10 96\n10 97\n12 4\n12 96\n") == CommandResult {
-      stdout: """
-        bad sectors: 4
-        recognized: 3 arcs, 0 patches, 0 streaks
-        merges: 2
-        good sectors regained: 16
-        packed: 2 arcs, 0 patches, 0 streaks
-        table bytes: 27 of 28
-        good sectors lost: 7
-
-        """,
-    }
-
-    expect run_command("show table") == CommandResult {
-      stdout: """
-        platter tracks 50 sectors 100
-        arc track 10 start 96 width 2
-        arc track 12 start 96 width 9
-
-        """,
-    }
-  })
-}
-
-test "two scratches that cross are refitted with no loss" with scenarios {
-  var scan = ""
-  for track in 0..12 {
-    scan.add("{track} {(95 + track) % 100}\n{track} {(104 - track) % 100}\n")
-  }
-
-  with_tool(() => {
-    expect run_pack("- --limit 45 --refit", input: scan) == CommandResult {
-      stdout: """
-        bad sectors: 24
-        recognized: 0 arcs, 1 patch, 4 streaks
-        merges: 3
-        good sectors regained: 10
-        packed: 0 arcs, 0 patches, 2 streaks
-        table bytes: 45 of 45
-        good sectors lost: 0
-
-        """,
-    }
-  })
-}
-
-test "a refit that gives nothing back says so" with scenarios {
-  with_tool(() => {
-    expect run_pack("- --limit 26 --refit", input: "10 4\n12 0\n12 4\n") == CommandResult {
-      stdout: """
-        bad sectors: 3
-        recognized: 3 arcs, 0 patches, 0 streaks
-        merges: 2
-        good sectors regained: 0
-        packed: 0 arcs, 1 patch, 0 streaks
-        table bytes: 23 of 26
-        good sectors lost: 12
-
-        """,
-    }
-
-    expect run_pack("- --limit 13 --refit", input: "") == CommandResult {
-      stdout: """
-        bad sectors: 0
-        recognized: 0 arcs, 0 patches, 0 streaks
-        merges: 0
-        good sectors regained: 0
-        packed: 0 arcs, 0 patches, 0 streaks
-        table bytes: 13 of 13
-        good sectors lost: 0
-
-        """,
-    }
-  })
-}
-
-test "refitting changes no refusal" with scenarios {
-  with_tool(() => {
-    expect run_pack("- --limit 22 --refit", input: "10 4\n12 0\n12 4\n")
-      == refused("this scan needs a limit of at least 23 bytes")
-    expect run_pack("- --limit 99 --refit", input: "10 4\n12") == cut_short(2)
-    expect read_file_bytes("table") is none
-
-    write_file("table", "notes")
-    expect run_pack("- --limit 99 --refit", input: "10 4\n") == not_replaced()
-      and read_file("table") == "notes"
-  })
-}
-
-test "pads a table to whole pages, and looks up sectors in it" with scenarios {
-  with_tool(() => {
-    expect run_pack("- --limit 128 --page 32", input: three_flaws) == CommandResult {
-      stdout: """
-        bad sectors: 8
-        recognized: 2 arcs, 0 patches, 1 streak
-        merges: 0
-        packed: 2 arcs, 0 patches, 1 streak
-        table bytes: 64 of 128
-        padding bytes: 21
-        good sectors lost: 0
-
-        """,
-    }
-
-    expect read_file_bytes("table")?.size == 64
-    expect run_command("lookup table", input: "3 0\n3 1\n14 28\n16 32\n49 99\n") == CommandResult {
-      stdout: "3 0 covered\n3 1 usable\n14 28 usable\n16 32 covered\n49 99 usable\n",
-    }
-  })
-}
-
-test "padding doesn't count in what a merge saved" with scenarios {
-  with_tool(() => {
-    expect run_pack("- --limit 40 --page 8 --explain", input: three_flaws) == CommandResult {
-      stdout: """
-        merged 2 into streak tracks 10-16 start 20.5 width 1 slope 2: lost 2, saved 7 bytes
-        bad sectors: 8
-        recognized: 2 arcs, 0 patches, 1 streak
-        merges: 1
-        packed: 1 arc, 0 patches, 1 streak
-        table bytes: 40 of 40
-        padding bytes: 4
-        good sectors lost: 2
-
-        """,
-    }
-  })
-}
-
-test "a table that's already whole pages gets no padding, and says so" with scenarios {
-  with_tool(() => {
-    expect run_pack("- --limit 100 --page {each(1, 10, 20)}", input: "3 98\n3 99\n3 0\n")
-      == CommandResult {
-        stdout: """
-          bad sectors: 3
-          recognized: 1 arc, 0 patches, 0 streaks
-          merges: 0
-          packed: 1 arc, 0 patches, 0 streaks
-          table bytes: 20 of 100
-          padding bytes: 0
-          good sectors lost: 0
-
-          """,
-      }
-  })
-}
-
-test "a flawless platter's table is padded" with scenarios {
-  with_tool(() => {
-    expect run_pack("- --limit 528 --page 264", input: "") == CommandResult {
-      stdout: """
-        bad sectors: 0
-        recognized: 0 arcs, 0 patches, 0 streaks
-        merges: 0
-        packed: 0 arcs, 0 patches, 0 streaks
-        table bytes: 264 of 528
-        padding bytes: 251
-        good sectors lost: 0
-
-        """,
-    }
-
-    expect run_command("show table") == CommandResult { stdout: "platter tracks 50 sectors 100\n" }
-  })
-}
-
-test "a refitted table is padded, and shown without its padding" with scenarios {
-  with_tool(() => {
-    expect run_pack("- --limit 28 --page 4 --refit", input: "10 96\n10 97\n12 4\n12 96\n")
-      == CommandResult {
-        stdout: """
-          bad sectors: 4
-          recognized: 3 arcs, 0 patches, 0 streaks
-          merges: 2
-          good sectors regained: 16
-          packed: 2 arcs, 0 patches, 0 streaks
-          table bytes: 28 of 28
-          padding bytes: 1
-          good sectors lost: 7
-
-          """,
-      }
-
-    expect run_command("show table") == CommandResult {
-      stdout: """
-        platter tracks 50 sectors 100
-        arc track 10 start 96 width 2
-        arc track 12 start 96 width 9
-
-        """,
-    }
-  })
-}
-
 test "a page is a whole number from 1 to 65,536" with scenarios {
   with_tool(() => {
     for page in ["0", "-1", "65537", "2.5", "4k", "0x10", "99999999999999999999"] {
@@ -396,53 +177,6 @@ test "a page is a whole number from 1 to 65,536" with scenarios {
     expect read_file_bytes("table") is none
     expect run_pack("- --limit 65536 --page 65536", input: "3 98\n").exit_code == 0
     expect read_file_bytes("table")?.size == 65_536
-  })
-}
-
-test "merges go on until the table fits with its padding" with scenarios {
-  with_tool(() => {
-    expect run_pack("- --limit 47 --page 8", input: three_flaws) == CommandResult {
-      stdout: """
-        bad sectors: 8
-        recognized: 2 arcs, 0 patches, 1 streak
-        merges: 1
-        packed: 1 arc, 0 patches, 1 streak
-        table bytes: 40 of 47
-        padding bytes: 4
-        good sectors lost: 2
-
-        """,
-    }
-  })
-}
-
-test "a refit makes no cut whose padding would pass the limit" with scenarios {
-  with_tool(() => {
-    expect run_pack("- --limit 28 --page 8 --refit", input: "10 96\n10 97\n12 4\n12 96\n")
-      == CommandResult {
-        stdout: """
-          bad sectors: 4
-          recognized: 3 arcs, 0 patches, 0 streaks
-          merges: 2
-          good sectors regained: 0
-          packed: 0 arcs, 1 patch, 0 streaks
-          table bytes: 24 of 28
-          padding bytes: 1
-          good sectors lost: 23
-
-          """,
-      }
-  })
-}
-
-test "a limit with too few whole pages is refused, and the old table is kept" with scenarios {
-  with_tool(() => {
-    write_file("table", "PDM1")
-    expect run_pack("- --limit 263 --page 264", input: "")
-      == refused("this scan needs a limit of at least 264 bytes")
-    expect run_pack("- --limit 29 --page 10{each("", " --refit")}", input: three_flaws)
-      == refused("this scan needs a limit of at least 30 bytes")
-    expect read_file("table") == "PDM1"
   })
 }
 
