@@ -103,6 +103,8 @@ test "a limit with too few whole pages is refused, and the old table is kept" wi
       == refused("this scan needs a limit of at least 264 bytes")
     expect run_pack("- --limit 29 --page 10{each("", " --refit")}", input: three_flaws)
       == refused("this scan needs a limit of at least 30 bytes")
+    expect run_pack("- --limit 29 --page 10", input: "3 98\n10 20\n")
+      == refused("this scan needs a limit of at least 30 bytes")
     expect read_file("table") == "PDM1"
   })
 }

@@ -11,6 +11,29 @@ import ../helpers { at }
 import ../main { cut_short, refused, run_pack, with_tool }
 import ../platter { Platter }
 
+test "a scan and a list of positions may be untidy" with scenarios {
+  with_tool(() => {
+    write_file("scan", "\u{feff}# track sector\r\n7\t50\n\n003 0 # a retest\n3 99\r\n  3 98\n3 0\n")
+    expect run_pack("scan --limit 27") == CommandResult {
+      stdout: """
+        bad sectors: 4
+        recognized: 2 arcs, 0 patches, 0 streaks
+        merges: 0
+        packed: 2 arcs, 0 patches, 0 streaks
+        table bytes: 27 of 27
+        good sectors lost: 0
+
+        """,
+    }
+
+    write_file("positions", "# probes\n03 099\n3 1\n7 50\n50 0\n3 0\n")
+    expect run_command("lookup table positions") == CommandResult {
+      ..refused("line 5: the platter has no such track"),
+      stdout: "3 99 covered\n3 1 usable\n7 50 covered\n",
+    }
+  })
+}
+
 // The proofs stop at each end of the fold in `read_scan`, so this follows a scan all the way
 // through.
 test "every line of a scan in many pieces is in the table" (seed: u32) with scenarios {
