@@ -1,5 +1,5 @@
 import random
-import ./helpers { cells, random_platter, random_shape }
+import ./helpers { covered_by, random_platter, random_shape }
 
 test "after any changes, it counts what shapes would add as sets of sectors do" (seed: u32) {
   var rng = random.new(seed), counter = Counter()
@@ -16,8 +16,8 @@ test "after any changes, it counts what shapes would add as sets of sectors do" 
     }
 
     new = List.filled_by(rng.below(3), _ => random_shape(edit rng, platter))
-    kept = Set.of(shapes.flat_map(shape => cells(shape, platter)))
-    added = Set.of(new.flat_map(shape => cells(shape, platter))).difference(kept)
+    kept = covered_by(shapes, platter)
+    added = covered_by(new, platter).difference(kept)
     expect draft.added_by(new, taken_out, edit counter) == added.size
 
     expect draft.replace(taken_out, new).map(id => draft.shape(id)) == new

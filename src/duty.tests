@@ -1,5 +1,5 @@
 import random
-import ./helpers { arc, at, cells, random_platter, random_scan, random_shape, runs_of }
+import ./helpers { arc, at, cells, covered_by, random_platter, random_scan, random_shape, runs_of }
 
 test "a duty goes on past the start of a track, and around another record" {
   bad = runs_of([at(3, 0), at(3, 1), at(3, 2), at(3, 50), at(3, 98), at(4, 0)])
@@ -18,7 +18,7 @@ test "a duty is a shape's bad sectors that no other covers, in order" (seed: u32
   others = List.filled_by(rng.below(5), _ => random_shape(edit rng, platter))
 
   all = cells(shape, platter)
-  shared = Set.of(others.flat_map(other => cells(other, platter)))
+  shared = covered_by(others, platter)
   runs = runs_of(bad)
   found = Flaws(runs, platter).duty(shape, others).flat_map(piece => {
     copy all[(piece.track - shape.track) * shape.width..][piece.from..piece.to]

@@ -1,7 +1,6 @@
 import random
-import ./helpers { arc, cells, patch, random_platter, random_shape }
+import ./helpers { arc, cells, covered_by, patch, random_platter, random_shape, wide }
 
-const wide = Platter { tracks: 100, sectors: 100 }
 const gentle = Shape { track: 10, height: 20, origin: 98 * unit, slope: unit / 4, width: 5 }
 
 expect Block { top: 19, end: 20, from: 1, to: 3 }.strip(gentle).shape(wide) == arc(19, 1, 2)
@@ -18,6 +17,6 @@ test "a block covers just its own part of a shape, in no more bytes" (seed: u32)
 
   all = cells(shape, platter)
   expected = all.chunks(shape.width).list()[row..end].flat_map(track => copy track[from..to])
-  expect Set.of(cells(part, platter)) == Set.of(expected)
+  expect covered_by([part], platter) == Set.of(expected)
   expect part.is_on(platter) and part.bytes() <= shape.bytes()
 }

@@ -4,6 +4,9 @@ import ./platter { Platter, Position, Span }
 import ./runs { Run }
 import ./shape { Shape, upright }
 
+// Room enough for the examples that are written out by hand.
+pub const wide = Platter { tracks: 1000, sectors: 100 }
+
 pub fn at(track: Int, sector: Int) -> Position { Position { track, sector } }
 
 pub fn arc(track: Int, start: Int, width: Int) -> Shape { patch(track, 1, start, width) }
@@ -23,6 +26,10 @@ pub fn cells(shape: Shape, platter: Platter) -> List<Position> {
   }
 
   found
+}
+
+pub fn covered_by(shapes: [Shape], platter: Platter) -> Set<Position> {
+  Set.of(shapes.flat_map(shape => cells(shape, platter)))
 }
 
 pub fn random_platter(edit rng: random.Rng) -> Platter {

@@ -1,5 +1,5 @@
 import random
-import ./helpers { any_platter, arc, cells, patch, random_platter, random_shape }
+import ./helpers { any_platter, arc, cells, covered_by, patch, random_platter, random_shape, wide }
 import ./plain/hull as plain
 import ./platter { max_sectors, max_tracks }
 
@@ -7,8 +7,6 @@ fn streak_around(a: Shape, b: Shape, platter: Platter) -> Shape? {
   var outlines = Outlines()
   outlines.streak_around(a, b, platter)
 }
-
-const wide = Platter { tracks: 1000, sectors: 100 }
 
 expect upright_around(arc(5, 97, 2), arc(5, 3, 1), wide) == arc(5, 97, 7)
 expect upright_around(arc(9, 3, 1), patch(5, 2, 97, 2), wide) == patch(5, 5, 97, 7)
@@ -26,15 +24,15 @@ test "a hull covers both shapes, in either order" (seed: u32) {
   platter = random_platter(edit rng)
   a = random_shape(edit rng, platter)
   b = random_shape(edit rng, platter)
-  both = Set.of(cells(a, platter) + cells(b, platter))
+  both = covered_by([a, b], platter)
 
   around = upright_around(a, b, platter)
-  expect around.is_on(platter) and Set.of(cells(around, platter)).has_all(both)
+  expect around.is_on(platter) and covered_by([around], platter).has_all(both)
   expect around == upright_around(b, a, platter)
 
   expect streak_around(a, b, platter) == streak_around(b, a, platter)
   if streak_around(a, b, platter) is some(streak) {
-    expect streak.is_on(platter) and Set.of(cells(streak, platter)).has_all(both)
+    expect streak.is_on(platter) and covered_by([streak], platter).has_all(both)
   }
 }
 

@@ -1,7 +1,5 @@
-import ./helpers { arc, patch }
+import ./helpers { arc, patch, wide }
 import ./shape { unit }
-
-const wide = Platter { tracks: 1000, sectors: 100 }
 
 fn layout_of(shapes: [Shape], platter: Platter) -> Layout {
   Layout(shapes.map(shape => shape.compact()), platter)

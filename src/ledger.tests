@@ -1,5 +1,5 @@
 import random
-import ./helpers { arc, patch, random_shape }
+import ./helpers { arc, patch, random_shape, wide }
 import ./hull { Outlines }
 import ./layout { Pricer }
 
@@ -10,8 +10,6 @@ fn Ledger.merge(edit self, hull: Shape, edit layout: Layout) {
   layout.apply(hull, pricer.replaced[0], pricer.replaced)
   @note_merge(hull, pricer.near, layout)
 }
-
-const wide = Platter { tracks: 1000, sectors: 100 }
 
 test "a price follows the merges inside its hull, across its edge and elsewhere" {
   spots = List.filled_by(200, index => arc(5 * index, index % 2 * 50, 1).compact())

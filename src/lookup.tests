@@ -1,11 +1,11 @@
 import random
-import ./helpers { any_platter, at, cells, random_platter, random_shape }
+import ./helpers { any_platter, at, covered_by, random_platter, random_shape }
 
 test "a lookup agrees with a list of the covered sectors" (seed: u32, count: u8) {
   var rng = random.new(seed)
   platter = random_platter(edit rng)
   shapes = List.filled_by(count % 20, _ => random_shape(edit rng, platter))
-  covered = Set.of(shapes.flat_map(shape => cells(shape, platter)))
+  covered = covered_by(shapes, platter)
   lookup = Lookup(Table { platter, shapes })
   for track in 0..platter.tracks {
     for sector in 0..platter.sectors {

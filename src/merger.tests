@@ -1,5 +1,5 @@
 import random
-import ./helpers { any_platter, arc, cells, patch, random_platter, random_scan, random_shape }
+import ./helpers { any_platter, arc, cells, covered_by, patch, random_scan, random_shape, wide }
 import ./hull
 import ./plain/hull as plain_hull
 import ./platter { Platter, Position }
@@ -9,16 +9,14 @@ import ./recount
 // A table as sets of sectors, which prices a merge by the spec's words.
 type Model { platter: Platter, shapes: List<Shape> }
 
-fn Model.covered(self) -> Set<Position> {
-  Set.of(@shapes.flat_map(shape => cells(shape, @platter)))
-}
+fn Model.covered(self) -> Set<Position> { covered_by(@shapes, @platter) }
 
 fn Model.bytes(self) -> Int {
   @shapes.sum(shape => if shape.slope != 0 { 16 } else if shape.height > 1 { 10 } else { 7 })
 }
 
 fn Model.with_hull(self, hull: Shape) -> Model {
-  inside = Set.of(cells(hull, @platter))
+  inside = covered_by([hull], @platter)
   kept = @shapes.filter(shape => not cells(shape, @platter).all(cell => inside.has(cell)))
   Model { platter: @platter, shapes: kept + [hull] }
 }
@@ -115,7 +113,7 @@ test "merging a scan never leaves one shape inside another" (seed: u32) {
   flaws = recognize.shapes(random_scan(edit rng, platter), platter)
   var merger = merger_of(flaws, platter, rng.between(1, 9))
   while merger.next_merge() is not none {
-    sets = merger.shapes().map(shape => Set.of(cells(shape, platter)))
+    sets = merger.shapes().map(shape => covered_by([shape], platter))
     for outer in sets { expect sets.count(inner => outer.has_all(inner)) == 1 }
   }
 }
@@ -132,8 +130,6 @@ test "with few partners, no candidate is cheaper, whatever its bid was" (seed: u
     hulls
   })
 }
-
-const wide = Platter { tracks: 1000, sectors: 100 }
 
 test "a greater loss is taken first if it saves enough more" {
   // The patch would lose 6 sectors and save 4 bytes, and the arc 9 for 7.

@@ -1,5 +1,5 @@
 import random
-import ./helpers { any_platter, arc, cells, patch, random_platter, random_shape }
+import ./helpers { any_platter, arc, cells, covered_by, patch, random_platter, random_shape }
 import ./plain/hull as plain_hull
 import ./plain/overlap as plain
 import ./platter { Position }
@@ -31,7 +31,7 @@ test "the count, and which shapes are inside, agree with sets of sectors" (seed:
   }
 
   hull = random_shape(edit rng, platter)
-  in_hull = Set.of(cells(hull, platter))
+  in_hull = covered_by([hull], platter)
 
   var shapes = List<Shape>(), covered = Set<Position>()
   for _ in 0..size % 10 {
@@ -58,7 +58,7 @@ test "the quick tests never rule out too much" (seed: u32) {
   var rng = random.new(seed)
   platter = Platter { tracks: rng.between(1, 80), sectors: rng.between(1, 40) }
   hull = random_shape(edit rng, platter)
-  in_hull = Set.of(cells(hull, platter))
+  in_hull = covered_by([hull], platter)
   for _ in 0..20 {
     shape = random_shape(edit rng, platter)
     shared = cells(shape, platter).count(cell => in_hull.has(cell))

@@ -1,12 +1,10 @@
 import crc
 import random
 import ./helpers {
-  any_platter, arc, at, cells, patch, random_platter, random_scan, random_slope, runs_of,
-  scratched_scan, sorted,
+  any_platter, arc, at, cells, covered_by, patch, random_platter, random_scan, random_slope,
+  runs_of, scratched_scan, sorted, wide,
 }
 import ./plain/packer as plain
-
-const wide = Platter { tracks: 1000, sectors: 100 }
 
 fn request_for(
   bad: [Position],
@@ -27,7 +25,7 @@ test "the table fits, covers every bad sector, and loses what it says" (seed: u3
   expect packing.bytes.size <= limit
 
   table = packed.decode(packing.bytes)
-  covered = Set.of(table.shapes.flat_map(shape => cells(shape, platter)))
+  covered = covered_by(table.shapes, platter)
   expect covered.has_all(Set.of(bad))
   expect packing.lost == covered.size - bad.size
 
@@ -135,7 +133,7 @@ test "a refit keeps the merges, and its table and counts are true" (seed: u32) {
 
   shapes = packed.decode(better.bytes).shapes
   expect shapes == better.shapes and shapes.is_sorted_by(shape => shape.track)
-  covered = Set.of(shapes.flat_map(shape => cells(shape, platter)))
+  covered = covered_by(shapes, platter)
   expect covered.has_all(Set.of(bad)) and better.lost == covered.size - bad.size
   expect better.regained == merged.lost - better.lost
 }

@@ -1,12 +1,12 @@
 import random
-import ./helpers { arc, cells, patch, random_shape }
+import ./helpers { arc, covered_by, patch, random_shape }
 import ./platter { max_sectors, max_tracks }
 
 test "it agrees with a set of sectors" (seed: u32, count: u8) {
   var rng = random.new(seed)
   platter = Platter { tracks: rng.between(1, 1 << rng.below(13)), sectors: rng.between(1, 12) }
   shapes = List.filled_by(count % 8, _ => random_shape(edit rng, platter))
-  expect covered(shapes, platter) == Set.of(shapes.flat_map(shape => cells(shape, platter))).size
+  expect covered(shapes, platter) == covered_by(shapes, platter).size
 }
 
 test "the largest platter can be covered twice over" {

@@ -1,14 +1,10 @@
 // The ticket's rules are checked on sets of sectors, with none of the refitter's code.
 import random
-import ./helpers { arc, at, cells, patch, random_platter, random_scan, random_shape, runs_of }
+import ./helpers {
+  arc, at, cells, covered_by, patch, random_platter, random_scan, random_shape, runs_of, wide,
+}
 import ./packer
 import ./platter { Position }
-
-const wide = Platter { tracks: 1000, sectors: 100 }
-
-fn covered_by(shapes: [Shape], platter: Platter) -> Set<Position> {
-  Set.of(shapes.flat_map(shape => cells(shape, platter)))
-}
 
 fn bytes_of(shapes: [Shape]) -> Int { shapes.sum(shape => shape.kind().bytes) }
 

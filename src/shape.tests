@@ -1,5 +1,5 @@
 import random
-import ./helpers { arc, at, cells, patch, random_platter, random_shape }
+import ./helpers { arc, at, covered_by, patch, random_platter, random_shape }
 
 const small = Platter { tracks: 8, sectors: 10 }
 
@@ -21,7 +21,7 @@ test "a shape covers its own sectors and no others" (seed: u32) {
   var rng = random.new(seed)
   platter = random_platter(edit rng)
   shape = random_shape(edit rng, platter)
-  own = Set.of(cells(shape, platter))
+  own = covered_by([shape], platter)
   expect shape.is_on(platter) and shape.area() == own.size
   for track in 0..platter.tracks {
     for sector in 0..platter.sectors {

@@ -1,8 +1,6 @@
 import random
 import ./duty { Flaws }
-import ./helpers { arc, cells, patch, random_platter, random_shape, runs_of }
-
-const wide = Platter { tracks: 100, sectors: 100 }
+import ./helpers { arc, cells, covered_by, patch, random_platter, random_shape, runs_of, wide }
 
 fn duty_of(shape: Shape, flaws: [Shape]) -> List<Piece> {
   bad = runs_of(flaws.flat_map(flaw => cells(flaw, wide)))
@@ -42,7 +40,5 @@ test "splits cover the duty, and the best by tracks is as small as any" (seed: u
   expect splits.best().map(parts => parts.sum(part => part.area())).min() == areas.min()
 
   splits.try_columns(duty.sorted_by(piece => piece.from), shape)
-  for parts in splits.best() {
-    expect Set.of(parts.flat_map(part => cells(part, platter))).has_all(Set.of(bad))
-  }
+  for parts in splits.best() { expect covered_by(parts, platter).has_all(Set.of(bad)) }
 }

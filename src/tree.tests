@@ -1,6 +1,6 @@
 import random
 import ./bounds { around }
-import ./helpers { any_platter, cells, random_platter, random_shape }
+import ./helpers { any_platter, cells, covered_by, random_platter, random_shape }
 import ./plain/bounds as plain
 
 test "a search finds every shape that overlaps, once" (seed: u32, count: u8) {
@@ -8,7 +8,7 @@ test "a search finds every shape that overlaps, once" (seed: u32, count: u8) {
   platter = random_platter(edit rng)
   shapes = List.filled_by(count % 40, _ => random_shape(edit rng, platter))
   probe = random_shape(edit rng, platter)
-  probed = Set.of(cells(probe, platter))
+  probed = covered_by([probe], platter)
 
   var found = List<u32>()
   Tree.of(shapes.size, slot => around(shapes[slot], platter)).find_near(probe, platter, edit found)

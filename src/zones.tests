@@ -1,9 +1,6 @@
 import random
-import ./helpers { arc }
-import ./platter { Platter }
+import ./helpers { arc, wide }
 import ./tree { Search }
-
-const wide = Platter { tracks: 1000, sectors: 100 }
 
 const goal = Goal { room: 0, count: 16 }
 
