@@ -255,6 +255,6 @@ The program stops without saving if any of these is false. That they never are i
   exactly. A long one may take several, since slopes are rounded: one of 0.3337 takes 55 over 100,000 tracks.
 - The summary is never printed into the table.
 - A table with a flipped bit or a missing end is refused, and a table is saved whole or not at all.
-- test/scratches.py checks the time that a few long scratches take, and how it grows with their length.
-  test/refit_scratches.py checks the time that `--refit` adds.
+- test/time_packing.py checks the time that a few long scratches take, and how it grows with their length.
+  test/time_refitting.py checks the time that `--refit` adds.
 - test/large.py checks large scans' tables, losses and lookups with a decoder of its own.

@@ -8,7 +8,7 @@ import os
 import random
 import subprocess
 
-from tables import pack, run, write_positions
+from tables import pack, pack_arguments, run, write_positions
 
 
 def scratched_platter(rng, tracks, sectors):
@@ -59,18 +59,19 @@ def check_cores_and_order(*refit):
     rng, tracks, sectors = random.Random(2), 400_000, 2000
     bad = [(track, sector % sectors) for track, sector in scratched_platter(rng, tracks, sectors)]
     write_positions("scan", sorted(set(bad)))
-    options = ["--tracks", tracks, "--sectors", sectors, "--limit", 8192, *refit, "--explain", "-o"]
-    expected = run("pack", "scan", *options, "table")
+    request = tracks, sectors, 8192, *refit, "--explain"
+    expected = run(*pack_arguments(*request))
     assert f"bad sectors: {len(set(bad))}\n" in expected
 
     rng.shuffle(bad)
     piped = "".join(f"{track} {sector}\r\n" for track, sector in bad)
-    assert run("pack", "-", *options, "other", input=piped) == expected
+    assert run(*pack_arguments(*request, scan="-", out="other"), input=piped) == expected
     assert filecmp.cmp("table", "other", shallow=False)
 
     if hasattr(os, "sched_setaffinity"):
         one_core = {min(os.sched_getaffinity(0))}
-        assert run("pack", "scan", *options, "other", preexec_fn=lambda: os.sched_setaffinity(0, one_core)) == expected
+        printed = run(*pack_arguments(*request, out="other"), preexec_fn=lambda: os.sched_setaffinity(0, one_core))
+        assert printed == expected
         assert filecmp.cmp("table", "other", shallow=False)
 
 
@@ -133,7 +134,6 @@ def check_cut_scan():
     """A long scan that stops inside a line is refused from a file or a pipe, even if it stops at
     the end of one of the reader's chunks."""
     scan = "".join(f"{track:07} {track % 1000:03}\r\n" for track in range(1 << 22)).encode()
-    options = ["--tracks", str(1 << 22), "--sectors", "1000", "--limit", "99", "-o", "unsaved"]
     for size in [1 << 12, 1 << 16, 1 << 25, len(scan) - 3, len(scan) - 1]:
         cut = scan[:size]
         with open("scan", "wb") as file:
@@ -142,7 +142,8 @@ def check_cut_scan():
         line = cut.count(b"\n") + 1
         message = f"platter: line {line}: the scan was cut short, since its last line has no ending\n"
         for name, piped in ("scan", b""), ("-", cut):
-            done = subprocess.run([os.environ["PROGRAM"], "pack", name, *options], input=piped, capture_output=True)
+            arguments = pack_arguments(1 << 22, 1000, 99, scan=name, out="unsaved")
+            done = subprocess.run([os.environ["PROGRAM"], *arguments], input=piped, capture_output=True)
             assert (done.returncode, done.stdout, done.stderr.decode()) == (1, b"", message), (size, name)
             assert not os.path.exists("unsaved")
 

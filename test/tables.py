@@ -6,7 +6,7 @@ import zlib
 
 
 def run(*arguments, **options):
-    command = [os.environ["PROGRAM"], *map(str, arguments)]
+    command = [os.environ["PROGRAM"], *arguments]
     return subprocess.run(command, check=True, capture_output=True, text=True, **options).stdout
 
 
@@ -15,9 +15,18 @@ def write_positions(name, positions):
         file.writelines(f"{track} {sector}\n" for track, sector in positions)
 
 
+def pack_arguments(tracks, sectors, limit, *options, scan="scan", out="table"):
+    arguments = ["pack", scan, "--tracks", tracks, "--sectors", sectors, "--limit", limit, "-o", out, *options]
+    return [str(argument) for argument in arguments]
+
+
+def loss_in(summary):
+    return int(summary.split("good sectors lost: ")[1])
+
+
 def pack(tracks, sectors, limit, *options):
     """Returns the reported loss, and each shape as (track, height, origin, slope, width)."""
-    summary = run("pack", "scan", "--tracks", tracks, "--sectors", sectors, "--limit", limit, "-o", "table", *options)
+    summary = run(*pack_arguments(tracks, sectors, limit, *options))
     with open("table", "rb") as file:
         table = file.read()
 
@@ -40,4 +49,4 @@ def pack(tracks, sectors, limit, *options):
     padding_line = f"padding bytes: {padding}\n" if "--page" in options else ""
     assert f"table bytes: {len(table)} of {limit}\n{padding_line}good sectors lost: " in summary
 
-    return int(summary.split("good sectors lost: ")[1]), shapes
+    return loss_in(summary), shapes

@@ -3,7 +3,7 @@ import math
 import os
 import resource
 
-from tables import run, write_positions
+from tables import pack_arguments, run, write_positions
 
 CORES = 4  # The owner's times are for this many.
 
@@ -23,8 +23,7 @@ def pack_within(seconds, tracks, sectors, limit, *options, on_one_core=False):
             os.sched_setaffinity(0, {max(os.sched_getaffinity(0))})
 
     before = used()
-    arguments = ["--tracks", tracks, "--sectors", sectors, "--limit", limit, "--out", "table", *options]
-    printed = run("pack", "scan", *arguments, preexec_fn=confine)
+    printed = run(*pack_arguments(tracks, sectors, limit, *options), preexec_fn=confine)
     return used() - before, printed
 
 

@@ -2,7 +2,7 @@
 """Times the refitting of a few long scratches. It starts in an empty folder."""
 import random
 
-from tables import write_positions
+from tables import loss_in, write_positions
 from timing import CORES, pack_within, write_scratches
 
 
@@ -10,16 +10,12 @@ def write_ragged(rng, tracks, places):
     write_positions("scan", ((t, sector) for t in range(tracks) for sector in places if rng.random() < 0.9))
 
 
-def lost(printed):
-    return int(printed.split("good sectors lost: ")[1])
-
-
 def check_refitted_scratches():
     write_scratches(800_000, 2000, [0, 250])
-    assert lost(pack_within(10 * CORES, 800_000, 2000, 4096, "--refit")[1]) == 0
+    assert loss_in(pack_within(10 * CORES, 800_000, 2000, 4096, "--refit")[1]) == 0
 
     write_ragged(random.Random(1), 160_000, [0, 500, 1000, 1500])
-    assert lost(pack_within(35 * CORES, 160_000, 2000, 512, "--refit")[1]) <= 64_075
+    assert loss_in(pack_within(35 * CORES, 160_000, 2000, 512, "--refit")[1]) <= 64_075
 
 
 def check_refit_keeps_up():
