@@ -12,6 +12,9 @@ pub data Candidate { hull: Compact, lost: Loss, saved: u32 where it > 0, partner
 
 pub inline fn Candidate.bid(self) -> Bid { Bid { lost: @lost, saved: @saved, area: @hull.area() } }
 
+// The price that it bids, which may be better than its true one.
+pub inline fn Candidate.price(self) -> Price { Price { lost: @lost, saved: @saved } }
+
 // Whether its bid is no worse than its true price.
 pub spec fn Candidate.is_hopeful(self, layout: Layout) -> Bool {
   @lost <= layout.lost_by(@hull.shape()) and @saved >= layout.saved_by(@hull.shape())

@@ -137,17 +137,20 @@ inline fn waste(a: Shape, b: Shape, platter: Platter) -> Int {
   height * min(width, platter.sectors) - a.area() - b.area()
 }
 
-// Works out exact prices. `replaced` has the slots of all that were wholly inside the last hull,
-// and `near` has every shape that overlapped it, and maybe some others.
+// Works out exact prices, and keeps what it found for the last hull.
 pub type Pricer {
-  pub readonly replaced: List<u32> = [],
-  pub readonly near: List<Shape> = [],
+  pub readonly hull: Shape? = none,
+  pub readonly replaced: List<u32> = [],  // the slots of the shapes that are wholly inside it
+  pub readonly near: List<Shape> = [],    // every shape that overlaps it, and maybe some others
   counter: Counter = Counter(),
 }
 
 pub fn Pricer.new() -> Pricer { Pricer {} }
 
 pub fn Pricer.price(edit self, hull: Shape, layout: Layout) -> Price {
+  claim @hull == hull
+
+  @hull = hull
   layout.tree.find_near(hull, layout.platter, edit @replaced)
   @near.clear()
   var count = 0, bytes = 0

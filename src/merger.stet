@@ -108,10 +108,12 @@ pub fn Merger.merge_cheapest(edit self) -> Move? {
   move
 }
 
-// Makes the best bid exact, or drops it if it's no longer a candidate's, until it stays the best.
+// Prices the best bid afresh, until one is still the best at its true price. The pricer is left
+// with that one's shapes.
 fn Merger.cheapest(edit self) -> (Size, Merge)? {
   claim if result is some((slot, merge)) {
     @is_cheapest(merge.bid())
+      and @pricer.hull == merge.hull.shape()
       and @owners[slot].candidates.any(
         each => each.hull == merge.hull and each.bid() == merge.bid()
       )
@@ -128,27 +130,19 @@ fn Merger.cheapest(edit self) -> (Size, Merge)? {
     @owners[slot].prefetch()
     index = @owners[slot].best
     candidate = @owners[slot].candidates[index]
-    hull = candidate.hull.shape()
-    offered = Price { lost: candidate.lost, saved: candidate.saved }
-    known: Price? = if @has_partner(slot, candidate) {
-      @ledger.price(candidate.hull, @layout.platter)
-    } else {
-      Price { lost: 0, saved: 0 }
+    if not @has_partner(slot, candidate) {
+      @drop_best(slot)
+      continue
     }
 
-    // A known price can correct a bid, but only a fresh one finds the shapes that a merge replaces.
-    correction = if known == offered { none } else { known }
-    price = correction else @pricer.price(hull, @layout)
-    if price.saved > 0 and (price.lost < candidate.lost or price.saved > candidate.saved) {
-      panic("a bid was worse than its true price")
+    // A kept price can correct a bid, but only a fresh one finds the shapes that a merge replaces.
+    if @ledger.price(candidate.hull, @layout.platter) is some(kept) and kept != candidate.price() {
+      @correct_best(slot, kept)
+      continue
     }
 
-    if price != offered {
-      if price.saved > 0 { @owners[slot].reprice_best(price) } else { @owners[slot].drop_best() }
-      @queue.set(slot, @owners[slot].best_bid())
-    }
-
-    if correction is not none { continue }
+    price = @pricer.price(candidate.hull.shape(), @layout)
+    if price != candidate.price() { @correct_best(slot, price) }
     if price.saved > 0 and @queue.first() == slot and @owners[slot].best == index {
       replaced = u32(@pricer.replaced.size)
       spec bid = Bid { lost: price.lost, saved: price.saved, area: candidate.hull.area() }
@@ -168,12 +162,31 @@ fn Merger.cheapest(edit self) -> (Size, Merge)? {
   }
 }
 
+// Gives a slot's best candidate its true price, or drops it if it would no longer save a byte.
+inline fn Merger.correct_best(edit self, slot: Size, price: Price) {
+  if price.saved <= 0 { return @drop_best(slot) }
+  bid = @owners[slot].candidates[@owners[slot].best].price()
+  if price.lost < bid.lost or price.saved > bid.saved {
+    panic("a bid was worse than its true price")
+  }
+
+  @owners[slot].reprice_best(price)
+  @queue.set(slot, @owners[slot].best_bid())
+}
+
+inline fn Merger.drop_best(edit self, slot: Size) {
+  @owners[slot].drop_best()
+  @queue.set(slot, @owners[slot].best_bid())
+}
+
 // A shape chooses its partners when it's made, so a newer one in a partner's slot has replaced it.
 inline fn Merger.has_partner(self, slot: Size, candidate: Candidate) -> Bool {
   @owners[candidate.partner].made_by <= @owners[slot].made_by
 }
 
 fn Merger.apply(edit self, hull: Shape, lost: Int, slot: Size) {
+  proved require @pricer.hull == hull
+
   @merge_count += 1
   @reach.prefetch(slot)
 
