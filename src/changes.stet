@@ -2,7 +2,7 @@
 import ./draft { Draft, Id }
 import ./duty { Flaws, Piece }
 import ./edges { Edges }
-import ./fit { Block }
+import ./fit { Region }
 import ./overlap { Counter }
 import ./shape { Shape }
 import ./splits { Splits }
@@ -41,7 +41,7 @@ pub fn for_record(id: Id, draft: Draft, flaws: Flaws) -> List<Change> {
     return planner.changes
   }
 
-  whole = Block.around(duty)
+  whole = Region.around(duty)
   trimmed = planner.shapes_of([whole])
   planner.consider(trimmed)
   rows = edges.rows_of(duty, planner.shape)
@@ -55,16 +55,16 @@ pub fn for_record(id: Id, draft: Draft, flaws: Flaws) -> List<Change> {
 
   by_trimming = worth_of([id], trimmed, draft, edit planner.counter).regained
   for (end, top) in gaps(duty, piece => (piece.track, piece.track + 1)) {
-    gap = Block { ..whole, top: end, end: top }
-    planner.consider_cut([Block { ..whole, end }, Block { ..whole, top }], gap, by_trimming)
+    gap = Region { ..whole, top: end, end: top }
+    planner.consider_cut([Region { ..whole, end }, Region { ..whole, top }], gap, by_trimming)
   }
 
   for (to, from) in gaps(by_column, piece => (piece.from, piece.to)) {
-    gap = Block { ..whole, from: to, to: from }
-    planner.consider_cut([Block { ..whole, to }, Block { ..whole, from }], gap, by_trimming)
+    gap = Region { ..whole, from: to, to: from }
+    planner.consider_cut([Region { ..whole, to }, Region { ..whole, from }], gap, by_trimming)
 
     // It may be narrower the other way around the track.
-    planner.consider(planner.shapes_of([Block { ..whole, from, to: to + draft.platter.sectors }]))
+    planner.consider(planner.shapes_of([Region { ..whole, from, to: to + draft.platter.sectors }]))
   }
 
   planner.changes.sort_with((a, b) => a.worth.beats(b.worth))
@@ -92,8 +92,8 @@ type Planner {
   counter: Counter = Counter(),
 }
 
-fn Planner.shapes_of(self, blocks: [Block]) -> List<Shape> {
-  blocks.map(block => block.strip(@shape).shape(@draft.platter))
+fn Planner.shapes_of(self, regions: [Region]) -> List<Shape> {
+  regions.map(region => region.strip(@shape).shape(@draft.platter))
 }
 
 fn Planner.consider(edit self, parts: [Shape]) {
@@ -102,8 +102,8 @@ fn Planner.consider(edit self, parts: [Shape]) {
 
 // A cut gives back what trimming the record would, and what no other record covers of the gap. A
 // long record may have a gap every few tracks, so it would be too slow to count the parts for each.
-fn Planner.consider_cut(edit self, blocks: [Block], gap: Block, by_trimming: Int) {
-  parts = @shapes_of(blocks)
+fn Planner.consider_cut(edit self, regions: [Region], gap: Region, by_trimming: Int) {
+  parts = @shapes_of(regions)
   if not @is_promising(parts) { return }
   regained = by_trimming + @draft.added_by(@shapes_of([gap]), [@id], edit @counter)
   @keep(parts, Worth { regained, spent: @spent_on(parts) })

@@ -4,20 +4,20 @@ import ./platter { Platter, Span }
 import ./shape { Kind, Shape, unit, upright }
 
 // The tracks `top..end` and the columns `from..to` of a record.
-pub data Block { top: Int, end: Int, from: Int, to: Int }
+pub data Region { top: Int, end: Int, from: Int, to: Int }
 
-pub fn Block.of(piece: Piece) -> Block {
-  Block { top: piece.track, end: piece.track + 1, from: piece.from, to: piece.to }
+pub fn Region.of(piece: Piece) -> Region {
+  Region { top: piece.track, end: piece.track + 1, from: piece.from, to: piece.to }
 }
 
-pub fn Block.around(pieces: [Piece]) -> Block {
-  var block = Block.of(pieces[0])
-  for piece in pieces { block = block.union(Block.of(piece)) }
-  block
+pub fn Region.around(pieces: [Piece]) -> Region {
+  var region = Region.of(pieces[0])
+  for piece in pieces { region = region.union(Region.of(piece)) }
+  region
 }
 
-pub fn Block.union(self, other: Block) -> Block {
-  Block {
+pub fn Region.union(self, other: Region) -> Region {
+  Region {
     top: min(@top, other.top),
     end: max(@end, other.end),
     from: min(@from, other.from),
@@ -25,7 +25,7 @@ pub fn Block.union(self, other: Block) -> Block {
   }
 }
 
-pub fn Block.strip(self, shape: Shape) -> Strip {
+pub fn Region.strip(self, shape: Shape) -> Strip {
   origin = shape.line_at(@top) + @from * unit
   Strip { top: @top, end: @end, origin, slope: shape.slope, width: @to - @from }
 }

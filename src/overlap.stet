@@ -12,9 +12,10 @@ pub type Counter { passes: List<Pass> = [], tally: Tally = Tally() }
 
 pub fn Counter.new() -> Counter { Counter {} }
 
-// A tall hull is counted in bands, on all cores. Each has about this many passes, or steep tracks.
-const turns_per_band = 48
-const steep_tracks_per_band = 768
+// A tall hull is counted in sections, on all cores. Each has about this many passes, or steep
+// tracks.
+const turns_per_section = 48
+const steep_tracks_per_section = 768
 
 // A shape is steep if it comes around to the hull in fewer tracks than this, and more than once.
 const steep_tracks = 128
@@ -42,48 +43,49 @@ pub fn Counter.count(edit self, hull: Shape, shapes: [Shape], platter: Platter) 
 
   steep_spans.sort()
   gentle_tracks =
-    hull.height.ceil_div(drift / (max(turns_per_band, shapes.size / 4) * platter.sectors) + 1)
-  var bands = List<Band>(), done = hull.track
+    hull.height.ceil_div(drift / (max(turns_per_section, shapes.size / 4) * platter.sectors) + 1)
+  var sections = List<Section>(), done = hull.track
   for (top, end) in steep_spans {
     if end <= max(top, done) { continue }
-    Band { top: done, end: top }.cut(gentle_tracks, edit bands)
-    Band { top: max(top, done), end, is_steep: true }.cut(steep_tracks_per_band, edit bands)
+    Section { top: done, end: top }.cut(gentle_tracks, edit sections)
+    steep_part = Section { top: max(top, done), end, is_steep: true }
+    steep_part.cut(steep_tracks_per_section, edit sections)
     done = end
   }
 
-  Band { top: done, end: hull.end() }.cut(gentle_tracks, edit bands)
-  if bands.size == 1 { return @count_band(hull, bands[0], shapes, platter) }
-  counts = parallel.map(bands, band => {
+  Section { top: done, end: hull.end() }.cut(gentle_tracks, edit sections)
+  if sections.size == 1 { return @count_section(hull, sections[0], shapes, platter) }
+  counts = parallel.map(sections, section => {
     var counter = Counter()
-    counter.count_band(hull, band, shapes, platter)
+    counter.count_section(hull, section, shapes, platter)
   })
 
   counts.sum()
 }
 
 // The tracks `top..end`, and whether a steep shape is on them.
-data Band { top: Int, end: Int, is_steep: Bool = false }
+data Section { top: Int, end: Int, is_steep: Bool = false }
 
-fn Band.cut(self, tracks: Int, edit bands: List<Band>) {
+fn Section.cut(self, tracks: Int, edit sections: List<Section>) {
   var top = @top
   while top < @end {
-    bands.push(Band { ..self, top, end: min(top + tracks, @end) })
+    sections.push(Section { ..self, top, end: min(top + tracks, @end) })
     top += tracks
   }
 }
 
-fn Counter.count_band(
+fn Counter.count_section(
   edit self,
   hull: Shape,
-  band: Band,
+  section: Section,
   shapes: [Shape],
   platter: Platter,
 ) -> Int {
-  if band.is_steep {
-    return steep.count(hull, band.top, band.end, shapes, platter)
+  if section.is_steep {
+    return steep.count(hull, section.top, section.end, shapes, platter)
   }
 
-  @count_passes(hull, band.top, band.end, shapes, platter)
+  @count_passes(hull, section.top, section.end, shapes, platter)
 }
 
 fn Counter.count_passes(

@@ -7,7 +7,7 @@ import masks
 import ./platter { SectorCount, TrackCount, max_tracks }
 import ./shape { fraction_bits, unit }
 
-type Row = Int where 0 <= it <= max_tracks
+type RowNumber = Int where 0 <= it <= max_tracks
 type Fraction = Int where 0 <= it < unit
 
 // Some rows of a hull. Its line starts `fraction` into a sector, and that goes up by `rise` a row.
@@ -16,8 +16,8 @@ pub data Frame { rows: TrackCount, width: SectorCount, fraction: Fraction, rise:
 // A shape on the rows `first..end` of a frame, as if the tracks weren't rings. Its left edge is
 // `at + row * slope` ahead of the hull's line. That and its width are in the units of a slope.
 pub data Pass {
-  first: Row,
-  end: Row,
+  first: RowNumber,
+  end: RowNumber,
   at: Int where -(1 << 57) < it < 1 << 57,
   slope: Int where -(1 << 32) < it < 1 << 32,
   width: Int where 0 < it <= far,
@@ -26,7 +26,7 @@ pub data Pass {
 // Further from the hull than any edge of a shape that's over it.
 const far = 1 << 34
 
-data Rows { first: Row, end: Row }
+data Rows { first: RowNumber, end: RowNumber }
 
 // Those on which `at + row * slope` isn't negative.
 inline fn Rows.where_ahead(self, at: Int, slope: Int) -> Rows {

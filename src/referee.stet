@@ -16,26 +16,26 @@ import ./tree { Search }
 // shape's partners if they're doubted. `is_last` says that the zone has no candidates left.
 pub data Journal {
   zone: Size,
-  entries: List<Entry> = [],
+  moves: List<LoggedMove> = [],
   slots: List<u32> = [],
   is_last: Bool = false,
 }
 
 // `doubted` is the number of the new shape's partners, if the zone wasn't sure of them.
-pub data Entry { move: Move, doubted: u32? }
+pub data LoggedMove { move: Move, doubted: u32? }
 
 // What's yet to be replayed from one zone, starting partway through its first journal.
 type Backlog {
   journals: Deque<Journal> = Deque(),
-  next_entry: Size = 0,
+  next_move: Size = 0,
   next_slot: Size = 0,
   is_complete: Bool = false,
 }
 
-// A zone's next move. `turn` settles ties as a Queue would.
-data Offer { bid: Bid, turn: Int, zone: Size }
+// The bid of a zone's next move. `turn` settles ties as a Queue would.
+data ZoneBid { bid: Bid, turn: Int, zone: Size }
 
-fn Offer.beats(self, other: Offer) -> Bool {
+fn ZoneBid.beats(self, other: ZoneBid) -> Bool {
   @bid.beats(other.bid) or (@turn < other.turn and not other.bid.beats(@bid))
 }
 
@@ -45,7 +45,7 @@ pub type Referee {
   partners: PartnerCount,
   slot_count: Size,
   backlogs: List<Backlog>,
-  offers: Heap<Offer> = Heap(),
+  bids: Heap<ZoneBid> = Heap(),
   awaited: Int,  // how many zones have yet to say what their next move is
   merges: List<Merge> = [],
   level: Bid? = none,  // the worst of the merges
@@ -95,26 +95,26 @@ pub fn Referee.replay(edit self, take journals: List<Journal>) {
     zone = journal.zone
     was_awaited = @backlogs[zone].journals.size == 0
     @backlogs[zone].is_complete = journal.is_last
-    if not journal.entries.is_empty() { @backlogs[zone].journals.push_back(journal) }
+    if not journal.moves.is_empty() { @backlogs[zone].journals.push_back(journal) }
     if was_awaited {
       @awaited -= 1
-      @take_offer(zone)
+      @take_bid(zone)
     }
   }
 
   while @awaited == 0 and not @is_over() {
-    offer = @offers.pop(Offer.beats) else return
-    @replay_next(offer.zone)
-    @take_offer(offer.zone)
+    best = @bids.pop(ZoneBid.beats) else return
+    @replay_next(best.zone)
+    @take_bid(best.zone)
   }
 }
 
-fn Referee.take_offer(edit self, zone: Size) {
+fn Referee.take_bid(edit self, zone: Size) {
   backlog = @backlogs[zone]
   if backlog.journals.first() is some(journal) {
-    move = journal.entries[backlog.next_entry].move
+    move = journal.moves[backlog.next_move].move
     turn = (move.slot - ranking.first_in_turn(@slot_count)).floor_mod(@slot_count)
-    @offers.push(Offer { bid: move.merge.bid(), turn, zone }, Offer.beats)
+    @bids.push(ZoneBid { bid: move.merge.bid(), turn, zone }, ZoneBid.beats)
   } else if not backlog.is_complete {
     @awaited += 1
   }
@@ -122,7 +122,7 @@ fn Referee.take_offer(edit self, zone: Size) {
 
 fn Referee.replay_next(edit self, zone: Size) {
   edit backlog = @backlogs[zone]
-  Entry { move, doubted } = backlog.journals[0].entries[backlog.next_entry]
+  LoggedMove { move, doubted } = backlog.journals[0].moves[backlog.next_move]
   if @suspects.swap_remove(move.slot) is some(false_partners)
       and (move.is_tied or false_partners.has(move.partner)) {
     @is_refuted = true
@@ -134,11 +134,11 @@ fn Referee.replay_next(edit self, zone: Size) {
   @level = ranking.worse(@level, move.merge.bid())
   guessed = doubted.map(count => copy slots[move.merge.replaced..][..count])
 
-  backlog.next_entry += 1
+  backlog.next_move += 1
   backlog.next_slot += move.merge.replaced + (doubted else 0)
-  if backlog.next_entry == backlog.journals[0].entries.size {
+  if backlog.next_move == backlog.journals[0].moves.size {
     _ = backlog.journals.pop_front()
-    (backlog.next_entry, backlog.next_slot) = (0, 0)
+    (backlog.next_move, backlog.next_slot) = (0, 0)
   }
 
   if guessed is some(partners) { @check_partners(move.slot, partners) }

@@ -10,8 +10,8 @@ fn accepts(is_suspect: Bool, is_tied: Bool) -> Bool {
   if is_suspect { referee.leave_out([], [0]) }
 
   merge = Merge { hull: arc(0, 0, 3).compact(), lost: 1, saved: 7, replaced: 2 }
-  entry = Entry { move: Move { merge, slot: 0, partner: 1, is_tied }, doubted: none }
-  referee.replay([Journal { zone: 0, entries: [entry], slots: [0, 1] }])
+  logged = LoggedMove { move: Move { merge, slot: 0, partner: 1, is_tied }, doubted: none }
+  referee.replay([Journal { zone: 0, moves: [logged], slots: [0, 1] }])
   referee.verdict(goal) is not none
 }
 

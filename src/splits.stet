@@ -2,7 +2,7 @@
 // needs no gap, and its parts may have slopes of their own.
 import ./duty { Piece }
 import ./edges { Band, Edges, Row }
-import ./fit { Block, Strip }
+import ./fit { Region, Strip }
 import ./outline { Corner }
 import ./platter { Platter }
 import ./shape { Kind, Shape }
@@ -52,15 +52,15 @@ fn flipped(row: Row) -> Row { Row { ..row, track: -row.track } }
 
 // Tries a split between each piece and the next, which have to be in order of their first columns.
 pub fn Splits.try_columns(edit self, pieces: [Piece], shape: Shape) {
-  var block = Block.of(pieces[pieces.size - 1]), on_right = List<(Int, Block)>()
+  var region = Region.of(pieces[pieces.size - 1]), on_right = List<(Int, Region)>()
   for index in reverse 1..pieces.size {
-    block = block.union(Block.of(pieces[index]))
-    if pieces[index - 1].from < pieces[index].from { on_right.push((index, block)) }
+    region = region.union(Region.of(pieces[index]))
+    if pieces[index - 1].from < pieces[index].from { on_right.push((index, region)) }
   }
 
-  var on_left = Block.of(pieces[0]), done = 0
+  var on_left = Region.of(pieces[0]), done = 0
   for _, (index, right) in reverse on_right {
-    on_left = on_left.union(Block.around(pieces[done..index]))
+    on_left = on_left.union(Region.around(pieces[done..index]))
     done = index
     @offer(on_left.strip(shape), right.strip(shape))
   }

@@ -6,7 +6,7 @@ import ./layout { Layout }
 import ./merger { Merge, Merger, PartnerCount }
 import ./platter { max_tracks }
 import ./ranking { Bid }
-import ./referee { Entry, Goal, Journal, Referee }
+import ./referee { Goal, Journal, LoggedMove, Referee }
 import ./shape { Compact, Kind, Shape }
 
 // A round is only cut up if it has `fewest_shapes`, and only at a gap that a hull would lose too
@@ -146,7 +146,7 @@ fn Zone.advance(edit self) -> Journal {
       for neighbor in @merger.search.found { journal.slots.push(u32(neighbor.slot) + first) }
     }
 
-    journal.entries.push(Entry { move, doubted })
+    journal.moves.push(LoggedMove { move, doubted })
   }
 
   journal

@@ -86,7 +86,7 @@ test "partners that a zone doesn't doubt are those of the whole platter" (seed: 
     zone.moves_per_job = 1
     loop {
       journal = zone.advance()
-      Entry { move, doubted } = journal.entries.first() else break
+      LoggedMove { move, doubted } = journal.moves.first() else break
       layout.apply(move.merge.hull.shape(), move.slot, journal.slots[..move.merge.replaced])
       if doubted is not none { continue }
       layout.find_nearest(move.slot, partners, edit search)
