@@ -1,6 +1,6 @@
 // The ways to improve one record, and the order in which they're taken.
 import ./draft { Draft, Id }
-import ./duty { Flaws, Piece }
+import ./duty { Piece, RunIndex }
 import ./edges { Edges }
 import ./fit { Region }
 import ./overlap { Counter }
@@ -33,8 +33,8 @@ fn Worth.is_as_good_as(self, other: Worth) -> Bool {
 
 // Returns a record's changes, best first. If it has slack, one of them spends nothing. If a cut
 // would lower the loss, one of them lowers it as much for no more bytes.
-pub fn for_record(id: Id, draft: Draft, flaws: Flaws) -> List<Change> {
-  duty = draft.duty(id, [id], flaws)
+pub fn for_record(id: Id, draft: Draft, run_index: RunIndex) -> List<Change> {
+  duty = draft.duty(id, [id], run_index)
   var planner = Planner { id, shape: draft.shape(id), draft }
   if duty.is_empty() {
     planner.consider([])

@@ -14,7 +14,7 @@ test "each change is worth what sets of sectors say, whatever else is over its g
 
   for id in draft.ids() {
     others = draft.ids().filter(other => other != id).map(other => draft.shape(other))
-    for change in for_record(id, draft, Flaws(runs, platter)) {
+    for change in for_record(id, draft, RunIndex(runs, platter)) {
       after = covered_by(others + change.parts, platter)
       spent = change.parts.sum(part => part.kind().bytes) - draft.shape(id).kind().bytes
       expect after.has_all(Set.of(bad))

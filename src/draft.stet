@@ -1,6 +1,6 @@
 // A table while it's being refitted, and what a change to its records would give back.
 import ./bounds
-import ./duty { Flaws, Piece }
+import ./duty { Piece, RunIndex }
 import ./layout { Layout }
 import ./overlap { Counter, most_shared }
 import ./platter { Platter }
@@ -56,8 +56,8 @@ fn Draft.shapes_near(self, shape: Shape, left_out: [Id]) -> List<Shape> {
 }
 
 // The bad sectors of one record that would be uncovered if all of these were taken out.
-pub fn Draft.duty(self, id: Id, taken_out: [Id], flaws: Flaws) -> List<Piece> {
-  flaws.duty(@shape(id), @shapes_near(@shape(id), taken_out))
+pub fn Draft.duty(self, id: Id, taken_out: [Id], run_index: RunIndex) -> List<Piece> {
+  run_index.duty(@shape(id), @shapes_near(@shape(id), taken_out))
 }
 
 // How many sectors the shapes would add to the table, if these records were taken out first.

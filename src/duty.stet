@@ -8,21 +8,22 @@ import ./shape { Shape }
 // piece never wraps, and a streak's pieces line up as a patch's do.
 pub data Piece { track: i32, from: i32, to: i32 }
 
-// `starts` has the index of the first run on each track that has any.
-pub type Flaws { pub readonly platter: Platter, bad: [Run], starts: List<Size> }
+// Finds a scan's runs by their tracks. `starts` has the index of the first run on each track that
+// has any.
+pub type RunIndex { pub readonly platter: Platter, bad: [Run], starts: List<Size> }
 
 // `bad` has to be in order.
-pub fn Flaws.new(bad: [Run], platter: Platter) -> Flaws {
+pub fn RunIndex.new(bad: [Run], platter: Platter) -> RunIndex {
   var starts = List<Size>()
   for index, run in bad {
     if index == 0 or bad[index - 1].track != run.track { starts.push(index) }
   }
 
-  Flaws { platter, bad, starts }
+  RunIndex { platter, bad, starts }
 }
 
 // Returns the shape's bad sectors that none of the others covers, by track and then by column.
-pub fn Flaws.duty(self, shape: Shape, others: [Shape]) -> List<Piece> {
+pub fn RunIndex.duty(self, shape: Shape, others: [Shape]) -> List<Piece> {
   var pieces = List<Piece>(), shared = List<(Int, Int)>()
   var waiting = others.sorted_by(other => -other.track), present = List<Shape>()
   for row in @first_row_from(shape.track)..@first_row_from(shape.end()) {
@@ -56,12 +57,12 @@ pub fn Flaws.duty(self, shape: Shape, others: [Shape]) -> List<Piece> {
   pieces
 }
 
-fn Flaws.first_row_from(self, track: Int) -> Int {
+fn RunIndex.first_row_from(self, track: Int) -> Int {
   @starts.partition_point(index => @bad[index].track < track)
 }
 
 // Adds what one track's runs have of the columns `from..to`, if column 0 is the sector `start`.
-inline fn Flaws.add_pieces(
+inline fn RunIndex.add_pieces(
   self,
   edit pieces: List<Piece>,
   runs: [Run],

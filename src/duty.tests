@@ -3,7 +3,7 @@ import ./helpers { arc, at, cells, covered_by, random_platter, random_scan, rand
 
 test "a duty goes on past the start of a track, and around another record" {
   bad = runs_of([at(3, 0), at(3, 1), at(3, 2), at(3, 50), at(3, 98), at(4, 0)])
-  expect Flaws(bad, Platter { tracks: 9, sectors: 100 }).duty(arc(3, 97, 9), [arc(3, 1, 1)]) == [
+  expect RunIndex(bad, Platter { tracks: 9, sectors: 100 }).duty(arc(3, 97, 9), [arc(3, 1, 1)]) == [
     Piece { track: 3, from: 1, to: 2 },
     Piece { track: 3, from: 3, to: 4 },
     Piece { track: 3, from: 5, to: 6 },
@@ -20,7 +20,7 @@ test "a duty is a shape's bad sectors that no other covers, in order" (seed: u32
   all = cells(shape, platter)
   shared = covered_by(others, platter)
   runs = runs_of(bad)
-  found = Flaws(runs, platter).duty(shape, others).flat_map(piece => {
+  found = RunIndex(runs, platter).duty(shape, others).flat_map(piece => {
     copy all[(piece.track - shape.track) * shape.width..][piece.from..piece.to]
   })
 

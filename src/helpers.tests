@@ -81,9 +81,9 @@ pub fn sorted(positions: [Position]) -> List<Position> {
 }
 
 // A small copy of a real scan: ragged scratches of both kinds, clusters and lone spots.
-pub fn scratched_scan(edit rng: random.Rng, platter: Platter, flaws: Int) -> List<Position> {
+pub fn scratched_scan(edit rng: random.Rng, platter: Platter, flaw_count: Int) -> List<Position> {
   var bad = List<Position>()
-  for _ in 0..flaws {
+  for _ in 0..flaw_count {
     (tallest, widest, steepest, density) = match rng.below(4) {
       0 => (4, 90, 0, 0.9)
       1 => (12, 9, 0, 0.7)

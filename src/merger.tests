@@ -110,8 +110,8 @@ test "so it is when shapes start inside one another" { check_against_all_pairs(4
 test "merging a scan never leaves one shape inside another" (seed: u32) {
   var rng = random.new(seed)
   platter = Platter { tracks: rng.between(1, 14), sectors: rng.between(1, 14) }
-  flaws = recognize.shapes(random_scan(edit rng, platter), platter)
-  var merger = merger_of(flaws, platter, rng.between(1, 9))
+  recognized = recognize.shapes(random_scan(edit rng, platter), platter)
+  var merger = merger_of(recognized, platter, rng.between(1, 9))
   while merger.next_merge() is not none {
     sets = merger.shapes().map(shape => covered_by([shape], platter))
     for outer in sets { expect sets.count(inner => outer.has_all(inner)) == 1 }

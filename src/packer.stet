@@ -43,7 +43,7 @@ pub fn pack(request: Request) -> Packing {
 
   claim if succeeds { packed.decode(result.bytes).shapes == result.shapes }
   claim if succeeds {
-    has_every_flaw(packed.decode(result.bytes), request.bad, request.platter)
+    has_every_run(packed.decode(result.bytes), request.bad, request.platter)
   }
 
   claim if succeeds {
@@ -61,10 +61,10 @@ pub fn pack(request: Request) -> Packing {
   needed = smallest_table(request.bad).round_up(request.page)
   if request.limit < needed { fail LimitTooSmall { needed } }
 
-  flaws = recognize.shapes(request.bad, request.platter)
-  recognized = flaws.map(each => each.shape().kind())
+  unmerged = recognize.shapes(request.bad, request.platter)
+  recognized = unmerged.map(each => each.shape().kind())
   room = request.room_for_records()
-  outcome = rounds.merge_to_fit(flaws, request.platter, room, request.partners)
+  outcome = rounds.merge_to_fit(unmerged, request.platter, room, request.partners)
   Checked { shapes, bytes, padding, lost } =
     check(outcome.shapes.map(each => each.shape()), request)
   used = bytes.size - padding - packed.overhead
@@ -82,7 +82,7 @@ pub fn refitted(take merged: Packing, request: Request) -> Packing {
   proved require runs.is_in_order(request.bad)
   claim result.bytes.size <= request.limit and result.fills_pages(request.page)
   claim packed.decode(result.bytes).shapes == result.shapes
-  claim has_every_flaw(packed.decode(result.bytes), request.bad, request.platter)
+  claim has_every_run(packed.decode(result.bytes), request.bad, request.platter)
   claim result.lost
     == good_covered(packed.decode(result.bytes).shapes, request.bad, request.platter)
   claim result.regained is some(regained) and regained == (old merged).lost - result.lost
@@ -115,7 +115,7 @@ fn check(take shapes: List<Shape>, request: Request) -> Checked {
   claim result.bytes.size % request.page == 0 and result.padding < request.page
   claim packed.decode(result.bytes).shapes == result.shapes
   claim result.shapes.sum(shape => shape.bytes()) == (old shapes).sum(shape => shape.bytes())
-  claim has_every_flaw(packed.decode(result.bytes), request.bad, request.platter)
+  claim has_every_run(packed.decode(result.bytes), request.bad, request.platter)
   claim result.lost
     == good_covered(packed.decode(result.bytes).shapes, request.bad, request.platter)
 
@@ -149,8 +149,8 @@ fn adds_up(merges: [Merge], total: Price) -> Bool {
 
 // Reads the table back as a drive would, since a flaw that it missed would lose someone's data.
 fn covers_all(bytes: [u8], bad: [Run], platter: Platter) -> Bool {
-  claim if result { has_every_flaw(packed.decode(bytes), bad, platter) }
-  claim if packed.decode(bytes) returns table { result == has_every_flaw(table, bad, platter) }
+  claim if result { has_every_run(packed.decode(bytes), bad, platter) }
+  claim if packed.decode(bytes) returns table { result == has_every_run(table, bad, platter) }
 
   table = packed.decode(bytes) catch _ { return false }
   lookup = Lookup(table)
@@ -167,7 +167,7 @@ fn covers_run(lookup: Lookup, run: Run) -> Bool {
   true
 }
 
-spec fn has_every_flaw(table: Table, bad: [Run], platter: Platter) -> Bool {
+spec fn has_every_run(table: Table, bad: [Run], platter: Platter) -> Bool {
   table.platter == platter and every run in bad { has_run(table.shapes, run, platter) }
 }
 

@@ -2,7 +2,7 @@
 import parallel
 import ./changes { Change, Stage, Worth }
 import ./draft { Draft, Id }
-import ./duty { Flaws }
+import ./duty { RunIndex }
 import ./layout { Layout }
 import ./overlap { Counter }
 import ./platter { Platter }
@@ -13,11 +13,11 @@ pub data Refitted { shapes: List<Shape>, regained: Int }
 
 // The shapes have to cover `bad`, which has to be in order, and fit in `room` bytes.
 pub fn improve(shapes: [Shape], bad: [Run], platter: Platter, room: Int) -> Refitted {
-  flaws = Flaws(bad, platter)
+  run_index = RunIndex(bad, platter)
   draft = Draft(Layout(shapes.map(shape => shape.compact()), platter))
   var settler = Settler { draft, room, plans: List.filled(shapes.size, none) }
   for stage in Stage.all {
-    while settler.sweep(stage, flaws) {}
+    while settler.sweep(stage, run_index) {}
   }
 
   Refitted { shapes: settler.draft.shapes(), regained: settler.regained }
@@ -33,17 +33,17 @@ fn Offer.beats(self, other: Offer) -> Bool {
 }
 
 // Makes changes, best first and up to this stage. Returns false if no record had one.
-fn Settler.sweep(edit self, stage: Stage, flaws: Flaws) -> Bool {
+fn Settler.sweep(edit self, stage: Stage, run_index: RunIndex) -> Bool {
   stale = @draft.ids().filter(id => @plans[id] is none)
-  fresh = parallel.map(stale, id => changes.for_record(id, @draft, flaws))
+  fresh = parallel.map(stale, id => changes.for_record(id, @draft, run_index))
   for index, plan in take fresh { @plans[stale[index]] = plan }
 
   var offers = Heap<Offer>(), counter = Counter()
-  for id in @draft.ids() { @offer(id, stage, flaws, edit offers) }
+  for id in @draft.ids() { @offer(id, stage, run_index, edit offers) }
   if offers.is_empty() { return false }
 
   while offers.pop(Offer.beats) is some(offer) {
-    change = @best_change(offer.id, stage, flaws) else continue
+    change = @best_change(offer.id, stage, run_index) else continue
 
     // A part that's outside its record may be on sectors that another has given up since.
     if changes.worth_of([offer.id], change.parts, @draft, edit counter) != change.worth {
@@ -51,22 +51,22 @@ fn Settler.sweep(edit self, stage: Stage, flaws: Flaws) -> Bool {
     }
 
     if @plans[offer.id] is none or offer.worth.beats(change.worth) {
-      @offer(offer.id, stage, flaws, edit offers)
+      @offer(offer.id, stage, run_index, edit offers)
     } else {
-      for id in @make(offer.id, change) { @offer(id, stage, flaws, edit offers) }
+      for id in @make(offer.id, change) { @offer(id, stage, run_index, edit offers) }
     }
   }
 
   true
 }
 
-fn Settler.offer(edit self, id: Id, stage: Stage, flaws: Flaws, edit offers: Heap<Offer>) {
-  change = @best_change(id, stage, flaws) else return
+fn Settler.offer(edit self, id: Id, stage: Stage, run_index: RunIndex, edit offers: Heap<Offer>) {
+  change = @best_change(id, stage, run_index) else return
   offers.push(Offer { id, worth: change.worth }, Offer.beats)
 }
 
-fn Settler.best_change(edit self, id: Id, stage: Stage, flaws: Flaws) -> Change? {
-  if @plans[id] is none { @plans[id] = changes.for_record(id, @draft, flaws) }
+fn Settler.best_change(edit self, id: Id, stage: Stage, run_index: RunIndex) -> Change? {
+  if @plans[id] is none { @plans[id] = changes.for_record(id, @draft, run_index) }
   plan = @plans[id] else panic("it was just worked out")
   plan.first_where(change => {
     Int(change.worth.stage()) <= Int(stage) and @draft.bytes + change.worth.spent <= @room

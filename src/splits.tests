@@ -1,10 +1,10 @@
 import random
-import ./duty { Flaws }
+import ./duty { RunIndex }
 import ./helpers { arc, cells, covered_by, patch, random_platter, random_shape, runs_of, wide }
 
 fn duty_of(shape: Shape, flaws: [Shape]) -> List<Piece> {
   bad = runs_of(flaws.flat_map(flaw => cells(flaw, wide)))
-  Flaws(bad, wide).duty(shape, [])
+  RunIndex(bad, wide).duty(shape, [])
 }
 
 test "two blocks that touch are split apart, by tracks or by columns" {
@@ -28,7 +28,7 @@ test "splits cover the duty, and the best by tracks is as small as any" (seed: u
   bad = cells(shape, platter).filter(_ => rng.chance(density))
   if bad.is_empty() { return }
   runs = runs_of(bad)
-  duty = Flaws(runs, platter).duty(shape, [])
+  duty = RunIndex(runs, platter).duty(shape, [])
   rows = edges.rows_of(duty, shape)
 
   var splits = Splits(platter)
