@@ -6,7 +6,8 @@
 // the cheapest, and if such a slot only wins with a true candidate that its others don't tie with.
 import parallel
 import ./bidding { Bidder, Candidate }
-import ./layout { Layout, Pricer, record_bytes }
+import ./goal { Goal }
+import ./layout { Layout, Pricer }
 import ./merger { Merge, Move, PartnerCount }
 import ./ranking { Bid }
 import ./shape { Compact }
@@ -54,15 +55,6 @@ pub type Referee {
   is_refuted: Bool = false,
   search: Search = Search(),
   bidder: Bidder = Bidder(),
-}
-
-// A round ends when the records fit in `room`, or there are only `count` of them.
-pub data Goal { room: Int, count: Int }
-
-pub fn Goal.is_met(self, layout: Layout) -> Bool { layout.bytes <= @room or layout.count <= @count }
-
-pub spec fn Goal.is_met_by(self, shapes: [Compact]) -> Bool {
-  record_bytes(shapes) <= @room or shapes.size <= @count
 }
 
 pub fn Referee.new(

@@ -1,10 +1,10 @@
 // Merges in rounds. Shapes lose their partners to other merges, so all are paired afresh whenever
 // half have gone.
+import ./goal { Goal }
 import ./layout { Layout, record_bytes }
 import ./merger { Merge, Merger, PartnerCount }
 import ./platter { Platter }
 import ./ranking
-import ./referee { Goal }
 import ./shape { Compact }
 import ./zones { Zoning }
 

@@ -2,11 +2,12 @@
 // zone is merged as if the others weren't there. That's only a guess, which the referee checks.
 import parallel
 import ./bidding { Candidate, Owner }
+import ./goal { Goal }
 import ./layout { Layout }
 import ./merger { Merge, Merger, PartnerCount }
 import ./platter { max_tracks }
 import ./ranking { Bid }
-import ./referee { Goal, Journal, LoggedMove, Referee }
+import ./referee { Journal, LoggedMove, Referee }
 import ./shape { Compact, Kind, Shape }
 
 // A round is only cut up if it has `fewest_shapes`, and only at a gap that a hull would lose too

@@ -2,7 +2,7 @@ import random
 import ./helpers { arc, wide }
 import ./tree { Search }
 
-const goal = Goal { room: 0, count: 16 }
+const to_half = Goal { room: 0, count: 16 }
 
 // Two dotted lines, which make a zone each.
 fn lines(gap: Int) -> Layout {
@@ -10,7 +10,7 @@ fn lines(gap: Int) -> Layout {
 }
 
 fn merge_lines(layout: Layout) -> (List<Compact>, List<Merge>)? {
-  merge(layout, merger.pair_all(layout, 6), [0, 16, 32], goal, 6)
+  merge(layout, merger.pair_all(layout, 6), [0, 16, 32], to_half, 6)
 }
 
 fn merge_whole(layout: Layout, aim: Goal, partners: PartnerCount) -> (List<Compact>, List<Merge>) {
@@ -25,7 +25,7 @@ fn merge_whole(layout: Layout, aim: Goal, partners: PartnerCount) -> (List<Compa
 }
 
 test "zones that are far apart are accepted" {
-  expect merge_lines(lines(500)) == merge_whole(lines(500), goal, 6)
+  expect merge_lines(lines(500)) == merge_whole(lines(500), to_half, 6)
 }
 
 test "zones are refused if the cheapest merge is across their border" {
@@ -81,7 +81,7 @@ test "partners that a zone doesn't doubt are those of the whole platter" (seed: 
   partners = rng.between(1, 4)
   owners = merger.pair_all(layout, partners)
   cuts = borders(layout, owners, Zoning { fewest_shapes: 0, gap_tracks: 0, most_zones: 4 })
-  var agenda = Agenda(layout, owners, cuts, goal, partners)
+  var agenda = Agenda(layout, owners, cuts, to_half, partners)
   for edit zone in agenda.idle {
     zone.moves_per_job = 1
     loop {
