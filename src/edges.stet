@@ -1,9 +1,10 @@
 // The convex outline of some sectors, and the narrowest band that holds them. Sectors are
 // unwrapped, so they may be outside the ring.
+import ./band { Band }
 import ./duty { Piece }
 import ./fit { Strip }
 import ./outline { Corner, Tilt }
-import ./shape { Shape, fraction_bits, unit }
+import ./shape { Shape, unit }
 
 // The first and the last of a track's sectors.
 pub data Row { track: i32, first: Int, last: Int }
@@ -20,18 +21,6 @@ pub fn rows_of(duty: [Piece], shape: Shape) -> List<Row> {
   }
 
   rows
-}
-
-// Two lines with one slope, and their places as `Corner.place` gives them.
-pub data Band { slope: Tilt, left: Int, right: Int }
-
-pub fn Band.width(self) -> Int { ((@right - @left) >> fraction_bits) + 1 }
-
-// Its line is centered, which gives it the best chance of matching the rest of a scratch.
-pub fn Band.strip(self, top: Int, end: Int) -> Strip {
-  slack = @width() * unit - 1 - (@right - @left)
-  origin = @left + top * @slope + unit - 1 - slack / 2
-  Strip { top, end, origin, slope: @slope, width: @width() }
 }
 
 // The right side's sectors are negated, so that both sides bulge toward lower numbers.
@@ -65,7 +54,7 @@ inline fn sticks_out(above: Corner, middle: Corner, below: Corner) -> Bool {
 // The smallest arc or patch around it, and the narrowest streak. It mustn't be empty.
 pub fn Edges.strips(self) -> [Strip; 2] {
   (top, end) = (Int(@left[0].track), Int(@left[@left.size - 1].track) + 1)
-  [@band(0).strip(top, end), @narrowest().strip(top, end)]
+  [Strip.over(@band(0), top, end), Strip.over(@narrowest(), top, end)]
 }
 
 pub fn Edges.band(self, slope: Tilt) -> Band {
@@ -96,5 +85,5 @@ pub fn Edges.narrowest(self) -> Band {
   // The best slope is a fraction, so try the whole numbers on both sides of it.
   below = slope.clamp(-steepest, steepest)
   (low, high) = (@band(below), @band(below + 1))
-  if low.right - low.left <= high.right - high.left { low } else { high }
+  if low.spread() <= high.spread() { low } else { high }
 }

@@ -1,4 +1,5 @@
 // Parts of records, and the cheapest kind of record for each.
+import ./band { Band }
 import ./duty { Piece }
 import ./platter { Platter, Span }
 import ./shape { Kind, Shape, unit, upright }
@@ -33,6 +34,11 @@ pub fn Region.strip(self, shape: Shape) -> Strip {
 // Like a streak on the tracks `top..end`, but its origin and slope may be out by whole turns, and
 // it may be wider than a track.
 pub data Strip { top: Int, end: Int, origin: Int, slope: Int, width: Int }
+
+// The narrowest that covers a band on the tracks `top..end`.
+pub fn Strip.over(band: Band, top: Int, end: Int) -> Strip {
+  Strip { top, end, origin: band.line_at(top), slope: band.slope, width: band.width() }
+}
 
 pub fn Strip.area(self, platter: Platter) -> Int { (@end - @top) * min(@width, platter.sectors) }
 

@@ -1,9 +1,10 @@
 // The smallest shapes that cover two others. Neither depends on the order of the two.
 part proofs/hull
 
+import ./band { Band }
 import ./outline { Corner, Outline, Tilt, is_between, place_of }
 import ./platter { Platter, Position }
-import ./shape { Shape, fraction_bits, is_covered, unit, upright }
+import ./shape { Shape, is_covered, unit, upright }
 
 // Returns a patch, or an arc if both are on one track.
 pub fn upright_around(a: Shape, b: Shape, platter: Platter) -> Shape {
@@ -70,14 +71,12 @@ pub fn Outlines.streak_around(edit self, a: Shape, b: Shape, platter: Platter) -
 
   // The best slope may be past half a turn, and then it's the same as a gentler one the other way.
   ring = platter.sectors * unit
-  band = narrowest_band(pair, ring)
+  band = tightest_grip(pair, ring).band()
   slope = band.slope - ring * (Int(band.slope >= ring / 2) - Int(band.slope < -ring / 2))
-  width = (band.spread() >> fraction_bits) + 1
+  width = band.width()
   if slope == 0 or width >= platter.sectors { return none }
 
-  // Centering the line gives it the best chance of matching the rest of the scratch.
-  slack = width * unit - 1 - band.spread()
-  origin = band.left.sector * unit + (track - band.left.track) * band.slope + unit - 1 - slack / 2
+  origin = band.line_at(track)
   streak = Shape { track, height, origin: origin.floor_mod(ring), slope, width }
 
   proof is_in_band(guide, Turns {}, streak, origin, band, platter)
@@ -116,43 +115,45 @@ pub inline fn turns_toward(guide: Shape, other: Shape, platter: Platter) -> Turn
 // Two outlines, of which the second is moved along its tracks by `turns`.
 data Pair { guide: read Outline, other: read Outline, turns: Turns }
 
-// Two parallel lines that hold a pair, and the corners that they touch.
-data Band { slope: Tilt, left: Corner, right: Corner }
+// The corners of a pair that a band with this slope touches.
+data Grip { slope: Tilt, left: Corner, right: Corner }
 
 // A tie goes to the guide's corner. That can decide between slopes that are equally good.
-inline fn Band.of(pair: Pair, slope: Tilt) -> Band {
+inline fn Grip.of(pair: Pair, slope: Tilt) -> Grip {
   claim result.slope == slope and result.holds(pair)
 
   (left, right) = pair.guide.touching(slope)
   var (other_left, other_right) = pair.other.touching(slope - pair.turns.twist * unit)
   other_left.sector += pair.turns.at(other_left.track)
   other_right.sector += pair.turns.at(other_right.track)
-  Band {
+  Grip {
     slope,
     left: if other_left.place(slope) < left.place(slope) { other_left } else { left },
     right: if other_right.place(slope) > right.place(slope) { other_right } else { right },
   }
 }
 
-// The distance between the lines along a track, in the units of a slope.
-fn Band.spread(self) -> Int { @upright_spread() + @gradient() * @slope }
-fn Band.upright_spread(self) -> Int { (@right.sector - @left.sector) * unit }
+inline fn Grip.band(self) -> Band {
+  Band { slope: @slope, left: @left.place(@slope), right: @right.place(@slope) }
+}
 
-// How much the spread grows with the slope, while the lines touch the same corners.
-fn Band.gradient(self) -> Int { Int(@left.track) - @right.track }
+// The spread of a band with no slope through the same corners, and how much that grows with the
+// slope.
+fn Grip.upright_spread(self) -> Int { (@right.sector - @left.sector) * unit }
+fn Grip.gradient(self) -> Int { Int(@left.track) - @right.track }
 
-// Searches the slopes in `-steepest..steepest`. The spread is a convex function of the slope, with
-// a straight piece for each pair of corners, so the next slope to try is where two known pieces
-// cross.
-fn narrowest_band(pair: Pair, steepest: Int) -> Band {
+// Searches the slopes in `-steepest..steepest` for the band with the least spread. That's a convex
+// function of the slope, with a straight piece for each pair of corners, so the next slope to try
+// is where two known pieces cross.
+fn tightest_grip(pair: Pair, steepest: Int) -> Grip {
   claim result.holds(pair)
 
-  var low = Band.of(pair, -steepest), high = Band.of(pair, steepest - 1)
+  var low = Grip.of(pair, -steepest), high = Grip.of(pair, steepest - 1)
   while high.slope - low.slope > 1 and low.gradient() < 0 and high.gradient() > 0 {
     crossing = (low.upright_spread() - high.upright_spread()) / (high.gradient() - low.gradient())
-    band = Band.of(pair, crossing.clamp(low.slope + 1, high.slope - 1))
-    if band.gradient() < 0 { low = band } else { high = band }
+    grip = Grip.of(pair, crossing.clamp(low.slope + 1, high.slope - 1))
+    if grip.gradient() < 0 { low = grip } else { high = grip }
   }
 
-  if low.spread() < high.spread() { low } else { high }
+  if low.band().spread() < high.band().spread() { low } else { high }
 }

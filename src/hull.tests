@@ -64,11 +64,13 @@ test "the search finds the slope with the least spread" (seed: u32) {
   guide.trace(random_shape(edit rng, wide))
   other.trace(random_shape(edit rng, wide))
   pair = Pair { guide, other, turns: Turns {} }
-  best = narrowest_band(pair, 50 * unit)
+  best = tightest_grip(pair, 50 * unit).band()
 
   // The spread is convex, so a slope that's no worse than its neighbors is the best of all.
   for slope in [best.slope - 1, best.slope + 1] {
-    if -50 * unit <= slope < 50 * unit { expect best.spread() <= Band.of(pair, slope).spread() }
+    if -50 * unit <= slope < 50 * unit {
+      expect best.spread() <= Grip.of(pair, slope).band().spread()
+    }
   }
 }
 

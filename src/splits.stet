@@ -1,7 +1,8 @@
 // Divides a record's duty in two, so that each part can have a smaller shape. Unlike a cut, a split
 // needs no gap, and its parts may have slopes of their own.
+import ./band { Band }
 import ./duty { Piece }
-import ./edges { Band, Edges, Row }
+import ./edges { Edges, Row }
 import ./fit { Region, Strip }
 import ./outline { Corner }
 import ./platter { Platter }
@@ -40,8 +41,10 @@ pub fn Splits.try_tracks(edit self, rows: [Row]) {
   growth = Growth(flipped(rows[rows.size - 1]))
   for index in reverse 0..rows.size - 1 {
     for below in [growth.level, Band { ..growth.slanted, slope: -growth.slanted.slope }] {
-      second = below.strip(rows[index + 1].track, end)
-      for above in upper[index] { @offer(above.strip(top, rows[index].track + 1), second) }
+      second = Strip.over(below, rows[index + 1].track, end)
+      for above in upper[index] {
+        @offer(Strip.over(above, top, rows[index].track + 1), second)
+      }
     }
 
     growth.add(flipped(rows[index]))

@@ -1,18 +1,18 @@
 // Why a streak covers whatever its band holds.
 part of hull
 
-spec fn Band.holds(self, pair: Pair) -> Bool {
-  (if pair.guide.shape is some(shape) { @has(shape, Turns {}) })
-    and (if pair.other.shape is some(shape) { @has(shape, pair.turns) })
+spec fn Grip.holds(self, pair: Pair) -> Bool {
+  (if pair.guide.shape is some(shape) { is_held(shape, Turns {}, @band()) })
+    and (if pair.other.shape is some(shape) { is_held(shape, pair.turns, @band()) })
 }
 
-// Whether the shape is between the lines once it's moved by the turns.
-spec fn Band.has(self, shape: Shape, turns: Turns) -> Bool {
+// Whether the shape is between the band's lines once it's moved by the turns.
+spec fn is_held(shape: Shape, turns: Turns, band: Band) -> Bool {
   is_between(
     shape,
-    @slope - turns.twist * unit,
-    @left.place(@slope) - turns.shift * unit,
-    @right.place(@slope) - turns.shift * unit,
+    band.slope - turns.twist * unit,
+    band.left - turns.shift * unit,
+    band.right - turns.shift * unit,
   )
 }
 
@@ -29,16 +29,14 @@ proof fn is_in_band(
   band: Band,
   platter: Platter,
 ) {
-  require band.has(shape, turns), turns.are_whole(platter)
+  require is_held(shape, turns, band), turns.are_whole(platter)
   require streak.track <= shape.track, shape.end() <= streak.end()
   require streak.slope == band.slope or (streak.slope - band.slope).abs() == platter.sectors * unit
   require streak.origin == origin.floor_mod(platter.sectors * unit), streak.width < platter.sectors
 
   spec line = origin - streak.track * band.slope
 
-  require band.right.place(band.slope) - (streak.width - 1) * unit
-    <= line
-    < band.left.place(band.slope) + unit
+  require band.right - (streak.width - 1) * unit <= line < band.left + unit
 
   claim shape.is_within(streak, platter)
 
