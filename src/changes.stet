@@ -34,7 +34,7 @@ fn Worth.is_as_good_as(self, other: Worth) -> Bool {
 // Returns a record's changes, best first. If it has slack, one of them spends nothing. If a cut
 // would lower the loss, one of them lowers it as much for no more bytes.
 pub fn for_record(id: Id, draft: Draft, run_index: RunIndex) -> List<Change> {
-  duty = draft.duty(id, [id], run_index)
+  duty = draft.duty(id, run_index)
   var planner = Planner { id, shape: draft.shape(id), draft }
   if duty.is_empty() {
     planner.consider([])
@@ -53,7 +53,7 @@ pub fn for_record(id: Id, draft: Draft, run_index: RunIndex) -> List<Change> {
   splits.try_columns(by_column, planner.shape)
   for parts in splits.best() { planner.consider(parts) }
 
-  by_trimming = worth_of([id], trimmed, draft, edit planner.counter).regained
+  by_trimming = worth_of(id, trimmed, draft, edit planner.counter).regained
   for (end, top) in gaps(duty, piece => (piece.track, piece.track + 1)) {
     gap = Region { ..whole, top: end, end: top }
     planner.consider_cut([Region { ..whole, end }, Region { ..whole, top }], gap, by_trimming)
@@ -97,7 +97,7 @@ fn Planner.shapes_of(self, regions: [Region]) -> List<Shape> {
 }
 
 fn Planner.consider(edit self, parts: [Shape]) {
-  if @is_promising(parts) { @keep(parts, worth_of([@id], parts, @draft, edit @counter)) }
+  if @is_promising(parts) { @keep(parts, worth_of(@id, parts, @draft, edit @counter)) }
 }
 
 // A cut gives back what trimming the record would, and what no other record covers of the gap. A
@@ -105,7 +105,7 @@ fn Planner.consider(edit self, parts: [Shape]) {
 fn Planner.consider_cut(edit self, regions: [Region], gap: Region, by_trimming: Int) {
   parts = @shapes_of(regions)
   if not @is_promising(parts) { return }
-  regained = by_trimming + @draft.added_by(@shapes_of([gap]), [@id], edit @counter)
+  regained = by_trimming + @draft.added_by(@shapes_of([gap]), @id, edit @counter)
   @keep(parts, Worth { regained, spent: @spent_on(parts) })
 }
 
@@ -135,12 +135,11 @@ fn Planner.has_as_good(self, worth: Worth) -> Bool {
   @changes.any(change => change.worth.is_as_good_as(worth))
 }
 
-// What it's worth to replace some records with the shapes, if every bad sector stays covered.
-pub fn worth_of(taken_out: [Id], shapes: [Shape], draft: Draft, edit counter: Counter) -> Worth {
-  before = taken_out.map(id => draft.shape(id))
+// What it's worth to replace a record with the parts, if every bad sector stays covered.
+pub fn worth_of(id: Id, parts: [Shape], draft: Draft, edit counter: Counter) -> Worth {
+  shape = draft.shape(id)
   Worth {
-    regained: draft.added_by(before, taken_out, edit counter)
-      - draft.added_by(shapes, taken_out, edit counter),
-    spent: shapes.sum(shape => shape.bytes()) - before.sum(shape => shape.bytes()),
+    regained: draft.added_by([shape], id, edit counter) - draft.added_by(parts, id, edit counter),
+    spent: parts.sum(part => part.bytes()) - shape.bytes(),
   }
 }

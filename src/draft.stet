@@ -34,7 +34,6 @@ pub fn Draft.new(layout: Layout) -> Draft {
 }
 
 pub fn Draft.ids(self) -> List<Id> { @in_slots.flatten() }
-pub fn Draft.has(self, id: Id) -> Bool { @in_slots[@records[id].slot].has(id) }
 pub fn Draft.shape(self, id: Id) -> Shape { @records[id].shape }
 pub fn Draft.shapes(self) -> List<Shape> { @ids().map(id => @shape(id)) }
 
@@ -51,17 +50,17 @@ pub fn Draft.near(self, shape: Shape) -> List<Id> {
   found
 }
 
-fn Draft.shapes_near(self, shape: Shape, left_out: [Id]) -> List<Shape> {
-  @near(shape).filter(id => not left_out.has(id)).map(id => @shape(id))
+fn Draft.shapes_near(self, shape: Shape, left_out: Id) -> List<Shape> {
+  @near(shape).filter(id => id != left_out).map(id => @shape(id))
 }
 
-// The bad sectors of one record that would be uncovered if all of these were taken out.
-pub fn Draft.duty(self, id: Id, taken_out: [Id], run_index: RunIndex) -> List<Piece> {
-  run_index.duty(@shape(id), @shapes_near(@shape(id), taken_out))
+// The bad sectors that would be uncovered if the record were taken out.
+pub fn Draft.duty(self, id: Id, run_index: RunIndex) -> List<Piece> {
+  run_index.duty(@shape(id), @shapes_near(@shape(id), id))
 }
 
-// How many sectors the shapes would add to the table, if these records were taken out first.
-pub fn Draft.added_by(self, shapes: [Shape], taken_out: [Id], edit counter: Counter) -> Int {
+// How many sectors the shapes would add to the table, if this record were taken out first.
+pub fn Draft.added_by(self, shapes: [Shape], taken_out: Id, edit counter: Counter) -> Int {
   var added = 0
   for index, shape in shapes {
     others = @shapes_near(shape, taken_out) + shapes[..index]
@@ -72,13 +71,11 @@ pub fn Draft.added_by(self, shapes: [Shape], taken_out: [Id], edit counter: Coun
 }
 
 // Returns the ids of the new records.
-pub fn Draft.replace(edit self, taken_out: [Id], shapes: [Shape]) -> List<Id> {
-  for id in taken_out {
-    @in_slots[@records[id].slot].retain(each => each != id)
-    @bytes -= @shape(id).bytes()
-  }
+pub fn Draft.replace(edit self, id: Id, shapes: [Shape]) -> List<Id> {
+  slot = @records[id].slot
+  @in_slots[slot].retain(each => each != id)
+  @bytes -= @shape(id).bytes()
 
-  slot = @records[taken_out[0]].slot
   var ids = List<Id>()
   for shape in shapes {
     ids.push(@records.size)

@@ -6,14 +6,9 @@ test "after any changes, it counts what shapes would add as sets of sectors do" 
   platter = random_platter(edit rng)
   var shapes = List.filled_by(rng.between(1, 20), _ => random_shape(edit rng, platter))
   var draft = Draft(Layout(shapes.map(shape => shape.compact()), platter))
-  for _ in 0..8 {
-    var ids = draft.ids()
-    if ids.is_empty() { return }
-    rng.shuffle(edit ids)
-    taken_out = ids.first_items(rng.between(1, 2))
-    for id in taken_out {
-      _ = shapes.remove(shapes.find(draft.shape(id)) else panic("a record came from nowhere"))
-    }
+  for _ in 0..12 {
+    taken_out = rng.choice(draft.ids()) else return
+    _ = shapes.remove(shapes.find(draft.shape(taken_out)) else panic("a record came from nowhere"))
 
     new = List.filled_by(rng.below(3), _ => random_shape(edit rng, platter))
     kept = covered_by(shapes, platter)
@@ -22,7 +17,7 @@ test "after any changes, it counts what shapes would add as sets of sectors do" 
 
     expect draft.replace(taken_out, new).map(id => draft.shape(id)) == new
     shapes.extend(new)
-    expect draft.ids().size == shapes.size and not taken_out.any(id => draft.has(id))
+    expect draft.ids().size == shapes.size and not draft.ids().has(taken_out)
     expect draft.bytes == shapes.sum(shape => shape.bytes())
   }
 }

@@ -46,7 +46,7 @@ fn Settler.sweep(edit self, stage: Stage, run_index: RunIndex) -> Bool {
     change = @best_change(offer.id, stage, run_index) else continue
 
     // A part that's outside its record may be on sectors that another has given up since.
-    if changes.worth_of([offer.id], change.parts, @draft, edit counter) != change.worth {
+    if changes.worth_of(offer.id, change.parts, @draft, edit counter) != change.worth {
       @plans[offer.id] = none
     }
 
@@ -81,5 +81,5 @@ fn Settler.make(edit self, id: Id, change: Change) -> List<Id> {
 
   @regained += change.worth.regained
   @plans.grow_by(change.parts.size, none)
-  @draft.replace([id], change.parts)
+  @draft.replace(id, change.parts)
 }
