@@ -4,7 +4,6 @@ import ./changes { Change, Stage, Worth }
 import ./draft { Draft, Id }
 import ./duty { RunIndex }
 import ./layout { Layout }
-import ./overlap { Counter }
 import ./platter { Platter }
 import ./runs { Run }
 import ./shape { Shape }
@@ -38,7 +37,7 @@ fn Settler.sweep(edit self, stage: Stage, run_index: RunIndex) -> Bool {
   fresh = parallel.map(stale, id => changes.for_record(id, @draft, run_index))
   for index, plan in take fresh { @plans[stale[index]] = plan }
 
-  var offers = Heap<Offer>(), counter = Counter()
+  var offers = Heap<Offer>()
   for id in @draft.ids() { @offer(id, stage, run_index, edit offers) }
   if offers.is_empty() { return false }
 
@@ -46,9 +45,7 @@ fn Settler.sweep(edit self, stage: Stage, run_index: RunIndex) -> Bool {
     change = @best_change(offer.id, stage, run_index) else continue
 
     // A part that's outside its record may be on sectors that another has given up since.
-    if changes.worth_of(offer.id, change.parts, @draft, edit counter) != change.worth {
-      @plans[offer.id] = none
-    }
+    if changes.worth_of(offer.id, change.parts, @draft) != change.worth { @plans[offer.id] = none }
 
     if @plans[offer.id] is none or offer.worth.beats(change.worth) {
       @offer(offer.id, stage, run_index, edit offers)
