@@ -1,6 +1,6 @@
 """Writes the load that the program is tuned on: `python3 make_load.py FOLDER [SEED]`.
 
-FOLDER/scan has about 1.6 million bad sectors in track order, on 400,000 tracks of 2,000 sectors.
+FOLDER/scan has about 1.7 million bad sectors in track order, on 400,000 tracks of 2,000 sectors.
 FOLDER/probes has ten million positions, half of them bad sectors and half drawn at random."""
 import math
 import pathlib

@@ -1,4 +1,5 @@
-// The ticket's rules are checked on sets of sectors, with none of the refitter's code.
+// A refitted table is never worse, has no slack and leaves no cut that's worth making. That's
+// checked on sets of sectors, with none of the refitter's code.
 import random
 import ./helpers {
   arc, at, cells, covered_by, patch, random_platter, random_scan, random_shape, runs_of, wide,

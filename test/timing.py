@@ -5,7 +5,7 @@ import resource
 
 from tables import pack_arguments, run, write_positions
 
-CORES = 4  # The owner's times are for this many.
+CORES = 4  # NOTES.md's limits on time are for this many, so each second allows as many of processor time.
 
 
 def used():
