@@ -193,8 +193,10 @@ fn Tree.settle_ties(
   is_unsure
 }
 
-// Halve the leaves until two of them are parted. The one in the nearer half comes first, or else
-// the one in the lower half. That's the order in which a search of a binary tree would meet them.
+// Settles a tie as the untuned packer does, so that both make the same merges. That searches a
+// binary tree (src/plain/bounds.tests), and keeps the leaf that it meets first. This tree isn't
+// binary, so it works out which that would be: halve the leaves until the two are parted, and the
+// one in the nearer half comes first, or else the one in the lower half.
 inline fn Tree.comes_first(
   self,
   a: Size,

@@ -59,8 +59,11 @@ inline fn Entry.beats(self, other: Entry) -> Bool {
   i128(@lost) * Int(other.saved) < i128(other.lost) * Int(@saved) + Int(is_earlier)
 }
 
-// Equal bids are taken in order of their slots, starting from this one and going around. That's
-// the order of the leaves of a complete binary tree.
+// Equal bids are taken in order of their slots, starting from this one and going around. That
+// settles ties as the untuned packer does, so that both make the same merges. Its queue is one
+// binary tree over all the slots (src/plain/ranking.tests), in which the left leaf wins, and this
+// slot's is the leftmost. Here the slots may be spread over several zones' queues, so each bid
+// carries its turn.
 pub fn first_in_turn(slots: Size) -> Size { (1 << max(slots - 1, 0).bit_width()) - slots }
 
 // A tournament, in which each slot may have a bid. Node n holds the winner of nodes 2n and 2n + 1,
