@@ -25,8 +25,6 @@
 
 ## Other rules
 **Scans and lookups**
-- A scan may be in any order, and a repeated sector counts once. Blank lines, and anything after `#`,
-  are ignored. Lines end with LF or CR LF. `-` names standard input.
 - A scan with no bytes, or only a byte-order mark, is a flawless platter.
 - A last line with no ending is reported as cut short, whatever it holds, unless an earlier line can't be used.
 - The spec's quick lookup is the `lookup` command. It reads lines like a scan's, but its last needs no ending.

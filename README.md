@@ -1,17 +1,28 @@
 # platter
 
-Packs a surface scan's bad sectors into a defect table of limited size. It recognizes circular
-scratches (arcs), blocks (patches) and slanted scratches (streaks), and then merges them greedily
-until the table fits, each time losing the fewest good sectors per byte saved. With `--refit`, it then
-refits the table to the bad sectors, to give good ones back. With `--page`, it pads the table to whole
-flash pages.
+A surface scan of a hard drive's platter finds far more bad sectors than the drive's small defect table can
+list. This command covers them all with a table that fits a given number of bytes, and gives up as few good
+sectors as it can.
 
-    stet build -o tmp/platter
+It recognizes circular scratches as *arcs*, blocks as *patches* and slanted scratches as *streaks*, and
+describes each with a short record. It then merges them greedily until the table fits, each time losing the
+fewest good sectors per byte saved. **Read the [warnings](#warnings) before you rely on a table.**
 
-A scan has a line `TRACK SECTOR` for each bad sector, counted from 0. This one has a scratch that
-wraps past the start of track 3, a slanted one, and a spot:
+## Packing a scan
+Build the program from the top of the project:
+
+    $ stet build -o tmp/platter
+
+A scan has a line `TRACK SECTOR` for each bad sector, counted from 0. The lines may come in any order, and a
+repeated sector counts once. Blank lines, and anything after `#`, are ignored. Every line has to end with LF
+or CR LF, even the last, or the scan is refused as cut short. This one has a scratch that wraps past the start
+of track 3, a slanted one, and a spot:
 
     $ printf '%s\n' '3 98' '3 99' '3 0' '10 20' '11 22' '12 24' '13 26' '16 32' > tmp/scan
+
+`pack` needs the number of tracks, the number of sectors on each, the table's limit in bytes and where to
+save it. It reads standard input if the scan is named `-`. With `--explain`, it also prints each merge.
+
     $ tmp/platter pack tmp/scan --tracks 50 --sectors 100 --limit 40 --out tmp/table --explain
     merged 2 into streak tracks 10-16 start 20.5 width 1 slope 2: lost 2, saved 7 bytes
     bad sectors: 8
@@ -20,6 +31,9 @@ wraps past the start of track 3, a slanted one, and a spot:
     packed: 1 arc, 0 patches, 1 streak
     table bytes: 36 of 40
     good sectors lost: 2
+
+`show` lists a table's shapes, and `lookup` says whether it covers each position in a file or on standard
+input. Both need only the table.
 
     $ tmp/platter show tmp/table
     platter tracks 50 sectors 100
@@ -31,85 +45,31 @@ wraps past the start of track 3, a slanted one, and a spot:
     3 1 usable
     14 28 covered
 
-A scan has to end with a line ending, even after a comment, or `pack` refuses it as cut short. **A cut
-just after a line ending, or before the first byte, can't be seen,** and what's left is packed as if
-it were the whole scan.
+`pack` has three more options. [`--refit`](#refitting) gives good sectors back after the merges,
+[`--page`](#padding) pads the table to whole flash pages, and [`--partners`](#merging) changes how many
+merges are tried.
 
-If the scan is an ordinary file, named or read with `<`, `pack` looks at its size and modification time
-before it reads it, and again just before it saves. If either has changed, it saves nothing and exits with
-1. A scan that's only renamed, renamed over or removed is packed as it was read. **These changes can't be seen:**
-- One that leaves the size and the time as they were. That's so if the time is put back, as `cp -p` may do,
-  or the write is through a memory mapping, or comes within a tick of the disk's clock after the one before.
-  A tick is a few milliseconds, or 2 s on FAT. A network disk may also be late to report a change.
-- One that comes before the first look or after the second, as when a scanner pauses for the whole run.
-- Any change to a file that reaches `pack` through a pipe.
+`pack` saves nothing if the scan is an ordinary file whose size or modification time changes while it's
+packed. A scan that's only renamed, renamed over or removed is packed as it was read. `pack` also won't replace
+an ordinary file unless that's empty or begins with a table's four bytes, `PDM1`.
 
-`pack` only replaces an ordinary file if it's empty or begins with a table's four bytes, `PDM1`. It
-looks before it reads the scan, and again just before it saves. What another program writes there
-during the save itself can still be lost.
+The program exits with 1 for a scan, table, limit or `--out` that it can't use, and with 2 for a wrong option
+or a file that it can't read or write.
 
-It exits with 1 for a scan, table, limit or `--out` that it can't use, and with 2 for a wrong option or
-a file that it can't read or write.
+## Warnings
+### A table can lose far more good sectors than it needs to
+`pack` doesn't say when that happens, so look at `good sectors lost:`, above all if the table is far smaller
+than its limit.
 
-## The table
-A table has a 9-byte header, its records, any padding, and a CRC-32. src/packed.stet gives each field.
-It can describe up to 4,194,304 tracks of 65,536 sectors. The records are in order of their first tracks,
-and `show` and `lookup` refuse a table as damaged if they aren't. Those with the same one may come in any order.
+**Evenly spaced scratches can lose most of a platter,** even though a good table would fit. The best merge per
+byte may save far more bytes than are still needed, as one patch over them all does. These ten dotted scratches
+are on 1,000 tracks of 2,000 sectors, where ten patches would take 113 bytes and lose 909 sectors:
 
-| Record | Bytes | Holds |
-|-|-:|-|
-| arc | 7 | track, start and width |
-| patch | 10 | those, and a height in tracks |
-| streak | 16 | those, and a slope. Its start and slope are in 65,536ths of a sector |
+    $ python3 -c 'for t in range(1000): [print(t, 200 * k) for k in range(10) if (7 * t + 3 * k) % 11]' > tmp/ten
 
-On its track number `row`, counted from 0, a shape covers `width` sectors from
-`floor(start + row * slope)`, wrapping around the track.
-
-## Padding
-`pack --page BYTES` pads the table to a whole number of pages, each of 1 to 65,536 bytes. The padding is
-bytes of 0xFF, between the last record and the checksum. No record's third byte is 0xFF, so a reader can
-tell where the records end. `show` and `lookup` need no option, and refuse a table with anything else in
-its padding. Bytes just after the last record that make possible records are more records, and not padding.
-**If those are in order, they pass,** and only the checksum shows the damage. So padding of zeros is refused
-after a record that starts past track 0, but may otherwise be read as arcs on track 0.
-
-**Padding counts against the limit.** If the limit isn't a multiple of the page, the table is merged and
-refitted into the whole pages that it has room for, which can lose more good sectors. If those can't hold
-the smallest table, `pack` exits with 1 and names the limit that would do. Here the scan above has 40 bytes
-to fit into, since its 43 would be padded to 48:
-
-    $ tmp/platter pack tmp/scan --tracks 50 --sectors 100 --limit 47 --page 8 --out tmp/table
-    bad sectors: 8
-    recognized: 2 arcs, 0 patches, 1 streak
-    merges: 1
-    packed: 1 arc, 0 patches, 1 streak
-    table bytes: 40 of 47
-    padding bytes: 4
-    good sectors lost: 2
-
-## Merging
-Each shape is paired with its 6 nearest neighbors when it's made, and all are paired afresh whenever
-half have gone. A pair's candidates are the smallest arc or patch around both, and the narrowest
-streak if that's narrower. That streak makes as many turns between the two as the taller one's line
-would, though another number might give a narrower one. A patch takes every sector that a streak
-sweeps past. A lone streak can also become a patch. A candidate loses the sectors that nothing covers
-yet, and saves the records of all the shapes that are wholly inside it, less its own.
-
-`--partners N` changes the 6. With N as large as the number of shapes, every pair is tried, which
-only suits a few hundred shapes. More partners can lose more sectors in the end, since the best merge
-per byte may save far more bytes than are still needed. 200 random spots on 4,000 tracks of 2,000
-sectors lose about a fifth of the platter at a limit of 512, but 99% with `--partners 200`, which makes
-a patch over nearly everything a candidate.
-
-**Evenly spaced scratches can lose most of a platter,** for the same reason, even though a good table would
-fit. One patch over them all can be the best merge per byte. These ten dotted scratches are on 1,000 tracks
-of 2,000 sectors, where ten patches would take 113 bytes and lose 909 sectors:
-
-    python3 -c 'for t in range(1000): [print(t, 200 * k) for k in range(10) if (7 * t + 3 * k) % 11]' > scan
-
-**`--refit` doesn't always help, but a larger limit does.** It mends those ten, but not thirty scratches of
-slope 0.7, 40 sectors apart on 10,000 tracks, with a tenth of their sectors missing. `pack` gives no warning,
-so look at `good sectors lost:`, above all if the table is far smaller than its limit.
+**`--refit` doesn't always help, but a larger limit does.** Refitting mends those ten, but not thirty scratches
+of slope 0.7, 40 sectors apart on 10,000 tracks, with a tenth of their sectors missing. It also gives back little
+where the limit is far too small for a record for each flaw, as 4,096 is for the [bench load](#times).
 
 | Scan | Limit | Table bytes | Lost | Lost with `--refit` |
 |-|-:|-:|-:|-:|
@@ -117,8 +77,90 @@ so look at `good sectors lost:`, above all if the table is far smaller than its 
 | The ten | 512 | 503 | 885 | 884 |
 | The thirty, of 20,000,000 sectors | 512 | 23 | 19,730,098 | 17,367,655 |
 | The thirty | 4,096 | 4,093 | 851,319 | 29,503 |
+| The bench load, of 800,000,000 sectors | 4,096 | 4,017 | 521,198,092 | 489,180,140 |
+| The bench load | 32,768 | 32,757 | 2,070,864 | 558,832 |
 
-## Refitting
+**More partners can lose more sectors.** 200 random spots on 4,000 tracks of 2,000 sectors lose about a fifth
+of the platter at a limit of 512, but 99% with `--partners 200`, which makes a patch over nearly everything a
+candidate. Trying every pair like that only suits a few hundred shapes.
+
+**Padding counts against the limit.** If that isn't a multiple of the page, `--page` leaves less room for
+records, which can lose more good sectors.
+
+### Some scans take minutes
+Packing's time depends on the number of separate shapes, and it's much slower when thousands of long shapes
+cross. The section on [times](#times) measures each of these:
+- **Scattered spots are slow,** since they're merged into just such shapes.
+- **One dense cluster is slow too,** even with a seventh of the bench load's bad sectors.
+- **A few dozen long scratches can take minutes,** though ten take seconds.
+- **`--refit` is slowest on very long scratches** whose slopes a record can't hold exactly, since it splits them
+  a piece at a time. One very long streak also takes it a lot of memory.
+
+### Some damage can't be seen
+**A scan that's cut just after a line ending, or before its first byte, looks whole.** What's left is packed,
+so a scanner that dies before its first line gives the table of a flawless platter.
+
+**Some changes to a scan are missed.** If it's an ordinary file, named or read with `<`, `pack` looks at its
+size and modification time before it reads it, and again just before it saves. It can't see these:
+- One that leaves the size and the time as they were. That's so if the time is put back, as `cp -p` may do,
+  or the write is through a memory mapping, or comes within a tick of the disk's clock after the one before.
+  A tick is a few milliseconds, or 2 s on FAT. A network disk may also be late to report a change.
+- One that comes before the first look or after the second, as when a scanner pauses for the whole run.
+- Any change to a file that reaches `pack` through a pipe.
+
+**A file that another program writes to `--out` during the save can be lost.** `pack` looks at what's there
+before it reads the scan, and again just before it saves, but not after that.
+
+**Damaged padding can be read as records.** Bytes just after the last record that make possible records are
+more records. If those are in order, they pass, and only the checksum shows the damage. So padding of zeros is
+refused after a record that starts past track 0, but may otherwise be read as arcs on track 0.
+
+## Times
+These were all measured in one sitting, on four cores with AVX-512. Runs on other days, or of other random
+scans, have taken over twice as long. The tracks have 2,000 sectors unless the row says otherwise.
+
+| Scan | Tracks | Limit | Packing | With `--refit` |
+|-|-:|-:|-:|-:|
+| The bench load | 400,000 | 32,768 | 2.0 s | 3.0 s |
+| The bench load | 400,000 | 4,096 | 2.7 s | 3.5 s |
+| Ten scratches that cross, as in test/refit.py | 100,000 | 4,096 | 0.2 s | 0.4 s |
+| Two scratches that cross on every eighth track | 800,000 | 4,096 | 0.8 s | 1.0 s |
+| A radial scratch and one of slope 1, on tracks of 100 sectors | 2,000,000 | 4,096 | 2.4 s | |
+| The same, on tracks of 63 sectors | 2,000,000 | 4,096 | 3.4 s | |
+| One streak, on tracks of 65,536 sectors | 4,194,304 | 29 | 0.2 s | 0.7 s |
+| Four radial scratches, with a tenth of their sectors missing | 160,000 | 512 | 8.8 s | 9.7 s |
+| Ten long scratches | 400,000 | 4,096 | 3.3 s | 9.5 s |
+| Thirty long scratches | 400,000 | 4,096 | 83 s | |
+| 200,000 random spots | 5,000 | 4,096 | 78 s | |
+| 80,000 random spots, on tracks of 65,536 sectors | 4,194,304 | 4,096 | 39 s | |
+| One dense cluster | 100,000 | 4,096 | 82 s | |
+
+- The bench load has 1.7 million bad sectors, in 442,000 shapes. bench/make_load.py writes it, and bench/run.sh
+  times it. Ten million lookups in its table take 0.1 s, with the output discarded.
+- Each long scratch is one sector wide and crosses every track, with a random slope between -1.5 and 1.5.
+  Another thirty, on another day, hadn't finished after 150 s.
+- The cluster is 300,000 points from normal distributions, with deviations of 350 tracks and 170 sectors,
+  which make about 249,000 bad sectors. Another draw, on another day, took 65 s.
+
+Two long scratches that cross again and again take time about in step with their length, and the gaps in a
+long record add little to a refit. The program uses the cores best if runs of empty tracks divide the flaws
+into zones, which are merged side by side (src/zones.stet). The table doesn't depend on the number of cores.
+
+The bench load needs 215 MB with or without `--refit`, and its lookups need 9 MB. The one streak needs 460 MB
+with `--refit`.
+
+## How it works
+### Merging
+Each shape is paired with its 6 nearest neighbors when it's made, and all are paired afresh whenever
+half have gone. A pair's candidates are the smallest arc or patch around both, and the narrowest
+streak if that's narrower. That streak makes as many turns between the two as the taller one's line
+would, though another number might give a narrower one. A patch takes every sector that a streak
+sweeps past. A lone streak can also become a patch. A candidate loses the sectors that nothing covers
+yet, and saves the records of all the shapes that are wholly inside it, less its own.
+
+`--partners N` changes the 6. With N as large as the number of shapes, every pair is tried.
+
+### Refitting
 A merge covers the whole of the shapes that it replaces, so slack piles up. `pack --refit` makes the same
 merges, and then fits each record to the bad sectors that no other record covers. A record may be dropped,
 trimmed, moved, given another slope or kind, or split in two. Records are never joined, though one is
@@ -132,52 +174,46 @@ back the most per byte. The result isn't the best possible table, but:
    would uncover a bad sector, go over the limit or give nothing back.
 
 The summary gains the line `good sectors regained: N`, after `merges:`. The lines above it and those of
-`--explain` are as without the option, and the lines below it describe the table that's saved.
+`--explain` are as without the option, and the lines below it describe the table that's saved. The option
+changes no refusal.
 
-These were measured on four cores, in one sitting, on a slower day than the figures under Speed. The bench
-load is described there. The ten scratches cross on 100,000 tracks of 2,000 sectors, as in test/refit.py.
+### The table
+A table has a 9-byte header, its records, any padding, and a CRC-32. src/packed.stet gives each field.
+It can describe up to 4,194,304 tracks of 65,536 sectors. The records are in order of their first tracks,
+and `show` and `lookup` refuse a table as damaged if they aren't. Those with the same one may come in any order.
 
-| Scan | Limit | Lost | Lost with `--refit` | Packing | With `--refit` |
-|-|-:|-:|-:|-:|-:|
-| The bench load | 32,768 | 2,070,864 | 558,832 | 3.8 to 4.2 s | 4.5 to 4.9 s |
-| The bench load | 4,096 | 521,198,092 | 489,180,140 | 4.2 to 4.7 s | 5.5 to 6.2 s |
-| Ten scratches | 4,096 | 537,968 | 0 | 0.4 s | 0.8 s |
+| Record | Bytes | Holds |
+|-|-:|-|
+| arc | 7 | track, start and width |
+| patch | 10 | those, and a height in tracks |
+| streak | 16 | those, and a slope. Its start and slope are in 65,536ths of a sector |
 
-It gives back little where the limit is far too small for a record for each flaw, as 4,096 is for the bench
-load. It's slowest on very long scratches whose slopes a record can't hold exactly, since it splits them a
-piece at a time. Ten of those across 400,000 tracks took 21 s with `--refit` at a limit of 4,096, and 5 s
-without. The bench load needs no more memory, but one streak across the largest platter needs 470 MB.
+On its track number `row`, counted from 0, a shape covers `width` sectors from
+`floor(start + row * slope)`, wrapping around the track.
 
-Gaps in a long record add little. Two scratches that cross every eighth track of 800,000 take under 2 s with
-`--refit`. Four radial ones with a tenth of their sectors missing, on 160,000 tracks, take about 15 s at a limit
-of 512, of which 13 s is packing.
+### Padding
+`pack --page BYTES` pads the table to a whole number of pages, each of 1 to 65,536 bytes. The padding is
+bytes of 0xFF, between the last record and the checksum. No record's third byte is 0xFF, so a reader can
+tell where the records end. `show` and `lookup` need no option, and refuse a table with anything else in
+its padding, unless that makes [more records](#some-damage-cant-be-seen).
 
-## Speed
-bench/make_load.py writes a scan of 1.7 million bad sectors, in 442,000 shapes, on 400,000 tracks of
-2,000 sectors, and bench/run.sh times it. On four cores with AVX-512:
+The table is merged and refitted into the whole pages that its limit has room for. If those can't hold the
+smallest table, `pack` exits with 1 and names the limit that would do. Here the first example's scan has
+40 bytes to fit into, since its 43 would be padded to 48:
 
-| Limit | Packing | Ten million lookups, with the output discarded |
-|-:|-:|-:|
-| 4,096 | 2.6 to 3.5 s, in 215 MB | 0.1 s, in 9 MB |
-| 32,768 | 2.4 to 2.9 s, in 215 MB | 0.1 s, in 9 MB |
-
-Packing's time depends on the number of separate shapes, and it's much slower when thousands of long
-shapes cross. Scattered spots are merged into just such shapes. At a limit of 4,096, it takes about
-100 s to pack 200,000 random spots on 5,000 tracks of 2,000 sectors, or 80,000 on the largest platter.
-
-Two long scratches that cross again and again take time about in step with their length. A radial one and one
-of slope 1, on 2,000,000 tracks, take 4 s with 100 sectors a track, and 6 s with 63.
-
-**A few dozen scratches can take minutes too.** On 400,000 tracks of 2,000 sectors, at a limit of 4,096,
-ten straight scratches took 4 s, and thirty hadn't finished after 150 s. Each was one sector wide and
-crossed every track, with a slope between -1.5 and 1.5.
-
-It uses the cores best if runs of empty tracks divide the flaws into zones, which are merged side by
-side (src/zones.stet). The table doesn't depend on the number of cores.
+    $ tmp/platter pack tmp/scan --tracks 50 --sectors 100 --limit 47 --page 8 --out tmp/table
+    bad sectors: 8
+    recognized: 2 arcs, 0 patches, 1 streak
+    merges: 1
+    packed: 1 arc, 0 patches, 1 streak
+    table bytes: 40 of 47
+    padding bytes: 4
+    good sectors lost: 2
 
 ## What's proved
-The proofs are about runs that finish. Only the code that decodes a table or parses a line is proved never
-to crash, which `stet release` checks. The longer proofs are in src/proofs.
+`stet prove` proves the rules below for every input, and `stet test --thorough --scripts` runs the tests. The
+proofs are about runs that finish. Only the code that decodes a table or parses a line is proved never to crash,
+which `stet release` checks. The longer proofs are in src/proofs.
 
 Two jobs are only tested, for every rule below:
 - **Putting the input back together.** A scan or a list of lookups is cut into pieces, and each core reads
@@ -221,7 +257,7 @@ Two jobs are only tested, for every rule below:
 - A table that `pack` saves reads back as it was written, **with the same platter and records however long its padding is.**
 - A file is accepted just if it has a table's header, records that are on its platter and in order,
   nothing but 0xFF after those, and the right checksum. Stray bytes that make more such records pass, as
-  Padding explains. That other damage is reported before the order is only tested.
+  the warnings explain. That other damage is reported before the order is only tested.
 - **A lookup answers `covered` just if one of the table's shapes covers that sector,** and otherwise
   `usable`. A piece's lines are answered in order, up to the first that can't be used.
 
@@ -246,7 +282,7 @@ The program stops without saving if any of these is false. That they never are i
 - **The merges and the merged table are those of the untuned packer** in src/plain, ties included, wherever
   the zones are cut. They're the same whichever zone's job finishes first, and on one core.
 - **A refitted table has no slack, and no cut left that's worth making.** That's compared with sets of
-  sectors on small platters, and test/refit.py checks it on the bench load and the ten scratches.
+  sectors on small platters, and test/refit.py checks it on the bench load and ten crossing scratches.
   Examples test that the best change per byte comes first. The table is the same for a scan in any
   order, and on one core.
 - With `--page`, the records are those of an unpadded table whose limit is the whole pages that fit, and
