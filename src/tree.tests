@@ -1,6 +1,6 @@
 import random
 import ./bounds { around }
-import ./helpers { any_platter, cells, covered_by, random_platter, random_shape }
+import ./helpers { cells, covered_by, random_platter, random_shape }
 
 test "a search finds every shape that overlaps, once" (seed: u32, count: u8) {
   var rng = random.new(seed)
