@@ -46,9 +46,9 @@ proof fn is_in_band(
     track = position.track
     own = (shape.origin + (track - shape.track) * shape.slope).floor_div(unit)
     start = (origin + (track - streak.track) * band.slope).floor_div(unit)
+    shift = turns.at(track)
 
     // On each track, the streak starts no later than the shape and ends no sooner.
-    shift = turns.at(track)
     prove start <= own + shift <= start + streak.width - shape.width
     prove shift.floor_mod(platter.sectors) == 0
     laps = origin.floor_div(platter.sectors * unit)

@@ -47,6 +47,8 @@ proof fn root_is_first(nodes: [Entry], node: Int) {
 
   if node > 1 {
     root_is_first(nodes, node / 2)
+
+    // The parent doesn't come before the root, and this node doesn't come before its parent.
     entries_in_line(nodes[1], nodes[node / 2], nodes[node])
   }
 }
