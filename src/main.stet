@@ -1,4 +1,4 @@
-// The command line, and all of the program's input and output.
+// The command line, and its three commands. No other module prints or saves anything.
 import cli
 import cores
 import io
